@@ -1,0 +1,33 @@
+// A shop's return policy, which says what may be done about an item that a customer sends back.
+import json { Json }
+
+// Why an item is coming back. It's priced as faulty if the shop is to blame.
+pub table Reason     | is_fault: Bool {
+  faulty             | true
+  damaged_in_transit | true
+  wrong_item         | true
+  poor_fit           | false
+  changed_mind       | false
+}
+
+pub type Condition = unused | used | damaged
+pub type Packaging = sealed | opened | missing
+pub type Remedy = repair | exchange | credit | refund
+
+pub type Days = Int where 0 <= it <= 36_500
+pub type Choices<T> = List<T> where 1 <= it.size <= 10
+
+// Allows `remedies` for an item that matches all of the other fields.
+pub data Rule {
+  reasons: Choices<Reason>,
+  within_days: Days,
+  conditions: Choices<Condition> = Condition.all,
+  packaging: Choices<Packaging> = Packaging.all,
+  remedies: Choices<Remedy>,
+}
+
+pub type Rules = List<Rule> where it.size <= 50
+
+// An item is offered the remedies of every rule that it matches.
+pub data Policy { rules: Rules }
+pub Policy is Json
