@@ -31,3 +31,16 @@ pub type Rules = List<Rule> where it.size <= 50
 // An item is offered the remedies of every rule that it matches.
 pub data Policy { rules: Rules }
 pub Policy is Json
+
+// All that a rule can look at. `age` is the number of days since delivery.
+pub data Case { reason: Reason, condition: Condition, packaging: Packaging, age: Int }
+
+pub fn Policy.allows(self, case: Case, remedy: Remedy) -> Bool {
+  @rules.any(rule => {
+    rule.reasons.has(case.reason)
+      and case.age <= rule.within_days
+      and rule.conditions.has(case.condition)
+      and rule.packaging.has(case.packaging)
+      and rule.remedies.has(remedy)
+  })
+}
