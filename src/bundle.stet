@@ -1,0 +1,93 @@
+// Prices what a customer keeps of goods that were sold together, in sets.
+//
+// A faulty unit still fills its place in a set, at no charge, so the rest of that set keeps its
+// rate. A unit that's merely unwanted leaves a gap, and the set is undone, unless it's cheaper for
+// her to go on paying for the gap. That keeps a return from ever raising the price.
+part proofs/bundle
+
+import ./money { Cents, Price }
+import ./tally { Quantity, Tally, Units, covers }
+
+// A line of an order, of which each set takes `per_set`.
+pub data Part { sku: Text, price: Price, quantity: Quantity, per_set: Quantity = 1 }
+
+// The order earned `sets` sets, each of which is worth `set_value` and was sold for `set_price`.
+pub data Bundle { parts: List<Part>, sets: Units, set_price: Cents, set_value: Cents }
+  where set_price <= set_value and set_value >= 1
+
+pub fn Part.kept(self, returned: Tally) -> Units { @quantity - returned.of(@sku).gone }
+
+pub fn Bundle.cost(self, returned: Tally) -> Int {
+  claim result == bundle_cost(self, returned)
+
+  var least = @cost_with_sets(0, returned)
+  for sets in 0..@sets {
+    invariant least == least_cost(self, sets, returned)
+
+    least = min(least, @cost_with_sets(sets + 1, returned))
+  }
+
+  least
+}
+
+// What she'd pay if exactly `sets` sets stood. A fraction of a cent goes to her.
+fn Bundle.cost_with_sets(self, sets: Units, returned: Tally) -> Int {
+  claim result == exact_cost_with_sets(self, sets, returned)
+
+  var outside = 0, inside = 0
+  for at, part in @parts {
+    invariant outside == value_outside(@parts[..at], sets, returned)
+    invariant inside == value_inside(@parts[..at], sets, returned)
+
+    (places, kept) = (sets * part.per_set, part.kept(returned))
+    outside += part.price * max(kept - places, 0)
+    inside += part.price * max(min(kept, places), places - returned.of(part.sku).faulty)
+  }
+
+  outside + (inside.mul_div(@set_price, @set_value, :floor) else panic("a share fits"))
+}
+
+// The same in exact arithmetic, for proofs.
+
+pub spec fn bundle_cost(bundle: Bundle, returned: Tally) -> Int {
+  least_cost(bundle, bundle.sets, returned)
+}
+
+spec fn least_cost(bundle: Bundle, most_sets: Int, returned: Tally) -> Int {
+  if most_sets <= 0 { return exact_cost_with_sets(bundle, 0, returned) }
+  min(
+    least_cost(bundle, most_sets - 1, returned),
+    exact_cost_with_sets(bundle, most_sets, returned),
+  )
+}
+
+spec fn exact_cost_with_sets(bundle: Bundle, sets: Int, returned: Tally) -> Int {
+  value_outside(bundle.parts, sets, returned)
+    + share(value_inside(bundle.parts, sets, returned), bundle.set_price, bundle.set_value)
+}
+
+pub spec fn share(amount: Int, numerator: Int, denominator: Int) -> Int {
+  if denominator >= 1 { amount * numerator / denominator } else { 0 }
+}
+
+spec fn value_outside(parts: [Part], sets: Int, returned: Tally) -> Int {
+  parts.sum(part => part.price * units_outside(part, sets, returned))
+}
+
+spec fn value_inside(parts: [Part], sets: Int, returned: Tally) -> Int {
+  parts.sum(part => part.price * units_inside(part, sets, returned))
+}
+
+spec fn units_outside(part: Part, sets: Int, returned: Tally) -> Int {
+  max(units_kept(part, returned) - sets * part.per_set, 0)
+}
+
+// She pays for the places that she fills, and for the gaps that no faulty unit fills.
+spec fn units_inside(part: Part, sets: Int, returned: Tally) -> Int {
+  places = sets * part.per_set
+  max(min(units_kept(part, returned), places), places - returned.of(part.sku).faulty)
+}
+
+pub spec fn units_kept(part: Part, returned: Tally) -> Int {
+  max(part.quantity - returned.of(part.sku).gone, 0)
+}
