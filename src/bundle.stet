@@ -9,13 +9,13 @@ import ./money { Cents, Price }
 import ./tally { Quantity, Tally, Units, covers }
 
 // A line of an order, of which each set takes `per_set`.
-pub data Part { sku: Text, price: Price, quantity: Quantity, per_set: Quantity = 1 }
+pub data Part { line: Size, price: Price, quantity: Quantity, per_set: Quantity = 1 }
 
 // The order earned `sets` sets, each of which is worth `set_value` and was sold for `set_price`.
 pub data Bundle { parts: List<Part>, sets: Units, set_price: Cents, set_value: Cents }
   where set_price <= set_value and set_value >= 1
 
-pub fn Part.kept(self, returned: Tally) -> Units { @quantity - returned.of(@sku).gone }
+pub fn Part.kept(self, returned: Tally) -> Units { @quantity - returned.of(@line).gone }
 
 pub fn Bundle.cost(self, returned: Tally) -> Int {
   claim result == bundle_cost(self, returned)
@@ -41,7 +41,7 @@ fn Bundle.cost_with_sets(self, sets: Units, returned: Tally) -> Int {
 
     (places, kept) = (sets * part.per_set, part.kept(returned))
     outside += part.price * max(kept - places, 0)
-    inside += part.price * max(min(kept, places), places - returned.of(part.sku).faulty)
+    inside += part.price * max(min(kept, places), places - returned.of(part.line).faulty)
   }
 
   outside + (inside.mul_div(@set_price, @set_value, :floor) else panic("a share fits"))
@@ -85,9 +85,17 @@ spec fn units_outside(part: Part, sets: Int, returned: Tally) -> Int {
 // She pays for the places that she fills, and for the gaps that no faulty unit fills.
 spec fn units_inside(part: Part, sets: Int, returned: Tally) -> Int {
   places = sets * part.per_set
-  max(min(units_kept(part, returned), places), places - returned.of(part.sku).faulty)
+  max(min(units_kept(part, returned), places), places - returned.of(part.line).faulty)
 }
 
-pub spec fn units_kept(part: Part, returned: Tally) -> Int {
-  max(part.quantity - returned.of(part.sku).gone, 0)
+spec fn units_kept(part: Part, returned: Tally) -> Int {
+  max(part.quantity - returned.of(part.line).gone, 0)
+}
+
+pub spec fn kept_value(parts: [Part], returned: Tally) -> Int {
+  parts.sum(part => part.price * units_kept(part, returned))
+}
+
+pub spec fn fault_value(parts: [Part], returned: Tally) -> Int {
+  parts.sum(part => part.price * returned.of(part.line).faulty)
 }

@@ -1,15 +1,22 @@
 import ./tally { Goods }
 
-fn unwanted(sku: Str, quantity: Quantity = 1) -> Goods { Goods { sku, quantity, is_faulty: false } }
-fn faulty(sku: Str, quantity: Quantity = 1) -> Goods { Goods { sku, quantity, is_faulty: true } }
+const jacket = 0
+const trousers = 1
+const pair = 0
+
+fn unwanted(line: Size, quantity: Quantity = 1) -> Goods {
+  Goods { line, quantity, is_faulty: false }
+}
+
+fn faulty(line: Size, quantity: Quantity = 1) -> Goods { Goods { line, quantity, is_faulty: true } }
 fn Bundle.cost_after(self, parcel: [Goods]) -> Int { @cost(Tally {}.plus(parcel)) }
 
 // A 60.00 jacket and 40.00 trousers.
 fn suit(set_price: Cents) -> Bundle {
   Bundle {
     parts: [
-      Part { sku: "jacket", price: 6000, quantity: 1 },
-      Part { sku: "trousers", price: 4000, quantity: 1 },
+      Part { line: jacket, price: 6000, quantity: 1 },
+      Part { line: trousers, price: 4000, quantity: 1 },
     ],
     sets: 1,
     set_price,
@@ -20,7 +27,7 @@ fn suit(set_price: Cents) -> Bundle {
 // Seven pairs at 10.00, three for the price of two.
 fn socks() -> Bundle {
   Bundle {
-    parts: [Part { sku: "socks", price: 1000, quantity: 7, per_set: 3 }],
+    parts: [Part { line: pair, price: 1000, quantity: 7, per_set: 3 }],
     sets: 2,
     set_price: 2000,
     set_value: 3000,
@@ -29,24 +36,24 @@ fn socks() -> Bundle {
 
 test "an unwanted item undoes its set" {
   expect suit(8000).cost_after([]) == 8000
-  expect suit(8000).cost_after([unwanted("trousers")]) == 6000
-  expect suit(8000).cost_after([unwanted("trousers"), unwanted("jacket")]) == 0
+  expect suit(8000).cost_after([unwanted(trousers)]) == 6000
+  expect suit(8000).cost_after([unwanted(trousers), unwanted(jacket)]) == 0
 }
 
 test "a faulty item leaves the rest of its set at the set's rate" {
-  expect suit(8000).cost_after([faulty("trousers")]) == 4800
-  expect suit(8000).cost_after([faulty("trousers"), unwanted("jacket")]) == 0
+  expect suit(8000).cost_after([faulty(trousers)]) == 4800
+  expect suit(8000).cost_after([faulty(trousers), unwanted(jacket)]) == 0
 }
 
 test "part of a set never costs more than the whole set did" {
-  expect suit(5000).cost_after([unwanted("trousers")]) == 5000
+  expect suit(5000).cost_after([unwanted(trousers)]) == 5000
 }
 
 test "sets are undone one at a time, once the spare units have gone" {
-  costs = List.filled_by(7, n => socks().cost_after([unwanted("socks", n + 1)]))
+  costs = List.filled_by(7, n => socks().cost_after([unwanted(pair, n + 1)]))
   expect costs == [4000, 4000, 3000, 2000, 2000, 1000, 0]
 }
 
 test "a fraction of a cent goes to the customer" {
-  expect socks().cost_after([faulty("socks", 2)]) == 3333
+  expect socks().cost_after([faulty(pair, 2)]) == 3333
 }

@@ -6,58 +6,78 @@ pub const max_quantity = 999
 pub type Quantity = Int where 1 <= it <= max_quantity
 pub type Units = Int where 0 <= it <= max_quantity
 
-// The units of one product that have come back, and how many of those were faulty.
-pub data Count { gone: Units = 0, faulty: Units = 0 }
+// The units of one line that have come back, and how many of those were faulty.
+pub data Count { gone: Units = 0, faulty: Units = 0 } where faulty <= gone
 
-pub data Goods { sku: Text, quantity: Quantity, is_faulty: Bool }
+// `line` is a position among the order's lines.
+pub data Goods { line: Size, quantity: Quantity, is_faulty: Bool }
 
-pub data Tally { counts: Map<Text, Count> = Map() }
+// Nothing has come back from a line that's past the end of `counts`.
+pub data Tally { counts: List<Count> = [] }
 
-pub fn Tally.of(self, sku: Str) -> Count {
-  match @counts.get(sku) {
-    some(count) => count
-    none => Count {}
-  }
+pub fn Tally.of(self, line: Size) -> Count {
+  if line < @counts.size { @counts[line] } else { Count {} }
 }
 
-pub spec fn units_in(parcel: [Goods], sku: Str) -> Int {
-  parcel.sum(goods => if goods.sku == sku { goods.quantity } else { 0 })
+pub spec fn units_in(parcel: [Goods], line: Int) -> Int {
+  parcel.sum(goods => if goods.line == line { goods.quantity } else { 0 })
 }
 
-pub spec fn faulty_units_in(parcel: [Goods], sku: Str) -> Int {
-  parcel.sum(goods => if goods.sku == sku and goods.is_faulty { goods.quantity } else { 0 })
+pub spec fn faulty_units_in(parcel: [Goods], line: Int) -> Int {
+  parcel.sum(goods => if goods.line == line and goods.is_faulty { goods.quantity } else { 0 })
 }
 
 // Whether at least as much has come back in `later`, and at least as much of it was faulty.
 pub spec fn covers(later: Tally, earlier: Tally) -> Bool {
-  every sku: Text {
-    later.of(sku).gone >= earlier.of(sku).gone and later.of(sku).faulty >= earlier.of(sku).faulty
+  every line: Size {
+    later.of(line).gone >= earlier.of(line).gone
+      and later.of(line).faulty >= earlier.of(line).faulty
   }
 }
 
 pub fn Tally.plus(self, parcel: [Goods]) -> Tally {
-  claim every sku: Text {
-    result.of(sku).gone == @of(sku).gone + units_in(parcel, sku)
-      and result.of(sku).faulty == @of(sku).faulty + faulty_units_in(parcel, sku)
+  claim every line: Size {
+    result.of(line).gone == @of(line).gone + units_in(parcel, line)
+      and result.of(line).faulty == @of(line).faulty + faulty_units_in(parcel, line)
   }
 
   claim covers(result, self)
 
   var total = copy self
   for at, goods in parcel {
-    invariant every sku: Text {
-      total.of(sku).gone == @of(sku).gone + units_in(parcel[..at], sku)
-        and total.of(sku).faulty == @of(sku).faulty + faulty_units_in(parcel[..at], sku)
+    invariant every line: Size {
+      total.of(line).gone == @of(line).gone + units_in(parcel[..at], line)
+        and total.of(line).faulty == @of(line).faulty + faulty_units_in(parcel[..at], line)
     }
 
     invariant covers(total, self)
 
-    count = total.of(goods.sku)
-    total.counts[goods.sku] = Count {
+    count = total.of(goods.line)
+    total.counts.grow_to(goods.line + 1, Count {})
+    total.counts[goods.line] = Count {
       gone: count.gone + goods.quantity,
       faulty: count.faulty + if goods.is_faulty { goods.quantity } else { 0 },
     }
   }
 
   total
+}
+
+// The tally as if she'd kept one more unit of a line, and an unwanted one if there is one.
+pub fn Tally.with_one_back(self, line: Size) -> Tally {
+  require @of(line).gone >= 1
+
+  claim result == restored(self, line)
+
+  var fewer = copy self
+  gone = @of(line).gone - 1
+  fewer.counts[line] = Count { gone, faulty: min(@of(line).faulty, gone) }
+  fewer
+}
+
+pub spec fn restored(tally: Tally, line: Int) -> Tally {
+  if not (0 <= line < tally.counts.size) { return tally }
+  gone = max(tally.counts[line].gone - 1, 0)
+  count = Count { gone, faulty: min(tally.counts[line].faulty, gone) }
+  Tally { counts: tally.counts.with_item_at(line, count) }
 }

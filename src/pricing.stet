@@ -1,0 +1,91 @@
+// Prices what a customer keeps of an order. Bundles apply first, and then an offer on the total.
+import ./bundle { Bundle, Part, bundle_cost, fault_value, kept_value }
+import ./spend { Spend, offer_price }
+import ./tally { Tally, restored }
+
+// An order's lines, arranged by the offers that they earned. `singles` are in no bundle.
+pub data Bill { singles: List<Part>, bundles: List<Bundle>, spend: Spend? }
+
+pub fn Bill.cost(self, returned: Tally) -> Int {
+  claim result == exact_cost(self, returned)
+
+  subtotal = @subtotal(returned)
+  offer = @spend else return subtotal
+
+  // Faulty goods still count toward the threshold, at their list price.
+  needed = offer.threshold - @faulty_value(returned)
+  if subtotal >= needed { return offer.price(subtotal) }
+
+  // The offer is undone, unless it's cheaper for her to go on paying for it. That would take enough
+  // to reach the threshold, and at least one of the units that have gone.
+  var least = subtotal
+  for line, count in returned.counts {
+    invariant least == least_with_top_up(self, offer, returned, line)
+
+    if count.gone == 0 { continue }
+    least = min(least, offer.price(max(needed, @subtotal(returned.with_one_back(line)))))
+  }
+
+  least
+}
+
+// The price before any offer on the total.
+pub fn Bill.subtotal(self, returned: Tally) -> Int {
+  claim result == exact_subtotal(self, returned)
+
+  list_price(@singles, returned) + @bundles.sum(bundle => bundle.cost(returned))
+}
+
+pub fn list_price(parts: [Part], returned: Tally) -> Int {
+  claim result == kept_value(parts, returned)
+
+  parts.sum(part => part.price * part.kept(returned))
+}
+
+fn Bill.faulty_value(self, returned: Tally) -> Int {
+  claim result == exact_faulty_value(self, returned)
+
+  var total = @singles.sum(part => part.price * returned.of(part.line).faulty)
+  for bundle in @bundles {
+    total += bundle.parts.sum(part => part.price * returned.of(part.line).faulty)
+  }
+
+  total
+}
+
+// The same in exact arithmetic, for proofs.
+
+pub spec fn exact_cost(bill: Bill, returned: Tally) -> Int {
+  offer = bill.spend else return exact_subtotal(bill, returned)
+  if earns(bill, offer, returned) { return offer_price(offer, exact_subtotal(bill, returned)) }
+  least_with_top_up(bill, offer, returned, returned.counts.size)
+}
+
+pub spec fn earns(bill: Bill, offer: Spend, returned: Tally) -> Bool {
+  exact_subtotal(bill, returned) + exact_faulty_value(bill, returned) >= offer.threshold
+}
+
+spec fn least_with_top_up(bill: Bill, offer: Spend, returned: Tally, lines: Int) -> Int {
+  if not (1 <= lines <= returned.counts.size) { return exact_subtotal(bill, returned) }
+  line = lines - 1
+  least = least_with_top_up(bill, offer, returned, line)
+  if returned.counts[line].gone == 0 {
+    least
+  } else {
+    min(least, topped_up(bill, offer, returned, line))
+  }
+}
+
+spec fn topped_up(bill: Bill, offer: Spend, returned: Tally, line: Int) -> Int {
+  needed = offer.threshold - exact_faulty_value(bill, returned)
+  offer_price(offer, max(needed, exact_subtotal(bill, restored(returned, line))))
+}
+
+pub spec fn exact_subtotal(bill: Bill, returned: Tally) -> Int {
+  kept_value(bill.singles, returned) + bill.bundles.sum(bundle => bundle_cost(bundle, returned))
+}
+
+spec fn exact_faulty_value(bill: Bill, returned: Tally) -> Int {
+  fault_value(bill.singles, returned)
+    + bill.bundles.sum(bundle => fault_value(bundle.parts, returned))
+}

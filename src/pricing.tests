@@ -1,0 +1,57 @@
+import ./money { Price }
+import ./tally { Goods }
+
+fn unwanted(line: Size) -> Goods { Goods { line, quantity: 1, is_faulty: false } }
+fn faulty(line: Size) -> Goods { Goods { line, quantity: 1, is_faulty: true } }
+fn Bill.cost_after(self, parcel: [Goods]) -> Int { @cost(Tally {}.plus(parcel)) }
+
+const twenty_off = Spend { threshold: 10_000, saving: :cents_off(2000) }
+
+// One each of lines with these prices.
+fn bill_of(prices: [Price], offer: Spend = twenty_off) -> Bill {
+  singles = List.filled_by(prices.size, at => { Part { line: at, price: prices[at], quantity: 1 } })
+
+  Bill { singles, bundles: [], spend: offer }
+}
+
+test "an offer on the total stands down to its threshold, and is undone below it" {
+  bill = bill_of([6000, 4000, 3000])
+  expect bill.cost_after([]) == 11_000
+  expect bill.cost_after([unwanted(2)]) == 8000
+  expect bill.cost_after([unwanted(1)]) == 9000
+  expect bill.cost_after([unwanted(0), unwanted(1), unwanted(2)]) == 0
+}
+
+test "a faulty item counts toward the threshold" {
+  expect bill_of([6000, 5000]).cost_after([faulty(1)]) == 4800
+  expect bill_of([15_000, 5000]).cost_after([faulty(1)]) == 13_000
+
+  tenth_off = Spend { threshold: 10_000, saving: :percent_off(10) }
+  expect bill_of([6000, 5000], tenth_off).cost_after([faulty(1)]) == 5400
+  expect bill_of([6000, 5000], tenth_off).cost_after([unwanted(1)]) == 6000
+}
+
+test "a return that costs less than the offer it undoes leaves the price as it was" {
+  expect bill_of([9500, 1000]).cost_after([]) == 8500
+  expect bill_of([9500, 1000]).cost_after([unwanted(1)]) == 8500
+}
+
+test "a later return never takes back what an earlier one gave" {
+  bill = bill_of([9500, 500, 500])
+  expect bill.cost_after([unwanted(1)]) == 8000
+  expect bill.cost_after([unwanted(1), unwanted(2)]) == 8000
+}
+
+test "one return can undo a bundle and an offer on the total" {
+  suit = Bundle {
+    parts: [Part { line: 1, price: 6000, quantity: 1 }, Part { line: 2, price: 4000, quantity: 1 }],
+    sets: 1,
+    set_price: 9000,
+    set_value: 10_000,
+  }
+
+  bill = Bill { ..bill_of([2500]), bundles: [suit] }
+  expect bill.cost_after([]) == 9500
+  expect bill.cost_after([unwanted(2)]) == 8500
+  expect bill.cost_after([faulty(2)]) == 6320
+}

@@ -1,0 +1,53 @@
+// An offer on the whole order, which is earned by spending at least a threshold.
+import ./bundle { share, share_grows }
+import ./money { Cents, Price }
+
+pub type Percent = Int where 1 <= it <= 100
+pub type Saving = cents_off(Price) | percent_off(Percent)
+
+pub data Spend { threshold: Price, saving: Saving }
+  where saving is not :cents_off(cents) or 1 <= cents <= threshold
+
+// What goods worth `subtotal` cost while the offer stands. They can be worth less than the
+// threshold if faulty goods make up the rest, and then they get their share of a fixed saving.
+pub fn Spend.price(self, subtotal: Cents) -> Int {
+  claim result == offer_price(self, subtotal)
+
+  match @saving {
+    :cents_off(cents) => {
+      covered = min(subtotal, @threshold)
+      subtotal - covered + covered * (@threshold - cents) / @threshold
+    }
+    :percent_off(percent) => subtotal - (subtotal * percent + 50) / 100
+  }
+}
+
+pub spec fn offer_price(offer: Spend, subtotal: Int) -> Int {
+  match offer.saving {
+    :cents_off(cents) => {
+      max(subtotal - offer.threshold, 0)
+        + share(min(subtotal, offer.threshold), offer.threshold - cents, offer.threshold)
+    }
+    :percent_off(percent) => (subtotal * (100 - percent) + 49) / 100
+  }
+}
+
+// Fewer goods never cost more, and the offer never adds to a price.
+pub proof fn offer_price_grows(offer: Spend, low: Int, high: Int) {
+  require 0 <= low <= high
+
+  claim 0 <= offer_price(offer, low) <= offer_price(offer, high) <= high
+
+  if offer.saving is :cents_off(cents) {
+    threshold = offer.threshold
+    share_grows(min(low, threshold), min(high, threshold), threshold - cents, threshold)
+    share_grows(0, min(high, threshold), threshold - cents, threshold)
+  }
+}
+
+expect Spend { threshold: 10_000, saving: :cents_off(2000) }.price(15_000) == 13_000
+expect Spend { threshold: 10_000, saving: :cents_off(2000) }.price(5000) == 4000
+
+// Half a cent goes to her.
+expect Spend { threshold: 0, saving: :percent_off(10) }.price(1005) == 904
+expect Spend { threshold: 0, saving: :percent_off(10) }.price(1004) == 904
