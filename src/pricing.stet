@@ -1,7 +1,12 @@
 // Prices what a customer keeps of an order. Bundles apply first, and then an offer on the total.
-import ./bundle { Bundle, Part, bundle_cost, fault_value, kept_value }
-import ./spend { Spend, offer_price }
-import ./tally { Tally, restored }
+part proofs/pricing
+
+import ./bundle {
+  Bundle, Part, bundle_cost, bundle_never_rises, fault_value, faults_fill_bundle, faults_fill_lines,
+  kept_value, lines_never_rise,
+}
+import ./spend { Spend, offer_price, offer_price_grows }
+import ./tally { Tally, adds_only_faults, covers, restored }
 
 // An order's lines, arranged by the offers that they earned. `singles` are in no bundle.
 pub data Bill { singles: List<Part>, bundles: List<Bundle>, spend: Spend? }
@@ -72,13 +77,14 @@ spec fn least_with_top_up(bill: Bill, offer: Spend, returned: Tally, lines: Int)
   if returned.counts[line].gone == 0 {
     least
   } else {
-    min(least, topped_up(bill, offer, returned, line))
+    min(least, offer_price(offer, top_up(bill, offer, returned, line)))
   }
 }
 
-spec fn topped_up(bill: Bill, offer: Spend, returned: Tally, line: Int) -> Int {
+// What she'd have to pay for, before the offer, to earn it again with a unit of this line.
+spec fn top_up(bill: Bill, offer: Spend, returned: Tally, line: Int) -> Int {
   needed = offer.threshold - exact_faulty_value(bill, returned)
-  offer_price(offer, max(needed, exact_subtotal(bill, restored(returned, line))))
+  max(needed, exact_subtotal(bill, restored(returned, line)))
 }
 
 pub spec fn exact_subtotal(bill: Bill, returned: Tally) -> Int {

@@ -35,6 +35,14 @@ pub spec fn covers(later: Tally, earlier: Tally) -> Bool {
   }
 }
 
+pub fn Count.unwanted(self) -> Units { @gone - @faulty }
+
+// Whether all that `later` adds to `earlier` is faults.
+pub spec fn adds_only_faults(later: Tally, earlier: Tally) -> Bool {
+  covers(later, earlier)
+    and every line: Size { later.of(line).unwanted() <= earlier.of(line).unwanted() }
+}
+
 pub fn Tally.plus(self, parcel: [Goods]) -> Tally {
   claim every line: Size {
     result.of(line).gone == @of(line).gone + units_in(parcel, line)

@@ -44,3 +44,99 @@ pub proof fn share_grows(low: Int, high: Int, numerator: Int, denominator: Int) 
   claim 0 <= share(low, numerator, denominator) <= share(high, numerator, denominator)
   claim share(high, numerator, denominator) - share(low, numerator, denominator) <= high - low
 }
+
+pub proof fn lines_never_rise(parts: [Part], earlier: Tally, later: Tally) {
+  require covers(later, earlier)
+
+  claim 0 <= kept_value(parts, later) <= kept_value(parts, earlier)
+  claim fault_value(parts, later) >= fault_value(parts, earlier)
+
+  if parts.last() is some(part) {
+    lines_never_rise(parts[..parts.size - 1], earlier, later)
+    prove units_kept(part, later) <= units_kept(part, earlier)
+    prove later.of(part.line).faulty >= earlier.of(part.line).faulty
+  }
+}
+
+// A faulty unit takes no more off the price than its list price, which it still counts for.
+pub proof fn faults_fill_lines(parts: [Part], earlier: Tally, later: Tally) {
+  require adds_only_faults(later, earlier)
+
+  claim kept_value(parts, later) + fault_value(parts, later)
+    >= kept_value(parts, earlier) + fault_value(parts, earlier)
+
+  if parts.last() is some(part) {
+    faults_fill_lines(parts[..parts.size - 1], earlier, later)
+    prove units_kept(part, later) + later.of(part.line).faulty
+      >= units_kept(part, earlier) + earlier.of(part.line).faulty
+  }
+}
+
+pub proof fn faults_fill_bundle(bundle: Bundle, earlier: Tally, later: Tally) {
+  require adds_only_faults(later, earlier)
+
+  claim bundle_cost(bundle, later) + fault_value(bundle.parts, later)
+    >= bundle_cost(bundle, earlier) + fault_value(bundle.parts, earlier)
+
+  faults_fill_least(bundle, bundle.sets, earlier, later)
+}
+
+proof fn faults_fill_least(bundle: Bundle, sets: Int, earlier: Tally, later: Tally) {
+  require adds_only_faults(later, earlier), sets >= 0
+
+  claim least_cost(bundle, sets, later) + fault_value(bundle.parts, later)
+    >= least_cost(bundle, sets, earlier) + fault_value(bundle.parts, earlier)
+
+  if sets > 0 { faults_fill_least(bundle, sets - 1, earlier, later) }
+  faults_fill_places(bundle.parts, sets, earlier, later)
+  values_never_rise(bundle.parts, sets, earlier, later)
+  share_grows(
+    value_inside(bundle.parts, sets, later),
+    value_inside(bundle.parts, sets, earlier),
+    bundle.set_price,
+    bundle.set_value,
+  )
+}
+
+proof fn faults_fill_places(parts: [Part], sets: Int, earlier: Tally, later: Tally) {
+  require adds_only_faults(later, earlier), sets >= 0
+
+  claim value_outside(parts, sets, later)
+      + value_inside(parts, sets, later)
+      + fault_value(parts, later)
+    >= value_outside(parts, sets, earlier)
+      + value_inside(parts, sets, earlier)
+      + fault_value(parts, earlier)
+
+  if parts.last() is some(part) {
+    faults_fill_places(parts[..parts.size - 1], sets, earlier, later)
+    prove units_outside(part, sets, later)
+        + units_inside(part, sets, later)
+        + later.of(part.line).faulty
+      >= units_outside(part, sets, earlier)
+        + units_inside(part, sets, earlier)
+        + earlier.of(part.line).faulty
+  }
+}
+
+// If whole sets were bought, and only faulty units have come back, the rest costs no larger a share
+// of its list price than the sets did.
+pub proof fn faults_keep_the_rate(bundle: Bundle, returned: Tally) {
+  require every part in bundle.parts {
+    part.quantity == bundle.sets * part.per_set and returned.of(part.line).unwanted() == 0
+  }
+
+  claim bundle_cost(bundle, returned) * bundle.set_value
+    <= kept_value(bundle.parts, returned) * bundle.set_price
+
+  prove every part in bundle.parts {
+    units_outside(part, bundle.sets, returned) == 0
+      and units_inside(part, bundle.sets, returned) == units_kept(part, returned)
+  }
+
+  prove value_outside(bundle.parts, bundle.sets, returned) == 0
+  prove value_inside(bundle.parts, bundle.sets, returned) == kept_value(bundle.parts, returned)
+
+  lines_never_rise(bundle.parts, returned, returned)
+  prove bundle_cost(bundle, returned) <= exact_cost_with_sets(bundle, bundle.sets, returned)
+}
