@@ -12,7 +12,7 @@ import ./tally { Quantity, Tally, Units, adds_only_faults, covers }
 pub data Part { line: Size, price: Price, quantity: Quantity, per_set: Quantity = 1 }
 
 // The order earned `sets` sets, each of which is worth `set_value` and was sold for `set_price`.
-pub data Bundle { parts: List<Part>, sets: Units, set_price: Cents, set_value: Cents }
+pub data Bundle { title: Text, parts: List<Part>, sets: Units, set_price: Cents, set_value: Cents }
   where set_price <= set_value and set_value >= 1
 
 pub fn Part.kept(self, returned: Tally) -> Units { @quantity - returned.of(@line).gone }

@@ -14,6 +14,7 @@ fn Bundle.cost_after(self, parcel: [Goods]) -> Int { @cost(Tally {}.plus(parcel)
 // A 60.00 jacket and 40.00 trousers.
 fn suit(set_price: Cents) -> Bundle {
   Bundle {
+    title: "Suit",
     parts: [
       Part { line: jacket, price: 6000, quantity: 1 },
       Part { line: trousers, price: 4000, quantity: 1 },
@@ -27,6 +28,7 @@ fn suit(set_price: Cents) -> Bundle {
 // Seven pairs at 10.00, three for the price of two.
 fn socks() -> Bundle {
   Bundle {
+    title: "3 for 2",
     parts: [Part { line: pair, price: 1000, quantity: 7, per_set: 3 }],
     sets: 2,
     set_price: 2000,

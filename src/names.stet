@@ -8,3 +8,6 @@ pub type Id = Text where is_id(it), "must be 1 to 64 letters, digits, dots, dash
 fn is_id(text: Str) -> Bool {
   1 <= text.size <= 64 and text.bytes.all(c => id_characters.has(c))
 }
+
+// A few words for people to read, such as a product's name.
+pub type Title = Text where 1 <= it.size <= 200

@@ -5,7 +5,7 @@ fn unwanted(line: Size) -> Goods { Goods { line, quantity: 1, is_faulty: false }
 fn faulty(line: Size) -> Goods { Goods { line, quantity: 1, is_faulty: true } }
 fn Bill.cost_after(self, parcel: [Goods]) -> Int { @cost(Tally {}.plus(parcel)) }
 
-const twenty_off = Spend { threshold: 10_000, saving: :cents_off(2000) }
+const twenty_off = Spend { title: "20 off", threshold: 10_000, saving: :cents_off(2000) }
 
 // One each of lines with these prices.
 fn bill_of(prices: [Price], offer: Spend = twenty_off) -> Bill {
@@ -26,7 +26,7 @@ test "a faulty item counts toward the threshold" {
   expect bill_of([6000, 5000]).cost_after([faulty(1)]) == 4800
   expect bill_of([15_000, 5000]).cost_after([faulty(1)]) == 13_000
 
-  tenth_off = Spend { threshold: 10_000, saving: :percent_off(10) }
+  tenth_off = Spend { title: "10% off", threshold: 10_000, saving: :percent_off(10) }
   expect bill_of([6000, 5000], tenth_off).cost_after([faulty(1)]) == 5400
   expect bill_of([6000, 5000], tenth_off).cost_after([unwanted(1)]) == 6000
 }
@@ -44,6 +44,7 @@ test "a later return never takes back what an earlier one gave" {
 
 test "one return can undo a bundle and an offer on the total" {
   suit = Bundle {
+    title: "Suit",
     parts: [Part { line: 1, price: 6000, quantity: 1 }, Part { line: 2, price: 4000, quantity: 1 }],
     sets: 1,
     set_price: 9000,

@@ -5,8 +5,12 @@ import ./money { Cents, Price }
 pub type Percent = Int where 1 <= it <= 100
 pub type Saving = cents_off(Price) | percent_off(Percent)
 
-pub data Spend { threshold: Price, saving: Saving }
-  where saving is not :cents_off(cents) or 1 <= cents <= threshold
+pub data Spend { title: Text, threshold: Price, saving: Saving }
+  where suits_threshold(saving, threshold)
+
+pub fn suits_threshold(saving: Saving, threshold: Price) -> Bool {
+  saving is not :cents_off(cents) or 1 <= cents <= threshold
+}
 
 // What goods worth `subtotal` cost while the offer stands. They can be worth less than the
 // threshold if faulty goods make up the rest, and then they get their share of a fixed saving.
@@ -45,9 +49,9 @@ pub proof fn offer_price_grows(offer: Spend, low: Int, high: Int) {
   }
 }
 
-expect Spend { threshold: 10_000, saving: :cents_off(2000) }.price(15_000) == 13_000
-expect Spend { threshold: 10_000, saving: :cents_off(2000) }.price(5000) == 4000
+expect Spend { title: "", threshold: 10_000, saving: :cents_off(2000) }.price(15_000) == 13_000
+expect Spend { title: "", threshold: 10_000, saving: :cents_off(2000) }.price(5000) == 4000
 
 // Half a cent goes to her.
-expect Spend { threshold: 0, saving: :percent_off(10) }.price(1005) == 904
-expect Spend { threshold: 0, saving: :percent_off(10) }.price(1004) == 904
+expect Spend { title: "", threshold: 0, saving: :percent_off(10) }.price(1005) == 904
+expect Spend { title: "", threshold: 0, saving: :percent_off(10) }.price(1004) == 904

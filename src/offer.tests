@@ -1,0 +1,105 @@
+import ./samples { LineNumber, Pick, Sample }
+import ./tally { Goods }
+
+fn cost_after(sample: Sample, units: [Goods]) -> Int {
+  make_bill(sample.order_lines(), sample.offers()).cost(Tally {}.plus(units))
+}
+
+// The least that the till would charge for `kept` and any of the order's other goods.
+fn cheapest_basket(sample: Sample, kept: [Int]) -> Int {
+  bought = sample.bought()
+  var least = sample.till(kept)
+  for a in kept[0]..=bought[0] {
+    for b in kept[1]..=bought[1] {
+      for c in kept[2]..=bought[2] {
+        for d in kept[3]..=bought[3] { least = min(least, sample.till([a, b, c, d])) }
+      }
+    }
+  }
+
+  least
+}
+
+test "a whole order costs what the till charged" (sample: Sample) {
+  expect cost_after(sample, []) == sample.till(sample.bought())
+}
+
+test "after one unwanted unit, the rest costs what the till would charge, or what she paid" (
+  sample: Sample,
+  line: LineNumber,
+) {
+  units = sample.units([Pick { line, is_faulty: false }])
+  expect cost_after(sample, units)
+    == min(sample.till(sample.kept(units)), sample.till(sample.bought()))
+}
+
+test "after any unwanted units, the rest costs what its cheapest basket would" (
+  sample: Sample,
+  lines: List<LineNumber>,
+) {
+  units = sample.units(lines.map(line => Pick { line, is_faulty: false }))
+  (cost, cheapest) = (cost_after(sample, units), cheapest_basket(sample, sample.kept(units)))
+
+  // Pricing doesn't search for the goods that just reach a threshold (see NOTES.md), so under one
+  // she may pay less, down to what the till charges at the threshold itself.
+  subtotal = cheapest_basket(Sample { ..sample, threshold_percent: none }, sample.kept(units))
+  if sample.threshold() is some(threshold) and subtotal < threshold {
+    expect min(subtotal, sample.till_discounted(threshold)) <= cost <= cheapest
+  } else {
+    expect cost == cheapest
+  }
+}
+
+test "after faults alone, the rest keeps its share of every discount" (
+  sample: Sample,
+  lines: List<LineNumber>,
+) {
+  units = sample.units(lines.map(line => Pick { line, is_faulty: true }))
+  (bought, kept) = (sample.bought(), sample.kept(units))
+  prices = sample.lines.map(line => Int(line.0))
+
+  // A discount is spread over the units that earned it, and the faulty ones are the spares first.
+  var share = 0.0
+  for line, price in prices { share += F64(price * kept[line]) }
+  if sample.bundle_price() is some(price) {
+    sets = min(bought[0], bought[1])
+    in_sets = prices[0] * min(kept[0], sets) + prices[1] * min(kept[1], sets)
+    share -= F64(in_sets) * (1.0 - F64(price) / F64(prices[0] + prices[1]))
+  }
+
+  if sample.is_three_for_two() { share -= F64(prices[2] * min(kept[2], 3)) / 3.0 }
+  if sample.threshold() is none {
+    expect share - 2.0 < F64(cost_after(sample, units)) < share + 0.001  // Each bundle rounds down.
+  } else {
+    // What she paid and what she now pays may each be rounded by half a cent.
+    share *= F64(sample.till(bought)) / F64(sample.till_subtotal(bought))
+    expect F64(cost_after(sample, units)) < share + 1.0
+  }
+}
+
+fn line(sku: Id, price_cents: Price, quantity: Quantity = 1) -> Line {
+  Line { sku, name: "Product", price_cents, quantity, policy: "standard" }
+}
+
+fn refusal(lines: [Line], deals: [Deal]) -> Text {
+  _ = make_bill(lines, deals.map(deal => Offer { title: "Offer", deal })) catch e { return e.code }
+  "none"
+}
+
+test "an order has to earn its offers, and they can't overlap" {
+  lines: List<Line> = [line("a", 1000, 3), line("b", 500)]
+  pair = Deal.bundle(BundleDeal {
+    members: [Member { sku: "a" }, Member { sku: "b" }],
+    price_cents: 1200,
+  })
+
+  three = Deal.multibuy(Multibuy { sku: "a", buy: 3, pay_for: 2 })
+  spend = Deal.spend(SpendDeal { threshold_cents: 3200, saving: :percent_off(5) })
+  expect refusal(lines, [spend, pair]) == "none"
+  expect refusal(lines, [spend, three]) == "offer_not_earned"
+  expect refusal(lines[..1], [pair]) == "offer_not_earned"
+  expect refusal([line("a", 1000, 2)], [three]) == "offer_not_earned"
+  expect refusal([line("a", 700), line("b", 500)], [pair]) == "offer_not_earned"
+  expect refusal(lines, [pair, three]) == "offers_clash"
+  expect refusal(lines, [spend, spend]) == "offers_clash"
+}

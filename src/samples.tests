@@ -1,0 +1,114 @@
+// Small generated orders, for the tests of several modules.
+import ./money { Price }
+import ./offer { BundleDeal, Line, Member, Multibuy, Offer, SpendDeal }
+import ./spend { Percent }
+import ./tally { Goods, Quantity }
+
+pub type Few = Int where 1 <= it <= 4
+pub type SmallPrice = Int where 0 <= it <= 5000
+
+// Four lines. The first two may be a bundle, the third may be three for two, and there may be an
+// offer on the total. Sizes are percentages, so that the order always earns its offers.
+pub data Sample {
+  lines: [(SmallPrice, Few); 4],
+  bundle_percent: Percent?,
+  has_multibuy: Bool,
+  threshold_percent: Percent?,
+  saving_percent: Percent,
+  saves_cents: Bool,
+}
+
+pub fn Sample.order_lines(self) -> List<Line> {
+  List.filled_by(4, at => {
+    (price_cents, quantity) = @lines[at]
+    Line { sku: "sku-{at}", name: "Product {at}", price_cents, quantity, policy: "standard" }
+  })
+}
+
+pub fn Sample.bundle_price(self) -> Price? {
+  value = @lines[0].0 + @lines[1].0
+  if value == 0 { none } else { value * (100 - try @bundle_percent) / 100 }
+}
+
+pub fn Sample.is_three_for_two(self) -> Bool {
+  @has_multibuy and @lines[2].0 > 0 and @lines[2].1 >= 3
+}
+
+pub fn Sample.threshold(self) -> Price? {
+  threshold = @till_subtotal(@bought()) * (try @threshold_percent) / 100
+  if threshold == 0 { none } else { threshold }
+}
+
+fn Sample.cents_off(self, threshold: Price) -> Price { max(threshold * @saving_percent / 100, 1) }
+
+pub fn Sample.offers(self) -> List<Offer> {
+  var offers = List<Offer>()
+  if @bundle_price() is some(price_cents) {
+    members: List<Member> = [Member { sku: "sku-0" }, Member { sku: "sku-1" }]
+    offers.push(Offer { title: "Pair", deal: :bundle(BundleDeal { members, price_cents }) })
+  }
+
+  if @is_three_for_two() {
+    offers.push(Offer {
+      title: "3 for 2",
+      deal: :multibuy(Multibuy { sku: "sku-2", buy: 3, pay_for: 2 }),
+    })
+  }
+
+  if @threshold() is some(threshold_cents) {
+    deal = SpendDeal {
+      threshold_cents,
+      saving: if @saves_cents {
+        :cents_off(@cents_off(threshold_cents))
+      } else {
+        :percent_off(@saving_percent)
+      },
+    }
+
+    offers.push(Offer { title: "Spend", deal: :spend(deal) })
+  }
+
+  offers
+}
+
+pub fn Sample.bought(self) -> List<Int> { @lines.map(line => Int(line.1)) }
+
+// A model of the shop's till, which knows nothing of returns and calls none of the real pricing.
+pub fn Sample.till_subtotal(self, basket: [Int]) -> Int {
+  var total = 0
+  for at, units in basket { total += @lines[at].0 * units }
+  if @bundle_price() is some(price) {
+    total -= min(basket[0], basket[1]) * (@lines[0].0 + @lines[1].0 - price)
+  }
+
+  if @is_three_for_two() { total -= basket[2] / 3 * @lines[2].0 }
+  total
+}
+
+pub fn Sample.till_discounted(self, subtotal: Int) -> Int {
+  threshold = @threshold() else return subtotal
+  if subtotal < threshold { return subtotal }
+  if @saves_cents { return subtotal - @cents_off(threshold) }
+  subtotal - (subtotal.mul_div(@saving_percent, 100, :half_up) else panic("it's small"))
+}
+
+pub fn Sample.till(self, basket: [Int]) -> Int { @till_discounted(@till_subtotal(basket)) }
+
+pub type LineNumber = Int where 0 <= it <= 3
+pub data Pick { line: LineNumber, is_faulty: Bool }
+
+// One unit for each pick, until its line runs out.
+pub fn Sample.units(self, picks: [Pick]) -> List<Goods> {
+  var units = List<Goods>()
+  for pick in picks {
+    if units.count(unit => unit.line == pick.line) < @lines[pick.line].1 {
+      units.push(Goods { line: pick.line, quantity: 1, is_faulty: pick.is_faulty })
+    }
+  }
+
+  units
+}
+
+pub fn Sample.kept(self, units: [Goods]) -> List<Int> {
+  List.filled_by(4, line => @lines[line].1 - units.count(unit => unit.line == line))
+}
