@@ -34,6 +34,24 @@ pub fn Bill.cost(self, returned: Tally) -> Int {
   least
 }
 
+pub data Discount { title: Text, cents: Int }
+
+// What each offer takes off the list price of what she keeps.
+pub fn Bill.discounts(self, returned: Tally) -> List<Discount> {
+  var discounts = @bundles.map(bundle => {
+    Discount {
+      title: bundle.title,
+      cents: list_price(bundle.parts, returned) - bundle.cost(returned),
+    }
+  })
+
+  if @spend is some(offer) {
+    discounts.push(Discount { title: offer.title, cents: @subtotal(returned) - @cost(returned) })
+  }
+
+  discounts
+}
+
 // The price before any offer on the total.
 pub fn Bill.subtotal(self, returned: Tally) -> Int {
   claim result == exact_subtotal(self, returned)
@@ -41,7 +59,7 @@ pub fn Bill.subtotal(self, returned: Tally) -> Int {
   list_price(@singles, returned) + @bundles.sum(bundle => bundle.cost(returned))
 }
 
-pub fn list_price(parts: [Part], returned: Tally) -> Int {
+fn list_price(parts: [Part], returned: Tally) -> Int {
   claim result == kept_value(parts, returned)
 
   parts.sum(part => part.price * part.kept(returned))

@@ -1,0 +1,70 @@
+// Explains a return's amount to the customer, in entries that add up to it.
+import json { Json }
+import ./ledger { Ledger, Parcel }
+import ./money { Cents, written }
+import ./offer { Line }
+import ./pricing { Bill }
+import ./tally { Goods, Tally }
+
+pub data Entry { cents: Int, text: Text }
+
+pub data Statement {
+  refund_cents: Cents,
+  credit_cents: Cents,
+  explanation: List<Entry>,
+  // The goods that she keeps, at their list price and then after the offers that they still earn.
+  kept_list_price_cents: Cents,
+  kept_price_cents: Cents,
+}
+
+pub Statement is Json
+
+// Settles the parcel in `ledger`. For a quote, pass a copy.
+pub fn settle_and_explain(edit ledger: Ledger, lines: [Line], parcel: Parcel) -> Statement {
+  claim ledger.refunded == old ledger.refunded + result.refund_cents
+  claim ledger.credited == old ledger.credited + result.credit_cents
+
+  explanation = explain(ledger.bill, lines, ledger.returned, parcel.goods())
+  payout = ledger.settle(parcel)
+  var kept_list_price_cents = 0
+  for at, line in lines {
+    kept_list_price_cents += line.price_cents * (line.quantity - ledger.returned.of(at).gone)
+  }
+
+  Statement {
+    refund_cents: payout.refund,
+    credit_cents: payout.credit,
+    explanation,
+    kept_list_price_cents,
+    kept_price_cents: ledger.paid - ledger.refunded - ledger.credited,
+  }
+}
+
+fn explain(bill: Bill, lines: [Line], before: Tally, returning: [Goods]) -> List<Entry> {
+  var entries = returning.map(goods => {
+    Line { name, price_cents, .. } = lines[goods.line]
+    Entry {
+      cents: goods.quantity * price_cents,
+      text: "{goods.quantity} × {name} at {written(price_cents)}",
+    }
+  })
+
+  // Taking the faulty goods first tells their share of a discount apart from what's undone.
+  at_first = bill.discounts(before)
+  after_faults = bill.discounts(before.plus(returning.filter(goods => goods.is_faulty)))
+  for at, discount in bill.discounts(before.plus(returning)) {
+    share = "was these goods' own share of the discount, and what you keep holds on to its share"
+    entries.extend(adjustment(discount.title, after_faults[at].cents - at_first[at].cents, share))
+    undone = "of the discount is undone, since what you keep doesn't earn it"
+    entries.extend(adjustment(discount.title, discount.cents - after_faults[at].cents, undone))
+  }
+
+  entries
+}
+
+// The entry for a change in an offer's discount, if there was one.
+fn adjustment(title: Str, cents: Int, why_less: Str) -> List<Entry> {
+  if cents == 0 { return [] }
+  why = if cents < 0 { why_less } else { "is added, so that this return doesn't raise your price" }
+  [Entry { cents, text: "{title}: {written(cents.abs())} {why}" }]
+}
