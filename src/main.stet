@@ -4,13 +4,19 @@ import settings
 import system
 import server/config
 import server/http
+import server/private_rows
 import server/saved_state
 import ./access
+import ./customer_routes
 import ./shop_routes
 import ./state { database }
 
+// An order's rows are opened only for a caller who may see that order, and for the store's rules.
+claim never uses private_rows.read_as except [access.viewer_for, state.State.rules]
+
 fn add_routes(edit router: http.Router<Text>) {
   shop_routes.add_routes(edit router)
+  customer_routes.add_routes(edit router)
   router.health("/healthz", () => true)
 }
 
@@ -19,7 +25,7 @@ fn main() {
   host = settings.host("HOST") else "127.0.0.1"
   port = settings.port("PORT") else 8080
   staff = access.StaffTokens { shop: config.tokens_from_env("SHOP_TOKENS") }
-  http_config = http.Config { max_body: 65_536, logged_params: ["id"] }
+  http_config = http.Config { max_body: 65_536, logged_params: ["id", "order_id"] }
 
   // Check the settings first, since opening the data may upgrade it, and that can't be undone.
   http_config.validate(host)

@@ -1,28 +1,19 @@
 // These tests run the real server on a simulated network, disk and clock.
-import server/scenarios { TestClient, anonymous, as_user }
+import server/scenarios { Reply, anonymous }
+import ./scenes {
+  load_terms, sale, sale_with_spend_offer, shop, staff_settings, standard_policy, suit_offer,
+}
 
 with scenarios
 
 fn with_server(scene: fn()) {
-  scenarios.run(main, settings: ["SHOP_TOKENS=till:[REDACTED]till"], scene)
+  scenarios.run(main, settings: staff_settings, () => {
+    load_terms()
+    scene()
+  })
 }
 
-fn staff(name: Str) -> TestClient {
-  as_user(name).with_header("authorization", "Bearer [REDACTED]{name}")
-}
-
-fn shop() -> TestClient { staff("till") }
-
-const standard_policy = """
-  \{"rules": [
-    \{"reasons": ["faulty", "damaged_in_transit", "wrong_item"], "within_days": 365,
-      "remedies": ["repair", "exchange", "credit", "refund"]},
-    \{"reasons": ["poor_fit", "changed_mind"], "within_days": 30, "conditions": ["unused"],
-      "packaging": ["sealed", "opened"], "remedies": ["exchange", "refund"]},
-    \{"reasons": ["poor_fit", "changed_mind"], "within_days": 60, "conditions": ["unused"],
-      "remedies": ["credit"]}
-  ]}
-  """
+fn refusal(reply: Reply) -> Text { "{reply.status()} {reply.text_at("error")}" }
 
 test "only the shop loads a policy, and only one that makes sense" {
   with_server(() => {
@@ -31,5 +22,40 @@ test "only the shop loads a policy, and only one that makes sense" {
     expect anonymous().put("/policies/standard", standard_policy).status() == 401
     expect shop().put("/policies/odd", standard_policy.replace("365", "-1")).status() == 400
     expect shop().put("/policies/odd", standard_policy.replace(`["credit"]`, "[]")).status() == 400
+  })
+}
+
+test "an offer that makes no sense is refused" {
+  with_server(() => {
+    for deal in [
+      `{"type": "multibuy", "sku": "socks", "buy": 2, "pay_for": 2}`,
+      `{"type": "spend", "threshold_cents": 500, "saving": {"cents_off": 501}}`,
+      `{"type": "spend", "threshold_cents": 500, "saving": {"percent_off": 101}}`,
+      `{"type": "bundle", "price_cents": 500, "members": []}`,
+    ] {
+      expect shop().put("/offers/odd", "\{\"title\": \"Odd\", \"deal\": {deal}}").status() == 400
+    }
+  })
+}
+
+test "an order can be loaded again, even under new terms, but can't be changed" {
+  with_server(() => {
+    expect shop().put("/orders/1", sale).status() == 201
+    _ = shop().put("/offers/suit", suit_offer.replace("8000", "7000"))
+    expect shop().put("/orders/1", sale).status() == 200
+    expect refusal(shop().put("/orders/1", sale_with_spend_offer())) == "409 order_exists"
+    expect shop().get("/orders/1").int_at("paid_cents") == 10_000
+  })
+}
+
+test "an order has to add up" {
+  with_server(() => {
+    wrong = shop().put("/orders/1", sale.replace("10000", "10001"))
+    expect refusal(wrong) == "422 wrong_total" and wrong.contains("come to 10000 cents")
+    expect refusal(shop().put("/orders/1", sale.replace(`"suit"`, `"hat"`))) == "422 unknown_offer"
+    expect refusal(shop().put("/orders/1", sale.replace("standard", "x"))) == "422 unknown_policy"
+    expect refusal(shop().put("/orders/1", sale.replace("jacket", "socks"))) == "422 repeated_sku"
+    expect shop().get("/orders/1").status() == 404
+    expect shop().put("/orders/1", sale_with_spend_offer()).status() == 201
   })
 }

@@ -1,0 +1,51 @@
+// The callers and the shop's data that the scenes share.
+import server/scenarios { TestClient, as_user }
+
+pub const staff_settings: List<Text> = ["SHOP_TOKENS=till:[REDACTED]till"]
+
+fn staff(name: Str) -> TestClient {
+  as_user(name).with_header("authorization", "Bearer [REDACTED]{name}")
+}
+
+pub fn shop() -> TestClient { staff("till") }
+
+pub const standard_policy = """
+  \{"rules": [
+    \{"reasons": ["faulty", "damaged_in_transit", "wrong_item"], "within_days": 365,
+      "remedies": ["repair", "exchange", "credit", "refund"]},
+    \{"reasons": ["poor_fit", "changed_mind"], "within_days": 30, "conditions": ["unused"],
+      "packaging": ["sealed", "opened"], "remedies": ["exchange", "refund"]},
+    \{"reasons": ["poor_fit", "changed_mind"], "within_days": 60, "conditions": ["unused"],
+      "remedies": ["credit"]}
+  ]}
+  """
+
+pub const suit_offer = """
+  \{"title": "Suit deal", "deal": \{"type": "bundle", "price_cents": 8000,
+    "members": [\{"sku": "jacket"}, \{"sku": "trousers"}]}}
+  """
+
+pub fn load_terms() {
+  socks =
+    `{"title": "3 for 2", "deal": {"type": "multibuy", "sku": "socks", "buy": 3, "pay_for": 2}}`
+  spend = `{"type": "spend", "threshold_cents": 9000, "saving": {"cents_off": 900}}`
+  expect shop().put("/policies/standard", standard_policy).status() == 200
+  expect shop().put("/offers/suit", suit_offer).status() == 200
+  expect shop().put("/offers/socks", socks).status() == 200
+  expect shop().put("/offers/spend", "\{\"title\": \"9 off 90\", \"deal\": {spend}}").status()
+    == 200
+}
+
+// A suit for 80.00 and socks for 20.00, delivered on the day that a scene starts.
+pub const sale = """
+  \{"delivered_on": "2027-03-01", "paid_cents": 10000, "offers": ["suit", "socks"], "lines": [
+    \{"sku": "jacket", "name": "Jacket", "price_cents": 6000, "quantity": 1, "policy": "standard"},
+    \{"sku": "trousers", "name": "Trousers", "price_cents": 4000, "quantity": 1, "policy": "standard"},
+    \{"sku": "socks", "name": "Socks", "price_cents": 1000, "quantity": 3, "policy": "standard"}
+  ]}
+  """
+
+// The same, with 9.00 off the total.
+pub fn sale_with_spend_offer() -> Text {
+  sale.replace(`"socks"]`, `"socks", "spend"]`).replace("10000", "9100")
+}
