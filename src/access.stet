@@ -1,4 +1,5 @@
-// Who is calling, and what they may do.
+// Who is calling, and what they may do. Handlers look inside an order's rows only through a Viewer.
+import codec
 import error
 import server/auth
 import server/config
@@ -6,28 +7,46 @@ import server/http
 import server/private_rows { Reader }
 import server/verbs
 import ./order { Order }
-import ./state { State }
+import ./state { State, database }
 
-// A higher role may do all that a lower one may.
+// A higher role may do all that a lower one may. A customer's is 0.
+pub const agent_role = 1
 pub const shop_role = 2
+
+pub type Agent = verbs.HasRole<Text, agent_role>
 
 // The shop's own systems, which load its data.
 pub type Shop = verbs.HasRole<Text, shop_role>
 
-pub data StaffTokens { shop: config.Tokens }
+pub data StaffTokens { shop: config.Tokens, agents: config.Tokens }
+
+// A customer is whoever holds an order's key.
+pub fn customer_of(order_id: Str) -> Text { "order:{order_id}" }
 
 pub fn sign_in(staff: StaffTokens, request: http.SignInRequest) -> auth.SignIn<Text> {
-  proof_of_shop = auth.verify_token(request.bearer(), staff.shop)
-  auth.by_proof_lookup(proof_of_shop, shop => :found("shop:{shop.id}", shop_role))
+  if auth.verify_token(request.bearer(), staff.agents) is some(token) {
+    return auth.by_proof_lookup(token, agent => :found("agent:{agent.id}", agent_role))
+  }
+
+  if auth.verify_token(request.bearer(), staff.shop) is some(token) {
+    return auth.by_proof_lookup(token, shop => :found("shop:{shop.id}", shop_role))
+  }
+
+  auth.by_hash(request.bearer(), hash => {
+    (order_id, _) = database.state().keys.find(it => it.hash, codec.hex(hash)) else return :unknown
+    :found(customer_of(order_id), 0)
+  })
 }
 
 // The right to read one order's rows.
 pub check Viewer { reader: Reader }
 
+// Someone else's order gets 404, as if it didn't exist.
 pub fn viewer_for(caller: http.SignedIn<Text>, order_id: Str) -> Viewer {
-  claim if succeeds { result.reader.owner == order_id and caller.role >= shop_role }
+  claim succeeds == (caller.role >= agent_role or caller.id == customer_of(order_id))
+  claim if succeeds { result.reader.owner == order_id }
 
-  if caller.role < shop_role { fail error.not_found() }
+  if caller.role < agent_role and caller.id != customer_of(order_id) { fail error.not_found() }
   Viewer { reader: private_rows.read_as(order_id) }
 }
 

@@ -24,7 +24,11 @@ fn main() {
   system.private_file_modes()  // so that this machine's other users can't read what it saves
   host = settings.host("HOST") else "127.0.0.1"
   port = settings.port("PORT") else 8080
-  staff = access.StaffTokens { shop: config.tokens_from_env("SHOP_TOKENS") }
+  staff = access.StaffTokens {
+    shop: config.tokens_from_env("SHOP_TOKENS"),
+    agents: config.tokens_from_env("AGENT_TOKENS"),
+  }
+
   http_config = http.Config { max_body: 65_536, logged_params: ["id", "order_id"] }
 
   // Check the settings first, since opening the data may upgrade it, and that can't be undone.

@@ -1,7 +1,8 @@
 // These tests run the real server on a simulated network, disk and clock.
 import server/scenarios { Reply, anonymous }
 import ./scenes {
-  load_terms, sale, sale_with_spend_offer, shop, staff_settings, standard_policy, suit_offer,
+  agent, customer, key_holder, load_terms, sale, sale_with_spend_offer, shop, staff_settings,
+  standard_policy, suit_offer,
 }
 
 with scenarios
@@ -57,5 +58,30 @@ test "an order has to add up" {
     expect refusal(shop().put("/orders/1", sale.replace("jacket", "socks"))) == "422 repeated_sku"
     expect shop().get("/orders/1").status() == 404
     expect shop().put("/orders/1", sale_with_spend_offer()).status() == 201
+  })
+}
+
+test "a key opens its own order, until it's replaced" {
+  with_server(() => {
+    (ann, _) = (customer("ann"), customer("bo"))
+    expect ann.get("/orders/ann").status() == 200
+    expect ann.get("/orders/bo").status() == 404
+    expect agent().get("/orders/bo").status() == 200
+    expect anonymous().get("/orders/ann").status() == 401
+
+    expect key_holder("ann").get("/orders/ann").status() == 200
+    expect ann.get("/orders/ann").status() == 401
+    expect shop().post("/orders/cy/key", "").status() == 404
+  })
+}
+
+test "neither a customer nor an agent can do the shop's work" {
+  with_server(() => {
+    for caller in [customer("ann"), agent()] {
+      expect caller.put("/policies/standard", standard_policy).status() == 403
+      expect caller.put("/offers/suit", suit_offer).status() == 403
+      expect caller.put("/orders/new", sale).status() == 403
+      expect caller.post("/orders/ann/key", "").status() == 403
+    }
   })
 }

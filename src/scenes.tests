@@ -1,13 +1,16 @@
 // The callers and the shop's data that the scenes share.
 import server/scenarios { TestClient, as_user }
 
-pub const staff_settings: List<Text> = ["SHOP_TOKENS=till:[REDACTED]till"]
+pub const staff_settings: List<Text> = [
+  "SHOP_TOKENS=till:[REDACTED]till", "AGENT_TOKENS=agent:[REDACTED]agent",
+]
 
 fn staff(name: Str) -> TestClient {
   as_user(name).with_header("authorization", "Bearer [REDACTED]{name}")
 }
 
 pub fn shop() -> TestClient { staff("till") }
+pub fn agent() -> TestClient { staff("agent") }
 
 pub const standard_policy = """
   \{"rules": [
@@ -48,4 +51,14 @@ pub const sale = """
 // The same, with 9.00 off the total.
 pub fn sale_with_spend_offer() -> Text {
   sale.replace(`"socks"]`, `"socks", "spend"]`).replace("10000", "9100")
+}
+
+// Issues a key for the order, and returns the customer who holds it.
+pub fn key_holder(order_id: Str) -> TestClient {
+  as_user(order_id).with_login(shop().post("/orders/{order_id}/key", ""), token_at: "key")
+}
+
+pub fn customer(order_id: Str, body: Str = sale) -> TestClient {
+  expect shop().put("/orders/{order_id}", body).status() == 201
+  key_holder(order_id)
 }

@@ -1,5 +1,8 @@
 // The routes by which the shop loads its data.
+import codec
 import error
+import json
+import server/auth
 import server/http { Request, Response }
 import server/private_rows { Private }
 import server/verbs { Verbs }
@@ -9,7 +12,7 @@ import ./offer { Offer }
 import ./order { Order, Sale }
 import ./order_view { view_order }
 import ./policy { Policy }
-import ./state { State, database }
+import ./state { OrderKey, State, database }
 
 pub fn add_routes(edit router: http.Router<Text>) {
   // allow(mass-assignment): every field of a policy is the shop's to set
@@ -20,6 +23,7 @@ pub fn add_routes(edit router: http.Router<Text>) {
 
   // allow(mass-assignment): and of a sale
   router.write("PUT /orders/:order_id", put_order)
+  router.write("POST /orders/:order_id/key", issue_key)
 }
 
 fn put_policy(shop: Shop, request: Request, id: Id, policy: Policy) -> Response {
@@ -70,4 +74,14 @@ fn new_order(state: State, sale: Sale) -> Order {
   }
 
   Order(sale, offers, policies)
+}
+
+// The shop passes the key on to its customer. It replaces any that the order had.
+fn issue_key(shop: Shop, request: Request, order_id: Id) -> Response {
+  token = auth.new_token()
+  database.write(request, shop.caller, (state, _) => {
+    if not state.orders.has(order_id) { fail error.not_found() }
+    state.keys.put(order_id, OrderKey { hash: codec.hex(token.hash) })
+    http.json(201, json.object().put("order", order_id).finish()).with_token("key", token)
+  })
 }
