@@ -7,6 +7,7 @@ import server/http
 import server/private_rows { Reader }
 import server/verbs
 import ./order { Order }
+import ./returns { Return, Status }
 import ./state { State, database }
 
 // A higher role may do all that a lower one may. A customer's is 0.
@@ -53,4 +54,17 @@ pub fn viewer_for(caller: http.SignedIn<Text>, order_id: Str) -> Viewer {
 pub fn Viewer.order(self, state: State) -> Order {
   stored = error.found(state.orders.get(@reader.owner))
   error.found(stored.read(@reader))
+}
+
+pub fn Viewer.find_return(self, state: State, id: Str) -> Return {
+  stored = error.found(state.returns.get((@reader.owner, id)))
+  error.found(stored.read(@reader))
+}
+
+// The id and status of each of the order's returns, oldest first.
+pub fn Viewer.statuses(self, state: State) -> List<(Text, Status)> {
+  state.returns.all().under(@reader.owner).map(row => {
+    returning = row.value().read(@reader) else panic("a return belongs to the order in its key")
+    (row.key().1, returning.status)
+  })
 }

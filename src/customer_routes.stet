@@ -1,18 +1,99 @@
 // The routes that a customer uses on her order. Staff may use them on her behalf.
-import server/http { Request, SignedIn }
+import error
+import json { Json }
+import server/http { Request, Response, SignedIn }
+import server/private_rows { Private }
+import server/saved_state { Tx }
 import server/verbs { Verbs }
 import ./access
+import ./item { Answers }
 import ./names { Id }
+import ./order { Order }
 import ./order_view { OrderView, view_order }
+import ./return_view { ReturnView, view_return }
+import ./returns { Return, Wanted }
 import ./state { database }
+
+const max_returns_per_order = 250
 
 pub fn add_routes(edit router: http.Router<Text>) {
   router.read("GET /orders/:order_id", show_order)
+  router.write("POST /orders/:order_id/returns", open_return)
+  router.read("GET /orders/:order_id/returns/:id", show_return)
+  router.write("PATCH /orders/:order_id/returns/:id/items/:item", answer)
+  router.write("DELETE /orders/:order_id/returns/:id/items/:item", drop_item)
 }
 
 fn show_order(caller: SignedIn<Text>, request: Request, order_id: Id) -> OrderView {
-  database.read(
-    request,
-    state => view_order(order_id, access.viewer_for(caller, order_id).order(state)),
-  )
+  database.read(request, state => {
+    viewer = access.viewer_for(caller, order_id)
+    view_order(order_id, viewer.order(state), viewer.statuses(state))
+  })
+}
+
+type WantedItems = List<Wanted> where 1 <= it.size <= 200
+data NewReturn is Json { items: WantedItems }
+
+fn open_return(caller: SignedIn<Text>, request: Request, order_id: Id, new: NewReturn) -> Response {
+  database.write(request, caller, (state, tx) => {
+    order = access.viewer_for(caller, order_id).order(state)
+    if state.returns.count_under(order_id) >= max_returns_per_order {
+      fail error.conflict("this order has too many returns", code: "too_many_returns")
+    }
+
+    (id, returning) = (tx.new_id(), Return.open(order, new.items, tx.user_id, tx.now))
+    state.returns.insert((order_id, id), Private(order_id, returning))
+    http.json_of(201, view_return(id, returning, order, tx.now))
+  })
+}
+
+fn show_return(caller: SignedIn<Text>, request: Request, order_id: Id, id: Str) -> ReturnView {
+  now = Clock.now()
+  database.read(request, state => {
+    viewer = access.viewer_for(caller, order_id)
+    view_return(id, viewer.find_return(state, id), viewer.order(state), now)
+  })
+}
+
+fn answer(
+  caller: SignedIn<Text>,
+  request: Request,
+  order_id: Id,
+  id: Str,
+  item: Int,
+  answers: Answers,
+) -> Response {
+  change_return(caller, request, order_id, id, (edit returning, edit order, tx) => {
+    returning.answer(item, answers, order, tx.now)
+  })
+}
+
+fn drop_item(
+  caller: SignedIn<Text>,
+  request: Request,
+  order_id: Id,
+  id: Str,
+  item: Int,
+) -> Response {
+  change_return(caller, request, order_id, id, (edit returning, _, _) => returning.drop_item(item))
+}
+
+// Changes a return and its order together, and replies with the return.
+pub fn change_return(
+  caller: SignedIn<Text>,
+  request: Request,
+  order_id: Str,
+  id: Str,
+  change: pure fn(edit Return, edit Order, Tx) fails error.Error,
+) -> Response {
+  database.write(request, caller, (state, tx) => {
+    viewer = access.viewer_for(caller, order_id)
+    was = viewer.order(state)
+    var returning = viewer.find_return(state, id), order = copy was
+    change(edit returning, edit order, tx)
+    response = http.json_of(200, view_return(id, returning, order, tx.now))
+    state.returns.put((order_id, id), Private(order_id, returning))
+    if order != was { state.orders.put(order_id, Private(order_id, order)) }
+    response
+  })
 }

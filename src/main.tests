@@ -1,8 +1,8 @@
 // These tests run the real server on a simulated network, disk and clock.
 import server/scenarios { Reply, anonymous }
 import ./scenes {
-  agent, customer, key_holder, load_terms, sale, sale_with_spend_offer, shop, staff_settings,
-  standard_policy, suit_offer,
+  agent, customer, key_holder, load_terms, open_return, sale, sale_with_spend_offer, shop,
+  staff_settings, standard_policy, suit_offer,
 }
 
 with scenarios
@@ -83,5 +83,37 @@ test "neither a customer nor an agent can do the shop's work" {
       expect caller.put("/orders/new", sale).status() == 403
       expect caller.post("/orders/ann/key", "").status() == 403
     }
+  })
+}
+
+test "a customer is questioned item by item" {
+  with_server(() => {
+    visit = open_return(customer("ann"), `[{"sku": "jacket"}, {"sku": "socks", "quantity": 2}]`)
+    expect visit.show().text_at("next.text") == "Why are you returning Jacket?"
+    expect visit.answer(0, `{"reason": "poor_fit"}`).text_at("next.field") == "condition"
+    expect visit.answer(0, `{"condition": "unused"}`).text_at("next.field") == "packaging"
+    expect visit.answer(0, `{"packaging": "opened"}`).json_at("next.choices")
+      == `["exchange","credit","refund"]`
+    expect refusal(visit.answer(0, `{"remedy": "repair"}`)) == "409 not_offered"
+    expect visit.answer(0, `{"remedy": "exchange"}`).text_at("next.field") == "replacement"
+    expect visit.answer(0, `{"replacement": "Size L"}`).int_at("next.item") == 1
+
+    expect visit.answer(1, `{"reason": "changed_mind", "condition": "used"}`).text_at("next.action")
+      == "drop_item"
+    expect visit.client.delete("{visit.path}/items/1").text_at("next.action") == "confirm"
+    expect visit.answer(each(-1, 1, 2), `{"reason": "faulty"}`).status() == 404
+    expect refusal(visit.client.delete("{visit.path}/items/0")) == "409 last_item"
+    expect visit.client.get("/orders/ann").text_at("returns.0.status") == "open"
+  })
+}
+
+test "a return holds only what the order has" {
+  with_server(() => {
+    ann = customer("ann")
+    too_many = `{"items": [{"sku": "socks", "quantity": 2}, {"sku": "socks", "quantity": 2}]}`
+    expect refusal(ann.post("/orders/ann/returns", too_many)) == "409 too_many"
+    expect refusal(ann.post("/orders/ann/returns", `{"items": [{"sku": "hat"}]}`))
+      == "422 unknown_sku"
+    expect ann.post("/orders/ann/returns", `{"items": []}`).status() == 400
   })
 }

@@ -34,3 +34,15 @@ pub fn Order.new(take sale: Sale, offers: [Offer], take policies: Map<Text, Poli
     else fail error.new(422, "the lines and offers come to {due} cents", code: "wrong_total")
   Order { sale, ledger, policies }
 }
+
+pub fn Order.policy_for(self, line: Size) -> read Policy {
+  @policies.get(@sale.lines[line].policy) else panic("an order has the policy of every line")
+}
+
+// The days since delivery, in UTC.
+pub fn Order.age(self, now: Moment) -> Int { time.days_between(@sale.delivered_on, time.date(now)) }
+
+// How many units of a line can still be sent back.
+pub fn Order.units_left(self, line: Size) -> Int {
+  @sale.lines[line].quantity - @ledger.returned.of(line).gone
+}

@@ -2,8 +2,10 @@
 import json { Json }
 import time
 import ./order { Order }
+import ./returns { Status }
 
 data LineView { sku: Text, name: Text, price_cents: Int, quantity: Int, returned: Int }
+data ReturnSummary { id: Text, status: Status }
 
 pub data OrderView {
   id: Text,
@@ -13,11 +15,12 @@ pub data OrderView {
   paid_cents: Int,
   refunded_cents: Int,
   credited_cents: Int,
+  returns: List<ReturnSummary>,
 }
 
 pub OrderView is Json
 
-pub fn view_order(id: Str, order: Order) -> OrderView {
+pub fn view_order(id: Str, order: Order, statuses: [(Text, Status)]) -> OrderView {
   lines = List.filled_by(order.sale.lines.size, at => {
     line = order.sale.lines[at]
     LineView {
@@ -37,5 +40,6 @@ pub fn view_order(id: Str, order: Order) -> OrderView {
     paid_cents: order.ledger.paid,
     refunded_cents: order.ledger.refunded,
     credited_cents: order.ledger.credited,
+    returns: statuses.map(row => ReturnSummary { id: row.0, status: row.1 }),
   }
 }

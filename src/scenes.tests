@@ -1,5 +1,5 @@
 // The callers and the shop's data that the scenes share.
-import server/scenarios { TestClient, as_user }
+import server/scenarios { Reply, TestClient, as_user }
 
 pub const staff_settings: List<Text> = [
   "SHOP_TOKENS=till:[REDACTED]till", "AGENT_TOKENS=agent:[REDACTED]agent",
@@ -61,4 +61,19 @@ pub fn key_holder(order_id: Str) -> TestClient {
 pub fn customer(order_id: Str, body: Str = sale) -> TestClient {
   expect shop().put("/orders/{order_id}", body).status() == 201
   key_holder(order_id)
+}
+
+// A return, and the customer whose it is.
+pub data Visit { client: TestClient, path: Text }
+
+pub fn open_return(client: TestClient, items: Str) -> Visit {
+  opened = client.post("/orders/{client.name}/returns", "\{\"items\": {items}}")
+  expect opened.status() == 201
+  Visit { client, path: "/orders/{client.name}/returns/{opened.text_at("id")}" }
+}
+
+pub fn Visit.show(self) -> Reply { @client.get(@path) }
+
+pub fn Visit.answer(self, item: Int, answers: Str) -> Reply {
+  @client.patch("{@path}/items/{item}", answers)
 }

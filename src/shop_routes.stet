@@ -44,16 +44,17 @@ fn put_offer(shop: Shop, request: Request, id: Id, offer: Offer) -> Response {
 fn put_order(shop: Shop, request: Request, order_id: Id, sale: Sale) -> Response {
   database.write(request, shop.caller, (state, _) => {
     if state.orders.has(order_id) {
-      order = access.viewer_for(shop.caller, order_id).order(state)
+      viewer = access.viewer_for(shop.caller, order_id)
+      order = viewer.order(state)
       if order.sale != sale {
         fail error.conflict("an order can't be changed", code: "order_exists")
       }
 
-      return http.json_of(200, view_order(order_id, order))
+      return http.json_of(200, view_order(order_id, order, viewer.statuses(state)))
     }
 
     order = new_order(state, sale)
-    response = http.json_of(201, view_order(order_id, order))
+    response = http.json_of(201, view_order(order_id, order, []))
     state.orders.insert(order_id, Private(order_id, order))
     response
   })

@@ -7,6 +7,7 @@ import ./access
 import ./offer { Offer }
 import ./order { Order }
 import ./policy { Policy }
+import ./returns { Return }
 
 // The hash of the key that lets an order's customer in.
 pub data OrderKey { hash: Text }
@@ -21,6 +22,7 @@ pub type State {
   pub policies: store.Table<Text, Policy> = store.Table(),
   pub offers: store.Table<Text, Offer> = store.Table(),
   pub orders: store.Table<Text, Private<Order>> = store.Table(),
+  pub returns: store.Table<(Text, Text), Private<Return>> = store.Table(),
   pub keys: store.Table<Text, OrderKey, store.InMemory, KeyIndexes> = store.Table(),
 }
 
@@ -36,7 +38,7 @@ pub State is saved_state.Stored {
 
   fn rules(before: State, after: State, edit tx: Tx) {
     // A new table won't compile until it's listed here.
-    State { policies, offers, orders, keys } = after
+    State { policies, offers, orders, returns, keys } = after
 
     is_shop = tx.role >= access.shop_role
     only_shop = policies.all_changes(before.policies, (_, _, _) => is_shop)
@@ -44,6 +46,17 @@ pub State is saved_state.Stored {
       and keys.all_changes(before.keys, (_, _, _) => is_shop)
       and orders.all_changes(before.orders, (_, was, _) => is_shop or was is not none)
     tx.guard_rule("only the shop loads terms, orders and keys", only_shop)
+
+    is_staff = tx.role >= access.agent_role
+    only_own = orders.all_changes(
+      before.orders,
+      (id, _, _) => is_staff or tx.user_id == access.customer_of(id),
+    )
+      and returns.all_changes(before.returns, ((id, _), _, now) => {
+        now?.owner == id and (is_staff or tx.user_id == access.customer_of(id))
+      })
+
+    tx.guard_rule("a customer changes only her own order and its returns", only_own)
 
     sale_is_fixed = orders.all_changes(before.orders, (id, was, now) => {
       order = now?.read(read_as(id)) else return false

@@ -1,0 +1,52 @@
+// Words the next thing that a customer has to do about a return.
+import json { Json }
+import ./item { Step }
+import ./order { Order }
+import ./policy { Condition, Packaging, Reason }
+import ./returns { Return }
+
+pub type Action = answer | drop_item | confirm
+
+// To answer, she sends `field` to the item, with one of `choices` if there are any.
+pub data Prompt {
+  action: Action,
+  text: Text,
+  item: Int? = none,
+  field: Text? = none,
+  choices: List<Text>? = none,
+}
+
+pub Prompt is Json
+
+pub fn next_prompt(returning: Return, order: Order, now: Moment) -> Prompt {
+  for (number, step) in returning.steps(order, now) {
+    name = order.sale.lines[returning.items[number].line].name
+    if prompt_for(step, name) is some(prompt) { return Prompt { ..prompt, item: number } }
+  }
+
+  Prompt { action: :confirm, text: "That's all we need. Confirm the return to get a packing list." }
+}
+
+fn prompt_for(step: Step, name: Str) -> Prompt? {
+  match step {
+    :ask(:reason) =>
+      question("reason", "Why are you returning {name}?", Reason.all.map(it => Text(it.name)))
+    :ask(:condition) =>
+      question("condition", "What condition is {name} in?", Condition.all.map(it => Text(it.name)))
+    :ask(:packaging) => question(
+      "packaging",
+      "How is the packaging of {name}?",
+      Packaging.all.map(it => Text(it.name)),
+    )
+    :choose(remedies) =>
+      question("remedy", "What would you like for {name}?", remedies.map(it => Text(it.name)))
+    :name_replacement =>
+      question("replacement", "Which size or kind of {name} should we send instead?", none)
+    :refused => Prompt { action: :drop_item, text: "The return policy doesn't cover {name}." }
+    :ready(_) => none
+  }
+}
+
+fn question(field: Str, text: Str, take choices: List<Text>?) -> Prompt {
+  Prompt { action: :answer, text, field, choices }
+}
