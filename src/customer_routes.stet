@@ -22,6 +22,8 @@ pub fn add_routes(edit router: http.Router<Text>) {
   router.read("GET /orders/:order_id/returns/:id", show_return)
   router.write("PATCH /orders/:order_id/returns/:id/items/:item", answer)
   router.write("DELETE /orders/:order_id/returns/:id/items/:item", drop_item)
+  router.write("POST /orders/:order_id/returns/:id/confirm", confirm)
+  router.write("POST /orders/:order_id/returns/:id/cancel", cancel)
 }
 
 fn show_order(caller: SignedIn<Text>, request: Request, order_id: Id) -> OrderView {
@@ -76,6 +78,18 @@ fn drop_item(
   item: Int,
 ) -> Response {
   change_return(caller, request, order_id, id, (edit returning, _, _) => returning.drop_item(item))
+}
+
+fn confirm(caller: SignedIn<Text>, request: Request, order_id: Id, id: Str) -> Response {
+  change_return(caller, request, order_id, id, (edit returning, edit order, tx) => {
+    returning.confirm(id, edit order, tx.user_id, tx.now)
+  })
+}
+
+fn cancel(caller: SignedIn<Text>, request: Request, order_id: Id, id: Str) -> Response {
+  change_return(caller, request, order_id, id, (edit returning, edit order, tx) => {
+    returning.cancel(id, edit order, tx.user_id, tx.now)
+  })
 }
 
 // Changes a return and its order together, and replies with the return.

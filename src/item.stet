@@ -26,7 +26,13 @@ pub data Packed {
   keeps_discount: Bool,
 }
 
-pub type Step = ask(Topic) | refused | choose(List<Remedy>) | name_replacement | ready(Packed)
+pub type Step =
+  | ask(Topic)
+  | refused
+  | choose(List<Remedy>)
+  | name_replacement
+  | ready(Packed)
+  | taken  // Another return has these units.
 
 // `age` is the number of days since delivery. A remedy that she chose earlier counts only while
 // it's still on offer.
@@ -90,6 +96,6 @@ pub fn Item.with_answers(self, answers: Answers, terms: Policy, age: Int) -> Ite
   match answered.step(terms, age) {
     :ask(topic) => fail error.conflict("the {topic} is needed first", code: "answer_needed")
     :refused | :choose(_) => fail error.conflict("that remedy isn't offered", code: "not_offered")
-    :name_replacement | :ready(_) => answered
+    :name_replacement | :ready(_) | :taken => answered
   }
 }

@@ -1,8 +1,9 @@
 // These tests run the real server on a simulated network, disk and clock.
-import server/scenarios { Reply, anonymous }
+import tasks
+import server/scenarios { Reply, anonymous, day, wait }
 import ./scenes {
-  agent, customer, key_holder, load_terms, open_return, sale, sale_with_spend_offer, shop,
-  staff_settings, standard_policy, suit_offer,
+  agent, answered, confirmed, customer, faulty, unwanted, key_holder, load_terms, open_return, sale,
+  sale_with_spend_offer, shop, staff_settings, standard_policy, suit_offer,
 }
 
 with scenarios
@@ -115,5 +116,63 @@ test "a return holds only what the order has" {
     expect refusal(ann.post("/orders/ann/returns", `{"items": [{"sku": "hat"}]}`))
       == "422 unknown_sku"
     expect ann.post("/orders/ann/returns", `{"items": []}`).status() == 400
+  })
+}
+
+fn refund(reply: Reply) -> Int { reply.int_at("amount.refund_cents") }
+
+test "she sees the amount before she confirms, and then gets a packing list" {
+  with_server(() => {
+    visit = open_return(customer("ann"), `[{"sku": "trousers"}, {"sku": "socks"}]`)
+    _ = visit.answer(0, unwanted)
+    expect refusal(visit.post("confirm")) == "409 not_ready"
+    quoted = visit.answer(1, `{"reason": "faulty", "remedy": "exchange", "replacement": "Blue"}`)
+    expect refund(quoted) == 2000 and quoted.int_at("amount.explanation.1.cents") == -2000
+
+    done = visit.post("confirm")
+    expect done.json_at("amount") == quoted.json_at("amount")
+    expect done.text_at("packing_list.lines.0.text")
+      == "1 × Trousers, in the original packaging, for refund"
+    expect done.text_at("packing_list.lines.1.text") == "1 × Socks, for exchange (Blue)"
+    expect refusal(visit.answer(0, faulty)) == "409 wrong_status"
+    expect refusal(visit.post("confirm")) == "409 wrong_status"
+  })
+}
+
+test "a quote allows for the returns that are ahead of it" {
+  with_server(() => {
+    ann = customer("ann")
+    (first, second) = (confirmed(ann, ["trousers"], unwanted), confirmed(ann, ["jacket"], unwanted))
+    expect refund(first.show()) == 2000 and refund(second.show()) == 6000
+    expect first.post("cancel").text_at("status") == "canceled"
+    expect refund(second.show()) == 4000
+    expect refusal(first.post("cancel")) == "409 wrong_status"
+  })
+}
+
+test "of two returns that race for one unit, one gets it, until it's canceled" {
+  with_server(() => {
+    ann = customer("ann")
+    visits = [answered(ann, ["jacket"], unwanted), answered(ann, ["jacket"], faulty)]
+    statuses = simulate(only: [], () => tasks.map_index(2, i => visits[i].post("confirm").status()))
+    expect statuses.sorted() == [200, 409]
+
+    winner = if statuses[0] == 200 { 0 } else { 1 }
+    expect visits[1 - winner].show().text_at("next.text") == "Jacket is already in another return."
+    _ = visits[winner].post("cancel")
+    expect visits[1 - winner].post("confirm").status() == 200
+  })
+}
+
+test "a window is judged when the return is confirmed" {
+  with_server(() => {
+    ann = customer("ann")
+    (early, late) = (answered(ann, ["jacket"], unwanted), answered(ann, ["socks"], unwanted))
+    wait(day * 30)
+    expect early.post("confirm").status() == 200
+    wait(day)
+    expect refund(early.show()) == 4000
+    expect refusal(late.post("confirm")) == "409 not_ready"
+    expect late.show().json_at("next.choices") == `["credit"]`
   })
 }

@@ -3,12 +3,14 @@ import error
 import json { Json }
 import time
 import server/store
-import ./ledger { Ledger }
+import ./item { Packed }
+import ./ledger { Ledger, Parcel }
 import ./money { Cents }
 import ./names { Id }
 import ./offer { Line, Offer, make_bill }
 import ./policy { Policy }
-import ./tally { Tally }
+import ./statement { Statement, settle_and_explain }
+import ./tally { Goods, Tally }
 
 pub type Lines = List<Line> where 1 <= it.size <= 100
 pub type OfferIds = List<Id> where it.size <= 100
@@ -17,7 +19,16 @@ pub type OfferIds = List<Id> where it.size <= 100
 pub data Sale { delivered_on: time.Date, paid_cents: Cents, lines: Lines, offers: OfferIds = [] }
 pub Sale is Json
 
-pub type Order { pub readonly sale: Sale, pub readonly ledger: Ledger, policies: Map<Text, Policy> }
+// A confirmed return that hasn't arrived. It holds its units, so no other return can have them.
+pub data Shipment { return_id: Text, items: List<Packed> }
+
+pub type Order {
+  pub readonly sale: Sale,
+  pub readonly ledger: Ledger,
+  pub readonly in_transit: List<Shipment> = [],  // in the order that they were confirmed
+  policies: Map<Text, Policy>,
+}
+
 pub Order is store.Row
 
 // `policies` has the policy of every line. Fails with 422 if the sale doesn't add up.
@@ -44,5 +55,49 @@ pub fn Order.age(self, now: Moment) -> Int { time.days_between(@sale.delivered_o
 
 // How many units of a line can still be sent back.
 pub fn Order.units_left(self, line: Size) -> Int {
-  @sale.lines[line].quantity - @ledger.returned.of(line).gone
+  held = @in_transit.sum(shipment => units_of(shipment.items, line))
+  @sale.lines[line].quantity - @ledger.returned.of(line).gone - held
+}
+
+fn units_of(items: [Packed], line: Size) -> Int {
+  items.sum(item => if item.line == line { Int(item.quantity) } else { 0 })
+}
+
+pub fn Order.hold(edit self, take shipment: Shipment) {
+  require shipment.items.all(item => units_of(shipment.items, item.line) <= @units_left(item.line))
+
+  @in_transit.push(shipment)
+}
+
+// Frees the units of a return that's in transit.
+pub fn Order.release(edit self, return_id: Str) -> Shipment {
+  @in_transit.remove(@place_in_transit(return_id))
+}
+
+pub fn Order.place_in_transit(self, return_id: Str) -> Size {
+  @in_transit.find_where(shipment => shipment.return_id == return_id)
+    else panic("a confirmed return is in transit")
+}
+
+// What these items will come to, if the first `ahead` shipments arrive before them. Nothing is owed
+// until they arrive, so a return that's never sent can't raise what another one pays.
+pub fn Order.quote(self, items: [Packed], ahead: Size) -> Statement {
+  var ledger = copy @ledger
+  _ = ledger.settle(parcel_of(@in_transit[..ahead].flat_map(shipment => shipment.items)))
+  settle_and_explain(edit ledger, @sale.lines, parcel_of(items))
+}
+
+// She still has an item after a repair or an exchange, so those leave the price alone.
+fn parcel_of(items: [Packed]) -> Parcel {
+  var parcel = Parcel {}
+  for item in items {
+    goods = Goods { line: item.line, quantity: item.quantity, is_faulty: item.keeps_discount }
+    match item.remedy {
+      :credit => parcel.for_credit.push(goods)
+      :refund => parcel.for_refund.push(goods)
+      :repair | :exchange => {}
+    }
+  }
+
+  parcel
 }

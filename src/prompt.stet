@@ -5,7 +5,7 @@ import ./order { Order }
 import ./policy { Condition, Packaging, Reason }
 import ./returns { Return }
 
-pub type Action = answer | drop_item | confirm
+pub type Action = answer | drop_item | confirm | send
 
 // To answer, she sends `field` to the item, with one of `choices` if there are any.
 pub data Prompt {
@@ -18,7 +18,15 @@ pub data Prompt {
 
 pub Prompt is Json
 
-pub fn next_prompt(returning: Return, order: Order, now: Moment) -> Prompt {
+pub fn next_prompt(returning: Return, order: Order, now: Moment) -> Prompt? {
+  match returning.status {
+    :open => open_prompt(returning, order, now)
+    :confirmed => Prompt { action: :send, text: "Send us what's on the packing list." }
+    :canceled => none
+  }
+}
+
+fn open_prompt(returning: Return, order: Order, now: Moment) -> Prompt {
   for (number, step) in returning.steps(order, now) {
     name = order.sale.lines[returning.items[number].line].name
     if prompt_for(step, name) is some(prompt) { return Prompt { ..prompt, item: number } }
@@ -43,6 +51,7 @@ fn prompt_for(step: Step, name: Str) -> Prompt? {
     :name_replacement =>
       question("replacement", "Which size or kind of {name} should we send instead?", none)
     :refused => Prompt { action: :drop_item, text: "The return policy doesn't cover {name}." }
+    :taken => Prompt { action: :drop_item, text: "{name} is already in another return." }
     :ready(_) => none
   }
 }

@@ -1,9 +1,11 @@
 // A return as callers see it.
 import json { Json }
+import ./item { Packed }
 import ./order { Order }
 import ./policy { Condition, Packaging, Reason, Remedy }
 import ./prompt { Prompt, next_prompt }
 import ./returns { Event, Return, Status }
+import ./statement { Statement }
 
 data ItemView {
   item: Int,
@@ -17,22 +19,47 @@ data ItemView {
   replacement: Text?,
 }
 
+data PackingLine { sku: Text, quantity: Int, remedy: Remedy, text: Text }
+data PackingList { reference: Text, lines: List<PackingLine> }
+
 pub data ReturnView {
   id: Text,
   status: Status,
   next: Prompt?,
   items: List<ItemView>,
+  packing_list: PackingList?,
+  amount: Statement?,
   history: List<Event>,
 }
 
 pub ReturnView is Json
 
 pub fn view_return(id: Str, returning: Return, order: Order, now: Moment) -> ReturnView {
+  var packing_list: PackingList? = none, amount: Statement? = none
+  match returning.status {
+    :open => if returning.packed(order, now) is some(items) {
+      amount = order.quote(items, ahead: order.in_transit.size)
+    }
+    :confirmed => {
+      place = order.place_in_transit(id)
+      items = order.in_transit[place].items
+      packing_list = PackingList {
+        reference: id,
+        lines: items.map(item => packing_line(item, order)),
+      }
+
+      amount = order.quote(items, ahead: place)
+    }
+    :canceled => {}
+  }
+
   ReturnView {
     id,
     status: returning.status,
     next: next_prompt(returning, order, now),
     items: view_items(returning, order),
+    packing_list,
+    amount,
     history: returning.history,
   }
 }
@@ -56,4 +83,13 @@ fn view_items(returning: Return, order: Order) -> List<ItemView> {
   }
 
   views
+}
+
+fn packing_line(item: Packed, order: Order) -> PackingLine {
+  line = order.sale.lines[item.line]
+  var text = "{item.quantity} × {line.name}"
+  if item.has_packaging { text += ", in the original packaging" }
+  text += ", for {item.remedy.name}"
+  if item.replacement is some(replacement) { text += " ({replacement})" }
+  PackingLine { sku: line.sku, quantity: item.quantity, remedy: item.remedy, text }
 }

@@ -1,12 +1,12 @@
 // A return: the items that a customer wants to send back from one order, and how far she has got.
 import error
 import json { Json }
-import ./item { Answers, Item, Step }
+import ./item { Answers, Item, Packed, Step }
 import ./names { Id }
-import ./order { Order }
+import ./order { Order, Shipment }
 import ./tally { Quantity }
 
-pub type Status = open
+pub type Status = open | confirmed | canceled
 
 // Who gave the return a status, and when.
 pub data Event { status: Status, by: Text, at: Moment }
@@ -55,6 +55,7 @@ pub fn Return.drop_item(edit self, number: Int) {
 
 // An item that can still be changed.
 fn Return.open_item(self, number: Int) -> Item {
+  @require_open()
   item = error.found(@items.get(number))
   if item.is_dropped { fail error.not_found() }
   item
@@ -65,8 +66,52 @@ pub fn Return.steps(self, order: Order, now: Moment) -> List<(Int, Step)> {
   var steps = List<(Int, Step)>()
   for number, item in @items {
     if item.is_dropped { continue }
-    steps.push((number, item.step(order.policy_for(item.line), order.age(now))))
+    is_taken = units_of(@items[..number + 1], item.line) > order.units_left(item.line)
+    step = if is_taken { :taken } else { item.step(order.policy_for(item.line), order.age(now)) }
+    steps.push((number, step))
   }
 
   steps
+}
+
+// Returns none until every item is ready.
+pub fn Return.packed(self, order: Order, now: Moment) -> List<Packed>? {
+  var all = List<Packed>()
+  for (_, step) in @steps(order, now) {
+    :ready(packed) = step else return none
+    all.push(packed)
+  }
+
+  all
+}
+
+// The policy's windows are judged now, so the parcel may take as long as it needs.
+pub fn Return.confirm(edit self, id: Str, edit order: Order, by: Str, now: Moment) {
+  @require_open()
+  items = @packed(order, now) else fail error.conflict("an item isn't ready", code: "not_ready")
+  order.hold(Shipment { return_id: id, items })
+  @move_to(:confirmed, by, now)
+}
+
+pub fn Return.cancel(edit self, id: Str, edit order: Order, by: Str, now: Moment) {
+  match @status {
+    :open => {}
+    :confirmed => _ = order.release(id)
+    :canceled => fail @wrong_status()
+  }
+
+  @move_to(:canceled, by, now)
+}
+
+fn Return.move_to(edit self, status: Status, by: Str, now: Moment) {
+  @status = status
+  @history.push(Event { status, by, at: now })
+}
+
+fn Return.require_open(self) {
+  if @status is not :open { fail @wrong_status() }
+}
+
+fn Return.wrong_status(self) -> error.Error {
+  error.conflict("the return is {@status}", code: "wrong_status")
 }

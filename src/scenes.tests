@@ -77,3 +77,24 @@ pub fn Visit.show(self) -> Reply { @client.get(@path) }
 pub fn Visit.answer(self, item: Int, answers: Str) -> Reply {
   @client.patch("{@path}/items/{item}", answers)
 }
+
+pub fn Visit.post(self, step: Str) -> Reply { @client.post("{@path}/{step}", "") }
+
+pub const unwanted =
+  `{"reason": "changed_mind", "condition": "unused", "packaging": "sealed", "remedy": "refund"}`
+
+pub const faulty = `{"reason": "faulty", "remedy": "refund"}`
+
+// A return of one unit of each product, with the same answers for all, that's ready to confirm.
+pub fn answered(client: TestClient, skus: [Str], answers: Str) -> Visit {
+  items = skus.map(sku => "\{\"sku\": \"{sku}\"}")
+  visit = open_return(client, "[{items.join(",")}]")
+  for item in 0..skus.size { expect visit.answer(item, answers).status() == 200 }
+  visit
+}
+
+pub fn confirmed(client: TestClient, skus: [Str], answers: Str) -> Visit {
+  visit = answered(client, skus, answers)
+  expect visit.post("confirm").status() == 200
+  visit
+}
