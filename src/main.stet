@@ -7,6 +7,7 @@ import server/http
 import server/private_rows
 import server/saved_state
 import ./access
+import ./agent_routes
 import ./customer_routes
 import ./shop_routes
 import ./state { database }
@@ -17,6 +18,7 @@ claim never uses private_rows.read_as except [access.viewer_for, state.State.rul
 fn add_routes(edit router: http.Router<Text>) {
   shop_routes.add_routes(edit router)
   customer_routes.add_routes(edit router)
+  agent_routes.add_routes(edit router)
   router.health("/healthz", () => true)
 }
 

@@ -74,6 +74,12 @@ pub fn Order.release(edit self, return_id: Str) -> Shipment {
   @in_transit.remove(@place_in_transit(return_id))
 }
 
+// Records what's owed for a return that has arrived.
+pub fn Order.receive(edit self, return_id: Str) -> Statement {
+  shipment = @release(return_id)
+  settle_and_explain(edit @ledger, @sale.lines, parcel_of(shipment.items))
+}
+
 pub fn Order.place_in_transit(self, return_id: Str) -> Size {
   @in_transit.find_where(shipment => shipment.return_id == return_id)
     else panic("a confirmed return is in transit")

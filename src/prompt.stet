@@ -22,7 +22,7 @@ pub fn next_prompt(returning: Return, order: Order, now: Moment) -> Prompt? {
   match returning.status {
     :open => open_prompt(returning, order, now)
     :confirmed => Prompt { action: :send, text: "Send us what's on the packing list." }
-    :canceled => none
+    :received | :canceled => none
   }
 }
 

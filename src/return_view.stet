@@ -50,6 +50,7 @@ pub fn view_return(id: Str, returning: Return, order: Order, now: Moment) -> Ret
 
       amount = order.quote(items, ahead: place)
     }
+    :received => amount = returning.settlement
     :canceled => {}
   }
 

@@ -4,15 +4,21 @@ import json { Json }
 import ./item { Answers, Item, Packed, Step }
 import ./names { Id }
 import ./order { Order, Shipment }
+import ./statement { Statement }
 import ./tally { Quantity }
 
-pub type Status = open | confirmed | canceled
+pub type Status = open | confirmed | received | canceled
 
 // Who gave the return a status, and when.
 pub data Event { status: Status, by: Text, at: Moment }
 pub Event is Json
 
-pub data Return { status: Status, items: List<Item>, history: List<Event> }
+pub data Return {
+  status: Status,
+  items: List<Item>,
+  history: List<Event>,
+  settlement: Statement? = none,  // what the shop owes, once the return is received
+}
 
 pub data Wanted { sku: Id, quantity: Quantity = 1 }
 pub Wanted is Json
@@ -93,11 +99,17 @@ pub fn Return.confirm(edit self, id: Str, edit order: Order, by: Str, now: Momen
   @move_to(:confirmed, by, now)
 }
 
+pub fn Return.receive(edit self, id: Str, edit order: Order, by: Str, now: Moment) {
+  if @status is not :confirmed { fail @wrong_status() }
+  @settlement = order.receive(id)
+  @move_to(:received, by, now)
+}
+
 pub fn Return.cancel(edit self, id: Str, edit order: Order, by: Str, now: Moment) {
   match @status {
     :open => {}
     :confirmed => _ = order.release(id)
-    :canceled => fail @wrong_status()
+    :received | :canceled => fail @wrong_status()
   }
 
   @move_to(:canceled, by, now)

@@ -98,3 +98,5 @@ pub fn confirmed(client: TestClient, skus: [Str], answers: Str) -> Visit {
   expect visit.post("confirm").status() == 200
   visit
 }
+
+pub fn Visit.receive(self) -> Reply { agent().post("{@path}/receive", "") }
