@@ -1,18 +1,21 @@
 // One item of a return: some units of a line, which share a set of answers.
 import error
 import json { Json }
+import ./exception { Decision, Exception, Plea }
 import ./interview { Facts, Topic, assess, could_be }
 import ./names { Title }
 import ./policy { Case, Condition, Packaging, Policy, Reason, Remedy }
 import ./tally { Quantity }
 
-// A dropped item stays in its return, so that the others keep their numbers.
+// A dropped item stays in its return, so that the others keep their numbers, and its exceptions
+// stay on record.
 pub data Item {
   line: Size,
   quantity: Quantity,
   facts: Facts = Facts {},
   remedy: Remedy? = none,
   replacement: Title? = none,
+  exceptions: List<Exception> = [],
   is_dropped: Bool = false,
 }
 
@@ -29,6 +32,7 @@ pub data Packed {
 pub type Step =
   | ask(Topic)
   | refused
+  | await_agent
   | choose(List<Remedy>)
   | name_replacement
   | ready(Packed)
@@ -37,25 +41,32 @@ pub type Step =
 // `age` is the number of days since delivery. A remedy that she chose earlier counts only while
 // it's still on offer.
 pub fn Item.step(self, terms: Policy, age: Int) -> Step {
+  // A remedy comes from the policy or from an agent, and so does keeping the discount.
+  claim if result is :ready(packed) {
+    @is_granted(packed.remedy) or every case: Case {
+      if could_be(@facts, case) and case.age == age { terms.allows(case, packed.remedy) }
+    }
+  }
+
   claim if result is :ready(packed) {
     packed.line == @line
       and packed.quantity == @quantity
       and @remedy == packed.remedy
       and @facts.reason is some(reason)
-      and packed.keeps_discount == reason.is_fault
-      and every case: Case {
-        if could_be(@facts, case) and case.age == age { terms.allows(case, packed.remedy) }
-      }
+      and packed.keeps_discount == (reason.is_fault or @is_granted_discount(packed.remedy))
   }
 
-  offered = match assess(terms, @facts, age) {
+  allowed = match assess(terms, @facts, age) {
     :ask(topic) => return :ask(topic)
     :offer(remedies) => remedies
   }
 
-  if offered.is_empty() { return :refused }
-  remedy = @remedy else return :choose(offered)
-  if not offered.has(remedy) { return :choose(offered) }
+  offered = Remedy.all.filter(each => allowed.has(each) or @is_granted(each))
+  remedy = offered.first_where(each => @remedy == each) else {
+    if @pending_exception() is not none { return :await_agent }
+    return if offered.is_empty() { :refused } else { :choose(offered) }
+  }
+
   if remedy is :exchange and @replacement is none { return :name_replacement }
   reason = @facts.reason else panic("nothing is offered without a reason")
   :ready(Packed {
@@ -64,8 +75,21 @@ pub fn Item.step(self, terms: Policy, age: Int) -> Step {
     remedy,
     replacement: if remedy is :exchange { @replacement } else { none },
     has_packaging: @facts.packaging is some(:sealed | :opened),
-    keeps_discount: reason.is_fault,
+    keeps_discount: reason.is_fault or @is_granted_discount(remedy),
   })
+}
+
+fn Item.is_granted(self, remedy: Remedy) -> Bool {
+  @exceptions.any(exception => exception.grants(remedy, @facts))
+}
+
+fn Item.is_granted_discount(self, remedy: Remedy) -> Bool {
+  @exceptions.any(exception => exception.grants(remedy, @facts) and exception.plea.keeps_discount)
+}
+
+// The position of the exception that's waiting for an agent.
+pub fn Item.pending_exception(self) -> Size? {
+  @exceptions.find_last_where(exception => exception.is_pending(@facts))
 }
 
 // Any of an item's answers. Those that are left out stay as they were.
@@ -94,8 +118,33 @@ pub fn Item.with_answers(self, answers: Answers, terms: Policy, age: Int) -> Ite
 
   if answers.remedy is none { return answered }
   match answered.step(terms, age) {
-    :ask(topic) => fail error.conflict("the {topic} is needed first", code: "answer_needed")
-    :refused | :choose(_) => fail error.conflict("that remedy isn't offered", code: "not_offered")
+    :ask(topic) => fail answer_needed(topic)
+    :refused | :await_agent | :choose(_) =>
+      fail error.conflict("that remedy isn't offered", code: "not_offered")
     :name_replacement | :ready(_) | :taken => answered
   }
+}
+
+fn answer_needed(topic: Topic) -> error.Error {
+  error.conflict("the {topic} is needed first", code: "answer_needed")
+}
+
+// This clears her remedy, so that the return can't be confirmed by accident while she waits.
+pub fn Item.with_plea(self, plea: Plea, terms: Policy, age: Int, by: Str, now: Moment) -> Item {
+  if assess(terms, @facts, age) is :ask(topic) { fail answer_needed(topic) }
+  if @pending_exception() is not none {
+    fail error.conflict("the item is already waiting for an agent", code: "already_pending")
+  }
+
+  exception = Exception { plea, facts: @facts, by, at: now }
+  Item { ..self, remedy: none, exceptions: @exceptions + [exception] }
+}
+
+// The agent names the exception, so that the decision can't land on one that he hasn't read.
+pub fn Item.decide(edit self, number: Int, take decision: Decision) {
+  if not error.found(@exceptions.get(number)).is_pending(@facts) {
+    fail error.conflict("the exception has been decided, or has lapsed", code: "not_pending")
+  }
+
+  @exceptions[number].decision = decision
 }

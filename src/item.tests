@@ -13,6 +13,15 @@ fn answered(all: [Answers]) -> Item {
   item
 }
 
+fn Item.pleading(self, remedy: Remedy, keeps_discount: Bool = false) -> Item {
+  @with_plea(Plea { remedy, keeps_discount, note: "Please" }, terms, 0, "ann", Moment.epoch())
+}
+
+fn Item.decided(take self, is_approved: Bool) -> Item {
+  @decide(0, Decision { is_approved, note: "Seen", by: "bo", at: Moment.epoch() })
+  self
+}
+
 const unused_poor_fit = Answers { reason: :poor_fit, condition: :unused }
 
 test "a remedy has to be on offer" {
@@ -35,4 +44,36 @@ test "a remedy is lost when the answers change, or its window closes" {
   expect answered([chosen]).step(terms, 365) is :ready(Packed { keeps_discount: true, .. })
   expect answered([chosen]).step(terms, 366) == :refused
   expect answered([chosen, unused_poor_fit]).step(terms, 0) == :choose([:exchange])
+}
+
+test "an exception adds its remedy only once it's approved" {
+  waiting = answered([Answers { reason: :poor_fit, condition: :used }]).pleading(:credit)
+  expect waiting.step(terms, 0) == :await_agent
+  expect waiting.pleading(:refund) fails error.Error { code: "already_pending", .. }
+  expect waiting.decided(false).step(terms, 0) == :refused
+  expect waiting.decided(true).step(terms, 0) == :choose([:credit])
+  expect waiting.decided(false).decided(true) fails error.Error { code: "not_pending", .. }
+}
+
+test "an exception needs the policy's questions answered, and lapses if the answers change" {
+  expect answered([Answers { reason: :poor_fit }]).pleading(:credit) fails error.Error {
+    code: "answer_needed",
+    ..,
+  }
+
+  waiting = answered([Answers { reason: :poor_fit, condition: :used }]).pleading(:credit)
+  damaged = Answers { condition: :damaged }
+  expect waiting.decided(true).with_answers(damaged, terms, 0).step(terms, 0) == :refused
+  expect waiting.with_answers(damaged, terms, 0).decided(true) fails error.Error {
+    code: "not_pending",
+    ..,
+  }
+}
+
+test "an agent can let her keep her discount" {
+  keeps_discount = each(true, false)
+  approved = answered([unused_poor_fit]).pleading(:refund, keeps_discount).decided(true)
+  expect approved.with_answers(Answers { remedy: :refund }, terms, 0).step(terms, 0)
+      is :ready(packed)
+    and packed.keeps_discount == keeps_discount
 }

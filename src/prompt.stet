@@ -5,7 +5,7 @@ import ./order { Order }
 import ./policy { Condition, Packaging, Reason }
 import ./returns { Return }
 
-pub type Action = answer | drop_item | confirm | send
+pub type Action = answer | drop_item | wait | confirm | send
 
 // To answer, she sends `field` to the item, with one of `choices` if there are any.
 pub data Prompt {
@@ -27,7 +27,8 @@ pub fn next_prompt(returning: Return, order: Order, now: Moment) -> Prompt? {
 }
 
 fn open_prompt(returning: Return, order: Order, now: Moment) -> Prompt {
-  for (number, step) in returning.steps(order, now) {
+  // She can get on with the other items while one waits for an agent.
+  for (number, step) in returning.steps(order, now).sorted_by(each => each.1 is :await_agent) {
     name = order.sale.lines[returning.items[number].line].name
     if prompt_for(step, name) is some(prompt) { return Prompt { ..prompt, item: number } }
   }
@@ -50,7 +51,11 @@ fn prompt_for(step: Step, name: Str) -> Prompt? {
       question("remedy", "What would you like for {name}?", remedies.map(it => Text(it.name)))
     :name_replacement =>
       question("replacement", "Which size or kind of {name} should we send instead?", none)
-    :refused => Prompt { action: :drop_item, text: "The return policy doesn't cover {name}." }
+    :refused => Prompt {
+      action: :drop_item,
+      text: "The return policy doesn't cover {name}. Drop it, or ask for an exception.",
+    }
+    :await_agent => Prompt { action: :wait, text: "An agent will look at {name}." }
     :taken => Prompt { action: :drop_item, text: "{name} is already in another return." }
     :ready(_) => none
   }

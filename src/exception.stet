@@ -1,0 +1,38 @@
+// A request to go beyond the policy for one item, and an agent's answer to it.
+import json { Json }
+import ./interview { Facts }
+import ./policy { Remedy }
+
+pub type Note = Text
+  where it.size <= 500 and not it.is_blank(), "must be 1 to 500 bytes, and not blank"
+
+// With `keeps_discount`, the item is priced as if it were faulty. An exception never names an
+// amount, so it can't take an order past what was paid.
+pub data Plea { remedy: Remedy, keeps_discount: Bool = false, note: Note }
+pub Plea is Json
+
+pub data Decision { is_approved: Bool, note: Note, by: Text, at: Moment }
+pub Decision is Json
+
+// `facts` are what the customer had said when she asked.
+pub data Exception { plea: Plea, facts: Facts, by: Text, at: Moment, decision: Decision? = none }
+
+// An exception is about what the agent was told, so it lapses if she changes any of that.
+pub fn Exception.applies_to(self, facts: Facts) -> Bool {
+  @facts.reason == facts.reason
+    and (@facts.condition is none or @facts.condition == facts.condition)
+    and (@facts.packaging is none or @facts.packaging == facts.packaging)
+}
+
+pub fn Exception.is_pending(self, facts: Facts) -> Bool { @decision is none and @applies_to(facts) }
+
+pub fn Exception.grants(self, remedy: Remedy, facts: Facts) -> Bool {
+  claim if result {
+    @decision is some(decision)
+      and decision.is_approved
+      and @plea.remedy == remedy
+      and @facts.reason == facts.reason
+  }
+
+  @decision?.is_approved == true and @plea.remedy == remedy and @applies_to(facts)
+}
