@@ -6,10 +6,12 @@ import server/private_rows { Private }
 import server/saved_state { Tx }
 import server/verbs { Verbs }
 import ./access
+import ./exception { Note, Plea }
 import ./item { Answers }
 import ./names { Id }
 import ./order { Order }
 import ./order_view { OrderView, view_order }
+import ./policy { Remedy }
 import ./return_view { ReturnView, view_return }
 import ./returns { Return, Wanted }
 import ./state { database }
@@ -22,6 +24,7 @@ pub fn add_routes(edit router: http.Router<Text>) {
   router.read("GET /orders/:order_id/returns/:id", show_return)
   router.write("PATCH /orders/:order_id/returns/:id/items/:item", answer)
   router.write("DELETE /orders/:order_id/returns/:id/items/:item", drop_item)
+  router.write("POST /orders/:order_id/returns/:id/items/:item/exceptions", ask_for_exception)
   router.write("POST /orders/:order_id/returns/:id/confirm", confirm)
   router.write("POST /orders/:order_id/returns/:id/cancel", cancel)
 }
@@ -78,6 +81,22 @@ fn drop_item(
   item: Int,
 ) -> Response {
   change_return(caller, request, order_id, id, (edit returning, _, _) => returning.drop_item(item))
+}
+
+data NewPlea is Json { remedy: Remedy, keeps_discount: Bool = false, note: Note }
+
+fn ask_for_exception(
+  caller: SignedIn<Text>,
+  request: Request,
+  order_id: Id,
+  id: Str,
+  item: Int,
+  new: NewPlea,
+) -> Response {
+  plea = Plea { remedy: new.remedy, keeps_discount: new.keeps_discount, note: new.note }
+  change_return(caller, request, order_id, id, (edit returning, edit order, tx) => {
+    returning.plead(item, plea, order, tx.user_id, tx.now)
+  })
 }
 
 fn confirm(caller: SignedIn<Text>, request: Request, order_id: Id, id: Str) -> Response {

@@ -1,5 +1,6 @@
 // Decides what to ask about an item next. A question is asked only if its answer could change the
 // remedies on offer, so the policy alone decides how long the interview is.
+import json { Json }
 import ./policy { Case, Condition, Packaging, Policy, Reason, Remedy }
 
 // What the customer has said about an item so far.
@@ -8,6 +9,8 @@ pub data Facts {
   condition: Condition? = none,
   packaging: Packaging? = none,
 }
+
+pub Facts is Json
 
 pub type Topic = reason | condition | packaging
 pub type Finding = ask(Topic) | offer(List<Remedy>)

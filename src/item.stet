@@ -63,7 +63,7 @@ pub fn Item.step(self, terms: Policy, age: Int) -> Step {
 
   offered = Remedy.all.filter(each => allowed.has(each) or @is_granted(each))
   remedy = offered.first_where(each => @remedy == each) else {
-    if @pending_exception() is not none { return :await_agent }
+    if @awaits_agent() { return :await_agent }
     return if offered.is_empty() { :refused } else { :choose(offered) }
   }
 
@@ -87,10 +87,7 @@ fn Item.is_granted_discount(self, remedy: Remedy) -> Bool {
   @exceptions.any(exception => exception.grants(remedy, @facts) and exception.plea.keeps_discount)
 }
 
-// The position of the exception that's waiting for an agent.
-pub fn Item.pending_exception(self) -> Size? {
-  @exceptions.find_last_where(exception => exception.is_pending(@facts))
-}
+fn Item.awaits_agent(self) -> Bool { @exceptions.any(exception => exception.is_pending(@facts)) }
 
 // Any of an item's answers. Those that are left out stay as they were.
 pub data Answers {
@@ -132,7 +129,7 @@ fn answer_needed(topic: Topic) -> error.Error {
 // This clears her remedy, so that the return can't be confirmed by accident while she waits.
 pub fn Item.with_plea(self, plea: Plea, terms: Policy, age: Int, by: Str, now: Moment) -> Item {
   if assess(terms, @facts, age) is :ask(topic) { fail answer_needed(topic) }
-  if @pending_exception() is not none {
+  if @awaits_agent() {
     fail error.conflict("the item is already waiting for an agent", code: "already_pending")
   }
 

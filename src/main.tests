@@ -256,3 +256,47 @@ test "whatever fails, an acknowledged receipt is kept, and a retry doesn't pay t
     expect visits.sum(visit => refund(visit.show())) == 8000
   })
 }
+
+const worn = `{"reason": "poor_fit", "condition": "used"}`
+const plea = `{"remedy": "refund", "keeps_discount": true, "note": "Worn once"}`
+
+test "an agent approves an exception, which goes on record" {
+  with_server(() => {
+    ann = customer("ann")
+    visit = answered(ann, ["trousers"], worn)
+    expect visit.plead(0, plea).text_at("next.action") == "wait"
+    expect refusal(visit.answer(0, `{"remedy": "refund"}`)) == "409 not_offered"
+    expect visit.decide(ann, 0, true).status() == 403
+    expect visit.decide(agent(), 0, true).json_at("next.choices") == `["refund"]`
+
+    _ = visit.answer(0, `{"remedy": "refund"}`)
+    _ = visit.post("confirm")
+    done = visit.receive()
+    expect refund(done) == 3200
+    expect done.text_at("exceptions.0.status") == "approved"
+    expect done.text_at("exceptions.0.by") == "order:ann"
+    expect done.text_at("exceptions.0.answers.condition") == "used"
+    expect done.text_at("exceptions.0.decision.by") == "agent:agent"
+  })
+}
+
+test "she goes on with other items while she waits, and a dropped item's exception lapses" {
+  with_server(() => {
+    visit = answered(customer("ann"), ["trousers", "jacket"], worn)
+    expect visit.plead(0, plea).int_at("next.item") == 1
+    expect visit.client.delete("{visit.path}/items/0").text_at("exceptions.0.status") == "lapsed"
+    expect visit.decide(agent(), 0, true).status() == 404
+  })
+}
+
+test "of two decisions at once, one stands" {
+  with_server(() => {
+    visit = answered(customer("ann"), ["trousers"], worn)
+    _ = visit.plead(0, plea)
+    statuses =
+      simulate(only: [], () => tasks.map_index(2, i => visit.decide(agent(), 0, i == 0).status()))
+    expect statuses.sorted() == [200, 409]
+    expected = if statuses[0] == 200 { "approved" } else { "declined" }
+    expect visit.show().text_at("exceptions.0.status") == expected
+  })
+}

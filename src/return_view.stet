@@ -1,5 +1,7 @@
 // A return as callers see it.
 import json { Json }
+import ./exception { Decision, Plea }
+import ./interview { Facts }
 import ./item { Packed }
 import ./order { Order }
 import ./policy { Condition, Packaging, Reason, Remedy }
@@ -19,6 +21,20 @@ data ItemView {
   replacement: Text?,
 }
 
+type ExceptionStatus = pending | approved | declined | lapsed
+
+data ExceptionView {
+  item: Int,
+  exception: Int,
+  sku: Text,
+  status: ExceptionStatus,
+  asked_for: Plea,
+  answers: Facts,
+  by: Text,
+  at: Moment,
+  decision: Decision?,
+}
+
 data PackingLine { sku: Text, quantity: Int, remedy: Remedy, text: Text }
 data PackingList { reference: Text, lines: List<PackingLine> }
 
@@ -27,6 +43,7 @@ pub data ReturnView {
   status: Status,
   next: Prompt?,
   items: List<ItemView>,
+  exceptions: List<ExceptionView>,
   packing_list: PackingList?,
   amount: Statement?,
   history: List<Event>,
@@ -59,6 +76,7 @@ pub fn view_return(id: Str, returning: Return, order: Order, now: Moment) -> Ret
     status: returning.status,
     next: next_prompt(returning, order, now),
     items: view_items(returning, order),
+    exceptions: view_exceptions(returning, order),
     packing_list,
     amount,
     history: returning.history,
@@ -81,6 +99,31 @@ fn view_items(returning: Return, order: Order) -> List<ItemView> {
       remedy: item.remedy,
       replacement: item.replacement,
     })
+  }
+
+  views
+}
+
+// Every exception that was asked for, even on an item that has been dropped since.
+fn view_exceptions(returning: Return, order: Order) -> List<ExceptionView> {
+  var views = List<ExceptionView>()
+  for item_number, item in returning.items {
+    for number, exception in item.exceptions {
+      views.push(ExceptionView {
+        item: item_number,
+        exception: number,
+        sku: order.sale.lines[item.line].sku,
+        status: match exception.decision {
+          some(decision) => if decision.is_approved { :approved } else { :declined }
+          none => if returning.is_pending(item, exception) { :pending } else { :lapsed }
+        },
+        asked_for: exception.plea,
+        answers: exception.facts,
+        by: exception.by,
+        at: exception.at,
+        decision: exception.decision,
+      })
+    }
   }
 
   views

@@ -1,11 +1,14 @@
 // A return: the items that a customer wants to send back from one order, and how far she has got.
 import error
 import json { Json }
+import ./exception { Decision, Exception, Plea }
 import ./item { Answers, Item, Packed, Step }
 import ./names { Id }
 import ./order { Order, Shipment }
 import ./statement { Statement }
 import ./tally { Quantity }
+
+const max_exceptions = 200
 
 pub type Status = open | confirmed | received | canceled
 
@@ -48,6 +51,25 @@ fn units_of(items: [Item], line: Size) -> Int {
 pub fn Return.answer(edit self, number: Int, answers: Answers, order: Order, now: Moment) {
   item = @open_item(number)
   @items[number] = item.with_answers(answers, order.policy_for(item.line), order.age(now))
+}
+
+pub fn Return.plead(edit self, number: Int, plea: Plea, order: Order, by: Str, now: Moment) {
+  item = @open_item(number)
+  if @items.sum(each => each.exceptions.size) >= max_exceptions {
+    fail error.conflict("this return has too many exceptions", code: "too_many_exceptions")
+  }
+
+  @items[number] = item.with_plea(plea, order.policy_for(item.line), order.age(now), by, now)
+}
+
+pub fn Return.decide(edit self, number: Int, exception: Int, take decision: Decision) {
+  _ = @open_item(number)
+  @items[number].decide(exception, decision)
+}
+
+// Whether an agent can still decide this exception.
+pub fn Return.is_pending(self, item: Item, exception: Exception) -> Bool {
+  @status is :open and not item.is_dropped and exception.is_pending(item.facts)
 }
 
 pub fn Return.drop_item(edit self, number: Int) {

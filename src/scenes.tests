@@ -100,3 +100,12 @@ pub fn confirmed(client: TestClient, skus: [Str], answers: Str) -> Visit {
 }
 
 pub fn Visit.receive(self) -> Reply { agent().post("{@path}/receive", "") }
+
+pub fn Visit.plead(self, item: Int, plea: Str) -> Reply {
+  @client.post("{@path}/items/{item}/exceptions", plea)
+}
+
+pub fn Visit.decide(self, by: TestClient, item: Int, is_approved: Bool) -> Reply {
+  decision = "\{\"is_approved\": {is_approved}, \"note\": \"Seen for {@client.name}\"}"
+  by.post("{@path}/items/{item}/exceptions/0/decision", decision)
+}
