@@ -6,13 +6,39 @@ import ./access { Agent }
 import ./customer_routes { change_return }
 import ./exception { Decision, Note }
 import ./names { Id }
+import ./returns { Queue }
+import ./state { database }
 
 pub fn add_routes(edit router: http.Router<Text>) {
+  router.read("GET /returns", list_queue)
   router.write("POST /orders/:order_id/returns/:id/receive", receive)
   router.write(
     "POST /orders/:order_id/returns/:id/items/:item/exceptions/:exception/decision",
     decide,
   )
+}
+
+type PageSize = Int where 1 <= it <= 200
+data Listing is http.Query { queue: Queue, from: Text = "", limit: PageSize = 50 }
+
+data Queued { order: Text, id: Text, since: Moment }
+data QueuePage { returns: List<Queued>, next: Text? }
+QueuePage is Json { writes_null = true }
+
+// Oldest first.
+fn list_queue(agent: Agent, request: Request, listing: Listing) -> QueuePage {
+  database.read(request, state => {
+    rows = state.returns.all_by(it => it.queue).under(listing.queue.name)
+    page = rows.page<Queued>(listing.from, listing.limit, ((order, id), _) => {
+      Queued {
+        order,
+        id,
+        since: access.viewer_for(agent.caller, order).find_return(state, id).since(),
+      }
+    })
+
+    QueuePage { returns: page.items, next: page.next }
+  })
 }
 
 fn receive(agent: Agent, request: Request, order_id: Id, id: Str) -> Response {

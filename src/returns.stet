@@ -149,3 +149,21 @@ fn Return.require_open(self) {
 fn Return.wrong_status(self) -> error.Error {
   error.conflict("the return is {@status}", code: "wrong_status")
 }
+
+// The lists that staff work from: exceptions to decide, parcels to expect, and remedies to give.
+pub type Queue = exceptions | in_transit | received
+
+pub fn Return.queue(self) -> Queue? {
+  match @status {
+    :open => {
+      is_waiting = @items.any(item => item.exceptions.any(each => @is_pending(item, each)))
+      if is_waiting { :exceptions } else { none }
+    }
+    :confirmed => :in_transit
+    :received => :received
+    :canceled => none
+  }
+}
+
+// When the return got its status.
+pub fn Return.since(self) -> Moment { @history.last()?.at else panic("opening it is an event") }

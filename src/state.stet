@@ -17,12 +17,22 @@ pub KeyIndexes is store.Indexes<Text, OrderKey> {
   fn add_keys(edit self, _order_id: Text, key: OrderKey) { @hash.add_unique(key.hash) }
 }
 
+pub data ReturnIndexes { queue: store.Index<(Text, Moment)> }
+
+pub ReturnIndexes is store.Indexes<(Text, Text), Private<Return>> {
+  fn add_keys(edit self, _key: (Text, Text), stored: Private<Return>) {
+    returning = stored.read_for_index(@queue)
+    if returning.queue() is some(queue) { @queue.add((queue.name, returning.since())) }
+  }
+}
+
 // A private row's owner is its order's id.
 pub type State {
   pub policies: store.Table<Text, Policy> = store.Table(),
   pub offers: store.Table<Text, Offer> = store.Table(),
   pub orders: store.Table<Text, Private<Order>> = store.Table(),
-  pub returns: store.Table<(Text, Text), Private<Return>> = store.Table(),
+  pub returns: store.Table<(Text, Text), Private<Return>, store.InMemory, ReturnIndexes> =
+    store.Table(),
   pub keys: store.Table<Text, OrderKey, store.InMemory, KeyIndexes> = store.Table(),
 }
 
