@@ -5,6 +5,7 @@ import server/auth
 import server/config
 import server/http
 import server/private_rows { Reader }
+import server/saved_state { Tx }
 import server/verbs
 import ./order { Order }
 import ./returns { Return, Status }
@@ -37,6 +38,10 @@ pub fn sign_in(staff: StaffTokens, request: http.SignInRequest) -> auth.SignIn<T
     (order_id, _) = database.state().keys.find(it => it.hash, codec.hex(hash)) else return :unknown
     :found(customer_of(order_id), 0)
   })
+}
+
+pub fn may_change(tx: Tx, order_id: Str) -> Bool {
+  tx.role >= agent_role or tx.user_id == customer_of(order_id)
 }
 
 // The right to read one order's rows.

@@ -8,6 +8,7 @@ import ./offer { Offer }
 import ./order { Order }
 import ./policy { Policy }
 import ./returns { Return }
+import ./safeguards { given_back, is_closed, is_within_quantities, keeps_the_record, paid_out }
 
 // The hash of the key that lets an order's customer in.
 pub data OrderKey { hash: Text }
@@ -58,21 +59,62 @@ pub State is saved_state.Stored {
     tx.guard_rule("only the shop loads terms, orders and keys", only_shop)
 
     is_staff = tx.role >= access.agent_role
-    only_own = orders.all_changes(
+    own_order = orders.all_changes(
       before.orders,
-      (id, _, _) => is_staff or tx.user_id == access.customer_of(id),
+      (id, _, now) => now?.owner == id and access.may_change(tx, id),
     )
-      and returns.all_changes(before.returns, ((id, _), _, now) => {
-        now?.owner == id and (is_staff or tx.user_id == access.customer_of(id))
-      })
-
-    tx.guard_rule("a customer changes only her own order and its returns", only_own)
+    own_returns = returns.all_changes(
+      before.returns,
+      ((id, _), _, now) => now?.owner == id and access.may_change(tx, id),
+    )
+    tx.guard_rule(
+      "a row stays with its order, and only its customer or staff change it",
+      own_order and own_returns,
+    )
 
     sale_is_fixed = orders.all_changes(before.orders, (id, was, now) => {
-      order = now?.read(read_as(id)) else return false
-      was?.read(read_as(id)) is not some(earlier) or earlier.sale == order.sale
+      was is none or was?.read(read_as(id))?.sale == now?.read(read_as(id))?.sale
     })
 
     tx.guard_rule("what was sold never changes", sale_is_fixed)
+
+    within_sale = orders.all_changes(before.orders, (id, _, now) => {
+      now?.read(read_as(id)) is some(order)
+        and given_back(order) <= order.sale.paid_cents
+        and is_within_quantities(order.sale, order.ledger.returned, order.in_transit)
+    })
+
+    tx.guard_rule("no more money or goods go back than the sale had", within_sale)
+
+    payouts_add_up = returns.totals_match(
+      before.returns,
+      key: row => row.owner,
+      amount: row => paid_out(row.read(read_as(row.owner)) else panic("it's the owner")),
+      totals: orders,
+      totals_before: before.orders,
+      total: row => given_back(row.read(read_as(row.owner)) else panic("it's the owner")),
+    )
+
+    tx.guard_rule("an order has given back what its returns add up to", payouts_add_up)
+
+    settled_by_staff = is_staff or returns.all_changes(before.returns, ((id, _), _, now) => {
+      now?.read(read_as(id))?.settlement is none
+    })
+
+    tx.guard_rule("only staff settle a return", settled_by_staff)
+
+    closed_is_final = returns.all_old_rows(before.returns, row => {
+      row.read(read_as(row.owner)) is some(was) and not is_closed(was)
+    })
+
+    tx.guard_rule("a received or canceled return never changes", closed_is_final)
+
+    decider: Text? = if is_staff { tx.user_id } else { none }
+    on_record = returns.all_changes(before.returns, ((id, _), was, now) => {
+      now?.read(read_as(id)) is some(returning)
+        and keeps_the_record(was?.read(read_as(id)), returning, decider)
+    })
+
+    tx.guard_rule("exceptions stay on record, and staff decide them in their own name", on_record)
   }
 }

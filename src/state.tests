@@ -1,0 +1,124 @@
+// These tests break each rule in `State.rules` on purpose. The routes never do, so nothing else
+// would notice if a rule were weakened.
+import json
+import ./exception { Decision, Plea }
+import ./item { Answers }
+import ./order { Sale }
+import ./returns { Wanted }
+import ./scenes { faulty, standard_policy }
+
+const socks_sale = """
+  \{"delivered_on": "1970-01-01", "paid_cents": 2000, "lines": [
+    \{"sku": "socks", "name": "Socks", "price_cents": 1000, "quantity": 2, "policy": "standard"}]}
+  """
+
+const at = Moment.epoch()
+
+// Ann's order and one return.
+data Rows { order: Order, returning: Return }
+
+fn order_of(sale: Str) -> Order {
+  policies = Map.of_pairs([(Text("standard"), json.decode<Policy>(standard_policy))])
+  Order(json.decode<Sale>(sale), [], policies)
+}
+
+// Her return of one pair is ready to confirm, and has an exception pending.
+fn ready() -> Rows {
+  order = order_of(socks_sale)
+  var returning = Return.open(order, [Wanted { sku: "socks" }], "order:ann", at)
+  returning.answer(0, Answers { reason: :faulty }, order, at)
+  returning.plead(0, Plea { remedy: :credit, note: "Please" }, order, "order:ann", at)
+  returning.answer(0, json.decode<Answers>(faulty), order, at)
+  Rows { order, returning }
+}
+
+fn Rows.confirmed(take self) -> Rows {
+  @returning.confirm("r", edit @order, "order:ann", at)
+  self
+}
+
+fn Rows.received(take self) -> Rows {
+  @returning.receive("r", edit @order, "agent:al", at)
+  self
+}
+
+fn Rows.decided(take self, by: Str) -> Rows {
+  @returning.items[0].exceptions[0].decision = Decision { is_approved: true, note: "Yes", by, at }
+  self
+}
+
+fn Rows.save(self, edit state: State) {
+  state.orders.put("ann", Private("ann", @order))
+  state.returns.put(("ann", "r"), Private("ann", @returning))
+}
+
+// The name of the first rule that the edit breaks, or "" if it breaks none.
+fn broken_by(user_id: Str, start: Rows, make_edit: fn(edit State)) -> Text {
+  role = if user_id.starts_with("shop") { 2 } else if user_id.starts_with("agent") { 1 } else { 0 }
+  var before = State {}
+  start.save(edit before)
+  var after = copy before, tx = saved_state.fake_tx(user_id, at, role)
+  make_edit(edit after)
+  saved_state.run_rules(before, after, edit tx)
+  tx.broken_rule?.reason.text() else ""
+}
+
+fn broken(user_id: Str, start: Rows, end: Rows) -> Text {
+  broken_by(user_id, start, state => end.save(edit state))
+}
+
+test "only the shop loads terms, orders and keys" {
+  which = each(0..3)
+  for (user_id, is_refused) in [("shop:till", false), ("agent:al", true)] {
+    rule = broken_by(user_id, ready(), state => match which {
+      0 => state.policies.put("new", Policy { rules: [] })
+      1 => state.keys.put("ann", OrderKey { hash: "00" })
+      else => state.orders.put("bo", Private("bo", ready().order))
+    })
+
+    expect rule.contains("only the shop") == is_refused
+  }
+}
+
+test "a row stays with its order, and only its customer or staff change it" {
+  expect broken("order:ann", ready(), ready().confirmed()) == ""
+  expect broken("order:bo", ready(), ready().confirmed()).contains("stays with its order")
+  expect broken_by("shop:till", ready(), state => state.returns.remove(("ann", "r")))
+    .contains("stays with its order")
+}
+
+test "what was sold never changes" {
+  later = Rows { ..ready(), order: order_of(socks_sale.replace("1970", "1971")) }
+  expect broken("shop:till", ready(), later).contains("what was sold")
+}
+
+test "no more goods go back than were bought" {
+  sent = ready().confirmed()
+  (sale, shipment) = (sent.order.sale, sent.order.in_transit[0])
+  expect is_within_quantities(sale, sent.order.ledger.returned, [shipment, shipment])
+  expect not is_within_quantities(sale, sent.received().order.ledger.returned, [shipment, shipment])
+}
+
+test "only staff settle a return, and its amount goes on its order" {
+  (sent, done) = (ready().confirmed(), ready().confirmed().received())
+  expect broken("agent:al", sent, done) == ""
+  expect broken("order:ann", sent, done).contains("only staff settle")
+  expect broken("agent:al", sent, Rows { ..done, order: sent.order }).contains("add up")
+  expect broken("agent:al", sent, Rows { ..sent, order: done.order }).contains("add up")
+}
+
+test "a received return never changes" {
+  done = ready().confirmed().received()
+  expect broken("shop:till", done, ready().confirmed()).contains("never changes")
+}
+
+test "exceptions stay on record, and staff decide them in their own name" {
+  var erased = ready()
+  erased.returning.items[0].exceptions.clear()
+  expect broken("agent:al", ready(), ready().decided("agent:al")) == ""
+  expect broken("agent:al", ready(), ready().decided("agent:cy")).contains("on record")
+  expect broken("order:ann", ready(), ready().decided("order:ann")).contains("on record")
+  expect broken("agent:cy", ready().decided("agent:al"), ready().decided("agent:cy"))
+    .contains("on record")
+  expect broken("shop:till", ready(), erased).contains("on record")
+}
