@@ -1,5 +1,7 @@
 // These tests run the real server on a simulated network, disk and clock.
 import tasks
+import server/access_test { Customer }
+import server/request_search
 import server/scenarios { Reply, anonymous, day, wait }
 import ./scenes {
   agent, answered, confirmed, customer, faulty, unwanted, key_holder, load_terms, open_return, sale,
@@ -331,5 +333,64 @@ test "a queue comes in pages, oldest first" {
     second = agent().get("/returns?queue=in_transit&limit=1&from={first.text_at("next")}")
     expect first.text_at("returns.0.order") == "bo" and second.text_at("returns.0.order") == "ann"
     expect second.json_at("next") == "null"
+  })
+}
+
+// One order, with a return at each stage. The next two tests find every route by themselves.
+fn set_up_customer(name: Str) -> Customer {
+  holder = customer(name, sale.replace("Socks", "Socks for {name}"))
+  _ = confirmed(holder, ["socks"], faulty).receive()
+  _ = confirmed(holder, ["socks"], unwanted)
+  _ = answered(holder, ["socks"], unwanted).post("cancel")
+  _ = answered(holder, ["socks"], unwanted)
+
+  visit = answered(holder, ["trousers", "jacket", "socks"], worn)
+  _ = visit.plead(0, plea)
+  _ = visit.plead(1, `{"remedy": "credit", "keeps_discount": false, "note": "A gift"}`)
+  _ = visit.decide(agent(), 0, true)
+  _ = holder.delete("{visit.path}/items/2")
+  Customer {
+    people: [holder],
+    staff: [shop(), agent()],
+    staff_only: [
+      "/policies/*",
+      "/offers/*",
+      "PUT /orders/:order_id",
+      "/orders/:order_id/key",
+      "/returns",
+      "/orders/:order_id/returns/:id/receive",
+      "/orders/:order_id/returns/:id/items/:item/exceptions/:exception/decision",
+    ],
+  }
+}
+
+test "each route keeps customers apart" {
+  set_time_limit(5m)
+  access_test.run(with_server, set_up_customer)
+}
+
+test "no sequence of requests breaks a rule" (seed: request_search.Seed) {
+  set_time_limit(5m)
+  request_search.run(with_server, seed, set_up_customer)
+}
+
+test "an order can't have endless returns, nor a return endless exceptions" {
+  set_time_limit(2m)
+  with_server(() => {
+    ann = customer("ann")
+    for _ in 0..250 { _ = open_return(ann, `[{"sku": "socks"}]`) }
+    expect refusal(ann.post("/orders/ann/returns", `{"items": [{"sku": "socks"}]}`))
+      == "409 too_many_returns"
+
+    visit = answered(customer("bo"), ["socks"], worn)
+    for number in 0..200 {
+      _ = visit.plead(0, plea)
+      _ = agent().post(
+        "{visit.path}/items/0/exceptions/{number}/decision",
+        `{"is_approved": false, "note": "No"}`,
+      )
+    }
+
+    expect refusal(visit.plead(0, plea)) == "409 too_many_exceptions"
   })
 }
