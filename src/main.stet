@@ -31,7 +31,7 @@ fn main() {
     agents: config.tokens_from_env("AGENT_TOKENS"),
   }
 
-  http_config = http.Config { max_body: 65_536, logged_params: ["id", "order_id"] }
+  http_config = http.Config { max_body: 262_144, logged_params: ["id", "order_id"] }
 
   // Check the settings first, since opening the data may upgrade it, and that can't be undone.
   http_config.validate(host)

@@ -1,0 +1,120 @@
+// Takes the largest order that the limits allow through the built server, in the shape that's
+// slowest to price, and kills the server on the way. Tests of behavior are in src/.
+import exec
+import json { Json }
+import settings
+import web
+
+const line_count = 100
+const quantity = 999
+const bundle_size = 20
+const shop_token = "the-token-of-the-till"
+
+data Amount { refund_cents: Int, credit_cents: Int }
+data Returned is Json { id: Text, amount: Amount? }
+data Totals is Json { paid_cents: Int, refunded_cents: Int, credited_cents: Int }
+
+// Starts the server, and waits until it says that it's ready.
+fn start() -> exec.Child {
+  program = settings.program("PROGRAM") else panic("PROGRAM isn't set")
+  options = exec.Start {
+    output: :pipe,
+    env: [
+      exec.Variable { name: "SHOP_TOKENS", value: "till:{shop_token}" },
+      exec.Variable { name: "AGENT_TOKENS", value: "al:the-token-of-the-agent" },
+    ],
+    overrides: exec.any_environment(),
+  }
+
+  :started(server) = exec.start(program, options) else panic("the server didn't start")
+  if Exec.stream(server, :output)?.next() is none { panic("the server didn't start") }
+  server
+}
+
+fn send(api: web.Client, method: Str, path: Url, body: Str = "") -> web.Response {
+  began = Clock.monotonic()
+  response = api.request(path, web.Request { method, body: :bytes("application/json", body) })
+  took = Clock.monotonic() - began
+  if took > 50ms { Console.print("{method} took {took}") }
+  response
+}
+
+// Every line is in a bundle at three quarters of its price, and there's an offer on the total.
+fn load_order(api: web.Client) {
+  rule = """
+    \{"reasons": ["faulty", "changed_mind"], "within_days": 36500, "remedies": ["credit", "refund"]}
+    """
+
+  _ = send(api, "PUT", "/policies/all", "\{\"rules\": [{List.filled(50, Text(rule)).join(",")}]}")
+
+  var offers: List<Text> = ["spend"]
+  spend = `{"type": "spend", "threshold_cents": 100000000, "saving": {"cents_off": 90000000}}`
+  _ = send(api, "PUT", "/offers/spend", "\{\"title\": \"Spend\", \"deal\": {spend}}")
+  for first in 0..line_count by bundle_size {
+    members = List.filled_by(bundle_size, at => "\{\"sku\": \"{sku(first + at)}\"}").join(",")
+    deal =
+      "\{\"type\": \"bundle\", \"price_cents\": {1500 * bundle_size}, \"members\": [{members}]}"
+    _ = send(api, "PUT", "/offers/set-{first}", "\{\"title\": \"Set\", \"deal\": {deal}}")
+    offers.push("set-{first}")
+  }
+
+  lines = List.filled_by(line_count, at => {
+    """
+      \{"sku": "{sku(at)}", "name": "{`\u00e9`.repeat(100)}", "price_cents": 2000,
+        "quantity": {quantity}, "policy": "all"}
+      """
+  })
+
+  sale = """
+    \{"delivered_on": "2027-01-01", "paid_cents": {1500 * quantity * line_count - 90_000_000},
+      "offers": {json.encode(offers)}, "lines": [{lines.join(",")}]}
+    """
+
+  _ = send(api, "PUT", "/orders/big", sale)
+}
+
+fn sku(line: Int) -> Text { line.zero_pad(64) }
+
+// Confirms a return with two items for each line: one faulty unit, and `unwanted` more.
+fn confirm_return(api: web.Client, unwanted: Int) -> Returned {
+  items = List.filled_by(2 * line_count, at => {
+    "\{\"sku\": \"{sku(at / 2)}\", \"quantity\": {if at % 2 == 0 { 1 } else { unwanted }}}"
+  })
+
+  opened = send(api, "POST", "/orders/big/returns", "\{\"items\": [{items.join(",")}]}")
+  id = opened.parse_json<Returned>().id
+  for at in 0..items.size {
+    answers = if at % 2 == 0 {
+      `{"reason": "faulty", "remedy": "credit"}`
+    } else {
+      `{"reason": "changed_mind", "remedy": "refund"}`
+    }
+
+    _ = send(api, "PATCH", "/orders/big/returns/{id}/items/{at}", answers)
+  }
+
+  send(api, "POST", "/orders/big/returns/{id}/confirm").parse_json<Returned>()
+}
+
+fn main() {
+  url = settings.url("URL") else panic("URL isn't set")
+  api = web.Client { site: web.site(url), auth: web.bearer_from_secret(shop_token, url) }
+  var server = start()
+  load_order(api)
+
+  // The first return undoes the offer on the total, and the second sends back all the rest.
+  quotes = [confirm_return(api, 600), confirm_return(api, quantity - 602)]
+  _ = exec.stop(server, :kill, 0s)
+  server = start()
+  for quote in quotes {
+    settled = send(api, "POST", "/orders/big/returns/{quote.id}/receive").parse_json<Returned>()
+    if settled.amount is none or settled != quote { panic("the amount isn't what was quoted") }
+  }
+
+  totals = api.get_json<Totals>("/orders/big")
+  if totals.refunded_cents + totals.credited_cents != totals.paid_cents {
+    panic("everything came back, but not all of the money did")
+  }
+
+  if exec.stop(server, :term, 10s) is not :exited(0) { panic("the server didn't stop cleanly") }
+}
