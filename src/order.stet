@@ -53,20 +53,20 @@ pub fn Order.policy_for(self, line: Size) -> read Policy {
 // The days since delivery, in UTC.
 pub fn Order.age(self, now: Moment) -> Int { time.days_between(@sale.delivered_on, time.date(now)) }
 
-// How many units of a line can still be sent back.
-pub fn Order.units_left(self, line: Size) -> Int {
-  held = @in_transit.sum(shipment => units_of(shipment.items, line))
-  @sale.lines[line].quantity - @ledger.returned.of(line).gone - held
-}
+// How many units of each line can still be sent back.
+pub fn Order.units_left(self) -> List<Int> {
+  var left =
+    List.filled_by(@sale.lines.size, at => @sale.lines[at].quantity - @ledger.returned.of(at).gone)
+  for shipment in @in_transit {
+    for item in shipment.items { left[item.line] -= item.quantity }
+  }
 
-fn units_of(items: [Packed], line: Size) -> Int {
-  items.sum(item => if item.line == line { Int(item.quantity) } else { 0 })
+  left
 }
 
 pub fn Order.hold(edit self, take shipment: Shipment) {
-  require shipment.items.all(item => units_of(shipment.items, item.line) <= @units_left(item.line))
-
   @in_transit.push(shipment)
+  if @units_left().any(left => left < 0) { panic("a return is ready only if its units are free") }
 }
 
 // Frees the units of a return that's in transit.

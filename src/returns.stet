@@ -28,24 +28,19 @@ pub Wanted is Json
 
 // A product may be listed more than once, so that its units can have different reasons.
 pub fn Return.open(order: Order, wanted: [Wanted], by: Str, now: Moment) -> Return {
-  var items = List<Item>()
+  var items = List<Item>(), left = order.units_left()
   for at, each in wanted {
     line = order.sale.lines.find_where(line => line.sku == each.sku)
       else fail error.new(422, "items[{at}] isn't in the order", code: "unknown_sku")
+    left[line] -= each.quantity
+    if left[line] < 0 {
+      fail error.conflict("items[{at}] is more than is left to return", code: "too_many")
+    }
+
     items.push(Item { line, quantity: each.quantity })
   }
 
-  for item in items {
-    if units_of(items, item.line) > order.units_left(item.line) {
-      fail error.conflict("the order doesn't have that many left to return", code: "too_many")
-    }
-  }
-
   Return { status: :open, items, history: [Event { status: :open, by, at: now }] }
-}
-
-fn units_of(items: [Item], line: Size) -> Int {
-  items.sum(item => if item.line == line and not item.is_dropped { Int(item.quantity) } else { 0 })
 }
 
 pub fn Return.answer(edit self, number: Int, answers: Answers, order: Order, now: Moment) {
@@ -82,21 +77,25 @@ pub fn Return.drop_item(edit self, number: Int) {
 }
 
 // An item that can still be changed.
-fn Return.open_item(self, number: Int) -> Item {
+fn Return.open_item(self, number: Int) -> read Item {
   @require_open()
-  item = error.found(@items.get(number))
+  item = @items.get(number) else fail error.not_found()
   if item.is_dropped { fail error.not_found() }
   item
 }
 
 // What each item that hasn't been dropped needs next, with its number.
 pub fn Return.steps(self, order: Order, now: Moment) -> List<(Int, Step)> {
-  var steps = List<(Int, Step)>()
+  var steps = List<(Int, Step)>(), left = order.units_left()
   for number, item in @items {
     if item.is_dropped { continue }
-    is_taken = units_of(@items[..number + 1], item.line) > order.units_left(item.line)
-    step = if is_taken { :taken } else { item.step(order.policy_for(item.line), order.age(now)) }
-    steps.push((number, step))
+    if item.quantity > left[item.line] {
+      steps.push((number, :taken))
+      continue
+    }
+
+    left[item.line] -= item.quantity
+    steps.push((number, item.step(order.policy_for(item.line), order.age(now))))
   }
 
   steps
