@@ -22,6 +22,7 @@ pub fn Bundle.cost(self, returned: Tally) -> Int {
 
   var least = @cost_with_sets(0, returned)
   for sets in 0..@sets {
+    // The cheapest way to price her goods with up to this many sets.
     invariant least == least_cost(self, sets, returned)
 
     least = min(least, @cost_with_sets(sets + 1, returned))

@@ -2,8 +2,7 @@
 part proofs/pricing
 
 import ./bundle {
-  Bundle, Part, bundle_cost, bundle_never_rises, fault_value, faults_fill_bundle, faults_fill_lines,
-  kept_value, lines_never_rise,
+  Bundle, Part, bundle_cost, bundle_never_rises, fault_value, faults_fill_bundle, kept_value,
 }
 import ./spend { Spend, offer_price, offer_price_grows }
 import ./tally { Tally, adds_only_faults, covers, restored }

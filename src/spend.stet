@@ -1,5 +1,5 @@
 // An offer on the whole order, which is earned by spending at least a threshold.
-import ./bundle { share, share_grows }
+import ./bundle { share }
 import ./money { Cents, Price }
 
 pub type Percent = Int where 1 <= it <= 100
@@ -41,12 +41,6 @@ pub proof fn offer_price_grows(offer: Spend, low: Int, high: Int) {
   require 0 <= low <= high
 
   claim 0 <= offer_price(offer, low) <= offer_price(offer, high) <= high
-
-  if offer.saving is :cents_off(cents) {
-    threshold = offer.threshold
-    share_grows(min(low, threshold), min(high, threshold), threshold - cents, threshold)
-    share_grows(0, min(high, threshold), threshold - cents, threshold)
-  }
 }
 
 expect Spend { title: "", threshold: 10_000, saving: :cents_off(2000) }.price(15_000) == 13_000

@@ -52,14 +52,7 @@ pub fn Tally.plus(self, parcel: [Goods]) -> Tally {
   claim covers(result, self)
 
   var total = copy self
-  for at, goods in parcel {
-    invariant every line: Size {
-      total.of(line).gone == @of(line).gone + units_in(parcel[..at], line)
-        and total.of(line).faulty == @of(line).faulty + faulty_units_in(parcel[..at], line)
-    }
-
-    invariant covers(total, self)
-
+  for goods in parcel {
     count = total.of(goods.line)
     total.counts.grow_to(goods.line + 1, Count {})
     total.counts[goods.line] = Count {

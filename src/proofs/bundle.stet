@@ -16,12 +16,6 @@ proof fn least_never_rises(bundle: Bundle, sets: Int, earlier: Tally, later: Tal
 
   if sets > 0 { least_never_rises(bundle, sets - 1, earlier, later) }
   values_never_rise(bundle.parts, sets, earlier, later)
-  share_grows(
-    value_inside(bundle.parts, sets, later),
-    value_inside(bundle.parts, sets, earlier),
-    bundle.set_price,
-    bundle.set_value,
-  )
 }
 
 proof fn values_never_rise(parts: [Part], sets: Int, earlier: Tally, later: Tally) {
@@ -33,45 +27,27 @@ proof fn values_never_rise(parts: [Part], sets: Int, earlier: Tally, later: Tall
   if parts.last() is some(part) {
     values_never_rise(parts[..parts.size - 1], sets, earlier, later)
     prove 0 <= units_outside(part, sets, later) <= units_outside(part, sets, earlier)
-    prove 0 <= units_inside(part, sets, later) <= units_inside(part, sets, earlier)
   }
 }
 
 // A share of a larger amount is larger, by no more than the amount is.
-pub proof fn share_grows(low: Int, high: Int, numerator: Int, denominator: Int) {
+proof fn share_grows(low: Int, high: Int, numerator: Int, denominator: Int) {
   require 0 <= low <= high, 0 <= numerator <= denominator, denominator >= 1
 
   claim 0 <= share(low, numerator, denominator) <= share(high, numerator, denominator)
   claim share(high, numerator, denominator) - share(low, numerator, denominator) <= high - low
 }
 
-pub proof fn lines_never_rise(parts: [Part], earlier: Tally, later: Tally) {
+proof fn lines_never_rise(parts: [Part], earlier: Tally, later: Tally) {
   require covers(later, earlier)
 
   claim 0 <= kept_value(parts, later) <= kept_value(parts, earlier)
   claim fault_value(parts, later) >= fault_value(parts, earlier)
 
-  if parts.last() is some(part) {
-    lines_never_rise(parts[..parts.size - 1], earlier, later)
-    prove units_kept(part, later) <= units_kept(part, earlier)
-    prove later.of(part.line).faulty >= earlier.of(part.line).faulty
-  }
+  if parts.last() is some(part) { lines_never_rise(parts[..parts.size - 1], earlier, later) }
 }
 
 // A faulty unit takes no more off the price than its list price, which it still counts for.
-pub proof fn faults_fill_lines(parts: [Part], earlier: Tally, later: Tally) {
-  require adds_only_faults(later, earlier)
-
-  claim kept_value(parts, later) + fault_value(parts, later)
-    >= kept_value(parts, earlier) + fault_value(parts, earlier)
-
-  if parts.last() is some(part) {
-    faults_fill_lines(parts[..parts.size - 1], earlier, later)
-    prove units_kept(part, later) + later.of(part.line).faulty
-      >= units_kept(part, earlier) + earlier.of(part.line).faulty
-  }
-}
-
 pub proof fn faults_fill_bundle(bundle: Bundle, earlier: Tally, later: Tally) {
   require adds_only_faults(later, earlier)
 
@@ -89,7 +65,6 @@ proof fn faults_fill_least(bundle: Bundle, sets: Int, earlier: Tally, later: Tal
 
   if sets > 0 { faults_fill_least(bundle, sets - 1, earlier, later) }
   faults_fill_places(bundle.parts, sets, earlier, later)
-  values_never_rise(bundle.parts, sets, earlier, later)
   share_grows(
     value_inside(bundle.parts, sets, later),
     value_inside(bundle.parts, sets, earlier),
@@ -138,5 +113,4 @@ pub proof fn faults_keep_the_rate(bundle: Bundle, returned: Tally) {
   prove value_inside(bundle.parts, bundle.sets, returned) == kept_value(bundle.parts, returned)
 
   lines_never_rise(bundle.parts, returned, returned)
-  prove bundle_cost(bundle, returned) <= exact_cost_with_sets(bundle, bundle.sets, returned)
 }

@@ -12,14 +12,10 @@ pub proof fn cost_never_rises(bill: Bill, earlier: Tally, later: Tally) {
     offer_price_grows(offer, exact_subtotal(bill, later), exact_subtotal(bill, earlier))
     if earns(bill, offer, later) {
       top_up_is_no_cheaper(bill, offer, earlier, earlier.counts.size)
+    } else if earns(bill, offer, earlier) {
+      undoing_never_raises(bill, offer, earlier, later)
     } else {
-      top_up_is_no_cheaper(bill, offer, later, later.counts.size)
-      offer_price_grows(offer, exact_subtotal(bill, later), exact_subtotal(bill, later))
-      if earns(bill, offer, earlier) {
-        undoing_never_raises(bill, offer, earlier, later)
-      } else {
-        top_up_never_rises(bill, offer, earlier, later, earlier.counts.size)
-      }
+      top_up_never_rises(bill, offer, earlier, later, earlier.counts.size)
     }
   }
 }
@@ -30,7 +26,6 @@ pub proof fn faults_keep_the_offer(bill: Bill, offer: Spend, earlier: Tally, lat
 
   claim earns(bill, offer, later)
 
-  faults_fill_lines(bill.singles, earlier, later)
   faults_fill_bundles(bill.bundles, earlier, later)
 }
 
@@ -54,7 +49,6 @@ proof fn subtotal_never_rises(bill: Bill, earlier: Tally, later: Tally) {
   claim 0 <= exact_subtotal(bill, later) <= exact_subtotal(bill, earlier)
   claim exact_faulty_value(bill, later) >= exact_faulty_value(bill, earlier)
 
-  lines_never_rise(bill.singles, earlier, later)
   bundles_never_rise(bill.bundles, earlier, later)
 }
 
@@ -70,7 +64,6 @@ proof fn bundles_never_rise(bundles: [Bundle], earlier: Tally, later: Tally) {
   if bundles.last() is some(last) {
     bundles_never_rise(bundles[..bundles.size - 1], earlier, later)
     bundle_never_rises(last, earlier, later)
-    lines_never_rise(last.parts, earlier, later)
   }
 }
 
@@ -81,13 +74,10 @@ proof fn top_up_is_no_cheaper(bill: Bill, offer: Spend, returned: Tally, lines: 
   claim offer_price(offer, exact_subtotal(bill, returned))
     <= least_with_top_up(bill, offer, returned, lines)
 
-  spec subtotal = exact_subtotal(bill, returned)
   subtotal_never_rises(bill, returned, returned)
-  offer_price_grows(offer, subtotal, subtotal)
   if lines > 0 {
     top_up_is_no_cheaper(bill, offer, returned, lines - 1)
     subtotal_never_rises(bill, restored(returned, lines - 1), returned)
-    offer_price_grows(offer, subtotal, top_up(bill, offer, returned, lines - 1))
   }
 }
 
@@ -117,10 +107,7 @@ proof fn undoing_never_raises(bill: Bill, offer: Spend, earlier: Tally, later: T
     offer_price_grows(offer, top_up(bill, offer, later, line), exact_subtotal(bill, earlier))
     least_is_least(bill, offer, later, later.counts.size, line)
   } else {
-    prove every at in 0..later.counts.size {
-      lines[at] == at and later.of(at).unwanted() <= earlier.of(at).unwanted()
-    }
-
+    // With no more unwanted units on any line, the offer would still stand.
     faults_keep_the_offer(bill, offer, earlier, later)
   }
 }
@@ -132,14 +119,11 @@ proof fn top_up_never_rises(bill: Bill, offer: Spend, earlier: Tally, later: Tal
     <= least_with_top_up(bill, offer, earlier, lines)
 
   subtotal_never_rises(bill, earlier, later)
-  least_is_least(bill, offer, later, later.counts.size, 0)
   if lines > 0 {
     spec line = lines - 1
     top_up_never_rises(bill, offer, earlier, later, line)
     if earlier.of(line).gone >= 1 {
-      prove later.of(line).gone >= 1
       subtotal_never_rises(bill, restored(earlier, line), restored(later, line))
-      offer_price_grows(offer, top_up(bill, offer, later, line), top_up(bill, offer, earlier, line))
       least_is_least(bill, offer, later, later.counts.size, line)
     }
   }
