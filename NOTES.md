@@ -35,6 +35,8 @@
 - A repair or an exchange moves no money, and keeps every offer. An exchange is for another size or
   kind of the same product. The item can come back again, within the original windows.
 - If a return has both credit and a refund, the goods for credit are priced first.
+- Money that's settled stands, even if an earlier pricing rule gave her too much. The excess counts
+  toward her later returns on that order, which pay that much less, down to 0.00, and say so.
 - Until a return is received, its amount is a quote, which supposes that the returns confirmed before
   it arrive first. If they don't, each is priced as it arrives.
 - A window is in UTC days from delivery, includes its last day, and is judged on confirming.

@@ -29,6 +29,10 @@ pub spec fn is_balanced(ledger: Ledger) -> Bool {
   ledger.refunded + ledger.credited == ledger.paid - exact_cost(ledger.bill, ledger.returned)
 }
 
+// How much more than that she has had. Only a return that was settled under an earlier pricing rule
+// can have overpaid her.
+pub fn Ledger.overpaid(self) -> Int { @bill.cost(@returned) - (@paid - @refunded - @credited) }
+
 // Returns none unless `paid` is what the bill comes to.
 pub fn Ledger.open(take bill: Bill, paid: Cents) -> Ledger? {
   claim (result is not none) == (paid == exact_cost(old bill, Tally {}))
@@ -42,7 +46,10 @@ pub fn Ledger.open(take bill: Bill, paid: Cents) -> Ledger? {
 // Takes the goods back, and returns what's owed for them. The goods for credit are priced first, so
 // an offer that's undone comes out of credit before cash, as it would if she sent those first.
 pub fn Ledger.settle(edit self, parcel: Parcel) -> Payout {
-  claim is_balanced(self) and @bill == old @bill and @paid == old @paid
+  claim if is_balanced(old self) { is_balanced(self) }
+  claim @refunded + @credited
+    == max(old @refunded + old @credited, @paid - exact_cost(@bill, @returned))
+  claim @bill == old @bill and @paid == old @paid
   claim @credited == old @credited + result.credit and @refunded == old @refunded + result.refund
   claim every line: Size {
     @returned.of(line).gone
@@ -59,9 +66,13 @@ pub fn Ledger.settle(edit self, parcel: Parcel) -> Payout {
   after_both = after_credit.plus(parcel.for_refund)
   (midway, cost) = (@bill.cost(after_credit), @bill.cost(after_both))
   proof cost_never_rises(@bill, after_credit, after_both)
+  proof cost_never_rises(@bill, @returned, after_credit)
 
-  // Working from the totals, and not from the goods, leaves no rounding to build up.
-  payout = Payout { credit: @paid - @refunded - @credited - midway, refund: midway - cost }
+  // Working from the totals, and not from the goods, leaves no rounding to build up. If she was
+  // overpaid, the shop may hold less than her goods cost, and she isn't billed for the difference.
+  held = @paid - @refunded - @credited
+  credit = max(held - midway, 0)
+  payout = Payout { credit, refund: max(held - credit - cost, 0) }
   @returned = after_both
   @credited += payout.credit
   @refunded += payout.refund

@@ -1,5 +1,7 @@
 import ./offer { make_bill }
 import ./samples { Pick, Sample }
+import ./spend { Percent }
+import ./statement { settle_and_explain }
 
 fn ledger_for(sample: Sample) -> Ledger {
   Ledger.open(make_bill(sample.order_lines(), sample.offers()), sample.till(sample.bought()))
@@ -47,4 +49,29 @@ test "a mixed return splits as its two halves would" (sample: Sample, picks: Lis
   credit = apart.settle(Parcel { for_credit: parcel.for_credit }).credit
   refund = apart.settle(Parcel { for_refund: parcel.for_refund }).refund
   expect mixed.settle(parcel) == Payout { credit, refund }
+}
+
+test "an overpayment stands, and counts toward later returns without billing her" (
+  sample: Sample,
+  picks: List<Pick>,
+  cuts: (u8, u8),
+  overpaid_percent: Percent,
+) {
+  units = sample.units(picks)
+  first = cuts.0 % (units.size + 1)
+  second = first + cuts.1 % (units.size - first + 1)
+  var fair = ledger_for(sample)
+  _ = fair.settle(Parcel { for_refund: copy units[..first] })
+  extra = (fair.paid - fair.refunded) * overpaid_percent / 100
+  var ledger = Ledger { ..fair, refunded: fair.refunded + extra }
+
+  parcel = Parcel { for_credit: copy units[first..second], for_refund: copy units[second..] }
+  due = fair.settle(parcel)
+  statement = settle_and_explain(edit ledger, sample.order_lines(), parcel)
+  amount = statement.credit_cents + statement.refund_cents
+  expect amount == max(due.total() - extra, 0)
+  expect statement.credit_cents == max(due.credit - extra, 0)
+  expect statement.explanation.sum(entry => entry.cents) == amount
+  expect statement.explanation.any(entry => entry.text.contains("already given back"))
+    == (amount < due.total())
 }

@@ -24,8 +24,13 @@ pub fn settle_and_explain(edit ledger: Ledger, lines: [Line], parcel: Parcel) ->
   claim ledger.refunded == old ledger.refunded + result.refund_cents
   claim ledger.credited == old ledger.credited + result.credit_cents
 
-  explanation = explain(ledger.bill, lines, ledger.returned, parcel.goods())
+  var explanation = explain(ledger.bill, lines, ledger.returned, parcel.goods())
+  overpaid = ledger.overpaid()
   payout = ledger.settle(parcel)
+  if overpaid > 0 {
+    explanation.extend(given_earlier(overpaid - ledger.overpaid()))
+  }
+
   var kept_list_price_cents = 0
   for at, line in lines {
     kept_list_price_cents += line.price_cents * (line.quantity - ledger.returned.of(at).gone)
@@ -67,4 +72,10 @@ fn adjustment(title: Str, cents: Int, why_less: Str) -> List<Entry> {
   if cents == 0 { return [] }
   why = if cents < 0 { why_less } else { "is added, so that this return doesn't raise your price" }
   [Entry { cents, text: "{title}: {written(cents.abs())} {why}" }]
+}
+
+// The entry for the part of an overpayment that counts toward this return, if any does.
+fn given_earlier(cents: Int) -> List<Entry> {
+  if cents == 0 { return [] }
+  [Entry { cents: -cents, text: "{written(cents)} was already given back in an earlier return" }]
 }
