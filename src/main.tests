@@ -2,10 +2,11 @@
 import tasks
 import server/access_test { Customer }
 import server/request_search
-import server/scenarios { Reply, anonymous, day, wait }
+import server/scenarios { Reply, TestClient, anonymous, day, wait }
 import ./scenes {
-  agent, answered, confirmed, customer, faulty, unwanted, key_holder, load_terms, open_return, sale,
-  sale_with_spend_offer, shop, staff_settings, standard_policy, suit_offer,
+  agent, answered, confirmed, customer, faulty, unwanted, key_holder, load_offer, load_terms,
+  open_return, sale, sale_of, sale_with_spend_offer, shop, staff_settings, standard_policy,
+  suit_offer,
 }
 
 with scenarios
@@ -208,6 +209,79 @@ test "parcels that arrive in any order give the total of one parcel" {
     visits = skus.map(sku => confirmed(bo, [sku], unwanted))
     amounts = simulate(only: [], () => tasks.map_index(3, i => refund(visits[i].receive())))
     expect amounts.sum() == 2100 and bo.get("/orders/bo").int_at("refunded_cents") == 2100
+  })
+}
+
+const twenty_off = `{"type": "spend", "threshold_cents": 10000, "saving": {"cents_off": 2000}}`
+
+const coat_boots_socks: List<(Str, Int, Int)> = [
+  ("coat", 9000, 1),
+  ("boots", 5000, 1),
+  ("socks", 400, 1),
+]
+
+// Sends back one of each in a return, which has to be settled as it was quoted.
+fn send_back(client: TestClient, skus: [Str], answers: Str = unwanted) -> Reply {
+  visit = confirmed(client, skus, answers)
+  (quoted, settled) = (visit.show(), visit.receive())
+  expect settled.json_at("amount") == quoted.json_at("amount")
+  settled
+}
+
+fn refund_and_kept(reply: Reply) -> (Int, Int) {
+  (refund(reply), reply.int_at("amount.kept_price_cents"))
+}
+
+test "a cheap item doesn't keep a saving that no basket earns" {
+  with_server(() => {
+    load_offer("20-off", twenty_off)
+    order = sale_of(coat_boots_socks, ["20-off"], 12_400)
+    (ann, bo, cy) = (customer("ann", order), customer("bo", order), customer("cy", order))
+    expect refund(send_back(ann, ["boots"])) == 3000
+    expect refund_and_kept(send_back(ann, ["socks"])) == (400, 9000)
+    expect refund(send_back(bo, ["socks"])) == 400
+    expect refund_and_kept(send_back(bo, ["boots"])) == (3000, 9000)
+    expect refund_and_kept(send_back(cy, ["boots", "socks"])) == (3400, 9000)
+  })
+}
+
+test "nor does a cheap item that's faulty" {
+  with_server(() => {
+    load_offer("20-off", twenty_off)
+    ann = customer("ann", sale_of(coat_boots_socks, ["20-off"], 12_400))
+    expect refund(send_back(ann, ["boots"])) == 3000
+    expect refund(send_back(ann, ["socks"], faulty)) == 400
+  })
+}
+
+test "nor does a cheap item keep a percentage" {
+  with_server(() => {
+    load_offer("fifth", twenty_off.replace(`"cents_off": 2000`, `"percent_off": 20`))
+    ann = customer("ann", sale_of(coat_boots_socks, ["fifth"], 11_520))
+    expect refund(send_back(ann, ["boots"])) == 2120
+    expect refund(send_back(ann, ["socks"])) == 400
+  })
+}
+
+test "what she keeps costs what its cheapest basket does" {
+  with_server(() => {
+    load_offer("20-off", twenty_off)
+    five = coat_boots_socks + [("scarf", 700, 1), ("hat", 500, 1)]
+    ann = customer("ann", sale_of(five, ["20-off"], 13_600))
+    expect refund_and_kept(send_back(ann, ["boots", "scarf", "hat", "socks"])) == (5500, 8100)
+
+    outfit: List<(Str, Int, Int)> = [
+      ("jacket", 6000, 1),
+      ("trousers", 4000, 1),
+      ("belt", 1500, 1),
+      ("boots", 5000, 1),
+      ("socks", 300, 1),
+    ]
+    bo = customer("bo", sale_of(outfit, ["suit", "20-off"], 12_800))
+    expect refund(send_back(bo, ["boots", "socks"])) == 3300
+
+    cy = customer("cy", sale_of([("coat", 9000, 1), ("belt", 1500, 1)], ["20-off"], 8500))
+    expect refund_and_kept(send_back(cy, ["belt"])) == (0, 8500)
   })
 }
 

@@ -109,3 +109,23 @@ pub fn Visit.decide(self, by: TestClient, item: Int, is_approved: Bool) -> Reply
   decision = "\{\"is_approved\": {is_approved}, \"note\": \"Seen for {@client.name}\"}"
   by.post("{@path}/items/{item}/exceptions/0/decision", decision)
 }
+
+// Loads an offer, with its id for a title.
+pub fn load_offer(id: Str, deal: Str) {
+  expect shop().put("/offers/{id}", "\{\"title\": \"{id}\", \"deal\": {deal}}").status() == 200
+}
+
+// An order's body. Each of the goods is a sku, its price and its quantity.
+pub fn sale_of(goods: [(Str, Int, Int)], offers: [Str], paid_cents: Int) -> Text {
+  lines = goods.map(((sku, price, quantity)) => {
+    """
+      \{"sku": "{sku}", "name": "{sku}", "price_cents": {price}, "quantity": {quantity},
+        "policy": "standard"}
+      """
+  })
+
+  """
+    \{"delivered_on": "2027-03-01", "paid_cents": {paid_cents}, "lines": [{lines.join(",")}],
+      "offers": [{offers.map(id => "\"{id}\"").join(",")}]}
+    """
+}
