@@ -1,4 +1,5 @@
 // Small generated orders, for the tests of several modules.
+import random { Rng }
 import ./money { Price }
 import ./offer { BundleDeal, Line, Member, Multibuy, Offer, SpendDeal }
 import ./spend { Percent }
@@ -16,6 +17,24 @@ pub data Sample {
   threshold_percent: Percent?,
   saving_percent: Percent,
   saves_cents: Bool,
+}
+
+// Generated values lean to the ends of their ranges. This draws an order more like a shop's, with
+// cheap and dear goods, that's just over a threshold.
+pub fn Sample.draw(edit rng: Rng) -> Sample {
+  Sample {
+    lines: [draw_line(edit rng), draw_line(edit rng), draw_line(edit rng), draw_line(edit rng)],
+    bundle_percent: if rng.below(3) > 0 { 1 + rng.below(80) } else { none },
+    has_multibuy: rng.below(3) > 0,
+    threshold_percent: 41 + rng.below(60),
+    saving_percent: 1 + rng.below(80),
+    saves_cents: rng.below(2) == 0,
+  }
+}
+
+fn draw_line(edit rng: Rng) -> (SmallPrice, Few) {
+  dearest = if rng.below(3) == 0 { 500 } else { 5000 }
+  (rng.below(dearest), if rng.below(2) == 0 { 1 } else { 1 + rng.below(4) })
 }
 
 pub fn Sample.order_lines(self) -> List<Line> {
@@ -75,8 +94,7 @@ pub fn Sample.bought(self) -> List<Int> { @lines.map(line => Int(line.1)) }
 
 // A model of the shop's till, which knows nothing of returns and calls none of the real pricing.
 pub fn Sample.till_subtotal(self, basket: [Int]) -> Int {
-  var total = 0
-  for at, units in basket { total += @lines[at].0 * units }
+  var total = @list_price(basket)
   if @bundle_price() is some(price) {
     total -= min(basket[0], basket[1]) * (@lines[0].0 + @lines[1].0 - price)
   }
@@ -94,6 +112,44 @@ pub fn Sample.till_discounted(self, subtotal: Int) -> Int {
 
 pub fn Sample.till(self, basket: [Int]) -> Int { @till_discounted(@till_subtotal(basket)) }
 
+// The same, with `faulty` units beside the basket. They're free, but fill their places in sets, and
+// count toward the threshold at their list price.
+pub fn Sample.till_with_faults(self, basket: [Int], faulty: [Int]) -> Int {
+  subtotal = @subtotal_with_faults(basket, faulty)
+  threshold = @threshold() else return subtotal
+  if not @reaches_threshold(basket, faulty) { return subtotal }
+  if subtotal >= threshold { return @till_discounted(subtotal) }
+  if @saves_cents { return subtotal * (threshold - @cents_off(threshold)) / threshold }
+  subtotal - (subtotal * @saving_percent + 50) / 100
+}
+
+pub fn Sample.reaches_threshold(self, basket: [Int], faulty: [Int]) -> Bool {
+  @threshold() is some(threshold)
+    and @subtotal_with_faults(basket, faulty) + @list_price(faulty) >= threshold
+}
+
+fn Sample.subtotal_with_faults(self, basket: [Int], faulty: [Int]) -> Int {
+  var total = @list_price(basket)
+  if @bundle_price() is some(price) {
+    sets = min(basket[0] + faulty[0], basket[1] + faulty[1])
+    in_sets = @list_price([min(basket[0], sets), min(basket[1], sets)])
+    total += in_sets * price / @list_price([1, 1]) - in_sets
+  }
+
+  if @is_three_for_two() and basket[2] + faulty[2] >= 3 {
+    in_set = @lines[2].0 * min(basket[2], 3)
+    total += in_set * 2 / 3 - in_set
+  }
+
+  total
+}
+
+pub fn Sample.list_price(self, basket: [Int]) -> Int {
+  var total = 0
+  for at, units in basket { total += @lines[at].0 * units }
+  total
+}
+
 pub type LineNumber = Int where 0 <= it <= 3
 pub data Pick { line: LineNumber, is_faulty: Bool }
 
@@ -109,6 +165,20 @@ pub fn Sample.units(self, picks: [Pick]) -> List<Goods> {
   units
 }
 
+// Some of the order's units, of which about `faulty_percent` are faulty.
+pub fn Sample.draw_units(self, edit rng: Rng, faulty_percent: Int) -> List<Goods> {
+  var picks = List<Pick>()
+  for _ in 0..1 + rng.below(7) {
+    picks.push(Pick { line: rng.below(4), is_faulty: rng.below(100) < faulty_percent })
+  }
+
+  @units(picks)
+}
+
 pub fn Sample.kept(self, units: [Goods]) -> List<Int> {
   List.filled_by(4, line => @lines[line].1 - units.count(unit => unit.line == line))
+}
+
+pub fn faults_in(units: [Goods]) -> List<Int> {
+  List.filled_by(4, line => units.count(unit => unit.line == line and unit.is_faulty))
 }
