@@ -31,6 +31,20 @@ pub fn Bundle.cost(self, returned: Tally) -> Int {
   least
 }
 
+// What a till would charge for these goods, which sells as many sets as they fill, and no gaps.
+pub fn Bundle.at_till(self, basket: Tally) -> Int {
+  claim result == bundle_at_till(self, basket)
+
+  var sets = @sets
+  for at, part in @parts {
+    invariant sets == filled_sets(@parts[..at], @sets, basket)
+
+    sets = min(sets, (part.quantity - basket.of(part.line).unwanted()) / part.per_set)
+  }
+
+  @cost_with_sets(sets, basket)
+}
+
 // What she'd pay if exactly `sets` sets stood. A fraction of a cent goes to her.
 fn Bundle.cost_with_sets(self, sets: Units, returned: Tally) -> Int {
   claim result == exact_cost_with_sets(self, sets, returned)
@@ -52,6 +66,18 @@ fn Bundle.cost_with_sets(self, sets: Units, returned: Tally) -> Int {
 
 pub spec fn bundle_cost(bundle: Bundle, returned: Tally) -> Int {
   least_cost(bundle, bundle.sets, returned)
+}
+
+pub spec fn bundle_at_till(bundle: Bundle, basket: Tally) -> Int {
+  exact_cost_with_sets(bundle, filled_sets(bundle.parts, bundle.sets, basket), basket)
+}
+
+spec fn filled_sets(parts: [Part], most_sets: Units, basket: Tally) -> Int {
+  claim 0 <= result <= most_sets
+
+  part = parts.last() else return most_sets
+  units = max(part.quantity - basket.of(part.line).unwanted(), 0)
+  min(filled_sets(parts[..parts.size - 1], most_sets, basket), units / part.per_set)
 }
 
 spec fn least_cost(bundle: Bundle, most_sets: Int, returned: Tally) -> Int {

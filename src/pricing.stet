@@ -1,11 +1,12 @@
 // Prices what a customer keeps of an order. Bundles apply first, and then an offer on the total.
-part proofs/pricing
+part basket, proofs/pricing
 
 import ./bundle {
-  Bundle, Part, bundle_cost, bundle_never_rises, fault_value, faults_fill_bundle, kept_value,
+  Bundle, Part, bundle_at_till, bundle_cost, bundle_never_rises, fault_value, faults_fill_bundle,
+  kept_value,
 }
 import ./spend { Spend, offer_price, offer_price_grows }
-import ./tally { Tally, adds_only_faults, covers, restored }
+import ./tally { Tally, Units, adds_only_faults, covers, left_out, restored }
 
 // An order's lines, arranged by the offers that they earned. `singles` are in no bundle.
 pub data Bill { singles: List<Part>, bundles: List<Bundle>, spend: Spend? }
@@ -13,10 +14,17 @@ pub data Bill { singles: List<Part>, bundles: List<Bundle>, spend: Spend? }
 pub fn Bill.cost(self, returned: Tally) -> Int {
   claim result == exact_cost(self, returned)
 
-  subtotal = @subtotal(returned)
-  offer = @spend else return subtotal
+  offer = @spend else return @subtotal(returned)
+  if @is_searchable() { return @search(offer, returned, returned.counts.size) }
+  @bound(offer, returned)
+}
+
+// The price for an order with too many baskets to search. It may be less than any of them costs.
+fn Bill.bound(self, offer: Spend, returned: Tally) -> Int {
+  claim result == exact_bound(self, offer, returned)
 
   // Faulty goods still count toward the threshold, at their list price.
+  subtotal = @subtotal(returned)
   needed = offer.threshold - @faulty_value(returned)
   if subtotal >= needed { return offer.price(subtotal) }
 
@@ -79,6 +87,11 @@ fn Bill.faulty_value(self, returned: Tally) -> Int {
 
 pub spec fn exact_cost(bill: Bill, returned: Tally) -> Int {
   offer = bill.spend else return exact_subtotal(bill, returned)
+  if not bill.is_searchable() { return exact_bound(bill, offer, returned) }
+  till_total(bill, offer, cheapest_basket(bill, offer, returned, returned.counts.size))
+}
+
+spec fn exact_bound(bill: Bill, offer: Spend, returned: Tally) -> Int {
   if earns(bill, offer, returned) { return offer_price(offer, exact_subtotal(bill, returned)) }
   least_with_top_up(bill, offer, returned, returned.counts.size)
 }

@@ -42,6 +42,40 @@ test "a later return never takes back what an earlier one gave" {
   expect bill.cost_after([unwanted(1), unwanted(2)]) == 8000
 }
 
+// One of each line, where lines 0 and 1 are sold together for `set_price`.
+fn bundled_bill(prices: [Price], set_price: Price, offer: Spend) -> Bill {
+  parts = bill_of(prices).singles
+  set = Bundle {
+    title: "Set",
+    parts: copy parts[..2],
+    sets: 1,
+    set_price,
+    set_value: prices[0] + prices[1],
+  }
+
+  Bill { singles: copy parts[2..], bundles: [set], spend: offer }
+}
+
+test "the cheapest basket may give up a bundle to reach the threshold, whatever the reason" {
+  // The coat costs 80.00 by itself, 90.00 with the tie, and 110.00 with the boots too.
+  bill = bundled_bill([10_000, 500, 4000], 9000, twenty_off)
+  expect bill.cost_after([]) == 11_000
+  expect bill.cost_after([each(unwanted(1), faulty(1)), unwanted(2)]) == 8000
+}
+
+test "an order is searched if it has no more baskets than 15 different units make" {
+  // The coat alone costs 90.00. The bound lets the socks stand in for all that it lacks.
+  for (pins, cost) in [(12, 9000), (13, 8000)] {
+    bill = bill_of([9000, 5000, 400] + List.filled(pins, Price(1)))
+    everything_else = List.filled_by(2 + pins, at => unwanted(at + 1))
+    expect bill.cost_after(everything_else) == cost
+  }
+
+  var bulk = bill_of([9000, 5000])
+  bulk.singles.push(Part { line: 2, price: 1, quantity: 999 })
+  expect bulk.cost_after([unwanted(1), Goods { ..unwanted(2), quantity: 999 }]) == 9000
+}
+
 test "one return can undo a bundle and an offer on the total" {
   suit = Bundle {
     title: "Suit",

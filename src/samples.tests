@@ -119,7 +119,10 @@ pub fn Sample.till_with_faults(self, basket: [Int], faulty: [Int]) -> Int {
   threshold = @threshold() else return subtotal
   if not @reaches_threshold(basket, faulty) { return subtotal }
   if subtotal >= threshold { return @till_discounted(subtotal) }
-  if @saves_cents { return subtotal * (threshold - @cents_off(threshold)) / threshold }
+  if @saves_cents {
+    return subtotal * (threshold - @cents_off(threshold)) / threshold
+  }
+
   subtotal - (subtotal * @saving_percent + 50) / 100
 }
 

@@ -82,3 +82,22 @@ pub spec fn restored(tally: Tally, line: Int) -> Tally {
   count = Count { gone, faulty: min(tally.counts[line].faulty, gone) }
   Tally { counts: tally.counts.with_item_at(line, count) }
 }
+
+// The tally as if just `units` of a line's returned units were unwanted. As many of the others as
+// were faulty stay so, and she keeps the rest.
+pub fn Tally.leaving_out(self, line: Size, units: Units) -> Tally {
+  require line < @counts.size, units <= @of(line).gone
+
+  claim result == left_out(self, line, units)
+
+  var basket = copy self
+  faulty = min(@of(line).faulty, @of(line).gone - units)
+  basket.counts[line] = Count { gone: units + faulty, faulty }
+  basket
+}
+
+pub spec fn left_out(tally: Tally, line: Size, units: Units) -> Tally {
+  if line >= tally.counts.size or units > tally.counts[line].gone { return tally }
+  faulty = min(tally.counts[line].faulty, tally.counts[line].gone - units)
+  Tally { counts: tally.counts.with_item_at(line, Count { gone: units + faulty, faulty }) }
+}

@@ -1,0 +1,86 @@
+// Searches for the cheapest basket from an order that holds what the customer keeps.
+//
+// A basket is a Tally: its unwanted units are left out, and its faulty ones are in it for free. Her
+// baskets are those that what she has returned `covers`. So an unwanted unit may be put back, and a
+// faulty one may be left out, as it could be had she called it unwanted. That can be cheaper, since
+// a basket that loses a bundle may reach a threshold.
+part of pricing
+
+// As many as 15 different units make.
+const max_baskets = 32_768
+
+// This goes by what was bought, so an order's rule doesn't change as goods come back.
+pub fn Bill.is_searchable(self) -> Bool {
+  var baskets = with_choices(1, @singles)
+  for bundle in @bundles { baskets = with_choices(baskets, bundle.parts) }
+  baskets <= max_baskets
+}
+
+type BasketCount = Int where 1 <= it <= max_baskets + 1
+
+// A basket may have from none to all of each part. Counting stops once it's past the limit.
+fn with_choices(baskets: BasketCount, parts: [Part]) -> BasketCount {
+  var count: BasketCount = baskets
+  for part in parts { count = min(count * (part.quantity + 1), max_baskets + 1) }
+  count
+}
+
+// Tries each number of units that could be left out of each of the first `lines` lines.
+fn Bill.search(self, offer: Spend, basket: Tally, lines: Size) -> Int {
+  require lines <= basket.counts.size
+
+  claim result == till_total(self, offer, cheapest_basket(self, offer, basket, lines))
+
+  if lines == 0 { return @at_till(offer, basket) }
+  line = lines - 1
+  var least = @search(offer, basket.leaving_out(line, 0), line)
+  for units in 0..basket.of(line).gone {
+    invariant least == till_total(self, offer, cheapest_up_to(self, offer, basket, line, units))
+
+    least = min(least, @search(offer, basket.leaving_out(line, units + 1), line))
+  }
+
+  least
+}
+
+// What the till would charge for just this basket.
+fn Bill.at_till(self, offer: Spend, basket: Tally) -> Int {
+  claim result == till_total(self, offer, basket)
+
+  subtotal = @subtotal_at_till(basket)
+  if subtotal + @faulty_value(basket) >= offer.threshold { offer.price(subtotal) } else { subtotal }
+}
+
+fn Bill.subtotal_at_till(self, basket: Tally) -> Int {
+  claim result == till_subtotal(self, basket)
+
+  list_price(@singles, basket) + @bundles.sum(bundle => bundle.at_till(basket))
+}
+
+// The same in exact arithmetic, for proofs.
+
+spec fn till_total(bill: Bill, offer: Spend, basket: Tally) -> Int {
+  subtotal = till_subtotal(bill, basket)
+  if earns_at_till(bill, offer, basket) { offer_price(offer, subtotal) } else { subtotal }
+}
+
+spec fn earns_at_till(bill: Bill, offer: Spend, basket: Tally) -> Bool {
+  till_subtotal(bill, basket) + exact_faulty_value(bill, basket) >= offer.threshold
+}
+
+spec fn till_subtotal(bill: Bill, basket: Tally) -> Int {
+  kept_value(bill.singles, basket) + bill.bundles.sum(bundle => bundle_at_till(bundle, basket))
+}
+
+spec fn cheapest_basket(bill: Bill, offer: Spend, basket: Tally, lines: Int) -> Tally {
+  if not (1 <= lines <= basket.counts.size) { return basket }
+  cheapest_up_to(bill, offer, basket, lines - 1, basket.counts[lines - 1].gone)
+}
+
+// The cheapest of those that leave out up to `units` of this line.
+spec fn cheapest_up_to(bill: Bill, offer: Spend, basket: Tally, line: Size, units: Units) -> Tally {
+  last = cheapest_basket(bill, offer, left_out(basket, line, units), line)
+  if units == 0 { return last }
+  other = cheapest_up_to(bill, offer, basket, line, units - 1)
+  if till_total(bill, offer, last) < till_total(bill, offer, other) { last } else { other }
+}
