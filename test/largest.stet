@@ -1,5 +1,6 @@
 // Takes the largest order that the limits allow through the built server, in the shape that's
-// slowest to price, and kills the server on the way. Tests of behavior are in src/.
+// slowest to price, and kills the server on the way. Then returns the largest order whose baskets
+// are searched. Tests of behavior are in src/.
 import exec
 import json { Json }
 import settings
@@ -96,6 +97,49 @@ fn confirm_return(api: web.Client, unwanted: Int) -> Returned {
   send(api, "POST", "/orders/big/returns/{id}/confirm").parse_json<Returned>()
 }
 
+// One item at 90.00 and fourteen at 9.00, each after an offer of its own, and 20.00 off 100.00. The
+// cheapest basket that holds the first has two of the others, and costs 88.00.
+fn return_searched_order(api: web.Client) {
+  spend = `{"type": "spend", "threshold_cents": 10000, "saving": {"cents_off": 2000}}`
+  _ = send(api, "PUT", "/offers/small", "\{\"title\": \"Spend\", \"deal\": {spend}}")
+  var offers: List<Text> = ["small"], lines = List<Text>(), items = List<Text>()
+  for at in 0..15 {
+    (member, price) = ("\{\"sku\": \"{at}\"}", if at == 0 { 9000 } else { 900 })
+    deal = "\{\"type\": \"bundle\", \"price_cents\": {price}, \"members\": [{member}]}"
+    _ = send(api, "PUT", "/offers/{at}", "\{\"title\": \"Reduced\", \"deal\": {deal}}")
+    offers.push("{at}")
+    items.push(member)
+    lines.push("""
+      \{"sku": "{at}", "name": "Item", "price_cents": {price + 100}, "quantity": 1, "policy": "all"}
+      """)
+  }
+
+  sale = """
+    \{"delivered_on": "2027-01-01", "paid_cents": 19600, "offers": {json.encode(offers)},
+      "lines": [{lines.join(",")}]}
+    """
+
+  _ = send(api, "PUT", "/orders/small", sale)
+  if refund_for(api, items[1..]) != 19_600 - 8800 { panic("the cheapest basket wasn't found") }
+  if refund_for(api, items[..1]) != 8800 { panic("the last item didn't give back the rest") }
+}
+
+fn refund_for(api: web.Client, items: [Text]) -> Int? {
+  opened = send(api, "POST", "/orders/small/returns", "\{\"items\": [{items.join(",")}]}")
+  id = opened.parse_json<Returned>().id
+  answers = `{"reason": "changed_mind", "remedy": "refund"}`
+  for at in 0..items.size {
+    _ = send(api, "PATCH", "/orders/small/returns/{id}/items/{at}", answers)
+  }
+
+  _ = send(api, "POST", "/orders/small/returns/{id}/confirm")
+  send(
+    api,
+    "POST",
+    "/orders/small/returns/{id}/receive",
+  ).parse_json<Returned>().amount?.refund_cents
+}
+
 fn main() {
   url = settings.url("URL") else panic("URL isn't set")
   api = web.Client { site: web.site(url), auth: web.bearer_from_secret(shop_token, url) }
@@ -116,5 +160,6 @@ fn main() {
     panic("everything came back, but not all of the money did")
   }
 
+  return_searched_order(api)
   if exec.stop(server, :term, 10s) is not :exited(0) { panic("the server didn't stop cleanly") }
 }
