@@ -30,9 +30,12 @@ fn Bill.search(self, offer: Spend, basket: Tally, lines: Size) -> Int {
   require lines <= basket.counts.size
 
   claim result == till_total(self, offer, cheapest_basket(self, offer, basket, lines))
+  claim terminates
 
   if lines == 0 { return @at_till(offer, basket) }
   line = lines - 1
+
+  // allow(deep-input): it goes one level down for each line, and a searched order has at most 15
   var least = @search(offer, basket.leaving_out(line, 0), line)
   for units in 0..basket.of(line).gone {
     invariant least == till_total(self, offer, cheapest_up_to(self, offer, basket, line, units))
@@ -73,12 +76,16 @@ spec fn till_subtotal(bill: Bill, basket: Tally) -> Int {
 }
 
 spec fn cheapest_basket(bill: Bill, offer: Spend, basket: Tally, lines: Int) -> Tally {
+  decreases (max(lines, 0), 0)
+
   if not (1 <= lines <= basket.counts.size) { return basket }
   cheapest_up_to(bill, offer, basket, lines - 1, basket.counts[lines - 1].gone)
 }
 
 // The cheapest of those that leave out up to `units` of this line.
 spec fn cheapest_up_to(bill: Bill, offer: Spend, basket: Tally, line: Size, units: Units) -> Tally {
+  decreases (line, units + 1)
+
   last = cheapest_basket(bill, offer, left_out(basket, line, units), line)
   if units == 0 { return last }
   other = cheapest_up_to(bill, offer, basket, line, units - 1)

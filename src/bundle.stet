@@ -6,7 +6,7 @@
 part proofs/bundle
 
 import ./money { Cents, Price }
-import ./tally { Quantity, Tally, Units, adds_only_faults, covers }
+import ./tally { Quantity, Tally, Units, adds_only_faults, covers, finds_faults }
 
 // A line of an order, of which each set takes `per_set`.
 pub data Part { line: Size, price: Price, quantity: Quantity, per_set: Quantity = 1 }
@@ -39,7 +39,7 @@ pub fn Bundle.at_till(self, basket: Tally) -> Int {
   for at, part in @parts {
     invariant sets == filled_sets(@parts[..at], @sets, basket)
 
-    sets = min(sets, (part.quantity - basket.of(part.line).unwanted()) / part.per_set)
+    sets = min(sets, (part.kept(basket) + basket.of(part.line).faulty) / part.per_set)
   }
 
   @cost_with_sets(sets, basket)

@@ -1,12 +1,12 @@
 // Prices what a customer keeps of an order. Bundles apply first, and then an offer on the total.
-part basket, proofs/pricing
+part basket, proofs/basket, proofs/pricing
 
 import ./bundle {
   Bundle, Part, bundle_at_till, bundle_cost, bundle_never_rises, fault_value, faults_fill_bundle,
-  kept_value,
+  faults_fill_bundle_at_till, kept_value,
 }
 import ./spend { Spend, offer_price, offer_price_grows }
-import ./tally { Tally, Units, adds_only_faults, covers, left_out, restored }
+import ./tally { Tally, Units, adds_only_faults, covers, finds_faults, left_out, restored }
 
 // An order's lines, arranged by the offers that they earned. `singles` are in no bundle.
 pub data Bill { singles: List<Part>, bundles: List<Bundle>, spend: Spend? }

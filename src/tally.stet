@@ -43,6 +43,12 @@ pub spec fn adds_only_faults(later: Tally, earlier: Tally) -> Bool {
     and every line: Size { later.of(line).unwanted() <= earlier.of(line).unwanted() }
 }
 
+// The same, where all of those faults are in goods that she kept in `earlier`.
+pub spec fn finds_faults(later: Tally, earlier: Tally) -> Bool {
+  covers(later, earlier)
+    and every line: Size { later.of(line).unwanted() == earlier.of(line).unwanted() }
+}
+
 pub fn Tally.plus(self, parcel: [Goods]) -> Tally {
   claim every line: Size {
     result.of(line).gone == @of(line).gone + units_in(parcel, line)

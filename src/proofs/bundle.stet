@@ -57,6 +57,36 @@ pub proof fn faults_fill_bundle(bundle: Bundle, earlier: Tally, later: Tally) {
   faults_fill_least(bundle, bundle.sets, earlier, later)
 }
 
+// The same at the till, where the rest also costs no more than it did.
+pub proof fn faults_fill_bundle_at_till(bundle: Bundle, earlier: Tally, later: Tally) {
+  require finds_faults(later, earlier)
+
+  claim 0 <= bundle_at_till(bundle, later) <= bundle_at_till(bundle, earlier)
+  claim bundle_at_till(bundle, later) + fault_value(bundle.parts, later)
+    >= bundle_at_till(bundle, earlier) + fault_value(bundle.parts, earlier)
+
+  spec sets = filled_sets(bundle.parts, bundle.sets, earlier)
+  faults_keep_the_sets(bundle.parts, bundle.sets, earlier, later)
+  values_never_rise(bundle.parts, sets, earlier, later)
+  faults_fill_places(bundle.parts, sets, earlier, later)
+  share_grows(
+    value_inside(bundle.parts, sets, later),
+    value_inside(bundle.parts, sets, earlier),
+    bundle.set_price,
+    bundle.set_value,
+  )
+}
+
+proof fn faults_keep_the_sets(parts: [Part], most_sets: Units, earlier: Tally, later: Tally) {
+  require finds_faults(later, earlier)
+
+  claim filled_sets(parts, most_sets, later) == filled_sets(parts, most_sets, earlier)
+
+  if parts.size > 0 {
+    faults_keep_the_sets(parts[..parts.size - 1], most_sets, earlier, later)
+  }
+}
+
 proof fn faults_fill_least(bundle: Bundle, sets: Int, earlier: Tally, later: Tally) {
   require adds_only_faults(later, earlier), sets >= 0
 
@@ -103,7 +133,10 @@ pub proof fn faults_keep_the_rate(bundle: Bundle, returned: Tally) {
 
   claim bundle_cost(bundle, returned) * bundle.set_value
     <= kept_value(bundle.parts, returned) * bundle.set_price
+  claim bundle_at_till(bundle, returned) * bundle.set_value
+    <= kept_value(bundle.parts, returned) * bundle.set_price
 
+  whole_sets_are_filled(bundle.parts, bundle.sets, returned)
   prove every part in bundle.parts {
     units_outside(part, bundle.sets, returned) == 0
       and units_inside(part, bundle.sets, returned) == units_kept(part, returned)
@@ -113,4 +146,16 @@ pub proof fn faults_keep_the_rate(bundle: Bundle, returned: Tally) {
   prove value_inside(bundle.parts, bundle.sets, returned) == kept_value(bundle.parts, returned)
 
   lines_never_rise(bundle.parts, returned, returned)
+}
+
+proof fn whole_sets_are_filled(parts: [Part], sets: Units, returned: Tally) {
+  require every part in parts {
+    part.quantity == sets * part.per_set and returned.of(part.line).unwanted() == 0
+  }
+
+  claim filled_sets(parts, sets, returned) == sets
+
+  if parts.size > 0 {
+    whole_sets_are_filled(parts[..parts.size - 1], sets, returned)
+  }
 }

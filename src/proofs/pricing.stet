@@ -9,18 +9,31 @@ pub proof fn cost_never_rises(bill: Bill, earlier: Tally, later: Tally) {
 
   subtotal_never_rises(bill, earlier, later)
   if bill.spend is some(offer) {
-    offer_price_grows(offer, exact_subtotal(bill, later), exact_subtotal(bill, earlier))
-    if earns(bill, offer, later) {
-      top_up_is_no_cheaper(bill, offer, earlier, earlier.counts.size)
-    } else if earns(bill, offer, earlier) {
-      undoing_never_raises(bill, offer, earlier, later)
+    if bill.is_searchable() {
+      search_never_rises(bill, offer, earlier, later)
     } else {
-      top_up_never_rises(bill, offer, earlier, later, earlier.counts.size)
+      bound_never_rises(bill, offer, earlier, later)
     }
   }
 }
 
-// Faulty goods never undo an offer on the total.
+proof fn bound_never_rises(bill: Bill, offer: Spend, earlier: Tally, later: Tally) {
+  require covers(later, earlier)
+
+  claim 0 <= exact_bound(bill, offer, later) <= exact_bound(bill, offer, earlier)
+
+  subtotal_never_rises(bill, earlier, later)
+  offer_price_grows(offer, exact_subtotal(bill, later), exact_subtotal(bill, earlier))
+  if earns(bill, offer, later) {
+    top_up_is_no_cheaper(bill, offer, earlier, earlier.counts.size)
+  } else if earns(bill, offer, earlier) {
+    undoing_never_raises(bill, offer, earlier, later)
+  } else {
+    top_up_never_rises(bill, offer, earlier, later, earlier.counts.size)
+  }
+}
+
+// Faulty goods never undo an offer on the total, in an order that's too large to search.
 pub proof fn faults_keep_the_offer(bill: Bill, offer: Spend, earlier: Tally, later: Tally) {
   require adds_only_faults(later, earlier), earns(bill, offer, earlier)
 

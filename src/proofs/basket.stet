@@ -1,0 +1,127 @@
+part of pricing
+
+// In an order that's searched, what she keeps costs what the till would charge for one of her
+// baskets, and none of them costs less.
+pub proof fn cost_is_the_cheapest_basket(bill: Bill, offer: Spend, returned: Tally) {
+  require bill.spend == offer, bill.is_searchable()
+
+  claim any basket: Tally {
+    covers(returned, basket) and exact_cost(bill, returned) == till_total(bill, offer, basket)
+  }
+
+  claim every basket: Tally {
+    if covers(returned, basket) {
+      exact_cost(bill, returned) <= till_total(bill, offer, basket)
+    }
+  }
+
+  cheapest_is_hers(bill, offer, returned, returned.counts.size)
+  prove every basket: Tally {
+    if covers(returned, basket) {
+      exact_cost(bill, returned) <= till_total(bill, offer, basket)
+    }
+  } by {
+    if covers(returned, basket) {
+      none_is_cheaper(bill, offer, returned, returned.counts.size, basket)
+    }
+  }
+}
+
+// Every basket that she had before, she still has.
+proof fn search_never_rises(bill: Bill, offer: Spend, earlier: Tally, later: Tally) {
+  require bill.spend == offer, bill.is_searchable(), covers(later, earlier)
+
+  claim 0 <= exact_cost(bill, later) <= exact_cost(bill, earlier)
+
+  spec was = cheapest_basket(bill, offer, earlier, earlier.counts.size)
+  spec now = cheapest_basket(bill, offer, later, later.counts.size)
+  cheapest_is_hers(bill, offer, earlier, earlier.counts.size)
+  none_is_cheaper(bill, offer, later, later.counts.size, was)
+  faults_keep_the_offer_at_till(bill, offer, now, now)
+}
+
+proof fn cheapest_is_hers(bill: Bill, offer: Spend, returned: Tally, lines: Int) {
+  claim covers(returned, cheapest_basket(bill, offer, returned, lines))
+  decreases (max(lines, 0), 0)
+
+  if 1 <= lines <= returned.counts.size {
+    each_is_hers(bill, offer, returned, lines - 1, returned.counts[lines - 1].gone)
+  }
+}
+
+proof fn each_is_hers(bill: Bill, offer: Spend, returned: Tally, line: Size, units: Units) {
+  claim covers(returned, cheapest_up_to(bill, offer, returned, line, units))
+  decreases (line, units + 1)
+
+  prove covers(returned, left_out(returned, line, units))
+
+  cheapest_is_hers(bill, offer, left_out(returned, line, units), line)
+  if units > 0 { each_is_hers(bill, offer, returned, line, units - 1) }
+}
+
+// The search reaches a basket that leaves out the same units as `basket`, with as many faults.
+proof fn none_is_cheaper(bill: Bill, offer: Spend, returned: Tally, lines: Size, basket: Tally) {
+  require covers(returned, basket), lines <= returned.counts.size
+  require every line: Size {
+    if line >= lines { returned.of(line).unwanted() == basket.of(line).unwanted() }
+  }
+
+  claim till_total(bill, offer, cheapest_basket(bill, offer, returned, lines))
+    <= till_total(bill, offer, basket)
+
+  if lines == 0 {
+    faults_keep_the_offer_at_till(bill, offer, basket, returned)
+  } else {
+    spec last = lines - 1
+    spec units = basket.of(last).unwanted()
+    none_is_cheaper(bill, offer, left_out(returned, last, units), last, basket)
+    each_is_tried(bill, offer, returned, last, returned.counts[last].gone, units)
+  }
+}
+
+proof fn each_is_tried(
+  bill: Bill,
+  offer: Spend,
+  basket: Tally,
+  line: Size,
+  most: Units,
+  units: Units,
+) {
+  require units <= most
+
+  claim till_total(bill, offer, cheapest_up_to(bill, offer, basket, line, most))
+    <= till_total(bill, offer, cheapest_basket(bill, offer, left_out(basket, line, units), line))
+
+  if units < most { each_is_tried(bill, offer, basket, line, most - 1, units) }
+}
+
+// If some of a basket's goods turn out to be faulty, it still earns the offer, and costs no more.
+pub proof fn faults_keep_the_offer_at_till(bill: Bill, offer: Spend, earlier: Tally, later: Tally) {
+  require finds_faults(later, earlier)
+
+  claim if earns_at_till(bill, offer, earlier) { earns_at_till(bill, offer, later) }
+  claim 0 <= till_total(bill, offer, later) <= till_total(bill, offer, earlier)
+
+  faults_fill_bundles_at_till(bill.bundles, earlier, later)
+  prove 0 <= till_subtotal(bill, later) <= till_subtotal(bill, earlier)
+  prove till_subtotal(bill, later) + exact_faulty_value(bill, later)
+    >= till_subtotal(bill, earlier) + exact_faulty_value(bill, earlier)
+  offer_price_grows(offer, till_subtotal(bill, later), till_subtotal(bill, earlier))
+}
+
+proof fn faults_fill_bundles_at_till(bundles: [Bundle], earlier: Tally, later: Tally) {
+  require finds_faults(later, earlier)
+
+  claim 0
+    <= bundles.sum(bundle => bundle_at_till(bundle, later))
+    <= bundles.sum(bundle => bundle_at_till(bundle, earlier))
+  claim bundles.sum(bundle => bundle_at_till(bundle, later))
+      + bundles.sum(bundle => fault_value(bundle.parts, later))
+    >= bundles.sum(bundle => bundle_at_till(bundle, earlier))
+      + bundles.sum(bundle => fault_value(bundle.parts, earlier))
+
+  if bundles.last() is some(last) {
+    faults_fill_bundles_at_till(bundles[..bundles.size - 1], earlier, later)
+    faults_fill_bundle_at_till(last, earlier, later)
+  }
+}
