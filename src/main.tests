@@ -285,6 +285,46 @@ test "what she keeps costs what its cheapest basket does" {
   })
 }
 
+// The entries after those for the goods, each with its amount and whether it says "undone".
+fn adjustments(reply: Reply, items: Int) -> List<(Int, Bool)> {
+  List.filled_by(reply.int_at("amount.explanation.size") - items, at => {
+    entry = "amount.explanation.{items + at}"
+    text = reply.text_at("{entry}.text")
+    expect text.contains("undone") != text.contains("own share")
+    (reply.int_at("{entry}.cents"), text.contains("undone"))
+  })
+}
+
+test "a discount that she still has isn't called undone" {
+  with_server(() => {
+    load_offer("tenth", `{"type": "spend", "threshold_cents": 5000, "saving": {"percent_off": 10}}`)
+    ann = customer("ann", sale_of(coat_boots_socks[..2], ["tenth"], 12_600))
+    boots = send_back(ann, ["boots"])
+    expect refund(boots) == 4500 and boots.int_at("amount.explanation.0.cents") == 5000
+    expect adjustments(boots, items: 1) == [(-500, false)]
+  })
+}
+
+test "nor is the discount of a whole set that comes back" {
+  with_server(() => {
+    ann = customer("ann", sale_of([("socks", 500, 6)], ["socks"], 2000))
+    visit = open_return(ann, `[{"sku": "socks", "quantity": 3}]`)
+    socks = visit.answer(0, unwanted)
+    expect refund(socks) == 1000 and socks.int_at("amount.explanation.0.cents") == 1500
+    expect adjustments(socks, items: 1) == [(-500, false)]
+  })
+}
+
+test "a bundle is called undone only if she keeps part of it" {
+  with_server(() => {
+    suit = sale_of([("jacket", 6000, 1), ("trousers", 4000, 1)], ["suit"], 8000)
+    part = send_back(customer("ann", suit), ["trousers"])
+    expect refund(part) == 2000 and adjustments(part, items: 1) == [(-2000, true)]
+    whole = send_back(customer("bo", suit), ["jacket", "trousers"])
+    expect refund(whole) == 8000 and adjustments(whole, items: 2) == [(-2000, false)]
+  })
+}
+
 test "a return that's never sent doesn't raise what another one pays" {
   with_server(() => {
     ann = customer("ann")
