@@ -1,30 +1,9 @@
 import random
-import ./samples { LineNumber, Pick, Sample, faults_in }
+import ./samples { LineNumber, Pick, Sample, baskets, faults_in }
 import ./tally { Goods }
 
 fn cost_after(sample: Sample, units: [Goods]) -> Int {
   make_bill(sample.order_lines(), sample.offers()).cost(Tally {}.plus(units))
-}
-
-// Every basket with from `fewest` to `most` units of each line.
-fn baskets(fewest: [Int], most: [Int]) -> List<[Int; 4]> {
-  var all = List<[Int; 4]>()
-  for a in fewest[0]..=most[0] {
-    for b in fewest[1]..=most[1] {
-      for c in fewest[2]..=most[2] {
-        for d in fewest[3]..=most[3] { all.push([a, b, c, d]) }
-      }
-    }
-  }
-
-  all
-}
-
-fn least(prices: [Int]) -> Int { prices.min() else panic("what she keeps is a basket") }
-
-// The least that the till would charge for `kept` and any of the order's other goods.
-fn cheapest_basket(sample: Sample, kept: [Int]) -> Int {
-  least(baskets(kept, sample.bought()).map(basket => sample.till(basket)))
 }
 
 test "a whole order costs what the till charged" (sample: Sample) {
@@ -45,7 +24,7 @@ test "after any unwanted units, the rest costs what its cheapest basket would" (
   lines: List<LineNumber>,
 ) {
   units = sample.units(lines.map(line => Pick { line, is_faulty: false }))
-  expect cost_after(sample, units) == cheapest_basket(sample, sample.kept(units))
+  expect cost_after(sample, units) == sample.cheapest_basket(sample.kept(units))
 }
 
 test "so does the rest of an order that's near its threshold" (seed: Int) {
@@ -53,7 +32,7 @@ test "so does the rest of an order that's near its threshold" (seed: Int) {
   for _ in 0..30 {
     sample = Sample.draw(edit rng)
     units = sample.draw_units(edit rng, faulty_percent: 0)
-    expect cost_after(sample, units) == cheapest_basket(sample, sample.kept(units))
+    expect cost_after(sample, units) == sample.cheapest_basket(sample.kept(units))
   }
 }
 
@@ -69,7 +48,7 @@ test "faulty units count in a basket, except those that she'd do better to call 
       baskets(sample.kept(units), most).map(basket => sample.till_with_faults(basket, faulty))
     })
 
-    expect cost_after(sample, units) == least(prices)
+    expect cost_after(sample, units) == prices.min()
   }
 }
 
@@ -80,10 +59,10 @@ test "in an order that's too large to search, the rest costs no more than its ch
   units = sample.units(lines.map(line => Pick { line, is_faulty: false }))
   free_goods: List<Line> = [line("pins", 0, 999), line("tags", 0, 999)]
   cost = make_bill(sample.order_lines() + free_goods, sample.offers()).cost(Tally {}.plus(units))
-  cheapest = cheapest_basket(sample, sample.kept(units))
+  cheapest = sample.cheapest_basket(sample.kept(units))
 
   // Under a threshold she may pay less, down to what the till charges at the threshold itself.
-  subtotal = cheapest_basket(Sample { ..sample, threshold_percent: none }, sample.kept(units))
+  subtotal = Sample { ..sample, threshold_percent: none }.cheapest_basket(sample.kept(units))
   if sample.threshold() is some(threshold) and subtotal < threshold {
     expect min(subtotal, sample.till_discounted(threshold)) <= cost <= cheapest
   } else {

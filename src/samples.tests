@@ -153,6 +153,25 @@ pub fn Sample.list_price(self, basket: [Int]) -> Int {
   total
 }
 
+// Every basket with from `fewest` to `most` units of each line.
+pub fn baskets(fewest: [Int], most: [Int]) -> List<[Int; 4]> {
+  var all = List<[Int; 4]>()
+  for a in fewest[0]..=most[0] {
+    for b in fewest[1]..=most[1] {
+      for c in fewest[2]..=most[2] {
+        for d in fewest[3]..=most[3] { all.push([a, b, c, d]) }
+      }
+    }
+  }
+
+  all
+}
+
+// The least that the till would charge for `kept` and any of the order's other goods.
+pub fn Sample.cheapest_basket(self, kept: [Int]) -> Int {
+  baskets(kept, @bought()).map(basket => @till(basket)).min() else panic("what she keeps is one")
+}
+
 pub type LineNumber = Int where 0 <= it <= 3
 pub data Pick { line: LineNumber, is_faulty: Bool }
 

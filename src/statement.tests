@@ -1,5 +1,6 @@
+import random { Rng }
 import ./offer { BundleDeal, Member, Offer, make_bill }
-import ./samples { Pick, Sample }
+import ./samples { Pick, Sample, faults_in }
 
 fn suit_statement(is_faulty: Bool) -> Statement {
   lines: List<Line> = [
@@ -49,4 +50,82 @@ test "the entries add up to the amount" (sample: Sample, picks: List<Pick>, cuts
   expect statement.explanation.sum(entry => entry.cents)
     == statement.refund_cents + statement.credit_cents
   expect statement.kept_price_cents <= statement.kept_list_price_cents
+}
+
+// A drawn order, and a return of `now` that follows one of `earlier`.
+data Drawn { sample: Sample, earlier: List<Goods>, now: List<Goods>, statement: Statement }
+
+fn draw_return(edit rng: Rng, faulty_percent: Int) -> Drawn {
+  sample = Sample.draw(edit rng)
+  (lines, units) = (sample.order_lines(), sample.draw_units(edit rng, faulty_percent))
+  var ledger = Ledger.open(make_bill(lines, sample.offers()), sample.till(sample.bought()))
+    else panic("the till and the bill disagree")
+
+  cut = rng.below(units.size)
+  (earlier, now) = (copy units[..cut], copy units[cut..])
+  _ = ledger.settle(Parcel { for_refund: earlier })
+  statement = settle_and_explain(edit ledger, lines, Parcel { for_refund: now })
+  Drawn { sample, earlier, now, statement }
+}
+
+fn Drawn.entries(self, title: Str) -> List<Entry> {
+  @statement.explanation.filter(entry => entry.text.starts_with("{title}:"))
+}
+
+fn Drawn.says_undone(self, title: Str) -> Bool {
+  @entries(title).any(entry => entry.text.contains("undone"))
+}
+
+test "she's never told that she has lost a discount that she still has" (seed: Int) {
+  var rng = random.new(seed)
+  for _ in 0..100 {
+    drawn = draw_return(edit rng, faulty_percent: 25)
+    (sample, units) = (drawn.sample, drawn.earlier + drawn.now)
+    (kept, faulty) = (sample.kept(units), faults_in(units))
+    if sample.list_price(kept) == 0 or sample.reaches_threshold(kept, faulty) {
+      expect not drawn.says_undone("Spend")
+    }
+
+    if kept[0] <= kept[1] + faulty[1] and kept[1] <= kept[0] + faulty[0] {
+      expect not drawn.says_undone("Pair")
+    }
+
+    if kept[2] == 0 or kept[2] + faulty[2] >= 3 { expect not drawn.says_undone("3 for 2") }
+  }
+}
+
+test "a set is called undone just if more is taken off than the goods earn by themselves" (
+  seed: Int,
+) {
+  var rng = random.new(seed)
+  for _ in 0..100 {
+    drawn = draw_return(edit rng, faulty_percent: 0)
+    goods = List.filled_by(4, line => Int(drawn.now.count(unit => unit.line == line)))
+    sets_only = Sample { ..drawn.sample, threshold_percent: none }
+    for (title, sample) in [
+      ("Pair", Sample { ..sets_only, has_multibuy: false }),
+      ("3 for 2", Sample { ..sets_only, bundle_percent: none }),
+    ] {
+      own_share = sample.list_price(goods) - sample.cheapest_basket(goods)
+      taken_off = -drawn.entries(title).sum(entry => entry.cents)
+      expect drawn.says_undone(title) == (taken_off > own_share)
+    }
+  }
+}
+
+test "an offer on the total is called undone if what she keeps loses all of it" (seed: Int) {
+  var rng = random.new(seed)
+  for _ in 0..100 {
+    drawn = draw_return(edit rng, faulty_percent: 0)
+    (sample, price) = (drawn.sample, drawn.statement.kept_price_cents)
+    had_it = sample.reaches_threshold(sample.kept(drawn.earlier), [0, 0, 0, 0])
+    kept = sample.kept(drawn.earlier + drawn.now)
+
+    // Below 5.00, her share of the smallest saving may have been less than a cent.
+    if had_it
+        and price >= 500
+        and price == Sample { ..sample, threshold_percent: none }.cheapest_basket(kept) {
+      expect drawn.says_undone("Spend")
+    }
+  }
 }
