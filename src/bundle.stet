@@ -6,7 +6,7 @@
 part proofs/bundle
 
 import ./money { Cents, Price }
-import ./tally { Quantity, Tally, Units, adds_only_faults, covers, finds_faults }
+import ./tally { Goods, Quantity, Tally, Units, adds_only_faults, covers, finds_faults }
 
 // A line of an order, of which each set takes `per_set`.
 pub data Part { line: Size, price: Price, quantity: Quantity, per_set: Quantity = 1 }
@@ -20,15 +20,55 @@ pub fn Part.kept(self, returned: Tally) -> Units { @quantity - returned.of(@line
 pub fn Bundle.cost(self, returned: Tally) -> Int {
   claim result == bundle_cost(self, returned)
 
-  var least = @cost_with_sets(0, returned)
+  @cost_with_sets(@standing_sets(returned), returned)
+}
+
+// The fewest sets that give her the lowest price.
+fn Bundle.standing_sets(self, returned: Tally) -> Units {
+  claim exact_cost_with_sets(self, result, returned) == bundle_cost(self, returned)
+
+  var best: Units = 0, least = @cost_with_sets(0, returned)
   for sets in 0..@sets {
     // The cheapest way to price her goods with up to this many sets.
     invariant least == least_cost(self, sets, returned)
+    invariant least == exact_cost_with_sets(self, best, returned)
 
-    least = min(least, @cost_with_sets(sets + 1, returned))
+    cost = @cost_with_sets(sets + 1, returned)
+    if cost < least {
+      best = sets + 1
+      least = cost
+    }
   }
 
-  least
+  best
+}
+
+// Whether something that she keeps loses its discount by a return. It has to fall out of a set or
+// be left with a gap, and the goods that come back mustn't account for the loss by themselves, as a
+// whole set does.
+pub fn Bundle.is_undone(self, before: Tally, after: Tally) -> Bool {
+  (sets_before, sets_after) = (@standing_sets(before), @standing_sets(after))
+  fits_worse = @parts.any(part => {
+    (was, now) = (part.fit(sets_before, before), part.fit(sets_after, after))
+    part.price > 0 and (now.spares > was.spares or now.gaps > was.gaps)
+  })
+
+  if not fits_worse { return false }
+
+  // Had she sent back what she keeps instead, she'd pay for the returned goods by themselves.
+  kept = @parts.filter_map(part => {
+    Goods { line: part.line, quantity: try Quantity.of(part.kept(after)), is_faulty: false }
+  })
+
+  @cost(after) + @cost(before.plus(kept)) > @cost(before)
+}
+
+// A part's kept units that have no place in a set, and its places that nothing fills.
+data Fit { spares: Int, gaps: Int }
+
+fn Part.fit(self, sets: Units, returned: Tally) -> Fit {
+  over = @kept(returned) - sets * @per_set
+  Fit { spares: max(over, 0), gaps: max(-over - returned.of(@line).faulty, 0) }
 }
 
 // What a till would charge for these goods, which sells as many sets as they fill, and no gaps.

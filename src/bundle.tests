@@ -1,5 +1,3 @@
-import ./tally { Goods }
-
 const jacket = 0
 const trousers = 1
 const pair = 0
@@ -58,4 +56,35 @@ test "sets are undone one at a time, once the spare units have gone" {
 
 test "a fraction of a cent goes to the customer" {
   expect socks().cost_after([faulty(pair, 2)]) == 3333
+}
+
+fn Bundle.undoes(self, earlier: [Goods], parcel: [Goods]) -> Bool {
+  @is_undone(Tally {}.plus(earlier), Tally {}.plus(earlier + parcel))
+}
+
+test "a set is undone only if a unit that she keeps has lost its place" {
+  undone = List.filled_by(7, n => socks().undoes([], [unwanted(pair, n + 1)]))
+  expect undone == [false, true, false, false, true, false, false]
+}
+
+test "a faulty spare takes the place of an unwanted unit" {
+  spare = Part { line: pair, price: 1000, quantity: 4, per_set: 3 }
+  deal = Bundle { ..socks(), parts: [spare], sets: 1 }
+  expect not deal.undoes([faulty(pair)], [unwanted(pair)])
+}
+
+test "a gap undoes a set only if she pays more for it than she did" {
+  expect suit(5000).undoes([], [unwanted(trousers)])
+  expect not suit(0).undoes([], [unwanted(trousers)])
+
+  // She sends back the suit, and her spare jacket gains from the gap.
+  var with_spare = suit(5000)
+  with_spare.parts[0].quantity = 2
+  expect not with_spare.undoes([], [unwanted(jacket), unwanted(trousers)])
+
+  // Four for one. Three pairs cost less than two from a set and a spare one did.
+  five = Part { line: pair, price: 1000, quantity: 5, per_set: 4 }
+  deal = Bundle { title: "4 for 1", parts: [five], sets: 1, set_price: 1000, set_value: 4000 }
+  expect not deal.undoes([], [unwanted(pair, 2)])
+  expect deal.undoes([unwanted(pair)], [unwanted(pair)])
 }

@@ -1,5 +1,5 @@
 import random
-import ./samples { LineNumber, Pick, Sample, baskets, faults_in }
+import ./samples { LineNumber, Pick, Sample }
 import ./tally { Goods }
 
 fn cost_after(sample: Sample, units: [Goods]) -> Int {
@@ -43,12 +43,7 @@ test "faulty units count in a basket, except those that she'd do better to call 
   for _ in 0..30 {
     sample = Sample.draw(edit rng)
     units = sample.draw_units(edit rng, faulty_percent: 40)
-    prices = baskets([0, 0, 0, 0], faults_in(units)).flat_map(faulty => {
-      most = List.filled_by(4, line => sample.bought()[line] - faulty[line])
-      baskets(sample.kept(units), most).map(basket => sample.till_with_faults(basket, faulty))
-    })
-
-    expect cost_after(sample, units) == prices.min()
+    expect cost_after(sample, units) == sample.cheapest_after(units)
   }
 }
 

@@ -1,12 +1,14 @@
 // Prices what a customer keeps of an order. Bundles apply first, and then an offer on the total.
-part basket, proofs/basket, proofs/pricing
+part adjustment, basket, proofs/basket, proofs/pricing
 
 import ./bundle {
   Bundle, Part, bundle_at_till, bundle_cost, bundle_never_rises, fault_value, faults_fill_bundle,
   faults_fill_bundle_at_till, kept_value,
 }
 import ./spend { Spend, offer_price, offer_price_grows }
-import ./tally { Tally, Units, adds_only_faults, covers, finds_faults, left_out, restored }
+import ./tally {
+  Count, Goods, Tally, Units, adds_only_faults, covers, finds_faults, left_out, restored,
+}
 
 // An order's lines, arranged by the offers that they earned. `singles` are in no bundle.
 pub data Bill { singles: List<Part>, bundles: List<Bundle>, spend: Spend? }
@@ -39,24 +41,6 @@ fn Bill.bound(self, offer: Spend, returned: Tally) -> Int {
   }
 
   least
-}
-
-pub data Discount { title: Text, cents: Int }
-
-// What each offer takes off the list price of what she keeps.
-pub fn Bill.discounts(self, returned: Tally) -> List<Discount> {
-  var discounts = @bundles.map(bundle => {
-    Discount {
-      title: bundle.title,
-      cents: list_price(bundle.parts, returned) - bundle.cost(returned),
-    }
-  })
-
-  if @spend is some(offer) {
-    discounts.push(Discount { title: offer.title, cents: @subtotal(returned) - @cost(returned) })
-  }
-
-  discounts
 }
 
 // The price before any offer on the total.

@@ -63,6 +63,27 @@ test "the cheapest basket may give up a bundle to reach the threshold, whatever 
   expect bill.cost_after([each(unwanted(1), faulty(1)), unwanted(2)]) == 8000
 }
 
+fn Bill.undone_by(self, parcel: [Goods]) -> List<Text> {
+  @adjustments(Tally {}, parcel).filter(change => change.is_undone).map(change => change.title)
+}
+
+test "an offer on the total isn't undone if what she keeps earns it without its bundle" {
+  bill = bundled_bill([10_000, 500, 4000], 9000, twenty_off)
+  expect bill.undone_by([unwanted(1), unwanted(2)]) == ["Set"]
+  expect bill.undone_by([faulty(1), unwanted(2)]).is_empty()
+}
+
+test "it is undone if what she keeps is cheaper in its bundle, and saves nothing more" {
+  expect bundled_bill([10_000, 500, 4000], 7000, twenty_off).undone_by([unwanted(1), unwanted(2)])
+    == ["Set", "20 off"]
+}
+
+test "it isn't undone if what she keeps holds on to its share of the saving" {
+  // Either way the coat goes on to save 19.00. Its share was 3.30, or else 19.80.
+  expect bill_of([9900, 100, 50_000]).undone_by([unwanted(1), unwanted(2)]).is_empty()
+  expect bill_of([9900, 100]).undone_by([unwanted(1)]) == ["20 off"]
+}
+
 test "an order is searched if it has no more baskets than 15 different units make" {
   // The coat alone costs 90.00. The bound lets the socks stand in for all that it lacks.
   for (pins, cost) in [(12, 9000), (13, 8000)] {

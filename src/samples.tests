@@ -114,7 +114,7 @@ pub fn Sample.till(self, basket: [Int]) -> Int { @till_discounted(@till_subtotal
 
 // The same, with `faulty` units beside the basket. They're free, but fill their places in sets, and
 // count toward the threshold at their list price.
-pub fn Sample.till_with_faults(self, basket: [Int], faulty: [Int]) -> Int {
+fn Sample.till_with_faults(self, basket: [Int], faulty: [Int]) -> Int {
   subtotal = @subtotal_with_faults(basket, faulty)
   threshold = @threshold() else return subtotal
   if not @reaches_threshold(basket, faulty) { return subtotal }
@@ -154,7 +154,7 @@ pub fn Sample.list_price(self, basket: [Int]) -> Int {
 }
 
 // Every basket with from `fewest` to `most` units of each line.
-pub fn baskets(fewest: [Int], most: [Int]) -> List<[Int; 4]> {
+fn baskets(fewest: [Int], most: [Int]) -> List<[Int; 4]> {
   var all = List<[Int; 4]>()
   for a in fewest[0]..=most[0] {
     for b in fewest[1]..=most[1] {
@@ -170,6 +170,16 @@ pub fn baskets(fewest: [Int], most: [Int]) -> List<[Int; 4]> {
 // The least that the till would charge for `kept` and any of the order's other goods.
 pub fn Sample.cheapest_basket(self, kept: [Int]) -> Int {
   baskets(kept, @bought()).map(basket => @till(basket)).min() else panic("what she keeps is one")
+}
+
+// The same once `units` have come back, with any of the faulty ones beside the basket.
+pub fn Sample.cheapest_after(self, units: [Goods]) -> Int {
+  prices = baskets([0, 0, 0, 0], faults_in(units)).flat_map(faulty => {
+    most = List.filled_by(4, line => @lines[line].1 - faulty[line])
+    baskets(@kept(units), most).map(basket => @till_with_faults(basket, faulty))
+  })
+
+  prices.min() else panic("what she keeps is one")
 }
 
 pub type LineNumber = Int where 0 <= it <= 3

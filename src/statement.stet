@@ -45,6 +45,10 @@ pub fn settle_and_explain(edit ledger: Ledger, lines: [Line], parcel: Parcel) ->
   }
 }
 
+const own_share = "was these goods' own share of the discount"
+const faults_share = "{own_share}, and what you keep holds on to its share"
+const undone = "of the discount is undone, since what you keep doesn't earn it"
+
 fn explain(bill: Bill, lines: [Line], before: Tally, returning: [Goods]) -> List<Entry> {
   var entries = returning.map(goods => {
     Line { name, price_cents, .. } = lines[goods.line]
@@ -54,14 +58,10 @@ fn explain(bill: Bill, lines: [Line], before: Tally, returning: [Goods]) -> List
     }
   })
 
-  // Taking the faulty goods first tells their share of a discount apart from what's undone.
-  at_first = bill.discounts(before)
-  after_faults = bill.discounts(before.plus(returning.filter(goods => goods.is_faulty)))
-  for at, discount in bill.discounts(before.plus(returning)) {
-    share = "was these goods' own share of the discount, and what you keep holds on to its share"
-    entries.extend(adjustment(discount.title, after_faults[at].cents - at_first[at].cents, share))
-    undone = "of the discount is undone, since what you keep doesn't earn it"
-    entries.extend(adjustment(discount.title, discount.cents - after_faults[at].cents, undone))
+  for change in bill.adjustments(before, returning) {
+    entries.extend(adjustment(change.title, change.for_faults, faults_share))
+    why_less = if change.is_undone { undone } else { own_share }
+    entries.extend(adjustment(change.title, change.for_unwanted, why_less))
   }
 
   entries

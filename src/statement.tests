@@ -82,7 +82,9 @@ test "she's never told that she has lost a discount that she still has" (seed: I
     drawn = draw_return(edit rng, faulty_percent: 25)
     (sample, units) = (drawn.sample, drawn.earlier + drawn.now)
     (kept, faulty) = (sample.kept(units), faults_in(units))
-    if sample.list_price(kept) == 0 or sample.reaches_threshold(kept, faulty) {
+    saves = drawn.statement.kept_price_cents
+      < Sample { ..sample, threshold_percent: none }.cheapest_after(units)
+    if sample.list_price(kept) == 0 or (saves and sample.reaches_threshold(kept, faulty)) {
       expect not drawn.says_undone("Spend")
     }
 
@@ -118,13 +120,12 @@ test "an offer on the total is called undone if what she keeps loses all of it" 
   for _ in 0..100 {
     drawn = draw_return(edit rng, faulty_percent: 0)
     (sample, price) = (drawn.sample, drawn.statement.kept_price_cents)
-    had_it = sample.reaches_threshold(sample.kept(drawn.earlier), [0, 0, 0, 0])
-    kept = sample.kept(drawn.earlier + drawn.now)
+    sets_only = Sample { ..sample, threshold_percent: none }
+    was = sets_only.cheapest_basket(sample.kept(drawn.earlier))
+    now = sets_only.cheapest_basket(sample.kept(drawn.earlier + drawn.now))
 
     // Below 5.00, her share of the smallest saving may have been less than a cent.
-    if had_it
-        and price >= 500
-        and price == Sample { ..sample, threshold_percent: none }.cheapest_basket(kept) {
+    if sample.till_discounted(was) < was and price == now and price >= 500 {
       expect drawn.says_undone("Spend")
     }
   }

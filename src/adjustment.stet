@@ -1,0 +1,60 @@
+// How a return changes each offer's discount, and whether the goods that she keeps lose by it.
+part of pricing
+
+// The changes are in what the offer takes off the price of what she keeps. Taking the faulty goods
+// first tells their share of it apart from the rest.
+pub data Adjustment { title: Text, for_faults: Int, for_unwanted: Int, is_undone: Bool }
+
+pub fn Bill.adjustments(self, before: Tally, returning: [Goods]) -> List<Adjustment> {
+  after_faults = before.plus(returning.filter(goods => goods.is_faulty))
+  after = before.plus(returning)
+  var adjustments = @bundles.map(bundle => {
+    midway = bundle_discount(bundle, after_faults)
+    Adjustment {
+      title: bundle.title,
+      for_faults: midway - bundle_discount(bundle, before),
+      for_unwanted: bundle_discount(bundle, after) - midway,
+      is_undone: bundle.is_undone(before, after),
+    }
+  })
+
+  if @spend is some(offer) {
+    (was, midway, now) = (@saving(before), @saving(after_faults), @saving(after))
+
+    // Goods that would earn the offer can still go without it, if a bundle's price is lower yet.
+    stands = now.cents > 0 and @kept_goods_earn(offer, after)
+    adjustments.push(Adjustment {
+      title: offer.title,
+      for_faults: midway.cents - was.cents,
+      for_unwanted: now.cents - midway.cents,
+      is_undone: not stands and now.cents < was.share_for(now.subtotal),
+    })
+  }
+
+  adjustments
+}
+
+fn bundle_discount(bundle: Bundle, returned: Tally) -> Int {
+  list_price(bundle.parts, returned) - bundle.cost(returned)
+}
+
+// What the offer on the total takes off a subtotal.
+data Saved { cents: Int, subtotal: Int }
+
+fn Bill.saving(self, returned: Tally) -> Saved {
+  subtotal = @subtotal(returned)
+  Saved { cents: subtotal - @cost(returned), subtotal }
+}
+
+// What goods worth `subtotal` would save at the same rate.
+fn Saved.share_for(self, subtotal: Int) -> Int {
+  if @subtotal == 0 { return 0 }
+  @cents.mul_div(subtotal, @subtotal, :floor) else panic("a share fits")
+}
+
+// Whether they reach the threshold with nothing put back, either with the faulty goods or alone.
+fn Bill.kept_goods_earn(self, offer: Spend, returned: Tally) -> Bool {
+  alone = Tally { counts: returned.counts.map(count => Count { gone: count.gone }) }
+  @subtotal_at_till(returned) + @faulty_value(returned) >= offer.threshold
+    or @subtotal_at_till(alone) >= offer.threshold
+}
