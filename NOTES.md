@@ -1,22 +1,12 @@
 # Notes
 
 ## Open questions about the spec
-- **What if undoing an offer would take back more than the returned item cost?** Undoing it in full
-  would either bill the customer for a return, or make the total depend on how she split her
-  parcels. So the goods that she keeps never cost more than they would with enough put back to earn
-  the offer. Such a return pays 0.00, and never less.
-- **How exact must that be under a spend threshold?** Finding the returned goods that would just
-  reach it is a subset-sum search. So "enough put back" is the shortfall or the cheapest returned
-  unit, whichever is more. That's exact when one unit has come back. After several, one of them
-  cheaper than the saving, she may keep more of it than the search would give her, but pays at least
-  what the offer charges at its threshold, unless faulty goods make up part of that.
-- **May condition or packaging reduce the amount?** The total has to follow from the items and the
-  reasons, so no. They decide which remedies are offered, and there are no restocking fees.
-- **Which offers are there?** Bundles, multibuys of one product, and one offer on the total, which
-  applies after the others. A product can be in one bundle or multibuy. There's no mix-and-match.
-- **What about tax and delivery?** Prices include tax, in one currency. Delivery is left out of
-  `paid_cents`, unless the shop lists it as a line.
-- **Who moves the money?** The shop does. This service records what's owed, and calls nobody.
+- **Does an overpayment come out of her later returns?** Settled money stands, even if an earlier
+  pricing rule gave her too much. But paying later returns in full as well could give back more than
+  was paid. So the excess counts toward them: they pay that much less, down to 0.00, and say so.
+- **Must a faulty unit always fill its place?** Filling it can keep a bundle that takes her basket
+  under a threshold, and then a fault would pay less than a change of mind. So her basket may leave
+  a faulty unit out, where that's cheaper for her.
 
 ## Rules that must always hold
 1. The shop never gives back more on an order, in refunds and credit together, than was paid for it.
@@ -26,8 +16,27 @@
    once.
 5. I'm only given a remedy that my order's policy allows, or that an agent approved on the record.
 6. Nobody but me and the shop's staff can see or change my order and its returns.
+7. Within the limit in README.md, after unwanted returns, what I keep costs just what the till would
+   charge for the cheapest basket from my order that holds it.
+8. Calling an item faulty never gives me less than calling it unwanted.
+9. A return never bills me, though it may pay 0.00.
+10. I'm never told that I've lost a discount that I still have.
 
 ## Other rules
+- Past that limit, a lost offer on the total is priced as if she'd put back the shortfall or the
+  cheapest returned unit, whichever is more. That's exact when one unit has come back. After several
+  it may favor her, but she pays at least what the offer charges at its threshold, unless faulty goods
+  make up part of that.
+- An explanation calls a bundle undone if a unit that she keeps falls out of a set or is left with a
+  gap, and more is taken off than the returned goods earn by themselves. So a whole set can come back
+  beside a spare. It calls an offer on the total undone if she no longer earns it, and what she keeps
+  saves less than its share did. Any other amount is called the returned goods' own share.
+- Condition and packaging decide which remedies are offered, and never the amount. There are no
+  restocking fees.
+- An order has at most one offer on the total, which applies after the others. A product can be in
+  one bundle or multibuy, and there's no mix-and-match.
+- Prices include tax, in one currency. Delivery is left out of `paid_cents`, unless the shop lists it
+  as a line. The shop moves the money: this service records what's owed, and calls nobody.
 - A faulty unit gives back its list price less its own share of a discount, and still fills its
   place in a bundle. It counts toward a spend threshold at its list price. A fixed saving stays whole
   while the kept goods reach the threshold alone, and below that they keep their proportion of it.
@@ -35,8 +44,6 @@
 - A repair or an exchange moves no money, and keeps every offer. An exchange is for another size or
   kind of the same product. The item can come back again, within the original windows.
 - If a return has both credit and a refund, the goods for credit are priced first.
-- Money that's settled stands, even if an earlier pricing rule gave her too much. The excess counts
-  toward her later returns on that order, which pay that much less, down to 0.00, and say so.
 - Until a return is received, its amount is a quote, which supposes that the returns confirmed before
   it arrive first. If they don't, each is priced as it arrives.
 - A window is in UTC days from delivery, includes its last day, and is judged on confirming.
