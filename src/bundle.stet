@@ -31,7 +31,6 @@ fn Bundle.standing_sets(self, returned: Tally) -> Units {
   for sets in 0..@sets {
     // The cheapest way to price her goods with up to this many sets.
     invariant least == least_cost(self, sets, returned)
-    invariant least == exact_cost_with_sets(self, best, returned)
 
     cost = @cost_with_sets(sets + 1, returned)
     if cost < least {

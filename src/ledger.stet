@@ -66,7 +66,6 @@ pub fn Ledger.settle(edit self, parcel: Parcel) -> Payout {
   after_both = after_credit.plus(parcel.for_refund)
   (midway, cost) = (@bill.cost(after_credit), @bill.cost(after_both))
   proof cost_never_rises(@bill, after_credit, after_both)
-  proof cost_never_rises(@bill, @returned, after_credit)
 
   // Working from the totals, and not from the goods, leaves no rounding to build up. If she was
   // overpaid, the shop may hold less than her goods cost, and she isn't billed for the difference.

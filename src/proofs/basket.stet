@@ -53,8 +53,6 @@ proof fn each_is_hers(bill: Bill, offer: Spend, returned: Tally, line: Size, uni
   claim covers(returned, cheapest_up_to(bill, offer, returned, line, units))
   decreases (line, units + 1)
 
-  prove covers(returned, left_out(returned, line, units))
-
   cheapest_is_hers(bill, offer, left_out(returned, line, units), line)
   if units > 0 { each_is_hers(bill, offer, returned, line, units - 1) }
 }

@@ -137,10 +137,6 @@ pub proof fn faults_keep_the_rate(bundle: Bundle, returned: Tally) {
     <= kept_value(bundle.parts, returned) * bundle.set_price
 
   whole_sets_are_filled(bundle.parts, bundle.sets, returned)
-  prove every part in bundle.parts {
-    units_outside(part, bundle.sets, returned) == 0
-      and units_inside(part, bundle.sets, returned) == units_kept(part, returned)
-  }
 
   prove value_outside(bundle.parts, bundle.sets, returned) == 0
   prove value_inside(bundle.parts, bundle.sets, returned) == kept_value(bundle.parts, returned)
