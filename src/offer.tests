@@ -2,12 +2,15 @@ import random
 import ./samples { LineNumber, Pick, Sample }
 import ./tally { Goods }
 
-fn cost_after(sample: Sample, units: [Goods]) -> Int {
-  make_bill(sample.order_lines(), sample.offers()).cost(Tally {}.plus(units))
+// Free goods put an order past the search's limit, and change nothing at the till.
+fn cost_after(sample: Sample, units: [Goods], is_large: Bool = false) -> Int {
+  var lines = sample.order_lines()
+  if is_large { lines.extend([line("pins", 0, 999), line("tags", 0, 999)]) }
+  make_bill(lines, sample.offers()).cost(Tally {}.plus(units))
 }
 
 test "a whole order costs what the till charged" (sample: Sample) {
-  expect cost_after(sample, []) == sample.till(sample.bought())
+  expect cost_after(sample, [], is_large: each(false, true)) == sample.till(sample.bought())
 }
 
 test "after one unwanted unit, the rest costs what the till would charge, or what she paid" (
@@ -15,7 +18,7 @@ test "after one unwanted unit, the rest costs what the till would charge, or wha
   line: LineNumber,
 ) {
   units = sample.units([Pick { line, is_faulty: false }])
-  expect cost_after(sample, units)
+  expect cost_after(sample, units, is_large: each(false, true))
     == min(sample.till(sample.kept(units)), sample.till(sample.bought()))
 }
 
@@ -52,8 +55,7 @@ test "in an order that's too large to search, the rest costs no more than its ch
   lines: List<LineNumber>,
 ) {
   units = sample.units(lines.map(line => Pick { line, is_faulty: false }))
-  free_goods: List<Line> = [line("pins", 0, 999), line("tags", 0, 999)]
-  cost = make_bill(sample.order_lines() + free_goods, sample.offers()).cost(Tally {}.plus(units))
+  cost = cost_after(sample, units, is_large: true)
   cheapest = sample.cheapest_basket(sample.kept(units))
 
   // Under a threshold she may pay less, down to what the till charges at the threshold itself.
@@ -83,12 +85,13 @@ test "after faults alone, the rest keeps its share of every discount" (
   }
 
   if sample.is_three_for_two() { share -= F64(prices[2] * min(kept[2], 3)) / 3.0 }
+  cost = F64(cost_after(sample, units, is_large: each(false, true)))
   if sample.threshold() is none {
-    expect share - 2.0 < F64(cost_after(sample, units)) < share + 0.001  // Each bundle rounds down.
+    expect share - 2.0 < cost < share + 0.001  // Each bundle rounds down.
   } else {
     // What she paid and what she now pays may each be rounded by half a cent.
     share *= F64(sample.till(bought)) / F64(sample.till_subtotal(bought))
-    expect F64(cost_after(sample, units)) < share + 1.0
+    expect cost < share + 1.0
   }
 }
 
