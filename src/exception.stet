@@ -19,20 +19,37 @@ pub data Exception { plea: Plea, facts: Facts, by: Text, at: Moment, decision: D
 
 // An exception is about what the agent was told, so it lapses if she changes any of that.
 pub fn Exception.applies_to(self, facts: Facts) -> Bool {
+  claim result == not has_lapsed(self, facts)
+
   @facts.reason == facts.reason
     and (@facts.condition is none or @facts.condition == facts.condition)
     and (@facts.packaging is none or @facts.packaging == facts.packaging)
 }
 
-pub fn Exception.is_pending(self, facts: Facts) -> Bool { @decision is none and @applies_to(facts) }
+pub fn Exception.is_pending(self, facts: Facts) -> Bool {
+  claim result == (@decision is none and not has_lapsed(self, facts))
+
+  @decision is none and @applies_to(facts)
+}
 
 pub fn Exception.grants(self, remedy: Remedy, facts: Facts) -> Bool {
-  claim if result {
-    @decision is some(decision)
-      and decision.is_approved
-      and @plea.remedy == remedy
-      and @facts.reason == facts.reason
-  }
+  claim result == approves(self, remedy, facts)
 
   @decision?.is_approved == true and @plea.remedy == remedy and @applies_to(facts)
+}
+
+// Answering a question that had been skipped when she asked changes nothing that the agent was
+// told.
+pub spec fn has_lapsed(exception: Exception, facts: Facts) -> Bool {
+  told = exception.facts
+  facts.reason != told.reason
+    or (told.condition is some(condition) and facts.condition != condition)
+    or (told.packaging is some(packaging) and facts.packaging != packaging)
+}
+
+pub spec fn approves(exception: Exception, remedy: Remedy, facts: Facts) -> Bool {
+  exception.decision is some(decision)
+    and decision.is_approved
+    and exception.plea.remedy == remedy
+    and not has_lapsed(exception, facts)
 }

@@ -1,7 +1,7 @@
 // Decides what to ask about an item next. A question is asked only if its answer could change the
 // remedies on offer, so the policy alone decides how long the interview is.
 import json { Json }
-import ./policy { Case, Condition, Packaging, Policy, Reason, Remedy }
+import ./policy { Case, Condition, Packaging, Policy, Reason, Remedy, permits }
 
 // What the customer has said about an item so far.
 pub data Facts {
@@ -27,7 +27,7 @@ pub fn assess(terms: Policy, facts: Facts, age: Int) -> Finding {
   claim if result is :offer(remedies) {
     facts.reason is not none and every case: Case {
       if could_be(facts, case) and case.age == age {
-        every remedy: Remedy { remedies.has(remedy) == terms.allows(case, remedy) }
+        every remedy: Remedy { remedies.has(remedy) == permits(terms, case, remedy) }
       }
     }
   }

@@ -1,10 +1,10 @@
 // One item of a return: some units of a line, which share a set of answers.
 import error
 import json { Json }
-import ./exception { Decision, Exception, Plea }
+import ./exception { Decision, Exception, Plea, approves, has_lapsed }
 import ./interview { Facts, Topic, assess, could_be }
 import ./names { Title }
-import ./policy { Case, Condition, Packaging, Policy, Reason, Remedy }
+import ./policy { Case, Condition, Packaging, Policy, Reason, Remedy, permits }
 import ./tally { Quantity }
 
 // A dropped item stays in its return, so that the others keep their numbers, and its exceptions
@@ -41,19 +41,11 @@ pub type Step =
 // `age` is the number of days since delivery. A remedy that she chose earlier counts only while
 // it's still on offer.
 pub fn Item.step(self, terms: Policy, age: Int) -> Step {
-  // A remedy comes from the policy or from an agent, and so does keeping the discount.
-  claim if result is :ready(packed) {
-    @is_granted(packed.remedy) or every case: Case {
-      if could_be(@facts, case) and case.age == age { terms.allows(case, packed.remedy) }
-    }
-  }
+  claim if result is :ready(packed) { is_packed_as(self, packed) and is_allowed(self, terms, age) }
 
-  claim if result is :ready(packed) {
-    packed.line == @line
-      and packed.quantity == @quantity
-      and @remedy == packed.remedy
-      and @facts.reason is some(reason)
-      and packed.keeps_discount == (reason.is_fault or @is_granted_discount(packed.remedy))
+  // Once the questions are over, an allowed remedy is never refused.
+  claim if assess(terms, @facts, age) is :offer(_) and is_allowed(self, terms, age) {
+    result is :ready(_) or (result is :name_replacement and @replacement is none)
   }
 
   allowed = match assess(terms, @facts, age) {
@@ -77,6 +69,32 @@ pub fn Item.step(self, terms: Policy, age: Int) -> Step {
     has_packaging: @facts.packaging is some(:sealed | :opened),
     keeps_discount: reason.is_fault or @is_granted_discount(remedy),
   })
+}
+
+// Her remedy comes from an agent, or else from the policy, however she'd have answered the
+// questions that were skipped.
+pub spec fn is_allowed(item: Item, terms: Policy, age: Int) -> Bool {
+  remedy = item.remedy else return false
+  if any exception in item.exceptions { approves(exception, remedy, item.facts) } { return true }
+  item.facts.reason is not none and every case: Case {
+    if could_be(item.facts, case) and case.age == age { permits(terms, case, remedy) }
+  }
+}
+
+// The shop is to blame, or an agent has let her keep her discount with this very remedy.
+pub spec fn is_priced_as_faulty(item: Item) -> Bool {
+  if item.facts.reason is some(:faulty | :damaged_in_transit | :wrong_item) { return true }
+  item.remedy is some(remedy) and any exception in item.exceptions {
+    approves(exception, remedy, item.facts) and exception.plea.keeps_discount
+  }
+}
+
+pub spec fn is_packed_as(item: Item, packed: Packed) -> Bool {
+  packed.line == item.line
+    and packed.quantity == item.quantity
+    and item.remedy == packed.remedy
+    and item.facts.reason is not none
+    and packed.keeps_discount == is_priced_as_faulty(item)
 }
 
 fn Item.is_granted(self, remedy: Remedy) -> Bool {
@@ -139,6 +157,11 @@ pub fn Item.with_plea(self, plea: Plea, terms: Policy, age: Int, by: Str, now: M
 
 // The agent names the exception, so that the decision can't land on one that he hasn't read.
 pub fn Item.decide(edit self, number: Int, take decision: Decision) {
+  claim succeeds
+    == ((old @exceptions).get(number) is some(asked)
+      and asked.decision is none
+      and not has_lapsed(asked, @facts))
+
   if not error.found(@exceptions.get(number)).is_pending(@facts) {
     fail error.conflict("the exception has been decided, or has lapsed", code: "not_pending")
   }

@@ -77,3 +77,35 @@ test "an agent can let her keep her discount" {
       is :ready(packed)
     and packed.keeps_discount == keeps_discount
 }
+
+test "only the shop's faults keep her discount without an agent" {
+  (reason, is_fault) = each(
+    (Reason.faulty, true),
+    (Reason.damaged_in_transit, true),
+    (Reason.wrong_item, true),
+    (Reason.poor_fit, false),
+    (Reason.changed_mind, false),
+  )
+
+  any_reason = Policy { rules: [Rule { reasons: Reason.all, within_days: 0, remedies: [:refund] }] }
+  item = Item { line: 0, quantity: 1, facts: Facts { reason }, remedy: :refund }
+  expect item.step(any_reason, 0) is :ready(packed) and packed.keeps_discount == is_fault
+}
+
+test "a discount that's kept with one remedy isn't kept with another" {
+  approved = answered([unused_poor_fit]).pleading(:credit, keeps_discount: true).decided(true)
+  exchanged = approved.with_answers(Answers { remedy: :exchange, replacement: "L" }, terms, 0)
+  expect exchanged.step(terms, 0) is :ready(Packed { keeps_discount: false, .. })
+}
+
+test "an exception goes by the answers that it was asked on, and by no others" {
+  approved =
+    answered([Answers { reason: :poor_fit, condition: :used }]).pleading(:credit).decided(true)
+  expect approved.with_answers(Answers { packaging: :missing }, terms, 0).step(terms, 0)
+    == :choose([:credit])
+
+  lapsed = approved.with_answers(Answers { reason: :changed_mind }, terms, 0)
+  expect lapsed.step(terms, 0) == :refused
+  expect lapsed.with_answers(Answers { reason: :poor_fit }, terms, 0).step(terms, 0)
+    == :choose([:credit])
+}

@@ -36,6 +36,17 @@ pub Policy is Json
 pub data Case { reason: Reason, condition: Condition, packaging: Packaging, age: Int }
 
 pub fn Policy.allows(self, case: Case, remedy: Remedy) -> Bool {
+  claim result == permits(self, case, remedy)
+
+  // Nothing is allowed once every window has closed, or for a reason that no rule gives it for.
+  claim if result {
+    any rule in @rules { case.age <= rule.within_days }
+  }
+
+  claim if result {
+    any rule in @rules { rule.reasons.has(case.reason) and rule.remedies.has(remedy) }
+  }
+
   @rules.any(rule => {
     rule.reasons.has(case.reason)
       and case.age <= rule.within_days
@@ -43,4 +54,23 @@ pub fn Policy.allows(self, case: Case, remedy: Remedy) -> Bool {
       and rule.packaging.has(case.packaging)
       and rule.remedies.has(remedy)
   })
+}
+
+// One rule has to give the remedy by itself, so a remedy can't borrow another rule's window.
+pub spec fn permits(terms: Policy, case: Case, remedy: Remedy) -> Bool {
+  any rule in terms.rules { rule.remedies.has(remedy) and not rules_out(rule, case) }
+}
+
+spec fn rules_out(rule: Rule, case: Case) -> Bool {
+  case.age > rule.within_days
+    or not rule.reasons.has(case.reason)
+    or not rule.conditions.has(case.condition)
+    or not rule.packaging.has(case.packaging)
+}
+
+// Waiting never earns her a remedy.
+pub proof fn sooner_is_never_worse(terms: Policy, case: Case, remedy: Remedy, sooner: Int) {
+  require sooner <= case.age, terms.allows(case, remedy)
+
+  claim terms.allows(Case { ..case, age: sooner }, remedy)
 }
