@@ -46,7 +46,13 @@ pub fn Order.new(take sale: Sale, offers: [Offer], take policies: Map<Text, Poli
   Order { sale, ledger, policies }
 }
 
+pub spec fn Order.terms_of(self, line: Size) -> Policy? {
+  @policies.get((try @sale.lines.get(line)).policy)
+}
+
 pub fn Order.policy_for(self, line: Size) -> read Policy {
+  claim @terms_of(line) == result
+
   @policies.get(@sale.lines[line].policy) else panic("an order has the policy of every line")
 }
 
@@ -65,6 +71,9 @@ pub fn Order.units_left(self) -> List<Int> {
 }
 
 pub fn Order.hold(edit self, take shipment: Shipment) {
+  claim identical(self, Order { ..old self, in_transit: @in_transit })
+  claim @in_transit == old @in_transit + [old shipment]
+
   @in_transit.push(shipment)
   if @units_left().any(left => left < 0) { panic("a return is ready only if its units are free") }
 }

@@ -2,7 +2,7 @@
 import error
 import json { Json }
 import ./exception { Decision, Exception, Plea }
-import ./item { Answers, Item, Packed, Step }
+import ./item { Answers, Item, Packed, Step, is_allowed, is_packed_as }
 import ./names { Id }
 import ./order { Order, Shipment }
 import ./statement { Statement }
@@ -86,8 +86,13 @@ fn Return.open_item(self, number: Int) -> read Item {
 
 // What each item that hasn't been dropped needs next, with its number.
 pub fn Return.steps(self, order: Order, now: Moment) -> List<(Int, Step)> {
+  claim are_sound(result, not_dropped(@items), order, order.age(now))
+
   var steps = List<(Int, Step)>(), left = order.units_left()
+  age = order.age(now)
   for number, item in @items {
+    invariant are_sound(steps, not_dropped(@items[..number]), order, age)
+
     if item.is_dropped { continue }
     if item.quantity > left[item.line] {
       steps.push((number, :taken))
@@ -95,16 +100,44 @@ pub fn Return.steps(self, order: Order, now: Moment) -> List<(Int, Step)> {
     }
 
     left[item.line] -= item.quantity
-    steps.push((number, item.step(order.policy_for(item.line), order.age(now))))
+    steps.push((number, item.step(order.policy_for(item.line), age)))
   }
 
   steps
 }
 
+spec fn not_dropped(items: [Item]) -> [Item] { items.filter(item => not item.is_dropped) }
+
+spec fn are_sound(steps: [(Int, Step)], items: [Item], order: Order, age: Int) -> Bool {
+  steps.size == items.size and every at, item in items {
+    if steps[at].1 is :ready(packed) { may_send(item, packed, order, age) }
+  }
+}
+
+// It's packed as she answered, with a remedy that its own line's policy or an agent allows.
+spec fn may_send(item: Item, packed: Packed, order: Order, age: Int) -> Bool {
+  is_packed_as(item, packed)
+    and order.terms_of(item.line) is some(terms)
+    and is_allowed(item, terms, age)
+}
+
+spec fn may_send_all(items: [Item], packed: [Packed], order: Order, age: Int) -> Bool {
+  packed.size == items.size and every at, item in items { may_send(item, packed[at], order, age) }
+}
+
 // Returns none until every item is ready.
 pub fn Return.packed(self, order: Order, now: Moment) -> List<Packed>? {
+  claim if result is some(all) {
+    may_send_all(not_dropped(@items), all, order, order.age(now))
+  }
+
+  claim (result is none) == @steps(order, now).any(each => each.1 is not :ready(_))
+
   var all = List<Packed>()
-  for (_, step) in @steps(order, now) {
+  steps = @steps(order, now)
+  for at, (_, step) in steps {
+    invariant all.size == at and every done in 0..at { steps[done].1 == :ready(all[done]) }
+
     :ready(packed) = step else return none
     all.push(packed)
   }
@@ -114,6 +147,16 @@ pub fn Return.packed(self, order: Order, now: Moment) -> List<Packed>? {
 
 // The policy's windows are judged now, so the parcel may take as long as it needs.
 pub fn Return.confirm(edit self, id: Str, edit order: Order, by: Str, now: Moment) {
+  claim succeeds == (old @status is :open and (old self).packed(old order, now) is not none)
+  claim if succeeds {
+    order.in_transit.last() is some(sent)
+      and order.in_transit == old order.in_transit + [sent]
+      and sent.return_id == id
+      and may_send_all(not_dropped(@items), sent.items, old order, (old order).age(now))
+  }
+
+  claim @items == old @items and order.ledger == old order.ledger
+
   @require_open()
   items = @packed(order, now) else fail error.conflict("an item isn't ready", code: "not_ready")
   order.hold(Shipment { return_id: id, items })
