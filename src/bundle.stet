@@ -165,3 +165,12 @@ pub spec fn kept_value(parts: [Part], returned: Tally) -> Int {
 pub spec fn fault_value(parts: [Part], returned: Tally) -> Int {
   parts.sum(part => part.price * returned.of(part.line).faulty)
 }
+
+pub spec fn times_in(parts: [Part], line: Int) -> Int { parts.count(part => part.line == line) }
+
+// It has as many sets as were bought, and a set is worth what its units are.
+pub spec fn is_as_bought(bundle: Bundle) -> Bool {
+  bundle.set_value == bundle.parts.sum(part => part.price * part.per_set)
+    and every part in bundle.parts { bundle.sets * part.per_set <= part.quantity }
+    and any part in bundle.parts { (bundle.sets + 1) * part.per_set > part.quantity }
+}

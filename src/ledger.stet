@@ -37,7 +37,10 @@ pub fn Ledger.overpaid(self) -> Int { @bill.cost(@returned) - (@paid - @refunded
 pub fn Ledger.open(take bill: Bill, paid: Cents) -> Ledger? {
   claim (result is not none) == (paid == exact_cost(old bill, Tally {}))
   claim if result is some(ledger) {
-    is_balanced(ledger) and ledger.paid == paid and ledger.returned == Tally {}
+    is_balanced(ledger)
+      and ledger.bill == old bill
+      and ledger.paid == paid
+      and ledger.returned == Tally {}
   }
 
   if bill.cost(Tally {}) == paid { Ledger { bill, paid } } else { none }

@@ -1,10 +1,12 @@
 // The offers that a shop can load, and how they apply to an order's lines.
+part arrangement
+
 import error
 import json { Json }
-import ./bundle { Bundle, Part }
+import ./bundle { Bundle, Part, is_as_bought, times_in }
 import ./money { Cents, Price }
 import ./names { Id, Title }
-import ./pricing { Bill }
+import ./pricing { Bill, times_billed }
 import ./spend { Saving, Spend, suits_threshold }
 import ./tally { Quantity, Tally, Units }
 
@@ -33,15 +35,23 @@ pub Line is Json
 // Arranges an order's lines by the offers that it was sold under. Fails with 422 unless the order
 // earns each of them, and they can be combined.
 pub fn make_bill(lines: [Line], offers: [Offer]) -> Bill {
+  claim if succeeds {
+    has_the_lines(result, lines) and has_the_offers(result, lines, offers)
+  }
+
   singles = List.filled_by(lines.size, line => {
     Part { line, price: lines[line].price_cents, quantity: lines[line].quantity }
   })
 
   var bill = Bill { singles, bundles: [], spend: none }
-  for offer in offers {
+  proof each_line_once(bill.singles)
+  for at, offer in offers {
+    invariant has_the_lines(bill, lines)
+    invariant has_the_offers(bill, lines, offers[..at])
+
     match offer.deal {
       :bundle(deal) => {
-        parts = deal.members.map(member => take_part(edit bill.singles, lines, member))
+        parts = take_parts(edit bill.singles, lines, deal.members)
         bill.bundles.push(make_bundle(offer.title, parts, deal.price_cents))
       }
       :multibuy(deal) => {
@@ -66,8 +76,29 @@ pub fn make_bill(lines: [Line], offers: [Offer]) -> Bill {
   bill
 }
 
+fn take_parts(edit singles: List<Part>, lines: [Line], members: [Member]) -> List<Part> {
+  claim if succeeds {
+    are_members(result, lines, members) and are_moved(result, old singles, singles, lines)
+  }
+
+  var parts = List<Part>()
+  for at, member in members {
+    invariant are_members(parts, lines, members[..at])
+    invariant are_moved(parts, old singles, singles, lines)
+
+    parts.push(take_part(edit singles, lines, member))
+  }
+
+  parts
+}
+
 // Moves a line out of `singles`, so that no other bundle can have it.
 fn take_part(edit singles: List<Part>, lines: [Line], member: Member) -> Part {
+  claim if succeeds {
+    is_member(result, lines, member.sku, member.quantity)
+      and are_moved([result], old singles, singles, lines)
+  }
+
   line = lines.find_where(each => each.sku == member.sku)
     else fail not_earned("the order lacks a product that an offer needs")
   at = singles.find_where(part => part.line == line)
@@ -76,6 +107,13 @@ fn take_part(edit singles: List<Part>, lines: [Line], member: Member) -> Part {
 }
 
 fn make_bundle(title: Str, take parts: List<Part>, set_price: Cents) -> Bundle {
+  claim if succeeds {
+    is_as_bought(result)
+      and result.title == title
+      and result.parts == old parts
+      and result.set_price == set_price
+  }
+
   sets = parts.map(part => part.quantity / part.per_set).min() else panic("a bundle has a part")
   set_value = parts.sum(part => part.price * part.per_set)
   if sets == 0 {

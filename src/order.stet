@@ -4,10 +4,10 @@ import json { Json }
 import time
 import server/store
 import ./item { Packed }
-import ./ledger { Ledger, Parcel }
+import ./ledger { Ledger, Parcel, is_balanced }
 import ./money { Cents }
 import ./names { Id }
-import ./offer { Line, Offer, make_bill }
+import ./offer { Line, Offer, has_the_lines, has_the_offers, make_bill }
 import ./policy { Policy }
 import ./statement { Statement, settle_and_explain }
 import ./tally { Goods, Tally }
@@ -28,12 +28,23 @@ pub type Order {
   pub readonly in_transit: List<Shipment> = [],  // in the order that they were confirmed
   policies: Map<Text, Policy>,
 }
+  claim @ledger.paid == @sale.paid_cents
+  claim has_the_lines(@ledger.bill, @sale.lines)
 
 pub Order is store.Row
 
 // `policies` has the policy of every line. Fails with 422 if the sale doesn't add up.
 pub fn Order.new(take sale: Sale, offers: [Offer], take policies: Map<Text, Policy>) -> Order {
   require sale.lines.all(line => policies.has(line.policy))
+
+  claim if succeeds {
+    result.sale == old sale
+      and has_the_offers(result.ledger.bill, result.sale.lines, offers)
+      and is_balanced(result.ledger)
+      and result.ledger.returned == Tally {}
+      and result.in_transit.is_empty()
+      and identical(result.policies, old policies)
+  }
 
   if Set.of(sale.lines.map(line => line.sku)).size < sale.lines.size {
     fail error.new(422, "two lines have the same sku", code: "repeated_sku")

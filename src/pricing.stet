@@ -3,7 +3,7 @@ part adjustment, basket, proofs/basket, proofs/pricing
 
 import ./bundle {
   Bundle, Part, bundle_at_till, bundle_cost, bundle_never_rises, fault_value, faults_fill_bundle,
-  faults_fill_bundle_at_till, kept_value,
+  faults_fill_bundle_at_till, kept_value, times_in,
 }
 import ./spend { Spend, offer_price, offer_price_grows }
 import ./tally {
@@ -108,4 +108,8 @@ pub spec fn exact_subtotal(bill: Bill, returned: Tally) -> Int {
 spec fn exact_faulty_value(bill: Bill, returned: Tally) -> Int {
   fault_value(bill.singles, returned)
     + bill.bundles.sum(bundle => fault_value(bundle.parts, returned))
+}
+
+pub spec fn times_billed(bill: Bill, line: Int) -> Int {
+  times_in(bill.singles, line) + bill.bundles.sum(bundle => times_in(bundle.parts, line))
 }

@@ -21,6 +21,7 @@ pub Statement is Json
 
 // Settles the parcel in `ledger`. For a quote, pass a copy.
 pub fn settle_and_explain(edit ledger: Ledger, lines: [Line], parcel: Parcel) -> Statement {
+  claim ledger.bill == old ledger.bill and ledger.paid == old ledger.paid
   claim ledger.refunded == old ledger.refunded + result.refund_cents
   claim ledger.credited == old ledger.credited + result.credit_cents
 
