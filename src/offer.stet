@@ -1,12 +1,12 @@
 // The offers that a shop can load, and how they apply to an order's lines.
-part arrangement
+part arrangement, proofs/offer
 
 import error
 import json { Json }
 import ./bundle { Bundle, Part, is_as_bought, times_in }
 import ./money { Cents, Price }
 import ./names { Id, Title }
-import ./pricing { Bill, times_billed }
+import ./pricing { Bill, baskets_in, choices, times_billed }
 import ./spend { Saving, Spend, suits_threshold }
 import ./tally { Quantity, Tally, Units }
 
@@ -39,15 +39,19 @@ pub fn make_bill(lines: [Line], offers: [Offer]) -> Bill {
     has_the_lines(result, lines) and has_the_offers(result, lines, offers)
   }
 
+  claim if succeeds { result.is_searchable() == is_within_limit(lines) }
+
   singles = List.filled_by(lines.size, line => {
     Part { line, price: lines[line].price_cents, quantity: lines[line].quantity }
   })
 
   var bill = Bill { singles, bundles: [], spend: none }
   proof each_line_once(bill.singles)
+  proof same_choices(bill.singles, lines)
   for at, offer in offers {
     invariant has_the_lines(bill, lines)
     invariant has_the_offers(bill, lines, offers[..at])
+    invariant baskets_in(bill) == baskets_of(lines)
 
     match offer.deal {
       :bundle(deal) => {
@@ -103,6 +107,7 @@ fn take_part(edit singles: List<Part>, lines: [Line], member: Member) -> Part {
     else fail not_earned("the order lacks a product that an offer needs")
   at = singles.find_where(part => part.line == line)
     else fail clash("a product can be in only one bundle or multibuy")
+  proof choices_without(singles, at)
   Part { ..singles.remove(at), per_set: member.quantity }
 }
 

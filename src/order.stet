@@ -7,7 +7,7 @@ import ./item { Packed }
 import ./ledger { Ledger, Parcel, is_balanced }
 import ./money { Cents }
 import ./names { Id }
-import ./offer { Line, Offer, has_the_lines, has_the_offers, make_bill }
+import ./offer { Line, Offer, has_the_lines, has_the_offers, is_within_limit, make_bill }
 import ./policy { Policy }
 import ./statement { Statement, settle_and_explain }
 import ./tally { Goods, Tally }
@@ -40,6 +40,7 @@ pub fn Order.new(take sale: Sale, offers: [Offer], take policies: Map<Text, Poli
   claim if succeeds {
     result.sale == old sale
       and has_the_offers(result.ledger.bill, result.sale.lines, offers)
+      and result.ledger.bill.is_searchable() == is_within_limit(result.sale.lines)
       and is_balanced(result.ledger)
       and result.ledger.returned == Tally {}
       and result.in_transit.is_empty()
