@@ -16,6 +16,11 @@ pub spec fn are_lines(parts: [Part], lines: [Line]) -> Bool {
   }
 }
 
+// No more of a line has come back than was bought.
+pub spec fn was_bought(returned: Tally, lines: [Line]) -> Bool {
+  every at, line in lines { returned.of(at).gone <= line.quantity }
+}
+
 // The bill has a bundle for each bundle or multibuy, in order, and any offer on the total.
 pub spec fn has_the_offers(bill: Bill, lines: [Line], offers: [Offer]) -> Bool {
   on_sets = offers.filter(offer => offer.deal is not :spend(_))

@@ -92,7 +92,7 @@ pub spec fn bundled_choices(bundles: [Bundle]) -> Int {
   bundled_choices(bundles[..bundles.size - 1]) * choices(bundle.parts)
 }
 
-spec fn till_total(bill: Bill, offer: Spend, basket: Tally) -> Int {
+pub spec fn till_total(bill: Bill, offer: Spend, basket: Tally) -> Int {
   subtotal = till_subtotal(bill, basket)
   if earns_at_till(bill, offer, basket) { offer_price(offer, subtotal) } else { subtotal }
 }
@@ -101,7 +101,7 @@ spec fn earns_at_till(bill: Bill, offer: Spend, basket: Tally) -> Bool {
   till_subtotal(bill, basket) + exact_faulty_value(bill, basket) >= offer.threshold
 }
 
-spec fn till_subtotal(bill: Bill, basket: Tally) -> Int {
+pub spec fn till_subtotal(bill: Bill, basket: Tally) -> Int {
   kept_value(bill.singles, basket) + bill.bundles.sum(bundle => bundle_at_till(bundle, basket))
 }
 

@@ -111,7 +111,7 @@ pub spec fn bundle_at_till(bundle: Bundle, basket: Tally) -> Int {
   exact_cost_with_sets(bundle, filled_sets(bundle.parts, bundle.sets, basket), basket)
 }
 
-spec fn filled_sets(parts: [Part], most_sets: Units, basket: Tally) -> Int {
+pub spec fn filled_sets(parts: [Part], most_sets: Units, basket: Tally) -> Int {
   claim 0 <= result <= most_sets
 
   part = parts.last() else return most_sets
@@ -119,7 +119,24 @@ spec fn filled_sets(parts: [Part], most_sets: Units, basket: Tally) -> Int {
   min(filled_sets(parts[..parts.size - 1], most_sets, basket), units / part.per_set)
 }
 
-spec fn least_cost(bundle: Bundle, most_sets: Int, returned: Tally) -> Int {
+// The number of sets that she's charged for.
+pub spec fn standing(bundle: Bundle, returned: Tally) -> Int {
+  claim 0 <= result <= bundle.sets
+  claim exact_cost_with_sets(bundle, result, returned) == bundle_cost(bundle, returned)
+
+  cheapest_sets(bundle, bundle.sets, returned)
+}
+
+spec fn cheapest_sets(bundle: Bundle, most: Int, returned: Tally) -> Int {
+  claim 0 <= result <= max(most, 0)
+  claim exact_cost_with_sets(bundle, result, returned) == least_cost(bundle, most, returned)
+
+  if most <= 0 { return 0 }
+  is_cheaper = exact_cost_with_sets(bundle, most, returned) < least_cost(bundle, most - 1, returned)
+  if is_cheaper { most } else { cheapest_sets(bundle, most - 1, returned) }
+}
+
+pub spec fn least_cost(bundle: Bundle, most_sets: Int, returned: Tally) -> Int {
   if most_sets <= 0 { return exact_cost_with_sets(bundle, 0, returned) }
   min(
     least_cost(bundle, most_sets - 1, returned),
@@ -127,7 +144,7 @@ spec fn least_cost(bundle: Bundle, most_sets: Int, returned: Tally) -> Int {
   )
 }
 
-spec fn exact_cost_with_sets(bundle: Bundle, sets: Int, returned: Tally) -> Int {
+pub spec fn exact_cost_with_sets(bundle: Bundle, sets: Int, returned: Tally) -> Int {
   value_outside(bundle.parts, sets, returned)
     + share(value_inside(bundle.parts, sets, returned), bundle.set_price, bundle.set_value)
 }
@@ -136,11 +153,11 @@ pub spec fn share(amount: Int, numerator: Int, denominator: Int) -> Int {
   if denominator >= 1 { amount * numerator / denominator } else { 0 }
 }
 
-spec fn value_outside(parts: [Part], sets: Int, returned: Tally) -> Int {
+pub spec fn value_outside(parts: [Part], sets: Int, returned: Tally) -> Int {
   parts.sum(part => part.price * units_outside(part, sets, returned))
 }
 
-spec fn value_inside(parts: [Part], sets: Int, returned: Tally) -> Int {
+pub spec fn value_inside(parts: [Part], sets: Int, returned: Tally) -> Int {
   parts.sum(part => part.price * units_inside(part, sets, returned))
 }
 
@@ -154,7 +171,7 @@ spec fn units_inside(part: Part, sets: Int, returned: Tally) -> Int {
   max(min(units_kept(part, returned), places), places - returned.of(part.line).faulty)
 }
 
-spec fn units_kept(part: Part, returned: Tally) -> Int {
+pub spec fn units_kept(part: Part, returned: Tally) -> Int {
   max(part.quantity - returned.of(part.line).gone, 0)
 }
 

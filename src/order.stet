@@ -7,10 +7,14 @@ import ./item { Packed }
 import ./ledger { Ledger, Parcel, is_balanced }
 import ./money { Cents }
 import ./names { Id }
-import ./offer { Line, Offer, has_the_lines, has_the_offers, is_within_limit, make_bill }
+import ./offer {
+  Line, Offer, has_the_lines, has_the_offers, is_within_limit, make_bill, was_bought,
+}
+import ./pricing { exact_cost }
 import ./policy { Policy }
 import ./statement { Statement, settle_and_explain }
-import ./tally { Goods, Tally }
+import ./tally { Goods, Tally, is_faultless }
+import ./till { is_cheapest_basket, kept_goods_cost_their_cheapest_basket }
 
 pub type Lines = List<Line> where 1 <= it.size <= 100
 pub type OfferIds = List<Id> where it.size <= 100
@@ -47,6 +51,15 @@ pub fn Order.new(take sale: Sale, offers: [Offer], take policies: Map<Text, Poli
       and identical(result.policies, old policies)
   }
 
+  // Within the limit, whatever she keeps after unwanted returns will cost its cheapest basket.
+  claim if succeeds {
+    every returned: Tally {
+      if result.is_priced_exactly(returned) {
+        is_cheapest_basket(exact_cost(result.ledger.bill, returned), result.ledger.bill, returned)
+      }
+    }
+  }
+
   if Set.of(sale.lines.map(line => line.sku)).size < sale.lines.size {
     fail error.new(422, "two lines have the same sku", code: "repeated_sku")
   }
@@ -55,7 +68,22 @@ pub fn Order.new(take sale: Sale, offers: [Offer], take policies: Map<Text, Poli
   due = bill.cost(Tally {})
   ledger = Ledger.open(bill, sale.paid_cents)
     else fail error.new(422, "the lines and offers come to {due} cents", code: "wrong_total")
-  Order { sale, ledger, policies }
+  order = Order { sale, ledger, policies }
+  prove every returned: Tally {
+    if order.is_priced_exactly(returned) {
+      is_cheapest_basket(exact_cost(order.ledger.bill, returned), order.ledger.bill, returned)
+    }
+  } by {
+    kept_goods_cost_their_cheapest_basket(order.ledger.bill, order.sale.lines, returned)
+  }
+
+  order
+}
+
+spec fn Order.is_priced_exactly(self, returned: Tally) -> Bool {
+  (@ledger.bill.spend is none or is_within_limit(@sale.lines))
+    and is_faultless(returned)
+    and was_bought(returned, @sale.lines)
 }
 
 pub spec fn Order.terms_of(self, line: Size) -> Policy? {

@@ -105,7 +105,7 @@ pub spec fn exact_subtotal(bill: Bill, returned: Tally) -> Int {
   kept_value(bill.singles, returned) + bill.bundles.sum(bundle => bundle_cost(bundle, returned))
 }
 
-spec fn exact_faulty_value(bill: Bill, returned: Tally) -> Int {
+pub spec fn exact_faulty_value(bill: Bill, returned: Tally) -> Int {
   fault_value(bill.singles, returned)
     + bill.bundles.sum(bundle => fault_value(bundle.parts, returned))
 }

@@ -35,6 +35,10 @@ pub spec fn covers(later: Tally, earlier: Tally) -> Bool {
   }
 }
 
+pub spec fn is_faultless(tally: Tally) -> Bool {
+  every line: Size { tally.of(line).faulty == 0 }
+}
+
 pub fn Count.unwanted(self) -> Units { @gone - @faulty }
 
 // Whether all that `later` adds to `earlier` is faults.

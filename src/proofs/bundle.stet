@@ -155,3 +155,11 @@ proof fn whole_sets_are_filled(parts: [Part], sets: Units, returned: Tally) {
     whole_sets_are_filled(parts[..parts.size - 1], sets, returned)
   }
 }
+
+pub proof fn least_is_lowest(bundle: Bundle, most: Int, sets: Int, returned: Tally) {
+  require 0 <= sets <= most
+
+  claim least_cost(bundle, most, returned) <= exact_cost_with_sets(bundle, sets, returned)
+
+  if sets < most { least_is_lowest(bundle, most - 1, sets, returned) }
+}

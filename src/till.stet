@@ -1,0 +1,82 @@
+// What a shop's till charges, for claims. It knows nothing of returns or faults, and shares none of
+// the arithmetic that prices them. A basket is given by the units that it leaves out of the order.
+part proofs/till
+
+import ./bundle {
+  Bundle, Part, bundle_at_till, bundle_cost, least_is_lowest, standing, exact_cost_with_sets,
+  filled_sets, is_as_bought, kept_value, times_in, units_kept, value_inside, value_outside,
+}
+import ./offer { Line, has_the_lines, was_bought }
+import ./pricing {
+  Bill, cost_is_the_cheapest_basket, cost_never_rises, exact_cost, exact_faulty_value,
+  till_subtotal, till_total, times_billed,
+}
+import ./tally { Count, Tally, Units, is_faultless, covers, max_quantity }
+
+pub spec fn till_price(bill: Bill, basket: Tally) -> Int {
+  subtotal = after_sets(bill, basket)
+  offer = bill.spend else return subtotal
+  if subtotal < offer.threshold { return subtotal }
+  match offer.saving {
+    :cents_off(cents) => subtotal - cents
+    :percent_off(percent) => subtotal - (subtotal * percent + 50) / 100
+  }
+}
+
+spec fn after_sets(bill: Bill, basket: Tally) -> Int {
+  kept_value(bill.singles, basket) + bill.bundles.sum(bundle => less_its_sets(bundle, basket))
+}
+
+// The list price, less the saving on each whole set.
+spec fn less_its_sets(bundle: Bundle, basket: Tally) -> Int {
+  kept_value(bundle.parts, basket)
+    - whole_sets(bundle.parts, basket, max_quantity) * (bundle.set_value - bundle.set_price)
+}
+
+spec fn whole_sets(parts: [Part], basket: Tally, most: Int) -> Int {
+  if most <= 0 { return 0 }
+  if fills(parts, basket, most) { most } else { whole_sets(parts, basket, most - 1) }
+}
+
+spec fn fills(parts: [Part], basket: Tally, sets: Int) -> Bool {
+  every part in parts { sets * part.per_set <= units_kept(part, basket) }
+}
+
+// The till would charge `price` for some basket from the order that holds what she keeps, and no
+// less for any of them.
+pub spec fn is_cheapest_basket(price: Int, bill: Bill, returned: Tally) -> Bool {
+  (any basket: Tally {
+    covers(returned, basket) and till_price(bill, basket) == price
+  })
+    and every basket: Tally {
+      if covers(returned, basket) { till_price(bill, basket) >= price }
+    }
+}
+
+pub proof fn kept_goods_cost_their_cheapest_basket(bill: Bill, lines: [Line], returned: Tally) {
+  require has_the_lines(bill, lines), every bundle in bill.bundles { is_as_bought(bundle) }
+  require bill.spend is none or bill.is_searchable()
+  require is_faultless(returned), was_bought(returned, lines)
+
+  claim is_cheapest_basket(exact_cost(bill, returned), bill, returned)
+
+  prove every basket: Tally {
+    if covers(returned, basket) { till_price(bill, basket) == at_till(bill, basket) }
+  } by {
+    if covers(returned, basket) { baskets_cost_the_tills_price(bill, basket) }
+  }
+
+  if bill.spend is some(offer) {
+    cost_is_the_cheapest_basket(bill, offer, returned)
+  } else {
+    prove every basket: Tally {
+      if covers(returned, basket) { till_subtotal(bill, basket) >= exact_cost(bill, returned) }
+    } by {
+      if covers(returned, basket) { no_basket_beats_the_subtotal(bill, returned, basket) }
+    }
+
+    spec filled = with_gaps_filled(bill, returned)
+    filling_gaps_costs_the_same(bill, lines, returned)
+    prove covers(returned, filled) and till_price(bill, filled) == exact_cost(bill, returned)
+  }
+}
