@@ -2,7 +2,7 @@
 import server/store
 import ./money { Cents }
 import ./pricing { Bill, cost_never_rises, exact_cost }
-import ./tally { Goods, Tally, faulty_units_in, units_in }
+import ./tally { Goods, Tally, has_added }
 
 pub type Ledger {
   pub readonly bill: Bill,
@@ -46,29 +46,66 @@ pub fn Ledger.open(take bill: Bill, paid: Cents) -> Ledger? {
   if bill.cost(Tally {}) == paid { Ledger { bill, paid } } else { none }
 }
 
+// `after` is `before`, once just these goods have come back and been paid for.
+pub spec fn is_settlement(
+  before: Ledger,
+  after: Ledger,
+  for_credit: [Goods],
+  for_refund: [Goods],
+) -> Bool {
+  has_added(after.returned, before.returned, for_credit + for_refund)
+    and follows_the_price(before, after)
+    and (is_balanced(after) or not is_balanced(before))
+    and splits_fairly(before, after, for_credit, for_refund)
+}
+
+// She has had back all but the price of what she keeps, unless she had already had more.
+pub spec fn follows_the_price(before: Ledger, after: Ledger) -> Bool {
+  after.bill == before.bill
+    and after.paid == before.paid
+    and after.refunded + after.credited
+      == max(before.refunded + before.credited, after.paid - exact_cost(after.bill, after.returned))
+}
+
+// The credit is what its goods would give by themselves, and the rest is a refund. So goods for
+// credit never turn into cash, nor goods for a refund into credit.
+spec fn splits_fairly(
+  before: Ledger,
+  after: Ledger,
+  for_credit: [Goods],
+  for_refund: [Goods],
+) -> Bool {
+  (credit, refund) = (after.credited - before.credited, after.refunded - before.refunded)
+  held = before.paid - before.refunded - before.credited
+  refund >= 0
+    and (refund == 0 or not for_refund.is_empty())
+    and (credit == 0
+      or not for_credit.is_empty()
+      or held > exact_cost(before.bill, before.returned))
+    and every midway: Tally {
+      if has_added(midway, before.returned, for_credit) {
+        credit == max(held - exact_cost(before.bill, midway), 0)
+      }
+    }
+}
+
 // Takes the goods back, and returns what's owed for them. The goods for credit are priced first, so
 // an offer that's undone comes out of credit before cash, as it would if she sent those first.
 pub fn Ledger.settle(edit self, parcel: Parcel) -> Payout {
-  claim if is_balanced(old self) { is_balanced(self) }
-  claim @refunded + @credited
-    == max(old @refunded + old @credited, @paid - exact_cost(@bill, @returned))
-  claim @bill == old @bill and @paid == old @paid
+  claim is_settlement(old self, self, parcel.for_credit, parcel.for_refund)
   claim @credited == old @credited + result.credit and @refunded == old @refunded + result.refund
-  claim every line: Size {
-    @returned.of(line).gone
-        == (old @returned).of(line).gone
-          + units_in(parcel.for_credit, line)
-          + units_in(parcel.for_refund, line)
-      and @returned.of(line).faulty
-        == (old @returned).of(line).faulty
-          + faulty_units_in(parcel.for_credit, line)
-          + faulty_units_in(parcel.for_refund, line)
-  }
 
   after_credit = @returned.plus(parcel.for_credit)
   after_both = after_credit.plus(parcel.for_refund)
   (midway, cost) = (@bill.cost(after_credit), @bill.cost(after_both))
   proof cost_never_rises(@bill, after_credit, after_both)
+  proof cost_never_rises(@bill, @returned, after_credit)
+  prove every other: Tally {
+    if has_added(other, @returned, parcel.for_credit) { exact_cost(@bill, other) == midway }
+  } by {
+    cost_never_rises(@bill, other, after_credit)
+    cost_never_rises(@bill, after_credit, other)
+  }
 
   // Working from the totals, and not from the goods, leaves no rounding to build up. If she was
   // overpaid, the shop may hold less than her goods cost, and she isn't billed for the difference.
@@ -90,4 +127,18 @@ pub proof fn same_goods_same_total(one: Ledger, other: Ledger) {
 
   cost_never_rises(one.bill, one.returned, other.returned)
   cost_never_rises(one.bill, other.returned, one.returned)
+}
+
+// Had more of the same goods been called faulty, she'd have had no less.
+pub proof fn faults_never_pay_less(unwanted: Ledger, faulty: Ledger) {
+  require is_balanced(unwanted), is_balanced(faulty)
+  require unwanted.bill == faulty.bill, unwanted.paid == faulty.paid
+  require every line: Size {
+    faulty.returned.of(line).gone == unwanted.returned.of(line).gone
+      and faulty.returned.of(line).faulty >= unwanted.returned.of(line).faulty
+  }
+
+  claim faulty.refunded + faulty.credited >= unwanted.refunded + unwanted.credited
+
+  cost_never_rises(faulty.bill, unwanted.returned, faulty.returned)
 }

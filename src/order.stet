@@ -4,15 +4,15 @@ import json { Json }
 import time
 import server/store
 import ./item { Packed }
-import ./ledger { Ledger, Parcel, is_balanced }
+import ./ledger { Ledger, Parcel, is_balanced, is_settlement }
 import ./money { Cents }
 import ./names { Id }
 import ./offer {
   Line, Offer, has_the_lines, has_the_offers, is_within_limit, make_bill, was_bought,
 }
 import ./pricing { exact_cost }
-import ./policy { Policy }
-import ./statement { Statement, settle_and_explain }
+import ./policy { Policy, Remedy }
+import ./statement { Statement, reports, settle_and_explain }
 import ./tally { Goods, Tally, is_faultless }
 import ./till { is_cheapest_basket, kept_goods_cost_their_cheapest_basket }
 
@@ -125,8 +125,25 @@ pub fn Order.release(edit self, return_id: Str) -> Shipment {
 
 // Records what's owed for a return that has arrived.
 pub fn Order.receive(edit self, return_id: Str) -> Statement {
+  claim receives(old self, self, return_id, result)
+
   shipment = @release(return_id)
   settle_and_explain(edit @ledger, @sale.lines, parcel_of(shipment.items))
+}
+
+// That one shipment is no longer in transit, and the statement is what its items were settled for.
+pub spec fn receives(before: Order, after: Order, return_id: Str, statement: Statement) -> Bool {
+  at = before.in_transit.find_where(shipment => shipment.return_id == return_id) else return false
+  items = before.in_transit[at].items
+  after.sale == before.sale
+    and after.in_transit == before.in_transit.without(at)
+    and is_settlement(
+      before.ledger,
+      after.ledger,
+      goods_for(items, :credit),
+      goods_for(items, :refund),
+    )
+    and reports(statement, before.ledger, after.ledger)
 }
 
 pub fn Order.place_in_transit(self, return_id: Str) -> Size {
@@ -144,8 +161,14 @@ pub fn Order.quote(self, items: [Packed], ahead: Size) -> Statement {
 
 // She still has an item after a repair or an exchange, so those leave the price alone.
 fn parcel_of(items: [Packed]) -> Parcel {
+  claim result.for_credit == goods_for(items, :credit)
+  claim result.for_refund == goods_for(items, :refund)
+
   var parcel = Parcel {}
-  for item in items {
+  for at, item in items {
+    invariant parcel.for_credit == goods_for(items[..at], :credit)
+    invariant parcel.for_refund == goods_for(items[..at], :refund)
+
     goods = Goods { line: item.line, quantity: item.quantity, is_faulty: item.keeps_discount }
     match item.remedy {
       :credit => parcel.for_credit.push(goods)
@@ -155,4 +178,10 @@ fn parcel_of(items: [Packed]) -> Parcel {
   }
 
   parcel
+}
+
+spec fn goods_for(items: [Packed], remedy: Remedy) -> [Goods] {
+  items.filter(item => item.remedy == remedy).map(item => {
+    Goods { line: item.line, quantity: item.quantity, is_faulty: item.keeps_discount }
+  })
 }

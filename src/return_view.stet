@@ -52,6 +52,8 @@ pub data ReturnView {
 pub ReturnView is Json
 
 pub fn view_return(id: Str, returning: Return, order: Order, now: Moment) -> ReturnView {
+  claim if returning.status is :received { result.amount == returning.settlement }
+
   var packing_list: PackingList? = none, amount: Statement? = none
   match returning.status {
     :open => if returning.packed(order, now) is some(items) {

@@ -4,7 +4,7 @@ import json { Json }
 import ./exception { Decision, Exception, Plea }
 import ./item { Answers, Item, Packed, Step, is_allowed, is_packed_as }
 import ./names { Id }
-import ./order { Order, Shipment }
+import ./order { Order, Shipment, receives }
 import ./statement { Statement }
 import ./tally { Quantity }
 
@@ -164,12 +164,22 @@ pub fn Return.confirm(edit self, id: Str, edit order: Order, by: Str, now: Momen
 }
 
 pub fn Return.receive(edit self, id: Str, edit order: Order, by: Str, now: Moment) {
+  claim succeeds == (old @status is :confirmed)
+  claim if succeeds {
+    @status is :received
+      and @settlement is some(statement)
+      and receives(old order, order, id, statement)
+  }
+
   if @status is not :confirmed { fail @wrong_status() }
   @settlement = order.receive(id)
   @move_to(:received, by, now)
 }
 
 pub fn Return.cancel(edit self, id: Str, edit order: Order, by: Str, now: Moment) {
+  claim succeeds == (old @status is :open | :confirmed)
+  claim order.ledger == old order.ledger and @settlement == old @settlement
+
   match @status {
     :open => {}
     :confirmed => _ = order.release(id)

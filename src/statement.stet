@@ -1,6 +1,6 @@
 // Explains a return's amount to the customer, in entries that add up to it.
 import json { Json }
-import ./ledger { Ledger, Parcel }
+import ./ledger { Ledger, Parcel, is_settlement }
 import ./money { Cents, written }
 import ./offer { Line }
 import ./pricing { Bill }
@@ -19,11 +19,17 @@ pub data Statement {
 
 pub Statement is Json
 
+// The statement's amounts are the ledger's.
+pub spec fn reports(statement: Statement, before: Ledger, after: Ledger) -> Bool {
+  statement.refund_cents == after.refunded - before.refunded
+    and statement.credit_cents == after.credited - before.credited
+    and statement.kept_price_cents == after.paid - after.refunded - after.credited
+}
+
 // Settles the parcel in `ledger`. For a quote, pass a copy.
 pub fn settle_and_explain(edit ledger: Ledger, lines: [Line], parcel: Parcel) -> Statement {
-  claim ledger.bill == old ledger.bill and ledger.paid == old ledger.paid
-  claim ledger.refunded == old ledger.refunded + result.refund_cents
-  claim ledger.credited == old ledger.credited + result.credit_cents
+  claim is_settlement(old ledger, ledger, parcel.for_credit, parcel.for_refund)
+  claim reports(result, old ledger, ledger)
 
   var explanation = explain(ledger.bill, lines, ledger.returned, parcel.goods())
   overpaid = ledger.overpaid()

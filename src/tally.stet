@@ -27,6 +27,14 @@ pub spec fn faulty_units_in(parcel: [Goods], line: Int) -> Int {
   parcel.sum(goods => if goods.line == line and goods.is_faulty { goods.quantity } else { 0 })
 }
 
+// Whether `later` is `earlier` and these goods.
+pub spec fn has_added(later: Tally, earlier: Tally, parcel: [Goods]) -> Bool {
+  every line: Size {
+    later.of(line).gone == earlier.of(line).gone + units_in(parcel, line)
+      and later.of(line).faulty == earlier.of(line).faulty + faulty_units_in(parcel, line)
+  }
+}
+
 // Whether at least as much has come back in `later`, and at least as much of it was faulty.
 pub spec fn covers(later: Tally, earlier: Tally) -> Bool {
   every line: Size {
