@@ -29,6 +29,10 @@ pub data Packed {
   keeps_discount: Bool,
 }
 
+pub spec fn units_packed(items: [Packed], line: Int) -> Int {
+  items.sum(item => if item.line == line { item.quantity } else { 0 })
+}
+
 pub type Step =
   | ask(Topic)
   | refused

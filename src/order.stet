@@ -1,9 +1,11 @@
 // An order, with its own copy of the terms that it was sold under, so later ones don't change it.
+part proofs/order
+
 import error
 import json { Json }
 import time
 import server/store
-import ./item { Packed }
+import ./item { Packed, units_packed }
 import ./ledger { Ledger, Parcel, is_balanced, is_settlement }
 import ./money { Cents }
 import ./names { Id }
@@ -13,7 +15,7 @@ import ./offer {
 import ./pricing { exact_cost }
 import ./policy { Policy, Remedy }
 import ./statement { Statement, reports, settle_and_explain }
-import ./tally { Goods, Tally, is_faultless }
+import ./tally { Goods, Tally, is_faultless, units_in }
 import ./till { is_cheapest_basket, kept_goods_cost_their_cheapest_basket }
 
 pub type Lines = List<Line> where 1 <= it.size <= 100
@@ -34,6 +36,27 @@ pub type Order {
 }
   claim @ledger.paid == @sale.paid_cents
   claim has_the_lines(@ledger.bill, @sale.lines)
+  // No more of a line has come back, or is on its way, than was bought.
+  claim every at, line in @sale.lines {
+    @ledger.returned.of(at).gone + units_shipped(@in_transit, at) <= line.quantity
+  }
+
+spec fn units_shipped(shipments: [Shipment], line: Int) -> Int {
+  shipments.sum(shipment => units_packed(shipment.items, line))
+}
+
+// These items can come back after the first `ahead` shipments.
+pub spec fn Order.has_room_for(self, items: [Packed], ahead: Size) -> Bool {
+  ahead <= @in_transit.size and every at, line in @sale.lines {
+    @ledger.returned.of(at).gone + units_shipped(@in_transit[..ahead], at) + units_packed(items, at)
+      <= line.quantity
+  }
+}
+
+pub spec fn Order.units_free(self, line: Int) -> Int {
+  if not (0 <= line < @sale.lines.size) { return 0 }
+  @sale.lines[line].quantity - @ledger.returned.of(line).gone - units_shipped(@in_transit, line)
+}
 
 pub Order is store.Row
 
@@ -101,16 +124,34 @@ pub fn Order.age(self, now: Moment) -> Int { time.days_between(@sale.delivered_o
 
 // How many units of each line can still be sent back.
 pub fn Order.units_left(self) -> List<Int> {
+  claim result.size == @sale.lines.size and every at, left in result { left == @units_free(at) }
+
   var left =
     List.filled_by(@sale.lines.size, at => @sale.lines[at].quantity - @ledger.returned.of(at).gone)
-  for shipment in @in_transit {
-    for item in shipment.items { left[item.line] -= item.quantity }
+  for done, shipment in @in_transit {
+    invariant left.size == @sale.lines.size
+    invariant every at, line in @sale.lines {
+      left[at]
+        == line.quantity - @ledger.returned.of(at).gone - units_shipped(@in_transit[..done], at)
+    }
+
+    spec before = left
+    for packed, item in shipment.items {
+      invariant left.size == before.size
+      invariant every at, units in before {
+        left[at] == units - units_packed(shipment.items[..packed], at)
+      }
+
+      left[item.line] -= item.quantity
+    }
   }
 
   left
 }
 
 pub fn Order.hold(edit self, take shipment: Shipment) {
+  proved require @has_room_for(shipment.items, @in_transit.size)
+
   claim identical(self, Order { ..old self, in_transit: @in_transit })
   claim @in_transit == old @in_transit + [old shipment]
 
@@ -128,6 +169,7 @@ pub fn Order.receive(edit self, return_id: Str) -> Statement {
   claim receives(old self, self, return_id, result)
 
   shipment = @release(return_id)
+  proof goods_are_packed(shipment.items)
   settle_and_explain(edit @ledger, @sale.lines, parcel_of(shipment.items))
 }
 

@@ -2,7 +2,7 @@
 import error
 import json { Json }
 import ./exception { Decision, Exception, Plea }
-import ./item { Answers, Item, Packed, Step, is_allowed, is_packed_as }
+import ./item { Answers, Item, Packed, Step, is_allowed, is_packed_as, units_packed }
 import ./names { Id }
 import ./order { Order, Shipment, receives }
 import ./statement { Statement }
@@ -87,11 +87,18 @@ fn Return.open_item(self, number: Int) -> read Item {
 // What each item that hasn't been dropped needs next, with its number.
 pub fn Return.steps(self, order: Order, now: Moment) -> List<(Int, Step)> {
   claim are_sound(result, not_dropped(@items), order, order.age(now))
+  claim every line in 0..order.sale.lines.size {
+    units_ready(result, line) <= order.units_free(line)
+  }
 
   var steps = List<(Int, Step)>(), left = order.units_left()
   age = order.age(now)
   for number, item in @items {
     invariant are_sound(steps, not_dropped(@items[..number]), order, age)
+    invariant left.size == order.sale.lines.size
+    invariant every line, units in left {
+      0 <= units <= order.units_free(line) - units_ready(steps, line)
+    }
 
     if item.is_dropped { continue }
     if item.quantity > left[item.line] {
@@ -107,6 +114,14 @@ pub fn Return.steps(self, order: Order, now: Moment) -> List<(Int, Step)> {
 }
 
 spec fn not_dropped(items: [Item]) -> [Item] { items.filter(item => not item.is_dropped) }
+
+spec fn units_ready(steps: [(Int, Step)], line: Int) -> Int {
+  steps.sum(each => if each.1 is :ready(packed) and packed.line == line {
+    packed.quantity
+  } else {
+    0
+  })
+}
 
 spec fn are_sound(steps: [(Int, Step)], items: [Item], order: Order, age: Int) -> Bool {
   steps.size == items.size and every at, item in items {
@@ -131,12 +146,14 @@ pub fn Return.packed(self, order: Order, now: Moment) -> List<Packed>? {
     may_send_all(not_dropped(@items), all, order, order.age(now))
   }
 
+  claim if result is some(all) { order.has_room_for(all, order.in_transit.size) }
   claim (result is none) == @steps(order, now).any(each => each.1 is not :ready(_))
 
   var all = List<Packed>()
   steps = @steps(order, now)
   for at, (_, step) in steps {
     invariant all.size == at and every done in 0..at { steps[done].1 == :ready(all[done]) }
+    invariant every line: Size { units_packed(all, line) == units_ready(steps[..at], line) }
 
     :ready(packed) = step else return none
     all.push(packed)
