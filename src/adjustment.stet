@@ -6,6 +6,13 @@ part of pricing
 pub data Adjustment { title: Text, for_faults: Int, for_unwanted: Int, is_undone: Bool }
 
 pub fn Bill.adjustments(self, before: Tally, returning: [Goods]) -> List<Adjustment> {
+  // Together they're the whole change in her discount.
+  claim every later: Tally {
+    if has_added(later, before, returning) {
+      net_change(result) == discount(self, later) - discount(self, before)
+    }
+  }
+
   after_faults = before.plus(returning.filter(goods => goods.is_faulty))
   after = before.plus(returning)
   var adjustments = @bundles.map(bundle => {
@@ -18,6 +25,10 @@ pub fn Bill.adjustments(self, before: Tally, returning: [Goods]) -> List<Adjustm
     }
   })
 
+  prove net_change(adjustments) == set_discounts(self, after) - set_discounts(self, before)
+
+  proof discount_splits(self, before)
+  proof discount_splits(self, after)
   if @spend is some(offer) {
     (was, midway, now) = (@saving(before), @saving(after_faults), @saving(after))
 
@@ -31,10 +42,40 @@ pub fn Bill.adjustments(self, before: Tally, returning: [Goods]) -> List<Adjustm
     })
   }
 
+  prove net_change(adjustments) == discount(self, after) - discount(self, before)
+  prove every later: Tally {
+    if has_added(later, before, returning) { discount(self, later) == discount(self, after) }
+  } by {
+    same_goods_same_discount(self, later, after)
+  }
+
   adjustments
 }
 
+pub spec fn net_change(adjustments: [Adjustment]) -> Int {
+  adjustments.sum(change => change.for_faults + change.for_unwanted)
+}
+
+pub spec fn discount(bill: Bill, returned: Tally) -> Int {
+  list_value(bill, returned) - exact_cost(bill, returned)
+}
+
+pub spec fn list_value(bill: Bill, returned: Tally) -> Int {
+  kept_value(bill.singles, returned)
+    + bill.bundles.sum(bundle => kept_value(bundle.parts, returned))
+}
+
+spec fn set_discounts(bill: Bill, returned: Tally) -> Int {
+  bill.bundles.sum(bundle => set_discount(bundle, returned))
+}
+
+spec fn set_discount(bundle: Bundle, returned: Tally) -> Int {
+  kept_value(bundle.parts, returned) - bundle_cost(bundle, returned)
+}
+
 fn bundle_discount(bundle: Bundle, returned: Tally) -> Int {
+  claim result == set_discount(bundle, returned)
+
   list_price(bundle.parts, returned) - bundle.cost(returned)
 }
 
@@ -42,6 +83,8 @@ fn bundle_discount(bundle: Bundle, returned: Tally) -> Int {
 data Saved { cents: Int, subtotal: Int }
 
 fn Bill.saving(self, returned: Tally) -> Saved {
+  claim result.cents == exact_subtotal(self, returned) - exact_cost(self, returned)
+
   subtotal = @subtotal(returned)
   Saved { cents: subtotal - @cost(returned), subtotal }
 }

@@ -30,7 +30,7 @@ pub spec fn is_balanced(ledger: Ledger) -> Bool {
 }
 
 // How much more than that she has had. Only a return that was settled under an earlier pricing rule
-// can have overpaid her.
+// can have left this above or below 0.
 pub fn Ledger.overpaid(self) -> Int { @bill.cost(@returned) - (@paid - @refunded - @credited) }
 
 // Returns none unless `paid` is what the bill comes to.

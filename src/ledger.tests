@@ -75,3 +75,18 @@ test "an overpayment stands, and counts toward later returns without billing her
   expect statement.explanation.any(entry => entry.text.contains("already given back"))
     == (amount < due.total())
 }
+
+test "a shortfall from an earlier pricing rule is made up, and explained" (sample: Sample) {
+  units = sample.units([Pick { line: 0, is_faulty: false }, Pick { line: 3, is_faulty: false }])
+  var fair = ledger_for(sample)
+  short = fair.settle(Parcel { for_refund: [units[0]] }).refund
+  var ledger = Ledger { ..fair, refunded: 0 }
+
+  parcel = Parcel { for_refund: [units[1]] }
+  statement = settle_and_explain(edit ledger, sample.order_lines(), parcel)
+  expect statement.refund_cents + statement.credit_cents == fair.settle(parcel).refund + short
+  expect statement.explanation
+      .filter(entry => entry.text.contains("still owed"))
+      .map(it => it.cents)
+    == [short].filter(cents => cents > 0)
+}

@@ -14,7 +14,7 @@ import ./offer {
 }
 import ./pricing { exact_cost }
 import ./policy { Policy, Remedy }
-import ./statement { Statement, reports, settle_and_explain }
+import ./statement { Statement, adds_up, reports, settle_and_explain }
 import ./tally { Goods, Tally, is_faultless, units_in }
 import ./till { is_cheapest_basket, kept_goods_cost_their_cheapest_basket }
 
@@ -186,6 +186,7 @@ pub spec fn receives(before: Order, after: Order, return_id: Str, statement: Sta
       goods_for(items, :refund),
     )
     and reports(statement, before.ledger, after.ledger)
+    and adds_up(statement)
 }
 
 pub fn Order.place_in_transit(self, return_id: Str) -> Size {
@@ -196,8 +197,16 @@ pub fn Order.place_in_transit(self, return_id: Str) -> Size {
 // What these items will come to, if the first `ahead` shipments arrive before them. Nothing is owed
 // until they arrive, so a return that's never sent can't raise what another one pays.
 pub fn Order.quote(self, items: [Packed], ahead: Size) -> Statement {
+  proved require @has_room_for(items, ahead)
+
+  claim adds_up(result)
+
   var ledger = copy @ledger
-  _ = ledger.settle(parcel_of(@in_transit[..ahead].flat_map(shipment => shipment.items)))
+  earlier = @in_transit[..ahead].flat_map(shipment => shipment.items)
+  _ = ledger.settle(parcel_of(earlier))
+  proof shipments_add_up(@in_transit[..ahead])
+  proof goods_are_packed(earlier)
+  proof goods_are_packed(items)
   settle_and_explain(edit ledger, @sale.lines, parcel_of(items))
 }
 

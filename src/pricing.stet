@@ -7,7 +7,7 @@ import ./bundle {
 }
 import ./spend { Spend, offer_price, offer_price_grows }
 import ./tally {
-  Count, Goods, Tally, Units, adds_only_faults, covers, finds_faults, left_out, restored,
+  Count, Goods, Tally, Units, adds_only_faults, covers, finds_faults, has_added, left_out, restored,
 }
 
 // An order's lines, arranged by the offers that they earned. `singles` are in no bundle.

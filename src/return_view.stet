@@ -7,7 +7,7 @@ import ./order { Order }
 import ./policy { Condition, Packaging, Reason, Remedy }
 import ./prompt { Prompt, next_prompt }
 import ./returns { Event, Return, Status }
-import ./statement { Statement }
+import ./statement { Statement, adds_up }
 
 data ItemView {
   item: Int,
@@ -53,6 +53,7 @@ pub ReturnView is Json
 
 pub fn view_return(id: Str, returning: Return, order: Order, now: Moment) -> ReturnView {
   claim if returning.status is :received { result.amount == returning.settlement }
+  claim if returning.status is not :received and result.amount is some(quote) { adds_up(quote) }
 
   var packing_list: PackingList? = none, amount: Statement? = none
   match returning.status {

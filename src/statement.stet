@@ -1,10 +1,13 @@
 // Explains a return's amount to the customer, in entries that add up to it.
+part proofs/statement
+
 import json { Json }
+import ./bundle { Bundle, Part, kept_value, times_in, units_kept }
 import ./ledger { Ledger, Parcel, is_settlement }
 import ./money { Cents, written }
-import ./offer { Line }
-import ./pricing { Bill }
-import ./tally { Goods, Tally }
+import ./offer { Line, are_lines, has_the_lines, was_bought }
+import ./pricing { Bill, cost_never_rises, discount, exact_cost, list_value, net_change }
+import ./tally { Goods, Tally, has_added, units_in }
 
 pub data Entry { cents: Int, text: Text }
 
@@ -26,15 +29,23 @@ pub spec fn reports(statement: Statement, before: Ledger, after: Ledger) -> Bool
     and statement.kept_price_cents == after.paid - after.refunded - after.credited
 }
 
+pub spec fn adds_up(statement: Statement) -> Bool {
+  statement.explanation.sum(entry => entry.cents) == statement.refund_cents + statement.credit_cents
+}
+
 // Settles the parcel in `ledger`. For a quote, pass a copy.
 pub fn settle_and_explain(edit ledger: Ledger, lines: [Line], parcel: Parcel) -> Statement {
   claim is_settlement(old ledger, ledger, parcel.for_credit, parcel.for_refund)
   claim reports(result, old ledger, ledger)
+  claim if has_the_lines(ledger.bill, lines) and was_bought(ledger.returned, lines) {
+    adds_up(result)
+  }
 
   var explanation = explain(ledger.bill, lines, ledger.returned, parcel.goods())
   overpaid = ledger.overpaid()
   payout = ledger.settle(parcel)
-  if overpaid > 0 {
+  proof cost_never_rises(ledger.bill, old ledger.returned, ledger.returned)
+  if overpaid != 0 {
     explanation.extend(given_earlier(overpaid - ledger.overpaid()))
   }
 
@@ -57,6 +68,17 @@ const faults_share = "{own_share}, and what you keep holds on to its share"
 const undone = "of the discount is undone, since what you keep doesn't earn it"
 
 fn explain(bill: Bill, lines: [Line], before: Tally, returning: [Goods]) -> List<Entry> {
+  // They come to the fall in the price of what she keeps.
+  claim every after: Tally {
+    if has_added(after, before, returning)
+        and has_the_lines(bill, lines)
+        and was_bought(after, lines) {
+      result.sum(entry => entry.cents) == exact_cost(bill, before) - exact_cost(bill, after)
+    }
+  } by {
+    list_value_falls(bill, lines, before, after, returning)
+  }
+
   var entries = returning.map(goods => {
     Line { name, price_cents, .. } = lines[goods.line]
     Entry {
@@ -65,7 +87,12 @@ fn explain(bill: Bill, lines: [Line], before: Tally, returning: [Goods]) -> List
     }
   })
 
-  for change in bill.adjustments(before, returning) {
+  prove entries.sum(entry => entry.cents) == value_of(returning, lines)
+  changes = bill.adjustments(before, returning)
+  for at, change in changes {
+    invariant entries.sum(entry => entry.cents)
+      == value_of(returning, lines) + net_change(changes[..at])
+
     entries.extend(adjustment(change.title, change.for_faults, faults_share))
     why_less = if change.is_undone { undone } else { own_share }
     entries.extend(adjustment(change.title, change.for_unwanted, why_less))
@@ -81,8 +108,10 @@ fn adjustment(title: Str, cents: Int, why_less: Str) -> List<Entry> {
   [Entry { cents, text: "{title}: {written(cents.abs())} {why}" }]
 }
 
-// The entry for the part of an overpayment that counts toward this return, if any does.
+// The entry for the part of an overpayment that counts toward this return, if any does. Should an
+// earlier pricing rule have underpaid her, `cents` is negative, and this return makes it up.
 fn given_earlier(cents: Int) -> List<Entry> {
   if cents == 0 { return [] }
-  [Entry { cents: -cents, text: "{written(cents)} was already given back in an earlier return" }]
+  why = if cents > 0 { "already given back in" } else { "still owed from" }
+  [Entry { cents: -cents, text: "{written(cents.abs())} was {why} an earlier return" }]
 }

@@ -9,3 +9,12 @@ proof fn goods_are_packed(items: [Packed]) {
 
   if items.size > 0 { goods_are_packed(items[..items.size - 1]) }
 }
+
+proof fn shipments_add_up(shipments: [Shipment]) {
+  claim every line: Size {
+    units_packed(shipments.flat_map(shipment => shipment.items), line)
+      == units_shipped(shipments, line)
+  }
+
+  if shipments.size > 0 { shipments_add_up(shipments[..shipments.size - 1]) }
+}

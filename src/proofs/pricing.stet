@@ -141,3 +141,20 @@ proof fn top_up_never_rises(bill: Bill, offer: Spend, earlier: Tally, later: Tal
     }
   }
 }
+
+proof fn discount_splits(bill: Bill, returned: Tally) {
+  claim discount(bill, returned)
+    == set_discounts(bill, returned) + exact_subtotal(bill, returned) - exact_cost(bill, returned)
+}
+
+proof fn same_goods_same_discount(bill: Bill, one: Tally, other: Tally) {
+  require covers(one, other), covers(other, one)
+
+  claim discount(bill, one) == discount(bill, other)
+
+  cost_never_rises(bill, one, other)
+  cost_never_rises(bill, other, one)
+  prove every bundle in bill.bundles {
+    kept_value(bundle.parts, one) == kept_value(bundle.parts, other)
+  }
+}
