@@ -161,12 +161,12 @@ pub spec fn value_inside(parts: [Part], sets: Int, returned: Tally) -> Int {
   parts.sum(part => part.price * units_inside(part, sets, returned))
 }
 
-spec fn units_outside(part: Part, sets: Int, returned: Tally) -> Int {
+pub spec fn units_outside(part: Part, sets: Int, returned: Tally) -> Int {
   max(units_kept(part, returned) - sets * part.per_set, 0)
 }
 
 // She pays for the places that she fills, and for the gaps that no faulty unit fills.
-spec fn units_inside(part: Part, sets: Int, returned: Tally) -> Int {
+pub spec fn units_inside(part: Part, sets: Int, returned: Tally) -> Int {
   places = sets * part.per_set
   max(min(units_kept(part, returned), places), places - returned.of(part.line).faulty)
 }

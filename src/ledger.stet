@@ -1,8 +1,10 @@
 // The money on one order. Only `settle` can add to what has been given back.
 import server/store
 import ./money { Cents }
-import ./pricing { Bill, cost_never_rises, exact_cost }
-import ./tally { Goods, Tally, has_added }
+import ./pricing {
+  Bill, cost_never_rises, exact_cost, faults_keep_the_discounts, keeps_its_discounts,
+}
+import ./tally { Goods, Tally, finds_faults, has_added }
 
 pub type Ledger {
   pub readonly bill: Bill,
@@ -57,6 +59,17 @@ pub spec fn is_settlement(
     and follows_the_price(before, after)
     and (is_balanced(after) or not is_balanced(before))
     and splits_fairly(before, after, for_credit, for_refund)
+    and spares_her_discounts(after)
+}
+
+// However many of the faults so far are taken to have come last, they've cost the rest no discount.
+spec fn spares_her_discounts(ledger: Ledger) -> Bool {
+  held = ledger.paid - ledger.refunded - ledger.credited
+  every earlier: Tally {
+    if finds_faults(ledger.returned, earlier) {
+      keeps_its_discounts(held, ledger.bill, earlier, ledger.returned)
+    }
+  }
 }
 
 // She has had back all but the price of what she keeps, unless she had already had more.
@@ -115,6 +128,7 @@ pub fn Ledger.settle(edit self, parcel: Parcel) -> Payout {
   @returned = after_both
   @credited += payout.credit
   @refunded += payout.refund
+  proof fair_after_faults(self)
   payout
 }
 
@@ -141,4 +155,20 @@ pub proof fn faults_never_pay_less(unwanted: Ledger, faulty: Ledger) {
   claim faulty.refunded + faulty.credited >= unwanted.refunded + unwanted.credited
 
   cost_never_rises(faulty.bill, unwanted.returned, faulty.returned)
+}
+
+proof fn fair_after_faults(ledger: Ledger) {
+  spec held = ledger.paid - ledger.refunded - ledger.credited
+
+  require held <= exact_cost(ledger.bill, ledger.returned)
+
+  claim spares_her_discounts(ledger)
+
+  prove every earlier: Tally {
+    if finds_faults(ledger.returned, earlier) {
+      keeps_its_discounts(held, ledger.bill, earlier, ledger.returned)
+    }
+  } by {
+    faults_keep_the_discounts(held, ledger.bill, earlier, ledger.returned)
+  }
 }

@@ -1,11 +1,13 @@
 // Prices what a customer keeps of an order. Bundles apply first, and then an offer on the total.
-part adjustment, basket, proofs/basket, proofs/pricing
+part adjustment, basket, faults, proofs/basket, proofs/faults, proofs/pricing
 
 import ./bundle {
   Bundle, Part, bundle_at_till, bundle_cost, bundle_never_rises, fault_value, faults_fill_bundle,
-  faults_fill_bundle_at_till, kept_value, times_in,
+  faults_fill_bundle_at_till, kept_value, times_in, exact_cost_with_sets, filled_sets,
+  faults_keep_the_sets, least_is_lowest, share, standing, units_inside, units_kept, units_outside,
+  value_inside, value_outside,
 }
-import ./spend { Spend, offer_price, offer_price_grows }
+import ./spend { Spend, fewer_goods_keep_the_rate, offer_price, offer_price_grows }
 import ./tally {
   Count, Goods, Tally, Units, adds_only_faults, covers, finds_faults, has_added, left_out, restored,
 }

@@ -111,3 +111,17 @@ test "one return can undo a bundle and an offer on the total" {
   expect bill.cost_after([unwanted(2)]) == 8500
   expect bill.cost_after([faulty(2)]) == 6320
 }
+
+test "faults after an unwanted return take the spares first, and leave both discounts on the rest" {
+  // Seven pairs at 10.00, three for two, and a tenth off 40.00. Two unwanted leave a set and two
+  // spares.
+  pairs = Part { line: 0, price: 1000, quantity: 7, per_set: 3 }
+  socks = Bundle { title: "3 for 2", parts: [pairs], sets: 2, set_price: 2000, set_value: 3000 }
+  tenth_off = Spend { title: "10% off", threshold: 4000, saving: :percent_off(10) }
+  free_goods = List.filled_by(each(0, 2), at => Part { line: at + 1, price: 0, quantity: 999 })
+  bill = Bill { singles: free_goods, bundles: [socks], spend: tenth_off }
+
+  costs =
+    List.filled_by(6, n => bill.cost_after(List.filled(2, unwanted(0)) + List.filled(n, faulty(0))))
+  expect costs == [3600, 2700, 1800, 1200, 599, 0]
+}

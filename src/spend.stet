@@ -43,6 +43,37 @@ pub proof fn offer_price_grows(offer: Spend, low: Int, high: Int) {
   claim 0 <= offer_price(offer, low) <= offer_price(offer, high) <= high
 }
 
+// Fewer goods save no smaller a part of their price, to within a cent.
+pub proof fn fewer_goods_keep_the_rate(offer: Spend, low: Int, high: Int) {
+  require 0 <= low <= high
+
+  claim (offer_price(offer, low) - 1) * high <= offer_price(offer, high) * low
+
+  spec (less, more) = (offer_price(offer, low), offer_price(offer, high))
+  match offer.saving {
+    :cents_off(cents) => if low >= offer.threshold {
+      prove less == low - cents and more == high - cents
+    } else {
+      spec (part, whole) = (offer.threshold - cents, offer.threshold)
+      prove less * whole <= low * part
+      prove high * part <= (more + 1) * whole
+      rates_compare(less, low, more + 1, high, part, whole)
+    }
+    :percent_off(percent) => {
+      rates_compare(2 * less - 1, low, 2 * more + 1, high, 2 * (100 - percent), 100)
+    }
+  }
+}
+
+// If a / b is at most a rate, and c / d is at least that, then a / b is at most c / d.
+proof fn rates_compare(a: Int, b: Int, c: Int, d: Int, part: Int, whole: Int) {
+  require b >= 0, d >= 0, whole >= 1, a * whole <= b * part, d * part <= c * whole
+
+  claim a * d <= c * b
+
+  prove a * whole * d <= b * part * d <= c * whole * b
+}
+
 expect Spend { title: "", threshold: 10_000, saving: :cents_off(2000) }.price(15_000) == 13_000
 expect Spend { title: "", threshold: 10_000, saving: :cents_off(2000) }.price(5000) == 4000
 

@@ -77,7 +77,7 @@ pub proof fn faults_fill_bundle_at_till(bundle: Bundle, earlier: Tally, later: T
   )
 }
 
-proof fn faults_keep_the_sets(parts: [Part], most_sets: Units, earlier: Tally, later: Tally) {
+pub proof fn faults_keep_the_sets(parts: [Part], most_sets: Units, earlier: Tally, later: Tally) {
   require finds_faults(later, earlier)
 
   claim filled_sets(parts, most_sets, later) == filled_sets(parts, most_sets, earlier)
