@@ -42,8 +42,8 @@ fn list_queue(agent: Agent, request: Request, listing: Listing) -> QueuePage {
 }
 
 fn receive(agent: Agent, request: Request, order_id: Id, id: Str) -> Response {
-  change_return(agent.caller, request, order_id, id, (edit returning, edit order, tx) => {
-    returning.receive(id, edit order, tx.user_id, tx.now)
+  change_return(agent.caller, request, order_id, id, (key, edit returning, edit order, tx) => {
+    returning.receive(key, edit order, tx.user_id, tx.now)
   })
 }
 
@@ -58,7 +58,7 @@ fn decide(
   exception: Int,
   new: NewDecision,
 ) -> Response {
-  change_return(agent.caller, request, order_id, id, (edit returning, _, tx) => {
+  change_return(agent.caller, request, order_id, id, (_, edit returning, _, tx) => {
     decision = Decision { is_approved: new.is_approved, note: new.note, by: tx.user_id, at: tx.now }
     returning.decide(item, exception, decision)
   })

@@ -68,7 +68,7 @@ fn answer(
   item: Int,
   answers: Answers,
 ) -> Response {
-  change_return(caller, request, order_id, id, (edit returning, edit order, tx) => {
+  change_return(caller, request, order_id, id, (_, edit returning, edit order, tx) => {
     returning.answer(item, answers, order, tx.now)
   })
 }
@@ -80,7 +80,13 @@ fn drop_item(
   id: Str,
   item: Int,
 ) -> Response {
-  change_return(caller, request, order_id, id, (edit returning, _, _) => returning.drop_item(item))
+  change_return(
+    caller,
+    request,
+    order_id,
+    id,
+    (_, edit returning, _, _) => returning.drop_item(item),
+  )
 }
 
 data NewPlea is Json { remedy: Remedy, keeps_discount: Bool = false, note: Note }
@@ -94,36 +100,37 @@ fn ask_for_exception(
   new: NewPlea,
 ) -> Response {
   plea = Plea { remedy: new.remedy, keeps_discount: new.keeps_discount, note: new.note }
-  change_return(caller, request, order_id, id, (edit returning, edit order, tx) => {
+  change_return(caller, request, order_id, id, (_, edit returning, edit order, tx) => {
     returning.plead(item, plea, order, tx.user_id, tx.now)
   })
 }
 
 fn confirm(caller: SignedIn<Text>, request: Request, order_id: Id, id: Str) -> Response {
-  change_return(caller, request, order_id, id, (edit returning, edit order, tx) => {
-    returning.confirm(id, edit order, tx.user_id, tx.now)
+  change_return(caller, request, order_id, id, (key, edit returning, edit order, tx) => {
+    returning.confirm(key, edit order, tx.user_id, tx.now)
   })
 }
 
 fn cancel(caller: SignedIn<Text>, request: Request, order_id: Id, id: Str) -> Response {
-  change_return(caller, request, order_id, id, (edit returning, edit order, tx) => {
-    returning.cancel(id, edit order, tx.user_id, tx.now)
+  change_return(caller, request, order_id, id, (key, edit returning, edit order, tx) => {
+    returning.cancel(key, edit order, tx.user_id, tx.now)
   })
 }
 
-// Changes a return and its order together, and replies with the return.
+// Changes a return and its order together, and replies with the return. `change` is given the key
+// that the return is saved under, so that a proof knows which shipment is its own.
 pub fn change_return(
   caller: SignedIn<Text>,
   request: Request,
   order_id: Str,
   id: Str,
-  change: pure fn(edit Return, edit Order, Tx) fails error.Error,
+  change: pure fn(Str, edit Return, edit Order, Tx) fails error.Error,
 ) -> Response {
   database.write(request, caller, (state, tx) => {
     viewer = access.viewer_for(caller, order_id)
     was = viewer.order(state)
     var returning = viewer.find_return(state, id), order = copy was
-    change(edit returning, edit order, tx)
+    change(id, edit returning, edit order, tx)
     response = http.json_of(200, view_return(id, returning, order, tx.now))
     state.returns.put((order_id, id), Private(order_id, returning))
     if order != was { state.orders.put(order_id, Private(order_id, order)) }

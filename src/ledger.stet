@@ -63,7 +63,9 @@ pub spec fn is_settlement(
 }
 
 // However many of the faults so far are taken to have come last, they've cost the rest no discount.
-spec fn spares_her_discounts(ledger: Ledger) -> Bool {
+pub spec fn spares_her_discounts(ledger: Ledger) -> Bool {
+  opaque
+
   held = ledger.paid - ledger.refunded - ledger.credited
   every earlier: Tally {
     if finds_faults(ledger.returned, earlier) {
@@ -88,6 +90,8 @@ spec fn splits_fairly(
   for_credit: [Goods],
   for_refund: [Goods],
 ) -> Bool {
+  opaque
+
   (credit, refund) = (after.credited - before.credited, after.refunded - before.refunded)
   held = before.paid - before.refunded - before.credited
   refund >= 0

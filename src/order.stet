@@ -119,8 +119,22 @@ pub fn Order.policy_for(self, line: Size) -> read Policy {
   @policies.get(@sale.lines[line].policy) else panic("an order has the policy of every line")
 }
 
+pub fn Order.has_policies_of(self, other: Order) -> Bool {
+  claim if identical(@policies, other.policies) { result }
+
+  @policies == other.policies
+}
+
 // The days since delivery, in UTC.
-pub fn Order.age(self, now: Moment) -> Int { time.days_between(@sale.delivered_on, time.date(now)) }
+pub fn Order.age(self, now: Moment) -> Int {
+  claim result == @age_at(now)
+
+  time.days_between(@sale.delivered_on, time.date(now))
+}
+
+pub spec fn Order.age_at(self, now: Moment) -> Int {
+  time.epoch_day(time.date_of(now)) - time.epoch_day(@sale.delivered_on)
+}
 
 // How many units of each line can still be sent back.
 pub fn Order.units_left(self) -> List<Int> {
@@ -149,10 +163,14 @@ pub fn Order.units_left(self) -> List<Int> {
   left
 }
 
+pub spec fn Order.differs_only_in_transit(self, other: Order) -> Bool {
+  @sale == other.sale and @ledger == other.ledger and identical(@policies, other.policies)
+}
+
 pub fn Order.hold(edit self, take shipment: Shipment) {
   proved require @has_room_for(shipment.items, @in_transit.size)
 
-  claim identical(self, Order { ..old self, in_transit: @in_transit })
+  claim @differs_only_in_transit(old self)
   claim @in_transit == old @in_transit + [old shipment]
 
   @in_transit.push(shipment)
@@ -175,9 +193,12 @@ pub fn Order.receive(edit self, return_id: Str) -> Statement {
 
 // That one shipment is no longer in transit, and the statement is what its items were settled for.
 pub spec fn receives(before: Order, after: Order, return_id: Str, statement: Statement) -> Bool {
+  opaque
+
   at = before.in_transit.find_where(shipment => shipment.return_id == return_id) else return false
   items = before.in_transit[at].items
   after.sale == before.sale
+    and identical(after.policies, before.policies)
     and after.in_transit == before.in_transit.without(at)
     and is_settlement(
       before.ledger,

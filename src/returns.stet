@@ -86,7 +86,7 @@ fn Return.open_item(self, number: Int) -> read Item {
 
 // What each item that hasn't been dropped needs next, with its number.
 pub fn Return.steps(self, order: Order, now: Moment) -> List<(Int, Step)> {
-  claim are_sound(result, not_dropped(@items), order, order.age(now))
+  claim are_sound(result, not_dropped(@items), order, order.age_at(now))
   claim every line in 0..order.sale.lines.size {
     units_ready(result, line) <= order.units_free(line)
   }
@@ -143,7 +143,7 @@ spec fn may_send_all(items: [Item], packed: [Packed], order: Order, age: Int) ->
 // Returns none until every item is ready.
 pub fn Return.packed(self, order: Order, now: Moment) -> List<Packed>? {
   claim if result is some(all) {
-    may_send_all(not_dropped(@items), all, order, order.age(now))
+    may_send_all(not_dropped(@items), all, order, order.age_at(now))
   }
 
   claim if result is some(all) { order.has_room_for(all, order.in_transit.size) }
@@ -162,17 +162,25 @@ pub fn Return.packed(self, order: Order, now: Moment) -> List<Packed>? {
   all
 }
 
+// `after` is `before` with one more shipment, which is of just these items.
+pub spec fn ships(items: [Item], id: Str, before: Order, after: Order, age: Int) -> Bool {
+  opaque
+
+  sent = after.in_transit.last() else return false
+  after.in_transit == before.in_transit + [sent]
+    and after.ledger == before.ledger
+    and sent.return_id == id
+    and may_send_all(not_dropped(items), sent.items, before, age)
+}
+
 // The policy's windows are judged now, so the parcel may take as long as it needs.
 pub fn Return.confirm(edit self, id: Str, edit order: Order, by: Str, now: Moment) {
   claim succeeds == (old @status is :open and (old self).packed(old order, now) is not none)
   claim if succeeds {
-    order.in_transit.last() is some(sent)
-      and order.in_transit == old order.in_transit + [sent]
-      and sent.return_id == id
-      and may_send_all(not_dropped(@items), sent.items, old order, (old order).age(now))
+    @status is :confirmed and ships(@items, id, old order, order, (old order).age_at(now))
   }
 
-  claim @items == old @items and order.ledger == old order.ledger
+  claim @items == old @items and order.differs_only_in_transit(old order)
 
   @require_open()
   items = @packed(order, now) else fail error.conflict("an item isn't ready", code: "not_ready")
@@ -195,7 +203,7 @@ pub fn Return.receive(edit self, id: Str, edit order: Order, by: Str, now: Momen
 
 pub fn Return.cancel(edit self, id: Str, edit order: Order, by: Str, now: Moment) {
   claim succeeds == (old @status is :open | :confirmed)
-  claim order.ledger == old order.ledger and @settlement == old @settlement
+  claim order.differs_only_in_transit(old order) and @settlement == old @settlement
 
   match @status {
     :open => {}

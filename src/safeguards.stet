@@ -1,8 +1,9 @@
 // What no change may do to an order or a return, whichever route makes it. `State.rules` applies
-// these. They read only what's stored, and call none of the code that makes the changes.
+// these. They read only what's stored, and those that run call none of the code that makes changes.
 import ./exception { Exception }
-import ./order { Order, Sale, Shipment }
-import ./returns { Return }
+import ./ledger { follows_the_price, is_balanced, spares_her_discounts }
+import ./order { Order, Sale, Shipment, receives }
+import ./returns { Return, ships }
 import ./tally { Tally }
 
 // No more of a line has come back, or is on its way, than was bought.
@@ -13,6 +14,46 @@ pub fn is_within_quantities(sale: Sale, returned: Tally, in_transit: [Shipment])
   }
 
   every at, line in sale.lines { units[at] <= line.quantity }
+}
+
+pub fn has_same_terms(was: Order?, now: Order?) -> Bool {
+  was is some(earlier)
+    and now is some(order)
+    and order.sale == earlier.sale
+    and order.ledger.bill == earlier.ledger.bill
+    and order.has_policies_of(earlier)
+}
+
+// An order starts with nothing given back, and its total moves only to what its kept goods call
+// for.
+pub spec fn is_priced_right(was: Order?, now: Order) -> Bool {
+  earlier = was else return is_balanced(now.ledger) and now.ledger.returned.counts.is_empty()
+  now.ledger == earlier.ledger
+    or (follows_the_price(earlier.ledger, now.ledger) and spares_her_discounts(now.ledger))
+}
+
+// A return is confirmed only with remedies that are allowed that day, and is received only by
+// settling its shipment. Its items don't change in between.
+pub spec fn moves_on(
+  id: Str,
+  was: Return?,
+  now: Return,
+  order_was: Order,
+  order: Order,
+  at: Moment,
+) -> Bool {
+  match now.status {
+    :open | :canceled => order.ledger == order_was.ledger
+    :confirmed => was is some(earlier)
+      and earlier.status is :open
+      and now.items == earlier.items
+      and ships(now.items, id, order_was, order, order_was.age_at(at))
+    :received => was is some(earlier)
+      and earlier.status is :confirmed
+      and now.items == earlier.items
+      and now.settlement is some(statement)
+      and receives(order_was, order, id, statement)
+  }
 }
 
 pub fn given_back(order: Order) -> Int { order.ledger.refunded + order.ledger.credited }

@@ -8,7 +8,10 @@ import ./offer { Offer }
 import ./order { Order }
 import ./policy { Policy }
 import ./returns { Return }
-import ./safeguards { given_back, is_closed, is_within_quantities, keeps_the_record, paid_out }
+import ./safeguards {
+  given_back, has_same_terms, is_closed, is_priced_right, moves_on, is_within_quantities,
+  keeps_the_record, paid_out,
+}
 
 // The hash of the key that lets an order's customer in.
 pub data OrderKey { hash: Text }
@@ -38,6 +41,12 @@ pub type State {
 }
 
 pub State is store.Tables
+
+spec fn State.order(self, id: Str) -> Order? { @orders.row(id)?.read(read_as(id)) }
+
+spec fn State.find_return(self, order_id: Str, id: Str) -> Return? {
+  @returns.row((order_id, id))?.read(read_as(order_id))
+}
 
 pub const database = saved_state.Database<State>.new()
 
@@ -73,18 +82,25 @@ pub State is saved_state.Stored {
     )
 
     sale_is_fixed = orders.all_changes(before.orders, (id, was, now) => {
-      was is none or was?.read(read_as(id))?.sale == now?.read(read_as(id))?.sale
+      was is none or has_same_terms(was?.read(read_as(id)), now?.read(read_as(id)))
     })
 
-    tx.guard_rule("what was sold never changes", sale_is_fixed)
+    kept_sale_is_fixed = tx.keeps_rule("what was sold never changes, nor its terms", sale_is_fixed)
+    proved require kept_sale_is_fixed
+
+    within_payment = orders.all_changes(before.orders, (id, _, now) => {
+      now?.read(read_as(id)) is some(order) and given_back(order) <= order.sale.paid_cents
+    })
+
+    kept_within_payment = tx.keeps_rule("no more money goes back than was paid", within_payment)
+    proved require kept_within_payment
 
     within_sale = orders.all_changes(before.orders, (id, _, now) => {
       now?.read(read_as(id)) is some(order)
-        and given_back(order) <= order.sale.paid_cents
         and is_within_quantities(order.sale, order.ledger.returned, order.in_transit)
     })
 
-    tx.guard_rule("no more money or goods go back than the sale had", within_sale)
+    tx.guard_rule("no more goods go back than the sale had", within_sale)
 
     payouts_add_up = returns.totals_match(
       before.returns,
@@ -107,7 +123,9 @@ pub State is saved_state.Stored {
       row.read(read_as(row.owner)) is some(was) and not is_closed(was)
     })
 
-    tx.guard_rule("a received or canceled return never changes", closed_is_final)
+    kept_closed_is_final =
+      tx.keeps_rule("a received or canceled return never changes", closed_is_final)
+    proved require kept_closed_is_final
 
     decider: Text? = if is_staff { tx.user_id } else { none }
     on_record = returns.all_changes(before.returns, ((id, _), was, now) => {
@@ -116,5 +134,23 @@ pub State is saved_state.Stored {
     })
 
     tx.guard_rule("exceptions stay on record, and staff decide them in their own name", on_record)
+
+    // These are only proved, since checking them would price the order again.
+    if not tx.skips_proof {
+      proved require every id: Text {
+        if after.order(id) is some(order) { is_priced_right(before.order(id), order) }
+      }
+
+      proved require every order_id: Text {
+        every id: Text {
+          if after.find_return(order_id, id) is some(now)
+              and before.find_return(order_id, id) != now {
+            before.order(order_id) is some(order_was)
+              and after.order(order_id) is some(order)
+              and moves_on(id, before.find_return(order_id, id), now, order_was, order, tx.now)
+          }
+        }
+      }
+    }
   }
 }

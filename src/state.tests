@@ -3,6 +3,7 @@
 import json
 import ./exception { Decision, Plea }
 import ./item { Answers }
+import ./offer { SpendDeal }
 import ./order { Sale }
 import ./returns { Wanted }
 import ./scenes { faulty, standard_policy }
@@ -17,10 +18,11 @@ const at = Moment.epoch()
 // Ann's order and one return.
 data Rows { order: Order, returning: Return }
 
-fn order_of(sale: Str) -> Order {
-  policies = Map.of_pairs([(Text("standard"), json.decode<Policy>(standard_policy))])
-  Order(json.decode<Sale>(sale), [], policies)
+fn standard_terms() -> Map<Text, Policy> {
+  Map.of_pairs([(Text("standard"), json.decode<Policy>(standard_policy))])
 }
+
+fn order_of(sale: Str) -> Order { Order(json.decode<Sale>(sale), [], standard_terms()) }
 
 // Her return of one pair is ready to confirm, and has an exception pending.
 fn ready() -> Rows {
@@ -90,6 +92,22 @@ test "a row stays with its order, and only its customer or staff change it" {
 test "what was sold never changes" {
   later = Rows { ..ready(), order: order_of(socks_sale.replace("1970", "1971")) }
   expect broken("shop:till", ready(), later).contains("what was sold")
+}
+
+test "nor do the terms that it was sold under" {
+  sale = json.decode<Sale>(socks_sale)
+  harsher = Order(sale, [], Map.of_pairs([(Text("standard"), Policy { rules: [] })]))
+  expect broken("shop:till", ready(), Rows { ..ready(), order: harsher }).contains("nor its terms")
+
+  // Both offers come to the same total, and differ only once something comes back.
+  orders = [1000, 2000].map(threshold_cents => {
+    deal = SpendDeal { threshold_cents, saving: :cents_off(500) }
+    offer = Offer { title: "Spend", deal: :spend(deal) }
+    Order(Sale { ..sale, paid_cents: 1500 }, [offer], standard_terms())
+  })
+
+  (was, now) = (Rows { ..ready(), order: orders[0] }, Rows { ..ready(), order: orders[1] })
+  expect broken("shop:till", was, now).contains("nor its terms")
 }
 
 test "no more goods go back than were bought" {

@@ -16,6 +16,8 @@ pub data Goods { line: Size, quantity: Quantity, is_faulty: Bool }
 pub data Tally { counts: List<Count> = [] }
 
 pub fn Tally.of(self, line: Size) -> Count {
+  claim result == (@counts.get(line) else Count { gone: 0, faulty: 0 })
+
   if line < @counts.size { @counts[line] } else { Count {} }
 }
 
