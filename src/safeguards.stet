@@ -1,6 +1,7 @@
 // What no change may do to an order or a return, whichever route makes it. `State.rules` applies
 // these. They read only what's stored, and those that run call none of the code that makes changes.
 import ./exception { Exception }
+import ./item { Item, is_priced_as_faulty }
 import ./ledger { follows_the_price, is_balanced, spares_her_discounts }
 import ./order { Order, Sale, Shipment, receives }
 import ./returns { Return, ships }
@@ -14,6 +15,41 @@ pub fn is_within_quantities(sale: Sale, returned: Tally, in_transit: [Shipment])
   }
 
   every at, line in sale.lines { units[at] <= line.quantity }
+}
+
+// Counts the units of each line that received returns had for credit or a refund.
+pub type Counted { gone: List<Int>, faulty: List<Int> }
+
+pub fn Counted.new(order: Order) -> Counted {
+  Counted {
+    gone: List.filled(order.sale.lines.size, 0),
+    faulty: List.filled(order.sale.lines.size, 0),
+  }
+}
+
+pub fn Counted.add(edit self, returning: Return) {
+  if returning.status is not :received { return }
+  for item in returning.items {
+    if item.is_dropped or item.remedy is not some(:credit | :refund) { continue }
+    @gone[item.line] += item.quantity
+    if counts_as_faulty(item) { @faulty[item.line] += item.quantity }
+  }
+}
+
+pub fn Counted.matches(self, returned: Tally) -> Bool {
+  every line in 0..@gone.size {
+    returned.of(line).gone == @gone[line] and returned.of(line).faulty == @faulty[line]
+  }
+}
+
+fn counts_as_faulty(item: Item) -> Bool {
+  claim result == is_priced_as_faulty(item)
+
+  item.facts.reason?.is_fault == true or item.exceptions.any(exception => {
+    exception.plea.keeps_discount
+      and item.remedy is some(remedy)
+      and exception.grants(remedy, item.facts)
+  })
 }
 
 pub fn has_same_terms(was: Order?, now: Order?) -> Bool {

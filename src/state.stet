@@ -1,6 +1,6 @@
 // The stored data, and the rules that every change to it has to pass.
 import error
-import server/private_rows { Private, read_as }
+import server/private_rows { Private, Reader, read_as }
 import server/saved_state { Tx }
 import server/store
 import ./access
@@ -10,7 +10,7 @@ import ./policy { Policy }
 import ./returns { Return }
 import ./safeguards {
   given_back, has_same_terms, is_closed, is_priced_right, moves_on, is_within_quantities,
-  keeps_the_record, paid_out,
+  keeps_the_record, paid_out, Counted,
 }
 
 // The hash of the key that lets an order's customer in.
@@ -46,6 +46,17 @@ spec fn State.order(self, id: Str) -> Order? { @orders.row(id)?.read(read_as(id)
 
 spec fn State.find_return(self, order_id: Str, id: Str) -> Return? {
   @returns.row((order_id, id))?.read(read_as(order_id))
+}
+
+fn State.goods_add_up(self, reader: Reader) -> Bool {
+  stored = @orders.get(reader.owner) else return false
+  order = stored.read(reader) else return false
+  var counted = Counted.new(order)
+  for row in @returns.all().under(reader.owner) {
+    counted.add(row.value().read(reader) else return false)
+  }
+
+  counted.matches(order.ledger.returned)
 }
 
 pub const database = saved_state.Database<State>.new()
@@ -112,6 +123,21 @@ pub State is saved_state.Stored {
     )
 
     tx.guard_rule("an order has given back what its returns add up to", payouts_add_up)
+
+    // Only a receipt makes this read an order's returns.
+    tallies_moved = orders.all_changes(before.orders, (id, was, now) => {
+      was?.read(read_as(id))?.ledger.returned == now?.read(read_as(id))?.ledger.returned
+        or after.goods_add_up(read_as(id))
+    })
+
+    goods_counted = returns.all_changes(before.returns, ((id, _), _, now) => {
+      now?.read(read_as(id))?.status != :received or after.goods_add_up(read_as(id))
+    })
+
+    tx.guard_rule(
+      "an order has had back the goods of its received returns",
+      tallies_moved and goods_counted,
+    )
 
     settled_by_staff = is_staff or returns.all_changes(before.returns, ((id, _), _, now) => {
       now?.read(read_as(id))?.settlement is none

@@ -25,8 +25,8 @@ fn standard_terms() -> Map<Text, Policy> {
 fn order_of(sale: Str) -> Order { Order(json.decode<Sale>(sale), [], standard_terms()) }
 
 // Her return of one pair is ready to confirm, and has an exception pending.
-fn ready() -> Rows {
-  order = order_of(socks_sale)
+fn ready(sale: Str = socks_sale) -> Rows {
+  order = order_of(sale)
   var returning = Return.open(order, [Wanted { sku: "socks" }], "order:ann", at)
   returning.answer(0, Answers { reason: :faulty }, order, at)
   returning.plead(0, Plea { remedy: :credit, note: "Please" }, order, "order:ann", at)
@@ -123,6 +123,28 @@ test "only staff settle a return, and its amount goes on its order" {
   expect broken("order:ann", sent, done).contains("only staff settle")
   expect broken("agent:al", sent, Rows { ..done, order: sent.order }).contains("add up")
   expect broken("agent:al", sent, Rows { ..sent, order: done.order }).contains("add up")
+}
+
+test "an order has had back the goods of its received returns" {
+  (sent, done) = (ready().confirmed(), ready().confirmed().received())
+  var other = copy done
+  edit item = other.returning.items[0]
+  match each(0..4) {
+    0 => item.quantity = 2
+    1 => item.facts.reason = :changed_mind
+    2 => item.remedy = :repair
+    else => item.is_dropped = true
+  }
+
+  expect broken("agent:al", sent, other).contains("the goods of its received returns")
+}
+
+test "even if they were free, so that no money moves" {
+  sent = ready(socks_sale.replace("2000", "0").replace("1000", "0")).confirmed()
+  done = sent.received()
+  expect broken("agent:al", sent, done) == ""
+  expect broken("agent:al", sent, Rows { ..done, order: sent.order }).contains("the goods of")
+  expect broken("agent:al", sent, Rows { ..sent, order: done.order }).contains("the goods of")
 }
 
 test "a received return never changes" {
