@@ -25,6 +25,10 @@ pub data StaffTokens { shop: config.Tokens, agents: config.Tokens }
 // A customer is whoever holds an order's key.
 pub fn customer_of(order_id: Str) -> Text { "order:{order_id}" }
 
+pub proof fn each_order_has_its_own_customer(one: Str, other: Str) {
+  claim if customer_of(one) == customer_of(other) { one == other }
+}
+
 pub fn sign_in(staff: StaffTokens, request: http.SignInRequest) -> auth.SignIn<Text> {
   if auth.verify_token(request.bearer(), staff.agents) is some(token) {
     return auth.by_proof_lookup(token, agent => :found("agent:{agent.id}", agent_role))

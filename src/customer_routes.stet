@@ -14,7 +14,7 @@ import ./order_view { OrderView, view_order }
 import ./policy { Remedy }
 import ./return_view { ReturnView, view_return }
 import ./returns { Return, Wanted }
-import ./state { database }
+import ./state { State, database }
 
 const max_returns_per_order = 250
 
@@ -30,10 +30,12 @@ pub fn add_routes(edit router: http.Router<Text>) {
 }
 
 fn show_order(caller: SignedIn<Text>, request: Request, order_id: Id) -> OrderView {
-  database.read(request, state => {
-    viewer = access.viewer_for(caller, order_id)
-    view_order(order_id, viewer.order(state), viewer.statuses(state))
-  })
+  database.read(request, state => order_for(caller, state, order_id))
+}
+
+pub fn order_for(caller: SignedIn<Text>, state: State, order_id: Str) -> OrderView {
+  viewer = access.viewer_for(caller, order_id)
+  view_order(order_id, viewer.order(state), viewer.statuses(state))
 }
 
 type WantedItems = List<Wanted> where 1 <= it.size <= 200
@@ -54,10 +56,18 @@ fn open_return(caller: SignedIn<Text>, request: Request, order_id: Id, new: NewR
 
 fn show_return(caller: SignedIn<Text>, request: Request, order_id: Id, id: Str) -> ReturnView {
   now = Clock.now()
-  database.read(request, state => {
-    viewer = access.viewer_for(caller, order_id)
-    view_return(id, viewer.find_return(state, id), viewer.order(state), now)
-  })
+  database.read(request, state => return_for(caller, state, order_id, id, now))
+}
+
+pub fn return_for(
+  caller: SignedIn<Text>,
+  state: State,
+  order_id: Str,
+  id: Str,
+  now: Moment,
+) -> ReturnView {
+  viewer = access.viewer_for(caller, order_id)
+  view_return(id, viewer.find_return(state, id), viewer.order(state), now)
 }
 
 fn answer(

@@ -9,6 +9,7 @@ import server/saved_state
 import ./access
 import ./agent_routes
 import ./customer_routes
+import ./privacy
 import ./shop_routes
 import ./state { database }
 

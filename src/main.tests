@@ -3,8 +3,9 @@ import tasks
 import server/access_test { Customer }
 import server/request_search
 import server/scenarios { Reply, TestClient, anonymous, day, wait }
+import server/two_worlds
 import ./scenes {
-  agent, answered, confirmed, customer, faulty, unwanted, key_holder, load_offer, load_terms,
+  Visit, agent, answered, confirmed, customer, faulty, unwanted, key_holder, load_offer, load_terms,
   open_return, sale, sale_of, sale_with_spend_offer, shop, staff_settings, standard_policy,
   suit_offer,
 }
@@ -481,6 +482,35 @@ fn set_up_customer(name: Str) -> Customer {
 test "each route keeps customers apart" {
   set_time_limit(5m)
   access_test.run(with_server, set_up_customer)
+}
+
+// Trying every word in each of these routes' many inputs takes minutes, so the scene sends them.
+const item_routes: List<Str> = [
+  "PATCH /orders/:order_id/returns/:id/items/:item",
+  "DELETE /orders/:order_id/returns/:id/items/:item",
+  "POST /orders/:order_id/returns/:id/items/:item/exceptions",
+  "POST /orders/:order_id/returns/:id/items/:item/exceptions/:exception/decision",
+]
+
+test "nobody else can tell that she has an order, or what she has said about it" {
+  set_time_limit(5m)
+  two_worlds.run(with_server, worlds => {
+    bo = customer("bo")
+    hers = worlds.secretly(owner: shop(), outsiders: [bo, anonymous()], () => {
+      answered(customer("ann"), ["jacket"], worn).plead(0, plea)
+    })
+
+    for client in [bo, anonymous()] {
+      for order in ["ann", "bo"] {
+        visit = Visit { client, path: "/orders/{order}/returns/{hers.text_at("id")}" }
+        _ = visit.answer(0, faulty)
+        _ = visit.plead(0, plea)
+        _ = visit.decide(client, 0, true)
+        _ = client.delete("{visit.path}/items/0")
+        for step in ["confirm", "receive", "cancel"] { _ = visit.post(step) }
+      }
+    }
+  }, except: item_routes)
 }
 
 test "no sequence of requests breaks a rule" (seed: request_search.Seed) {
