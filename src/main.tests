@@ -1,9 +1,13 @@
 // These tests run the real server on a simulated network, disk and clock.
+import json
+import random { Rng }
 import tasks
 import server/access_test { Customer }
 import server/request_search
 import server/scenarios { Reply, TestClient, anonymous, day, wait }
 import server/two_worlds
+import ./samples { Sample }
+import ./tally { Goods }
 import ./scenes {
   Visit, agent, answered, confirmed, customer, faulty, unwanted, key_holder, load_offer, load_terms,
   open_return, sale, sale_of, sale_with_spend_offer, shop, staff_settings, standard_policy,
@@ -178,6 +182,30 @@ test "a window is judged when the return is confirmed" {
     expect refund(early.show()) == 4000
     expect refusal(late.post("confirm")) == "409 not_ready"
     expect late.show().json_at("next.choices") == `["credit"]`
+  })
+}
+
+test "a window's days end at midnight in UTC, and it's open before delivery" {
+  with_server(() => {
+    ann = customer("ann")
+    (early, late) = (answered(ann, ["jacket"], unwanted), answered(ann, ["socks"], unwanted))
+    wait(day * 30 + 14h + 58m)  // A scene starts just after 09:00.
+    expect early.post("confirm").status() == 200
+    wait(2m)
+    expect refusal(late.post("confirm")) == "409 not_ready"
+
+    bo = customer("bo", sale.replace("2027-03-01", "9999-12-31"))
+    expect refund(confirmed(bo, ["jacket"], unwanted).show()) == 4000
+  })
+}
+
+test "each line goes by its own policy" {
+  with_server(() => {
+    _ = shop().put("/policies/final", `{"rules": []}`)
+    ann = customer("ann", sale.replace(`3, "policy": "standard"`, `3, "policy": "final"`))
+    visit = open_return(ann, `[{"sku": "socks"}, {"sku": "jacket"}]`)
+    expect refusal(visit.answer(0, faulty)) == "409 not_offered"
+    expect visit.answer(1, faulty).status() == 200
   })
 }
 
@@ -536,5 +564,110 @@ test "an order can't have endless returns, nor a return endless exceptions" {
     }
 
     expect refusal(visit.plead(0, plea)) == "409 too_many_exceptions"
+  })
+}
+
+// A drawn return, with the units that it has for credit and for a refund.
+data Sent { visit: Visit, for_credit: List<Goods>, for_refund: List<Goods> }
+
+fn load_sample(sample: Sample) -> TestClient {
+  var offers = List<Text>()
+  for at, offer in sample.offers() {
+    expect shop().put("/offers/drawn-{at}", json.encode(offer)).status() == 200
+    offers.push("drawn-{at}")
+  }
+
+  goods =
+    sample.order_lines().map(line => (line.sku[..], Int(line.price_cents), Int(line.quantity)))
+  customer("ann", sale_of(goods, offers.map(id => id[..]), sample.till(sample.bought())))
+}
+
+// Answers for an item in one of four ways, and returns whether it should be priced as faulty.
+fn answer_somehow(edit rng: Rng, visit: Visit, item: Int, remedy: Str) -> Bool {
+  way = rng.below(4)
+  answers = if way == 0 { faulty } else if way == 1 { unwanted } else { worn }
+  _ = visit.answer(item, answers)
+  if way >= 2 {
+    _ = visit.plead(item, plea.replace("refund", remedy).replace("true", "{way == 2}"))
+    _ = visit.decide(agent(), item, true)
+  }
+
+  expect visit.answer(item, "\{\"remedy\": \"{remedy}\", \"replacement\": \"Blue\"}").status()
+    == 200
+  way == 0 or way == 2
+}
+
+// Confirms a return of one unit for each of `lines`, after dropping some of them.
+fn confirm_somehow(edit rng: Rng, client: TestClient, lines: [Size]) -> Sent {
+  items = lines.map(line => "\{\"sku\": \"sku-{line}\"}")
+  var sent = Sent {
+    visit: open_return(client, "[{items.join(",")}]"),
+    for_credit: [],
+    for_refund: [],
+  }
+
+  for item, line in lines {
+    remedy = ["refund", "refund", "credit", "exchange"][rng.below(4)]
+    goods = Goods {
+      line,
+      quantity: 1,
+      is_faulty: answer_somehow(edit rng, sent.visit, item, remedy),
+    }
+
+    if item > 0 and rng.below(5) == 0 {
+      expect client.delete("{sent.visit.path}/items/{item}").status() == 200
+    } else if remedy == "credit" {
+      sent.for_credit.push(goods)
+    } else if remedy == "refund" {
+      sent.for_refund.push(goods)
+    }
+  }
+
+  expect sent.visit.post("confirm").status() == 200
+  sent
+}
+
+test "the server pays what a model of the till does, however the returns are made" (seed: Int) {
+  set_time_limit(2m)
+  with_server(() => {
+    var rng = random.new(seed)
+    sample = Sample.draw(edit rng)
+    ann = load_sample(sample)
+    lines = sample.draw_units(edit rng, faulty_percent: 0).map(unit => unit.line)
+    var in_transit = List<Sent>()
+    for some_lines in lines.chunks(1 + rng.below(3)) {
+      in_transit.push(confirm_somehow(edit rng, ann, some_lines))
+    }
+
+    rng.shuffle(edit in_transit)
+    var back = List<Goods>()
+    for sent in in_transit {
+      if rng.below(6) == 0 {
+        expect sent.visit.post("cancel").status() == 200
+        continue
+      }
+
+      (was, midway) = (sample.cheapest_after(back), sample.cheapest_after(back + sent.for_credit))
+      back.extend(sent.for_credit + sent.for_refund)
+      now = sample.cheapest_after(back)
+      reply = sent.visit.receive()
+      expect reply.int_at("amount.credit_cents") == was - midway
+      expect refund_and_kept(reply) == (midway - now, now)
+      expect reply.int_at("amount.kept_list_price_cents") == sample.list_price(sample.kept(back))
+
+      entries = List.filled_by(reply.int_at("amount.explanation.size"), at => {
+        reply.int_at("amount.explanation.{at}.cents")
+      })
+
+      expect entries.sum() == was - now
+    }
+
+    order = ann.get("/orders/ann")
+    expect order.int_at("refunded_cents") + order.int_at("credited_cents")
+      == sample.till(sample.bought()) - sample.cheapest_after(back)
+    expect List.filled_by(
+      4,
+      at => order.int_at("lines.{at}.quantity") - order.int_at("lines.{at}.returned"),
+    ) == sample.kept(back)
   })
 }

@@ -200,12 +200,7 @@ pub spec fn receives(before: Order, after: Order, return_id: Str, statement: Sta
   after.sale == before.sale
     and identical(after.policies, before.policies)
     and after.in_transit == before.in_transit.without(at)
-    and is_settlement(
-      before.ledger,
-      after.ledger,
-      goods_for(items, :credit),
-      goods_for(items, :refund),
-    )
+    and settles(before.ledger, after.ledger, items)
     and reports(statement, before.ledger, after.ledger)
     and adds_up(statement)
 }
@@ -222,13 +217,24 @@ pub fn Order.quote(self, items: [Packed], ahead: Size) -> Statement {
 
   claim adds_up(result)
 
+  // It's what receiving them would give, once the shipments ahead had been received.
+  spec first = @in_transit[..ahead].flat_map(shipment => shipment.items)
+  claim any between: Ledger {
+    settles(@ledger, between, first) and any after: Ledger {
+      settles(between, after, items) and reports(result, between, after)
+    }
+  }
+
   var ledger = copy @ledger
   earlier = @in_transit[..ahead].flat_map(shipment => shipment.items)
   _ = ledger.settle(parcel_of(earlier))
   proof shipments_add_up(@in_transit[..ahead])
   proof goods_are_packed(earlier)
   proof goods_are_packed(items)
-  settle_and_explain(edit ledger, @sale.lines, parcel_of(items))
+  spec between = ledger
+  statement = settle_and_explain(edit ledger, @sale.lines, parcel_of(items))
+  prove settles(@ledger, between, first) and settles(between, ledger, items)
+  statement
 }
 
 // She still has an item after a repair or an exchange, so those leave the price alone.
@@ -250,6 +256,10 @@ fn parcel_of(items: [Packed]) -> Parcel {
   }
 
   parcel
+}
+
+spec fn settles(before: Ledger, after: Ledger, items: [Packed]) -> Bool {
+  is_settlement(before, after, goods_for(items, :credit), goods_for(items, :refund))
 }
 
 spec fn goods_for(items: [Packed], remedy: Remedy) -> [Goods] {
