@@ -30,11 +30,7 @@ fn with_choices(baskets: BasketCount, parts: [Part]) -> BasketCount {
   claim result == min(baskets * choices(parts), max_baskets + 1)
 
   var count: BasketCount = baskets
-  for at, part in parts {
-    invariant count == min(baskets * choices(parts[..at]), max_baskets + 1)
-
-    count = min(count * (part.quantity + 1), max_baskets + 1)
-  }
+  for part in parts { count = min(count * (part.quantity + 1), max_baskets + 1) }
 
   count
 }

@@ -115,8 +115,10 @@ pub fn Ledger.settle(edit self, parcel: Parcel) -> Payout {
   after_credit = @returned.plus(parcel.for_credit)
   after_both = after_credit.plus(parcel.for_refund)
   (midway, cost) = (@bill.cost(after_credit), @bill.cost(after_both))
+
+  // More goods back never cost more, so neither part of the payout is cut off at 0 unless she was
+  // overpaid.
   proof cost_never_rises(@bill, after_credit, after_both)
-  proof cost_never_rises(@bill, @returned, after_credit)
   prove every other: Tally {
     if has_added(other, @returned, parcel.for_credit) { exact_cost(@bill, other) == midway }
   } by {

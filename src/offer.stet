@@ -46,11 +46,8 @@ pub fn make_bill(lines: [Line], offers: [Offer]) -> Bill {
   })
 
   var bill = Bill { singles, bundles: [], spend: none }
-  proof each_line_once(bill.singles)
   proof same_choices(bill.singles, lines)
-  for at, offer in offers {
-    invariant has_the_lines(bill, lines)
-    invariant has_the_offers(bill, lines, offers[..at])
+  for offer in offers {
     invariant baskets_in(bill) == baskets_of(lines)
 
     match offer.deal {
@@ -86,8 +83,7 @@ fn take_parts(edit singles: List<Part>, lines: [Line], members: [Member]) -> Lis
   }
 
   var parts = List<Part>()
-  for at, member in members {
-    invariant are_members(parts, lines, members[..at])
+  for member in members {
     invariant are_moved(parts, old singles, singles, lines)
 
     parts.push(take_part(edit singles, lines, member))

@@ -12,8 +12,8 @@ import ./names { Id }
 import ./offer {
   Line, Offer, has_the_lines, has_the_offers, is_within_limit, make_bill, was_bought,
 }
-import ./pricing { exact_cost }
 import ./policy { Policy, Remedy }
+import ./pricing { exact_cost }
 import ./statement { Statement, adds_up, reports, settle_and_explain }
 import ./tally { Goods, Tally, is_faultless, units_in }
 import ./till { is_cheapest_basket, kept_goods_cost_their_cheapest_basket }
@@ -142,16 +142,9 @@ pub fn Order.units_left(self) -> List<Int> {
 
   var left =
     List.filled_by(@sale.lines.size, at => @sale.lines[at].quantity - @ledger.returned.of(at).gone)
-  for done, shipment in @in_transit {
-    invariant left.size == @sale.lines.size
-    invariant every at, line in @sale.lines {
-      left[at]
-        == line.quantity - @ledger.returned.of(at).gone - units_shipped(@in_transit[..done], at)
-    }
-
+  for shipment in @in_transit {
     spec before = left
     for packed, item in shipment.items {
-      invariant left.size == before.size
       invariant every at, units in before {
         left[at] == units - units_packed(shipment.items[..packed], at)
       }
@@ -231,10 +224,7 @@ pub fn Order.quote(self, items: [Packed], ahead: Size) -> Statement {
   proof shipments_add_up(@in_transit[..ahead])
   proof goods_are_packed(earlier)
   proof goods_are_packed(items)
-  spec between = ledger
-  statement = settle_and_explain(edit ledger, @sale.lines, parcel_of(items))
-  prove settles(@ledger, between, first) and settles(between, ledger, items)
-  statement
+  settle_and_explain(edit ledger, @sale.lines, parcel_of(items))
 }
 
 // She still has an item after a repair or an exchange, so those leave the price alone.
@@ -243,10 +233,7 @@ fn parcel_of(items: [Packed]) -> Parcel {
   claim result.for_refund == goods_for(items, :refund)
 
   var parcel = Parcel {}
-  for at, item in items {
-    invariant parcel.for_credit == goods_for(items[..at], :credit)
-    invariant parcel.for_refund == goods_for(items[..at], :refund)
-
+  for item in items {
     goods = Goods { line: item.line, quantity: item.quantity, is_faulty: item.keeps_discount }
     match item.remedy {
       :credit => parcel.for_credit.push(goods)

@@ -2,10 +2,9 @@
 part adjustment, basket, faults, proofs/basket, proofs/faults, proofs/pricing
 
 import ./bundle {
-  Bundle, Part, bundle_at_till, bundle_cost, bundle_never_rises, fault_value, faults_fill_bundle,
-  faults_fill_bundle_at_till, kept_value, times_in, exact_cost_with_sets, filled_sets,
-  faults_keep_the_sets, least_is_lowest, share, standing, units_inside, units_kept, units_outside,
-  value_inside, value_outside,
+  Bundle, Part, bundle_at_till, bundle_cost, bundle_never_rises, exact_cost_with_sets, fault_value,
+  faults_fill_bundle, faults_fill_bundle_at_till, filled_sets, kept_value, least_is_lowest, share,
+  standing, times_in, units_inside, units_kept, units_outside, value_inside, value_outside,
 }
 import ./spend { Spend, fewer_goods_keep_the_rate, offer_price, offer_price_grows }
 import ./tally {

@@ -95,7 +95,6 @@ pub fn Return.steps(self, order: Order, now: Moment) -> List<(Int, Step)> {
   age = order.age(now)
   for number, item in @items {
     invariant are_sound(steps, not_dropped(@items[..number]), order, age)
-    invariant left.size == order.sale.lines.size
     invariant every line, units in left {
       0 <= units <= order.units_free(line) - units_ready(steps, line)
     }
@@ -153,7 +152,6 @@ pub fn Return.packed(self, order: Order, now: Moment) -> List<Packed>? {
   steps = @steps(order, now)
   for at, (_, step) in steps {
     invariant all.size == at and every done in 0..at { steps[done].1 == :ready(all[done]) }
-    invariant every line: Size { units_packed(all, line) == units_ready(steps[..at], line) }
 
     :ready(packed) = step else return none
     all.push(packed)

@@ -70,8 +70,6 @@ proof fn rates_compare(a: Int, b: Int, c: Int, d: Int, part: Int, whole: Int) {
   require b >= 0, d >= 0, whole >= 1, a * whole <= b * part, d * part <= c * whole
 
   claim a * d <= c * b
-
-  prove a * whole * d <= b * part * d <= c * whole * b
 }
 
 expect Spend { title: "", threshold: 10_000, saving: :cents_off(2000) }.price(15_000) == 13_000

@@ -9,8 +9,8 @@ import ./order { Order }
 import ./policy { Policy }
 import ./returns { Return }
 import ./safeguards {
-  given_back, has_same_terms, is_closed, is_priced_right, moves_on, is_within_quantities,
-  keeps_the_record, paid_out, Counted,
+  Counted, given_back, has_same_terms, is_closed, is_priced_right, is_within_quantities,
+  keeps_the_record, moves_on, paid_out,
 }
 
 // The hash of the key that lets an order's customer in.

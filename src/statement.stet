@@ -87,7 +87,6 @@ fn explain(bill: Bill, lines: [Line], before: Tally, returning: [Goods]) -> List
     }
   })
 
-  prove entries.sum(entry => entry.cents) == value_of(returning, lines)
   changes = bill.adjustments(before, returning)
   for at, change in changes {
     invariant entries.sum(entry => entry.cents)

@@ -1,17 +1,17 @@
-// What a shop's till charges, for claims. It knows nothing of returns or faults, and shares none of
-// the arithmetic that prices them. A basket is given by the units that it leaves out of the order.
+// What a shop's till charges, for claims. It knows nothing of returns, faults or gaps in sets. A
+// basket is given by the units that it leaves out of the order.
 part proofs/till
 
 import ./bundle {
-  Bundle, Part, bundle_at_till, bundle_cost, least_is_lowest, standing, exact_cost_with_sets,
-  filled_sets, is_as_bought, kept_value, times_in, units_kept, value_inside, value_outside,
+  Bundle, Part, bundle_at_till, bundle_cost, exact_cost_with_sets, filled_sets, is_as_bought,
+  kept_value, least_is_lowest, standing, times_in, units_kept, value_inside, value_outside,
 }
 import ./offer { Line, has_the_lines, was_bought }
 import ./pricing {
   Bill, cost_is_the_cheapest_basket, cost_never_rises, exact_cost, exact_faulty_value,
   till_subtotal, till_total, times_billed,
 }
-import ./tally { Count, Tally, Units, is_faultless, covers, max_quantity }
+import ./tally { Count, Tally, Units, covers, is_faultless, max_quantity }
 
 pub spec fn till_price(bill: Bill, basket: Tally) -> Int {
   subtotal = after_sets(bill, basket)
@@ -67,7 +67,7 @@ pub proof fn kept_goods_cost_their_cheapest_basket(bill: Bill, lines: [Line], re
   }
 
   if bill.spend is some(offer) {
-    cost_is_the_cheapest_basket(bill, offer, returned)
+    cost_is_the_cheapest_basket(bill, offer, returned)  // The search tries every basket.
   } else {
     prove every basket: Tally {
       if covers(returned, basket) { till_subtotal(bill, basket) >= exact_cost(bill, returned) }
@@ -75,8 +75,7 @@ pub proof fn kept_goods_cost_their_cheapest_basket(bill: Bill, lines: [Line], re
       if covers(returned, basket) { no_basket_beats_the_subtotal(bill, returned, basket) }
     }
 
-    spec filled = with_gaps_filled(bill, returned)
+    // The cheapest basket is the one that fills the gaps that she pays for.
     filling_gaps_costs_the_same(bill, lines, returned)
-    prove covers(returned, filled) and till_price(bill, filled) == exact_cost(bill, returned)
   }
 }

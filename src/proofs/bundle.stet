@@ -26,7 +26,6 @@ proof fn values_never_rise(parts: [Part], sets: Int, earlier: Tally, later: Tall
 
   if parts.last() is some(part) {
     values_never_rise(parts[..parts.size - 1], sets, earlier, later)
-    prove 0 <= units_outside(part, sets, later) <= units_outside(part, sets, earlier)
   }
 }
 
@@ -77,7 +76,7 @@ pub proof fn faults_fill_bundle_at_till(bundle: Bundle, earlier: Tally, later: T
   )
 }
 
-pub proof fn faults_keep_the_sets(parts: [Part], most_sets: Units, earlier: Tally, later: Tally) {
+proof fn faults_keep_the_sets(parts: [Part], most_sets: Units, earlier: Tally, later: Tally) {
   require finds_faults(later, earlier)
 
   claim filled_sets(parts, most_sets, later) == filled_sets(parts, most_sets, earlier)

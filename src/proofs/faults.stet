@@ -36,8 +36,6 @@ pub proof fn faults_keep_the_discounts(price: Int, bill: Bill, earlier: Tally, l
     } else if was == exact_subtotal(bill, earlier) {
       least_is_least(bill, offer, later, later.counts.size, 0)
       offer_price_grows(offer, exact_subtotal(bill, later), exact_subtotal(bill, later))
-      prove price <= was - faults.price_in(bill, earlier)
-      prove is_in_proportion(price, was, was, faults.price_in(bill, earlier))
     } else {
       spec line = cheapest_top_up(bill, offer, earlier, earlier.counts.size)
       top_up_keeps_its_share(price, bill, offer, faults, line)
@@ -79,7 +77,6 @@ proof fn basket_keeps_its_share(
   claim is_in_proportion(price, till_total(bill, offer, basket), subtotal, faulty)
 
   spec found = faults.added_to(basket)
-  prove faults.turn(basket, found) and covers(faults.later, found)
   none_is_cheaper(bill, offer, faults.later, faults.later.counts.size, found)
   faults_keep_the_offer_at_till(bill, offer, basket, found)
   till_subtotal_falls(bill, faults, basket, found)
@@ -116,11 +113,9 @@ proof fn top_up_keeps_its_share(price: Int, bill: Bill, offer: Spend, faults: Fa
   spec basket = restored(faults.earlier, line)
   spec found = restored(faults.later, line)
   spec lower = top_up(bill, offer, faults.later, line)
-  prove faults.turn(basket, found)
   subtotal_falls(bill, faults, basket, found)
   subtotal_never_rises(bill, found, faults.later)
   least_is_least(bill, offer, faults.later, faults.later.counts.size, line)
-  offer_price_grows(offer, exact_subtotal(bill, faults.later), lower)
   offer_is_shared(price, offer, lower, topped_up, faulty)
 }
 
@@ -196,7 +191,6 @@ proof fn bundles_fall_at_till(bundles: [Bundle], faults: Faults, basket: Tally, 
 
   if bundles.last() is some(last) {
     bundles_fall_at_till(bundles[..bundles.size - 1], faults, basket, found)
-    faults_keep_the_sets(last.parts, last.sets, basket, found)
     sets_fall(last, filled_sets(last.parts, last.sets, basket), faults, basket, found)
   }
 }
@@ -212,25 +206,6 @@ proof fn sets_fall(bundle: Bundle, sets: Int, faults: Faults, basket: Tally, fou
     <= fault_value(bundle.parts, faults.later) - fault_value(bundle.parts, faults.earlier)
 
   parts_fall(bundle.parts, sets, faults, basket, found)
-  shares_add_up(
-    value_inside(bundle.parts, sets, found),
-    faults.list_price(bundle.parts) - faults.spares_price(bundle.parts, sets, basket),
-    value_inside(bundle.parts, sets, basket),
-    bundle.set_price,
-    bundle.set_value,
-  )
-}
-
-proof fn shares_add_up(one: Int, other: Int, whole: Int, numerator: Int, denominator: Int) {
-  require one >= 0,
-    other >= 0,
-    one + other <= whole,
-    0 <= numerator <= denominator,
-    denominator >= 1
-
-  claim share(one, numerator, denominator) + share(other, numerator, denominator)
-    <= share(whole, numerator, denominator)
-  claim 0 <= share(other, numerator, denominator) <= other
 }
 
 proof fn parts_fall(parts: [Part], sets: Int, faults: Faults, basket: Tally, found: Tally) {

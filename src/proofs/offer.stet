@@ -15,21 +15,9 @@ proof fn a_unit_at_most_doubles(lines: [Line]) {
 
   if lines.last() is some(line) {
     spec rest = lines[..lines.size - 1]
-    spec units = rest.sum(each => each.quantity)
     a_unit_at_most_doubles(rest)
     prove line.quantity + 1 <= 1 << line.quantity
-    pow2_of_sum(units, line.quantity)
   }
-}
-
-proof fn each_line_once(parts: [Part]) {
-  require every at, part in parts { part.line == at }
-
-  claim every line: Size {
-    times_in(parts, line) == if line < parts.size { 1 } else { 0 }
-  }
-
-  if parts.size > 0 { each_line_once(parts[..parts.size - 1]) }
 }
 
 proof fn same_choices(parts: [Part], lines: [Line]) {

@@ -24,6 +24,8 @@ proof fn list_value_falls(bill: Bill, lines: [Line], before: Tally, after: Tally
   claim list_value(bill, before) - list_value(bill, after) == value_of(parcel, lines)
 
   kept_value_falls(bill.singles, lines, before, after, parcel)
+
+  // Each bundle's list price falls in the same way.
   prove every bundle in bill.bundles {
     kept_value(bundle.parts, before) - kept_value(bundle.parts, after)
       == value_among(bundle.parts, parcel, lines)

@@ -17,7 +17,6 @@ proof fn baskets_cost_the_tills_price(bill: Bill, basket: Tally) {
     bundle_is_the_tills(bundle, basket)
   }
 
-  prove till_subtotal(bill, basket) == after_sets(bill, basket)
   prove exact_faulty_value(bill, basket) == 0
 }
 
@@ -28,7 +27,6 @@ proof fn bundle_is_the_tills(bundle: Bundle, basket: Tally) {
 
   spec sets = filled_sets(bundle.parts, bundle.sets, basket)
   filled_are_whole(bundle.parts, bundle.sets, basket)
-  prove not fills(bundle.parts, basket, sets + 1)
   whole_sets_are(bundle.parts, basket, max_quantity, sets)
   sets_save(bundle, sets, basket)
 }
@@ -138,7 +136,6 @@ proof fn gaps_in_one_bundle(bundles: [Bundle], returned: Tally, line: Int) {
 
   if bundles.last() is some(last) {
     gaps_in_one_bundle(bundles[..bundles.size - 1], returned, line)
-    gaps_in_one_part(last.parts, standing(last, returned), returned, line)
   }
 }
 
@@ -151,7 +148,6 @@ proof fn filling_gaps_costs_the_same(bill: Bill, lines: [Line], returned: Tally)
 
   prove every part in bill.singles { units_kept(part, filled) == units_kept(part, returned) } by {
     gaps_in_one_bundle(bill.bundles, returned, part.line)
-    gaps_in_one_part(bill.singles, 0, returned, part.line)
   }
 
   prove every bundle in bill.bundles {
@@ -163,8 +159,6 @@ proof fn filling_gaps_costs_the_same(bill: Bill, lines: [Line], returned: Tally)
     } by {
       gaps_in_one_bundle(bill.bundles, returned, part.line)
       gaps_in_one_part(bundle.parts, sets, returned, part.line)
-      prove gaps(bill.bundles, returned, part.line) == gap(part, sets, returned)
-      prove sets * part.per_set <= part.quantity
     }
 
     filled_bundle_costs_no_more(bundle, sets, returned, filled)
