@@ -7,6 +7,11 @@
 - **Must a faulty unit always fill its place?** Filling it can keep a bundle that takes her basket
   under a threshold, and then a fault would pay less than a change of mind. So her basket may leave
   a faulty unit out, where that's cheaper for her.
+- **Whose share does a fault protect, once an unwanted return has cut a saving?** A coat at 80.00, a
+  hat and a belt at 10.00 get a fifth off 100.00. Without the belt she still pays 80.00, as if she'd
+  kept it. If the coat is then faulty, the hat costs its full 10.00, since that's less than the hat
+  and the belt at 16.00. So rule 3 is read as being about the basket that she was charged for. With
+  the fault first, the belt undoes the offer and the hat costs 10.00 too, so rule 2 ties the two.
 
 ## Rules that must always hold
 1. The shop never gives back more on an order, in refunds and credit together, than was paid for it.
@@ -43,16 +48,19 @@
 - A share's fraction of a cent goes to the customer. A percentage discount rounds half up.
 - A repair or an exchange moves no money, and keeps every offer. An exchange is for another size or
   kind of the same product. The item can come back again, within the original windows.
+- Should a change of pricing ever leave her underpaid, her next return makes that up, as credit, with
+  an entry that says so.
 - If a return has both credit and a refund, the goods for credit are priced first.
 - Until a return is received, its amount is a quote, which supposes that the returns confirmed before
   it arrive first. If they don't, each is priced as it arrives.
-- A window is in UTC days from delivery, includes its last day, and is judged on confirming.
+- A window is in UTC days from delivery, includes its last day, and is judged on confirming. It's
+  open before the day of delivery too.
 - A confirmed return doesn't expire. The customer or an agent can cancel it until it's received, which
   is also how an agent refuses goods that aren't as described.
 - An order keeps the policies and offers that it was loaded with, and can't be changed or removed. It
   has to earn every offer that it lists, and has one line for each product.
 - An exception is for one item and one remedy, and never names an amount. With `keeps_discount` the
-  item is priced as faulty. It lapses if an answer that it was asked on changes. Asking clears the
-  item's remedy, and she chooses again.
+  item is priced as faulty. It lapses if an answer that it was asked on changes, and stands again if
+  she changes that back. Asking clears the item's remedy, and she chooses again.
 - An order has up to 100 lines, of 999 units at 1,000,000.00, and 250 returns, counting canceled
   ones. A return has up to 200 items and 200 exceptions, a bundle 20 members, and a policy 50 rules.

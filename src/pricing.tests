@@ -42,6 +42,16 @@ test "a later return never takes back what an earlier one gave" {
   expect bill.cost_after([unwanted(1), unwanted(2)]) == 8000
 }
 
+test "after an unwanted return, the rest's share is that of the basket that she paid for" {
+  // A coat, a hat and a belt. Without the belt she pays as if she'd kept it, so the hat and the
+  // belt have 4.00 of the saving. The hat by itself is cheaper than those two.
+  fifth_off = Spend { title: "20% off", threshold: 10_000, saving: :percent_off(20) }
+  bill = bill_of([8000, 1000, 1000], fifth_off)
+  expect bill.cost_after([unwanted(2)]) == 8000
+  expect bill.cost_after([faulty(0)]) == 1600
+  expect bill.cost_after([unwanted(2), faulty(0)]) == 1000
+}
+
 // One of each line, where lines 0 and 1 are sold together for `set_price`.
 fn bundled_bill(prices: [Price], set_price: Price, offer: Spend) -> Bill {
   parts = bill_of(prices).singles
