@@ -354,6 +354,34 @@ test "a bundle is called undone only if she keeps part of it" {
   })
 }
 
+test "goods that are left at their list price aren't said to hold on to a discount" {
+  with_server(() => {
+    load_offer("fifth", twenty_off.replace(`"cents_off": 2000`, `"percent_off": 20`))
+    order = sale_of([("coat", 8000, 1), ("hat", 1000, 1), ("belt", 1000, 1)], ["fifth"], 8000)
+    (ann, bo) = (customer("ann", order), customer("bo", order))
+    _ = send_back(ann, ["belt"])
+    coat = send_back(ann, ["coat"], faulty)
+    expect refund_and_kept(coat) == (7000, 1000)
+    expect not coat.contains("holds on to its share")
+    expect send_back(bo, ["coat"], faulty).contains("holds on to its share")
+  })
+}
+
+test "a saving that grows isn't said to stop her price from rising" {
+  with_server(() => {
+    // The coat and the socks come to 99.00. A faulty pair counts at its list price, which takes
+    // them past the threshold (an open question in NOTES.md).
+    load_offer("20-off", twenty_off)
+    goods: List<(Str, Int, Int)> = [("coat", 9100, 1), ("boots", 5000, 1), ("socks", 400, 3)]
+    ann = customer("ann", sale_of(goods, ["socks", "20-off"], 12_900))
+    expect refund_and_kept(send_back(ann, ["boots"])) == (3000, 9900)
+    socks = send_back(ann, ["socks"], faulty)
+    expect refund_and_kept(socks) == (2194, 7706)
+    expect socks.text_at("amount.explanation.2.text")
+      == "20-off: 19.27 is added, since what you keep now saves more by this offer"
+  })
+}
+
 test "a return that's never sent doesn't raise what another one pays" {
   with_server(() => {
     ann = customer("ann")
