@@ -130,3 +130,36 @@ test "an offer on the total is called undone if what she keeps loses all of it" 
     }
   }
 }
+
+// What each offer takes off the goods that she keeps, by the till's model.
+fn savings(sample: Sample, units: [Goods]) -> List<(Text, Int)> {
+  list_price = sample.list_price(sample.kept(units))
+  sets_only = Sample { ..sample, threshold_percent: none }
+  [
+    ("Pair", list_price - Sample { ..sets_only, has_multibuy: false }.cheapest_after(units)),
+    ("3 for 2", list_price - Sample { ..sets_only, bundle_percent: none }.cheapest_after(units)),
+    ("Spend", sets_only.cheapest_after(units) - sample.cheapest_after(units)),
+  ]
+}
+
+test "each offer's entries say what became of her saving" (seed: Int) {
+  set_time_limit(2m)
+  var rng = random.new(seed)
+  for _ in 0..50 {
+    drawn = draw_return(edit rng, faulty_percent: 50)
+    units = drawn.earlier + drawn.now
+    before = savings(drawn.sample, drawn.earlier)
+    for at, (title, now) in savings(drawn.sample, units) {
+      (was, entries) = (before[at].1, drawn.entries(title))
+      expect entries.sum(entry => entry.cents) == now - was
+      for entry in entries {
+        expect entry.cents.sign() == (now - was).sign()
+        expect entry.text.contains("saves more") == (now > was)
+      }
+
+      says_kept = entries.any(entry => entry.text.contains("holds on"))
+      if now == 0 or drawn.says_undone(title) { expect not says_kept }
+      if 0 < now < was and units.all(unit => unit.is_faulty) { expect says_kept }
+    }
+  }
+}
