@@ -35,7 +35,9 @@
 - An explanation calls a bundle undone if a unit that she keeps falls out of a set or is left with a
   gap, and more is taken off than the returned goods earn by themselves. So a whole set can come back
   beside a spare. It calls an offer on the total undone if she no longer earns it, and what she keeps
-  saves less than its share did. Any other amount is called the returned goods' own share.
+  saves less than its share did. Any other fall in a saving is called the returned goods' own share.
+  After a fault, it adds that the rest holds on to its share, if the offer still saves her something
+  and isn't undone. A saving that grows has one entry, which says so.
 - Condition and packaging decide which remedies are offered, and never the amount. There are no
   restocking fees.
 - An order has at most one offer on the total, which applies after the others. A product can be in

@@ -3,7 +3,13 @@ part of pricing
 
 // The changes are in what the offer takes off the price of what she keeps. Taking the faulty goods
 // first tells their share of it apart from the rest.
-pub data Adjustment { title: Text, for_faults: Int, for_unwanted: Int, is_undone: Bool }
+pub data Adjustment {
+  title: Text,
+  for_faults: Int,
+  for_unwanted: Int,
+  is_undone: Bool,
+  still_saves: Bool,  // whether it takes anything off after the return
+}
 
 pub fn Bill.adjustments(self, before: Tally, returning: [Goods]) -> List<Adjustment> {
   // Together they're the whole change in her discount.
@@ -16,12 +22,13 @@ pub fn Bill.adjustments(self, before: Tally, returning: [Goods]) -> List<Adjustm
   after_faults = before.plus(returning.filter(goods => goods.is_faulty))
   after = before.plus(returning)
   var adjustments = @bundles.map(bundle => {
-    midway = bundle_discount(bundle, after_faults)
+    (midway, now) = (bundle_discount(bundle, after_faults), bundle_discount(bundle, after))
     Adjustment {
       title: bundle.title,
       for_faults: midway - bundle_discount(bundle, before),
-      for_unwanted: bundle_discount(bundle, after) - midway,
+      for_unwanted: now - midway,
       is_undone: bundle.is_undone(before, after),
+      still_saves: now > 0,
     }
   })
 
@@ -39,6 +46,7 @@ pub fn Bill.adjustments(self, before: Tally, returning: [Goods]) -> List<Adjustm
       for_faults: midway.cents - was.cents,
       for_unwanted: now.cents - midway.cents,
       is_undone: not stands and now.cents < was.share_for(now.subtotal),
+      still_saves: now.cents > 0,
     })
   }
 

@@ -6,7 +6,9 @@ import ./bundle { Bundle, Part, kept_value, times_in, units_kept }
 import ./ledger { Ledger, Parcel, is_settlement }
 import ./money { Cents, written }
 import ./offer { Line, are_lines, has_the_lines, was_bought }
-import ./pricing { Bill, cost_never_rises, discount, exact_cost, list_value, net_change }
+import ./pricing {
+  Adjustment, Bill, cost_never_rises, discount, exact_cost, list_value, net_change,
+}
 import ./tally { Goods, Tally, has_added, units_in }
 
 pub data Entry { cents: Int, text: Text }
@@ -66,6 +68,7 @@ pub fn settle_and_explain(edit ledger: Ledger, lines: [Line], parcel: Parcel) ->
 const own_share = "was these goods' own share of the discount"
 const faults_share = "{own_share}, and what you keep holds on to its share"
 const undone = "of the discount is undone, since what you keep doesn't earn it"
+const added = "is added, since what you keep now saves more by this offer"
 
 fn explain(bill: Bill, lines: [Line], before: Tally, returning: [Goods]) -> List<Entry> {
   // They come to the fall in the price of what she keeps.
@@ -92,18 +95,29 @@ fn explain(bill: Bill, lines: [Line], before: Tally, returning: [Goods]) -> List
     invariant entries.sum(entry => entry.cents)
       == value_of(returning, lines) + net_change(changes[..at])
 
-    entries.extend(adjustment(change.title, change.for_faults, faults_share))
-    why_less = if change.is_undone { undone } else { own_share }
-    entries.extend(adjustment(change.title, change.for_unwanted, why_less))
+    entries.extend(entries_for(change))
   }
 
   entries
 }
 
+fn entries_for(change: Adjustment) -> List<Entry> {
+  Adjustment { title, for_faults, for_unwanted, is_undone, still_saves } = change
+  why_less = if is_undone { undone } else { own_share }
+
+  // One entry, or a saving that she never had could be added and then taken off again.
+  if for_faults > 0 or for_unwanted > 0 {
+    return adjustment(title, for_faults + for_unwanted, why_less)
+  }
+
+  why_for_faults = if still_saves and not is_undone { faults_share } else { own_share }
+  adjustment(title, for_faults, why_for_faults) + adjustment(title, for_unwanted, why_less)
+}
+
 // The entry for a change in an offer's discount, if there was one.
 fn adjustment(title: Str, cents: Int, why_less: Str) -> List<Entry> {
   if cents == 0 { return [] }
-  why = if cents < 0 { why_less } else { "is added, so that this return doesn't raise your price" }
+  why = if cents < 0 { why_less } else { added }
   [Entry { cents, text: "{title}: {written(cents.abs())} {why}" }]
 }
 
