@@ -462,6 +462,17 @@ test "she goes on with other items while she waits, and a dropped item's excepti
   })
 }
 
+test "she isn't told to drop the only item of a return" {
+  with_server(() => {
+    ann = customer("ann")
+    expect answered(ann, ["trousers"], worn).show().text_at("next.action") == "cancel"
+
+    second = answered(ann, ["jacket"], unwanted)
+    _ = confirmed(ann, ["jacket"], unwanted)
+    expect second.show().text_at("next.action") == "cancel"
+  })
+}
+
 test "of two decisions at once, one stands" {
   with_server(() => {
     visit = answered(customer("ann"), ["trousers"], worn)
