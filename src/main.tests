@@ -710,3 +710,48 @@ test "the server pays what a model of the till does, however the returns are mad
     ) == sample.kept(back)
   })
 }
+
+// Does what `next` says, with a drawn answer to any question.
+fn follow_prompt(edit rng: Rng, visit: Visit, shown: Reply) -> Reply {
+  match shown.text_at("next.action") {
+    "answer" => {
+      field = shown.text_at("next.field")
+      choice = if field == "replacement" {
+        "Blue"
+      } else {
+        shown.text_at("next.choices.{rng.below(shown.int_at("next.choices.size"))}")
+      }
+
+      visit.answer(shown.int_at("next.item"), json.object().put(field, choice).finish())
+    }
+    "drop_item" => visit.client.delete("{visit.path}/items/{shown.int_at("next.item")}")
+    step => visit.post(step)
+  }
+}
+
+test "whoever does just what she's told is never refused, and gets to the end" (seed: Int) {
+  set_time_limit(2m)
+  with_server(() => {
+    var rng = random.new(seed)
+    ann = customer("ann")
+
+    // The returns take turns and want the same units, and windows close as she answers.
+    var unfinished = List<Visit>()
+    for _ in 0..3 {
+      var items = ["jacket", "trousers", "socks"].map(sku => "\{\"sku\": \"{sku}\"}")
+      rng.shuffle(edit items)
+      unfinished.push(open_return(ann, "[{items[..1 + rng.below(3)].join(",")}]"))
+    }
+
+    for _ in 0..200 {
+      if unfinished.is_empty() { break }
+      if rng.below(20) == 0 { wait(day * 31) }
+      at = rng.below(unfinished.size)
+      reply = follow_prompt(edit rng, unfinished[at], unfinished[at].show())
+      expect reply.status() == 200
+      if reply.text_at("status") != "open" { _ = unfinished.remove(at) }
+    }
+
+    expect unfinished.is_empty()
+  })
+}
