@@ -5,7 +5,7 @@ import ./order { Order }
 import ./policy { Condition, Packaging, Reason }
 import ./returns { Return }
 
-pub type Action = answer | drop_item | wait | confirm | send
+pub type Action = answer | drop_item | cancel | wait | confirm | send
 
 // To answer, she sends `field` to the item, with one of `choices` if there are any.
 pub data Prompt {
@@ -30,13 +30,21 @@ fn open_prompt(returning: Return, order: Order, now: Moment) -> Prompt {
   // She can get on with the other items while one waits for an agent.
   for (number, step) in returning.steps(order, now).sorted_by(each => each.1 is :await_agent) {
     name = order.sale.lines[returning.items[number].line].name
-    if prompt_for(step, name) is some(prompt) { return Prompt { ..prompt, item: number } }
+    prompt = prompt_for(step, name, is_only_item: returning.has_one_item()) else continue
+    return Prompt { ..prompt, item: number }
   }
 
   Prompt { action: :confirm, text: "That's all we need. Confirm the return to get a packing list." }
 }
 
-fn prompt_for(step: Step, name: Str) -> Prompt? {
+fn prompt_for(step: Step, name: Str, is_only_item: Bool) -> Prompt? {
+  // A return needs an item, so its last one can't be dropped.
+  (give_up, how) = if is_only_item {
+    (Action.cancel, "Cancel the return")
+  } else {
+    (Action.drop_item, "Drop it")
+  }
+
   match step {
     :ask(:reason) =>
       question("reason", "Why are you returning {name}?", Reason.all.map(it => Text(it.name)))
@@ -52,11 +60,11 @@ fn prompt_for(step: Step, name: Str) -> Prompt? {
     :name_replacement =>
       question("replacement", "Which size or kind of {name} should we send instead?", none)
     :refused => Prompt {
-      action: :drop_item,
-      text: "The return policy doesn't cover {name}. Drop it, or ask for an exception.",
+      action: give_up,
+      text: "The return policy doesn't cover {name}. {how}, or ask for an exception.",
     }
     :await_agent => Prompt { action: :wait, text: "An agent will look at {name}." }
-    :taken => Prompt { action: :drop_item, text: "{name} is already in another return." }
+    :taken => Prompt { action: give_up, text: "{name} is already in another return." }
     :ready(_) => none
   }
 }

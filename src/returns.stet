@@ -67,9 +67,11 @@ pub fn Return.is_pending(self, item: Item, exception: Exception) -> Bool {
   @status is :open and not item.is_dropped and exception.is_pending(item.facts)
 }
 
+pub fn Return.has_one_item(self) -> Bool { @items.count(item => not item.is_dropped) == 1 }
+
 pub fn Return.drop_item(edit self, number: Int) {
   _ = @open_item(number)
-  if @items.count(item => not item.is_dropped) == 1 {
+  if @has_one_item() {
     fail error.conflict("a return needs an item", code: "last_item")
   }
 
