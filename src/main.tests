@@ -453,6 +453,23 @@ test "an agent approves an exception, which goes on record" {
   })
 }
 
+test "an approval that has lapsed says so, and keeps its decision on record" {
+  with_server(() => {
+    visit = answered(customer("ann"), ["trousers"], unwanted)
+    _ = visit.plead(0, plea)
+    _ = visit.decide(agent(), 0, true)
+    expect refund(visit.answer(0, `{"remedy": "refund"}`)) == 3200
+
+    changed = visit.answer(0, `{"packaging": "opened"}`)
+    expect refund(changed) == 2000
+    expect changed.text_at("exceptions.0.status") == "lapsed"
+    expect changed.json_at("exceptions.0.decision.is_approved") == "true"
+
+    restored = visit.answer(0, `{"packaging": "sealed"}`)
+    expect refund(restored) == 3200 and restored.text_at("exceptions.0.status") == "approved"
+  })
+}
+
 test "she goes on with other items while she waits, and a dropped item's exception lapses" {
   with_server(() => {
     visit = answered(customer("ann"), ["trousers", "jacket"], worn)
