@@ -1,6 +1,6 @@
 // A return as callers see it.
 import json { Json }
-import ./exception { Decision, Plea }
+import ./exception { Decision, Plea, approves }
 import ./interview { Facts }
 import ./item { Packed }
 import ./order { Order }
@@ -109,6 +109,8 @@ fn view_items(returning: Return, order: Order) -> List<ItemView> {
 
 // Every exception that was asked for, even on an item that has been dropped since.
 fn view_exceptions(returning: Return, order: Order) -> List<ExceptionView> {
+  claim every view in result { (view.status is :approved) == stands(view, returning) }
+
   var views = List<ExceptionView>()
   for item_number, item in returning.items {
     for number, exception in item.exceptions {
@@ -130,6 +132,13 @@ fn view_exceptions(returning: Return, order: Order) -> List<ExceptionView> {
   }
 
   views
+}
+
+// The exception that this shows gives its item the remedy that was asked for.
+spec fn stands(view: ExceptionView, returning: Return) -> Bool {
+  returning.items.get(view.item) is some(item)
+    and item.exceptions.get(view.exception) is some(exception)
+    and approves(exception, view.asked_for.remedy, item.facts)
 }
 
 fn packing_line(item: Packed, order: Order) -> PackingLine {
