@@ -63,6 +63,7 @@
   has to earn every offer that it lists, and has one line for each product.
 - An exception is for one item and one remedy, and never names an amount. With `keeps_discount` the
   item is priced as faulty. It lapses if an answer that it was asked on changes, and stands again if
-  she changes that back. Asking clears the item's remedy, and she chooses again.
+  she changes that back. Asking clears the item's remedy, and she chooses again. An approval that has
+  lapsed reads `lapsed`, and keeps its `decision`.
 - An order has up to 100 lines, of 999 units at 1,000,000.00, and 250 returns, counting canceled
   ones. A return has up to 200 items and 200 exceptions, a bundle 20 members, and a policy 50 rules.

@@ -119,7 +119,8 @@ fn view_exceptions(returning: Return, order: Order) -> List<ExceptionView> {
         exception: number,
         sku: order.sale.lines[item.line].sku,
         status: match exception.decision {
-          some(decision) => if decision.is_approved { :approved } else { :declined }
+          some(decision) if not decision.is_approved => :declined
+          some(_) => if exception.applies_to(item.facts) { :approved } else { :lapsed }
           none => if returning.is_pending(item, exception) { :pending } else { :lapsed }
         },
         asked_for: exception.plea,
