@@ -1,6 +1,11 @@
 # Notes
 
 ## Open questions about the spec
+- **May a fault win back an offer that her goods didn't earn?** A faulty unit counts toward a threshold
+  at its list price, as the owner has accepted, though in a set it counted for less at the till. Take
+  a coat at 91.00, boots at 50.00 and socks at 4.00, three for two, with 20.00 off 100.00. Without the
+  boots she's at 99.00, and loses the offer. One faulty pair then wins it back, and **refunds 21.94**.
+  Counting it as the till did would refund 2.67, and would still never cost her an offer that she had.
 - **Does an overpayment come out of her later returns?** Settled money stands, even if an earlier
   pricing rule gave her too much. But paying later returns in full as well could give back more than
   was paid. So the excess counts toward them: they pay that much less, down to 0.00, and say so.
@@ -12,6 +17,18 @@
   kept it. If the coat is then faulty, the hat costs its full 10.00, since that's less than the hat
   and the belt at 16.00. So rule 3 is read as being about the basket that she was charged for. With
   the fault first, the belt undoes the offer and the hat costs 10.00 too, so rule 2 ties the two.
+- **Does a free gift stay free after a fault?** A bundle's discount is shared by list price. So if a
+  500.00 phone with a free 20.00 case is faulty, she gets 480.77, and pays 19.23 for the case. A gift
+  that's listed at 0.00 stays free, but then it does after a change of mind too.
+- **Should an approval outlast what's learned later?** One given for lateness, with no question on
+  condition, stands if she then says that the item is damaged, and even if a second request is
+  declined. An agent can undo it only by canceling the return. It could lapse on any new answer.
+- **May an agent approve an exception that he asked for?** He may, and both are on record in his
+  name. It could take a second agent.
+- **Should canceled returns count toward an order's 250?** They do, which bounds what a customer can
+  store. But then not even staff can open another for her.
+- **May goods come back before their day of delivery?** They may, in case they came early. So a date
+  that's wrongly far ahead keeps every window open, and the order can't be corrected.
 
 ## Rules that must always hold
 1. The shop never gives back more on an order, in refunds and credit together, than was paid for it.
