@@ -1,4 +1,4 @@
-import ./offer { make_bill }
+import ./offer { Line, Multibuy, Offer, SpendDeal, make_bill }
 import ./samples { Pick, Sample }
 import ./spend { Percent }
 import ./statement { settle_and_explain }
@@ -74,6 +74,39 @@ test "an overpayment stands, and counts toward later returns without billing her
   expect statement.explanation.sum(entry => entry.cents) == amount
   expect statement.explanation.any(entry => entry.text.contains("already given back"))
     == (amount < due.total())
+}
+
+test "socks that once won back an offer count toward her later returns" {
+  lines: List<Line> = [
+    Line { sku: "coat", name: "Coat", price_cents: 9100, quantity: 1, policy: "standard" },
+    Line { sku: "boots", name: "Boots", price_cents: 5000, quantity: 1, policy: "standard" },
+    Line { sku: "socks", name: "Socks", price_cents: 400, quantity: 3, policy: "standard" },
+  ]
+
+  twenty_off = SpendDeal { threshold_cents: 10_000, saving: :cents_off(2000) }
+  offers: List<Offer> = [
+    Offer { title: "3 for 2", deal: :multibuy(Multibuy { sku: "socks", buy: 3, pay_for: 2 }) },
+    Offer { title: "20 off", deal: :spend(twenty_off) },
+  ]
+
+  boots = Goods { line: 1, quantity: 1, is_faulty: false }
+  faulty_pair = Goods { line: 2, quantity: 1, is_faulty: true }
+  var ledger = Ledger {
+    bill: make_bill(lines, offers),
+    paid: 12_900,
+    returned: Tally {}.plus([boots, faulty_pair]),
+    refunded: 3000 + 2194,
+  }
+
+  other_pairs = Parcel { for_refund: [Goods { line: 2, quantity: 2, is_faulty: false }] }
+  socks = settle_and_explain(edit ledger, lines, other_pairs)
+  expect socks.refund_cents == 0
+  expect socks.explanation.map(entry => entry.cents) == [800, -267, -533]
+  expect socks.explanation[2].text == "5.33 was already given back in an earlier return"
+
+  coat = Parcel { for_refund: [Goods { line: 0, quantity: 1, is_faulty: false }] }
+  expect ledger.settle(coat).refund == 7706
+  expect ledger.refunded == 12_900 and ledger.credited == 0
 }
 
 test "a shortfall from an earlier pricing rule is made up, and explained" (sample: Sample) {

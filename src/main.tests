@@ -314,6 +314,63 @@ test "what she keeps costs what its cheapest basket does" {
   })
 }
 
+const coat_boots_three_socks: List<(Str, Int, Int)> = [
+  ("coat", 9100, 1),
+  ("boots", 5000, 1),
+  ("socks", 400, 3),
+]
+
+test "a faulty pair of socks doesn't win back an offer, whenever it comes back" {
+  with_server(() => {
+    load_offer("20-off", twenty_off)
+    order = sale_of(coat_boots_three_socks, ["socks", "20-off"], 12_900)
+    (ann, bo, cy) = (customer("ann", order), customer("bo", order), customer("cy", order))
+    expect refund_and_kept(send_back(ann, ["boots"])) == (3000, 9900)
+    socks = send_back(ann, ["socks"], faulty)
+    expect refund_and_kept(socks) == (267, 9633)
+    expect socks.int_at("amount.explanation.0.cents") == 400
+    expect adjustments(socks, items: 1) == [(-133, false)]
+
+    expect refund(send_back(bo, ["socks"], faulty)) == 267
+    boots = send_back(bo, ["boots"])
+    expect refund_and_kept(boots) == (3000, 9633)
+    expect adjustments(boots, items: 1) == [(-2000, true)]
+
+    both = answered(cy, ["boots", "socks"], unwanted)
+    expect refund_and_kept(both.answer(1, faulty)) == (3267, 9633)
+    _ = both.post("confirm")
+    expect refund_and_kept(both.receive()) == (3267, 9633)
+  })
+}
+
+test "a faulty part of a bundle keeps an offer just if the bundle's price earned it" {
+  (belt, paid, for_boots, for_trousers, kept) =
+    each((1500, 12_500, 3000, 3200, 6300), (2000, 13_000, 5000, 2560, 5440))
+  with_server(() => {
+    load_offer("20-off", twenty_off)
+    goods: List<(Str, Int, Int)> = [
+      ("jacket", 6000, 1),
+      ("trousers", 4000, 1),
+      ("belt", belt, 1),
+      ("boots", 5000, 1),
+    ]
+    ann = customer("ann", sale_of(goods, ["suit", "20-off"], paid))
+    expect refund(send_back(ann, ["boots"])) == for_boots
+    expect refund_and_kept(send_back(ann, ["trousers"], faulty)) == (for_trousers, kept)
+  })
+}
+
+test "a faulty shirt doesn't earn an offer with an unwanted one put back" {
+  with_server(() => {
+    load_offer("20-off", twenty_off)
+    load_offer("shirts", `{"type": "multibuy", "sku": "shirt", "buy": 3, "pay_for": 2}`)
+    goods: List<(Str, Int, Int)> = [("coat", 5999, 1), ("shirt", 1999, 3), ("boots", 7999, 1)]
+    ann = customer("ann", sale_of(goods, ["shirts", "20-off"], 15_996))
+    expect refund(send_back(ann, ["shirt", "boots"])) == 5999
+    expect refund(send_back(ann, ["shirt"], faulty)) == 1999
+  })
+}
+
 // The entries after those for the goods, each with its amount and whether it says "undone".
 fn adjustments(reply: Reply, items: Int) -> List<(Int, Bool)> {
   List.filled_by(reply.int_at("amount.explanation.size") - items, at => {
