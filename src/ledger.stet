@@ -1,10 +1,11 @@
 // The money on one order. Only `settle` can add to what has been given back.
 import server/store
 import ./money { Cents }
+import ./offer { Line, has_the_lines }
 import ./pricing {
   Bill, cost_never_rises, exact_cost, faults_keep_the_discounts, keeps_its_discounts,
 }
-import ./tally { Goods, Tally, finds_faults, has_added }
+import ./tally { Goods, Tally, finds_faults, has_added, has_one_more }
 
 pub type Ledger {
   pub readonly bill: Bill,
@@ -161,6 +162,29 @@ pub proof fn faults_never_pay_less(unwanted: Ledger, faulty: Ledger) {
   claim faulty.refunded + faulty.credited >= unwanted.refunded + unwanted.credited
 
   cost_never_rises(faulty.bill, unwanted.returned, faulty.returned)
+}
+
+// One faulty unit gives her no more than its list price, or else no more than it would have as an
+// unwanted one. So a fault can protect a discount, but can't earn one.
+pub proof fn a_fault_earns_nothing(
+  before: Ledger,
+  faulty: Ledger,
+  unwanted: Ledger,
+  lines: [Line],
+  line: Size,
+) {
+  require has_the_lines(before.bill, lines), line < lines.size
+  require before.bill.spend is none or before.bill.is_searchable()
+  require before.refunded + before.credited
+    >= before.paid - exact_cost(before.bill, before.returned)
+  require follows_the_price(before, faulty), follows_the_price(before, unwanted)
+  require has_one_more(faulty.returned, before.returned, line, is_faulty: true)
+  require has_one_more(unwanted.returned, before.returned, line, is_faulty: false)
+
+  claim faulty.refunded + faulty.credited <= max(
+    before.refunded + before.credited + lines[line].price_cents,
+    unwanted.refunded + unwanted.credited,
+  )
 }
 
 proof fn fair_after_faults(ledger: Ledger) {

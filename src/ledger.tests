@@ -1,3 +1,4 @@
+import random
 import ./offer { Line, Multibuy, Offer, SpendDeal, make_bill }
 import ./samples { Pick, Sample }
 import ./spend { Percent }
@@ -49,6 +50,20 @@ test "a mixed return splits as its two halves would" (sample: Sample, picks: Lis
   credit = apart.settle(Parcel { for_credit: parcel.for_credit }).credit
   refund = apart.settle(Parcel { for_refund: parcel.for_refund }).refund
   expect mixed.settle(parcel) == Payout { credit, refund }
+}
+
+test "a faulty unit gives no more than its list price, or than it would unwanted" (seed: Int) {
+  var rng = random.new(seed)
+  for _ in 0..30 {
+    sample = Sample.draw(edit rng)
+    var ledger = ledger_for(sample)
+    for unit in sample.draw_units(edit rng, faulty_percent: 50) {
+      var other = copy ledger
+      if_unwanted = other.settle(Parcel { for_refund: [Goods { ..unit, is_faulty: false }] }).refund
+      list_price = sample.lines[unit.line].0
+      expect ledger.settle(Parcel { for_refund: [unit] }).refund <= max(list_price, if_unwanted)
+    }
+  }
 }
 
 test "an overpayment stands, and counts toward later returns without billing her" (

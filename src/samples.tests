@@ -113,7 +113,7 @@ pub fn Sample.till_discounted(self, subtotal: Int) -> Int {
 pub fn Sample.till(self, basket: [Int]) -> Int { @till_discounted(@till_subtotal(basket)) }
 
 // The same, with `faulty` units beside the basket. They're free, but fill their places in sets, and
-// count toward the threshold at their list price.
+// it reaches the threshold just if it would with them sound and paid for.
 fn Sample.till_with_faults(self, basket: [Int], faulty: [Int]) -> Int {
   subtotal = @subtotal_with_faults(basket, faulty)
   threshold = @threshold() else return subtotal
@@ -127,8 +127,8 @@ fn Sample.till_with_faults(self, basket: [Int], faulty: [Int]) -> Int {
 }
 
 pub fn Sample.reaches_threshold(self, basket: [Int], faulty: [Int]) -> Bool {
-  @threshold() is some(threshold)
-    and @subtotal_with_faults(basket, faulty) + @list_price(faulty) >= threshold
+  sound = List.filled_by(4, line => basket[line] + faulty[line])
+  @threshold() is some(threshold) and @till_subtotal(sound) >= threshold
 }
 
 fn Sample.subtotal_with_faults(self, basket: [Int], faulty: [Int]) -> Int {

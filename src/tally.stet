@@ -37,6 +37,10 @@ pub spec fn has_added(later: Tally, earlier: Tally, parcel: [Goods]) -> Bool {
   }
 }
 
+pub spec fn has_one_more(later: Tally, earlier: Tally, line: Size, is_faulty: Bool) -> Bool {
+  has_added(later, earlier, [Goods { line, quantity: 1, is_faulty }])
+}
+
 // Whether at least as much has come back in `later`, and at least as much of it was faulty.
 pub spec fn covers(later: Tally, earlier: Tally) -> Bool {
   every line: Size {
