@@ -1,11 +1,6 @@
 # Notes
 
 ## Open questions about the spec
-- **May a fault win back an offer that her goods didn't earn?** A faulty unit counts toward a threshold
-  at its list price, as the owner has accepted, though in a set it counted for less at the till. Take
-  a coat at 91.00, boots at 50.00 and socks at 4.00, three for two, with 20.00 off 100.00. Without the
-  boots she's at 99.00, and loses the offer. One faulty pair then wins it back, and **refunds 21.94**.
-  Counting it as the till did would refund 2.67, and would still never cost her an offer that she had.
 - **Does an overpayment come out of her later returns?** Settled money stands, even if an earlier
   pricing rule gave her too much. But paying later returns in full as well could give back more than
   was paid. So the excess counts toward them: they pay that much less, down to 0.00, and say so.
@@ -43,6 +38,8 @@
 8. Calling an item faulty never gives me less than calling it unwanted.
 9. A return never bills me, though it may pay 0.00.
 10. I'm never told that I've lost a discount that I still have.
+11. Within the limit, one faulty unit never gives me more than its list price, unless it would have as
+    an unwanted one too.
 
 ## Other rules
 - Past that limit, a lost offer on the total is priced as if she'd put back the shortfall or the
@@ -62,8 +59,9 @@
 - Prices include tax, in one currency. Delivery is left out of `paid_cents`, unless the shop lists it
   as a line. The shop moves the money: this service records what's owed, and calls nobody.
 - A faulty unit gives back its list price less its own share of a discount, and still fills its
-  place in a bundle. It counts toward a spend threshold at its list price. A fixed saving stays whole
-  while the kept goods reach the threshold alone, and below that they keep their proportion of it.
+  place in a bundle. Within the limit, it counts toward a spend threshold for what it would if it were
+  sound. A fixed saving stays whole while the kept goods reach the threshold alone, and below that
+  they keep their proportion of it.
 - A share's fraction of a cent goes to the customer. A percentage discount rounds half up.
 - A repair or an exchange moves no money, and keeps every offer. An exchange is for another size or
   kind of the same product. The item can come back again, within the original windows.

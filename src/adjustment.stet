@@ -106,6 +106,12 @@ fn Saved.share_for(self, subtotal: Int) -> Int {
 // Whether they reach the threshold with nothing put back, either with the faulty goods or alone.
 fn Bill.kept_goods_earn(self, offer: Spend, returned: Tally) -> Bool {
   alone = Tally { counts: returned.counts.map(count => Count { gone: count.gone }) }
-  @subtotal_at_till(returned) + @faulty_value(returned) >= offer.threshold
-    or @subtotal_at_till(alone) >= offer.threshold
+  with_faults = if @is_searchable() {
+    @reaches_threshold(offer, returned)
+  } else {
+    // as `bound` counts them
+    @subtotal_at_till(returned) + @faulty_value(returned) >= offer.threshold
+  }
+
+  with_faults or @reaches_threshold(offer, alone)
 }

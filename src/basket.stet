@@ -61,7 +61,16 @@ fn Bill.at_till(self, offer: Spend, basket: Tally) -> Int {
   claim result == till_total(self, offer, basket)
 
   subtotal = @subtotal_at_till(basket)
-  if subtotal + @faulty_value(basket) >= offer.threshold { offer.price(subtotal) } else { subtotal }
+  if @reaches_threshold(offer, basket) { offer.price(subtotal) } else { subtotal }
+}
+
+// Faulty units count for what they would if they were sound, so they protect an offer but can't
+// earn one.
+fn Bill.reaches_threshold(self, offer: Spend, basket: Tally) -> Bool {
+  claim result == earns_at_till(self, offer, basket)
+
+  singles = @singles.sum(part => part.price * part.in_basket(basket))
+  singles + @bundles.sum(bundle => bundle.price_if_sound(basket)) >= offer.threshold
 }
 
 fn Bill.subtotal_at_till(self, basket: Tally) -> Int {
@@ -93,8 +102,12 @@ pub spec fn till_total(bill: Bill, offer: Spend, basket: Tally) -> Int {
   if earns_at_till(bill, offer, basket) { offer_price(offer, subtotal) } else { subtotal }
 }
 
-spec fn earns_at_till(bill: Bill, offer: Spend, basket: Tally) -> Bool {
-  till_subtotal(bill, basket) + exact_faulty_value(bill, basket) >= offer.threshold
+pub spec fn earns_at_till(bill: Bill, offer: Spend, basket: Tally) -> Bool {
+  sound_subtotal(bill, basket) >= offer.threshold
+}
+
+pub spec fn sound_subtotal(bill: Bill, basket: Tally) -> Int {
+  sound_value(bill.singles, basket) + bill.bundles.sum(bundle => sound_bundle_price(bundle, basket))
 }
 
 pub spec fn till_subtotal(bill: Bill, basket: Tally) -> Int {

@@ -17,6 +17,9 @@ pub data Bundle { title: Text, parts: List<Part>, sets: Units, set_price: Cents,
 
 pub fn Part.kept(self, returned: Tally) -> Units { @quantity - returned.of(@line).gone }
 
+// The units that a basket has, counting its faulty ones.
+pub fn Part.in_basket(self, basket: Tally) -> Units { @quantity - basket.of(@line).unwanted() }
+
 pub fn Bundle.cost(self, returned: Tally) -> Int {
   claim result == bundle_cost(self, returned)
 
@@ -74,14 +77,28 @@ fn Part.fit(self, sets: Units, returned: Tally) -> Fit {
 pub fn Bundle.at_till(self, basket: Tally) -> Int {
   claim result == bundle_at_till(self, basket)
 
+  @cost_with_sets(@sets_in(basket), basket)
+}
+
+// The same, if the faulty units were sound and paid for.
+pub fn Bundle.price_if_sound(self, basket: Tally) -> Int {
+  claim result == sound_bundle_price(self, basket)
+
+  @parts.sum(part => part.price * part.in_basket(basket))
+    - @sets_in(basket) * (@set_value - @set_price)
+}
+
+fn Bundle.sets_in(self, basket: Tally) -> Units {
+  claim result == filled_sets(@parts, @sets, basket)
+
   var sets = @sets
   for at, part in @parts {
     invariant sets == filled_sets(@parts[..at], @sets, basket)
 
-    sets = min(sets, (part.kept(basket) + basket.of(part.line).faulty) / part.per_set)
+    sets = min(sets, part.in_basket(basket) / part.per_set)
   }
 
-  @cost_with_sets(sets, basket)
+  sets
 }
 
 // What she'd pay if exactly `sets` sets stood. A fraction of a cent goes to her.
@@ -109,6 +126,11 @@ pub spec fn bundle_cost(bundle: Bundle, returned: Tally) -> Int {
 
 pub spec fn bundle_at_till(bundle: Bundle, basket: Tally) -> Int {
   exact_cost_with_sets(bundle, filled_sets(bundle.parts, bundle.sets, basket), basket)
+}
+
+pub spec fn sound_bundle_price(bundle: Bundle, basket: Tally) -> Int {
+  sound_value(bundle.parts, basket)
+    - filled_sets(bundle.parts, bundle.sets, basket) * (bundle.set_value - bundle.set_price)
 }
 
 pub spec fn filled_sets(parts: [Part], most_sets: Units, basket: Tally) -> Int {
@@ -177,6 +199,10 @@ pub spec fn units_kept(part: Part, returned: Tally) -> Int {
 
 pub spec fn kept_value(parts: [Part], returned: Tally) -> Int {
   parts.sum(part => part.price * units_kept(part, returned))
+}
+
+pub spec fn sound_value(parts: [Part], basket: Tally) -> Int {
+  parts.sum(part => part.price * max(part.quantity - basket.of(part.line).unwanted(), 0))
 }
 
 pub spec fn fault_value(parts: [Part], returned: Tally) -> Int {

@@ -1,11 +1,17 @@
 // The money on one order. Only `settle` can add to what has been given back.
+part proofs/ledger
+
 import server/store
+import ./bundle { Bundle, Part, fault_value, times_in }
 import ./money { Cents }
-import ./offer { Line, has_the_lines }
+import ./offer { Line, are_lines, has_the_lines }
 import ./pricing {
-  Bill, cost_never_rises, exact_cost, faults_keep_the_discounts, keeps_its_discounts,
+  Bill, cost_is_the_cheapest_basket, cost_never_rises, exact_cost, exact_faulty_value,
+  faults_fill_bundles, faults_keep_the_discounts, faults_keep_the_offer_at_till,
+  keeps_its_discounts, till_total,
 }
-import ./tally { Goods, Tally, finds_faults, has_added, has_one_more }
+import ./spend { Spend }
+import ./tally { Count, Goods, Tally, covers, finds_faults, has_added, has_one_more }
 
 pub type Ledger {
   pub readonly bill: Bill,
@@ -185,6 +191,23 @@ pub proof fn a_fault_earns_nothing(
     before.refunded + before.credited + lines[line].price_cents,
     unwanted.refunded + unwanted.credited,
   )
+
+  spec (bill, was) = (before.bill, before.returned)
+  if bill.spend is some(offer) {
+    cost_is_the_cheapest_basket(bill, offer, faulty.returned)
+    spec least =
+      min(exact_cost(bill, was) - lines[line].price_cents, exact_cost(bill, unwanted.returned))
+    prove every basket: Tally {
+      if covers(faulty.returned, basket) { till_total(bill, offer, basket) >= least }
+    } by {
+      basket_gains_at_most_the_price(
+        bill, offer, lines, line, was, faulty.returned, unwanted.returned, basket,
+      )
+    }
+  } else {
+    faults_fill_bundles(bill.bundles, was, faulty.returned)
+    one_fault_is_worth_its_price(bill, lines, line, was, faulty.returned)
+  }
 }
 
 proof fn fair_after_faults(ledger: Ledger) {

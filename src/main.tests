@@ -426,16 +426,17 @@ test "goods that are left at their list price aren't said to hold on to a discou
 
 test "a saving that grows isn't said to stop her price from rising" {
   with_server(() => {
-    // The coat and the socks come to 99.00. A faulty pair counts at its list price, which takes
-    // them past the threshold (an open question in NOTES.md).
+    // In their bundle the coat and the tie come to 90.00. The coat alone reaches the threshold.
     load_offer("20-off", twenty_off)
-    goods: List<(Str, Int, Int)> = [("coat", 9100, 1), ("boots", 5000, 1), ("socks", 400, 3)]
-    ann = customer("ann", sale_of(goods, ["socks", "20-off"], 12_900))
-    expect refund_and_kept(send_back(ann, ["boots"])) == (3000, 9900)
-    socks = send_back(ann, ["socks"], faulty)
-    expect refund_and_kept(socks) == (2194, 7706)
-    expect socks.text_at("amount.explanation.2.text")
-      == "20-off: 19.27 is added, since what you keep now saves more by this offer"
+    members = `[{"sku": "coat"}, {"sku": "tie"}]`
+    load_offer("set", "\{\"type\": \"bundle\", \"price_cents\": 9000, \"members\": {members}}")
+    goods: List<(Str, Int, Int)> = [("coat", 10_000, 1), ("tie", 500, 1), ("boots", 4000, 1)]
+    ann = customer("ann", sale_of(goods, ["set", "20-off"], 11_000))
+    expect refund_and_kept(send_back(ann, ["boots"])) == (2000, 9000)
+    tie = send_back(ann, ["tie"], faulty)
+    expect refund_and_kept(tie) == (1000, 8000)
+    expect tie.text_at("amount.explanation.2.text")
+      == "20-off: 5.71 is added, since what you keep now saves more by this offer"
   })
 }
 

@@ -4,7 +4,8 @@ part adjustment, basket, faults, proofs/basket, proofs/faults, proofs/pricing
 import ./bundle {
   Bundle, Part, bundle_at_till, bundle_cost, bundle_never_rises, exact_cost_with_sets, fault_value,
   faults_fill_bundle, faults_fill_bundle_at_till, filled_sets, kept_value, least_is_lowest, share,
-  standing, times_in, units_inside, units_kept, units_outside, value_inside, value_outside,
+  sound_bundle_price, sound_value, standing, times_in, units_inside, units_kept, units_outside,
+  value_inside, value_outside,
 }
 import ./spend { Spend, fewer_goods_keep_the_rate, offer_price, offer_price_grows }
 import ./tally {
@@ -26,7 +27,7 @@ pub fn Bill.cost(self, returned: Tally) -> Int {
 fn Bill.bound(self, offer: Spend, returned: Tally) -> Int {
   claim result == exact_bound(self, offer, returned)
 
-  // Faulty goods still count toward the threshold, at their list price.
+  // Here faulty goods count toward the threshold at their list price, even if they were in a set.
   subtotal = @subtotal(returned)
   needed = offer.threshold - @faulty_value(returned)
   if subtotal >= needed { return offer.price(subtotal) }

@@ -107,6 +107,15 @@ test "an order is searched if it has no more baskets than 15 different units mak
   expect bulk.cost_after([unwanted(1), Goods { ..unwanted(2), quantity: 999 }]) == 9000
 }
 
+test "a faulty part of a set counts at its list price only past the search's limit" {
+  // The suit and the belt come to 95.00 at the till, and to 103.00 with the trousers at 40.00.
+  for (pins, cost, is_undone) in [(11, 6300, true), (12, 5040, false)] {
+    bill = bundled_bill([6000, 4000, 1500, 5000] + List.filled(pins, Price(0)), 8000, twenty_off)
+    expect bill.cost_after([unwanted(3), faulty(1)]) == cost
+    expect bill.undone_by([unwanted(3), faulty(1)]).has("20 off") == is_undone
+  }
+}
+
 test "one return can undo a bundle and an offer on the total" {
   suit = Bundle {
     title: "Suit",

@@ -36,11 +36,12 @@ pub spec fn offer_price(offer: Spend, subtotal: Int) -> Int {
   }
 }
 
-// Fewer goods never cost more, and the offer never adds to a price.
+// Fewer goods never cost more or save more, and the offer never adds to a price.
 pub proof fn offer_price_grows(offer: Spend, low: Int, high: Int) {
   require 0 <= low <= high
 
   claim 0 <= offer_price(offer, low) <= offer_price(offer, high) <= high
+  claim offer_price(offer, high) - offer_price(offer, low) <= high - low
 }
 
 // Fewer goods save no smaller a part of their price, to within a cent.

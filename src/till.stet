@@ -4,14 +4,16 @@ part proofs/till
 
 import ./bundle {
   Bundle, Part, bundle_at_till, bundle_cost, exact_cost_with_sets, filled_sets, is_as_bought,
-  kept_value, least_is_lowest, standing, times_in, units_kept, value_inside, value_outside,
+  kept_value, least_is_lowest, sound_bundle_price, standing, times_in, units_kept, value_inside,
+  value_outside,
 }
 import ./offer { Line, has_the_lines, was_bought }
 import ./pricing {
-  Bill, cost_is_the_cheapest_basket, cost_never_rises, exact_cost, exact_faulty_value,
-  till_subtotal, till_total, times_billed,
+  Bill, cost_is_the_cheapest_basket, cost_never_rises, earns_at_till, exact_cost,
+  faults_keep_the_offer_at_till, sound_subtotal, till_subtotal, till_total, times_billed,
 }
-import ./tally { Count, Tally, Units, covers, is_faultless, max_quantity }
+import ./spend { Spend }
+import ./tally { Count, Tally, Units, covers, finds_faults, is_faultless, max_quantity }
 
 pub spec fn till_price(bill: Bill, basket: Tally) -> Int {
   subtotal = after_sets(bill, basket)
@@ -78,4 +80,15 @@ pub proof fn kept_goods_cost_their_cheapest_basket(bill: Bill, lines: [Line], re
     // The cheapest basket is the one that fills the gaps that she pays for.
     filling_gaps_costs_the_same(bill, lines, returned)
   }
+}
+
+// A basket with faulty units reaches a threshold just if it would at the till with them sound.
+pub proof fn faults_count_as_sound_goods(bill: Bill, offer: Spend, sound: Tally, basket: Tally) {
+  require every bundle in bill.bundles { is_as_bought(bundle) }
+  require is_faultless(sound), finds_faults(basket, sound)
+
+  claim earns_at_till(bill, offer, basket) == (after_sets(bill, sound) >= offer.threshold)
+
+  faults_keep_the_offer_at_till(bill, offer, sound, basket)
+  baskets_cost_the_tills_price(bill, sound)
 }

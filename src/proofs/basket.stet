@@ -93,12 +93,15 @@ proof fn each_is_tried(
   if units < most { each_is_tried(bill, offer, basket, line, most - 1, units) }
 }
 
-// If some of a basket's goods turn out to be faulty, it still earns the offer, and costs no more.
+// If some of a basket's goods turn out to be faulty, it earns the offer just if it did. Its price
+// falls by at most their list price, and never rises.
 pub proof fn faults_keep_the_offer_at_till(bill: Bill, offer: Spend, earlier: Tally, later: Tally) {
   require finds_faults(later, earlier)
 
-  claim if earns_at_till(bill, offer, earlier) { earns_at_till(bill, offer, later) }
+  claim earns_at_till(bill, offer, later) == earns_at_till(bill, offer, earlier)
   claim 0 <= till_total(bill, offer, later) <= till_total(bill, offer, earlier)
+  claim till_total(bill, offer, later) + exact_faulty_value(bill, later)
+    >= till_total(bill, offer, earlier) + exact_faulty_value(bill, earlier)
 
   faults_fill_bundles_at_till(bill.bundles, earlier, later)
   prove 0 <= till_subtotal(bill, later) <= till_subtotal(bill, earlier)
@@ -117,6 +120,8 @@ proof fn faults_fill_bundles_at_till(bundles: [Bundle], earlier: Tally, later: T
       + bundles.sum(bundle => fault_value(bundle.parts, later))
     >= bundles.sum(bundle => bundle_at_till(bundle, earlier))
       + bundles.sum(bundle => fault_value(bundle.parts, earlier))
+  claim bundles.sum(bundle => sound_bundle_price(bundle, later))
+    == bundles.sum(bundle => sound_bundle_price(bundle, earlier))
 
   if bundles.last() is some(last) {
     faults_fill_bundles_at_till(bundles[..bundles.size - 1], earlier, later)

@@ -63,6 +63,7 @@ pub proof fn faults_fill_bundle_at_till(bundle: Bundle, earlier: Tally, later: T
   claim 0 <= bundle_at_till(bundle, later) <= bundle_at_till(bundle, earlier)
   claim bundle_at_till(bundle, later) + fault_value(bundle.parts, later)
     >= bundle_at_till(bundle, earlier) + fault_value(bundle.parts, earlier)
+  claim sound_bundle_price(bundle, later) == sound_bundle_price(bundle, earlier)
 
   spec sets = filled_sets(bundle.parts, bundle.sets, earlier)
   faults_keep_the_sets(bundle.parts, bundle.sets, earlier, later)

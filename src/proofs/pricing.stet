@@ -42,7 +42,7 @@ pub proof fn faults_keep_the_offer(bill: Bill, offer: Spend, earlier: Tally, lat
   faults_fill_bundles(bill.bundles, earlier, later)
 }
 
-proof fn faults_fill_bundles(bundles: [Bundle], earlier: Tally, later: Tally) {
+pub proof fn faults_fill_bundles(bundles: [Bundle], earlier: Tally, later: Tally) {
   require adds_only_faults(later, earlier)
 
   claim bundles.sum(bundle => bundle_cost(bundle, later))

@@ -10,20 +10,21 @@ proof fn baskets_cost_the_tills_price(bill: Bill, basket: Tally) {
   require is_faultless(basket), every bundle in bill.bundles { is_as_bought(bundle) }
 
   claim till_price(bill, basket) == at_till(bill, basket)
+  claim sound_subtotal(bill, basket) == after_sets(bill, basket)
 
   prove every bundle in bill.bundles {
     bundle_at_till(bundle, basket) == less_its_sets(bundle, basket)
+      and sound_bundle_price(bundle, basket) == less_its_sets(bundle, basket)
   } by {
     bundle_is_the_tills(bundle, basket)
   }
-
-  prove exact_faulty_value(bill, basket) == 0
 }
 
 proof fn bundle_is_the_tills(bundle: Bundle, basket: Tally) {
   require is_faultless(basket), is_as_bought(bundle)
 
   claim bundle_at_till(bundle, basket) == less_its_sets(bundle, basket)
+  claim sound_bundle_price(bundle, basket) == less_its_sets(bundle, basket)
 
   spec sets = filled_sets(bundle.parts, bundle.sets, basket)
   filled_are_whole(bundle.parts, bundle.sets, basket)
