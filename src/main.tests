@@ -9,9 +9,9 @@ import server/two_worlds
 import ./samples { Sample }
 import ./tally { Goods }
 import ./scenes {
-  Visit, agent, answered, confirmed, customer, faulty, unwanted, key_holder, load_offer, load_terms,
-  open_return, sale, sale_of, sale_with_spend_offer, shop, staff_settings, standard_policy,
-  suit_offer,
+  Visit, agent, answered, clothes_policy, confirmed, customer, faulty, unwanted, key_holder,
+  load_offer, load_terms, open_return, sale, sale_of, sale_with_spend_offer, shop, staff_settings,
+  standard_policy, suit_offer,
 }
 
 with scenarios
@@ -525,6 +525,70 @@ test "an approval that has lapsed says so, and keeps its decision on record" {
 
     restored = visit.answer(0, `{"packaging": "sealed"}`)
     expect refund(restored) == 3200 and restored.text_at("exceptions.0.status") == "approved"
+  })
+}
+
+// A return of a 90.00 coat that was delivered `days` ago, under the clothes policy.
+fn coat_return(days: Int, answers: Str) -> Visit {
+  expect shop().put("/policies/standard", clothes_policy).status() == 200
+  ann = customer("ann", sale_of([("coat", 9000, 1)], [], 9000))
+  wait(day * days)
+  answered(ann, ["coat"], answers)
+}
+
+const changed_mind = `{"reason": "changed_mind"}`
+const late_plea = `{"remedy": "refund", "note": "I was away"}`
+
+test "nobody can ask for an exception until all three questions are answered" {
+  with_server(() => {
+    visit = coat_return(days: 40, changed_mind)
+    for (topic, choice) in [("condition", "unused"), ("packaging", "opened")] {
+      was = visit.show()
+      for client in [visit.client, agent()] {
+        reply = Visit { ..visit, client }.plead(0, late_plea)
+        expect reply.status() == 409 and reply.text_at("error") == "answer_needed"
+        expect reply.text_at("message") == "the {topic} is needed first"
+      }
+
+      expect visit.show().body == was.body and was.int_at("exceptions.size") == 0
+      _ = visit.answer(0, json.object().put(topic, choice).finish())
+    }
+
+    expect visit.plead(0, late_plea).json_at("exceptions.0.answers")
+      == `{"reason":"changed_mind","condition":"unused","packaging":"opened"}`
+  })
+}
+
+test "a prompt that suggests an exception says which answers it still needs" {
+  with_server(() => {
+    visit = coat_return(days: 40, changed_mind)
+    suggestion = "The return policy doesn't cover coat. Cancel the return, or ask for an exception."
+    for (answers, needs) in [
+      (changed_mind, " An exception needs the condition and the packaging first."),
+      (`{"condition": "unused"}`, " An exception needs the packaging first."),
+      (`{"packaging": "opened"}`, ""),
+    ] {
+      reply = visit.answer(0, answers)
+      expect reply.text_at("next.action") == "cancel"
+      expect reply.text_at("next.text") == suggestion + needs
+    }
+  })
+}
+
+test "forgiving lateness doesn't refund a coat that turns out to be damaged" {
+  with_server(() => {
+    visit = coat_return(days: 40, changed_mind)
+    _ = visit.answer(0, `{"condition": "unused", "packaging": "opened"}`)
+    _ = visit.plead(0, late_plea)
+    _ = visit.decide(agent(), 0, true)
+    expect refund(visit.answer(0, `{"remedy": "refund"}`)) == 9000
+
+    expect visit.answer(0, `{"condition": "damaged"}`).text_at("exceptions.0.status") == "lapsed"
+    expect refusal(visit.post("confirm")) == "409 not_ready"
+
+    expect visit.answer(0, `{"condition": "unused"}`).text_at("exceptions.0.status") == "approved"
+    expect visit.post("confirm").status() == 200
+    expect refund(visit.receive()) == 9000
   })
 }
 

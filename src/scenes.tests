@@ -23,6 +23,15 @@ pub const standard_policy = """
   ]}
   """
 
+// The policy in README.md.
+pub const clothes_policy = """
+  \{"rules": [
+    \{"reasons": ["faulty"], "within_days": 365, "remedies": ["repair", "exchange", "refund"]},
+    \{"reasons": ["poor_fit", "changed_mind"], "within_days": 30, "conditions": ["unused"],
+      "remedies": ["exchange", "credit", "refund"]}
+  ]}
+  """
+
 pub const suit_offer = """
   \{"title": "Suit deal", "deal": \{"type": "bundle", "price_cents": 8000,
     "members": [\{"sku": "jacket"}, \{"sku": "trousers"}]}}
