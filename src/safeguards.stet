@@ -1,6 +1,7 @@
 // What no change may do to an order or a return, whichever route makes it. `State.rules` applies
 // these. They read only what's stored, and those that run call none of the code that makes changes.
 import ./exception { Exception }
+import ./interview { Facts }
 import ./item { Item, is_priced_as_faulty }
 import ./ledger { follows_the_price, is_balanced, spares_her_discounts }
 import ./order { Order, Sale, Shipment, receives }
@@ -120,4 +121,15 @@ fn may_become(was: Exception?, now: Exception, decider: Text?) -> Bool {
   if was == now { return true }
   (was is none or was == Exception { ..now, decision: none })
     and (now.decision is not some(decision) or decision.by == decider)
+}
+
+// An exception that's added has its item's reason, condition and packaging. Older ones may not.
+pub fn shows_the_whole_picture(was: Return?, now: Return) -> Bool {
+  every number, item in now.items {
+    every at, exception in item.exceptions {
+      was?.items.get(number)?.exceptions.get(at) is not none
+        or (exception.facts == item.facts
+          and item.facts is Facts { reason: some(_), condition: some(_), packaging: some(_) })
+    }
+  }
 }

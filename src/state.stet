@@ -10,7 +10,7 @@ import ./policy { Policy }
 import ./returns { Return }
 import ./safeguards {
   Counted, given_back, has_same_terms, is_closed, is_priced_right, is_within_quantities,
-  keeps_the_record, moves_on, paid_out,
+  keeps_the_record, moves_on, paid_out, shows_the_whole_picture,
 }
 
 // The hash of the key that lets an order's customer in.
@@ -160,6 +160,13 @@ pub State is saved_state.Stored {
     })
 
     tx.guard_rule("exceptions stay on record, and staff decide them in their own name", on_record)
+
+    fully_answered = returns.all_changes(before.returns, ((id, _), was, now) => {
+      now?.read(read_as(id)) is some(returning)
+        and shows_the_whole_picture(was?.read(read_as(id)), returning)
+    })
+
+    tx.guard_rule("a new exception has all three of its item's answers", fully_answered)
 
     // These are only proved, since checking them would price the order again.
     if not tx.skips_proof {

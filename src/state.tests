@@ -28,7 +28,7 @@ fn order_of(sale: Str) -> Order { Order(json.decode<Sale>(sale), [], standard_te
 fn ready(sale: Str = socks_sale) -> Rows {
   order = order_of(sale)
   var returning = Return.open(order, [Wanted { sku: "socks" }], "order:ann", at)
-  returning.answer(0, Answers { reason: :faulty }, order, at)
+  returning.answer(0, Answers { reason: :faulty, condition: :used, packaging: :opened }, order, at)
   returning.plead(0, Plea { remedy: :credit, note: "Please" }, order, "order:ann", at)
   returning.answer(0, json.decode<Answers>(faulty), order, at)
   Rows { order, returning }
@@ -161,4 +161,22 @@ test "exceptions stay on record, and staff decide them in their own name" {
   expect broken("agent:cy", ready().decided("agent:al"), ready().decided("agent:cy"))
     .contains("on record")
   expect broken("shop:till", ready(), erased).contains("on record")
+}
+
+test "a new exception has all three of its item's answers, though one on record needn't" {
+  var unasked = ready(), partial = ready()
+  unasked.returning.items[0].exceptions.clear()
+  expect broken("order:ann", unasked, ready()) == ""
+
+  edit told = partial.returning.items[0].exceptions[0].facts
+  match each(0..3) {
+    0 => told.reason = none
+    1 => told.condition = none
+    else => told.packaging = none
+  }
+
+  expect broken("shop:till", unasked, partial).contains("all three")
+  partial.returning.items[0].facts = partial.returning.items[0].exceptions[0].facts
+  expect broken("shop:till", unasked, partial).contains("all three")
+  expect broken("agent:al", partial, partial.decided("agent:al")) == ""
 }
