@@ -15,9 +15,9 @@
 - **Does a free gift stay free after a fault?** A bundle's discount is shared by list price. So if a
   500.00 phone with a free 20.00 case is faulty, she gets 480.77, and pays 19.23 for the case. A gift
   that's listed at 0.00 stays free, but then it does after a change of mind too.
-- **Should an approval outlast what's learned later?** One given for lateness, with no question on
-  condition, stands if she then says that the item is damaged, and even if a second request is
-  declined. An agent can undo it only by canceling the return. It could lapse on any new answer.
+- **May an agent still approve an older request that lacks an answer?** Exceptions on record keep their
+  rules, and that's read as including those that are still pending. So he may, and her giving the
+  missing answer later doesn't lapse it. He can decline it, and she then has to answer all three.
 - **May an agent approve an exception that he asked for?** He may, and both are on record in his
   name. It could take a second agent.
 - **Should canceled returns count toward an order's 250?** They do, which bounds what a customer can
@@ -40,6 +40,8 @@
 10. I'm never told that I've lost a discount that I still have.
 11. Within the limit, one faulty unit never gives me more than its list price, unless it would have as
     an unwanted one too.
+12. The approval of a new exception only ever covers the reason, condition and packaging that the agent
+    was shown.
 
 ## Other rules
 - Past that limit, a lost offer on the total is priced as if she'd put back the shortfall or the
@@ -80,5 +82,7 @@
   item is priced as faulty. It lapses if an answer that it was asked on changes, and stands again if
   she changes that back. Asking clears the item's remedy, and she chooses again. An approval that has
   lapsed reads `lapsed`, and keeps its `decision`.
+- An older exception may be on record without a condition or packaging. Giving that answer later
+  doesn't lapse it.
 - An order has up to 100 lines, of 999 units at 1,000,000.00, and 250 returns, counting canceled
   ones. A return has up to 200 items and 200 exceptions, a bundle 20 members, and a policy 50 rules.

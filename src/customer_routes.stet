@@ -110,8 +110,8 @@ fn ask_for_exception(
   new: NewPlea,
 ) -> Response {
   plea = Plea { remedy: new.remedy, keeps_discount: new.keeps_discount, note: new.note }
-  change_return(caller, request, order_id, id, (_, edit returning, edit order, tx) => {
-    returning.plead(item, plea, order, tx.user_id, tx.now)
+  change_return(caller, request, order_id, id, (_, edit returning, _, tx) => {
+    returning.plead(item, plea, tx.user_id, tx.now)
   })
 }
 

@@ -14,7 +14,8 @@ pub Plea is Json
 pub data Decision { is_approved: Bool, note: Note, by: Text, at: Moment }
 pub Decision is Json
 
-// `facts` are what the customer had said when she asked.
+// `facts` are what the customer had said when she asked. A new exception has all three, but one
+// that an earlier version saved may not.
 pub data Exception { plea: Plea, facts: Facts, by: Text, at: Moment, decision: Decision? = none }
 
 // An exception is about what the agent was told, so it lapses if she changes any of that.

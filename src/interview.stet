@@ -15,6 +15,14 @@ pub Facts is Json
 pub type Topic = reason | condition | packaging
 pub type Finding = ask(Topic) | offer(List<Remedy>)
 
+pub fn Facts.unanswered(self) -> List<Topic> {
+  var topics = List<Topic>()
+  if @reason is none { topics.push(:reason) }
+  if @condition is none { topics.push(:condition) }
+  if @packaging is none { topics.push(:packaging) }
+  topics
+}
+
 // Whether what she has said leaves this case possible.
 pub spec fn could_be(facts: Facts, case: Case) -> Bool {
   facts.reason == case.reason

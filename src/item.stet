@@ -149,7 +149,7 @@ fn answer_needed(topic: Topic) -> error.Error {
 }
 
 // This clears her remedy, so that the return can't be confirmed by accident while she waits.
-pub fn Item.with_plea(self, plea: Plea, terms: Policy, age: Int, by: Str, now: Moment) -> Item {
+pub fn Item.with_plea(self, plea: Plea, by: Str, now: Moment) -> Item {
   // Approving it can't cover any answers but the ones that she has given, which the agent is shown.
   claim if succeeds {
     result.exceptions.last() is some(asked)
@@ -161,7 +161,7 @@ pub fn Item.with_plea(self, plea: Plea, terms: Policy, age: Int, by: Str, now: M
     == (@facts is Facts { reason: some(_), condition: some(_), packaging: some(_) }
       and not @awaits_agent())
 
-  if assess(terms, @facts, age) is :ask(topic) { fail answer_needed(topic) }
+  if @facts.unanswered().first() is some(topic) { fail answer_needed(topic) }
   if @awaits_agent() {
     fail error.conflict("the item is already waiting for an agent", code: "already_pending")
   }

@@ -14,7 +14,7 @@ fn answered(all: [Answers]) -> Item {
 }
 
 fn Item.pleading(self, remedy: Remedy, keeps_discount: Bool = false) -> Item {
-  @with_plea(Plea { remedy, keeps_discount, note: "Please" }, terms, 0, "ann", Moment.epoch())
+  @with_plea(Plea { remedy, keeps_discount, note: "Please" }, "ann", Moment.epoch())
 }
 
 fn Item.decided(take self, is_approved: Bool) -> Item {
@@ -23,6 +23,8 @@ fn Item.decided(take self, is_approved: Bool) -> Item {
 }
 
 const unused_poor_fit = Answers { reason: :poor_fit, condition: :unused }
+const opened = Answers { packaging: :opened }
+const worn = Answers { reason: :poor_fit, condition: :used }
 
 test "a remedy has to be on offer" {
   expect answered([Answers { remedy: :refund }]) fails error.Error { code: "answer_needed", .. }
@@ -47,7 +49,7 @@ test "a remedy is lost when the answers change, or its window closes" {
 }
 
 test "an exception adds its remedy only once it's approved" {
-  waiting = answered([Answers { reason: :poor_fit, condition: :used }]).pleading(:credit)
+  waiting = answered([worn, opened]).pleading(:credit)
   expect waiting.step(terms, 0) == :await_agent
   expect waiting.pleading(:refund) fails error.Error { code: "already_pending", .. }
   expect waiting.decided(false).step(terms, 0) == :refused
@@ -55,13 +57,25 @@ test "an exception adds its remedy only once it's approved" {
   expect waiting.decided(false).decided(true) fails error.Error { code: "not_pending", .. }
 }
 
-test "an exception needs the policy's questions answered, and lapses if the answers change" {
-  expect answered([Answers { reason: :poor_fit }]).pleading(:credit) fails error.Error {
-    code: "answer_needed",
-    ..,
-  }
+fn Item.refusal_of_plea(self) -> Text {
+  _ = @pleading(:credit) catch e { return "{e.code}: {e.public_message()}" }
+  "none"
+}
 
-  waiting = answered([Answers { reason: :poor_fit, condition: :used }]).pleading(:credit)
+test "a request for an exception is told the first answer that it lacks" {
+  (answers, topic) = each(
+    (Answers {}, "reason"),
+    (Answers { condition: :used, packaging: :opened }, "reason"),
+    (Answers { reason: :poor_fit }, "condition"),
+    (Answers { reason: :faulty, packaging: :opened }, "condition"),
+    (worn, "packaging"),
+  )
+
+  expect answered([answers]).refusal_of_plea() == "answer_needed: the {topic} is needed first"
+}
+
+test "an exception lapses if the answers change" {
+  waiting = answered([worn, opened]).pleading(:credit)
   damaged = Answers { condition: :damaged }
   expect waiting.decided(true).with_answers(damaged, terms, 0).step(terms, 0) == :refused
   expect waiting.with_answers(damaged, terms, 0).decided(true) fails error.Error {
@@ -72,7 +86,7 @@ test "an exception needs the policy's questions answered, and lapses if the answ
 
 test "an agent can let her keep her discount" {
   keeps_discount = each(true, false)
-  approved = answered([unused_poor_fit]).pleading(:refund, keeps_discount).decided(true)
+  approved = answered([unused_poor_fit, opened]).pleading(:refund, keeps_discount).decided(true)
   expect approved.with_answers(Answers { remedy: :refund }, terms, 0).step(terms, 0)
       is :ready(packed)
     and packed.keeps_discount == keeps_discount
@@ -93,14 +107,17 @@ test "only the shop's faults keep her discount without an agent" {
 }
 
 test "a discount that's kept with one remedy isn't kept with another" {
-  approved = answered([unused_poor_fit]).pleading(:credit, keeps_discount: true).decided(true)
+  approved =
+    answered([unused_poor_fit, opened]).pleading(:credit, keeps_discount: true).decided(true)
   exchanged = approved.with_answers(Answers { remedy: :exchange, replacement: "L" }, terms, 0)
   expect exchanged.step(terms, 0) is :ready(Packed { keeps_discount: false, .. })
 }
 
-test "an exception goes by the answers that it was asked on, and by no others" {
-  approved =
-    answered([Answers { reason: :poor_fit, condition: :used }]).pleading(:credit).decided(true)
+test "an older exception goes by the answers that it was asked on, and by no others" {
+  var waiting = answered([worn])
+  plea = Plea { remedy: :credit, note: "Please" }
+  waiting.exceptions.push(Exception { plea, facts: waiting.facts, by: "ann", at: Moment.epoch() })
+  approved = waiting.decided(true)
   expect approved.with_answers(Answers { packaging: :missing }, terms, 0).step(terms, 0)
     == :choose([:credit])
 

@@ -488,7 +488,7 @@ test "whatever fails, an acknowledged receipt is kept, and a retry doesn't pay t
   })
 }
 
-const worn = `{"reason": "poor_fit", "condition": "used"}`
+const worn = `{"reason": "poor_fit", "condition": "used", "packaging": "opened"}`
 const plea = `{"remedy": "refund", "keeps_discount": true, "note": "Worn once"}`
 
 test "an agent approves an exception, which goes on record" {

@@ -48,13 +48,13 @@ pub fn Return.answer(edit self, number: Int, answers: Answers, order: Order, now
   @items[number] = item.with_answers(answers, order.policy_for(item.line), order.age(now))
 }
 
-pub fn Return.plead(edit self, number: Int, plea: Plea, order: Order, by: Str, now: Moment) {
+pub fn Return.plead(edit self, number: Int, plea: Plea, by: Str, now: Moment) {
   item = @open_item(number)
   if @items.sum(each => each.exceptions.size) >= max_exceptions {
     fail error.conflict("this return has too many exceptions", code: "too_many_exceptions")
   }
 
-  @items[number] = item.with_plea(plea, order.policy_for(item.line), order.age(now), by, now)
+  @items[number] = item.with_plea(plea, by, now)
 }
 
 pub fn Return.decide(edit self, number: Int, exception: Int, take decision: Decision) {

@@ -124,7 +124,7 @@ fn may_become(was: Exception?, now: Exception, decider: Text?) -> Bool {
 }
 
 // An exception that's added has its item's reason, condition and packaging. Older ones may not.
-pub fn shows_the_whole_picture(was: Return?, now: Return) -> Bool {
+pub fn shows_the_whole_picture(was: read Return?, now: Return) -> Bool {
   every number, item in now.items {
     every at, exception in item.exceptions {
       was?.items.get(number)?.exceptions.get(at) is not none

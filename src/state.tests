@@ -29,7 +29,7 @@ fn ready(sale: Str = socks_sale) -> Rows {
   order = order_of(sale)
   var returning = Return.open(order, [Wanted { sku: "socks" }], "order:ann", at)
   returning.answer(0, Answers { reason: :faulty, condition: :used, packaging: :opened }, order, at)
-  returning.plead(0, Plea { remedy: :credit, note: "Please" }, order, "order:ann", at)
+  returning.plead(0, Plea { remedy: :credit, note: "Please" }, "order:ann", at)
   returning.answer(0, json.decode<Answers>(faulty), order, at)
   Rows { order, returning }
 }
