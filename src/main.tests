@@ -592,6 +592,22 @@ test "forgiving lateness doesn't refund a coat that turns out to be damaged" {
   })
 }
 
+test "a replacement that's only white space is refused, as an empty one is" {
+  with_server(() => {
+    visit = coat_return(days: 1, `{"reason": "faulty"}`)
+    was = visit.show()
+    for blank in ["", "   ", "\t\n", "\u{a0}\u{3000}", "\u{85}\u{2028}", "\u{200b}"] {
+      answers = json.object().put("remedy", "exchange").put("replacement", blank).finish()
+      expect visit.answer(0, answers).status() == 400
+      expect visit.show().body == was.body
+    }
+
+    expect visit.answer(0, `{"remedy": "exchange", "replacement": "Size L"}`).status() == 200
+    expect visit.post("confirm").text_at("packing_list.lines.0.text")
+      == "1 × coat, for exchange (Size L)"
+  })
+}
+
 test "she goes on with other items while she waits, and a dropped item's exception lapses" {
   with_server(() => {
     visit = answered(customer("ann"), ["trousers", "jacket"], worn)
