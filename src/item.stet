@@ -111,13 +111,16 @@ fn Item.is_granted_discount(self, remedy: Remedy) -> Bool {
 
 fn Item.awaits_agent(self) -> Bool { @exceptions.any(exception => exception.is_pending(@facts)) }
 
+// An item holds a plain Title, since an earlier version saved blank ones.
+pub type Replacement = Title where not it.is_blank(), "can't be blank"
+
 // Any of an item's answers. Those that are left out stay as they were.
 pub data Answers {
   reason: Reason? = none,
   condition: Condition? = none,
   packaging: Packaging? = none,
   remedy: Remedy? = none,
-  replacement: Title? = none,
+  replacement: Replacement? = none,
 }
 
 pub Answers is Json

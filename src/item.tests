@@ -41,6 +41,13 @@ test "an exchange needs its replacement" {
     is :ready(Packed { replacement: some("Size L"), keeps_discount: false, .. })
 }
 
+test "an item that already holds a blank replacement stays ready, and can be corrected" {
+  held = Item { ..answered([Answers { ..unused_poor_fit, remedy: :exchange }]), replacement: "   " }
+  expect held.with_answers(opened, terms, 0).step(terms, 0) is :ready(_)
+  expect held.with_answers(Answers { replacement: "Size L" }, terms, 0).step(terms, 0)
+    is :ready(Packed { replacement: some("Size L"), .. })
+}
+
 test "a remedy is lost when the answers change, or its window closes" {
   chosen = Answers { reason: :faulty, remedy: :refund }
   expect answered([chosen]).step(terms, 365) is :ready(Packed { keeps_discount: true, .. })
