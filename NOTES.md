@@ -1,29 +1,11 @@
 # Notes
 
 ## Open questions about the spec
-- **Does an overpayment come out of her later returns?** Settled money stands, even if an earlier
-  pricing rule gave her too much. But paying later returns in full as well could give back more than
-  was paid. So the excess counts toward them: they pay that much less, down to 0.00, and say so.
-- **Must a faulty unit always fill its place?** Filling it can keep a bundle that takes her basket
-  under a threshold, and then a fault would pay less than a change of mind. So her basket may leave
-  a faulty unit out, where that's cheaper for her.
-- **Whose share does a fault protect, once an unwanted return has cut a saving?** A coat at 80.00, a
-  hat and a belt at 10.00 get a fifth off 100.00. Without the belt she still pays 80.00, as if she'd
-  kept it. If the coat is then faulty, the hat costs its full 10.00, since that's less than the hat
-  and the belt at 16.00. So rule 3 is read as being about the basket that she was charged for. With
-  the fault first, the belt undoes the offer and the hat costs 10.00 too, so rule 2 ties the two.
-- **Does a free gift stay free after a fault?** A bundle's discount is shared by list price. So if a
-  500.00 phone with a free 20.00 case is faulty, she gets 480.77, and pays 19.23 for the case. A gift
-  that's listed at 0.00 stays free, but then it does after a change of mind too.
 - **May an agent still approve an older request that lacks an answer?** Exceptions on record keep their
   rules, and that's read as including those that are still pending. So he may, and her giving the
   missing answer later doesn't lapse it. He can decline it, and she then has to answer all three.
-- **May an agent approve an exception that he asked for?** He may, and both are on record in his
-  name. It could take a second agent.
-- **Should canceled returns count toward an order's 250?** They do, which bounds what a customer can
-  store. But then not even staff can open another for her.
-- **May goods come back before their day of delivery?** They may, in case they came early. So a date
-  that's wrongly far ahead keeps every window open, and the order can't be corrected.
+- **May an open return that already holds a blank replacement be confirmed?** It may, and its packing
+  list shows the blank. She could be asked for the replacement again first.
 
 ## Rules that must always hold
 1. The shop never gives back more on an order, in refunds and credit together, than was paid for it.
@@ -64,16 +46,24 @@
   place in a bundle. Within the limit, it counts toward a spend threshold for what it would if it were
   sound. A fixed saving stays whole while the kept goods reach the threshold alone, and below that
   they keep their proportion of it.
+- Her basket may leave a faulty unit out, where that's cheaper for her. Filling its place can keep a
+  bundle that takes the basket under a threshold, and a fault would then pay less than a change of mind.
+- Rule 3 is about the basket that she was charged for. A coat at 80.00, a hat and a belt at 10.00 get a
+  fifth off 100.00. Without the belt she still pays 80.00, as if she'd kept it. If the coat is then
+  faulty, the hat costs its full 10.00, since that's less than the hat and the belt at 16.00.
+- A bundle's discount is shared by list price, even where the shop advertised one member as free.
 - A share's fraction of a cent goes to the customer. A percentage discount rounds half up.
 - A repair or an exchange moves no money, and keeps every offer. An exchange is for another size or
   kind of the same product. The item can come back again, within the original windows.
+- Settled money and explanations stand, even if an earlier pricing rule gave her too much. The excess
+  counts toward her later returns: they pay that much less, down to 0.00, and say so.
 - Should a change of pricing ever leave her underpaid, her next return makes that up, as credit, with
   an entry that says so.
 - If a return has both credit and a refund, the goods for credit are priced first.
 - Until a return is received, its amount is a quote, which supposes that the returns confirmed before
   it arrive first. If they don't, each is priced as it arrives.
-- A window is in UTC days from delivery, includes its last day, and is judged on confirming. It's
-  open before the day of delivery too.
+- A window is in UTC days from delivery, includes its last day, and is judged on confirming. Goods
+  may come back before their day of delivery too.
 - A confirmed return doesn't expire. The customer or an agent can cancel it until it's received, which
   is also how an agent refuses goods that aren't as described.
 - An order keeps the policies and offers that it was loaded with, and can't be changed or removed. It
@@ -82,6 +72,8 @@
   item is priced as faulty. It lapses if an answer that it was asked on changes, and stands again if
   she changes that back. Asking clears the item's remedy, and she chooses again. An approval that has
   lapsed reads `lapsed`, and keeps its `decision`.
+- An agent may approve his own request, as he does for a customer on the phone. Both are on record in
+  his name.
 - An older exception may be on record without a condition or packaging. Giving that answer later
   doesn't lapse it.
 - An order has up to 100 lines, of 999 units at 1,000,000.00, and 250 returns, counting canceled
