@@ -92,11 +92,7 @@ fn Bundle.sets_in(self, basket: Tally) -> Units {
   claim result == filled_sets(@parts, @sets, basket)
 
   var sets = @sets
-  for at, part in @parts {
-    invariant sets == filled_sets(@parts[..at], @sets, basket)
-
-    sets = min(sets, part.in_basket(basket) / part.per_set)
-  }
+  for part in @parts { sets = min(sets, part.in_basket(basket) / part.per_set) }
 
   sets
 }

@@ -104,7 +104,6 @@ pub proof fn faults_keep_the_offer_at_till(bill: Bill, offer: Spend, earlier: Ta
     >= till_total(bill, offer, earlier) + exact_faulty_value(bill, earlier)
 
   faults_fill_bundles_at_till(bill.bundles, earlier, later)
-  prove 0 <= till_subtotal(bill, later) <= till_subtotal(bill, earlier)
   prove till_subtotal(bill, later) + exact_faulty_value(bill, later)
     >= till_subtotal(bill, earlier) + exact_faulty_value(bill, earlier)
   offer_price_grows(offer, till_subtotal(bill, later), till_subtotal(bill, earlier))

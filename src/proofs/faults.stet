@@ -80,7 +80,6 @@ proof fn basket_keeps_its_share(
   none_is_cheaper(bill, offer, faults.later, faults.later.counts.size, found)
   faults_keep_the_offer_at_till(bill, offer, basket, found)
   till_subtotal_falls(bill, faults, basket, found)
-  offer_price_grows(offer, till_subtotal(bill, found), till_subtotal(bill, found))
   if earns_at_till(bill, offer, basket) {
     offer_is_shared(price, offer, till_subtotal(bill, found), subtotal, faulty)
   } else {

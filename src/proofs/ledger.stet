@@ -25,7 +25,7 @@ proof fn basket_gains_at_most_the_price(
     spec count = Count { gone: basket.of(line).gone - 1, faulty: basket.of(line).faulty - 1 }
     spec sound = Tally { counts: basket.counts.with_item_at(line, count) }
     prove covers(before, sound)
-    cost_is_the_cheapest_basket(bill, offer, before)
+    cost_is_the_cheapest_basket(bill, offer, before)  // She was paying no more than it costs.
     faults_keep_the_offer_at_till(bill, offer, sound, basket)
     one_fault_is_worth_its_price(bill, lines, line, sound, basket)
   }

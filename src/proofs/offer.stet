@@ -16,7 +16,6 @@ proof fn a_unit_at_most_doubles(lines: [Line]) {
   if lines.last() is some(line) {
     spec rest = lines[..lines.size - 1]
     a_unit_at_most_doubles(rest)
-    prove line.quantity + 1 <= 1 << line.quantity
   }
 }
 

@@ -29,8 +29,6 @@ proof fn list_value_falls(bill: Bill, lines: [Line], before: Tally, after: Tally
   prove every bundle in bill.bundles {
     kept_value(bundle.parts, before) - kept_value(bundle.parts, after)
       == value_among(bundle.parts, parcel, lines)
-  } by {
-    kept_value_falls(bundle.parts, lines, before, after, parcel)
   }
 
   each_counts_once(bill, lines, parcel)
