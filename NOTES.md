@@ -1,11 +1,10 @@
 # Notes
 
 ## Open questions about the spec
-- **May an agent still approve an older request that lacks an answer?** Exceptions on record keep their
-  rules, and that's read as including those that are still pending. So he may, and her giving the
-  missing answer later doesn't lapse it. He can decline it, and she then has to answer all three.
-- **May an open return that already holds a blank replacement be confirmed?** It may, and its packing
-  list shows the blank. She could be asked for the replacement again first.
+- **Should goods be refused when an agent finds a fault that nothing covers?** They are, with no
+  choices, as they would be had she declared it (rules 13 and 14). So under README.md's policy, which
+  has no rule for `wrong_item`, unwanted trousers that are found to be the wrong item go back to her.
+  The preview shows that, and he can record a note alone, which accepts them as she declared them.
 
 ## Rules that must always hold
 1. The shop never gives back more on an order, in refunds and credit together, than was paid for it.
@@ -24,6 +23,11 @@
     an unwanted one too.
 12. The approval of a new exception only ever covers the reason, condition and packaging that the agent
     was shown.
+13. An inspected return pays me just what it would have, had I declared the accepted goods as they were
+    found and sent nothing else.
+14. I'm never paid for a refused or missing unit, or given a remedy that neither my policy nor an
+    approval allows for what was found. Every rule about money holds for inspected returns too.
+15. Only staff record findings, in their own name, and what I said stays on record beside them.
 
 ## Other rules
 - Past that limit, a lost offer on the total is priced as if she'd put back the shortfall or the
@@ -64,8 +68,14 @@
   it arrive first. If they don't, each is priced as it arrives.
 - A window is in UTC days from delivery, includes its last day, and is judged on confirming. Goods
   may come back before their day of delivery too.
-- A confirmed return doesn't expire. The customer or an agent can cancel it until it's received, which
-  is also how an agent refuses goods that aren't as described.
+- A confirmed return doesn't expire. The customer or an agent can cancel it until it's received.
+- Every finding's item and quantity are checked before any is judged, and a refusal names the first
+  finding at fault. A `quantity` over 999 gets 400, as it does when a return is opened.
+- At an inspection, a request for an exception that was never decided counts for nothing. An approval
+  that her own answers had lapsed counts if the goods are found as it describes them, though it still
+  reads `lapsed`. Its `keeps_discount` goes only with its own remedy.
+- A new return of refused or missing units is judged on the day that it's confirmed, and has none of
+  the earlier return's exceptions.
 - An order keeps the policies and offers that it was loaded with, and can't be changed or removed. It
   has to earn every offer that it lists, and has one line for each product.
 - An exception is for one item and one remedy, and never names an amount. With `keeps_discount` the
@@ -75,6 +85,9 @@
 - An agent may approve his own request, as he does for a customer on the phone. Both are on record in
   his name.
 - An older exception may be on record without a condition or packaging. Giving that answer later
-  doesn't lapse it.
+  doesn't lapse it, and nor does a finding that gives it. If it's still pending, an agent may approve
+  it. If he declines it, she has to answer all three to ask again.
+- An open return that already holds a blank replacement may be confirmed, and its packing list shows
+  the blank.
 - An order has up to 100 lines, of 999 units at 1,000,000.00, and 250 returns, counting canceled
   ones. A return has up to 200 items and 200 exceptions, a bundle 20 members, and a policy 50 rules.
