@@ -13,7 +13,7 @@ pub data Facts {
 pub Facts is Json
 
 pub type Topic = reason | condition | packaging
-pub type Finding = ask(Topic) | offer(List<Remedy>)
+pub type Assessment = ask(Topic) | offer(List<Remedy>)
 
 pub fn Facts.unanswered(self) -> List<Topic> {
   var topics = List<Topic>()
@@ -30,7 +30,7 @@ pub spec fn could_be(facts: Facts, case: Case) -> Bool {
     and (facts.packaging is none or facts.packaging == case.packaging)
 }
 
-pub fn assess(terms: Policy, facts: Facts, age: Int) -> Finding {
+pub fn assess(terms: Policy, facts: Facts, age: Int) -> Assessment {
   // The offer is exactly what the policy allows, however she'd have answered the skipped questions.
   claim if result is :offer(remedies) {
     facts.reason is not none and every case: Case {

@@ -2,7 +2,7 @@
 import error
 import json { Json }
 import ./exception { Decision, Exception, Plea, approves, has_lapsed }
-import ./interview { Facts, Topic, assess, could_be }
+import ./interview { Assessment, Facts, Topic, assess, could_be }
 import ./names { Title }
 import ./policy { Case, Condition, Packaging, Policy, Reason, Remedy, permits }
 import ./tally { Quantity }
@@ -52,27 +52,42 @@ pub fn Item.step(self, terms: Policy, age: Int) -> Step {
     result is :ready(_) or (result is :name_replacement and @replacement is none)
   }
 
-  allowed = match assess(terms, @facts, age) {
+  offered = match @assessed(terms, age) {
     :ask(topic) => return :ask(topic)
     :offer(remedies) => remedies
   }
 
-  offered = Remedy.all.filter(each => allowed.has(each) or @is_granted(each))
   remedy = offered.first_where(each => @remedy == each) else {
     if @awaits_agent() { return :await_agent }
     return if offered.is_empty() { :refused } else { :choose(offered) }
   }
 
   if remedy is :exchange and @replacement is none { return :name_replacement }
+  :ready(@packed())
+}
+
+// The policy's next question, or else its remedies and those that an agent has approved.
+pub fn Item.assessed(self, terms: Policy, age: Int) -> Assessment {
+  match assess(terms, @facts, age) {
+    :ask(topic) => :ask(topic)
+    :offer(allowed) => :offer(Remedy.all.filter(each => allowed.has(each) or @is_granted(each)))
+  }
+}
+
+// This doesn't judge the item, so it's only for one whose remedy was found to be allowed.
+pub fn Item.packed(self) -> Packed {
+  claim is_packed_as(self, result)
+
+  remedy = @remedy else panic("nothing is packed without a remedy")
   reason = @facts.reason else panic("nothing is offered without a reason")
-  :ready(Packed {
+  Packed {
     line: @line,
     quantity: @quantity,
     remedy,
     replacement: if remedy is :exchange { @replacement } else { none },
     has_packaging: @facts.packaging is some(:sealed | :opened),
     keeps_discount: reason.is_fault or @is_granted_discount(remedy),
-  })
+  }
 }
 
 // Her remedy comes from an agent, or else from the policy, however she'd have answered the

@@ -175,21 +175,36 @@ pub fn Order.release(edit self, return_id: Str) -> Shipment {
   @in_transit.remove(@place_in_transit(return_id))
 }
 
-// Records what's owed for a return that has arrived.
-pub fn Order.receive(edit self, return_id: Str) -> Statement {
-  claim receives(old self, self, return_id, result)
+// Records what's owed for the accepted part of a return that has arrived, and frees the rest.
+pub fn Order.receive(edit self, return_id: Str, accepted: [Packed]) -> Statement {
+  claim receives(old self, self, return_id, accepted, result)
 
   shipment = @release(return_id)
-  proof goods_are_packed(shipment.items)
-  settle_and_explain(edit @ledger, @sale.lines, parcel_of(shipment.items))
+  if any line in 0..@sale.lines.size { units_of(accepted, line) > units_of(shipment.items, line) } {
+    panic("no more is accepted than was sent")
+  }
+
+  proof goods_are_packed(accepted)
+  settle_and_explain(edit @ledger, @sale.lines, parcel_of(accepted))
 }
 
-// That one shipment is no longer in transit, and the statement is what its items were settled for.
-pub spec fn receives(before: Order, after: Order, return_id: Str, statement: Statement) -> Bool {
+fn units_of(items: [Packed], line: Int) -> Int {
+  claim result == units_packed(items, line)
+
+  items.sum(item => if item.line == line { item.quantity } else { 0 })
+}
+
+// That one shipment is no longer in transit, and the statement is what `items` were settled for.
+pub spec fn receives(
+  before: Order,
+  after: Order,
+  return_id: Str,
+  items: [Packed],
+  statement: Statement,
+) -> Bool {
   opaque
 
   at = before.in_transit.find_where(shipment => shipment.return_id == return_id) else return false
-  items = before.in_transit[at].items
   after.sale == before.sale
     and identical(after.policies, before.policies)
     and after.in_transit == before.in_transit.without(at)
@@ -201,6 +216,16 @@ pub spec fn receives(before: Order, after: Order, return_id: Str, statement: Sta
 pub fn Order.place_in_transit(self, return_id: Str) -> Size {
   @in_transit.find_where(shipment => shipment.return_id == return_id)
     else panic("a confirmed return is in transit")
+}
+
+pub fn Order.shipped(self, return_id: Str) -> List<Packed> {
+  claim @shipment_of(return_id) is some(shipment) and result == shipment.items
+
+  @in_transit[@place_in_transit(return_id)].items
+}
+
+pub spec fn Order.shipment_of(self, return_id: Str) -> Shipment? {
+  @in_transit.get(try @in_transit.find_where(shipment => shipment.return_id == return_id))
 }
 
 // What these items will come to, if the first `ahead` shipments arrive before them. Nothing is owed

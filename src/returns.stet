@@ -193,11 +193,12 @@ pub fn Return.receive(edit self, id: Str, edit order: Order, by: Str, now: Momen
   claim if succeeds {
     @status is :received
       and @settlement is some(statement)
-      and receives(old order, order, id, statement)
+      and (old order).shipment_of(id) is some(sent)
+      and receives(old order, order, id, sent.items, statement)
   }
 
   if @status is not :confirmed { fail @wrong_status() }
-  @settlement = order.receive(id)
+  @settlement = order.receive(id, order.shipped(id))
   @move_to(:received, by, now)
 }
 

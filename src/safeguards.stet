@@ -89,7 +89,8 @@ pub spec fn moves_on(
       and earlier.status is :confirmed
       and now.items == earlier.items
       and now.settlement is some(statement)
-      and receives(order_was, order, id, statement)
+      and order_was.shipment_of(id) is some(sent)
+      and receives(order_was, order, id, sent.items, statement)
   }
 }
 
