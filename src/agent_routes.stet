@@ -5,17 +5,22 @@ import server/verbs { Verbs }
 import ./access { Agent }
 import ./customer_routes { change_return }
 import ./exception { Decision, Note }
+import ./finding { Finding }
 import ./names { Id }
 import ./returns { Queue }
 import ./state { database }
 
 pub fn add_routes(edit router: http.Router<Text>) {
   router.read("GET /returns", list_queue)
-  router.write("POST /orders/:order_id/returns/:id/receive", receive)
   router.write(
     "POST /orders/:order_id/returns/:id/items/:item/exceptions/:exception/decision",
     decide,
   )
+
+  // The most findings, with every character of their texts escaped, come to about 900 KB.
+  router.with(http.Options { max_body: 1 << 20 }, group => {
+    group.write("POST /orders/:order_id/returns/:id/receive", receive)
+  })
 }
 
 type PageSize = Int where 1 <= it <= 200
@@ -41,9 +46,25 @@ fn list_queue(agent: Agent, request: Request, listing: Listing) -> QueuePage {
   })
 }
 
-fn receive(agent: Agent, request: Request, order_id: Id, id: Str) -> Response {
+type Findings = List<Finding> where it.size <= 200
+data Receipt is Json { findings: Findings = [] }
+
+// The body is optional.
+fn findings_in(body: http.Body, receipt: http.Later<Receipt>) -> List<Finding> {
+  if body.bytes.is_empty() { [] } else { receipt.read().findings }
+}
+
+fn receive(
+  agent: Agent,
+  request: Request,
+  order_id: Id,
+  id: Str,
+  body: http.Body,
+  receipt: http.Later<Receipt>,
+) -> Response {
+  findings = findings_in(body, receipt)
   change_return(agent.caller, request, order_id, id, (key, edit returning, edit order, tx) => {
-    returning.receive(key, edit order, tx.user_id, tx.now)
+    returning.receive(key, edit order, tx.user_id, tx.now, findings)
   })
 }
 

@@ -9,9 +9,9 @@ import server/two_worlds
 import ./samples { Sample }
 import ./tally { Goods }
 import ./scenes {
-  Visit, agent, answered, clothes_policy, confirmed, customer, faulty, unwanted, key_holder,
-  load_offer, load_terms, open_return, sale, sale_of, sale_with_spend_offer, shop, staff_settings,
-  standard_policy, suit_offer,
+  Visit, agent, answered, clothes_policy, confirmed, customer, faulty, findings_of, unwanted,
+  key_holder, load_offer, load_terms, open_return, sale, sale_of, sale_with_spend_offer, shop,
+  staff_settings, standard_policy, suit_offer,
 }
 
 with scenarios
@@ -637,6 +637,209 @@ test "of two decisions at once, one stands" {
     expect statuses.sorted() == [200, 409]
     expected = if statuses[0] == 200 { "approved" } else { "declined" }
     expect visit.show().text_at("exceptions.0.status") == expected
+  })
+}
+
+// A customer who bought just the suit, under the clothes policy with credit for used goods.
+fn suit_buyer(name: Str) -> TestClient {
+  load_policy_for_used_goods()
+  customer(name, sale_of([("jacket", 6000, 1), ("trousers", 4000, 1)], ["suit"], 8000))
+}
+
+fn load_policy_for_used_goods() {
+  rule = """
+    \{"reasons": ["poor_fit", "changed_mind"], "within_days": 30, "conditions": ["used"],
+      "remedies": ["credit"]}
+    """
+
+  expect shop().put("/policies/standard", "{clothes_policy.trim_suffix("]}")}, {rule}]}").status()
+    == 200
+}
+
+const unused = `{"reason": "changed_mind", "condition": "unused", "remedy": "refund"}`
+const found_missing = `"item": 0, "is_missing": true`
+const found_unwanted = `"item": 0, "reason": "changed_mind", "condition": "unused"`
+const found_damaged = `"item": 0, "reason": "changed_mind", "condition": "damaged"`
+
+// Each finding's outcome, with a refusal's choices.
+fn outcomes(reply: Reply) -> Text {
+  List
+    .filled_by(reply.int_at("inspection.findings.size"), at => {
+      outcome = reply.text_at("inspection.findings.{at}.outcome")
+      if outcome == "refused" {
+        "refused {reply.json_at("inspection.findings.{at}.choices")}"
+      } else {
+        outcome
+      }
+    })
+    .join(", ")
+}
+
+fn declared(reply: Reply) -> Int { reply.int_at("inspection.declared_cents") }
+
+test "a missing jacket counts as kept, and is free for another return" {
+  with_server(() => {
+    ann = suit_buyer("ann")
+    done = confirmed(ann, ["jacket", "trousers"], unused).inspect([found_missing])
+    expect (outcomes(done), refund(done), declared(done)) == ("missing", 2000, 8000)
+    expect not done.json_at("amount").contains("jacket")
+    expect refund(send_back(ann, ["jacket"], unused)) == 6000
+  })
+}
+
+test "a quote follows from what was accepted of the return ahead of it" {
+  with_server(() => {
+    ann = suit_buyer("ann")
+    (first, second) = (confirmed(ann, ["trousers"], unused), confirmed(ann, ["jacket"], unused))
+    expect (refund(first.show()), refund(second.show())) == (2000, 6000)
+
+    done = first.inspect([found_missing])
+    expect done.text_at("status") == "received" and refund(done) == 0
+    expect refund(second.show()) == 4000 and refund(second.receive()) == 4000
+  })
+}
+
+// Five faulty pairs, of six that were bought at 5.00 on three for two.
+fn socks_return() -> Visit {
+  load_policy_for_used_goods()
+  ann = customer("ann", sale_of([("socks", 500, 6)], ["socks"], 2000))
+  visit = open_return(ann, `[{"sku": "socks", "quantity": 5}]`)
+  _ = visit.answer(0, faulty)
+  expect visit.post("confirm").status() == 200
+  visit
+}
+
+test "an item may have several findings, and its other units are accepted as declared" {
+  with_server(() => {
+    visit = socks_return()
+    done = visit.inspect([found_missing, found_unwanted, found_damaged])
+    expect outcomes(done) == "missing, accepted, refused []"
+    expect refund_and_kept(done) == (1000, 1000) and declared(done) == 1667
+    expect visit.client.get("/orders/ann").int_at("lines.0.returned") == 3
+    expect visit.show().body == done.body
+    expect done.text_at("inspection.by") == "agent:agent"
+    expect done.text_at("inspection.at") == done.text_at("history.2.at")
+    expect done.json_at("inspection.findings.1")
+      == `{"item":0,"quantity":1,"note":"Seen","is_missing":false,"reason":"changed_mind",`
+        + `"condition":"unused","outcome":"accepted",`
+        + `"text":"1 × socks: found not faulty (a change of mind) and unused. Accepted for a refund."}`
+  })
+}
+
+test "findings that don't fit the return are refused, and change nothing" {
+  with_server(() => {
+    visit = socks_return()
+    was = visit.show()
+    for (body, expected) in [
+      (findings_of([`"item": 0, "quantity": 5`, found_missing]), "409 too_many"),
+      (findings_of([found_missing, `"item": 1`]), "422 unknown_item"),
+      (findings_of([`"item": -1`]), "422 unknown_item"),
+      (findings_of([found_missing, `"item": 0, "remedy": "credit"`]), "409 not_offered"),
+      (findings_of([found_missing]).replace("Seen", " "), "400"),
+      (findings_of([found_missing + `, "reason": "faulty"`]), "400"),
+      (findings_of([found_missing + `, "replacement": "Blue"`]), "400"),
+      (findings_of([`"item": 0, "replacement": " "`]), "400"),
+      (findings_of([`"item": 0, "quantity": 0`]), "400"),
+      (findings_of(List.filled(201, found_missing)), "400"),
+    ] {
+      expect refusal(agent().post("{visit.path}/receive", body)).starts_with(expected)
+      expect visit.show().body == was.body
+    }
+  })
+}
+
+test "a dropped item takes no finding, and the others keep their numbers" {
+  with_server(() => {
+    visit = answered(suit_buyer("ann"), ["jacket", "trousers"], faulty)
+    _ = visit.client.delete("{visit.path}/items/0")
+    _ = visit.post("confirm")
+    expect refusal(visit.inspect([found_unwanted])) == "422 unknown_item"
+    expect refund(visit.inspect([found_unwanted.replace("0", "1")])) == 2000
+  })
+}
+
+test "a body with no findings leaves no inspection" {
+  with_server(() => {
+    visit = confirmed(suit_buyer("ann"), ["trousers"], faulty)
+    done = agent().post("{visit.path}/receive", each("", `{}`, `{"findings": []}`))
+    expect refund(done) == 3200 and not done.contains("inspection")
+  })
+}
+
+test "goods that turn out to be faulty get another remedy, and aren't refused" {
+  with_server(() => {
+    visit = confirmed(suit_buyer("ann"), ["trousers"], unused.replace("refund", "credit"))
+    expect visit.show().int_at("amount.credit_cents") == 2000
+
+    found_faulty = `"item": 0, "reason": "faulty"`
+    for (more, needed) in [
+      ("", "a remedy: repair or exchange or refund"),
+      (`, "remedy": "exchange"`, "the replacement"),
+    ] {
+      reply = visit.inspect([found_faulty + more])
+      expect refusal(reply) == "409 answer_needed"
+      expect reply.text_at("message") == "findings[0] needs {needed}"
+    }
+
+    expect refund(visit.inspect([found_faulty + `, "remedy": "refund"`])) == 3200
+  })
+}
+
+test "an exchange that has sold out becomes a refund" {
+  with_server(() => {
+    swap = `{"reason": "faulty", "remedy": "exchange", "replacement": "Size L"}`
+    done =
+      confirmed(suit_buyer("ann"), ["trousers"], swap).inspect([`"item": 0, "remedy": "refund"`])
+    expect (refund(done), declared(done)) == (3200, 0)
+    expect done.text_at("items.0.remedy") == "exchange"
+  })
+}
+
+// Has the first item's refund approved by exception, and confirms the return.
+fn confirm_by_exception(visit: Visit, asked: Str) -> Reply {
+  _ = visit.plead(0, asked)
+  _ = visit.decide(agent(), 0, true)
+  _ = visit.answer(0, `{"remedy": "refund"}`)
+  visit.post("confirm")
+}
+
+test "an approval counts at an inspection, unless what's found would have lapsed it" {
+  (finding, outcome, cents) = each(
+    (`"item": 0, "condition": "damaged"`, "refused []", 0),
+    (`"item": 0, "condition": "unused"`, "accepted", 9000),
+    (`"item": 0`, "accepted", 9000),
+  )
+
+  with_server(() => {
+    visit = coat_return(
+      days: 40,
+      `{"reason": "changed_mind", "condition": "unused", "packaging": "opened"}`,
+    )
+    _ = confirm_by_exception(visit, late_plea)
+    done = visit.inspect([finding])
+    expect outcomes(done) == outcome and refund(done) == cents
+    expect done.text_at("exceptions.0.status") == "approved"
+  })
+}
+
+test "goods that no longer fit their approval go by the policy, without its discount" {
+  with_server(() => {
+    visit = answered(suit_buyer("ann"), ["trousers"], unwanted.replace("changed_mind", "poor_fit"))
+    expect refund(confirm_by_exception(visit, plea)) == 3200
+    done = visit.inspect([`"item": 0, "packaging": "opened"`])
+    expect outcomes(done) == "accepted" and refund(done) == 2000
+  })
+}
+
+test "findings are judged as of the day that she confirmed" {
+  (days, outcome, cents) = each((30, "accepted", 2000), (31, "refused []", 0))
+  with_server(() => {
+    visit = answered(suit_buyer("ann"), ["trousers"], faulty)
+    wait(day * days)
+    _ = visit.post("confirm")
+    wait(day * (35 - days))
+    done = visit.inspect([found_unwanted])
+    expect outcomes(done) == outcome and refund(done) == cents
   })
 }
 

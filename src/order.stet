@@ -228,6 +228,12 @@ pub spec fn Order.shipment_of(self, return_id: Str) -> Shipment? {
   @in_transit.get(try @in_transit.find_where(shipment => shipment.return_id == return_id))
 }
 
+// What these items would give if they were received now, in credit and refund together.
+pub fn Order.due_for(self, items: [Packed]) -> Cents {
+  var ledger = copy @ledger
+  ledger.settle(parcel_of(items)).total()
+}
+
 // What these items will come to, if the first `ahead` shipments arrive before them. Nothing is owed
 // until they arrive, so a return that's never sent can't raise what another one pays.
 pub fn Order.quote(self, items: [Packed], ahead: Size) -> Statement {

@@ -1,6 +1,9 @@
 // A return as callers see it.
+import format { Flat }
 import json { Json }
 import ./exception { Decision, Plea, approves }
+import ./finding { Finding }
+import ./inspection { Inspection }
 import ./interview { Facts }
 import ./item { Packed }
 import ./order { Order }
@@ -38,6 +41,9 @@ data ExceptionView {
 data PackingLine { sku: Text, quantity: Int, remedy: Remedy, text: Text }
 data PackingList { reference: Text, lines: List<PackingLine> }
 
+data FindingView { given: Flat<Finding>, outcome: Text, text: Text, choices: List<Remedy>? }
+pub data InspectionView { by: Text, at: Moment, declared_cents: Int, findings: List<FindingView> }
+
 pub data ReturnView {
   id: Text,
   status: Status,
@@ -46,6 +52,7 @@ pub data ReturnView {
   exceptions: List<ExceptionView>,
   packing_list: PackingList?,
   amount: Statement?,
+  inspection: InspectionView?,
   history: List<Event>,
 }
 
@@ -82,6 +89,7 @@ pub fn view_return(id: Str, returning: Return, order: Order, now: Moment) -> Ret
     exceptions: view_exceptions(returning, order),
     packing_list,
     amount,
+    inspection: returning.inspection.map(view_inspection),
     history: returning.history,
   }
 }
@@ -140,6 +148,22 @@ spec fn stands(view: ExceptionView, returning: Return) -> Bool {
   returning.items.get(view.item) is some(item)
     and item.exceptions.get(view.exception) is some(exception)
     and approves(exception, view.asked_for.remedy, item.facts)
+}
+
+pub fn view_inspection(inspection: Inspection) -> InspectionView {
+  findings = inspection.verdicts.map(verdict => FindingView {
+    given: Flat(verdict.finding),
+    outcome: verdict.outcome.name,
+    text: verdict.text,
+    choices: if verdict.outcome is :refused(choices) { choices } else { none },
+  })
+
+  InspectionView {
+    by: inspection.by,
+    at: inspection.at,
+    declared_cents: inspection.declared_cents,
+    findings,
+  }
 }
 
 fn packing_line(item: Packed, order: Order) -> PackingLine {

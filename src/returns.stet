@@ -2,6 +2,8 @@
 import error
 import json { Json }
 import ./exception { Decision, Exception, Plea }
+import ./finding { Finding }
+import ./inspection { Inspection, accepted_goods, judge_all }
 import ./item { Answers, Item, Packed, Step, is_allowed, is_packed_as, units_packed }
 import ./names { Id }
 import ./order { Order, Shipment, receives }
@@ -20,7 +22,8 @@ pub data Return {
   status: Status,
   items: List<Item>,
   history: List<Event>,
-  settlement: Statement? = none,  // what the shop owes, once the return is received
+  settlement: Statement? = none,   // what the shop owes, once the return is received
+  inspection: Inspection? = none,  // if it was received with findings
 }
 
 pub data Wanted { sku: Id, quantity: Quantity = 1 }
@@ -188,9 +191,16 @@ pub fn Return.confirm(edit self, id: Str, edit order: Order, by: Str, now: Momen
   @move_to(:confirmed, by, now)
 }
 
-pub fn Return.receive(edit self, id: Str, edit order: Order, by: Str, now: Moment) {
-  claim succeeds == (old @status is :confirmed)
-  claim if succeeds {
+pub fn Return.receive(
+  edit self,
+  id: Str,
+  edit order: Order,
+  by: Str,
+  now: Moment,
+  findings: [Finding] = [],
+) {
+  claim if findings.is_empty() { succeeds == (old @status is :confirmed) }
+  claim if succeeds and findings.is_empty() {
     @status is :received
       and @settlement is some(statement)
       and (old order).shipment_of(id) is some(sent)
@@ -198,7 +208,16 @@ pub fn Return.receive(edit self, id: Str, edit order: Order, by: Str, now: Momen
   }
 
   if @status is not :confirmed { fail @wrong_status() }
-  @settlement = order.receive(id, order.shipped(id))
+  declared = order.shipped(id)
+  if findings.is_empty() {
+    @settlement = order.receive(id, declared)
+  } else {
+    verdicts = judge_all(findings, @items, order, order.age(@since()))
+    declared_cents = order.due_for(declared)
+    @settlement = order.receive(id, accepted_goods(@items, verdicts))
+    @inspection = Inspection { by, at: now, declared_cents, verdicts }
+  }
+
   @move_to(:received, by, now)
 }
 

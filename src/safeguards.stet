@@ -1,10 +1,12 @@
 // What no change may do to an order or a return, whichever route makes it. `State.rules` applies
 // these. They read only what's stored, and those that run call none of the code that makes changes.
 import ./exception { Exception }
+import ./inspection { Verdict }
 import ./interview { Facts }
 import ./item { Item, is_priced_as_faulty }
 import ./ledger { follows_the_price, is_balanced, spares_her_discounts }
 import ./order { Order, Sale, Shipment, receives }
+import ./policy { Remedy }
 import ./returns { Return, ships }
 import ./tally { Tally }
 
@@ -31,10 +33,30 @@ pub fn Counted.new(order: Order) -> Counted {
 pub fn Counted.add(edit self, returning: Return) {
   if returning.status is not :received { return }
   for item in returning.items {
-    if item.is_dropped or item.remedy is not some(:credit | :refund) { continue }
-    @gone[item.line] += item.quantity
-    if counts_as_faulty(item) { @faulty[item.line] += item.quantity }
+    if not item.is_dropped { @add_units(item.quantity, item, item.facts, item.remedy) }
   }
+
+  // A finding's units don't count as she declared them, and count as found only if they're
+  // accepted.
+  inspection = returning.inspection else return
+  for Verdict { finding, outcome, .. } in inspection.verdicts {
+    item = returning.items[finding.item]
+    @add_units(-finding.quantity, item, item.facts, item.remedy)
+    if outcome is :accepted {
+      @add_units(
+        finding.quantity,
+        item,
+        finding.corrected(item.facts),
+        finding.remedy else item.remedy,
+      )
+    }
+  }
+}
+
+fn Counted.add_units(edit self, units: Int, item: Item, facts: Facts, remedy: Remedy?) {
+  if remedy is not some(:credit | :refund) { return }
+  @gone[item.line] += units
+  if counts_as_faulty(item, facts, remedy) { @faulty[item.line] += units }
 }
 
 pub fn Counted.matches(self, returned: Tally) -> Bool {
@@ -43,13 +65,11 @@ pub fn Counted.matches(self, returned: Tally) -> Bool {
   }
 }
 
-fn counts_as_faulty(item: Item) -> Bool {
-  claim result == is_priced_as_faulty(item)
+fn counts_as_faulty(item: Item, facts: Facts, remedy: Remedy?) -> Bool {
+  claim result == is_priced_as_faulty(Item { ..item, facts, remedy })
 
-  item.facts.reason?.is_fault == true or item.exceptions.any(exception => {
-    exception.plea.keeps_discount
-      and item.remedy is some(remedy)
-      and exception.grants(remedy, item.facts)
+  facts.reason?.is_fault == true or item.exceptions.any(exception => {
+    exception.plea.keeps_discount and remedy is some(chosen) and exception.grants(chosen, facts)
   })
 }
 

@@ -110,6 +110,16 @@ pub fn confirmed(client: TestClient, skus: [Str], answers: Str) -> Visit {
 
 pub fn Visit.receive(self) -> Reply { agent().post("{@path}/receive", "") }
 
+// A body with these findings. Each is given as its fields, and gets a note.
+pub fn findings_of(findings: [Str]) -> Text {
+  noted = findings.map(fields => "\{\"note\": \"Seen\", {fields}}")
+  "\{\"findings\": [{noted.join(",")}]}"
+}
+
+pub fn Visit.inspect(self, findings: [Str]) -> Reply {
+  agent().post("{@path}/receive", findings_of(findings))
+}
+
 pub fn Visit.plead(self, item: Int, plea: Str) -> Reply {
   @client.post("{@path}/items/{item}/exceptions", plea)
 }
