@@ -7,8 +7,10 @@ import ./customer_routes { change_return }
 import ./exception { Decision, Note }
 import ./finding { Finding }
 import ./names { Id }
+import ./return_view { InspectionView, view_inspection }
 import ./returns { Queue }
 import ./state { database }
+import ./statement { Statement }
 
 pub fn add_routes(edit router: http.Router<Text>) {
   router.read("GET /returns", list_queue)
@@ -20,6 +22,7 @@ pub fn add_routes(edit router: http.Router<Text>) {
   // The most findings, with every character of their texts escaped, come to about 900 KB.
   router.with(http.Options { max_body: 1 << 20 }, group => {
     group.write("POST /orders/:order_id/returns/:id/receive", receive)
+    group.read("POST /orders/:order_id/returns/:id/receive/preview", preview)
   })
 }
 
@@ -65,6 +68,26 @@ fn receive(
   findings = findings_in(body, receipt)
   change_return(agent.caller, request, order_id, id, (key, edit returning, edit order, tx) => {
     returning.receive(key, edit order, tx.user_id, tx.now, findings)
+  })
+}
+
+data Preview is Json { amount: Statement?, inspection: InspectionView? }
+
+// Receives copies of the rows, so it can't differ from receiving them.
+fn preview(
+  agent: Agent,
+  request: Request,
+  order_id: Id,
+  id: Str,
+  body: http.Body,
+  receipt: http.Later<Receipt>,
+) -> Preview {
+  (findings, now) = (findings_in(body, receipt), Clock.now())
+  database.read(request, state => {
+    viewer = access.viewer_for(agent.caller, order_id)
+    var order = viewer.order(state), returning = viewer.find_return(state, id)
+    returning.receive(id, edit order, agent.caller.id, now, findings)
+    Preview { amount: returning.settlement, inspection: returning.inspection.map(view_inspection) }
   })
 }
 

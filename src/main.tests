@@ -675,6 +675,9 @@ fn outcomes(reply: Reply) -> Text {
     .join(", ")
 }
 
+// The credit, and the refund.
+fn payout(reply: Reply) -> (Int, Int) { (reply.int_at("amount.credit_cents"), refund(reply)) }
+
 fn declared(reply: Reply) -> Int { reply.int_at("inspection.declared_cents") }
 
 test "a missing jacket counts as kept, and is free for another return" {
@@ -742,7 +745,10 @@ test "findings that don't fit the return are refused, and change nothing" {
       (findings_of([`"item": 0, "quantity": 0`]), "400"),
       (findings_of(List.filled(201, found_missing)), "400"),
     ] {
-      expect refusal(agent().post("{visit.path}/receive", body)).starts_with(expected)
+      reply = agent().post("{visit.path}/receive", body)
+      expect refusal(reply).starts_with(expected)
+      previewed = agent().post("{visit.path}/receive/preview", body)
+      expect previewed.status() == reply.status() and previewed.body == reply.body
       expect visit.show().body == was.body
     }
   })
@@ -843,6 +849,63 @@ test "findings are judged as of the day that she confirmed" {
   })
 }
 
+test "a preview shows what receiving would give, and changes nothing" {
+  with_server(() => {
+    visit = confirmed(suit_buyer("ann"), ["trousers"], faulty)
+    was = visit.show()
+    expect refund(was) == 3200 and not was.contains("inspection")
+    expect agent().post("{visit.path}/receive/preview", "").body
+      == "\{\"amount\":{was.json_at("amount")}}"
+
+    partial = visit.preview([`"item": 0, "reason": "changed_mind"`])
+    expect refusal(partial) == "409 answer_needed" and partial.contains("the condition")
+
+    previewed = visit.preview([found_unwanted])
+    expect (outcomes(previewed), refund(previewed), declared(previewed)) == ("accepted", 2000, 3200)
+    for step in ["receive", "receive/preview"] {
+      expect visit.client.post("{visit.path}/{step}", findings_of([found_unwanted])).status() == 403
+    }
+
+    expect visit.show().body == was.body
+
+    done = visit.inspect([found_unwanted])
+    for part in ["amount", "inspection.by", "inspection.declared_cents", "inspection.findings"] {
+      expect done.json_at(part) == previewed.json_at(part)
+    }
+
+    expect done.json_at("items") == was.json_at("items")
+    expect refusal(visit.preview([found_unwanted])) == "409 wrong_status"
+    expect refusal(visit.inspect([found_unwanted])) == "409 wrong_status"
+  })
+}
+
+test "a preview shows the remedies that he could offer her for worn goods" {
+  with_server(() => {
+    visit = confirmed(suit_buyer("ann"), ["trousers"], faulty)
+    found_used = found_unwanted.replace("unused", "used")
+    previewed = visit.preview([found_used])
+    expect outcomes(previewed) == `refused ["credit"]` and payout(previewed) == (0, 0)
+    expect refusal(visit.inspect([found_used + `, "remedy": "refund"`])) == "409 not_offered"
+    expect payout(visit.inspect([found_used + `, "remedy": "credit"`])) == (2000, 0)
+
+    bo = suit_buyer("bo")
+    done = confirmed(bo, ["trousers"], faulty).inspect([found_damaged])
+    expect outcomes(done) == "refused []" and payout(done) == (0, 0)
+    expect done.text_at("status") == "received"
+    expect bo.get("/orders/bo").int_at("lines.1.returned") == 0
+  })
+}
+
+test "what she declared is priced as the parcel arrives, and not as it was quoted" {
+  with_server(() => {
+    ann = suit_buyer("ann")
+    _ = confirmed(ann, ["trousers"], unused)
+    second = confirmed(ann, ["jacket"], unused)
+    expect refund(second.show()) == 6000 and refund(second.preview([])) == 4000
+    expect declared(second.inspect([found_missing])) == 4000
+  })
+}
+
 fn queued(queue: Str) -> Int { agent().get("/returns?queue={queue}").int_at("returns.size") }
 
 test "a return moves through the staff's queues" {
@@ -880,6 +943,10 @@ test "a queue comes in pages, oldest first" {
 fn set_up_customer(name: Str) -> Customer {
   holder = customer(name, sale.replace("Socks", "Socks for {name}"))
   _ = confirmed(holder, ["socks"], faulty).receive()
+  inspected = confirmed(holder, ["socks", "socks"], faulty)
+  findings = [found_missing, `"item": 1, "remedy": "exchange", "replacement": "Blue"`]
+  _ = inspected.preview(findings)
+  _ = inspected.inspect(findings)
   _ = confirmed(holder, ["socks"], unwanted)
   _ = answered(holder, ["socks"], unwanted).post("cancel")
   _ = answered(holder, ["socks"], unwanted)
@@ -899,6 +966,7 @@ fn set_up_customer(name: Str) -> Customer {
       "/orders/:order_id/key",
       "/returns",
       "/orders/:order_id/returns/:id/receive",
+      "/orders/:order_id/returns/:id/receive/preview",
       "/orders/:order_id/returns/:id/items/:item/exceptions/:exception/decision",
     ],
   }
@@ -932,7 +1000,7 @@ test "nobody else can tell that she has an order, or what she has said about it"
         _ = visit.plead(0, plea)
         _ = visit.decide(client, 0, true)
         _ = client.delete("{visit.path}/items/0")
-        for step in ["confirm", "receive", "cancel"] { _ = visit.post(step) }
+        for step in ["confirm", "receive/preview", "receive", "cancel"] { _ = visit.post(step) }
       }
     }
   }, except: item_routes)

@@ -43,6 +43,7 @@ data PackingList { reference: Text, lines: List<PackingLine> }
 
 data FindingView { given: Flat<Finding>, outcome: Text, text: Text, choices: List<Remedy>? }
 pub data InspectionView { by: Text, at: Moment, declared_cents: Int, findings: List<FindingView> }
+pub InspectionView is Json
 
 pub data ReturnView {
   id: Text,

@@ -120,6 +120,10 @@ pub fn Visit.inspect(self, findings: [Str]) -> Reply {
   agent().post("{@path}/receive", findings_of(findings))
 }
 
+pub fn Visit.preview(self, findings: [Str]) -> Reply {
+  agent().post("{@path}/receive/preview", findings_of(findings))
+}
+
 pub fn Visit.plead(self, item: Int, plea: Str) -> Reply {
   @client.post("{@path}/items/{item}/exceptions", plea)
 }
