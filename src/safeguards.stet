@@ -154,3 +154,18 @@ pub fn shows_the_whole_picture(was: read Return?, now: Return) -> Bool {
     }
   }
 }
+
+// An inspection is only added as its return is received, and leaves her items as they were.
+// `inspector` is who may make one in this change.
+pub fn inspects_on_the_record(
+  was: read Return?,
+  now: Return,
+  inspector: Text?,
+  at: Moment,
+) -> Bool {
+  earlier = was else return now.inspection is none
+  if now.inspection == earlier.inspection { return true }
+  now.status is :received
+    and now.items == earlier.items
+    and (now.inspection is not some(made) or (made.by == inspector and made.at == at))
+}

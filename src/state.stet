@@ -9,8 +9,8 @@ import ./order { Order }
 import ./policy { Policy }
 import ./returns { Return }
 import ./safeguards {
-  Counted, given_back, has_same_terms, is_closed, is_priced_right, is_within_quantities,
-  keeps_the_record, moves_on, paid_out, shows_the_whole_picture,
+  Counted, given_back, has_same_terms, inspects_on_the_record, is_closed, is_priced_right,
+  is_within_quantities, keeps_the_record, moves_on, paid_out, shows_the_whole_picture,
 }
 
 // The hash of the key that lets an order's customer in.
@@ -167,6 +167,17 @@ pub State is saved_state.Stored {
     })
 
     tx.guard_rule("a new exception has all three of its item's answers", fully_answered)
+
+    inspected_by_staff = returns.all_changes(before.returns, ((id, _), was, now) => {
+      now?.read(read_as(id)) is some(returning)
+        and inspects_on_the_record(was?.read(read_as(id)), returning, decider, tx.now)
+    })
+
+    kept_inspected_by_staff = tx.keeps_rule(
+      "staff record findings in their own name, beside her answers",
+      inspected_by_staff,
+    )
+    proved require kept_inspected_by_staff
 
     // These are only proved, since checking them would price the order again.
     if not tx.skips_proof {

@@ -2,6 +2,7 @@
 // would notice if a rule were weakened.
 import json
 import ./exception { Decision, Plea }
+import ./finding { Finding }
 import ./item { Answers }
 import ./offer { SpendDeal }
 import ./order { Sale }
@@ -41,6 +42,13 @@ fn Rows.confirmed(take self) -> Rows {
 
 fn Rows.received(take self) -> Rows {
   @returning.receive("r", edit @order, "agent:al", at)
+  self
+}
+
+// Her faulty pair is found to be unwanted.
+fn Rows.inspected(take self, by: Str = "agent:al", now: Moment = at) -> Rows {
+  finding = Finding { item: 0, note: "Sound", reason: :poor_fit, condition: :unused }
+  @returning.receive("r", edit @order, by, now, [finding])
   self
 }
 
@@ -145,6 +153,33 @@ test "even if they were free, so that no money moves" {
   expect broken("agent:al", sent, done) == ""
   expect broken("agent:al", sent, Rows { ..done, order: sent.order }).contains("the goods of")
   expect broken("agent:al", sent, Rows { ..sent, order: done.order }).contains("the goods of")
+}
+
+test "the goods of an inspected return are those that were accepted, as they were found" {
+  (sent, done) = (ready().confirmed(), ready().confirmed().inspected())
+  expect broken("agent:al", sent, done) == ""
+
+  var other = copy done
+  edit inspection = other.returning.inspection else panic("it was inspected")
+  edit verdict = inspection.verdicts[0]
+  match each(0..4) {
+    0 => verdict.outcome = :missing
+    1 => verdict.outcome = :refused([])
+    2 => verdict.finding.reason = none
+    else => verdict.finding.remedy = :repair
+  }
+
+  expect broken("agent:al", sent, other).contains("the goods of its received returns")
+}
+
+test "staff record findings in their own name, beside her answers" {
+  sent = ready().confirmed()
+  var reworded = sent.inspected()
+  reworded.returning.items[0].facts.reason = :poor_fit
+  expect broken("agent:al", sent, reworded).contains("beside her answers")
+  expect broken("agent:al", sent, sent.inspected("agent:cy")).contains("staff record findings")
+  expect broken("agent:al", sent, sent.inspected(now: at + 1h)).contains("staff record findings")
+  expect broken("order:ann", sent, sent.inspected("order:ann")).contains("only staff settle")
 }
 
 test "a received return never changes" {
