@@ -6,6 +6,9 @@ import server/access_test { Customer }
 import server/request_search
 import server/scenarios { Reply, TestClient, anonymous, day, wait }
 import server/two_worlds
+import ./finding { Finding }
+import ./item { Answers }
+import ./policy { Condition, Packaging, Reason, Remedy }
 import ./samples { Sample }
 import ./tally { Goods }
 import ./scenes {
@@ -906,6 +909,24 @@ test "what she declared is priced as the parcel arrives, and not as it was quote
   })
 }
 
+test "of two inspections at once, one stands, whatever fails" {
+  with_server(() => {
+    ann = suit_buyer("ann")
+    visit = confirmed(ann, ["trousers"], faulty)
+    findings: List<Str> = [found_unwanted, found_missing]
+    replies = simulate(() => tasks.map_index(2, i => visit.inspect([findings[i]])))
+    was_saved = visit.show().text_at("status") == "received"
+    for reply in replies {
+      if reply.end is :status(200) { expect visit.show().body == reply.body }
+    }
+
+    expect visit.inspect([found_unwanted]).status() == if was_saved { 409 } else { 200 }
+    done = visit.show()
+    expect (outcomes(done), refund(done)) is ("accepted", 2000) | ("missing", 0)
+    expect ann.get("/orders/ann").int_at("refunded_cents") == refund(done)
+  })
+}
+
 fn queued(queue: Str) -> Int { agent().get("/returns?queue={queue}").int_at("returns.size") }
 
 test "a return moves through the staff's queues" {
@@ -1035,7 +1056,7 @@ test "an order can't have endless returns, nor a return endless exceptions" {
 // A drawn return, with the units that it has for credit and for a refund.
 data Sent { visit: Visit, for_credit: List<Goods>, for_refund: List<Goods> }
 
-fn load_sample(sample: Sample) -> TestClient {
+fn load_sample(sample: Sample, name: Str = "ann") -> TestClient {
   var offers = List<Text>()
   for at, offer in sample.offers() {
     expect shop().put("/offers/drawn-{at}", json.encode(offer)).status() == 200
@@ -1044,7 +1065,7 @@ fn load_sample(sample: Sample) -> TestClient {
 
   goods =
     sample.order_lines().map(line => (line.sku[..], Int(line.price_cents), Int(line.quantity)))
-  customer("ann", sale_of(goods, offers.map(id => id[..]), sample.till(sample.bought())))
+  customer(name, sale_of(goods, offers.map(id => id[..]), sample.till(sample.bought())))
 }
 
 // Answers for an item in one of four ways, and returns whether it should be priced as faulty.
@@ -1134,6 +1155,108 @@ test "the server pays what a model of the till does, however the returns are mad
       4,
       at => order.int_at("lines.{at}.quantity") - order.int_at("lines.{at}.returned"),
     ) == sample.kept(back)
+  })
+}
+
+// Some units of a drawn order's line, with any finding about them.
+data Piece { line: Int, quantity: Int, finding: Finding? = none }
+
+// Opens a return of the pieces. Each line's answers and exception depend only on the seed.
+fn declare(client: TestClient, pieces: [Piece], seed: Int) -> Visit {
+  items = pieces.map(piece => "\{\"sku\": \"sku-{piece.line}\", \"quantity\": {piece.quantity}}")
+  visit = open_return(client, "[{items.join(",")}]")
+  for item, piece in pieces {
+    var rng = random.new(seed +% piece.line)
+    remedy = ["refund", "refund", "credit", "exchange"][rng.below(4)]
+    _ = answer_somehow(edit rng, visit, item, remedy)
+  }
+
+  visit
+}
+
+fn draw_finding(edit rng: Rng, item: Int, units: Int) -> Finding {
+  noted = Finding { item, quantity: 1 + rng.below(units), note: "Seen" }
+  if rng.below(6) == 0 { return Finding { ..noted, is_missing: true } }
+
+  // A draw past the end of a list leaves her answer as it was.
+  Finding {
+    ..noted,
+    reason: Reason.all.get(rng.below(8)),
+    condition: Condition.all.get(rng.below(5)),
+    packaging: Packaging.all.get(rng.below(5)),
+    remedy: Remedy.all.get(rng.below(12)),
+  }
+}
+
+fn body_of(findings: [Finding]) -> Text { "\{\"findings\": {json.encode(copy findings)}}" }
+
+// Splits each line into the units that have no finding, and then findings that can be judged.
+fn draw_pieces(edit rng: Rng, visit: Visit, bought: [Int]) -> List<Piece> {
+  var pieces = List<Piece>()
+  for line, units in bought {
+    var found = List<Piece>(), left = units
+    while left > 0 and rng.below(5) > 0 {
+      finding = draw_finding(edit rng, line, left)
+      previewed = agent().post("{visit.path}/receive/preview", body_of([finding]))
+      if previewed.status() != 200 {
+        expect refusal(previewed) is "409 answer_needed" | "409 not_offered"
+        continue
+      }
+
+      found.push(Piece { line, quantity: finding.quantity, finding })
+      left -= finding.quantity
+    }
+
+    if left > 0 { pieces.push(Piece { line, quantity: left }) }
+    pieces.append(found)
+  }
+
+  pieces
+}
+
+// She corrects the item as the finding does. Returns the outcome that her interview calls for.
+fn Visit.own_up(self, item: Int, finding: Finding) -> Str {
+  if finding.is_missing { return "missing" }
+  Finding { reason, condition, packaging, .. } = finding
+  remedy = finding.remedy else Remedy.from_name(@show().text_at("items.{item}.remedy"))
+  reply = @answer(item, json.encode(Answers { reason, condition, packaging, remedy }))
+  if reply.status() == 200 { return "accepted" }
+  expect refusal(reply) == "409 not_offered"
+  "refused"
+}
+
+test "an inspected return pays what declaring just the accepted goods would have" (seed: Int) {
+  set_time_limit(2m)
+  with_server(() => {
+    var rng = random.new(seed)
+    sample = Sample.draw(edit rng)
+    (ann, bo, bought) = (load_sample(sample), load_sample(sample, "bo"), sample.bought())
+    hers = declare(ann, List.filled_by(4, line => Piece { line, quantity: bought[line] }), seed)
+    (credit, cash) = payout(hers.post("confirm"))
+    pieces = draw_pieces(edit rng, hers, bought)
+    done = agent().post("{hers.path}/receive", body_of(pieces.filter_map(piece => piece.finding)))
+
+    honest = declare(bo, pieces, seed)
+    var not_accepted = List<Int>(), position = 0
+    for item, piece in pieces {
+      outcome = honest.own_up(item, piece.finding else continue)
+      expect done.text_at("inspection.findings.{position}.outcome") == outcome
+      expect declared(done) == credit + cash
+      if outcome != "accepted" { not_accepted.push(item) }
+      position += 1
+    }
+
+    if not_accepted.size == pieces.size {
+      expect payout(done) == (0, 0) and done.json_at("amount.explanation") == "[]"
+    } else {
+      for item in not_accepted { _ = bo.delete("{honest.path}/items/{item}") }
+      _ = honest.post("confirm")
+      expect done.json_at("amount") == honest.receive().json_at("amount")
+    }
+
+    for part in ["lines", "refunded_cents", "credited_cents"] {
+      expect ann.get("/orders/ann").json_at(part) == bo.get("/orders/bo").json_at(part)
+    }
   })
 }
 
