@@ -13,6 +13,7 @@ const shop_token = "the-token-of-the-till"
 
 data Amount { refund_cents: Int, credit_cents: Int }
 data Returned is Json { id: Text, amount: Amount? }
+data Preview is Json { amount: Amount }
 data Totals is Json { paid_cents: Int, refunded_cents: Int, credited_cents: Int }
 
 // Starts the server, and waits until it says that it's ready.
@@ -97,6 +98,26 @@ fn confirm_return(api: web.Client, unwanted: Int) -> Returned {
   send(api, "POST", "/orders/big/returns/{id}/confirm").parse_json<Returned>()
 }
 
+// Previews and receives a return with the most findings, whose texts are as long as JSON can make
+// them. They change no answer that's priced, so the quote stands.
+fn inspect_return(api: web.Client) {
+  quote = confirm_return(api, 2)
+  findings = List.filled_by(2 * line_count, at => {
+    """
+      \{"item": {at}, "note": "{`\u0061`.repeat(500)}", "condition": "damaged",
+        "packaging": "missing", "replacement": "{`\u0061`.repeat(200)}"}
+      """
+  })
+
+  body = "\{\"findings\": [{findings.join(",")}]}"
+  previewed = send(api, "POST", "/orders/big/returns/{quote.id}/receive/preview", body)
+  settled = send(api, "POST", "/orders/big/returns/{quote.id}/receive", body)
+  if previewed.parse_json<Preview>().amount != quote.amount
+      or settled.parse_json<Returned>() != quote {
+    panic("the inspected amount isn't what was quoted")
+  }
+}
+
 // One item at 90.00 and fourteen at 9.00, each after an offer of its own, and 20.00 off 100.00. The
 // cheapest basket that holds the first has two of the others, and costs 88.00.
 fn return_searched_order(api: web.Client) {
@@ -145,9 +166,10 @@ fn main() {
   api = web.Client { site: web.site(url), auth: web.bearer_from_secret(shop_token, url) }
   var server = start()
   load_order(api)
+  inspect_return(api)
 
-  // The first return undoes the offer on the total, and the second sends back all the rest.
-  quotes = [confirm_return(api, 600), confirm_return(api, quantity - 602)]
+  // The next return undoes the offer on the total, and the last sends back all the rest.
+  quotes = [confirm_return(api, 600), confirm_return(api, quantity - 605)]
   _ = exec.stop(server, :kill, 0s)
   server = start()
   for quote in quotes {
