@@ -68,6 +68,9 @@ pub fn Item.step(self, terms: Policy, age: Int) -> Step {
 
 // The policy's next question, or else its remedies and those that an agent has approved.
 pub fn Item.assessed(self, terms: Policy, age: Int) -> Assessment {
+  claim (result is :offer(_)) == (assess(terms, @facts, age) is :offer(_))
+  claim if result is :offer(remedies) { are_the_choices(remedies, self, terms, age) }
+
   match assess(terms, @facts, age) {
     :ask(topic) => :ask(topic)
     :offer(allowed) => :offer(Remedy.all.filter(each => allowed.has(each) or @is_granted(each)))
@@ -97,6 +100,13 @@ pub spec fn is_allowed(item: Item, terms: Policy, age: Int) -> Bool {
   if any exception in item.exceptions { approves(exception, remedy, item.facts) } { return true }
   item.facts.reason is not none and every case: Case {
     if could_be(item.facts, case) and case.age == age { permits(terms, case, remedy) }
+  }
+}
+
+// They're all of the remedies that would be allowed, were she to choose them, and no others.
+pub spec fn are_the_choices(remedies: [Remedy], item: Item, terms: Policy, age: Int) -> Bool {
+  every remedy: Remedy {
+    remedies.has(remedy) == is_allowed(Item { ..item, remedy }, terms, age)
   }
 }
 
