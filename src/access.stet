@@ -48,6 +48,12 @@ pub fn may_change(tx: Tx, order_id: Str) -> Bool {
   tx.role >= agent_role or tx.user_id == customer_of(order_id)
 }
 
+// The name that goes on a record which only staff may make.
+pub fn staff_name(tx: Tx) -> Text {
+  if tx.role < agent_role { fail error.forbidden() }
+  tx.user_id
+}
+
 // The right to read one order's rows.
 pub check Viewer { reader: Reader }
 

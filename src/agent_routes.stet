@@ -67,7 +67,7 @@ fn receive(
 ) -> Response {
   findings = findings_in(body, receipt)
   change_return(agent.caller, request, order_id, id, (key, edit returning, edit order, tx) => {
-    returning.receive(key, edit order, tx.user_id, tx.now, findings)
+    returning.receive(key, edit order, access.staff_name(tx), tx.now, findings)
   })
 }
 

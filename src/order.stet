@@ -230,8 +230,17 @@ pub spec fn Order.shipment_of(self, return_id: Str) -> Shipment? {
 
 // What these items would give if they were received now, in credit and refund together.
 pub fn Order.due_for(self, items: [Packed]) -> Cents {
+  claim @would_give(items, result)
+
   var ledger = copy @ledger
   ledger.settle(parcel_of(items)).total()
+}
+
+pub spec fn Order.would_give(self, items: [Packed], cents: Int) -> Bool {
+  any after: Ledger {
+    settles(@ledger, after, items)
+      and cents == after.refunded + after.credited - @ledger.refunded - @ledger.credited
+  }
 }
 
 // What these items will come to, if the first `ahead` shipments arrive before them. Nothing is owed

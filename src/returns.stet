@@ -3,7 +3,10 @@ import error
 import json { Json }
 import ./exception { Decision, Exception, Plea }
 import ./finding { Finding }
-import ./inspection { Inspection, accepted_goods, judge_all }
+import ./inspection {
+  Inspection, accepted_goods, accepted_items, are_judged_right, are_packed_as, can_all_be_judged,
+  judge_all, recorded,
+}
 import ./item { Answers, Item, Packed, Step, is_allowed, is_packed_as, units_packed }
 import ./names { Id }
 import ./order { Order, Shipment, receives }
@@ -183,12 +186,35 @@ pub fn Return.confirm(edit self, id: Str, edit order: Order, by: Str, now: Momen
     @status is :confirmed and ships(@items, id, old order, order, (old order).age_at(now))
   }
 
+  claim if succeeds { @history.last()?.at == now }
   claim @items == old @items and order.differs_only_in_transit(old order)
 
   @require_open()
   items = @packed(order, now) else fail error.conflict("an item isn't ready", code: "not_ready")
   order.hold(Shipment { return_id: id, items })
   @move_to(:confirmed, by, now)
+}
+
+// `now` is `was` once it has been received. With no inspection, its whole shipment is settled.
+pub spec fn arrives(id: Str, was: Return, now: Return, before: Order, after: Order) -> Bool {
+  opaque
+
+  statement = now.settlement else return false
+  sent = before.shipment_of(id) else return false
+  made = now.inspection else return receives(before, after, id, sent.items, statement)
+  is_true_record(made, was, sent, before) and any goods: List<Packed> {
+    are_packed_as(accepted_items(was.items, made.verdicts), goods)
+      and receives(before, after, id, goods, statement)
+  }
+}
+
+// Its findings were judged as of the day that she confirmed, which was the return's last event.
+spec fn is_true_record(made: Inspection, was: Return, sent: Shipment, order: Order) -> Bool {
+  opaque
+
+  was.history.last() is some(confirming)
+    and are_judged_right(made.verdicts, was.items, order, order.age_at(confirming.at))
+    and order.would_give(sent.items, made.declared_cents)
 }
 
 pub fn Return.receive(
@@ -199,18 +225,29 @@ pub fn Return.receive(
   now: Moment,
   findings: [Finding] = [],
 ) {
-  claim if findings.is_empty() { succeeds == (old @status is :confirmed) }
-  claim if succeeds and findings.is_empty() {
-    @status is :received
-      and @settlement is some(statement)
-      and (old order).shipment_of(id) is some(sent)
-      and receives(old order, order, id, sent.items, statement)
+  claim succeeds == (old @status is :confirmed and (old self).takes(findings, old order))
+  claim if succeeds {
+    @status is :received and arrives(id, old self, self, old order, order)
   }
+
+  claim if succeeds {
+    match @inspection {
+      none => findings.is_empty()
+      some(made) => not findings.is_empty()
+        and recorded(made.verdicts) == findings
+        and made.by == by
+        and made.at == now
+    }
+  }
+
+  claim @items == old @items
+  claim if succeeds { order.in_transit.size == old order.in_transit.size - 1 }
 
   if @status is not :confirmed { fail @wrong_status() }
   declared = order.shipped(id)
   if findings.is_empty() {
     @settlement = order.receive(id, declared)
+    @inspection = none
   } else {
     verdicts = judge_all(findings, @items, order, order.age(@since()))
     declared_cents = order.due_for(declared)
@@ -219,6 +256,12 @@ pub fn Return.receive(
   }
 
   @move_to(:received, by, now)
+}
+
+spec fn Return.takes(self, findings: [Finding], order: Order) -> Bool {
+  findings.is_empty()
+    or (@history.last() is some(confirming)
+      and can_all_be_judged(findings, @items, order, order.age_at(confirming.at)))
 }
 
 pub fn Return.cancel(edit self, id: Str, edit order: Order, by: Str, now: Moment) {

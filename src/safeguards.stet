@@ -5,9 +5,9 @@ import ./inspection { Verdict }
 import ./interview { Facts }
 import ./item { Item, is_priced_as_faulty }
 import ./ledger { follows_the_price, is_balanced, spares_her_discounts }
-import ./order { Order, Sale, Shipment, receives }
+import ./order { Order, Sale, Shipment }
 import ./policy { Remedy }
-import ./returns { Return, ships }
+import ./returns { Return, arrives, ships }
 import ./tally { Tally }
 
 // No more of a line has come back, or is on its way, than was bought.
@@ -90,7 +90,8 @@ pub spec fn is_priced_right(was: Order?, now: Order) -> Bool {
 }
 
 // A return is confirmed only with remedies that are allowed that day, and is received only by
-// settling its shipment. Its items don't change in between.
+// settling its shipment, or the goods that were accepted from it. Its items don't change in
+// between.
 pub spec fn moves_on(
   id: Str,
   was: Return?,
@@ -104,13 +105,12 @@ pub spec fn moves_on(
     :confirmed => was is some(earlier)
       and earlier.status is :open
       and now.items == earlier.items
+      and now.history.last()?.at == at
       and ships(now.items, id, order_was, order, order_was.age_at(at))
     :received => was is some(earlier)
       and earlier.status is :confirmed
       and now.items == earlier.items
-      and now.settlement is some(statement)
-      and order_was.shipment_of(id) is some(sent)
-      and receives(order_was, order, id, sent.items, statement)
+      and arrives(id, earlier, now, order_was, order)
   }
 }
 
