@@ -1,4 +1,6 @@
 // The record of what an agent found in a parcel, and the goods that are accepted from it.
+part proofs/inspection
+
 import error
 import ./finding { Finding, Outcome, as_found, can_be_judged, is_due }
 import ./finding_text { describe }
@@ -147,4 +149,28 @@ spec fn found_units(item: Item, number: Int, verdicts: [Verdict]) -> [Item] {
 
 pub spec fn are_packed_as(items: [Item], goods: [Packed]) -> Bool {
   goods.size == items.size and every at, item in items { is_packed_as(item, goods[at]) }
+}
+
+pub spec fn units_declared(items: [Item], line: Int) -> Int {
+  items.sum(item => if item.line == line and not item.is_dropped { item.quantity } else { 0 })
+}
+
+// The units of a line that were refused or missing.
+pub spec fn units_not_accepted(verdicts: [Verdict], items: [Item], line: Int) -> Int {
+  verdicts.sum(verdict => {
+    is_of_line = items.get(verdict.finding.item) is some(item) and item.line == line
+    if is_of_line and verdict.outcome is not :accepted { verdict.finding.quantity } else { 0 }
+  })
+}
+
+// Each unit that she sent is accepted, or else has a finding that calls it refused or missing.
+pub proof fn no_unit_is_lost(items: [Item], verdicts: [Verdict], goods: [Packed], line: Int) {
+  require fit_the_items(recorded(verdicts), items)
+  require are_packed_as(accepted_items(items, verdicts), goods)
+
+  claim units_packed(goods, line)
+    == units_declared(items, line) - units_not_accepted(verdicts, items, line)
+
+  packing_keeps_the_units(accepted_items(items, verdicts), goods, line)
+  first_items_add_up(items, verdicts, items.size, line)
 }

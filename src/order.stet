@@ -213,6 +213,23 @@ pub spec fn receives(
     and adds_up(statement)
 }
 
+pub proof fn only_those_items_count(
+  before: Order,
+  after: Order,
+  id: Str,
+  items: [Packed],
+  statement: Statement,
+) {
+  require receives(before, after, id, items, statement)
+
+  claim every line: Size {
+    after.ledger.returned.of(line).gone
+      <= before.ledger.returned.of(line).gone + units_packed(items, line)
+  }
+
+  goods_are_packed(items)
+}
+
 pub fn Order.place_in_transit(self, return_id: Str) -> Size {
   @in_transit.find_where(shipment => shipment.return_id == return_id)
     else panic("a confirmed return is in transit")

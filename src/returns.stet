@@ -5,11 +5,11 @@ import ./exception { Decision, Exception, Plea }
 import ./finding { Finding }
 import ./inspection {
   Inspection, accepted_goods, accepted_items, are_judged_right, are_packed_as, can_all_be_judged,
-  judge_all, recorded,
+  judge_all, recorded, no_unit_is_lost, units_declared, units_not_accepted,
 }
 import ./item { Answers, Item, Packed, Step, is_allowed, is_packed_as, units_packed }
 import ./names { Id }
-import ./order { Order, Shipment, receives }
+import ./order { Order, Shipment, only_those_items_count, receives }
 import ./statement { Statement }
 import ./tally { Quantity }
 
@@ -262,6 +262,37 @@ spec fn Return.takes(self, findings: [Finding], order: Order) -> Bool {
   findings.is_empty()
     or (@history.last() is some(confirming)
       and can_all_be_judged(findings, @items, order, order.age_at(confirming.at)))
+}
+
+// Her price follows from the goods that have come back, and no refused or missing unit is one.
+pub proof fn only_accepted_units_are_paid_for(
+  id: Str,
+  was: Return,
+  now: Return,
+  before: Order,
+  after: Order,
+  made: Inspection,
+  line: Size,
+) {
+  require arrives(id, was, now, before, after), now.inspection == made
+
+  spec come_back = after.ledger.returned.of(line).gone - before.ledger.returned.of(line).gone
+  spec accepted =
+    units_declared(was.items, line) - units_not_accepted(made.verdicts, was.items, line)
+
+  claim come_back <= accepted
+
+  if now.settlement is some(statement) {
+    prove every goods: List<Packed> {
+      if are_packed_as(accepted_items(was.items, made.verdicts), goods)
+          and receives(before, after, id, goods, statement) {
+        come_back <= accepted
+      }
+    } by {
+      no_unit_is_lost(was.items, made.verdicts, goods, line)
+      only_those_items_count(before, after, id, goods, statement)
+    }
+  }
 }
 
 pub fn Return.cancel(edit self, id: Str, edit order: Order, by: Str, now: Moment) {
