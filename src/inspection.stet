@@ -4,7 +4,7 @@ part proofs/inspection
 import error
 import ./finding { Finding, Outcome, as_found, can_be_judged, is_due }
 import ./finding_text { describe }
-import ./item { Item, Packed, is_packed_as, units_packed }
+import ./item { Item, Packed, are_packed_as, units_packed }
 import ./money { Cents }
 import ./order { Order }
 import ./tally { max_quantity }
@@ -145,10 +145,6 @@ spec fn found_units(item: Item, number: Int, verdicts: [Verdict]) -> [Item] {
   verdicts
     .filter(verdict => verdict.finding.item == number and verdict.outcome is :accepted)
     .map(verdict => as_found(item, verdict.finding))
-}
-
-pub spec fn are_packed_as(items: [Item], goods: [Packed]) -> Bool {
-  goods.size == items.size and every at, item in items { is_packed_as(item, goods[at]) }
 }
 
 pub spec fn units_declared(items: [Item], line: Int) -> Int {

@@ -126,6 +126,10 @@ pub spec fn is_packed_as(item: Item, packed: Packed) -> Bool {
     and packed.keeps_discount == is_priced_as_faulty(item)
 }
 
+pub spec fn are_packed_as(items: [Item], goods: [Packed]) -> Bool {
+  goods.size == items.size and every at, item in items { is_packed_as(item, goods[at]) }
+}
+
 fn Item.is_granted(self, remedy: Remedy) -> Bool {
   @exceptions.any(exception => exception.grants(remedy, @facts))
 }

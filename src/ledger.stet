@@ -106,6 +106,7 @@ spec fn splits_fairly(
     and (credit == 0
       or not for_credit.is_empty()
       or held > exact_cost(before.bill, before.returned))
+    and (any midway: Tally { has_added(midway, before.returned, for_credit) })
     and every midway: Tally {
       if has_added(midway, before.returned, for_credit) {
         credit == max(held - exact_cost(before.bill, midway), 0)
@@ -154,6 +155,23 @@ pub proof fn same_goods_same_total(one: Ledger, other: Ledger) {
 
   cost_never_rises(one.bill, one.returned, other.returned)
   cost_never_rises(one.bill, other.returned, one.returned)
+}
+
+// The goods alone decide a settlement's credit and its refund, even if she had been overpaid.
+pub proof fn same_goods_same_payout(
+  before: Ledger,
+  one: Ledger,
+  other: Ledger,
+  for_credit: [Goods],
+  for_refund: [Goods],
+) {
+  require is_settlement(before, one, for_credit, for_refund)
+  require is_settlement(before, other, for_credit, for_refund)
+
+  claim one.credited == other.credited and one.refunded == other.refunded
+
+  cost_never_rises(before.bill, one.returned, other.returned)
+  cost_never_rises(before.bill, other.returned, one.returned)
 }
 
 // Had more of the same goods been called faulty, she'd have had no less.

@@ -5,8 +5,8 @@ import error
 import json { Json }
 import time
 import server/store
-import ./item { Packed, units_packed }
-import ./ledger { Ledger, Parcel, is_balanced, is_settlement }
+import ./item { Item, Packed, are_packed_as, units_packed }
+import ./ledger { Ledger, Parcel, is_balanced, is_settlement, same_goods_same_payout }
 import ./money { Cents }
 import ./names { Id }
 import ./offer {
@@ -228,6 +228,34 @@ pub proof fn only_those_items_count(
   }
 
   goods_are_packed(items)
+}
+
+// An order as it was before a return was received, what was settled, and how that left it.
+pub spec data Receipt {
+  before: Order,
+  after: Order,
+  id: Text,
+  goods: List<Packed>,
+  statement: Statement,
+}
+
+pub proof fn same_items_same_amount(items: [Item], one: Receipt, other: Receipt) {
+  require one.before.ledger == other.before.ledger
+  require are_packed_as(items, one.goods), are_packed_as(items, other.goods)
+  require receives(one.before, one.after, one.id, one.goods, one.statement)
+  require receives(other.before, other.after, other.id, other.goods, other.statement)
+
+  claim one.statement.credit_cents == other.statement.credit_cents
+  claim one.statement.refund_cents == other.statement.refund_cents
+
+  same_items_same_goods(items, one.goods, other.goods)
+  same_goods_same_payout(
+    one.before.ledger,
+    one.after.ledger,
+    other.after.ledger,
+    goods_for(one.goods, :credit),
+    goods_for(one.goods, :refund),
+  )
 }
 
 pub fn Order.place_in_transit(self, return_id: Str) -> Size {

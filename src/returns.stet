@@ -4,12 +4,14 @@ import json { Json }
 import ./exception { Decision, Exception, Plea }
 import ./finding { Finding }
 import ./inspection {
-  Inspection, accepted_goods, accepted_items, are_judged_right, are_packed_as, can_all_be_judged,
-  judge_all, recorded, no_unit_is_lost, units_declared, units_not_accepted,
+  Inspection, accepted_goods, accepted_items, are_judged_right, can_all_be_judged, judge_all,
+  recorded, no_unit_is_lost, units_declared, units_not_accepted,
 }
-import ./item { Answers, Item, Packed, Step, is_allowed, is_packed_as, units_packed }
+import ./item { Answers, Item, Packed, Step, are_packed_as, is_allowed, is_packed_as, units_packed }
 import ./names { Id }
-import ./order { Order, Shipment, only_those_items_count, receives }
+import ./order {
+  Order, Receipt, Shipment, only_those_items_count, receives, same_items_same_amount,
+}
 import ./statement { Statement }
 import ./tally { Quantity }
 
@@ -291,6 +293,39 @@ pub proof fn only_accepted_units_are_paid_for(
     } by {
       no_unit_is_lost(was.items, made.verdicts, goods, line)
       only_those_items_count(before, after, id, goods, statement)
+    }
+  }
+}
+
+// `honest` is the receipt of a return that had just the accepted goods, declared as they were
+// found.
+pub proof fn an_inspection_pays_as_if_declared(
+  id: Str,
+  was: Return,
+  now: Return,
+  before: Order,
+  after: Order,
+  made: Inspection,
+  honest: Receipt,
+) {
+  require arrives(id, was, now, before, after), now.inspection == made
+  require honest.before.ledger == before.ledger
+  require are_packed_as(accepted_items(was.items, made.verdicts), honest.goods)
+  require receives(honest.before, honest.after, honest.id, honest.goods, honest.statement)
+
+  spec is_the_same = now.settlement?.credit_cents == honest.statement.credit_cents
+    and now.settlement?.refund_cents == honest.statement.refund_cents
+
+  claim is_the_same
+
+  spec items = accepted_items(was.items, made.verdicts)
+  if now.settlement is some(statement) {
+    prove every goods: List<Packed> {
+      if are_packed_as(items, goods) and receives(before, after, id, goods, statement) {
+        is_the_same
+      }
+    } by {
+      same_items_same_amount(items, Receipt { before, after, id, goods, statement }, honest)
     }
   }
 }

@@ -18,3 +18,14 @@ proof fn shipments_add_up(shipments: [Shipment]) {
 
   if shipments.size > 0 { shipments_add_up(shipments[..shipments.size - 1]) }
 }
+
+proof fn same_items_same_goods(items: [Item], one: [Packed], other: [Packed]) {
+  require are_packed_as(items, one), are_packed_as(items, other)
+
+  claim every remedy: Remedy { goods_for(one, remedy) == goods_for(other, remedy) }
+
+  spec last = items.size - 1
+  if last >= 0 {
+    same_items_same_goods(items[..last], one[..last], other[..last])
+  }
+}
