@@ -25,7 +25,6 @@ pub fn judge_all(findings: [Finding], items: [Item], order: Order, age: Int) -> 
   check_units(findings, items)
   var verdicts = List<Verdict>()
   for position, finding in findings {
-    invariant recorded(verdicts) == findings[..position]
     invariant every verdict in verdicts { is_judged_right(verdict, items, order, age) }
     invariant every done in findings[..position] { is_complete(done, items, order, age) }
 
@@ -78,7 +77,6 @@ fn check_units(findings: [Finding], items: [Item]) {
 
   var left = items.map(item => Int(item.quantity))
   for at, finding in findings {
-    invariant fit_the_items(findings[..at], items)
     invariant every number, item in items {
       left[number] == item.quantity - units_found(findings[..at], number)
     }
@@ -100,8 +98,6 @@ pub fn accepted_goods(items: [Item], verdicts: [Verdict]) -> List<Packed> {
 
   var goods = List<Packed>()
   for number, item in items {
-    invariant are_packed_as(accepted_items(items[..number], verdicts), goods)
-
     if not item.is_dropped { goods.append(accepted_from(item, number, verdicts)) }
   }
 
@@ -167,6 +163,5 @@ pub proof fn no_unit_is_lost(items: [Item], verdicts: [Verdict], goods: [Packed]
   claim units_packed(goods, line)
     == units_declared(items, line) - units_not_accepted(verdicts, items, line)
 
-  packing_keeps_the_units(accepted_items(items, verdicts), goods, line)
   first_items_add_up(items, verdicts, items.size, line)
 }

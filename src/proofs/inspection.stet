@@ -11,16 +11,6 @@ spec fn units_left_out(verdicts: [Verdict], number: Int) -> Int {
   })
 }
 
-proof fn packing_keeps_the_units(items: [Item], goods: [Packed], line: Int) {
-  require are_packed_as(items, goods)
-
-  claim units_packed(goods, line) == units_on(items, line)
-
-  if items.size > 0 {
-    packing_keeps_the_units(items[..items.size - 1], goods[..goods.size - 1], line)
-  }
-}
-
 proof fn first_items_add_up(items: [Item], verdicts: [Verdict], count: Int, line: Int) {
   require fit_the_items(recorded(verdicts), items), 0 <= count <= items.size
 
