@@ -1,10 +1,14 @@
 # Notes
 
 ## Open questions about the spec
-- **Should goods be refused when an agent finds a fault that nothing covers?** They are, with no
-  choices, as they would be had she declared it (rules 13 and 14). So under README.md's policy, which
-  has no rule for `wrong_item`, unwanted trousers that are found to be the wrong item go back to her.
-  The preview shows that, and he can record a note alone, which accepts them as she declared them.
+- **May a faulty return change the fee on goods that came back before it?** It does, if they share an
+  offer, since rule 2 outranks "no fee for faulty goods". At 10%, a suit's faulty jacket gives 48.00,
+  and its unwanted trousers then 32.00 less 3.20. Sent first, the trousers give 20.00 less 2.00, so the
+  jacket has to give 60.00 less the other 1.20. The fee can also fall, and `fee_cents` is then negative.
+  Leaving faults out of the fee altogether would sometimes charge more than a return gives (rule 9).
+- **Is rule 11 meant before the fee, or after it?** It's kept after it. Rarely, a faulty unit gives more
+  than its list price, because her basket is cheaper with it left out as if it were unwanted. It then
+  bears the fee as an unwanted one would, or else it's priced in its set, whichever gives her more.
 
 ## Rules that must always hold
 1. The shop never gives back more on an order, in refunds and credit together, than was paid for it.
@@ -28,8 +32,14 @@
 14. I'm never paid for a refused or missing unit, or given a remedy that neither my policy nor an
     approval allows for what was found. Every rule about money holds for inspected returns too.
 15. Only staff record findings, in their own name, and what I said stays on record beside them.
+16. If all that I send back from an order is faulty, I pay no fee.
+17. What I paid is always what I've had back, plus my fees, plus the price of what I keep.
+18. An order with no restocking percentage gives just what it did before there were fees.
 
 ## Other rules
+- The restocking fee is worked out on all that has come back from the order, as if the faulty goods had
+  come first, and is rounded down once. A return's `fee_cents` is the change in that. So two 19.99
+  shirts at 15% cost 2.99 and then 3.00, as they'd cost 5.99 together (rule 2).
 - Past that limit, a lost offer on the total is priced as if she'd put back the shortfall or the
   cheapest returned unit, whichever is more. That's exact when one unit has come back. After several
   it may favor her, but she pays at least what the offer charges at its threshold, unless faulty goods
@@ -40,8 +50,7 @@
   saves less than its share did. Any other fall in a saving is called the returned goods' own share.
   After a fault, it adds that the rest holds on to its share, if the offer still saves her something
   and isn't undone. A saving that grows has one entry, which says so.
-- Condition and packaging decide which remedies are offered, and never the amount. There are no
-  restocking fees.
+- Condition and packaging decide which remedies are offered, and never the amount.
 - An order has at most one offer on the total, which applies after the others. A product can be in
   one bundle or multibuy, and there's no mix-and-match.
 - Prices include tax, in one currency. Delivery is left out of `paid_cents`, unless the shop lists it
@@ -74,6 +83,8 @@
 - At an inspection, a request for an exception that was never decided counts for nothing. An approval
   that her own answers had lapsed counts if the goods are found as it describes them, though it still
   reads `lapsed`. Its `keeps_discount` goes only with its own remedy.
+- Goods that are found with a fault that nothing covers are refused, with no choices, as they would be
+  had she declared it. The preview shows that, and a note alone accepts them as she declared them.
 - A new return of refused or missing units is judged on the day that it's confirmed, and has none of
   the earlier return's exceptions.
 - An order keeps the policies and offers that it was loaded with, and can't be changed or removed. It
