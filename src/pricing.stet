@@ -1,5 +1,5 @@
 // Prices what a customer keeps of an order. Bundles apply first, and then an offer on the total.
-part adjustment, basket, faults, proofs/basket, proofs/faults, proofs/pricing
+part adjustment, basket, faults, restocking, proofs/basket, proofs/faults, proofs/pricing
 
 import ./bundle {
   Bundle, Part, bundle_at_till, bundle_cost, bundle_never_rises, exact_cost_with_sets, fault_value,
@@ -9,7 +9,8 @@ import ./bundle {
 }
 import ./spend { Spend, fewer_goods_keep_the_rate, offer_price, offer_price_grows }
 import ./tally {
-  Count, Goods, Tally, Units, adds_only_faults, covers, finds_faults, has_added, left_out, restored,
+  Count, Goods, Tally, Units, adds_only_faults, covers, faults_of, finds_faults, has_added,
+  left_out, restored,
 }
 
 // An order's lines, arranged by the offers that they earned. `singles` are in no bundle.
@@ -19,7 +20,7 @@ pub fn Bill.cost(self, returned: Tally) -> Int {
   claim result == exact_cost(self, returned)
 
   offer = @spend else return @subtotal(returned)
-  if @is_searchable() { return @search(offer, returned, returned.counts.size) }
+  if @is_searchable() { return @search(offer, returned, returned.counts.size, 0) }
   @bound(offer, returned)
 }
 
@@ -74,7 +75,7 @@ fn Bill.faulty_value(self, returned: Tally) -> Int {
 pub spec fn exact_cost(bill: Bill, returned: Tally) -> Int {
   offer = bill.spend else return exact_subtotal(bill, returned)
   if not bill.is_searchable() { return exact_bound(bill, offer, returned) }
-  till_total(bill, offer, cheapest_basket(bill, offer, returned, returned.counts.size))
+  till_total(bill, offer, cheapest_basket(bill, offer, returned, returned.counts.size, 0))
 }
 
 spec fn exact_bound(bill: Bill, offer: Spend, returned: Tally) -> Int {

@@ -88,6 +88,17 @@ pub fn Tally.plus(self, parcel: [Goods]) -> Tally {
   total
 }
 
+// The tally as if she'd kept the unwanted units.
+pub fn Tally.faults(self) -> Tally {
+  claim result == faults_of(self)
+
+  Tally { counts: @counts.map(count => Count { gone: count.faulty, faulty: count.faulty }) }
+}
+
+pub spec fn faults_of(tally: Tally) -> Tally {
+  Tally { counts: tally.counts.map(count => Count { gone: count.faulty, faulty: count.faulty }) }
+}
+
 // The tally as if she'd kept one more unit of a line, and an unwanted one if there is one.
 pub fn Tally.with_one_back(self, line: Size) -> Tally {
   require @of(line).gone >= 1

@@ -15,14 +15,14 @@ pub proof fn cost_is_the_cheapest_basket(bill: Bill, offer: Spend, returned: Tal
     }
   }
 
-  cheapest_is_hers(bill, offer, returned, returned.counts.size)
+  cheapest_is_hers(bill, offer, returned, returned.counts.size, 0)
   prove every basket: Tally {
     if covers(returned, basket) {
       exact_cost(bill, returned) <= till_total(bill, offer, basket)
     }
   } by {
     if covers(returned, basket) {
-      none_is_cheaper(bill, offer, returned, returned.counts.size, basket)
+      none_is_cheaper(bill, offer, returned, returned.counts.size, basket, 0)
     }
   }
 }
@@ -33,47 +33,69 @@ proof fn search_never_rises(bill: Bill, offer: Spend, earlier: Tally, later: Tal
 
   claim 0 <= exact_cost(bill, later) <= exact_cost(bill, earlier)
 
-  spec was = cheapest_basket(bill, offer, earlier, earlier.counts.size)
-  spec now = cheapest_basket(bill, offer, later, later.counts.size)
-  cheapest_is_hers(bill, offer, earlier, earlier.counts.size)
-  none_is_cheaper(bill, offer, later, later.counts.size, was)
+  spec was = cheapest_basket(bill, offer, earlier, earlier.counts.size, 0)
+  spec now = cheapest_basket(bill, offer, later, later.counts.size, 0)
+  cheapest_is_hers(bill, offer, earlier, earlier.counts.size, 0)
+  none_is_cheaper(bill, offer, later, later.counts.size, was, 0)
   faults_keep_the_offer_at_till(bill, offer, now, now)
 }
 
-proof fn cheapest_is_hers(bill: Bill, offer: Spend, returned: Tally, lines: Int) {
-  claim covers(returned, cheapest_basket(bill, offer, returned, lines))
+proof fn cheapest_is_hers(
+  bill: Bill,
+  offer: Spend,
+  returned: Tally,
+  lines: Int,
+  percent: FeePercent,
+) {
+  claim covers(returned, cheapest_basket(bill, offer, returned, lines, percent))
   decreases (max(lines, 0), 0)
 
   if 1 <= lines <= returned.counts.size {
-    each_is_hers(bill, offer, returned, lines - 1, returned.counts[lines - 1].gone)
+    each_is_hers(bill, offer, returned, lines - 1, returned.counts[lines - 1].gone, percent)
   }
 }
 
-proof fn each_is_hers(bill: Bill, offer: Spend, returned: Tally, line: Size, units: Units) {
-  claim covers(returned, cheapest_up_to(bill, offer, returned, line, units))
+proof fn each_is_hers(
+  bill: Bill,
+  offer: Spend,
+  returned: Tally,
+  line: Size,
+  units: Units,
+  percent: FeePercent,
+) {
+  claim covers(returned, cheapest_up_to(bill, offer, returned, line, units, percent))
   decreases (line, units + 1)
 
-  cheapest_is_hers(bill, offer, left_out(returned, line, units), line)
-  if units > 0 { each_is_hers(bill, offer, returned, line, units - 1) }
+  cheapest_is_hers(bill, offer, left_out(returned, line, units), line, percent)
+  if units > 0 {
+    each_is_hers(bill, offer, returned, line, units - 1, percent)
+  }
 }
 
 // The search reaches a basket that leaves out the same units as `basket`, with as many faults.
-proof fn none_is_cheaper(bill: Bill, offer: Spend, returned: Tally, lines: Size, basket: Tally) {
+proof fn none_is_cheaper(
+  bill: Bill,
+  offer: Spend,
+  returned: Tally,
+  lines: Size,
+  basket: Tally,
+  percent: FeePercent,
+) {
   require covers(returned, basket), lines <= returned.counts.size
   require every line: Size {
     if line >= lines { returned.of(line).unwanted() == basket.of(line).unwanted() }
   }
 
-  claim till_total(bill, offer, cheapest_basket(bill, offer, returned, lines))
-    <= till_total(bill, offer, basket)
+  claim till_charge(bill, offer, cheapest_basket(bill, offer, returned, lines, percent), percent)
+    <= till_charge(bill, offer, basket, percent)
 
   if lines == 0 {
     faults_keep_the_offer_at_till(bill, offer, basket, returned)
   } else {
     spec last = lines - 1
     spec units = basket.of(last).unwanted()
-    none_is_cheaper(bill, offer, left_out(returned, last, units), last, basket)
-    each_is_tried(bill, offer, returned, last, returned.counts[last].gone, units)
+    none_is_cheaper(bill, offer, left_out(returned, last, units), last, basket, percent)
+    each_is_tried(bill, offer, returned, last, returned.counts[last].gone, units, percent)
   }
 }
 
@@ -84,13 +106,17 @@ proof fn each_is_tried(
   line: Size,
   most: Units,
   units: Units,
+  percent: FeePercent,
 ) {
   require units <= most
 
-  claim till_total(bill, offer, cheapest_up_to(bill, offer, basket, line, most))
-    <= till_total(bill, offer, cheapest_basket(bill, offer, left_out(basket, line, units), line))
+  spec best = cheapest_up_to(bill, offer, basket, line, most, percent)
+  spec tried = cheapest_basket(bill, offer, left_out(basket, line, units), line, percent)
+  claim till_charge(bill, offer, best, percent) <= till_charge(bill, offer, tried, percent)
 
-  if units < most { each_is_tried(bill, offer, basket, line, most - 1, units) }
+  if units < most {
+    each_is_tried(bill, offer, basket, line, most - 1, units, percent)
+  }
 }
 
 // If some of a basket's goods turn out to be faulty, it earns the offer just if it did. Its price
