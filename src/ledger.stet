@@ -6,8 +6,8 @@ import ./bundle { Bundle, Part, fault_value, times_in }
 import ./money { Cents }
 import ./offer { Line, are_lines, has_the_lines }
 import ./pricing {
-  Bill, cost_is_the_cheapest_basket, cost_never_rises, exact_cost, exact_faulty_value,
-  faults_fill_bundles, faults_keep_the_discounts, faults_keep_the_offer_at_till,
+  Bill, FeePercent, exact_charge, cost_is_the_cheapest_basket, cost_never_rises, exact_cost,
+  exact_faulty_value, faults_fill_bundles, faults_keep_the_discounts, faults_keep_the_offer_at_till,
   keeps_its_discounts, till_total,
 }
 import ./spend { Spend }
@@ -19,6 +19,8 @@ pub type Ledger {
   pub readonly returned: Tally = Tally {},
   pub readonly refunded: Cents = 0,
   pub readonly credited: Cents = 0,
+  pub readonly restocking_percent: FeePercent = 0,
+  pub readonly fees: Cents = 0,
 }
   claim @refunded <= @paid - @credited
 
@@ -33,26 +35,37 @@ pub data Payout { credit: Cents, refund: Cents }
 
 pub fn Payout.total(self) -> Cents { @credit + @refund }
 
-// She has had back all that she paid, less the price of what she keeps.
+// What she's paying for the goods that she keeps.
+pub fn Ledger.kept_price(self) -> Int { @paid - @refunded - @credited - @fees }
+
+// What the shop should hold once `returned` has come back.
+pub spec fn Ledger.due_at(self, returned: Tally) -> Int {
+  exact_charge(@bill, returned, @restocking_percent)
+}
+
+// She has had back all that she paid, less her fees and the price of what she keeps.
 pub spec fn is_balanced(ledger: Ledger) -> Bool {
-  ledger.refunded + ledger.credited == ledger.paid - exact_cost(ledger.bill, ledger.returned)
+  ledger.refunded + ledger.credited == ledger.paid - ledger.due_at(ledger.returned)
+    and ledger.refunded + ledger.credited + ledger.fees
+      == ledger.paid - exact_cost(ledger.bill, ledger.returned)
 }
 
 // How much more than that she has had. Only a return that was settled under an earlier pricing rule
 // can have left this above or below 0.
-pub fn Ledger.overpaid(self) -> Int { @bill.cost(@returned) - (@paid - @refunded - @credited) }
+pub fn Ledger.overpaid(self) -> Int { @bill.cost(@returned) - @kept_price() }
 
 // Returns none unless `paid` is what the bill comes to.
-pub fn Ledger.open(take bill: Bill, paid: Cents) -> Ledger? {
+pub fn Ledger.open(take bill: Bill, paid: Cents, restocking_percent: FeePercent = 0) -> Ledger? {
   claim (result is not none) == (paid == exact_cost(old bill, Tally {}))
   claim if result is some(ledger) {
     is_balanced(ledger)
       and ledger.bill == old bill
       and ledger.paid == paid
+      and ledger.restocking_percent == restocking_percent
       and ledger.returned == Tally {}
   }
 
-  if bill.cost(Tally {}) == paid { Ledger { bill, paid } } else { none }
+  if bill.cost(Tally {}) == paid { Ledger { bill, paid, restocking_percent } } else { none }
 }
 
 // `after` is `before`, once just these goods have come back and been paid for.
@@ -73,7 +86,7 @@ pub spec fn is_settlement(
 pub spec fn spares_her_discounts(ledger: Ledger) -> Bool {
   opaque
 
-  held = ledger.paid - ledger.refunded - ledger.credited
+  held = ledger.paid - ledger.refunded - ledger.credited - ledger.fees
   every earlier: Tally {
     if finds_faults(ledger.returned, earlier) {
       keeps_its_discounts(held, ledger.bill, earlier, ledger.returned)
@@ -81,12 +94,18 @@ pub spec fn spares_her_discounts(ledger: Ledger) -> Bool {
   }
 }
 
-// She has had back all but the price of what she keeps, unless she had already had more.
+// She has had back all but her fees and the price of what she keeps, unless she had already had
+// more.
 pub spec fn follows_the_price(before: Ledger, after: Ledger) -> Bool {
   after.bill == before.bill
     and after.paid == before.paid
+    and after.restocking_percent == before.restocking_percent
     and after.refunded + after.credited
-      == max(before.refunded + before.credited, after.paid - exact_cost(after.bill, after.returned))
+      == max(before.refunded + before.credited, after.paid - after.due_at(after.returned))
+    and after.fees == max(
+      after.paid - after.refunded - after.credited - exact_cost(after.bill, after.returned),
+      0,
+    )
 }
 
 // The credit is what its goods would give by themselves, and the rest is a refund. So goods for
@@ -103,13 +122,11 @@ spec fn splits_fairly(
   held = before.paid - before.refunded - before.credited
   refund >= 0
     and (refund == 0 or not for_refund.is_empty())
-    and (credit == 0
-      or not for_credit.is_empty()
-      or held > exact_cost(before.bill, before.returned))
+    and (credit == 0 or not for_credit.is_empty() or held > before.due_at(before.returned))
     and (any midway: Tally { has_added(midway, before.returned, for_credit) })
     and every midway: Tally {
       if has_added(midway, before.returned, for_credit) {
-        credit == max(held - exact_cost(before.bill, midway), 0)
+        credit == max(held - before.due_at(midway), 0)
       }
     }
 }
@@ -122,13 +139,14 @@ pub fn Ledger.settle(edit self, parcel: Parcel) -> Payout {
 
   after_credit = @returned.plus(parcel.for_credit)
   after_both = after_credit.plus(parcel.for_refund)
-  (midway, cost) = (@bill.cost(after_credit), @bill.cost(after_both))
+  midway = @bill.charge(after_credit, @restocking_percent)
+  charge = @bill.charge(after_both, @restocking_percent)
 
   // More goods back never cost more, so neither part of the payout is cut off at 0 unless she was
   // overpaid.
   proof cost_never_rises(@bill, after_credit, after_both)
   prove every other: Tally {
-    if has_added(other, @returned, parcel.for_credit) { exact_cost(@bill, other) == midway }
+    if has_added(other, @returned, parcel.for_credit) { @due_at(other) == midway }
   } by {
     cost_never_rises(@bill, other, after_credit)
     cost_never_rises(@bill, after_credit, other)
@@ -138,10 +156,14 @@ pub fn Ledger.settle(edit self, parcel: Parcel) -> Payout {
   // overpaid, the shop may hold less than her goods cost, and she isn't billed for the difference.
   held = @paid - @refunded - @credited
   credit = max(held - midway, 0)
-  payout = Payout { credit, refund: max(held - credit - cost, 0) }
+  payout = Payout { credit, refund: max(held - credit - charge, 0) }
   @returned = after_both
   @credited += payout.credit
   @refunded += payout.refund
+
+  // Her fees are whatever the shop holds beyond the price of her goods.
+  cost = if @restocking_percent == 0 { charge } else { @bill.cost(after_both) }
+  @fees = max(held - payout.total() - cost, 0)
   proof fair_after_faults(self)
   payout
 }
@@ -229,7 +251,7 @@ pub proof fn a_fault_earns_nothing(
 }
 
 proof fn fair_after_faults(ledger: Ledger) {
-  spec held = ledger.paid - ledger.refunded - ledger.credited
+  spec held = ledger.paid - ledger.refunded - ledger.credited - ledger.fees
 
   require held <= exact_cost(ledger.bill, ledger.returned)
 

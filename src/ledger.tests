@@ -4,8 +4,9 @@ import ./samples { Pick, Sample }
 import ./spend { Percent }
 import ./statement { settle_and_explain }
 
-fn ledger_for(sample: Sample) -> Ledger {
-  Ledger.open(make_bill(sample.order_lines(), sample.offers()), sample.till(sample.bought()))
+fn ledger_for(sample: Sample, percent: FeePercent = 0) -> Ledger {
+  bill = make_bill(sample.order_lines(), sample.offers())
+  Ledger.open(bill, sample.till(sample.bought()), percent)
     else panic("the till and the bill disagree")
 }
 
@@ -17,19 +18,20 @@ test "a ledger opens only for the amount that its bill comes to" (sample: Sample
 test "goods sent one by one, in either order, give what they give together" (
   sample: Sample,
   picks: List<Pick>,
+  percent: FeePercent,
 ) {
   units = sample.units(picks)
-  var together = ledger_for(sample)
+  var together = ledger_for(sample, percent)
   total = together.settle(Parcel { for_refund: units }).total()
   expect total <= together.paid
 
-  var apart = ledger_for(sample), sum = 0
+  var apart = ledger_for(sample, percent), sum = 0
   for at, unit in if each(true, false) { units } else { units.reversed() } {
     parcel = if at % 2 == 0 { Parcel { for_refund: [unit] } } else { Parcel { for_credit: [unit] } }
     sum += apart.settle(parcel).total()
   }
 
-  expect sum == total
+  expect sum == total and apart.fees == together.fees
 }
 
 test "sending everything back gives back all that was paid" (sample: Sample, picks: List<Pick>) {
@@ -42,27 +44,57 @@ test "sending everything back gives back all that was paid" (sample: Sample, pic
   expect first.credit + second.refund == ledger.paid
 }
 
-test "a mixed return splits as its two halves would" (sample: Sample, picks: List<Pick>) {
+test "a mixed return splits as its two halves would" (
+  sample: Sample,
+  picks: List<Pick>,
+  percent: FeePercent,
+) {
   units = sample.units(picks)
   half = units.size / 2
   parcel = Parcel { for_credit: copy units[..half], for_refund: copy units[half..] }
-  var mixed = ledger_for(sample), apart = ledger_for(sample)
+  var mixed = ledger_for(sample, percent), apart = ledger_for(sample, percent)
   credit = apart.settle(Parcel { for_credit: parcel.for_credit }).credit
   refund = apart.settle(Parcel { for_refund: parcel.for_refund }).refund
   expect mixed.settle(parcel) == Payout { credit, refund }
 }
 
 test "a faulty unit gives no more than its list price, or than it would unwanted" (seed: Int) {
+  set_time_limit(2m)
+  has_fee = each(false, true)
   var rng = random.new(seed)
   for _ in 0..30 {
     sample = Sample.draw(edit rng)
-    var ledger = ledger_for(sample)
+    var ledger = ledger_for(sample, if has_fee { 1 + rng.below(100) } else { 0 })
     for unit in sample.draw_units(edit rng, faulty_percent: 50) {
       var other = copy ledger
       if_unwanted = other.settle(Parcel { for_refund: [Goods { ..unit, is_faulty: false }] }).refund
       list_price = sample.lines[unit.line].0
       expect ledger.settle(Parcel { for_refund: [unit] }).refund <= max(list_price, if_unwanted)
     }
+  }
+}
+
+test "with just unwanted goods back, the fee is its percentage of what they'd have given" (
+  sample: Sample,
+  picks: List<Pick>,
+  percent: FeePercent,
+) {
+  units = sample.units(picks.map(pick => Pick { ..pick, is_faulty: false }))
+  otherwise = sample.till(sample.bought()) - sample.cheapest_basket(sample.kept(units))
+  var ledger = ledger_for(sample, percent)
+  refund = ledger.settle(Parcel { for_refund: units }).refund
+  expect ledger.fees == otherwise * percent / 100 and refund == otherwise - ledger.fees
+}
+
+test "with just faulty goods back, there's no fee" (
+  sample: Sample,
+  picks: List<Pick>,
+  percent: FeePercent,
+) {
+  var ledger = ledger_for(sample, percent), free = ledger_for(sample)
+  for unit in sample.units(picks.map(pick => Pick { ..pick, is_faulty: true })) {
+    parcel = Parcel { for_refund: [unit] }
+    expect ledger.settle(parcel) == free.settle(parcel) and ledger.fees == 0
   }
 }
 

@@ -16,6 +16,8 @@ pub data Entry { cents: Int, text: Text }
 pub data Statement {
   refund_cents: Cents,
   credit_cents: Cents,
+  // The change in the order's restocking fee. A fault can lower that, so this may be negative.
+  fee_cents: Int = 0,
   explanation: List<Entry>,
   // The goods that she keeps, at their list price and then after the offers that they still earn.
   kept_list_price_cents: Cents,
@@ -28,7 +30,8 @@ pub Statement is Json
 pub spec fn reports(statement: Statement, before: Ledger, after: Ledger) -> Bool {
   statement.refund_cents == after.refunded - before.refunded
     and statement.credit_cents == after.credited - before.credited
-    and statement.kept_price_cents == after.paid - after.refunded - after.credited
+    and statement.fee_cents == after.fees - before.fees
+    and statement.kept_price_cents == after.paid - after.refunded - after.credited - after.fees
 }
 
 pub spec fn adds_up(statement: Statement) -> Bool {
@@ -44,8 +47,10 @@ pub fn settle_and_explain(edit ledger: Ledger, lines: [Line], parcel: Parcel) ->
   }
 
   var explanation = explain(ledger.bill, lines, ledger.returned, parcel.goods())
-  overpaid = ledger.overpaid()
+  (overpaid, earlier_fees) = (ledger.overpaid(), ledger.fees)
   payout = ledger.settle(parcel)
+  fee_cents = ledger.fees - earlier_fees
+  explanation.extend(restocking_fee(fee_cents, ledger.restocking_percent, parcel))
   proof cost_never_rises(ledger.bill, old ledger.returned, ledger.returned)
   if overpaid != 0 {
     explanation.extend(given_earlier(overpaid - ledger.overpaid()))
@@ -59,9 +64,10 @@ pub fn settle_and_explain(edit ledger: Ledger, lines: [Line], parcel: Parcel) ->
   Statement {
     refund_cents: payout.refund,
     credit_cents: payout.credit,
+    fee_cents,
     explanation,
     kept_list_price_cents,
-    kept_price_cents: ledger.paid - ledger.refunded - ledger.credited,
+    kept_price_cents: ledger.kept_price(),
   }
 }
 
@@ -119,6 +125,24 @@ fn adjustment(title: Str, cents: Int, why_less: Str) -> List<Entry> {
   if cents == 0 { return [] }
   why = if cents < 0 { why_less } else { added }
   [Entry { cents, text: "{title}: {written(cents.abs())} {why}" }]
+}
+
+const as_if_together = "your earlier unwanted goods, as if everything had come back together"
+
+// The entry for a change in the fee, if there was one. Faulty goods can change it only by changing
+// what the unwanted ones are worth.
+fn restocking_fee(cents: Int, percent: Int, parcel: Parcel) -> List<Entry> {
+  if cents == 0 { return [] }
+  fee = "the {percent}% restocking fee on"
+  what = if cents < 0 {
+    "comes off {fee} {as_if_together}"
+  } else if parcel.goods().all(goods => goods.is_faulty) {
+    "is added to {fee} {as_if_together}"
+  } else {
+    "is {fee} unwanted goods"
+  }
+
+  [Entry { cents: -cents, text: "{written(cents.abs())} {what}" }]
 }
 
 // The entry for the part of an overpayment that counts toward this return, if any does. Should an

@@ -1,5 +1,6 @@
 import random { Rng }
 import ./offer { BundleDeal, Member, Offer, make_bill }
+import ./pricing { FeePercent }
 import ./samples { Pick, Sample, faults_in }
 
 fn suit_statement(is_faulty: Bool) -> Statement {
@@ -37,9 +38,14 @@ test "a faulty item's statement takes off only its own share" {
   expect statement.explanation[1].text.starts_with("Suit deal: 1.00 was these goods' own share")
 }
 
-test "the entries add up to the amount" (sample: Sample, picks: List<Pick>, cuts: (u8, u8)) {
+test "the entries add up to the amount" (
+  sample: Sample,
+  picks: List<Pick>,
+  cuts: (u8, u8),
+  percent: FeePercent,
+) {
   (lines, units) = (sample.order_lines(), sample.units(picks))
-  var ledger = Ledger.open(make_bill(lines, sample.offers()), sample.till(sample.bought()))
+  var ledger = Ledger.open(make_bill(lines, sample.offers()), sample.till(sample.bought()), percent)
     else panic("the till and the bill disagree")
 
   first = cuts.0 % (units.size + 1)
@@ -50,6 +56,9 @@ test "the entries add up to the amount" (sample: Sample, picks: List<Pick>, cuts
   expect statement.explanation.sum(entry => entry.cents)
     == statement.refund_cents + statement.credit_cents
   expect statement.kept_price_cents <= statement.kept_list_price_cents
+
+  fees = statement.explanation.filter(entry => entry.text.contains(" {percent}% restocking fee"))
+  expect fees.map(entry => -entry.cents) == [statement.fee_cents].filter(cents => cents != 0)
 }
 
 // A drawn order, and a return of `now` that follows one of `earlier`.
