@@ -14,7 +14,7 @@ import ./tally { Goods }
 import ./scenes {
   Visit, agent, answered, clothes_policy, confirmed, customer, faulty, findings_of, unwanted,
   key_holder, load_offer, load_terms, open_return, sale, sale_of, sale_with_spend_offer, shop,
-  staff_settings, standard_policy, suit_offer,
+  staff_settings, standard_policy, suit_offer, with_percent,
 }
 
 with scenarios
@@ -646,7 +646,7 @@ test "of two decisions at once, one stands" {
 // A customer who bought just the suit, under the clothes policy with credit for used goods.
 fn suit_buyer(name: Str) -> TestClient {
   load_policy_for_used_goods()
-  customer(name, sale_of([("jacket", 6000, 1), ("trousers", 4000, 1)], ["suit"], 8000))
+  customer(name, suit_sale())
 }
 
 fn load_policy_for_used_goods() {
@@ -927,6 +927,138 @@ test "of two inspections at once, one stands, whatever fails" {
   })
 }
 
+fn suit_sale() -> Text {
+  sale_of([("jacket", 6000, 1), ("trousers", 4000, 1)], ["suit"], 8000)
+}
+
+fn sale_without_offers(goods: [(Str, Int, Int)]) -> Text {
+  sale_of(goods, [], goods.sum(((_, price, quantity)) => price * quantity))
+}
+
+// A customer whose order has a restocking fee, under the clothes policy.
+fn fee_payer(name: Str, order: Str, percent: Int = 10) -> TestClient {
+  expect shop().put("/policies/standard", clothes_policy).status() == 200
+  customer(name, with_percent(order, "{percent}"))
+}
+
+fn refund_and_fee(reply: Reply) -> (Int, Int) { (refund(reply), reply.int_at("amount.fee_cents")) }
+
+fn entries_of(reply: Reply) -> List<Int> {
+  List.filled_by(reply.int_at("amount.explanation.size"), at => {
+    reply.int_at("amount.explanation.{at}.cents")
+  })
+}
+
+fn order_total(client: TestClient, field: Str) -> Int {
+  client.get("/orders/{client.name}").int_at(field)
+}
+
+test "she's quoted after the restocking fee, which goes on her order once the goods arrive" {
+  with_server(() => {
+    coat = sale_without_offers([("coat", 9000, 1)])
+    (ann, bo) = (fee_payer("ann", coat, 15), fee_payer("bo", coat, 15))
+    visit = answered(ann, ["coat"], unused)
+    quoted = visit.show()
+    expect refund_and_fee(quoted) == (7650, 1350) and entries_of(quoted) == [9000, -1350]
+    expect quoted.text_at("amount.explanation.1.text")
+      == "13.50 is the 15% restocking fee on unwanted goods"
+
+    _ = visit.post("confirm")
+    expect order_total(ann, "fees_cents") == 0
+    expect visit.receive().json_at("amount") == quoted.json_at("amount")
+    expect order_total(ann, "fees_cents") == 1350 and order_total(ann, "refunded_cents") == 7650
+    expect order_total(ann, "restocking_percent") == 15
+    expect payout(send_back(bo, ["coat"], unused.replace("refund", "credit"))) == (7650, 0)
+  })
+}
+
+test "a fee's fraction of a cent goes to her, and with no percentage there's no fee" {
+  with_server(() => {
+    shirt = sale_without_offers([("shirt", 1999, 1)])
+    expect refund_and_fee(send_back(fee_payer("ann", shirt, 15), ["shirt"], unused)) == (1700, 299)
+    expect refund_and_fee(send_back(fee_payer("bo", shirt, 100), ["shirt"], unused)) == (0, 1999)
+    free = send_back(customer("cy", shirt), ["shirt"], unused)
+    expect refund_and_fee(free) == (1999, 0) and entries_of(free) == [1999]
+  })
+}
+
+test "a fee is on what's left once an offer is undone" {
+  with_server(() => {
+    trousers = send_back(fee_payer("ann", suit_sale()), ["trousers"], unused)
+    expect refund_and_fee(trousers) == (1800, 200) and entries_of(trousers) == [4000, -2000, -200]
+    expect trousers.int_at("amount.kept_price_cents") == 6000
+
+    bo = fee_payer("bo", sale_of([("socks", 500, 3)], ["socks"], 1000))
+    expect refund_and_fee(send_back(bo, ["socks"], unused)) == (0, 0)
+  })
+}
+
+test "there's no fee for a fault, an approval that keeps the discount, or an exchange" {
+  with_server(() => {
+    expect refund_and_fee(send_back(fee_payer("ann", suit_sale()), ["trousers"], faulty))
+      == (3200, 0)
+
+    waived = answered(fee_payer("bo", suit_sale()), ["trousers"], unwanted)
+    _ = confirm_by_exception(waived, plea)
+    expect refund_and_fee(waived.receive()) == (3200, 0)
+
+    swap = unused.replace(`"refund"`, `"exchange", "replacement": "Size L"`)
+    expect refund_and_fee(send_back(fee_payer("cy", suit_sale()), ["trousers"], swap)) == (0, 0)
+  })
+}
+
+test "credit and a refund each bear their own goods' fee, in one entry" {
+  with_server(() => {
+    order = sale_without_offers([("coat", 9000, 1), ("boots", 5000, 1), ("hat", 2000, 1)])
+    visit = answered(fee_payer("ann", order), ["coat", "boots", "hat"], unused)
+    _ = visit.answer(0, faulty)
+    _ = visit.answer(2, `{"remedy": "credit"}`)
+    _ = visit.post("confirm")
+    done = visit.receive()
+    expect payout(done) == (1800, 13_500) and done.int_at("amount.fee_cents") == 700
+    expect entries_of(done) == [2000, 9000, 5000, -700]
+  })
+}
+
+test "an inspection charges the fee on the accepted goods, as they were found" {
+  (answers, finding, cents, fee, as_declared) = each(
+    (faulty, found_unwanted, 1800, 200, 3200),
+    (unused, `"item": 0, "reason": "faulty"`, 3200, 0, 1800),
+    (unused, found_missing, 0, 0, 1800),
+  )
+
+  with_server(() => {
+    visit = confirmed(fee_payer("ann", suit_sale()), ["trousers"], answers)
+    for reply in [visit.preview([finding]), visit.inspect([finding])] {
+      expect refund_and_fee(reply) == (cents, fee) and declared(reply) == as_declared
+    }
+  })
+}
+
+test "a restocking percentage is a whole number from 0 to 100, and can't be changed" {
+  with_server(() => {
+    for percent in ["-1", "101", "12.5", "null", `"10"`] {
+      expect shop().put("/orders/1", with_percent(sale, percent)).status() == 400
+    }
+
+    expect shop().put("/orders/1", with_percent(sale, "10")).status() == 201
+    expect shop().put("/orders/1", with_percent(sale, "10")).status() == 200
+    expect refusal(shop().put("/orders/1", with_percent(sale, "15"))) == "409 order_exists"
+    expect refusal(shop().put("/orders/1", sale)) == "409 order_exists"
+  })
+}
+
+test "an order with no percentage is at 0, and gives what it always did" {
+  with_server(() => {
+    ann = suit_buyer("ann")
+    expect refund_and_fee(send_back(ann, ["trousers"], unused)) == (2000, 0)
+    expect order_total(ann, "restocking_percent") == 0 and order_total(ann, "fees_cents") == 0
+    expect shop().put("/orders/ann", each(suit_sale(), with_percent(suit_sale(), "0"))).status()
+      == 200
+    expect refund_and_fee(send_back(ann, ["jacket"], unused)) == (6000, 0)
+  })
+}
+
 fn queued(queue: Str) -> Int { agent().get("/returns?queue={queue}").int_at("returns.size") }
 
 test "a return moves through the staff's queues" {
@@ -962,7 +1094,7 @@ test "a queue comes in pages, oldest first" {
 
 // One order, with a return at each stage. The next two tests find every route by themselves.
 fn set_up_customer(name: Str) -> Customer {
-  holder = customer(name, sale.replace("Socks", "Socks for {name}"))
+  holder = customer(name, with_percent(sale, "10").replace("Socks", "Socks for {name}"))
   _ = confirmed(holder, ["socks"], faulty).receive()
   inspected = confirmed(holder, ["socks", "socks"], faulty)
   findings = [found_missing, `"item": 1, "remedy": "exchange", "replacement": "Blue"`]

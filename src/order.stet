@@ -13,7 +13,7 @@ import ./offer {
   Line, Offer, has_the_lines, has_the_offers, is_within_limit, make_bill, was_bought,
 }
 import ./policy { Policy, Remedy }
-import ./pricing { exact_cost }
+import ./pricing { FeePercent, exact_cost }
 import ./statement { Statement, adds_up, reports, settle_and_explain }
 import ./tally { Goods, Tally, is_faultless, units_in }
 import ./till { is_cheapest_basket, kept_goods_cost_their_cheapest_basket }
@@ -22,7 +22,14 @@ pub type Lines = List<Line> where 1 <= it.size <= 100
 pub type OfferIds = List<Id> where it.size <= 100
 
 // An order as the shop loads it.
-pub data Sale { delivered_on: time.Date, paid_cents: Cents, lines: Lines, offers: OfferIds = [] }
+pub data Sale {
+  delivered_on: time.Date,
+  paid_cents: Cents,
+  lines: Lines,
+  offers: OfferIds = [],
+  restocking_percent: FeePercent = 0,
+}
+
 pub Sale is Json
 
 // A confirmed return that hasn't arrived. It holds its units, so no other return can have them.
@@ -35,6 +42,7 @@ pub type Order {
   policies: Map<Text, Policy>,
 }
   claim @ledger.paid == @sale.paid_cents
+  claim @ledger.restocking_percent == @sale.restocking_percent
   claim has_the_lines(@ledger.bill, @sale.lines)
   // No more of a line has come back, or is on its way, than was bought.
   claim every at, line in @sale.lines {
@@ -89,7 +97,7 @@ pub fn Order.new(take sale: Sale, offers: [Offer], take policies: Map<Text, Poli
 
   bill = make_bill(sale.lines, offers)
   due = bill.cost(Tally {})
-  ledger = Ledger.open(bill, sale.paid_cents)
+  ledger = Ledger.open(bill, sale.paid_cents, sale.restocking_percent)
     else fail error.new(422, "the lines and offers come to {due} cents", code: "wrong_total")
   order = Order { sale, ledger, policies }
   prove every returned: Tally {
@@ -247,6 +255,7 @@ pub proof fn same_items_same_amount(items: [Item], one: Receipt, other: Receipt)
 
   claim one.statement.credit_cents == other.statement.credit_cents
   claim one.statement.refund_cents == other.statement.refund_cents
+  claim one.statement.fee_cents == other.statement.fee_cents
 
   same_items_same_goods(items, one.goods, other.goods)
   same_goods_same_payout(

@@ -12,9 +12,11 @@ pub data OrderView {
   delivered_on: time.Date,
   lines: List<LineView>,
   offers: List<Text>,
+  restocking_percent: Int,
   paid_cents: Int,
   refunded_cents: Int,
   credited_cents: Int,
+  fees_cents: Int,
   returns: List<ReturnSummary>,
 }
 
@@ -37,9 +39,11 @@ pub fn view_order(id: Str, order: Order, statuses: [(Text, Status)]) -> OrderVie
     delivered_on: order.sale.delivered_on,
     lines,
     offers: order.sale.offers.map(offer => Text(offer)),
+    restocking_percent: order.sale.restocking_percent,
     paid_cents: order.ledger.paid,
     refunded_cents: order.ledger.refunded,
     credited_cents: order.ledger.credited,
+    fees_cents: order.ledger.fees,
     returns: statuses.map(row => ReturnSummary { id: row.0, status: row.1 }),
   }
 }

@@ -152,3 +152,8 @@ pub fn sale_of(goods: [(Str, Int, Int)], offers: [Str], paid_cents: Int) -> Text
       "offers": [{offers.map(id => "\"{id}\"").join(",")}]}
     """
 }
+
+// The order's body, with a restocking percentage.
+pub fn with_percent(body: Str, percent: Str) -> Text {
+  body.replace(`"paid_cents"`, "\"restocking_percent\": {percent}, \"paid_cents\"")
+}
