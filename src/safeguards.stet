@@ -123,6 +123,8 @@ pub fn paid_out(returning: Return) -> Int {
   }
 }
 
+pub fn fee_on(returning: Return) -> Int { returning.settlement?.fee_cents else 0 }
+
 pub fn is_closed(returning: Return) -> Bool { returning.status is :received | :canceled }
 
 // Exceptions are only ever added and decided. `decider` is who may decide one in this change.

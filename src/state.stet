@@ -9,7 +9,7 @@ import ./order { Order }
 import ./policy { Policy }
 import ./returns { Return }
 import ./safeguards {
-  Counted, given_back, has_same_terms, inspects_on_the_record, is_closed, is_priced_right,
+  Counted, fee_on, given_back, has_same_terms, inspects_on_the_record, is_closed, is_priced_right,
   is_within_quantities, keeps_the_record, moves_on, paid_out, shows_the_whole_picture,
 }
 
@@ -123,6 +123,17 @@ pub State is saved_state.Stored {
     )
 
     tx.guard_rule("an order has given back what its returns add up to", payouts_add_up)
+
+    fees_add_up = returns.totals_match(
+      before.returns,
+      key: row => row.owner,
+      amount: row => fee_on(row.read(read_as(row.owner)) else panic("it's the owner")),
+      totals: orders,
+      totals_before: before.orders,
+      total: row => row.read(read_as(row.owner))?.ledger.fees else panic("it's the owner"),
+    )
+
+    tx.guard_rule("an order's fees are those of its returns", fees_add_up)
 
     // Only a receipt makes this read an order's returns.
     tallies_moved = orders.all_changes(before.orders, (id, was, now) => {

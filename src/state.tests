@@ -7,7 +7,7 @@ import ./item { Answers }
 import ./offer { SpendDeal }
 import ./order { Sale }
 import ./returns { Wanted }
-import ./scenes { faulty, standard_policy }
+import ./scenes { faulty, standard_policy, with_percent }
 
 const socks_sale = """
   \{"delivered_on": "1970-01-01", "paid_cents": 2000, "lines": [
@@ -100,6 +100,8 @@ test "a row stays with its order, and only its customer or staff change it" {
 test "what was sold never changes" {
   later = Rows { ..ready(), order: order_of(socks_sale.replace("1970", "1971")) }
   expect broken("shop:till", ready(), later).contains("what was sold")
+  expect broken("shop:till", ready(), ready(with_percent(socks_sale, "10")))
+    .contains("what was sold")
 }
 
 test "nor do the terms that it was sold under" {
@@ -131,6 +133,16 @@ test "only staff settle a return, and its amount goes on its order" {
   expect broken("order:ann", sent, done).contains("only staff settle")
   expect broken("agent:al", sent, Rows { ..done, order: sent.order }).contains("add up")
   expect broken("agent:al", sent, Rows { ..sent, order: done.order }).contains("add up")
+}
+
+test "an order's fees are those of its returns" {
+  sent = ready(with_percent(socks_sale, "10")).confirmed()
+  var done = sent.inspected()
+  expect done.order.ledger.fees == 100 and broken("agent:al", sent, done) == ""
+
+  edit statement = done.returning.settlement else panic("it was received")
+  statement.fee_cents = 0
+  expect broken("agent:al", sent, done).contains("an order's fees")
 }
 
 test "an order has had back the goods of its received returns" {
