@@ -1059,6 +1059,50 @@ test "an order with no percentage is at 0, and gives what it always did" {
   })
 }
 
+test "a fee is rounded once for the order, however the parcels race" {
+  with_server(() => {
+    shirts = sale_without_offers([("shirt", 1999, 2)])
+    (ann, bo) = (fee_payer("ann", shirts, 15), fee_payer("bo", shirts, 15))
+    expect refund_and_fee(send_back(ann, ["shirt", "shirt"], unused)) == (3399, 599)
+
+    visits = [confirmed(bo, ["shirt"], unused), confirmed(bo, ["shirt"], unused)]
+    expect visits.map(visit => refund_and_fee(visit.show())) == [(1700, 299), (1699, 300)]
+    amounts = simulate(only: [], () => tasks.map_index(2, i => refund_and_fee(visits[i].receive())))
+    expect amounts.sorted() == [(1699, 300), (1700, 299)] and order_total(bo, "fees_cents") == 599
+  })
+}
+
+test "a fault that shares an offer with unwanted goods leaves the same fee, whichever comes first" {
+  with_server(() => {
+    (ann, bo) = (fee_payer("ann", suit_sale()), fee_payer("bo", suit_sale()))
+    expect refund_and_fee(send_back(ann, ["jacket"], faulty)) == (4800, 0)
+    expect refund_and_fee(send_back(ann, ["trousers"], unused)) == (2880, 320)
+
+    expect refund_and_fee(send_back(bo, ["trousers"], unused)) == (1800, 200)
+    jacket = send_back(bo, ["jacket"], faulty)
+    expect refund_and_fee(jacket) == (5880, 120)
+    expect jacket.text_at("amount.explanation.1.text")
+      == "1.20 is added to the 10% restocking fee on your earlier unwanted goods, "
+        + "as if everything had come back together"
+  })
+}
+
+test "so a fault can also give part of a fee back" {
+  with_server(() => {
+    load_offer("20-off", twenty_off)
+    order = sale_of([("coat", 10_000, 1), ("boots", 5000, 1)], ["20-off"], 13_000)
+    (ann, bo) = (fee_payer("ann", order), fee_payer("bo", order))
+    expect refund_and_fee(send_back(ann, ["coat"], faulty)) == (9000, 0)
+    expect refund_and_fee(send_back(ann, ["boots"], unused)) == (3600, 400)
+
+    expect refund_and_fee(send_back(bo, ["boots"], unused)) == (4500, 500)
+    coat = send_back(bo, ["coat"], faulty)
+    expect refund_and_fee(coat) == (8100, -100) and order_total(bo, "fees_cents") == 400
+    expect coat.text_at("amount.explanation.2.text")
+      .starts_with("1.00 comes off the 10% restocking fee")
+  })
+}
+
 fn queued(queue: Str) -> Int { agent().get("/returns?queue={queue}").int_at("returns.size") }
 
 test "a return moves through the staff's queues" {
@@ -1188,7 +1232,7 @@ test "an order can't have endless returns, nor a return endless exceptions" {
 // A drawn return, with the units that it has for credit and for a refund.
 data Sent { visit: Visit, for_credit: List<Goods>, for_refund: List<Goods> }
 
-fn load_sample(sample: Sample, name: Str = "ann") -> TestClient {
+fn load_sample(sample: Sample, percent: Int, name: Str = "ann") -> TestClient {
   var offers = List<Text>()
   for at, offer in sample.offers() {
     expect shop().put("/offers/drawn-{at}", json.encode(offer)).status() == 200
@@ -1197,7 +1241,8 @@ fn load_sample(sample: Sample, name: Str = "ann") -> TestClient {
 
   goods =
     sample.order_lines().map(line => (line.sku[..], Int(line.price_cents), Int(line.quantity)))
-  customer(name, sale_of(goods, offers.map(id => id[..]), sample.till(sample.bought())))
+  order = sale_of(goods, offers.map(id => id[..]), sample.till(sample.bought()))
+  customer(name, with_percent(order, "{percent}"))
 }
 
 // Answers for an item in one of four ways, and returns whether it should be priced as faulty.
@@ -1247,10 +1292,12 @@ fn confirm_somehow(edit rng: Rng, client: TestClient, lines: [Size]) -> Sent {
 
 test "the server pays what a model of the till does, however the returns are made" (seed: Int) {
   set_time_limit(2m)
+  has_fee = each(false, true)
   with_server(() => {
     var rng = random.new(seed)
     sample = Sample.draw(edit rng)
-    ann = load_sample(sample)
+    percent = if has_fee { 1 + rng.below(100) } else { 0 }
+    ann = load_sample(sample, percent)
     lines = sample.draw_units(edit rng, faulty_percent: 0).map(unit => unit.line)
     var in_transit = List<Sent>()
     for some_lines in lines.chunks(1 + rng.below(3)) {
@@ -1265,23 +1312,23 @@ test "the server pays what a model of the till does, however the returns are mad
         continue
       }
 
-      (was, midway) = (sample.cheapest_after(back), sample.cheapest_after(back + sent.for_credit))
+      was = sample.charge_after(back, percent)
+      midway = sample.charge_after(back + sent.for_credit, percent)
+      earlier_fees = was - sample.cheapest_after(back)
       back.extend(sent.for_credit + sent.for_refund)
-      now = sample.cheapest_after(back)
+      (now, kept) = (sample.charge_after(back, percent), sample.cheapest_after(back))
       reply = sent.visit.receive()
       expect reply.int_at("amount.credit_cents") == was - midway
-      expect refund_and_kept(reply) == (midway - now, now)
+      expect refund_and_kept(reply) == (midway - now, kept)
+      expect reply.int_at("amount.fee_cents") == now - kept - earlier_fees
       expect reply.int_at("amount.kept_list_price_cents") == sample.list_price(sample.kept(back))
-
-      entries = List.filled_by(reply.int_at("amount.explanation.size"), at => {
-        reply.int_at("amount.explanation.{at}.cents")
-      })
-
-      expect entries.sum() == was - now
+      expect entries_of(reply).sum() == was - now
     }
 
     order = ann.get("/orders/ann")
-    expect order.int_at("refunded_cents") + order.int_at("credited_cents")
+    expect order.int_at("refunded_cents")
+        + order.int_at("credited_cents")
+        + order.int_at("fees_cents")
       == sample.till(sample.bought()) - sample.cheapest_after(back)
     expect List.filled_by(
       4,
@@ -1359,10 +1406,12 @@ fn Visit.own_up(self, item: Int, finding: Finding) -> Str {
 
 test "an inspected return pays what declaring just the accepted goods would have" (seed: Int) {
   set_time_limit(2m)
+  percent = each(0, 15)
   with_server(() => {
     var rng = random.new(seed)
     sample = Sample.draw(edit rng)
-    (ann, bo, bought) = (load_sample(sample), load_sample(sample, "bo"), sample.bought())
+    (ann, bo) = (load_sample(sample, percent), load_sample(sample, percent, "bo"))
+    bought = sample.bought()
     hers = declare(ann, List.filled_by(4, line => Piece { line, quantity: bought[line] }), seed)
     (credit, cash) = payout(hers.post("confirm"))
     pieces = draw_pieces(edit rng, hers, bought)
@@ -1386,7 +1435,7 @@ test "an inspected return pays what declaring just the accepted goods would have
       expect done.json_at("amount") == honest.receive().json_at("amount")
     }
 
-    for part in ["lines", "refunded_cents", "credited_cents"] {
+    for part in ["lines", "refunded_cents", "credited_cents", "fees_cents"] {
       expect ann.get("/orders/ann").json_at(part) == bo.get("/orders/bo").json_at(part)
     }
   })
