@@ -1,6 +1,7 @@
 // Takes the largest order that the limits allow through the built server, in the shape that's
 // slowest to price, and kills the server on the way. Then returns the largest order whose baskets
-// are searched. Tests of behavior are in src/.
+// are searched. Both have a restocking fee, which prices them more often. Tests of behavior are in
+// src/.
 import exec
 import json { Json }
 import settings
@@ -11,10 +12,10 @@ const quantity = 999
 const bundle_size = 20
 const shop_token = "the-token-of-the-till"
 
-data Amount { refund_cents: Int, credit_cents: Int }
+data Amount { refund_cents: Int, credit_cents: Int, fee_cents: Int }
 data Returned is Json { id: Text, amount: Amount? }
 data Preview is Json { amount: Amount }
-data Totals is Json { paid_cents: Int, refunded_cents: Int, credited_cents: Int }
+data Totals is Json { paid_cents: Int, refunded_cents: Int, credited_cents: Int, fees_cents: Int }
 
 // Starts the server, and waits until it says that it's ready.
 fn start() -> exec.Child {
@@ -69,7 +70,7 @@ fn load_order(api: web.Client) {
 
   sale = """
     \{"delivered_on": "2027-01-01", "paid_cents": {1500 * quantity * line_count - 90_000_000},
-      "offers": {json.encode(offers)}, "lines": [{lines.join(",")}]}
+      "restocking_percent": 15, "offers": {json.encode(offers)}, "lines": [{lines.join(",")}]}
     """
 
   _ = send(api, "PUT", "/orders/big", sale)
@@ -137,12 +138,15 @@ fn return_searched_order(api: web.Client) {
 
   sale = """
     \{"delivered_on": "2027-01-01", "paid_cents": 19600, "offers": {json.encode(offers)},
-      "lines": [{lines.join(",")}]}
+      "restocking_percent": 10, "lines": [{lines.join(",")}]}
     """
 
   _ = send(api, "PUT", "/orders/small", sale)
-  if refund_for(api, items[1..]) != 19_600 - 8800 { panic("the cheapest basket wasn't found") }
-  if refund_for(api, items[..1]) != 8800 { panic("the last item didn't give back the rest") }
+  if refund_for(api, items[1..]) != 19_600 - 8800 - 1080 {
+    panic("the cheapest basket wasn't found")
+  }
+
+  if refund_for(api, items[..1]) != 8800 - 880 { panic("the last item didn't give back the rest") }
 }
 
 fn refund_for(api: web.Client, items: [Text]) -> Int? {
@@ -178,8 +182,8 @@ fn main() {
   }
 
   totals = api.get_json<Totals>("/orders/big")
-  if totals.refunded_cents + totals.credited_cents != totals.paid_cents {
-    panic("everything came back, but not all of the money did")
+  if totals.refunded_cents + totals.credited_cents + totals.fees_cents != totals.paid_cents {
+    panic("everything came back, but the money and the fees aren't what was paid")
   }
 
   return_searched_order(api)
