@@ -6,12 +6,13 @@ import ./bundle { Bundle, Part, fault_value, times_in }
 import ./money { Cents }
 import ./offer { Line, are_lines, has_the_lines }
 import ./pricing {
-  Bill, FeePercent, exact_charge, cost_is_the_cheapest_basket, cost_never_rises, exact_cost,
-  exact_faulty_value, faults_fill_bundles, faults_keep_the_discounts, faults_keep_the_offer_at_till,
+  Bill, FeePercent, exact_charge, charge_is_the_cheapest_basket, charge_never_rises, fee_follows,
+  fee_is_never_negative, till_charge, cost_never_rises, exact_cost, exact_faulty_value,
+  faults_fill_bundles, faults_keep_the_discounts, faults_keep_the_offer_at_till,
   keeps_its_discounts, till_total,
 }
 import ./spend { Spend }
-import ./tally { Count, Goods, Tally, covers, finds_faults, has_added, has_one_more }
+import ./tally { Count, Goods, Tally, covers, faults_of, finds_faults, has_added, has_one_more }
 
 pub type Ledger {
   pub readonly bill: Bill,
@@ -144,12 +145,14 @@ pub fn Ledger.settle(edit self, parcel: Parcel) -> Payout {
 
   // More goods back never cost more, so neither part of the payout is cut off at 0 unless she was
   // overpaid.
-  proof cost_never_rises(@bill, after_credit, after_both)
+  proof charge_never_rises(@bill, after_credit, after_both, @restocking_percent)
+  proof charge_never_rises(@bill, @returned, after_credit, @restocking_percent)
+  proof fee_is_never_negative(@bill, after_both, @restocking_percent)
   prove every other: Tally {
     if has_added(other, @returned, parcel.for_credit) { @due_at(other) == midway }
   } by {
-    cost_never_rises(@bill, other, after_credit)
-    cost_never_rises(@bill, after_credit, other)
+    charge_never_rises(@bill, other, after_credit, @restocking_percent)
+    charge_never_rises(@bill, after_credit, other, @restocking_percent)
   }
 
   // Working from the totals, and not from the goods, leaves no rounding to build up. If she was
@@ -171,15 +174,18 @@ pub fn Ledger.settle(edit self, parcel: Parcel) -> Payout {
 // However the same goods came back, in one return or many and in any order, the total is the same.
 pub proof fn same_goods_same_total(one: Ledger, other: Ledger) {
   require is_balanced(one), is_balanced(other), one.bill == other.bill, one.paid == other.paid
+  require one.restocking_percent == other.restocking_percent
   require every line: Size { one.returned.of(line) == other.returned.of(line) }
 
-  claim one.refunded + one.credited == other.refunded + other.credited
+  claim one.refunded + one.credited == other.refunded + other.credited and one.fees == other.fees
 
   cost_never_rises(one.bill, one.returned, other.returned)
   cost_never_rises(one.bill, other.returned, one.returned)
+  charge_never_rises(one.bill, one.returned, other.returned, one.restocking_percent)
+  charge_never_rises(one.bill, other.returned, one.returned, one.restocking_percent)
 }
 
-// The goods alone decide a settlement's credit and its refund, even if she had been overpaid.
+// The goods alone decide a settlement's credit, refund and fee, even if she had been overpaid.
 pub proof fn same_goods_same_payout(
   before: Ledger,
   one: Ledger,
@@ -190,16 +196,19 @@ pub proof fn same_goods_same_payout(
   require is_settlement(before, one, for_credit, for_refund)
   require is_settlement(before, other, for_credit, for_refund)
 
-  claim one.credited == other.credited and one.refunded == other.refunded
+  claim one.credited == other.credited and one.refunded == other.refunded and one.fees == other.fees
 
   cost_never_rises(before.bill, one.returned, other.returned)
   cost_never_rises(before.bill, other.returned, one.returned)
+  charge_never_rises(before.bill, one.returned, other.returned, before.restocking_percent)
+  charge_never_rises(before.bill, other.returned, one.returned, before.restocking_percent)
 }
 
 // Had more of the same goods been called faulty, she'd have had no less.
 pub proof fn faults_never_pay_less(unwanted: Ledger, faulty: Ledger) {
   require is_balanced(unwanted), is_balanced(faulty)
   require unwanted.bill == faulty.bill, unwanted.paid == faulty.paid
+  require unwanted.restocking_percent == faulty.restocking_percent
   require every line: Size {
     faulty.returned.of(line).gone == unwanted.returned.of(line).gone
       and faulty.returned.of(line).faulty >= unwanted.returned.of(line).faulty
@@ -207,7 +216,7 @@ pub proof fn faults_never_pay_less(unwanted: Ledger, faulty: Ledger) {
 
   claim faulty.refunded + faulty.credited >= unwanted.refunded + unwanted.credited
 
-  cost_never_rises(faulty.bill, unwanted.returned, faulty.returned)
+  charge_never_rises(faulty.bill, unwanted.returned, faulty.returned, faulty.restocking_percent)
 }
 
 // One faulty unit gives her no more than its list price, or else no more than it would have as an
@@ -221,8 +230,7 @@ pub proof fn a_fault_earns_nothing(
 ) {
   require has_the_lines(before.bill, lines), line < lines.size
   require before.bill.spend is none or before.bill.is_searchable()
-  require before.refunded + before.credited
-    >= before.paid - exact_cost(before.bill, before.returned)
+  require before.refunded + before.credited >= before.paid - before.due_at(before.returned)
   require follows_the_price(before, faulty), follows_the_price(before, unwanted)
   require has_one_more(faulty.returned, before.returned, line, is_faulty: true)
   require has_one_more(unwanted.returned, before.returned, line, is_faulty: false)
@@ -232,21 +240,31 @@ pub proof fn a_fault_earns_nothing(
     unwanted.refunded + unwanted.credited,
   )
 
-  spec (bill, was) = (before.bill, before.returned)
+  spec (bill, was, percent) = (before.bill, before.returned, before.restocking_percent)
   if bill.spend is some(offer) {
-    cost_is_the_cheapest_basket(bill, offer, faulty.returned)
-    spec least =
-      min(exact_cost(bill, was) - lines[line].price_cents, exact_cost(bill, unwanted.returned))
+    charge_is_the_cheapest_basket(bill, offer, faulty.returned, percent)
+    spec least = min(before.due_at(was) - lines[line].price_cents, before.due_at(unwanted.returned))
     prove every basket: Tally {
-      if covers(faulty.returned, basket) { till_total(bill, offer, basket) >= least }
+      if covers(faulty.returned, basket) { till_charge(bill, offer, basket, percent) >= least }
     } by {
       basket_gains_at_most_the_price(
-        bill, offer, lines, line, was, faulty.returned, unwanted.returned, basket,
+        bill, offer, lines, line, was, faulty.returned, unwanted.returned, basket, percent,
       )
     }
   } else {
     faults_fill_bundles(bill.bundles, was, faulty.returned)
     one_fault_is_worth_its_price(bill, lines, line, was, faulty.returned)
+    spec (faults, more_faults) = (faults_of(was), faults_of(faulty.returned))
+    faults_fill_bundles(bill.bundles, faults, more_faults)
+    one_fault_is_worth_its_price(bill, lines, line, faults, more_faults)
+    fee_follows(
+      exact_cost(bill, was),
+      exact_cost(bill, faults),
+      exact_cost(bill, faulty.returned),
+      exact_cost(bill, more_faults),
+      lines[line].price_cents,
+      percent,
+    )
   }
 }
 

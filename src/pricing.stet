@@ -1,5 +1,12 @@
 // Prices what a customer keeps of an order. Bundles apply first, and then an offer on the total.
-part adjustment, basket, faults, restocking, proofs/basket, proofs/faults, proofs/pricing
+part adjustment
+part basket
+part faults
+part restocking
+part proofs/basket
+part proofs/faults
+part proofs/pricing
+part proofs/restocking
 
 import ./bundle {
   Bundle, Part, bundle_at_till, bundle_cost, bundle_never_rises, exact_cost_with_sets, fault_value,

@@ -315,6 +315,7 @@ pub proof fn an_inspection_pays_as_if_declared(
 
   spec is_the_same = now.settlement?.credit_cents == honest.statement.credit_cents
     and now.settlement?.refund_cents == honest.statement.refund_cents
+    and now.settlement?.fee_cents == honest.statement.fee_cents
 
   claim is_the_same
 

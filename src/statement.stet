@@ -7,7 +7,8 @@ import ./ledger { Ledger, Parcel, is_settlement }
 import ./money { Cents, written }
 import ./offer { Line, are_lines, has_the_lines, was_bought }
 import ./pricing {
-  Adjustment, Bill, cost_never_rises, discount, exact_cost, list_value, net_change,
+  Adjustment, Bill, cost_never_rises, discount, exact_cost, fee_is_never_negative, list_value,
+  net_change,
 }
 import ./tally { Goods, Tally, has_added, units_in }
 
@@ -52,6 +53,7 @@ pub fn settle_and_explain(edit ledger: Ledger, lines: [Line], parcel: Parcel) ->
   fee_cents = ledger.fees - earlier_fees
   explanation.extend(restocking_fee(fee_cents, ledger.restocking_percent, parcel))
   proof cost_never_rises(ledger.bill, old ledger.returned, ledger.returned)
+  proof fee_is_never_negative(ledger.bill, ledger.returned, ledger.restocking_percent)
   if overpaid != 0 {
     explanation.extend(given_earlier(overpaid - ledger.overpaid()))
   }
@@ -132,6 +134,8 @@ const as_if_together = "your earlier unwanted goods, as if everything had come b
 // The entry for a change in the fee, if there was one. Faulty goods can change it only by changing
 // what the unwanted ones are worth.
 fn restocking_fee(cents: Int, percent: Int, parcel: Parcel) -> List<Entry> {
+  claim result.sum(entry => entry.cents) == -cents
+
   if cents == 0 { return [] }
   fee = "the {percent}% restocking fee on"
   what = if cents < 0 {

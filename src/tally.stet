@@ -96,6 +96,11 @@ pub fn Tally.faults(self) -> Tally {
 }
 
 pub spec fn faults_of(tally: Tally) -> Tally {
+  claim every line: Size {
+    result.of(line).gone == tally.of(line).faulty
+      and result.of(line).faulty == tally.of(line).faulty
+  }
+
   Tally { counts: tally.counts.map(count => Count { gone: count.faulty, faulty: count.faulty }) }
 }
 

@@ -91,6 +91,15 @@ proof fn none_is_cheaper(
 
   if lines == 0 {
     faults_keep_the_offer_at_till(bill, offer, basket, returned)
+    faults_keep_the_offer_at_till(bill, offer, faults_of(basket), faults_of(returned))
+    fee_follows(
+      till_total(bill, offer, returned),
+      till_total(bill, offer, faults_of(returned)),
+      till_total(bill, offer, basket),
+      till_total(bill, offer, faults_of(basket)),
+      0,
+      percent,
+    )
   } else {
     spec last = lines - 1
     spec units = basket.of(last).unwanted()
