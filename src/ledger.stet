@@ -6,13 +6,16 @@ import ./bundle { Bundle, Part, fault_value, times_in }
 import ./money { Cents }
 import ./offer { Line, are_lines, has_the_lines }
 import ./pricing {
-  Bill, FeePercent, exact_charge, charge_is_the_cheapest_basket, charge_never_rises, fee_follows,
+  Bill, FeePercent, exact_charge, earns_its_offer, faults_alone_add_nothing,
+  unwanted_goods_add_their_fee, charge_is_the_cheapest_basket, charge_never_rises, fee_follows,
   fee_is_never_negative, till_charge, cost_never_rises, exact_cost, exact_faulty_value,
   faults_fill_bundles, faults_keep_the_discounts, faults_keep_the_offer_at_till,
   keeps_its_discounts, till_total,
 }
 import ./spend { Spend }
-import ./tally { Count, Goods, Tally, covers, faults_of, finds_faults, has_added, has_one_more }
+import ./tally {
+  Count, Goods, Tally, covers, faults_of, finds_faults, has_added, has_one_more, is_faultless,
+}
 
 pub type Ledger {
   pub readonly bill: Bill,
@@ -202,6 +205,41 @@ pub proof fn same_goods_same_payout(
   cost_never_rises(before.bill, other.returned, one.returned)
   charge_never_rises(before.bill, one.returned, other.returned, before.restocking_percent)
   charge_never_rises(before.bill, other.returned, one.returned, before.restocking_percent)
+}
+
+// If all that has come back was faulty, she has paid no fee.
+pub proof fn faults_bear_no_fee(ledger: Ledger) {
+  require is_balanced(ledger), earns_its_offer(ledger.bill)
+  require every line: Size {
+    ledger.returned.of(line).faulty == ledger.returned.of(line).gone
+  }
+
+  claim ledger.fees == 0
+
+  faults_alone_add_nothing(ledger.bill, ledger.returned, ledger.restocking_percent)
+}
+
+// If none of it was, she has paid the percentage of what it would otherwise have given.
+pub proof fn unwanted_goods_bear_the_fee(ledger: Ledger) {
+  require is_balanced(ledger), ledger.paid == exact_cost(ledger.bill, Tally {})
+  require is_faultless(ledger.returned)
+
+  spec otherwise = ledger.paid - exact_cost(ledger.bill, ledger.returned)
+  claim ledger.fees == otherwise * ledger.restocking_percent / 100
+
+  cost_never_rises(ledger.bill, Tally {}, ledger.returned)
+  unwanted_goods_add_their_fee(ledger.bill, ledger.returned, ledger.restocking_percent)
+}
+
+// With no percentage she gets all but the price of what she keeps, even after an overpayment.
+pub proof fn no_percentage_no_fee(before: Ledger, after: Ledger) {
+  require follows_the_price(before, after), before.restocking_percent == 0
+
+  claim after.fees == 0
+  claim after.refunded + after.credited
+    == max(before.refunded + before.credited, after.paid - exact_cost(after.bill, after.returned))
+
+  fee_is_never_negative(after.bill, after.returned, 0)
 }
 
 // Had more of the same goods been called faulty, she'd have had no less.

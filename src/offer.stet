@@ -6,7 +6,7 @@ import json { Json }
 import ./bundle { Bundle, Part, is_as_bought, times_in }
 import ./money { Cents, Price }
 import ./names { Id, Title }
-import ./pricing { Bill, baskets_in, choices, times_billed }
+import ./pricing { Bill, baskets_in, choices, exact_subtotal, times_billed }
 import ./spend { Saving, Spend, suits_threshold }
 import ./tally { Quantity, Tally, Units }
 
@@ -40,6 +40,9 @@ pub fn make_bill(lines: [Line], offers: [Offer]) -> Bill {
   }
 
   claim if succeeds { result.is_searchable() == is_within_limit(lines) }
+  claim if succeeds and result.spend is some(offer) {
+    exact_subtotal(result, Tally {}) >= offer.threshold
+  }
 
   singles = List.filled_by(lines.size, line => {
     Part { line, price: lines[line].price_cents, quantity: lines[line].quantity }

@@ -13,10 +13,12 @@ import ./offer {
   Line, Offer, has_the_lines, has_the_offers, is_within_limit, make_bill, was_bought,
 }
 import ./policy { Policy, Remedy }
-import ./pricing { FeePercent, exact_cost }
+import ./pricing { FeePercent, earns_its_offer, exact_cost }
 import ./statement { Statement, adds_up, reports, settle_and_explain }
 import ./tally { Goods, Tally, is_faultless, units_in }
-import ./till { is_cheapest_basket, kept_goods_cost_their_cheapest_basket }
+import ./till {
+  is_cheapest_basket, kept_goods_cost_their_cheapest_basket, the_whole_order_earns_its_offer,
+}
 
 pub type Lines = List<Line> where 1 <= it.size <= 100
 pub type OfferIds = List<Id> where it.size <= 100
@@ -76,6 +78,7 @@ pub fn Order.new(take sale: Sale, offers: [Offer], take policies: Map<Text, Poli
     result.sale == old sale
       and has_the_offers(result.ledger.bill, result.sale.lines, offers)
       and result.ledger.bill.is_searchable() == is_within_limit(result.sale.lines)
+      and earns_its_offer(result.ledger.bill)
       and is_balanced(result.ledger)
       and result.ledger.returned == Tally {}
       and result.in_transit.is_empty()
@@ -96,6 +99,7 @@ pub fn Order.new(take sale: Sale, offers: [Offer], take policies: Map<Text, Poli
   }
 
   bill = make_bill(sale.lines, offers)
+  proof the_whole_order_earns_its_offer(bill)
   due = bill.cost(Tally {})
   ledger = Ledger.open(bill, sale.paid_cents, sale.restocking_percent)
     else fail error.new(422, "the lines and offers come to {due} cents", code: "wrong_total")

@@ -10,14 +10,14 @@ part proofs/restocking
 
 import ./bundle {
   Bundle, Part, bundle_at_till, bundle_cost, bundle_never_rises, exact_cost_with_sets, fault_value,
-  faults_fill_bundle, faults_fill_bundle_at_till, filled_sets, kept_value, least_is_lowest, share,
-  sound_bundle_price, sound_value, standing, times_in, units_inside, units_kept, units_outside,
-  value_inside, value_outside,
+  faults_fill_bundle, faults_fill_bundle_at_till, faults_fill_the_cheapest_sets, filled_sets,
+  kept_value, least_is_lowest, share, sound_bundle_price, sound_value, standing, times_in,
+  units_inside, units_kept, units_outside, value_inside, value_outside,
 }
 import ./spend { Spend, fewer_goods_keep_the_rate, offer_price, offer_price_grows }
 import ./tally {
   Count, Goods, Tally, Units, adds_only_faults, covers, faults_of, finds_faults, has_added,
-  left_out, restored,
+  is_faultless, left_out, restored,
 }
 
 // An order's lines, arranged by the offers that they earned. `singles` are in no bundle.

@@ -51,3 +51,8 @@ pub spec fn till_charge(bill: Bill, offer: Spend, basket: Tally, percent: FeePer
 pub spec fn with_fee(price: Int, was: Int, percent: FeePercent) -> Int {
   price + ((was - price) * percent).floor_div(100)
 }
+
+// The whole order reaches the threshold of any offer on its total.
+pub spec fn earns_its_offer(bill: Bill) -> Bool {
+  bill.spend is not some(offer) or earns_at_till(bill, offer, Tally {})
+}

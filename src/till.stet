@@ -9,8 +9,9 @@ import ./bundle {
 }
 import ./offer { Line, has_the_lines, was_bought }
 import ./pricing {
-  Bill, cost_is_the_cheapest_basket, cost_never_rises, earns_at_till, exact_cost,
-  faults_keep_the_offer_at_till, sound_subtotal, till_subtotal, till_total, times_billed,
+  Bill, cost_is_the_cheapest_basket, cost_never_rises, earns_at_till, earns_its_offer, exact_cost,
+  exact_subtotal, faults_keep_the_offer_at_till, sound_subtotal, till_subtotal, till_total,
+  times_billed,
 }
 import ./spend { Spend }
 import ./tally { Count, Tally, Units, covers, finds_faults, is_faultless, max_quantity }
@@ -91,4 +92,18 @@ pub proof fn faults_count_as_sound_goods(bill: Bill, offer: Spend, sound: Tally,
 
   faults_keep_the_offer_at_till(bill, offer, sound, basket)
   baskets_cost_the_tills_price(bill, sound)
+}
+
+pub proof fn the_whole_order_earns_its_offer(bill: Bill) {
+  require every bundle in bill.bundles { is_as_bought(bundle) }
+  require bill.spend is not some(offer) or exact_subtotal(bill, Tally {}) >= offer.threshold
+
+  claim earns_its_offer(bill)
+
+  prove every bundle in bill.bundles {
+    bundle_cost(bundle, Tally {}) <= sound_bundle_price(bundle, Tally {})
+  } by {
+    bundle_is_the_tills(bundle, Tally {})
+    least_is_lowest(bundle, bundle.sets, filled_sets(bundle.parts, bundle.sets, Tally {}), Tally {})
+  }
 }
