@@ -227,7 +227,6 @@ pub proof fn unwanted_goods_bear_the_fee(ledger: Ledger) {
   spec otherwise = ledger.paid - exact_cost(ledger.bill, ledger.returned)
   claim ledger.fees == otherwise * ledger.restocking_percent / 100
 
-  cost_never_rises(ledger.bill, Tally {}, ledger.returned)
   unwanted_goods_add_their_fee(ledger.bill, ledger.returned, ledger.restocking_percent)
 }
 

@@ -203,7 +203,6 @@ proof fn more_sets_hold_more(parts: [Part], fewer: Int, more: Int, returned: Tal
 
   if parts.last() is some(part) {
     more_sets_hold_more(parts[..parts.size - 1], fewer, more, returned)
-    prove units_inside(part, fewer, returned) <= units_inside(part, more, returned)
     prove units_outside(part, fewer, returned) + units_inside(part, fewer, returned)
       == units_outside(part, more, returned) + units_inside(part, more, returned)
   }

@@ -82,8 +82,6 @@ proof fn basket_keeps_its_share(
   till_subtotal_falls(bill, faults, basket, found)
   if earns_at_till(bill, offer, basket) {
     offer_is_shared(price, offer, till_subtotal(bill, found), subtotal, faulty)
-  } else {
-    prove price <= subtotal - faulty
   }
 }
 

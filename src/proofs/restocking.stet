@@ -15,14 +15,6 @@ pub proof fn charge_never_rises(bill: Bill, earlier: Tally, later: Tally, percen
     none_is_cheaper(bill, offer, later, later.counts.size, was, percent)
   } else {
     cost_never_rises(bill, faults_of(earlier), faults_of(later))
-    fee_follows(
-      exact_cost(bill, later),
-      exact_cost(bill, faults_of(later)),
-      exact_cost(bill, earlier),
-      exact_cost(bill, faults_of(earlier)),
-      0,
-      percent,
-    )
   }
 }
 
@@ -84,9 +76,6 @@ pub proof fn fee_follows(
   require price <= other + gap, was <= other_was + gap
 
   claim with_fee(price, was, percent) <= with_fee(other, other_was, percent) + gap
-
-  prove price * (100 - percent) <= (other + gap) * (100 - percent)
-  prove was * percent <= (other_was + gap) * percent
 }
 
 pub proof fn faults_alone_add_nothing(bill: Bill, returned: Tally, percent: FeePercent) {
@@ -125,7 +114,6 @@ pub proof fn unwanted_goods_add_their_fee(bill: Bill, returned: Tally, percent: 
     spec cheapest = cheapest_basket(bill, offer, returned, returned.counts.size, 0)
     spec charged = cheapest_basket(bill, offer, returned, returned.counts.size, percent)
     cheapest_is_hers(bill, offer, returned, returned.counts.size, 0)
-    cheapest_is_hers(bill, offer, returned, returned.counts.size, percent)
     none_is_cheaper(bill, offer, returned, returned.counts.size, cheapest, percent)
     none_is_cheaper(bill, offer, returned, returned.counts.size, charged, 0)
     faults_keep_the_offer_at_till(bill, offer, Tally {}, faults_of(cheapest))
