@@ -6,9 +6,10 @@
   and its unwanted trousers then 32.00 less 3.20. Sent first, the trousers give 20.00 less 2.00, so the
   jacket has to give 60.00 less the other 1.20. The fee can also fall, and `fee_cents` is then negative.
   Leaving faults out of the fee altogether would sometimes charge more than a return gives (rule 9).
-- **Is rule 11 meant before the fee, or after it?** It's kept after it. Rarely, a faulty unit gives more
-  than its list price, because her basket is cheaper with it left out as if it were unwanted. It then
-  bears the fee as an unwanted one would, or else it's priced in its set, whichever gives her more.
+- **Is rule 11 meant before the fee, or after it?** It's kept after it. Rarely, her basket is cheaper
+  with a faulty unit left out, as if it were unwanted, and that can give more than its list price. The
+  unit then bears the fee as an unwanted one would, or stays in its set, whichever gives her more. So
+  there the order's fee can be more than the percentage of what its unwanted goods alone gave.
 
 ## Rules that must always hold
 1. The shop never gives back more on an order, in refunds and credit together, than was paid for it.
