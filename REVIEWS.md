@@ -60,3 +60,66 @@ README.md or NOTES.md names each of these, and each could hurt someone. The cost
    not 8.00. SPEC.md says that a fault never costs her the discount on the rest.
 6. **Canceled returns use up an order for good.** After she has opened and canceled 250, even the shop
    gets 409 `too_many_returns`, so a later fault can't be returned.
+
+## 2027-01-07, a second look, at 22e1de7
+
+One more bug, in an explanation, and five more gaps for the owner. The code is as it was for the review
+above, so what that found still stands, and isn't repeated here.
+
+### What I tried
+It went through the built server, except that I skipped days in tests that I didn't commit.
+- 38,000 drawn orders, returned piece by piece, 12,000 of them with lines added to pass the limit. I
+  checked the amount of each entry against its offer's rate, and each return against its list price.
+- 1,200 orders from a third older version (704ccc6), with its partly answered exceptions, blank
+  replacements and overpayment, taken on through inspections. That version then refused the newer data.
+- Paging a queue during 3,000 racing receipts, which missed none. Reused idempotency keys, and odd ids
+  and item numbers. One customer's flood of 100,000 large writes, after which others were still served.
+- A data folder behind a link, and a data file that couldn't grow, which lost nothing. A folder that
+  was swapped for a copy while in use got 503 within moments, but the copy lacked those moments' writes.
+- Pricing's slowest shapes, with findings and a return ahead. The slowest request took 1.0 s.
+
+### Bug: she's told that she lost 10.00 of a saving that she still has in full
+**Input.** One each of a coat at 70.00, a scarf at 30.00, socks at 4.00 and boots at 50.00. The first
+three are a bundle for 90.00, and there's 20.00 off a spend of 100.00. She paid 120.00, with no
+restocking percentage. She returns the socks and the boots together, as `changed_mind`, for a refund.
+
+**Right answer.** 40.00, explained as 54.00 of goods less the bundle's 14.00, with no entry for the spend
+offer. The coat and scarf cost 100.00 with no bundle, and still get the whole 20.00 off, as they do when
+they're loaded as an order of their own. Rule 10 in NOTES.md says "I'm never told that I've lost a
+discount that I still have", and "own share" is NOTES.md's name for a fall in a saving. This one didn't fall.
+
+**What it did.** The 40.00 and the `kept_price_cents` of 8000 are right, but both offers' entries are false:
+
+      400  1 × socks at 4.00
+     5000  1 × boots at 50.00
+     -400  (the bundle): 4.00 of the discount is undone, since what you keep doesn't earn it
+    -1000  (the spend offer): 10.00 was these goods' own share of the discount
+
+Two more forms of it, with the same goods:
+- With 20% off from 100.00 instead, the goods' "own share" is 18.00. That saving fell by 8.00, and 20%
+  of their whole list price is only 10.80.
+- With 20.00 off, she returns the unwanted boots, and then the socks as `faulty`. She's told that what
+  she keeps "holds on to its share" of the bundle, and that the spend offer adds 6.53. But she's
+  charged 80.00, which is the price with no bundle and the whole 20.00 off.
+
+It's rare in drawn orders, and I saw no wrong total come of it.
+
+### For the owner to decide
+README.md or NOTES.md gives the rule behind each of these, and each could hurt someone.
+
+1. **Following `next` can cost her a refund.** Under README.md's clothes policy, on day 28, she returns
+   an unused coat and asks for an exception on a worn hat. `next` says `wait`. The agent approves on
+   day 31, and she's then told that the policy doesn't cover the coat, since a window is judged on
+   confirming. Nothing had warned her, and the 90.00 now needs an exception too.
+2. **Goods that are better than she said are refused.** On day 40, an agent approves a refund for a 90.00
+   coat that she calls `used`. It's found `unused`, which lapses the approval. She gets 0.00, and "found
+   unused. These goods don't qualify for a refund, so we're sending them back to you."
+3. **Within the limit too, a cheap item can refund many times its price.** README.md warns of that only
+   past the limit. A coat at 96.00, a scarf at 4.00 and socks at 1.00 are a bundle for 99.00, with boots
+   at 50.00 and 20.00 off 100.00. After the unwanted boots, the unwanted socks give **19.00**. That's the
+   till's price, since losing the bundle wins back the offer.
+4. **Confirming holds a window open for good.** An unwanted coat that was confirmed on the day of
+   delivery, under a 30-day rule, was refunded in full when it arrived 431 days later.
+5. **An item that's found missing can be out of time at once.** She confirms an unwanted hat on the day
+   of delivery, and on day 31 it's found missing. It's "free for another return", but the policy
+   refuses that return, so a hat that she forgot to pack needs an exception.
