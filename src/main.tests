@@ -852,6 +852,61 @@ test "findings are judged as of the day that she confirmed" {
   })
 }
 
+const used_and_opened = `{"reason": "changed_mind", "condition": "used", "packaging": "opened"}`
+
+// On this day she returns an unwanted coat, and asks for an exception on a used hat, as item 1.
+fn coat_and_hat_return(days: Int) -> Visit {
+  expect shop().put("/policies/standard", clothes_policy).status() == 200
+  ann = customer("ann", sale_without_offers([("coat", 9000, 1), ("hat", 2000, 1)]))
+  wait(day * 28)
+  visit = open_return(ann, `[{"sku": "coat"}, {"sku": "hat"}]`)
+  _ = visit.answer(0, unused)
+  _ = visit.answer(1, used_and_opened)
+  wait(day * (days - 28))
+  expect visit.plead(1, late_plea).status() == 200
+  visit
+}
+
+test "her coat stays in time while she waits for an agent to approve her hat" {
+  with_server(() => {
+    visit = coat_and_hat_return(days: 28)
+    wait(day * 3)
+    expect visit.show().text_at("next.action") == "wait"
+    _ = visit.decide(agent(), 1, true)
+    _ = visit.answer(1, `{"remedy": "refund"}`)
+    expect visit.post("confirm").status() == 200
+    expect refund(visit.receive()) == 11_000
+  })
+}
+
+test "and if he declines it, even at a later inspection" {
+  with_server(() => {
+    visit = coat_and_hat_return(days: 28)
+    wait(day * 3)
+    _ = visit.decide(agent(), 1, false)
+    _ = visit.client.delete("{visit.path}/items/1")
+    expect visit.post("confirm").status() == 200
+    wait(day * 9)
+    expect refund(visit.preview([])) == 9000
+    done = visit.inspect([`"item": 0, "reason": "poor_fit"`])
+    expect outcomes(done) == "accepted" and refund(done) == 9000
+  })
+}
+
+test "a request doesn't open a window that had closed, or hold one open for another return" {
+  with_server(() => {
+    if each(true, false) {
+      visit = coat_and_hat_return(days: 31)
+      expect visit.show().text_at("next.text").starts_with("The return policy doesn't cover coat")
+      expect refusal(visit.answer(0, unused)) == "409 not_offered"
+    } else {
+      other = answered(coat_and_hat_return(days: 28).client, ["coat"], unused)
+      wait(day * 3)
+      expect refusal(other.post("confirm")) == "409 not_ready"
+    }
+  })
+}
+
 test "a preview shows what receiving would give, and changes nothing" {
   with_server(() => {
     visit = confirmed(suit_buyer("ann"), ["trousers"], faulty)
