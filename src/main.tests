@@ -1540,3 +1540,52 @@ test "whoever does just what she's told is never refused, and gets to the end" (
     expect unfinished.is_empty()
   })
 }
+
+// Takes a drawn step with a return of three items, and returns all of the reply that a window could
+// affect.
+fn take_a_step(edit rng: Rng, visit: Visit) -> Text {
+  (shown, item) = (visit.show(), rng.below(3))
+  reply = match shown.text_at("status") {
+    "confirmed" => agent().post("{visit.path}/receive", body_of([draw_finding(edit rng, item, 1)]))
+    "open" => match rng.below(8) {
+      0 => visit.answer(item, [worn, unwanted, faulty][rng.below(3)])
+      1 => visit.plead(item, late_plea)
+      2 => visit.client.delete("{visit.path}/items/{item}")
+      3 => visit.decide(agent(), item, rng.below(2) == 0)
+      else => if shown.text_at("next.action") == "wait" {
+        visit.decide(agent(), shown.int_at("next.item"), rng.below(2) == 0)
+      } else {
+        follow_prompt(edit rng, visit, shown)
+      }
+    }
+    else => return "over"
+  }
+
+  if reply.status() != 200 { return refusal(reply) }
+  match reply.text_at("status") {
+    "received" => "{outcomes(reply)}: {reply.json_at("amount")}"
+    "canceled" => "canceled"
+    else => reply.json_at("next")
+  }
+}
+
+test "once she has asked for an exception, her return goes as if no more days passed" (seed: Int) {
+  set_time_limit(2m)
+  with_server(() => {
+    var days = random.new(seed)
+    buyers = [customer("ann"), customer("bo")]
+    wait(day * [0, 29, 30, 31, 60][days.below(5)])
+    visits = buyers.map(buyer => answered(buyer, ["jacket", "trousers", "socks"], worn))
+    for visit in visits {
+      _ = visit.plead(1, late_plea)
+      _ = visit.answer(0, unwanted)
+    }
+
+    var hers = random.new(seed), his = random.new(seed)
+    at_once = List.filled_by(12, _ => take_a_step(edit his, visits[1]))
+    for expected in at_once {
+      wait(day * days.below(12))
+      expect take_a_step(edit hers, visits[0]) == expected
+    }
+  })
+}

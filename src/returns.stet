@@ -122,6 +122,18 @@ pub fn Return.steps(self, order: Order, now: Moment) -> List<(Int, Step)> {
   steps
 }
 
+// Once an exception has been asked for, what she's offered doesn't depend on the day.
+pub proof fn no_window_closes_on_a_request(
+  returning: Return,
+  order: Order,
+  sooner: Moment,
+  later: Moment,
+) {
+  require any item in returning.items { not item.exceptions.is_empty() }
+
+  claim returning.steps(order, sooner) == returning.steps(order, later)
+}
+
 spec fn not_dropped(items: [Item]) -> [Item] { items.filter(item => not item.is_dropped) }
 
 spec fn units_ready(steps: [(Int, Step)], line: Int) -> Int {
