@@ -36,6 +36,7 @@
 16. If all that I send back from an order is faulty, I pay no fee.
 17. What I paid is always what I've had back, plus my fees, plus the price of what I keep.
 18. An order with no restocking percentage gives just what it did before there were fees.
+19. No window closes on a return while it waits for an agent.
 
 ## Other rules
 - The restocking fee is worked out on all that has come back from the order, as if the faulty goods had
@@ -76,8 +77,10 @@
 - If a return has both credit and a refund, the goods for credit are priced first.
 - Until a return is received, its amount is a quote, which supposes that the returns confirmed before
   it arrive first. If they don't, each is priced as it arrives.
-- A window is in UTC days from delivery, includes its last day, and is judged on confirming. Goods
-  may come back before their day of delivery too.
+- A window is in UTC days from delivery, includes its last day, and is judged on confirming, unless an
+  exception has been asked for (README.md). Goods may come back before their day of delivery too.
+- A request for an exception holds its return's windows open for good, even if the policy already
+  allowed what she asked for.
 - A confirmed return doesn't expire. The customer or an agent can cancel it until it's received.
 - Every finding's item and quantity are checked before any is judged, and a refusal names the first
   finding at fault. A `quantity` over 999 gets 400, as it does when a return is opened.
@@ -86,8 +89,7 @@
   reads `lapsed`. Its `keeps_discount` goes only with its own remedy.
 - Goods that are found with a fault that nothing covers are refused, with no choices, as they would be
   had she declared it. The preview shows that, and a note alone accepts them as she declared them.
-- A new return of refused or missing units is judged on the day that it's confirmed, and has none of
-  the earlier return's exceptions.
+- A new return of refused or missing units has neither the earlier return's exceptions nor its day.
 - An order keeps the policies and offers that it was loaded with, and can't be changed or removed. It
   has to earn every offer that it lists, and has one line for each product.
 - An exception is for one item and one remedy, and never names an amount. With `keeps_discount` the

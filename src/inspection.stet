@@ -15,7 +15,7 @@ pub data Verdict { finding: Finding, outcome: Outcome, text: Text }
 // `declared_cents` is what receiving the parcel with no findings would have given.
 pub data Inspection { by: Text, at: Moment, declared_cents: Cents, verdicts: List<Verdict> }
 
-// `age` is the order's when she confirmed.
+// `age` is the one that her return was confirmed on.
 pub fn judge_all(findings: [Finding], items: [Item], order: Order, age: Int) -> List<Verdict> {
   claim succeeds == can_all_be_judged(findings, items, order, age)
   claim if succeeds {

@@ -51,9 +51,55 @@ pub fn Return.open(order: Order, wanted: [Wanted], by: Str, now: Moment) -> Retu
   Return { status: :open, items, history: [Event { status: :open, by, at: now }] }
 }
 
+// The order's age in days, for this return's windows. Asking for an exception stops the clock for
+// the whole return, whatever becomes of the request or its item.
+fn Return.age(self, order: Order, now: Moment) -> Int {
+  claim result == @age_at(order, now)
+
+  var first: Moment? = none
+  for at, item in @items {
+    invariant first == first_request(@items[..at])
+
+    for number, exception in item.exceptions {
+      invariant first == earliest(first_request(@items[..at]), item.exceptions[..number])
+
+      if first is not some(sooner) or exception.at < sooner { first = exception.at }
+    }
+  }
+
+  order.age(first else now)
+}
+
+pub spec fn Return.age_at(self, order: Order, now: Moment) -> Int {
+  order.age_at(first_request(@items) else now)
+}
+
+// When an exception was first asked for, even on an item that has been dropped since.
+spec fn first_request(items: [Item]) -> Moment? {
+  claim (result is none) == every item in items { item.exceptions.is_empty() }
+  claim if result is some(first) {
+    every item in items {
+      every exception in item.exceptions { first <= exception.at }
+    }
+  }
+
+  item = items.last() else return none
+  earliest(first_request(items[..items.size - 1]), item.exceptions)
+}
+
+spec fn earliest(start: Moment?, exceptions: [Exception]) -> Moment? {
+  claim (result is none) == (start is none and exceptions.is_empty())
+  claim if result is some(first) {
+    first <= (start else first) and every exception in exceptions { first <= exception.at }
+  }
+
+  last = exceptions.last() else return start
+  min(earliest(start, exceptions[..exceptions.size - 1]) else last.at, last.at)
+}
+
 pub fn Return.answer(edit self, number: Int, answers: Answers, order: Order, now: Moment) {
   item = @open_item(number)
-  @items[number] = item.with_answers(answers, order.policy_for(item.line), order.age(now))
+  @items[number] = item.with_answers(answers, order.policy_for(item.line), @age(order, now))
 }
 
 pub fn Return.plead(edit self, number: Int, plea: Plea, by: Str, now: Moment) {
@@ -96,13 +142,16 @@ fn Return.open_item(self, number: Int) -> read Item {
 
 // What each item that hasn't been dropped needs next, with its number.
 pub fn Return.steps(self, order: Order, now: Moment) -> List<(Int, Step)> {
-  claim are_sound(result, not_dropped(@items), order, order.age_at(now))
+  @steps_at(order, @age(order, now))
+}
+
+fn Return.steps_at(self, order: Order, age: Int) -> List<(Int, Step)> {
+  claim are_sound(result, not_dropped(@items), order, age)
   claim every line in 0..order.sale.lines.size {
     units_ready(result, line) <= order.units_free(line)
   }
 
   var steps = List<(Int, Step)>(), left = order.units_left()
-  age = order.age(now)
   for number, item in @items {
     invariant are_sound(steps, not_dropped(@items[..number]), order, age)
     invariant every line, units in left {
@@ -164,7 +213,7 @@ spec fn may_send_all(items: [Item], packed: [Packed], order: Order, age: Int) ->
 // Returns none until every item is ready.
 pub fn Return.packed(self, order: Order, now: Moment) -> List<Packed>? {
   claim if result is some(all) {
-    may_send_all(not_dropped(@items), all, order, order.age_at(now))
+    may_send_all(not_dropped(@items), all, order, @age_at(order, now))
   }
 
   claim if result is some(all) { order.has_room_for(all, order.in_transit.size) }
@@ -193,11 +242,11 @@ pub spec fn ships(items: [Item], id: Str, before: Order, after: Order, age: Int)
     and may_send_all(not_dropped(items), sent.items, before, age)
 }
 
-// The policy's windows are judged now, so the parcel may take as long as it needs.
+// The policy's windows aren't judged on any later day, so the parcel may take as long as it needs.
 pub fn Return.confirm(edit self, id: Str, edit order: Order, by: Str, now: Moment) {
   claim succeeds == (old @status is :open and (old self).packed(old order, now) is not none)
   claim if succeeds {
-    @status is :confirmed and ships(@items, id, old order, order, (old order).age_at(now))
+    @status is :confirmed and ships(@items, id, old order, order, @age_at(old order, now))
   }
 
   claim if succeeds { @history.last()?.at == now }
@@ -222,12 +271,12 @@ pub spec fn arrives(id: Str, was: Return, now: Return, before: Order, after: Ord
   }
 }
 
-// Its findings were judged as of the day that she confirmed, which was the return's last event.
+// Its findings were judged as they'd have been when she confirmed, which was its last event.
 spec fn is_true_record(made: Inspection, was: Return, sent: Shipment, order: Order) -> Bool {
   opaque
 
   was.history.last() is some(confirming)
-    and are_judged_right(made.verdicts, was.items, order, order.age_at(confirming.at))
+    and are_judged_right(made.verdicts, was.items, order, was.age_at(order, confirming.at))
     and order.would_give(sent.items, made.declared_cents)
 }
 
@@ -263,7 +312,7 @@ pub fn Return.receive(
     @settlement = order.receive(id, declared)
     @inspection = none
   } else {
-    verdicts = judge_all(findings, @items, order, order.age(@since()))
+    verdicts = judge_all(findings, @items, order, @age(order, @since()))
     declared_cents = order.due_for(declared)
     @settlement = order.receive(id, accepted_goods(@items, verdicts))
     @inspection = Inspection { by, at: now, declared_cents, verdicts }
@@ -275,7 +324,7 @@ pub fn Return.receive(
 spec fn Return.takes(self, findings: [Finding], order: Order) -> Bool {
   findings.is_empty()
     or (@history.last() is some(confirming)
-      and can_all_be_judged(findings, @items, order, order.age_at(confirming.at)))
+      and can_all_be_judged(findings, @items, order, @age_at(order, confirming.at)))
 }
 
 // Her price follows from the goods that have come back, and no refused or missing unit is one.

@@ -89,9 +89,9 @@ pub spec fn is_priced_right(was: Order?, now: Order) -> Bool {
     or (follows_the_price(earlier.ledger, now.ledger) and spares_her_discounts(now.ledger))
 }
 
-// A return is confirmed only with remedies that are allowed that day, and is received only by
-// settling its shipment, or the goods that were accepted from it. Its items don't change in
-// between.
+// A return is confirmed only with remedies that are allowed that day, or on the day of its first
+// request for an exception. It's received only by settling its shipment, or the goods that were
+// accepted from it. Its items don't change in between.
 pub spec fn moves_on(
   id: Str,
   was: Return?,
@@ -106,7 +106,7 @@ pub spec fn moves_on(
       and earlier.status is :open
       and now.items == earlier.items
       and now.history.last()?.at == at
-      and ships(now.items, id, order_was, order, order_was.age_at(at))
+      and ships(now.items, id, order_was, order, now.age_at(order_was, at))
     :received => was is some(earlier)
       and earlier.status is :confirmed
       and now.items == earlier.items
