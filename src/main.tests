@@ -831,6 +831,37 @@ test "an approval counts at an inspection, unless what's found would have lapsed
   })
 }
 
+test "an approval covers goods that are found better than she said, and no worse" {
+  (found, outcome, cents) = each(
+    (`"condition": "unused"`, "accepted", 9000),
+    (`"packaging": "sealed"`, "accepted", 9000),
+    (`"condition": "unused", "packaging": "sealed"`, "accepted", 9000),
+    (`"condition": "unused", "packaging": "missing"`, "refused []", 0),
+    (`"condition": "damaged"`, "refused []", 0),
+    (`"reason": "poor_fit"`, "refused []", 0),
+  )
+
+  with_server(() => {
+    visit = coat_return(days: 40, used_and_opened)
+    _ = confirm_by_exception(visit, late_plea)
+    done = visit.inspect([`"item": 0, ` + found])
+    expect outcomes(done) == outcome and refund(done) == cents
+  })
+}
+
+test "so it stands if she corrects her own answer to a better one" {
+  with_server(() => {
+    visit = coat_return(days: 40, used_and_opened)
+    _ = visit.plead(0, late_plea)
+    _ = visit.decide(agent(), 0, true)
+    _ = visit.answer(0, `{"remedy": "refund"}`)
+    expect visit.answer(0, `{"condition": "damaged"}`).text_at("exceptions.0.status") == "lapsed"
+    expect visit.answer(0, `{"condition": "unused"}`).text_at("exceptions.0.status") == "approved"
+    _ = visit.post("confirm")
+    expect refund(visit.receive()) == 9000
+  })
+}
+
 test "goods that no longer fit their approval go by the policy, without its discount" {
   with_server(() => {
     visit = answered(suit_buyer("ann"), ["trousers"], unwanted.replace("changed_mind", "poor_fit"))
