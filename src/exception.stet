@@ -1,7 +1,7 @@
 // A request to go beyond the policy for one item, and an agent's answer to it.
 import json { Json }
 import ./interview { Facts }
-import ./policy { Remedy }
+import ./policy { Condition, Packaging, Remedy }
 
 pub type Note = Text
   where it.size <= 500 and not it.is_blank(), "must be 1 to 500 bytes, and not blank"
@@ -39,13 +39,31 @@ pub fn Exception.grants(self, remedy: Remedy, facts: Facts) -> Bool {
   @decision?.is_approved == true and @plea.remedy == remedy and @applies_to(facts)
 }
 
-// Answering a question that had been skipped when she asked changes nothing that the agent was
-// told.
+// The reason differs, or the goods are worse than the agent was shown. Answering a question that
+// had been skipped when she asked changes nothing that he was told.
 pub spec fn has_lapsed(exception: Exception, facts: Facts) -> Bool {
   told = exception.facts
   facts.reason != told.reason
-    or (told.condition is some(condition) and facts.condition != condition)
-    or (told.packaging is some(packaging) and facts.packaging != packaging)
+    or is_worse_condition(facts.condition, told.condition)
+    or is_worse_packaging(facts.packaging, told.packaging)
+}
+
+spec fn is_worse_condition(now: Condition?, told: Condition?) -> Bool {
+  match told {
+    some(:unused) => now is not some(:unused)
+    some(:used) => now is not some(:unused | :used)
+    some(:damaged) => now is none
+    none => false
+  }
+}
+
+spec fn is_worse_packaging(now: Packaging?, told: Packaging?) -> Bool {
+  match told {
+    some(:sealed) => now is not some(:sealed)
+    some(:opened) => now is not some(:sealed | :opened)
+    some(:missing) => now is none
+    none => false
+  }
 }
 
 pub spec fn approves(exception: Exception, remedy: Remedy, facts: Facts) -> Bool {

@@ -74,6 +74,19 @@ test "an exception counts just if it was approved for the goods as they're found
   expect judged(worn, excepted(as_worn, none)) == "refused [credit]"
 }
 
+test "an approval covers just the goods that are no worse than the agent was shown" {
+  (conditions, packagings) =
+    ([Condition.unused, :used, :damaged], [Packaging.sealed, :opened, :missing])
+  shown = (each(0..3), each(0..3))
+  found = (each(0..3), each(0..3))
+  told = Facts { ..as_new, condition: conditions[shown.0], packaging: packagings[shown.1] }
+  finding = Finding { ..noted, condition: conditions[found.0], packaging: packagings[found.1] }
+  expect (judged(finding, excepted(told, true), age: 40) == "accepted")
+    == (found.0 <= shown.0 and found.1 <= shown.1)
+  expect judged(Finding { ..finding, reason: :changed_mind }, excepted(told, true), age: 40)
+    == "refused []"
+}
+
 test "an older exception isn't lapsed by an answer that it was asked without" {
   expect judged(worn, excepted(Facts { reason: :poor_fit }, true), age: 40) == "accepted"
 }

@@ -182,11 +182,9 @@ fn answer_needed(topic: Topic) -> error.Error {
 
 // This clears her remedy, so that the return can't be confirmed by accident while she waits.
 pub fn Item.with_plea(self, plea: Plea, by: Str, now: Moment) -> Item {
-  // Approving it can't cover any answers but the ones that she has given, which the agent is shown.
+  // The agent is shown all of her answers, so approving it can't cover worse goods than those.
   claim if succeeds {
-    result.exceptions.last() is some(asked)
-      and asked.facts == @facts
-      and every later: Facts { has_lapsed(asked, later) == (later != @facts) }
+    result.exceptions.last() is some(asked) and asked.facts == @facts
   }
 
   claim succeeds
