@@ -26,8 +26,8 @@
 10. I'm never told that I've lost a discount that I still have.
 11. Within the limit, one faulty unit never gives me more than its list price, unless it would have as
     an unwanted one too.
-12. The approval of a new exception only ever covers the reason, condition and packaging that the agent
-    was shown.
+12. The approval of a new exception only ever covers the reason that the agent was shown, and goods
+    whose condition and packaging are no worse than he was shown.
 13. An inspected return pays me just what it would have, had I declared the accepted goods as they were
     found and sent nothing else.
 14. I'm never paid for a refused or missing unit, or given a remedy that neither my policy nor an
@@ -85,17 +85,19 @@
 - Every finding's item and quantity are checked before any is judged, and a refusal names the first
   finding at fault. A `quantity` over 999 gets 400, as it does when a return is opened.
 - At an inspection, a request for an exception that was never decided counts for nothing. An approval
-  that her own answers had lapsed counts if the goods are found as it describes them, though it still
-  reads `lapsed`. Its `keeps_discount` goes only with its own remedy.
+  that her own answers had lapsed counts if the goods are found no worse than it describes them, though
+  it still reads `lapsed`. Its `keeps_discount` goes only with its own remedy.
 - Goods that are found with a fault that nothing covers are refused, with no choices, as they would be
   had she declared it. The preview shows that, and a note alone accepts them as she declared them.
 - A new return of refused or missing units has neither the earlier return's exceptions nor its day.
 - An order keeps the policies and offers that it was loaded with, and can't be changed or removed. It
   has to earn every offer that it lists, and has one line for each product.
 - An exception is for one item and one remedy, and never names an amount. With `keeps_discount` the
-  item is priced as faulty. It lapses if an answer that it was asked on changes, and stands again if
-  she changes that back. Asking clears the item's remedy, and she chooses again. An approval that has
-  lapsed reads `lapsed`, and keeps its `decision`.
+  item is priced as faulty. One that has lapsed stands again if she changes her answers back. Asking
+  clears the item's remedy, and she chooses again. An approval that has lapsed reads `lapsed`, and keeps
+  its `decision`.
+- An older return may have been confirmed while better goods lapsed an approval's `keeps_discount`. It
+  keeps its amount, unless it's received with findings, though the approval reads `approved`.
 - An agent may approve his own request, as he does for a customer on the phone. Both are on record in
   his name.
 - An older exception may be on record without a condition or packaging. Giving that answer later

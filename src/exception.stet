@@ -18,13 +18,16 @@ pub Decision is Json
 // that an earlier version saved may not.
 pub data Exception { plea: Plea, facts: Facts, by: Text, at: Moment, decision: Decision? = none }
 
-// An exception is about what the agent was told, so it lapses if she changes any of that.
+// An exception is about what the agent was told, so it lapses if the reason changes, or the goods
+// turn out to be worse than that.
 pub fn Exception.applies_to(self, facts: Facts) -> Bool {
   claim result == not has_lapsed(self, facts)
 
   @facts.reason == facts.reason
-    and (@facts.condition is none or @facts.condition == facts.condition)
-    and (@facts.packaging is none or @facts.packaging == facts.packaging)
+    and (@facts.condition is not some(told)
+      or (facts.condition is some(now) and Int(now) <= Int(told)))
+    and (@facts.packaging is not some(told)
+      or (facts.packaging is some(now) and Int(now) <= Int(told)))
 }
 
 pub fn Exception.is_pending(self, facts: Facts) -> Bool {

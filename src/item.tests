@@ -81,7 +81,7 @@ test "a request for an exception is told the first answer that it lacks" {
   expect answered([answers]).refusal_of_plea() == "answer_needed: the {topic} is needed first"
 }
 
-test "an exception lapses if the answers change" {
+test "an exception lapses if the answers change for the worse" {
   waiting = answered([worn, opened]).pleading(:credit)
   damaged = Answers { condition: :damaged }
   expect waiting.decided(true).with_answers(damaged, terms, 0).step(terms, 0) == :refused
@@ -89,6 +89,12 @@ test "an exception lapses if the answers change" {
     code: "not_pending",
     ..,
   }
+}
+
+test "it can still be decided if they change for the better" {
+  better = answered([worn, opened]).pleading(:credit).with_answers(unused_poor_fit, terms, 31)
+  expect better.step(terms, 31) == :await_agent
+  expect better.decided(true).step(terms, 31) == :choose([:credit])
 }
 
 test "an agent can let her keep her discount" {

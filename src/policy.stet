@@ -10,8 +10,10 @@ pub table Reason     | is_fault: Bool {
   changed_mind       | false
 }
 
+// These two run from best to worst.
 pub type Condition = unused | used | damaged
 pub type Packaging = sealed | opened | missing
+
 pub type Remedy = repair | exchange | credit | refund
 
 pub type Days = Int where 0 <= it <= 36_500

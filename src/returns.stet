@@ -29,6 +29,9 @@ pub data Return {
   history: List<Event>,
   settlement: Statement? = none,   // what the shop owes, once the return is received
   inspection: Inspection? = none,  // if it was received with findings
+  // Set as its goods are packed. An earlier version packed them as if better goods lapsed an
+  // approval, and what it priced as unwanted stays so.
+  allows_for_better_goods: Bool = false,
 }
 
 pub data Wanted { sku: Id, quantity: Quantity = 1 }
@@ -255,6 +258,7 @@ pub fn Return.confirm(edit self, id: Str, edit order: Order, by: Str, now: Momen
   @require_open()
   items = @packed(order, now) else fail error.conflict("an item isn't ready", code: "not_ready")
   order.hold(Shipment { return_id: id, items })
+  @allows_for_better_goods = true
   @move_to(:confirmed, by, now)
 }
 
@@ -305,6 +309,9 @@ pub fn Return.receive(
 
   claim @items == old @items
   claim if succeeds { order.in_transit.size == old order.in_transit.size - 1 }
+  claim if succeeds {
+    @allows_for_better_goods == (old @allows_for_better_goods or not findings.is_empty())
+  }
 
   if @status is not :confirmed { fail @wrong_status() }
   declared = order.shipped(id)
@@ -316,6 +323,7 @@ pub fn Return.receive(
     declared_cents = order.due_for(declared)
     @settlement = order.receive(id, accepted_goods(@items, verdicts))
     @inspection = Inspection { by, at: now, declared_cents, verdicts }
+    @allows_for_better_goods = true
   }
 
   @move_to(:received, by, now)

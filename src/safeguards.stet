@@ -33,7 +33,9 @@ pub fn Counted.new(order: Order) -> Counted {
 pub fn Counted.add(edit self, returning: Return) {
   if returning.status is not :received { return }
   for item in returning.items {
-    if not item.is_dropped { @add_units(item.quantity, item, item.facts, item.remedy) }
+    if not item.is_dropped {
+      @add_units(item.quantity, returning, item, item.facts, item.remedy)
+    }
   }
 
   // A finding's units don't count as she declared them, and count as found only if they're
@@ -41,10 +43,11 @@ pub fn Counted.add(edit self, returning: Return) {
   inspection = returning.inspection else return
   for Verdict { finding, outcome, .. } in inspection.verdicts {
     item = returning.items[finding.item]
-    @add_units(-finding.quantity, item, item.facts, item.remedy)
+    @add_units(-finding.quantity, returning, item, item.facts, item.remedy)
     if outcome is :accepted {
       @add_units(
         finding.quantity,
+        returning,
         item,
         finding.corrected(item.facts),
         finding.remedy else item.remedy,
@@ -53,10 +56,19 @@ pub fn Counted.add(edit self, returning: Return) {
   }
 }
 
-fn Counted.add_units(edit self, units: Int, item: Item, facts: Facts, remedy: Remedy?) {
+fn Counted.add_units(
+  edit self,
+  units: Int,
+  returning: Return,
+  item: Item,
+  facts: Facts,
+  remedy: Remedy?,
+) {
   if remedy is not some(:credit | :refund) { return }
   @gone[item.line] += units
-  if counts_as_faulty(item, facts, remedy) { @faulty[item.line] += units }
+  if counts_as_faulty(item, facts, remedy, returning.allows_for_better_goods) {
+    @faulty[item.line] += units
+  }
 }
 
 pub fn Counted.matches(self, returned: Tally) -> Bool {
@@ -65,12 +77,27 @@ pub fn Counted.matches(self, returned: Tally) -> Bool {
   }
 }
 
-fn counts_as_faulty(item: Item, facts: Facts, remedy: Remedy?) -> Bool {
-  claim result == is_priced_as_faulty(Item { ..item, facts, remedy })
+fn counts_as_faulty(
+  item: Item,
+  facts: Facts,
+  remedy: Remedy?,
+  allows_for_better_goods: Bool,
+) -> Bool {
+  claim if allows_for_better_goods {
+    result == is_priced_as_faulty(Item { ..item, facts, remedy })
+  }
 
   facts.reason?.is_fault == true or item.exceptions.any(exception => {
-    exception.plea.keeps_discount and remedy is some(chosen) and exception.grants(chosen, facts)
+    exception.plea.keeps_discount
+      and remedy is some(chosen)
+      and exception.grants(chosen, facts)
+      and (allows_for_better_goods or is_just_as_told(facts, exception.facts))
   })
+}
+
+fn is_just_as_told(facts: Facts, told: Facts) -> Bool {
+  (told.condition is none or told.condition == facts.condition)
+    and (told.packaging is none or told.packaging == facts.packaging)
 }
 
 pub fn has_same_terms(was: Order?, now: Order?) -> Bool {

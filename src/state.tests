@@ -184,6 +184,37 @@ test "the goods of an inspected return are those that were accepted, as they wer
   expect broken("agent:al", sent, other).contains("the goods of its received returns")
 }
 
+// Her unused pair has an approval that keeps her discount, which was asked for when it was `used`.
+fn better_than_told() -> Rows {
+  order = order_of(with_percent(socks_sale, "10"))
+  var returning = Return.open(order, [Wanted { sku: "socks" }], "order:ann", at)
+  returning.answer(
+    0,
+    Answers { reason: :poor_fit, condition: :used, packaging: :opened },
+    order,
+    at,
+  )
+  returning.plead(
+    0,
+    Plea { remedy: :refund, keeps_discount: true, note: "Please" },
+    "order:ann",
+    at,
+  )
+  returning.answer(0, Answers { condition: :unused, remedy: :refund }, order, at)
+  Rows { order, returning }
+}
+
+test "better goods keep an approval's discount, unless an earlier version packed them without it" {
+  sent = better_than_told().decided("agent:al").confirmed()
+  expect sent.received().order.ledger.fees == 0 and broken("agent:al", sent, sent.received()) == ""
+
+  var older = better_than_told().confirmed().decided("agent:al")
+  older.returning.allows_for_better_goods = false
+  for (done, fee) in [(older.received(), 100), (older.inspected(), 0)] {
+    expect done.order.ledger.fees == fee and broken("agent:al", older, done) == ""
+  }
+}
+
 test "staff record findings in their own name, beside her answers" {
   sent = ready().confirmed()
   var reworded = sent.inspected()
