@@ -431,8 +431,7 @@ test "a saving that grows isn't said to stop her price from rising" {
   with_server(() => {
     // In their bundle the coat and the tie come to 90.00. The coat alone reaches the threshold.
     load_offer("20-off", twenty_off)
-    members = `[{"sku": "coat"}, {"sku": "tie"}]`
-    load_offer("set", "\{\"type\": \"bundle\", \"price_cents\": 9000, \"members\": {members}}")
+    load_bundle("set", ["coat", "tie"], 9000)
     goods: List<(Str, Int, Int)> = [("coat", 10_000, 1), ("tie", 500, 1), ("boots", 4000, 1)]
     ann = customer("ann", sale_of(goods, ["set", "20-off"], 11_000))
     expect refund_and_kept(send_back(ann, ["boots"])) == (2000, 9000)
@@ -1186,6 +1185,72 @@ test "so a fault can also give part of a fee back" {
     expect refund_and_fee(coat) == (8100, -100) and order_total(bo, "fees_cents") == 400
     expect coat.text_at("amount.explanation.2.text")
       .starts_with("1.00 comes off the 10% restocking fee")
+  })
+}
+
+fn load_bundle(id: Str, skus: [Str], price_cents: Int) {
+  members = skus.map(sku => "\{\"sku\": \"{sku}\"}").join(",")
+  load_offer(
+    id,
+    "\{\"type\": \"bundle\", \"price_cents\": {price_cents}, \"members\": [{members}]}",
+  )
+}
+
+// She's better off with one of the faulty suit's parts left out, since the other then reaches the
+// threshold at its list price.
+fn outfit_buyer(percent: Int) -> TestClient {
+  load_bundle("set", ["jacket", "trousers"], 6500)
+  load_offer("30", `{"type": "spend", "threshold_cents": 18000, "saving": {"percent_off": 30}}`)
+  goods: List<(Str, Int, Int)> = [
+    ("coat", 10_000, 1),
+    ("jacket", 9000, 1),
+    ("trousers", 4000, 1),
+    ("shirt", 4000, 1),
+  ]
+  fee_payer("ann", sale_of(goods, ["set", "30"], 14_350), percent)
+}
+
+test "a shirt that would give 28.00 bears the fee's percentage of that" {
+  (percent, cents, fee) = each((10, 2520, 280), (70, 840, 1960))
+  with_server(() => {
+    ann = outfit_buyer(percent)
+    expect refund_and_fee(send_back(ann, ["jacket", "trousers"], faulty)) == (4550, 0)
+    expect refund_and_fee(send_back(ann, ["shirt"], unused)) == (cents, fee)
+  })
+}
+
+test "the fee is the same if the shirt and the faulty suit come one at a time, in any order" {
+  var skus: List<Str> = if each(true, false) {
+    ["jacket", "trousers"]
+  } else {
+    ["trousers", "jacket"]
+  }
+
+  skus.insert(each(0..3), "shirt")
+  with_server(() => {
+    ann = outfit_buyer(10)
+    for sku in skus {
+      _ = send_back(ann, [sku], if sku == "shirt" { unused } else { faulty })
+    }
+
+    expect order_total(ann, "refunded_cents") == 7070 and order_total(ann, "fees_cents") == 280
+  })
+}
+
+test "a fault's change to the fee on earlier goods has its own entry, beside an unwanted hat's" {
+  with_server(() => {
+    goods: List<(Str, Int, Int)> = [("jacket", 6000, 1), ("trousers", 4000, 1), ("hat", 1000, 1)]
+    ann = fee_payer("ann", sale_of(goods, ["suit"], 9000))
+    expect refund(send_back(ann, ["trousers"], unused)) == 1800
+
+    visit = answered(ann, ["jacket", "hat"], unused)
+    _ = visit.answer(0, faulty)
+    _ = visit.post("confirm")
+    done = visit.receive()
+    expect refund_and_fee(done) == (6780, 220) and entries_of(done) == [6000, 1000, -120, -100]
+    expect done.text_at("amount.explanation.2.text").contains("on your earlier unwanted goods")
+    expect done.text_at("amount.explanation.3.text")
+      == "1.00 is the 10% restocking fee on unwanted goods"
   })
 }
 
