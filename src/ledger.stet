@@ -207,6 +207,17 @@ pub proof fn same_goods_same_payout(
   charge_never_rises(before.bill, other.returned, one.returned, before.restocking_percent)
 }
 
+// Her fees are the percentage of what her unwanted goods would give after all her faulty ones.
+pub proof fn fees_are_the_percentage(ledger: Ledger) {
+  require is_balanced(ledger)
+
+  spec otherwise =
+    exact_cost(ledger.bill, faults_of(ledger.returned)) - exact_cost(ledger.bill, ledger.returned)
+  claim ledger.fees == otherwise * ledger.restocking_percent / 100
+
+  cost_never_rises(ledger.bill, faults_of(ledger.returned), ledger.returned)
+}
+
 // If all that has come back was faulty, she has paid no fee.
 pub proof fn faults_bear_no_fee(ledger: Ledger) {
   require is_balanced(ledger), earns_its_offer(ledger.bill)

@@ -173,7 +173,7 @@ test "a faulty unit that's worth more left out of her basket bears a fee, or sta
   expect was - bill.charge(no_boots.plus([faulty(1)]), percent) == if_faulty
 }
 
-test "she's charged for the basket that's cheapest with its fee, by the till's model" (seed: Int) {
+test "she's charged for her cheapest basket and its fee, by the till's model" (seed: Int) {
   set_time_limit(2m)
   var rng = random.new(seed)
   for _ in 0..10 {

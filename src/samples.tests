@@ -182,18 +182,13 @@ pub fn Sample.cheapest_after(self, units: [Goods]) -> Int {
   prices.min() else panic("what she keeps is one")
 }
 
-// The least that she could be charged for one of those baskets, with a restocking fee on what the
-// units that it leaves out take off its price.
-pub fn Sample.charge_after(self, units: [Goods], percent: Int) -> Int {
-  charges = baskets([0, 0, 0, 0], faults_in(units)).flat_map(faulty => {
-    most = List.filled_by(4, line => @lines[line].1 - faulty[line])
-    with_none_left_out = @till_with_faults(most, faulty)
-    baskets(@kept(units), most).map(basket => {
-      (@till_with_faults(basket, faulty) * (100 - percent) + with_none_left_out * percent) / 100
-    })
-  })
+// The percentage, rounded down, of what the unwanted units would give after all the faulty ones.
+pub fn Sample.fee_after(self, units: [Goods], percent: Int) -> Int {
+  (@cheapest_after(units.filter(unit => unit.is_faulty)) - @cheapest_after(units)) * percent / 100
+}
 
-  charges.min() else panic("what she keeps is one")
+pub fn Sample.charge_after(self, units: [Goods], percent: Int) -> Int {
+  @cheapest_after(units) + @fee_after(units, percent)
 }
 
 pub type LineNumber = Int where 0 <= it <= 3

@@ -64,10 +64,10 @@ test "the entries add up to the amount" (
 // A drawn order, and a return of `now` that follows one of `earlier`.
 data Drawn { sample: Sample, earlier: List<Goods>, now: List<Goods>, statement: Statement }
 
-fn draw_return(edit rng: Rng, faulty_percent: Int) -> Drawn {
+fn draw_return(edit rng: Rng, faulty_percent: Int, fee: FeePercent = 0) -> Drawn {
   sample = Sample.draw(edit rng)
   (lines, units) = (sample.order_lines(), sample.draw_units(edit rng, faulty_percent))
-  var ledger = Ledger.open(make_bill(lines, sample.offers()), sample.till(sample.bought()))
+  var ledger = Ledger.open(make_bill(lines, sample.offers()), sample.till(sample.bought()), fee)
     else panic("the till and the bill disagree")
 
   cut = rng.below(units.size)
@@ -170,5 +170,22 @@ test "each offer's entries say what became of her saving" (seed: Int) {
       if now == 0 or drawn.says_undone(title) { expect not says_kept }
       if 0 < now < was and units.all(unit => unit.is_faulty) { expect says_kept }
     }
+  }
+}
+
+test "the fee's entries are those of her faulty goods coming alone, and then her unwanted ones" (
+  seed: Int,
+) {
+  set_time_limit(2m)
+  var rng = random.new(seed)
+  for _ in 0..30 {
+    percent = 1 + rng.below(100)
+    Drawn { sample, earlier, now, statement } = draw_return(edit rng, faulty_percent: 50, percent)
+    was = sample.fee_after(earlier, percent)
+    midway = sample.fee_after(earlier + now.filter(unit => unit.is_faulty), percent)
+    fee = sample.fee_after(earlier + now, percent)
+    entries = statement.explanation.filter(entry => entry.text.contains("restocking fee"))
+    expect entries.map(entry => (-entry.cents, entry.text.contains("earlier")))
+      == [(midway - was, true), (fee - midway, false)].filter(entry => entry.0 != 0)
   }
 }
