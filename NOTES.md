@@ -1,15 +1,7 @@
 # Notes
 
 ## Open questions about the spec
-- **May a faulty return change the fee on goods that came back before it?** It does, if they share an
-  offer, since rule 2 outranks "no fee for faulty goods". At 10%, a suit's faulty jacket gives 48.00,
-  and its unwanted trousers then 32.00 less 3.20. Sent first, the trousers give 20.00 less 2.00, so the
-  jacket has to give 60.00 less the other 1.20. The fee can also fall, and `fee_cents` is then negative.
-  Leaving faults out of the fee altogether would sometimes charge more than a return gives (rule 9).
-- **Is rule 11 meant before the fee, or after it?** It's kept after it. Rarely, her basket is cheaper
-  with a faulty unit left out, as if it were unwanted, and that can give more than its list price. The
-  unit then bears the fee as an unwanted one would, or stays in its set, whichever gives her more. So
-  there the order's fee can be more than the percentage of what its unwanted goods alone gave.
+None.
 
 ## Rules that must always hold
 1. The shop never gives back more on an order, in refunds and credit together, than was paid for it.
@@ -24,8 +16,8 @@
 8. Calling an item faulty never gives me less than calling it unwanted.
 9. A return never bills me, though it may pay 0.00.
 10. I'm never told that I've lost a discount that I still have.
-11. Within the limit, one faulty unit never gives me more than its list price, unless it would have as
-    an unwanted one too.
+11. Within the limit, and before any fee, one faulty unit never gives me more than its list price,
+    unless it would have as an unwanted one too.
 12. The approval of a new exception only ever covers the reason that the agent was shown, and goods
     whose condition and packaging are no worse than he was shown.
 13. An inspected return pays me just what it would have, had I declared the accepted goods as they were
@@ -37,11 +29,15 @@
 17. What I paid is always what I've had back, plus my fees, plus the price of what I keep.
 18. An order with no restocking percentage gives just what it did before there were fees.
 19. No window closes on a return while it waits for an agent.
+20. My fees are just the percentage that I'm told.
 
 ## Other rules
 - The restocking fee is worked out on all that has come back from the order, as if the faulty goods had
   come first, and is rounded down once. A return's `fee_cents` is the change in that. So two 19.99
   shirts at 15% cost 2.99 and then 3.00, as they'd cost 5.99 together (rule 2).
+- So a faulty return may change the fee on earlier goods. At 10%, a suit's faulty jacket gives 48.00,
+  and its unwanted trousers then 32.00 less 3.20. Sent first, the trousers give 20.00 less 2.00, so the
+  jacket gives 60.00 less the other 1.20.
 - Past that limit, a lost offer on the total is priced as if she'd put back the shortfall or the
   cheapest returned unit, whichever is more. That's exact when one unit has come back. After several
   it may favor her, but she pays at least what the offer charges at its threshold, unless faulty goods
@@ -72,8 +68,8 @@
   kind of the same product. The item can come back again, within the original windows.
 - Settled money and explanations stand, even if an earlier pricing rule gave her too much. The excess
   counts toward her later returns: they pay that much less, down to 0.00, and say so.
-- Should a change of pricing ever leave her underpaid, her next return makes that up, as credit, with
-  an entry that says so.
+- If an earlier rule left her underpaid, her next return makes that up, as credit, with an entry that
+  says so. That return also brings the order's fees to the percentage, even if she was overpaid.
 - If a return has both credit and a refund, the goods for credit are priced first.
 - Until a return is received, its amount is a quote, which supposes that the returns confirmed before
   it arrive first. If they don't, each is priced as it arrives.

@@ -35,29 +35,22 @@ fn with_choices(baskets: BasketCount, parts: [Part]) -> BasketCount {
   count
 }
 
-// Tries each number of units that could be left out of each of the first `lines` lines. A
-// basket's price includes a restocking fee of `percent` on those.
-fn Bill.search(self, offer: Spend, basket: Tally, lines: Size, percent: FeePercent) -> Int {
+// Tries each number of units that could be left out of each of the first `lines` lines.
+fn Bill.search(self, offer: Spend, basket: Tally, lines: Size) -> Int {
   require lines <= basket.counts.size
 
-  claim result
-    == till_charge(self, offer, cheapest_basket(self, offer, basket, lines, percent), percent)
+  claim result == till_total(self, offer, cheapest_basket(self, offer, basket, lines))
   claim terminates
 
-  if lines == 0 { return @at_till_with_fee(offer, basket, percent) }
+  if lines == 0 { return @at_till(offer, basket) }
   line = lines - 1
 
   // allow(deep-input): it goes one level down for each line, and a searched order has at most 15
-  var least = @search(offer, basket.leaving_out(line, 0), line, percent)
+  var least = @search(offer, basket.leaving_out(line, 0), line)
   for units in 0..basket.of(line).gone {
-    invariant least == till_charge(
-      self,
-      offer,
-      cheapest_up_to(self, offer, basket, line, units, percent),
-      percent,
-    )
+    invariant least == till_total(self, offer, cheapest_up_to(self, offer, basket, line, units))
 
-    least = min(least, @search(offer, basket.leaving_out(line, units + 1), line, percent))
+    least = min(least, @search(offer, basket.leaving_out(line, units + 1), line))
   }
 
   least
@@ -121,33 +114,20 @@ pub spec fn till_subtotal(bill: Bill, basket: Tally) -> Int {
   kept_value(bill.singles, basket) + bill.bundles.sum(bundle => bundle_at_till(bundle, basket))
 }
 
-spec fn cheapest_basket(
-  bill: Bill,
-  offer: Spend,
-  basket: Tally,
-  lines: Int,
-  percent: FeePercent,
-) -> Tally {
+spec fn cheapest_basket(bill: Bill, offer: Spend, basket: Tally, lines: Int) -> Tally {
   decreases (max(lines, 0), 0)
 
   if not (1 <= lines <= basket.counts.size) { return basket }
-  cheapest_up_to(bill, offer, basket, lines - 1, basket.counts[lines - 1].gone, percent)
+  cheapest_up_to(bill, offer, basket, lines - 1, basket.counts[lines - 1].gone)
 }
 
 // The cheapest of those that leave out up to `units` of this line.
-spec fn cheapest_up_to(
-  bill: Bill,
-  offer: Spend,
-  basket: Tally,
-  line: Size,
-  units: Units,
-  percent: FeePercent,
-) -> Tally {
+spec fn cheapest_up_to(bill: Bill, offer: Spend, basket: Tally, line: Size, units: Units) -> Tally {
   decreases (line, units + 1)
 
-  last = cheapest_basket(bill, offer, left_out(basket, line, units), line, percent)
+  last = cheapest_basket(bill, offer, left_out(basket, line, units), line)
   if units == 0 { return last }
-  other = cheapest_up_to(bill, offer, basket, line, units - 1, percent)
-  is_cheaper = till_charge(bill, offer, last, percent) < till_charge(bill, offer, other, percent)
+  other = cheapest_up_to(bill, offer, basket, line, units - 1)
+  is_cheaper = till_total(bill, offer, last) < till_total(bill, offer, other)
   if is_cheaper { last } else { other }
 }

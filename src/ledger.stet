@@ -6,11 +6,9 @@ import ./bundle { Bundle, Part, fault_value, times_in }
 import ./money { Cents }
 import ./offer { Line, are_lines, has_the_lines }
 import ./pricing {
-  Bill, FeePercent, exact_charge, earns_its_offer, faults_alone_add_nothing,
-  unwanted_goods_add_their_fee, charge_is_the_cheapest_basket, charge_never_rises, fee_follows,
-  fee_is_never_negative, till_charge, cost_never_rises, exact_cost, exact_faulty_value,
-  faults_fill_bundles, faults_keep_the_discounts, faults_keep_the_offer_at_till,
-  keeps_its_discounts, till_total,
+  Bill, FeePercent, charge_never_rises, cost_is_the_cheapest_basket, cost_never_rises, exact_charge,
+  exact_cost, exact_faulty_value, exact_fee, faults_fill_bundles, faults_keep_the_discounts,
+  faults_keep_the_offer_at_till, fee_is_never_negative, keeps_its_discounts, till_total,
 }
 import ./spend { Spend }
 import ./tally {
@@ -50,8 +48,7 @@ pub spec fn Ledger.due_at(self, returned: Tally) -> Int {
 // She has had back all that she paid, less her fees and the price of what she keeps.
 pub spec fn is_balanced(ledger: Ledger) -> Bool {
   ledger.refunded + ledger.credited == ledger.paid - ledger.due_at(ledger.returned)
-    and ledger.refunded + ledger.credited + ledger.fees
-      == ledger.paid - exact_cost(ledger.bill, ledger.returned)
+    and ledger.fees == exact_fee(ledger.bill, ledger.returned, ledger.restocking_percent)
 }
 
 // How much more than that she has had. Only a return that was settled under an earlier pricing rule
@@ -99,16 +96,16 @@ pub spec fn spares_her_discounts(ledger: Ledger) -> Bool {
 }
 
 // She has had back all but her fees and the price of what she keeps, unless she had already had
-// more.
+// more. Her fees are the percentage even then, so far as the shop still holds that much.
 pub spec fn follows_the_price(before: Ledger, after: Ledger) -> Bool {
   after.bill == before.bill
     and after.paid == before.paid
     and after.restocking_percent == before.restocking_percent
     and after.refunded + after.credited
       == max(before.refunded + before.credited, after.paid - after.due_at(after.returned))
-    and after.fees == max(
-      after.paid - after.refunded - after.credited - exact_cost(after.bill, after.returned),
-      0,
+    and after.fees == min(
+      exact_fee(after.bill, after.returned, after.restocking_percent),
+      after.paid - after.refunded - after.credited,
     )
 }
 
@@ -143,7 +140,7 @@ pub fn Ledger.settle(edit self, parcel: Parcel) -> Payout {
 
   after_credit = @returned.plus(parcel.for_credit)
   after_both = after_credit.plus(parcel.for_refund)
-  midway = @bill.charge(after_credit, @restocking_percent)
+  midway = @bill.charge(after_credit, @restocking_percent).total()
   charge = @bill.charge(after_both, @restocking_percent)
 
   // More goods back never cost more, so neither part of the payout is cut off at 0 unless she was
@@ -162,14 +159,11 @@ pub fn Ledger.settle(edit self, parcel: Parcel) -> Payout {
   // overpaid, the shop may hold less than her goods cost, and she isn't billed for the difference.
   held = @paid - @refunded - @credited
   credit = max(held - midway, 0)
-  payout = Payout { credit, refund: max(held - credit - charge, 0) }
+  payout = Payout { credit, refund: max(held - credit - charge.total(), 0) }
   @returned = after_both
   @credited += payout.credit
   @refunded += payout.refund
-
-  // Her fees are whatever the shop holds beyond the price of her goods.
-  cost = if @restocking_percent == 0 { charge } else { @bill.cost(after_both) }
-  @fees = max(held - payout.total() - cost, 0)
+  @fees = min(charge.fee, held - payout.total())
   proof fair_after_faults(self)
   payout
 }
@@ -220,14 +214,15 @@ pub proof fn fees_are_the_percentage(ledger: Ledger) {
 
 // If all that has come back was faulty, she has paid no fee.
 pub proof fn faults_bear_no_fee(ledger: Ledger) {
-  require is_balanced(ledger), earns_its_offer(ledger.bill)
+  require is_balanced(ledger)
   require every line: Size {
     ledger.returned.of(line).faulty == ledger.returned.of(line).gone
   }
 
   claim ledger.fees == 0
 
-  faults_alone_add_nothing(ledger.bill, ledger.returned, ledger.restocking_percent)
+  cost_never_rises(ledger.bill, ledger.returned, faults_of(ledger.returned))
+  cost_never_rises(ledger.bill, faults_of(ledger.returned), ledger.returned)
 }
 
 // If none of it was, she has paid the percentage of what it would otherwise have given.
@@ -238,7 +233,9 @@ pub proof fn unwanted_goods_bear_the_fee(ledger: Ledger) {
   spec otherwise = ledger.paid - exact_cost(ledger.bill, ledger.returned)
   claim ledger.fees == otherwise * ledger.restocking_percent / 100
 
-  unwanted_goods_add_their_fee(ledger.bill, ledger.returned, ledger.restocking_percent)
+  fees_are_the_percentage(ledger)
+  cost_never_rises(ledger.bill, Tally {}, faults_of(ledger.returned))
+  cost_never_rises(ledger.bill, faults_of(ledger.returned), Tally {})
 }
 
 // With no percentage she gets all but the price of what she keeps, even after an overpayment.
@@ -267,8 +264,8 @@ pub proof fn faults_never_pay_less(unwanted: Ledger, faulty: Ledger) {
   charge_never_rises(faulty.bill, unwanted.returned, faulty.returned, faulty.restocking_percent)
 }
 
-// One faulty unit gives her no more than its list price, or else no more than it would have as an
-// unwanted one. So a fault can protect a discount, but can't earn one.
+// Before any fee, one faulty unit gives her no more than its list price, or else no more than it
+// would have as an unwanted one. So a fault can protect a discount, but can't earn one.
 pub proof fn a_fault_earns_nothing(
   before: Ledger,
   faulty: Ledger,
@@ -283,36 +280,29 @@ pub proof fn a_fault_earns_nothing(
   require has_one_more(faulty.returned, before.returned, line, is_faulty: true)
   require has_one_more(unwanted.returned, before.returned, line, is_faulty: false)
 
-  claim faulty.refunded + faulty.credited <= max(
-    before.refunded + before.credited + lines[line].price_cents,
-    unwanted.refunded + unwanted.credited,
-  )
+  spec (bill, was) = (before.bill, before.returned)
+  spec least =
+    min(exact_cost(bill, was) - lines[line].price_cents, exact_cost(bill, unwanted.returned))
+  claim exact_cost(bill, faulty.returned) >= least
+  claim if before.restocking_percent == 0 {
+    faulty.refunded + faulty.credited <= max(
+      before.refunded + before.credited + lines[line].price_cents,
+      unwanted.refunded + unwanted.credited,
+    )
+  }
 
-  spec (bill, was, percent) = (before.bill, before.returned, before.restocking_percent)
   if bill.spend is some(offer) {
-    charge_is_the_cheapest_basket(bill, offer, faulty.returned, percent)
-    spec least = min(before.due_at(was) - lines[line].price_cents, before.due_at(unwanted.returned))
+    cost_is_the_cheapest_basket(bill, offer, faulty.returned)
     prove every basket: Tally {
-      if covers(faulty.returned, basket) { till_charge(bill, offer, basket, percent) >= least }
+      if covers(faulty.returned, basket) { till_total(bill, offer, basket) >= least }
     } by {
       basket_gains_at_most_the_price(
-        bill, offer, lines, line, was, faulty.returned, unwanted.returned, basket, percent,
+        bill, offer, lines, line, was, faulty.returned, unwanted.returned, basket,
       )
     }
   } else {
     faults_fill_bundles(bill.bundles, was, faulty.returned)
     one_fault_is_worth_its_price(bill, lines, line, was, faulty.returned)
-    spec (faults, more_faults) = (faults_of(was), faults_of(faulty.returned))
-    faults_fill_bundles(bill.bundles, faults, more_faults)
-    one_fault_is_worth_its_price(bill, lines, line, faults, more_faults)
-    fee_follows(
-      exact_cost(bill, was),
-      exact_cost(bill, faults),
-      exact_cost(bill, faulty.returned),
-      exact_cost(bill, more_faults),
-      lines[line].price_cents,
-      percent,
-    )
   }
 }
 

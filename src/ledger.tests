@@ -1,5 +1,5 @@
 import random
-import ./offer { Line, Multibuy, Offer, SpendDeal, make_bill }
+import ./offer { BundleDeal, Line, Member, Multibuy, Offer, SpendDeal, make_bill }
 import ./samples { Pick, Sample }
 import ./spend { Percent }
 import ./statement { settle_and_explain }
@@ -58,6 +58,11 @@ test "a mixed return splits as its two halves would" (
   expect mixed.settle(parcel) == Payout { credit, refund }
 }
 
+fn Ledger.gives_before_fees(edit self, unit: Goods) -> Int {
+  earlier_fees = @fees
+  @settle(Parcel { for_refund: [unit] }).refund + @fees - earlier_fees
+}
+
 test "a faulty unit gives no more than its list price, or than it would unwanted" (seed: Int) {
   set_time_limit(2m)
   has_fee = each(false, true)
@@ -67,9 +72,8 @@ test "a faulty unit gives no more than its list price, or than it would unwanted
     var ledger = ledger_for(sample, if has_fee { 1 + rng.below(100) } else { 0 })
     for unit in sample.draw_units(edit rng, faulty_percent: 50) {
       var other = copy ledger
-      if_unwanted = other.settle(Parcel { for_refund: [Goods { ..unit, is_faulty: false }] }).refund
-      list_price = sample.lines[unit.line].0
-      expect ledger.settle(Parcel { for_refund: [unit] }).refund <= max(list_price, if_unwanted)
+      if_unwanted = other.gives_before_fees(Goods { ..unit, is_faulty: false })
+      expect ledger.gives_before_fees(unit) <= max(sample.lines[unit.line].0, if_unwanted)
     }
   }
 }
@@ -169,4 +173,69 @@ test "a shortfall from an earlier pricing rule is made up, and explained" (sampl
       .filter(entry => entry.text.contains("still owed"))
       .map(it => it.cents)
     == [short].filter(cents => cents > 0)
+}
+
+fn one_of(sku: Str, price_cents: Int) -> Line {
+  Line { sku, name: sku, price_cents, quantity: 1, policy: "standard" }
+}
+
+fn one_from(line: Size, is_faulty: Bool = false) -> Goods { Goods { line, quantity: 1, is_faulty } }
+
+test "a fee that was once more than its percentage is evened out, in an entry of its own" {
+  lines: List<Line> = [
+    one_of("coat", 10_000),
+    one_of("jacket", 9000),
+    one_of("trousers", 4000),
+    one_of("shirt", 4000),
+  ]
+  suit = BundleDeal {
+    members: lines[1..3].map(line => Member { sku: line.sku }),
+    price_cents: 6500,
+  }
+
+  spend = SpendDeal { threshold_cents: 18_000, saving: :percent_off(30) }
+  offers: List<Offer> = [
+    Offer { title: "Suit", deal: :bundle(suit) },
+    Offer { title: "30%", deal: :spend(spend) },
+  ]
+  var ledger = Ledger {
+    bill: make_bill(lines, offers),
+    paid: 14_350,
+    returned: Tally {}.plus([
+      one_from(1, is_faulty: true),
+      one_from(2, is_faulty: true),
+      one_from(3),
+    ]),
+    refunded: 4550 + 2380,
+    restocking_percent: 10,
+    fees: 420,
+  }
+
+  coat = settle_and_explain(edit ledger, lines, Parcel { for_refund: [one_from(0)] })
+  expect (coat.credit_cents, coat.refund_cents, coat.fee_cents) == (140, 6300, 560)
+  expect ledger.fees == 980
+  expect coat.explanation.map(entry => entry.cents) == [10_000, -3000, -700, 140]
+  expect coat.explanation[3].text
+    == "1.40 was still owed from an earlier return, which bore more than the 10% restocking fee"
+}
+
+test "her fees are still the percentage after an overpayment" (
+  sample: Sample,
+  picks: List<Pick>,
+  percent: FeePercent,
+  overpaid_percent: Percent,
+) {
+  units = sample.units(picks)
+  var fair = ledger_for(sample, percent)
+  _ = fair.settle(Parcel { for_refund: copy units[..units.size / 2] })
+
+  // No earlier rule gave away the part of her goods' price that a fee could come to.
+  extra = fair.kept_price() * (100 - percent) / 100 * overpaid_percent / 100
+  var ledger = Ledger { ..fair, refunded: fair.refunded + extra }
+  parcel = Parcel { for_refund: copy units[units.size / 2..] }
+  due = fair.settle(parcel).refund
+  statement = settle_and_explain(edit ledger, sample.order_lines(), parcel)
+  expect statement.refund_cents == max(due - extra, 0)
+  expect statement.explanation.sum(entry => entry.cents) == statement.refund_cents
+  expect ledger.fees == sample.fee_after(units, percent)
 }

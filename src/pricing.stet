@@ -10,9 +10,9 @@ part proofs/restocking
 
 import ./bundle {
   Bundle, Part, bundle_at_till, bundle_cost, bundle_never_rises, exact_cost_with_sets, fault_value,
-  faults_fill_bundle, faults_fill_bundle_at_till, faults_fill_the_cheapest_sets, filled_sets,
-  kept_value, least_is_lowest, share, sound_bundle_price, sound_value, standing, times_in,
-  units_inside, units_kept, units_outside, value_inside, value_outside,
+  faults_fill_bundle, faults_fill_bundle_at_till, filled_sets, kept_value, least_is_lowest, share,
+  sound_bundle_price, sound_value, standing, times_in, units_inside, units_kept, units_outside,
+  value_inside, value_outside,
 }
 import ./spend { Spend, fewer_goods_keep_the_rate, offer_price, offer_price_grows }
 import ./tally {
@@ -27,7 +27,7 @@ pub fn Bill.cost(self, returned: Tally) -> Int {
   claim result == exact_cost(self, returned)
 
   offer = @spend else return @subtotal(returned)
-  if @is_searchable() { return @search(offer, returned, returned.counts.size, 0) }
+  if @is_searchable() { return @search(offer, returned, returned.counts.size) }
   @bound(offer, returned)
 }
 
@@ -82,7 +82,7 @@ fn Bill.faulty_value(self, returned: Tally) -> Int {
 pub spec fn exact_cost(bill: Bill, returned: Tally) -> Int {
   offer = bill.spend else return exact_subtotal(bill, returned)
   if not bill.is_searchable() { return exact_bound(bill, offer, returned) }
-  till_total(bill, offer, cheapest_basket(bill, offer, returned, returned.counts.size, 0))
+  till_total(bill, offer, cheapest_basket(bill, offer, returned, returned.counts.size))
 }
 
 spec fn exact_bound(bill: Bill, offer: Spend, returned: Tally) -> Int {

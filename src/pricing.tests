@@ -149,7 +149,7 @@ test "faults after an unwanted return take the spares first, and leave both disc
 }
 
 fn Bill.fee_after(self, parcel: [Goods], percent: FeePercent) -> Int {
-  @charge(Tally {}.plus(parcel), percent) - @cost_after(parcel)
+  @fee(Tally {}.plus(parcel), percent)
 }
 
 test "a fee is on what unwanted goods give once the faulty ones are back, at any size of order" {
@@ -163,14 +163,15 @@ test "a fee is on what unwanted goods give once the faulty ones are back, at any
   expect Bill { ..bill, spend: no_minimum }.fee_after([faulty(0), unwanted(1)], 10) == 320
 }
 
-test "a faulty unit that's worth more left out of her basket bears a fee, or stays in its set" {
-  // With no fee, the 5.00 tie gives 10.00 for either reason, and 4.29 in its set.
-  (percent, if_unwanted, if_faulty) = each((10, 900, 900), (60, 400, 429))
+test "a faulty unit that's worth more left out of her basket bears no fee of its own" {
+  // With no fee, the 5.00 tie gives 10.00 for either reason. Had the faulty tie come first, it
+  // would have given 4.29, and the boots 25.71 and not 20.00.
+  (percent, if_unwanted, if_faulty) = each((10, 900, 943), (60, 400, 658))
   bill = bundled_bill([10_000, 500, 4000], 9000, twenty_off)
   no_boots = Tally {}.plus([unwanted(2)])
-  was = bill.charge(no_boots, percent)
-  expect was - bill.charge(no_boots.plus([unwanted(1)]), percent) == if_unwanted
-  expect was - bill.charge(no_boots.plus([faulty(1)]), percent) == if_faulty
+  was = bill.charge(no_boots, percent).total()
+  expect was - bill.charge(no_boots.plus([unwanted(1)]), percent).total() == if_unwanted
+  expect was - bill.charge(no_boots.plus([faulty(1)]), percent).total() == if_faulty
 }
 
 test "she's charged for her cheapest basket and its fee, by the till's model" (seed: Int) {
@@ -179,7 +180,9 @@ test "she's charged for her cheapest basket and its fee, by the till's model" (s
   for _ in 0..10 {
     sample = Sample.draw(edit rng)
     (units, percent) = (sample.draw_units(edit rng, faulty_percent: 40), rng.below(101))
-    expect make_bill(sample.order_lines(), sample.offers()).charge(Tally {}.plus(units), percent)
+    expect make_bill(sample.order_lines(), sample.offers())
+        .charge(Tally {}.plus(units), percent)
+        .total()
       == sample.charge_after(units, percent)
   }
 }

@@ -7,8 +7,8 @@ import ./ledger { Ledger, Parcel, is_settlement }
 import ./money { Cents, written }
 import ./offer { Line, are_lines, has_the_lines, was_bought }
 import ./pricing {
-  Adjustment, Bill, cost_never_rises, discount, exact_cost, fee_is_never_negative, list_value,
-  net_change,
+  Adjustment, Bill, charge_never_rises, cost_never_rises, discount, exact_cost,
+  fee_is_never_negative, list_value, net_change,
 }
 import ./tally { Goods, Tally, has_added, units_in }
 
@@ -47,14 +47,19 @@ pub fn settle_and_explain(edit ledger: Ledger, lines: [Line], parcel: Parcel) ->
     adds_up(result)
   }
 
-  var explanation = explain(ledger.bill, lines, ledger.returned, parcel.goods())
+  (goods, percent) = (parcel.goods(), ledger.restocking_percent)
+  var explanation = explain(ledger.bill, lines, ledger.returned, goods)
   (overpaid, earlier_fees) = (ledger.overpaid(), ledger.fees)
+  fee_before = ledger.bill.fee(ledger.returned, percent)
+  fee_midway = ledger.bill.fee(ledger.returned.plus(goods.filter(it => it.is_faulty)), percent)
   payout = ledger.settle(parcel)
-  fee_cents = ledger.fees - earlier_fees
-  explanation.extend(restocking_fee(fee_cents, ledger.restocking_percent, parcel))
+  explanation.extend(fee_on_earlier_goods(fee_midway - fee_before, percent))
+  explanation.extend(fee_on_unwanted_goods(ledger.fees - fee_midway, percent))
+  explanation.extend(fee_evened_out(fee_before - earlier_fees, percent))
+  proof charge_never_rises(ledger.bill, old ledger.returned, ledger.returned, percent)
   proof cost_never_rises(ledger.bill, old ledger.returned, ledger.returned)
-  proof fee_is_never_negative(ledger.bill, ledger.returned, ledger.restocking_percent)
-  if overpaid != 0 {
+  proof fee_is_never_negative(ledger.bill, ledger.returned, percent)
+  if overpaid != 0 or earlier_fees != fee_before {
     explanation.extend(given_earlier(overpaid - ledger.overpaid()))
   }
 
@@ -66,7 +71,7 @@ pub fn settle_and_explain(edit ledger: Ledger, lines: [Line], parcel: Parcel) ->
   Statement {
     refund_cents: payout.refund,
     credit_cents: payout.credit,
-    fee_cents,
+    fee_cents: ledger.fees - earlier_fees,
     explanation,
     kept_list_price_cents,
     kept_price_cents: ledger.kept_price(),
@@ -129,30 +134,38 @@ fn adjustment(title: Str, cents: Int, why_less: Str) -> List<Entry> {
   [Entry { cents, text: "{title}: {written(cents.abs())} {why}" }]
 }
 
-const as_if_together = "your earlier unwanted goods, as if everything had come back together"
-
-// The entry for a change in the fee, if there was one. Faulty goods can change it only by changing
-// what the unwanted ones are worth.
-fn restocking_fee(cents: Int, percent: Int, parcel: Parcel) -> List<Entry> {
+// The entry for an amount that's taken off, unless it's 0.
+fn deduction(cents: Int, why: Str) -> List<Entry> {
   claim result.sum(entry => entry.cents) == -cents
 
   if cents == 0 { return [] }
-  fee = "the {percent}% restocking fee on"
-  what = if cents < 0 {
-    "comes off {fee} {as_if_together}"
-  } else if parcel.goods().all(goods => goods.is_faulty) {
-    "is added to {fee} {as_if_together}"
-  } else {
-    "is {fee} unwanted goods"
-  }
+  [Entry { cents: -cents, text: "{written(cents.abs())} {why}" }]
+}
 
-  [Entry { cents: -cents, text: "{written(cents.abs())} {what}" }]
+const as_if_together = "your earlier unwanted goods, as if everything had come back together"
+
+// Faulty goods can change the fee only by changing what the earlier unwanted ones are worth.
+fn fee_on_earlier_goods(cents: Int, percent: Int) -> List<Entry> {
+  how = if cents < 0 { "comes off" } else { "is added to" }
+  deduction(cents, "{how} the {percent}% restocking fee on {as_if_together}")
+}
+
+fn fee_on_unwanted_goods(cents: Int, percent: Int) -> List<Entry> {
+  deduction(cents, "is the {percent}% restocking fee on unwanted goods")
+}
+
+// An earlier pricing rule may have left the order's fees at something other than the percentage.
+fn fee_evened_out(cents: Int, percent: Int) -> List<Entry> {
+  (why, side) = if cents < 0 { ("still owed from", "more") } else { ("not taken off", "less") }
+  deduction(
+    cents,
+    "was {why} an earlier return, which bore {side} than the {percent}% restocking fee",
+  )
 }
 
 // The entry for the part of an overpayment that counts toward this return, if any does. Should an
 // earlier pricing rule have underpaid her, `cents` is negative, and this return makes it up.
 fn given_earlier(cents: Int) -> List<Entry> {
-  if cents == 0 { return [] }
   why = if cents > 0 { "already given back in" } else { "still owed from" }
-  [Entry { cents: -cents, text: "{written(cents.abs())} was {why} an earlier return" }]
+  deduction(cents, "was {why} an earlier return")
 }

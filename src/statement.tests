@@ -58,7 +58,7 @@ test "the entries add up to the amount" (
   expect statement.kept_price_cents <= statement.kept_list_price_cents
 
   fees = statement.explanation.filter(entry => entry.text.contains(" {percent}% restocking fee"))
-  expect fees.map(entry => -entry.cents) == [statement.fee_cents].filter(cents => cents != 0)
+  expect fees.sum(entry => -entry.cents) == statement.fee_cents and fees.all(it => it.cents != 0)
 }
 
 // A drawn order, and a return of `now` that follows one of `earlier`.

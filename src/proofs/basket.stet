@@ -15,14 +15,14 @@ pub proof fn cost_is_the_cheapest_basket(bill: Bill, offer: Spend, returned: Tal
     }
   }
 
-  cheapest_is_hers(bill, offer, returned, returned.counts.size, 0)
+  cheapest_is_hers(bill, offer, returned, returned.counts.size)
   prove every basket: Tally {
     if covers(returned, basket) {
       exact_cost(bill, returned) <= till_total(bill, offer, basket)
     }
   } by {
     if covers(returned, basket) {
-      none_is_cheaper(bill, offer, returned, returned.counts.size, basket, 0)
+      none_is_cheaper(bill, offer, returned, returned.counts.size, basket)
     }
   }
 }
@@ -33,78 +33,47 @@ proof fn search_never_rises(bill: Bill, offer: Spend, earlier: Tally, later: Tal
 
   claim 0 <= exact_cost(bill, later) <= exact_cost(bill, earlier)
 
-  spec was = cheapest_basket(bill, offer, earlier, earlier.counts.size, 0)
-  spec now = cheapest_basket(bill, offer, later, later.counts.size, 0)
-  cheapest_is_hers(bill, offer, earlier, earlier.counts.size, 0)
-  none_is_cheaper(bill, offer, later, later.counts.size, was, 0)
+  spec was = cheapest_basket(bill, offer, earlier, earlier.counts.size)
+  spec now = cheapest_basket(bill, offer, later, later.counts.size)
+  cheapest_is_hers(bill, offer, earlier, earlier.counts.size)
+  none_is_cheaper(bill, offer, later, later.counts.size, was)
   faults_keep_the_offer_at_till(bill, offer, now, now)
 }
 
-proof fn cheapest_is_hers(
-  bill: Bill,
-  offer: Spend,
-  returned: Tally,
-  lines: Int,
-  percent: FeePercent,
-) {
-  claim covers(returned, cheapest_basket(bill, offer, returned, lines, percent))
+proof fn cheapest_is_hers(bill: Bill, offer: Spend, returned: Tally, lines: Int) {
+  claim covers(returned, cheapest_basket(bill, offer, returned, lines))
   decreases (max(lines, 0), 0)
 
   if 1 <= lines <= returned.counts.size {
-    each_is_hers(bill, offer, returned, lines - 1, returned.counts[lines - 1].gone, percent)
+    each_is_hers(bill, offer, returned, lines - 1, returned.counts[lines - 1].gone)
   }
 }
 
-proof fn each_is_hers(
-  bill: Bill,
-  offer: Spend,
-  returned: Tally,
-  line: Size,
-  units: Units,
-  percent: FeePercent,
-) {
-  claim covers(returned, cheapest_up_to(bill, offer, returned, line, units, percent))
+proof fn each_is_hers(bill: Bill, offer: Spend, returned: Tally, line: Size, units: Units) {
+  claim covers(returned, cheapest_up_to(bill, offer, returned, line, units))
   decreases (line, units + 1)
 
-  cheapest_is_hers(bill, offer, left_out(returned, line, units), line, percent)
-  if units > 0 {
-    each_is_hers(bill, offer, returned, line, units - 1, percent)
-  }
+  cheapest_is_hers(bill, offer, left_out(returned, line, units), line)
+  if units > 0 { each_is_hers(bill, offer, returned, line, units - 1) }
 }
 
 // The search reaches a basket that leaves out the same units as `basket`, with as many faults.
-proof fn none_is_cheaper(
-  bill: Bill,
-  offer: Spend,
-  returned: Tally,
-  lines: Size,
-  basket: Tally,
-  percent: FeePercent,
-) {
+proof fn none_is_cheaper(bill: Bill, offer: Spend, returned: Tally, lines: Size, basket: Tally) {
   require covers(returned, basket), lines <= returned.counts.size
   require every line: Size {
     if line >= lines { returned.of(line).unwanted() == basket.of(line).unwanted() }
   }
 
-  claim till_charge(bill, offer, cheapest_basket(bill, offer, returned, lines, percent), percent)
-    <= till_charge(bill, offer, basket, percent)
+  claim till_total(bill, offer, cheapest_basket(bill, offer, returned, lines))
+    <= till_total(bill, offer, basket)
 
   if lines == 0 {
     faults_keep_the_offer_at_till(bill, offer, basket, returned)
-    faults_keep_the_offer_at_till(bill, offer, faults_of(basket), faults_of(returned))
-    fee_follows(
-      till_total(bill, offer, returned),
-      till_total(bill, offer, faults_of(returned)),
-      till_total(bill, offer, basket),
-      till_total(bill, offer, faults_of(basket)),
-      0,
-      percent,
-    )
   } else {
     spec last = lines - 1
     spec units = basket.of(last).unwanted()
-    none_is_cheaper(bill, offer, left_out(returned, last, units), last, basket, percent)
-    each_is_tried(bill, offer, returned, last, returned.counts[last].gone, units, percent)
+    none_is_cheaper(bill, offer, left_out(returned, last, units), last, basket)
+    each_is_tried(bill, offer, returned, last, returned.counts[last].gone, units)
   }
 }
 
@@ -115,17 +84,14 @@ proof fn each_is_tried(
   line: Size,
   most: Units,
   units: Units,
-  percent: FeePercent,
 ) {
   require units <= most
 
-  spec best = cheapest_up_to(bill, offer, basket, line, most, percent)
-  spec tried = cheapest_basket(bill, offer, left_out(basket, line, units), line, percent)
-  claim till_charge(bill, offer, best, percent) <= till_charge(bill, offer, tried, percent)
+  spec best = cheapest_up_to(bill, offer, basket, line, most)
+  spec tried = cheapest_basket(bill, offer, left_out(basket, line, units), line)
+  claim till_total(bill, offer, best) <= till_total(bill, offer, tried)
 
-  if units < most {
-    each_is_tried(bill, offer, basket, line, most - 1, units, percent)
-  }
+  if units < most { each_is_tried(bill, offer, basket, line, most - 1, units) }
 }
 
 // If some of a basket's goods turn out to be faulty, it earns the offer just if it did. Its price

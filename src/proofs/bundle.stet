@@ -163,47 +163,3 @@ pub proof fn least_is_lowest(bundle: Bundle, most: Int, sets: Int, returned: Tal
 
   if sets < most { least_is_lowest(bundle, most - 1, sets, returned) }
 }
-
-// With only faults back, no other basket of hers costs less at the till than the one with them all.
-pub proof fn faults_fill_the_cheapest_sets(bundle: Bundle, returned: Tally, basket: Tally) {
-  require finds_faults(returned, Tally {}), covers(returned, basket)
-
-  claim bundle_at_till(bundle, returned) <= bundle_at_till(bundle, basket)
-
-  spec fewer = filled_sets(bundle.parts, bundle.sets, basket)
-  spec all = filled_sets(bundle.parts, bundle.sets, returned)
-  faults_fill_the_most_sets(bundle.parts, bundle.sets, returned, basket)
-  more_sets_hold_more(bundle.parts, fewer, all, returned)
-  values_never_rise(bundle.parts, fewer, basket, returned)
-  spec inside = value_inside(bundle.parts, fewer, returned)
-  share_grows(inside, value_inside(bundle.parts, all, returned), bundle.set_price, bundle.set_value)
-  share_grows(inside, value_inside(bundle.parts, fewer, basket), bundle.set_price, bundle.set_value)
-}
-
-proof fn faults_fill_the_most_sets(parts: [Part], most: Units, returned: Tally, basket: Tally) {
-  require finds_faults(returned, Tally {})
-
-  claim filled_sets(parts, most, basket) <= filled_sets(parts, most, returned)
-  claim every part in parts {
-    filled_sets(parts, most, returned) * part.per_set <= part.quantity
-  }
-
-  if parts.size > 0 {
-    faults_fill_the_most_sets(parts[..parts.size - 1], most, returned, basket)
-  }
-}
-
-proof fn more_sets_hold_more(parts: [Part], fewer: Int, more: Int, returned: Tally) {
-  require finds_faults(returned, Tally {}), 0 <= fewer <= more
-  require every part in parts { more * part.per_set <= part.quantity }
-
-  claim value_inside(parts, fewer, returned) <= value_inside(parts, more, returned)
-  claim value_outside(parts, fewer, returned) + value_inside(parts, fewer, returned)
-    == value_outside(parts, more, returned) + value_inside(parts, more, returned)
-
-  if parts.last() is some(part) {
-    more_sets_hold_more(parts[..parts.size - 1], fewer, more, returned)
-    prove units_outside(part, fewer, returned) + units_inside(part, fewer, returned)
-      == units_outside(part, more, returned) + units_inside(part, more, returned)
-  }
-}

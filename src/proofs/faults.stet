@@ -77,7 +77,7 @@ proof fn basket_keeps_its_share(
   claim is_in_proportion(price, till_total(bill, offer, basket), subtotal, faulty)
 
   spec found = faults.added_to(basket)
-  none_is_cheaper(bill, offer, faults.later, faults.later.counts.size, found, 0)
+  none_is_cheaper(bill, offer, faults.later, faults.later.counts.size, found)
   faults_keep_the_offer_at_till(bill, offer, basket, found)
   till_subtotal_falls(bill, faults, basket, found)
   if earns_at_till(bill, offer, basket) {

@@ -10,37 +10,24 @@ proof fn basket_gains_at_most_the_price(
   faulty: Tally,
   unwanted: Tally,
   basket: Tally,
-  percent: FeePercent,
 ) {
   require has_the_lines(bill, lines), line < lines.size, bill.spend == offer, bill.is_searchable()
   require has_one_more(faulty, before, line, is_faulty: true), covers(faulty, basket)
   require has_one_more(unwanted, before, line, is_faulty: false)
 
-  claim till_charge(bill, offer, basket, percent) >= min(
-    exact_charge(bill, before, percent) - lines[line].price_cents,
-    exact_charge(bill, unwanted, percent),
-  )
+  claim till_total(bill, offer, basket)
+    >= min(exact_cost(bill, before) - lines[line].price_cents, exact_cost(bill, unwanted))
 
   if basket.of(line).faulty <= before.of(line).faulty {
     prove covers(unwanted, basket)
-    charge_is_the_cheapest_basket(bill, offer, unwanted, percent)
+    cost_is_the_cheapest_basket(bill, offer, unwanted)
   } else {
     spec count = Count { gone: basket.of(line).gone - 1, faulty: basket.of(line).faulty - 1 }
     spec sound = Tally { counts: basket.counts.with_item_at(line, count) }
     prove covers(before, sound)
-    charge_is_the_cheapest_basket(bill, offer, before, percent)  // She was paying no more for it.
+    cost_is_the_cheapest_basket(bill, offer, before)  // She was paying no more for it.
     faults_keep_the_offer_at_till(bill, offer, sound, basket)
     one_fault_is_worth_its_price(bill, lines, line, sound, basket)
-    faults_keep_the_offer_at_till(bill, offer, faults_of(sound), faults_of(basket))
-    one_fault_is_worth_its_price(bill, lines, line, faults_of(sound), faults_of(basket))
-    fee_follows(
-      till_total(bill, offer, sound),
-      till_total(bill, offer, faults_of(sound)),
-      till_total(bill, offer, basket),
-      till_total(bill, offer, faults_of(basket)),
-      lines[line].price_cents,
-      percent,
-    )
   }
 }
 
