@@ -181,13 +181,13 @@ fn one_of(sku: Str, price_cents: Int) -> Line {
 
 fn one_from(line: Size, is_faulty: Bool = false) -> Goods { Goods { line, quantity: 1, is_faulty } }
 
-test "a fee that was once more than its percentage is evened out, in an entry of its own" {
-  lines: List<Line> = [
-    one_of("coat", 10_000),
-    one_of("jacket", 9000),
-    one_of("trousers", 4000),
-    one_of("shirt", 4000),
-  ]
+pub fn outfit() -> List<Line> {
+  [one_of("coat", 10_000), one_of("jacket", 9000), one_of("trousers", 4000), one_of("shirt", 4000)]
+}
+
+// An earlier rule charged 4.20 on the shirt, where 10% is 2.80. She still has the coat.
+pub fn overcharged_outfit() -> Ledger {
+  lines = outfit()
   suit = BundleDeal {
     members: lines[1..3].map(line => Member { sku: line.sku }),
     price_cents: 6500,
@@ -198,7 +198,7 @@ test "a fee that was once more than its percentage is evened out, in an entry of
     Offer { title: "Suit", deal: :bundle(suit) },
     Offer { title: "30%", deal: :spend(spend) },
   ]
-  var ledger = Ledger {
+  Ledger {
     bill: make_bill(lines, offers),
     paid: 14_350,
     returned: Tally {}.plus([
@@ -210,8 +210,11 @@ test "a fee that was once more than its percentage is evened out, in an entry of
     restocking_percent: 10,
     fees: 420,
   }
+}
 
-  coat = settle_and_explain(edit ledger, lines, Parcel { for_refund: [one_from(0)] })
+test "a fee that was once more than its percentage is evened out, in an entry of its own" {
+  var ledger = overcharged_outfit()
+  coat = settle_and_explain(edit ledger, outfit(), Parcel { for_refund: [one_from(0)] })
   expect (coat.credit_cents, coat.refund_cents, coat.fee_cents) == (140, 6300, 560)
   expect ledger.fees == 980
   expect coat.explanation.map(entry => entry.cents) == [10_000, -3000, -700, 140]
