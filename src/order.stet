@@ -311,9 +311,10 @@ pub fn Order.quote(self, items: [Packed], ahead: Size) -> Statement {
   // It's what receiving them would give, once the shipments ahead had been received.
   spec first = @in_transit[..ahead].flat_map(shipment => shipment.items)
   claim any between: Ledger {
-    settles(@ledger, between, first) and any after: Ledger {
-      settles(between, after, items) and reports(result, between, after)
-    }
+    (if ahead == 0 { between == @ledger } else { settles(@ledger, between, first) })
+      and any after: Ledger {
+        settles(between, after, items) and reports(result, between, after)
+      }
   }
 
   var ledger = copy @ledger
