@@ -319,7 +319,9 @@ pub fn Order.quote(self, items: [Packed], ahead: Size) -> Statement {
 
   var ledger = copy @ledger
   earlier = @in_transit[..ahead].flat_map(shipment => shipment.items)
-  _ = ledger.settle(parcel_of(earlier))
+
+  // Even an empty parcel would make up what's owed from an earlier pricing rule.
+  if ahead > 0 { _ = ledger.settle(parcel_of(earlier)) }
   proof shipments_add_up(@in_transit[..ahead])
   proof goods_are_packed(earlier)
   proof goods_are_packed(items)
