@@ -35,33 +35,96 @@ fn with_choices(baskets: BasketCount, parts: [Part]) -> BasketCount {
   count
 }
 
-// Tries each number of units that could be left out of each of the first `lines` lines.
-fn Bill.search(self, offer: Spend, basket: Tally, lines: Size) -> Int {
-  require lines <= basket.counts.size
-
-  claim result == till_total(self, offer, cheapest_basket(self, offer, basket, lines))
-  claim terminates
-
-  if lines == 0 { return @at_till(offer, basket) }
-  line = lines - 1
-
-  // allow(deep-input): it goes one level down for each line, and a searched order has at most 15
-  var least = @search(offer, basket.leaving_out(line, 0), line)
-  for units in 0..basket.of(line).gone {
-    invariant least == till_total(self, offer, cheapest_up_to(self, offer, basket, line, units))
-
-    least = min(least, @search(offer, basket.leaving_out(line, units + 1), line))
-  }
-
-  least
-}
+// A basket, and what it comes to before the offer on the total, as it is and with its faulty units
+// sound.
+data Totaled { basket: Tally, subtotal: Int, if_sound: Int }
 
 // What the till would charge for just this basket.
-fn Bill.at_till(self, offer: Spend, basket: Tally) -> Int {
-  claim result == till_total(self, offer, basket)
+fn Totaled.price(self, offer: Spend) -> Int {
+  if @if_sound >= offer.threshold { offer.price(@subtotal) } else { @subtotal }
+}
 
-  subtotal = @subtotal_at_till(basket)
-  if @reaches_threshold(offer, basket) { offer.price(subtotal) } else { subtotal }
+fn Bill.cheapest(self, offer: Spend, returned: Tally) -> Totaled {
+  claim is_total_of(result, self, cheapest_basket(self, offer, returned, returned.counts.size))
+
+  by_line = List.filled_by(returned.counts.size, line => @around(line))
+  start = Totaled {
+    basket: returned,
+    subtotal: @subtotal_at_till(returned),
+    if_sound: @subtotal_if_sound(returned),
+  }
+
+  @search(offer, by_line, start, returned.counts.size)
+}
+
+// The part of the bill whose price depends on this line. A step of the search prices just that, so
+// it takes no longer in a large order.
+fn Bill.around(self, line: Size) -> Bill {
+  claim is_around(result, self, line)
+
+  Bill {
+    singles: @singles.filter(part => part.line == line),
+    bundles: @bundles.filter(bundle => bundle.parts.any(part => part.line == line)),
+    spend: none,
+  }
+}
+
+// Tries each number of units that could be left out of each of the first `lines` lines.
+fn Bill.search(self, offer: Spend, by_line: [Bill], take start: Totaled, lines: Size) -> Totaled {
+  proved require is_total_of(start, self, start.basket)
+  proved require every line, part in by_line { is_around(part, self, line) }
+  require lines <= start.basket.counts.size, lines <= by_line.size
+
+  claim is_total_of(result, self, cheapest_basket(self, offer, old start.basket, lines))
+  claim terminates
+  decreases lines
+
+  var left = lines
+  while left > 0 and start.basket.counts[left - 1].gone == 0 {
+    invariant left <= lines
+    invariant cheapest_basket(self, offer, start.basket, left)
+      == cheapest_basket(self, offer, start.basket, lines)
+
+    left -= 1
+  }
+
+  if left == 0 { return start }
+  line = left - 1
+
+  proof only_the_line_matters(
+    self,
+    by_line[line],
+    line,
+    start.basket,
+    left_out(start.basket, line, 0),
+  )
+
+  // allow(deep-input): it goes one level down for each line that has units back, which is at most 15
+  var best = @search(offer, by_line, start.leaving_out(by_line[line], line, 0), line)
+  for units in 0..start.basket.of(line).gone {
+    invariant is_total_of(best, self, cheapest_up_to(self, offer, start.basket, line, units))
+
+    proof only_the_line_matters(
+      self,
+      by_line[line],
+      line,
+      start.basket,
+      left_out(start.basket, line, units + 1),
+    )
+    other = @search(offer, by_line, start.leaving_out(by_line[line], line, units + 1), line)
+    if other.price(offer) < best.price(offer) { best = other }
+  }
+
+  best
+}
+
+fn Totaled.leaving_out(self, around: Bill, line: Size, units: Units) -> Totaled {
+  basket = @basket.leaving_out(line, units)
+  Totaled {
+    subtotal: @subtotal - around.subtotal_at_till(@basket) + around.subtotal_at_till(basket),
+    if_sound: @if_sound - around.subtotal_if_sound(@basket) + around.subtotal_if_sound(basket),
+    basket,
+  }
 }
 
 // Faulty units count for what they would if they were sound, so they protect an offer but can't
@@ -69,8 +132,14 @@ fn Bill.at_till(self, offer: Spend, basket: Tally) -> Int {
 fn Bill.reaches_threshold(self, offer: Spend, basket: Tally) -> Bool {
   claim result == earns_at_till(self, offer, basket)
 
-  singles = @singles.sum(part => part.price * part.in_basket(basket))
-  singles + @bundles.sum(bundle => bundle.price_if_sound(basket)) >= offer.threshold
+  @subtotal_if_sound(basket) >= offer.threshold
+}
+
+fn Bill.subtotal_if_sound(self, basket: Tally) -> Int {
+  claim result == sound_subtotal(self, basket)
+
+  @singles.sum(part => part.price * part.in_basket(basket))
+    + @bundles.sum(bundle => bundle.price_if_sound(basket))
 }
 
 fn Bill.subtotal_at_till(self, basket: Tally) -> Int {
@@ -95,6 +164,21 @@ pub spec fn bundled_choices(bundles: [Bundle]) -> Int {
 
   bundle = bundles.last() else return 1
   bundled_choices(bundles[..bundles.size - 1]) * choices(bundle.parts)
+}
+
+spec fn is_total_of(totaled: Totaled, bill: Bill, basket: Tally) -> Bool {
+  totaled.basket == basket
+    and totaled.subtotal == till_subtotal(bill, basket)
+    and totaled.if_sound == sound_subtotal(bill, basket)
+}
+
+spec fn is_around(around: Bill, bill: Bill, line: Int) -> Bool {
+  around.singles == bill.singles.filter(part => part.line == line)
+    and around.bundles == bundles_with(bill.bundles, line)
+}
+
+spec fn bundles_with(bundles: [Bundle], line: Int) -> [Bundle] {
+  bundles.filter(bundle => bundle.parts.any(part => part.line == line))
 }
 
 pub spec fn till_total(bill: Bill, offer: Spend, basket: Tally) -> Int {

@@ -10,14 +10,14 @@ part proofs/restocking
 
 import ./bundle {
   Bundle, Part, bundle_at_till, bundle_cost, bundle_never_rises, exact_cost_with_sets, fault_value,
-  faults_fill_bundle, faults_fill_bundle_at_till, filled_sets, kept_value, least_is_lowest, share,
-  sound_bundle_price, sound_value, standing, times_in, units_inside, units_kept, units_outside,
-  value_inside, value_outside,
+  faults_fill_bundle, faults_fill_bundle_at_till, filled_sets, kept_value, least_is_lowest,
+  same_units_same_price, share, sound_bundle_price, sound_value, standing, times_in, units_inside,
+  units_kept, units_outside, value_inside, value_outside,
 }
 import ./spend { Spend, fewer_goods_keep_the_rate, offer_price, offer_price_grows }
 import ./tally {
-  Count, Goods, Tally, Units, adds_only_faults, covers, faults_of, finds_faults, has_added,
-  is_faultless, left_out, restored,
+  Count, Goods, Tally, Units, adds_only_faults, agree_but_for, covers, faults_of, finds_faults,
+  has_added, is_faultless, left_out, restored,
 }
 
 // An order's lines, arranged by the offers that they earned. `singles` are in no bundle.
@@ -27,7 +27,7 @@ pub fn Bill.cost(self, returned: Tally) -> Int {
   claim result == exact_cost(self, returned)
 
   offer = @spend else return @subtotal(returned)
-  if @is_searchable() { return @search(offer, returned, returned.counts.size) }
+  if @is_searchable() { return @cheapest(offer, returned).price(offer) }
   @bound(offer, returned)
 }
 

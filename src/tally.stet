@@ -49,6 +49,10 @@ pub spec fn covers(later: Tally, earlier: Tally) -> Bool {
   }
 }
 
+pub spec fn agree_but_for(one: Tally, other: Tally, line: Int) -> Bool {
+  every at: Size { at == line or one.of(at) == other.of(at) }
+}
+
 pub spec fn is_faultless(tally: Tally) -> Bool {
   every line: Size { tally.of(line).faulty == 0 }
 }

@@ -128,3 +128,47 @@ proof fn faults_fill_bundles_at_till(bundles: [Bundle], earlier: Tally, later: T
     faults_fill_bundle_at_till(last, earlier, later)
   }
 }
+
+// Two baskets that differ in one line differ in price by just what the part around it does.
+proof fn only_the_line_matters(bill: Bill, around: Bill, line: Size, one: Tally, other: Tally) {
+  require is_around(around, bill, line), agree_but_for(one, other, line)
+
+  claim till_subtotal(bill, one) - till_subtotal(bill, other)
+    == till_subtotal(around, one) - till_subtotal(around, other)
+  claim sound_subtotal(bill, one) - sound_subtotal(bill, other)
+    == sound_subtotal(around, one) - sound_subtotal(around, other)
+
+  other_singles_stay(bill.singles, line, one, other)
+  other_bundles_stay(bill.bundles, line, one, other)
+}
+
+proof fn other_singles_stay(parts: [Part], line: Size, one: Tally, other: Tally) {
+  require agree_but_for(one, other, line)
+
+  spec around = parts.filter(part => part.line == line)
+  claim kept_value(parts, one) - kept_value(parts, other)
+    == kept_value(around, one) - kept_value(around, other)
+  claim sound_value(parts, one) - sound_value(parts, other)
+    == sound_value(around, one) - sound_value(around, other)
+
+  if parts.size > 0 {
+    other_singles_stay(parts[..parts.size - 1], line, one, other)
+  }
+}
+
+proof fn other_bundles_stay(bundles: [Bundle], line: Size, one: Tally, other: Tally) {
+  require agree_but_for(one, other, line)
+
+  spec around = bundles_with(bundles, line)
+  claim bundles.sum(it => bundle_at_till(it, one)) - bundles.sum(it => bundle_at_till(it, other))
+    == around.sum(it => bundle_at_till(it, one)) - around.sum(it => bundle_at_till(it, other))
+  claim bundles.sum(it => sound_bundle_price(it, one))
+      - bundles.sum(it => sound_bundle_price(it, other))
+    == around.sum(it => sound_bundle_price(it, one))
+      - around.sum(it => sound_bundle_price(it, other))
+
+  if bundles.last() is some(last) {
+    other_bundles_stay(bundles[..bundles.size - 1], line, one, other)
+    if not last.parts.any(part => part.line == line) { same_units_same_price(last, one, other) }
+  }
+}

@@ -163,3 +163,32 @@ pub proof fn least_is_lowest(bundle: Bundle, most: Int, sets: Int, returned: Tal
 
   if sets < most { least_is_lowest(bundle, most - 1, sets, returned) }
 }
+
+// A bundle's price depends on its own lines alone.
+pub proof fn same_units_same_price(bundle: Bundle, one: Tally, other: Tally) {
+  require every part in bundle.parts { one.of(part.line) == other.of(part.line) }
+
+  claim bundle_at_till(bundle, one) == bundle_at_till(bundle, other)
+  claim sound_bundle_price(bundle, one) == sound_bundle_price(bundle, other)
+
+  same_units_same_values(
+    bundle.parts,
+    bundle.sets,
+    filled_sets(bundle.parts, bundle.sets, one),
+    one,
+    other,
+  )
+}
+
+proof fn same_units_same_values(parts: [Part], most: Units, sets: Int, one: Tally, other: Tally) {
+  require every part in parts { one.of(part.line) == other.of(part.line) }
+
+  claim filled_sets(parts, most, one) == filled_sets(parts, most, other)
+  claim sound_value(parts, one) == sound_value(parts, other)
+  claim value_inside(parts, sets, one) == value_inside(parts, sets, other)
+  claim value_outside(parts, sets, one) == value_outside(parts, sets, other)
+
+  if parts.size > 0 {
+    same_units_same_values(parts[..parts.size - 1], most, sets, one, other)
+  }
+}
