@@ -317,6 +317,60 @@ test "what she keeps costs what its cheapest basket does" {
   })
 }
 
+fn others(count: Int) -> List<Text> { List.filled_by(count, at => "other-{at}") }
+
+// She bought these goods, and one of each of `more` at `price`, under the clothes policy.
+fn large_order(
+  goods: [(Str, Int, Int)],
+  more: [Text],
+  price: Int,
+  offers: [Str],
+  paid: Int,
+) -> TestClient {
+  expect shop().put("/policies/standard", clothes_policy).status() == 200
+  customer("ann", sale_of(goods + more.map(sku => (sku[..], price, 1)), offers, paid))
+}
+
+const tv_lamp_cable: List<(Str, Int, Int)> = [
+  ("tv", 90_000, 1),
+  ("lamp", 70_000, 1),
+  ("cable", 400, 1),
+]
+
+const two_hundred_off =
+  `{"type": "spend", "threshold_cents": 100000, "saving": {"cents_off": 20000}}`
+
+test "a 4.00 cable from a large order gives 4.00" {
+  with_server(() => {
+    load_offer("200-off", two_hundred_off)
+    more = others(13)
+    ann = large_order(tv_lamp_cable, more, 100, ["200-off"], 141_700)
+    expect refund(send_back(ann, ["lamp"], unused)) == 50_000
+    expect refund(send_back(ann, ["cable"], unused)) == 400
+    expect refund(send_back(ann, more.map(sku => sku[..]), unused)) == 1300
+  })
+}
+
+test "fifteen products from an order of a hundred give just their price, less the lost offer" {
+  with_server(() => {
+    load_offer("200-off", two_hundred_off)
+    more = others(97)
+    ann = large_order(tv_lamp_cable, more, 50, ["200-off"], 145_250)
+    skus: List<Str> = ["lamp", "cable"]
+    expect refund(send_back(ann, skus + more[84..].map(sku => sku[..]), unused)) == 51_050
+  })
+}
+
+test "a faulty pair of socks from a large order doesn't win back an offer" {
+  with_server(() => {
+    load_offer("20-off", twenty_off)
+    goods: List<(Str, Int, Int)> = [("coat", 7600, 1), ("boots", 6000, 1), ("socks", 500, 3)]
+    ann = large_order(goods, others(12), 100, ["socks", "20-off"], 13_800)
+    expect refund(send_back(ann, ["boots"], unused)) == 4000
+    expect refund(send_back(ann, ["socks"], faulty)) == 334
+  })
+}
+
 const coat_boots_three_socks: List<(Str, Int, Int)> = [
   ("coat", 9100, 1),
   ("boots", 5000, 1),
