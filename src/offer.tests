@@ -2,15 +2,24 @@ import random
 import ./samples { LineNumber, Pick, Sample }
 import ./tally { Goods }
 
-// Free goods put an order past the search's limit, and change nothing at the till.
-fn cost_after(sample: Sample, units: [Goods], is_large: Bool = false) -> Int {
-  var lines = sample.order_lines()
-  if is_large { lines.extend([line("pins", 0, 999), line("tags", 0, 999)]) }
-  make_bill(lines, sample.offers()).cost(Tally {}.plus(units))
+// Free goods make an order large, and change nothing at the till. Sending them back puts it past
+// the search's limit.
+type Scale = small | large | past_the_limit
+
+fn cost_after(sample: Sample, units: [Goods], scale: Scale) -> Int {
+  var lines = sample.order_lines(), back = copy units
+  if scale is not :small { lines.extend([line("pins", 0, 999), line("tags", 0, 999)]) }
+  if scale is :past_the_limit {
+    for at in 4..6 {
+      back.push(Goods { line: at, quantity: 999, is_faulty: false })
+    }
+  }
+
+  make_bill(lines, sample.offers()).cost(Tally {}.plus(back))
 }
 
 test "a whole order costs what the till charged" (sample: Sample) {
-  expect cost_after(sample, [], is_large: each(false, true)) == sample.till(sample.bought())
+  expect cost_after(sample, [], each(Scale.all)) == sample.till(sample.bought())
 }
 
 test "after one unwanted unit, the rest costs what the till would charge, or what she paid" (
@@ -18,7 +27,7 @@ test "after one unwanted unit, the rest costs what the till would charge, or wha
   line: LineNumber,
 ) {
   units = sample.units([Pick { line, is_faulty: false }])
-  expect cost_after(sample, units, is_large: each(false, true))
+  expect cost_after(sample, units, each(:small, :large))
     == min(sample.till(sample.kept(units)), sample.till(sample.bought()))
 }
 
@@ -27,35 +36,38 @@ test "after any unwanted units, the rest costs what its cheapest basket would" (
   lines: List<LineNumber>,
 ) {
   units = sample.units(lines.map(line => Pick { line, is_faulty: false }))
-  expect cost_after(sample, units) == sample.cheapest_basket(sample.kept(units))
+  expect cost_after(sample, units, each(:small, :large))
+    == sample.cheapest_basket(sample.kept(units))
 }
 
 test "so does the rest of an order that's near its threshold" (seed: Int) {
+  scale = each(Scale.small, Scale.large)
   var rng = random.new(seed)
   for _ in 0..30 {
     sample = Sample.draw(edit rng)
     units = sample.draw_units(edit rng, faulty_percent: 0)
-    expect cost_after(sample, units) == sample.cheapest_basket(sample.kept(units))
+    expect cost_after(sample, units, scale) == sample.cheapest_basket(sample.kept(units))
   }
 }
 
 test "faulty units count in a basket, except those that she'd do better to call unwanted" (
   seed: Int,
 ) {
+  scale = each(Scale.small, Scale.large)
   var rng = random.new(seed)
   for _ in 0..30 {
     sample = Sample.draw(edit rng)
     units = sample.draw_units(edit rng, faulty_percent: 40)
-    expect cost_after(sample, units) == sample.cheapest_after(units)
+    expect cost_after(sample, units, scale) == sample.cheapest_after(units)
   }
 }
 
-test "in an order that's too large to search, the rest costs no more than its cheapest basket" (
+test "once too much has come back to search, the rest costs no more than its cheapest basket" (
   sample: Sample,
   lines: List<LineNumber>,
 ) {
   units = sample.units(lines.map(line => Pick { line, is_faulty: false }))
-  cost = cost_after(sample, units, is_large: true)
+  cost = cost_after(sample, units, :past_the_limit)
   cheapest = sample.cheapest_basket(sample.kept(units))
 
   // Under a threshold she may pay less, down to what the till charges at the threshold itself.
@@ -85,7 +97,7 @@ test "after faults alone, the rest keeps its share of every discount" (
   }
 
   if sample.is_three_for_two() { share -= F64(prices[2] * min(kept[2], 3)) / 3.0 }
-  cost = F64(cost_after(sample, units, is_large: each(false, true)))
+  cost = F64(cost_after(sample, units, each(Scale.all)))
   if sample.threshold() is none {
     expect share - 2.0 < cost < share + 0.001  // Each bundle rounds down.
   } else {

@@ -116,7 +116,7 @@ pub fn Order.new(take sale: Sale, offers: [Offer], take policies: Map<Text, Poli
 }
 
 spec fn Order.is_priced_exactly(self, returned: Tally) -> Bool {
-  (@ledger.bill.spend is none or is_within_limit(@sale.lines))
+  (@ledger.bill.spend is none or tally.is_within_limit(returned))
     and is_faultless(returned)
     and was_bought(returned, @sale.lines)
 }

@@ -57,6 +57,19 @@ pub spec fn is_faultless(tally: Tally) -> Bool {
   every line: Size { tally.of(line).faulty == 0 }
 }
 
+// The limit on the search for her cheapest basket, as README.md gives it.
+pub spec fn is_within_limit(returned: Tally) -> Bool {
+  baskets_of(returned, returned.counts.size) <= 32_768
+}
+
+// A basket may leave out from none to all of what has come back from each of the first `lines` lines.
+pub spec fn baskets_of(returned: Tally, lines: Int) -> Int {
+  claim result >= 1
+
+  if lines <= 0 { return 1 }
+  baskets_of(returned, lines - 1) * ((returned.counts.get(lines - 1)?.gone else 0) + 1)
+}
+
 pub fn Count.unwanted(self) -> Units { @gone - @faulty }
 
 // Whether all that `later` adds to `earlier` is faults.
