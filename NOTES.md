@@ -11,8 +11,8 @@ None.
    once.
 5. I'm only given a remedy that my order's policy allows, or that an agent approved on the record.
 6. Nobody but me and the shop's staff can see or change my order and its returns.
-7. Within the limit in README.md, after unwanted returns, what I keep costs just what the till would
-   charge for the cheapest basket from my order that holds it.
+7. While what I've sent back is within the limit in README.md, I pay for my cheapest basket, however
+   large my order. After unwanted returns, that's just what the till would charge for it.
 8. Calling an item faulty never gives me less than calling it unwanted.
 9. A return never bills me, though it may pay 0.00.
 10. I'm never told that I've lost a discount that I still have.
@@ -27,7 +27,7 @@ None.
 15. Only staff record findings, in their own name, and what I said stays on record beside them.
 16. If all that I send back from an order is faulty, I pay no fee.
 17. What I paid is always what I've had back, plus my fees, plus the price of what I keep.
-18. An order with no restocking percentage gives just what it did before there were fees.
+18. An order with no restocking percentage gives just what it would if there were no fees.
 19. No window closes on a return while it waits for an agent.
 20. My fees are just the percentage that I'm told.
 
@@ -38,10 +38,9 @@ None.
 - So a faulty return may change the fee on earlier goods. At 10%, a suit's faulty jacket gives 48.00,
   and its unwanted trousers then 32.00 less 3.20. Sent first, the trousers give 20.00 less 2.00, so the
   jacket gives 60.00 less the other 1.20.
-- Past that limit, a lost offer on the total is priced as if she'd put back the shortfall or the
-  cheapest returned unit, whichever is more. That's exact when one unit has come back. After several
-  it may favor her, but she pays at least what the offer charges at its threshold, unless faulty goods
-  make up part of that.
+- Past the limit, a lost offer on the total is priced as if she'd put back the shortfall or the
+  cheapest returned unit, whichever is more. That may favor her, but she pays at least what the offer
+  charges at its threshold, unless faulty goods make up part of that.
 - An explanation calls a bundle undone if a unit that she keeps falls out of a set or is left with a
   gap, and more is taken off than the returned goods earn by themselves. So a whole set can come back
   beside a spare. It calls an offer on the total undone if she no longer earns it, and what she keeps

@@ -14,7 +14,7 @@ pub data Adjustment {
 pub fn Bill.adjustments(self, before: Tally, returning: [Goods]) -> List<Adjustment> {
   // Together they're the whole change in her discount.
   claim every later: Tally {
-    if has_added(later, before, returning) {
+    if is_well_made(self) and has_added(later, before, returning) {
       net_change(result) == discount(self, later) - discount(self, before)
     }
   }
@@ -52,7 +52,9 @@ pub fn Bill.adjustments(self, before: Tally, returning: [Goods]) -> List<Adjustm
 
   prove net_change(adjustments) == discount(self, after) - discount(self, before)
   prove every later: Tally {
-    if has_added(later, before, returning) { discount(self, later) == discount(self, after) }
+    if is_well_made(self) and has_added(later, before, returning) {
+      discount(self, later) == discount(self, after)
+    }
   } by {
     same_goods_same_discount(self, later, after)
   }
@@ -106,7 +108,7 @@ fn Saved.share_for(self, subtotal: Int) -> Int {
 // Whether they reach the threshold with nothing put back, either with the faulty goods or alone.
 fn Bill.kept_goods_earn(self, offer: Spend, returned: Tally) -> Bool {
   alone = Tally { counts: returned.counts.map(count => Count { gone: count.gone }) }
-  with_faults = if @is_searchable() {
+  with_faults = if is_searchable(returned) {
     @reaches_threshold(offer, returned)
   } else {
     // as `bound` counts them

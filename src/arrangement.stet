@@ -57,20 +57,9 @@ spec fn is_member(part: Part, lines: [Line], sku: Str, per_set: Int) -> Bool {
   part.line < lines.size and lines[part.line].sku == sku and part.per_set == per_set
 }
 
-// The limit on the search, as README.md gives it.
-pub spec fn is_within_limit(lines: [Line]) -> Bool { baskets_of(lines) <= 32_768 }
-
-spec fn baskets_of(lines: [Line]) -> Int {
-  claim result >= 1
-
-  line = lines.last() else return 1
-  baskets_of(lines[..lines.size - 1]) * (line.quantity + 1)
-}
-
 // `taken` are the lines that were in `before`, and aren't in `left`.
 spec fn are_moved(taken: [Part], before: [Part], left: [Part], lines: [Line]) -> Bool {
   (not are_lines(before, lines) or (are_lines(taken, lines) and are_lines(left, lines)))
-    and choices(taken) * choices(left) == choices(before)
     and every line in 0..lines.size {
       times_in(taken, line) + times_in(left, line) == times_in(before, line)
     }

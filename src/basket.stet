@@ -9,30 +9,19 @@ part of pricing
 // As many as 15 different units make.
 const max_baskets = 32_768
 
-// This goes by what was bought, so an order's rule doesn't change as goods come back.
-pub fn Bill.is_searchable(self) -> Bool {
-  claim result == (baskets_in(self) <= 32_768)
+// This goes by what has come back, however large the order.
+fn is_searchable(returned: Tally) -> Bool {
+  claim result == is_within_limit(returned)
 
-  var baskets = with_choices(1, @singles)
-  for at, bundle in @bundles {
-    invariant baskets == min(choices(@singles) * bundled_choices(@bundles[..at]), max_baskets + 1)
+  // Counting stops once it's past the limit.
+  var baskets = 1
+  for line, count in returned.counts {
+    invariant baskets == min(baskets_of(returned, line), max_baskets + 1)
 
-    baskets = with_choices(baskets, bundle.parts)
+    baskets = min(baskets * (count.gone + 1), max_baskets + 1)
   }
 
   baskets <= max_baskets
-}
-
-type BasketCount = Int where 1 <= it <= max_baskets + 1
-
-// A basket may have from none to all of each part. Counting stops once it's past the limit.
-fn with_choices(baskets: BasketCount, parts: [Part]) -> BasketCount {
-  claim result == min(baskets * choices(parts), max_baskets + 1)
-
-  var count: BasketCount = baskets
-  for part in parts { count = min(count * (part.quantity + 1), max_baskets + 1) }
-
-  count
 }
 
 // A basket, and what it comes to before the offer on the total, as it is and with its faulty units
@@ -149,22 +138,6 @@ fn Bill.subtotal_at_till(self, basket: Tally) -> Int {
 }
 
 // The same in exact arithmetic, for proofs.
-
-pub spec fn baskets_in(bill: Bill) -> Int { choices(bill.singles) * bundled_choices(bill.bundles) }
-
-pub spec fn choices(parts: [Part]) -> Int {
-  claim result >= 1
-
-  part = parts.last() else return 1
-  choices(parts[..parts.size - 1]) * (part.quantity + 1)
-}
-
-pub spec fn bundled_choices(bundles: [Bundle]) -> Int {
-  claim result >= 1
-
-  bundle = bundles.last() else return 1
-  bundled_choices(bundles[..bundles.size - 1]) * choices(bundle.parts)
-}
 
 spec fn is_total_of(totaled: Totaled, bill: Bill, basket: Tally) -> Bool {
   totaled.basket == basket

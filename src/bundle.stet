@@ -6,7 +6,7 @@
 part proofs/bundle
 
 import ./money { Cents, Price }
-import ./tally { Goods, Quantity, Tally, Units, adds_only_faults, covers, finds_faults }
+import ./tally { Goods, Quantity, Tally, Units, adds_only_faults, covers, finds_faults, restored }
 
 // A line of an order, of which each set takes `per_set`.
 pub data Part { line: Size, price: Price, quantity: Quantity, per_set: Quantity = 1 }

@@ -13,7 +13,7 @@ pub spec fn keeps_its_discounts(price: Int, bill: Bill, earlier: Tally, later: T
   offer = bill.spend else return price <= was - faults.price_in(bill, earlier)
   if price > was { return false }
 
-  if bill.is_searchable() {
+  if is_within_limit(earlier) {
     return every basket: Tally {
       if covers(earlier, basket) and till_total(bill, offer, basket) == was {
         is_in_proportion(

@@ -8,11 +8,13 @@ import ./offer { Line, are_lines, has_the_lines }
 import ./pricing {
   Bill, FeePercent, charge_never_rises, cost_is_the_cheapest_basket, cost_never_rises, exact_charge,
   exact_cost, exact_faulty_value, exact_fee, faults_fill_bundles, faults_keep_the_discounts,
-  faults_keep_the_offer_at_till, fee_is_never_negative, keeps_its_discounts, till_total,
+  faults_keep_the_offer_at_till, fee_is_never_negative, is_well_made, keeps_its_discounts,
+  no_basket_is_cheaper, till_total,
 }
 import ./spend { Spend }
 import ./tally {
   Count, Goods, Tally, covers, faults_of, finds_faults, has_added, has_one_more, is_faultless,
+  is_within_limit,
 }
 
 pub type Ledger {
@@ -25,6 +27,8 @@ pub type Ledger {
   pub readonly fees: Cents = 0,
 }
   claim @refunded <= @paid - @credited
+  // allow(slow-guard): an order has at most 100 lines
+  claim is_well_made(@bill)
 
 pub Ledger is store.Row
 
@@ -57,6 +61,8 @@ pub fn Ledger.overpaid(self) -> Int { @bill.cost(@returned) - @kept_price() }
 
 // Returns none unless `paid` is what the bill comes to.
 pub fn Ledger.open(take bill: Bill, paid: Cents, restocking_percent: FeePercent = 0) -> Ledger? {
+  proved require is_well_made(bill)
+
   claim (result is not none) == (paid == exact_cost(old bill, Tally {}))
   claim if result is some(ledger) {
     is_balanced(ledger)
@@ -274,7 +280,7 @@ pub proof fn a_fault_earns_nothing(
   line: Size,
 ) {
   require has_the_lines(before.bill, lines), line < lines.size
-  require before.bill.spend is none or before.bill.is_searchable()
+  require before.bill.spend is none or is_within_limit(faulty.returned)
   require before.refunded + before.credited >= before.paid - before.due_at(before.returned)
   require follows_the_price(before, faulty), follows_the_price(before, unwanted)
   require has_one_more(faulty.returned, before.returned, line, is_faulty: true)

@@ -242,3 +242,35 @@ test "her fees are still the percentage after an overpayment" (
   expect statement.explanation.sum(entry => entry.cents) == statement.refund_cents
   expect ledger.fees == sample.fee_after(units, percent)
 }
+
+test "a cable that once gave 117.00 counts toward her later returns" {
+  lines = [one_of("tv", 90_000), one_of("lamp", 70_000), one_of("cable", 400)]
+    + List.filled_by(13, at => one_of("other-{at}", 100))
+  spend = SpendDeal { threshold_cents: 100_000, saving: :cents_off(20_000) }
+  var ledger = Ledger {
+    bill: make_bill(lines, [Offer { title: "200 off", deal: :spend(spend) }]),
+    paid: 141_700,
+    returned: Tally {}.plus([one_from(1), one_from(2)]),
+    refunded: 50_000 + 11_700,
+  }
+
+  expect ledger.settle(Parcel { for_refund: [one_from(3)] }).total() == 0
+  expect ledger.settle(Parcel { for_refund: [one_from(0)] }) == Payout { credit: 0, refund: 78_800 }
+}
+
+test "a return that passes the limit leaves her total what it would be in one parcel" (
+  sample: Sample,
+  picks: List<Pick>,
+  percent: FeePercent,
+) {
+  pins = List.filled_by(2, at => Line { ..one_of("pins-{at}", 0), quantity: 999 })
+  bill = make_bill(sample.order_lines() + pins, sample.offers())
+  var apart = Ledger.open(bill, sample.till(sample.bought()), percent) else panic("pins are free")
+  var together = copy apart
+  units = sample.units(picks)
+  all_pins = List.filled_by(2, at => Goods { line: 4 + at, quantity: 999, is_faulty: false })
+  _ = apart.settle(Parcel { for_refund: units })
+  _ = apart.settle(Parcel { for_refund: all_pins })
+  _ = together.settle(Parcel { for_refund: all_pins + units })
+  expect apart == together
+}

@@ -1,12 +1,12 @@
 // The offers that a shop can load, and how they apply to an order's lines.
-part arrangement, proofs/offer
+part arrangement
 
 import error
 import json { Json }
 import ./bundle { Bundle, Part, is_as_bought, times_in }
 import ./money { Cents, Price }
 import ./names { Id, Title }
-import ./pricing { Bill, baskets_in, choices, exact_subtotal, times_billed }
+import ./pricing { Bill, exact_subtotal, is_well_made, times_billed }
 import ./spend { Saving, Spend, suits_threshold }
 import ./tally { Quantity, Tally, Units }
 
@@ -39,7 +39,7 @@ pub fn make_bill(lines: [Line], offers: [Offer]) -> Bill {
     has_the_lines(result, lines) and has_the_offers(result, lines, offers)
   }
 
-  claim if succeeds { result.is_searchable() == is_within_limit(lines) }
+  claim if succeeds { is_well_made(result) }
   claim if succeeds and result.spend is some(offer) {
     exact_subtotal(result, Tally {}) >= offer.threshold
   }
@@ -49,10 +49,7 @@ pub fn make_bill(lines: [Line], offers: [Offer]) -> Bill {
   })
 
   var bill = Bill { singles, bundles: [], spend: none }
-  proof same_choices(bill.singles, lines)
   for offer in offers {
-    invariant baskets_in(bill) == baskets_of(lines)
-
     match offer.deal {
       :bundle(deal) => {
         parts = take_parts(edit bill.singles, lines, deal.members)
@@ -106,7 +103,6 @@ fn take_part(edit singles: List<Part>, lines: [Line], member: Member) -> Part {
     else fail not_earned("the order lacks a product that an offer needs")
   at = singles.find_where(part => part.line == line)
     else fail clash("a product can be in only one bundle or multibuy")
-  proof choices_without(singles, at)
   Part { ..singles.remove(at), per_set: member.quantity }
 }
 

@@ -9,13 +9,11 @@ import ./item { Item, Packed, are_packed_as, units_packed }
 import ./ledger { Ledger, Parcel, is_balanced, is_settlement, same_goods_same_payout }
 import ./money { Cents }
 import ./names { Id }
-import ./offer {
-  Line, Offer, has_the_lines, has_the_offers, is_within_limit, make_bill, was_bought,
-}
+import ./offer { Line, Offer, has_the_lines, has_the_offers, make_bill, was_bought }
 import ./policy { Policy, Remedy }
 import ./pricing { FeePercent, earns_its_offer, exact_cost }
 import ./statement { Statement, adds_up, reports, settle_and_explain }
-import ./tally { Goods, Tally, is_faultless, units_in }
+import ./tally { Goods, Tally, is_faultless, is_within_limit, units_in }
 import ./till {
   is_cheapest_basket, kept_goods_cost_their_cheapest_basket, the_whole_order_earns_its_offer,
 }
@@ -77,21 +75,11 @@ pub fn Order.new(take sale: Sale, offers: [Offer], take policies: Map<Text, Poli
   claim if succeeds {
     result.sale == old sale
       and has_the_offers(result.ledger.bill, result.sale.lines, offers)
-      and result.ledger.bill.is_searchable() == is_within_limit(result.sale.lines)
       and earns_its_offer(result.ledger.bill)
       and is_balanced(result.ledger)
       and result.ledger.returned == Tally {}
       and result.in_transit.is_empty()
       and identical(result.policies, old policies)
-  }
-
-  // Within the limit, whatever she keeps after unwanted returns will cost its cheapest basket.
-  claim if succeeds {
-    every returned: Tally {
-      if result.is_priced_exactly(returned) {
-        is_cheapest_basket(exact_cost(result.ledger.bill, returned), result.ledger.bill, returned)
-      }
-    }
   }
 
   if Set.of(sale.lines.map(line => line.sku)).size < sale.lines.size {
@@ -103,22 +91,18 @@ pub fn Order.new(take sale: Sale, offers: [Offer], take policies: Map<Text, Poli
   due = bill.cost(Tally {})
   ledger = Ledger.open(bill, sale.paid_cents, sale.restocking_percent)
     else fail error.new(422, "the lines and offers come to {due} cents", code: "wrong_total")
-  order = Order { sale, ledger, policies }
-  prove every returned: Tally {
-    if order.is_priced_exactly(returned) {
-      is_cheapest_basket(exact_cost(order.ledger.bill, returned), order.ledger.bill, returned)
-    }
-  } by {
-    kept_goods_cost_their_cheapest_basket(order.ledger.bill, order.sale.lines, returned)
-  }
-
-  order
+  Order { sale, ledger, policies }
 }
 
-spec fn Order.is_priced_exactly(self, returned: Tally) -> Bool {
-  (@ledger.bill.spend is none or tally.is_within_limit(returned))
-    and is_faultless(returned)
-    and was_bought(returned, @sale.lines)
+// While her unwanted returns are within the limit, what she keeps costs its cheapest basket,
+// however large the order is.
+pub proof fn she_pays_for_her_cheapest_basket(order: Order, returned: Tally) {
+  require order.ledger.bill.spend is none or is_within_limit(returned)
+  require is_faultless(returned), was_bought(returned, order.sale.lines)
+
+  claim is_cheapest_basket(exact_cost(order.ledger.bill, returned), order.ledger.bill, returned)
+
+  kept_goods_cost_their_cheapest_basket(order.ledger.bill, order.sale.lines, returned)
 }
 
 pub spec fn Order.terms_of(self, line: Size) -> Policy? {

@@ -4,6 +4,7 @@ part basket
 part faults
 part restocking
 part proofs/basket
+part proofs/bound
 part proofs/faults
 part proofs/pricing
 part proofs/restocking
@@ -11,13 +12,16 @@ part proofs/restocking
 import ./bundle {
   Bundle, Part, bundle_at_till, bundle_cost, bundle_never_rises, exact_cost_with_sets, fault_value,
   faults_fill_bundle, faults_fill_bundle_at_till, filled_sets, kept_value, least_is_lowest,
-  same_units_same_price, share, sound_bundle_price, sound_value, standing, times_in, units_inside,
-  units_kept, units_outside, value_inside, value_outside,
+  is_as_bought, a_cheaper_price_has_a_gap, filling_a_gap_is_free, has_a_gap,
+  other_lines_cost_nothing, faults_make_up_the_sound_price, same_units_same_price, share,
+  sound_bundle_price, sound_value, standing, times_in, units_inside, units_kept, units_outside,
+  value_inside, value_outside,
 }
 import ./spend { Spend, fewer_goods_keep_the_rate, offer_price, offer_price_grows }
 import ./tally {
-  Count, Goods, Tally, Units, adds_only_faults, agree_but_for, covers, faults_of, finds_faults,
-  has_added, is_faultless, left_out, restored,
+  Count, Goods, Tally, Units, adds_only_faults, agree_but_for, baskets_of, is_within_limit,
+  fewer_goods_are_within_limit, covers, faults_of, finds_faults, has_added, is_faultless, left_out,
+  restored,
 }
 
 // An order's lines, arranged by the offers that they earned. `singles` are in no bundle.
@@ -27,11 +31,11 @@ pub fn Bill.cost(self, returned: Tally) -> Int {
   claim result == exact_cost(self, returned)
 
   offer = @spend else return @subtotal(returned)
-  if @is_searchable() { return @cheapest(offer, returned).price(offer) }
+  if is_searchable(returned) { return @cheapest(offer, returned).price(offer) }
   @bound(offer, returned)
 }
 
-// The price for an order with too many baskets to search. It may be less than any of them costs.
+// The price once she has too many baskets to search. It may be less than any of them costs.
 fn Bill.bound(self, offer: Spend, returned: Tally) -> Int {
   claim result == exact_bound(self, offer, returned)
 
@@ -81,7 +85,7 @@ fn Bill.faulty_value(self, returned: Tally) -> Int {
 
 pub spec fn exact_cost(bill: Bill, returned: Tally) -> Int {
   offer = bill.spend else return exact_subtotal(bill, returned)
-  if not bill.is_searchable() { return exact_bound(bill, offer, returned) }
+  if not is_within_limit(returned) { return exact_bound(bill, offer, returned) }
   till_total(bill, offer, cheapest_basket(bill, offer, returned, returned.counts.size))
 }
 
@@ -122,4 +126,11 @@ pub spec fn exact_faulty_value(bill: Bill, returned: Tally) -> Int {
 
 pub spec fn times_billed(bill: Bill, line: Int) -> Int {
   times_in(bill.singles, line) + bill.bundles.sum(bundle => times_in(bundle.parts, line))
+}
+
+// Its bundles are as they were bought, and no line of one is billed twice.
+pub spec fn is_well_made(bill: Bill) -> Bool {
+  every bundle in bill.bundles {
+    is_as_bought(bundle) and every part in bundle.parts { times_billed(bill, part.line) == 1 }
+  }
 }

@@ -97,12 +97,11 @@ test "it isn't undone if what she keeps holds on to its share of the saving" {
   expect bill_of([9900, 100]).undone_by([unwanted(1)]) == ["20 off"]
 }
 
-test "an order is searched if it has no more baskets than 15 different units make" {
+test "her baskets are searched if there are no more than 15 different returned units make" {
   // The coat alone costs 90.00. The bound lets the socks stand in for all that it lacks.
-  for (pins, cost) in [(12, 9000), (13, 8000)] {
-    bill = bill_of([9000, 5000, 400] + List.filled(pins, Price(1)))
-    everything_else = List.filled_by(2 + pins, at => unwanted(at + 1))
-    expect bill.cost_after(everything_else) == cost
+  for (pins, cost) in [(13, 9000), (14, 8000)] {
+    prices = [9000, 5000, 400] + List.filled(pins, Price(1)) + List.filled(80, Price(0))
+    expect bill_of(prices).cost_after(List.filled_by(2 + pins, at => unwanted(at + 1))) == cost
   }
 
   var bulk = bill_of([9000, 5000])
@@ -112,10 +111,11 @@ test "an order is searched if it has no more baskets than 15 different units mak
 
 test "a faulty part of a set counts at its list price only past the search's limit" {
   // The suit and the belt come to 95.00 at the till, and to 103.00 with the trousers at 40.00.
-  for (pins, cost, is_undone) in [(11, 6300, true), (12, 5040, false)] {
-    bill = bundled_bill([6000, 4000, 1500, 5000] + List.filled(pins, Price(0)), 8000, twenty_off)
-    expect bill.cost_after([unwanted(3), faulty(1)]) == cost
-    expect bill.undone_by([unwanted(3), faulty(1)]).has("20 off") == is_undone
+  bill = bundled_bill([6000, 4000, 1500, 5000] + List.filled(14, Price(0)), 8000, twenty_off)
+  for (pins, cost, is_undone) in [(13, 6300, true), (14, 5040, false)] {
+    parcel = [unwanted(3), faulty(1)] + List.filled_by(pins, at => unwanted(4 + at))
+    expect bill.cost_after(parcel) == cost
+    expect bill.undone_by(parcel).has("20 off") == is_undone
   }
 }
 
@@ -143,8 +143,9 @@ test "faults after an unwanted return take the spares first, and leave both disc
   free_goods = List.filled_by(each(0, 2), at => Part { line: at + 1, price: 0, quantity: 999 })
   bill = Bill { singles: free_goods, bundles: [socks], spend: tenth_off }
 
-  costs =
-    List.filled_by(6, n => bill.cost_after(List.filled(2, unwanted(0)) + List.filled(n, faulty(0))))
+  earlier = List.filled(2, unwanted(0))
+    + free_goods.map(part => Goods { ..unwanted(part.line), quantity: 999 })
+  costs = List.filled_by(6, n => bill.cost_after(earlier + List.filled(n, faulty(0))))
   expect costs == [3600, 2700, 1800, 1200, 599, 0]
 }
 

@@ -8,7 +8,7 @@ import ./money { Cents, written }
 import ./offer { Line, are_lines, has_the_lines, was_bought }
 import ./pricing {
   Adjustment, Bill, charge_never_rises, cost_never_rises, discount, exact_cost,
-  fee_is_never_negative, list_value, net_change,
+  fee_is_never_negative, is_well_made, list_value, net_change,
 }
 import ./tally { Goods, Tally, has_added, units_in }
 
@@ -87,6 +87,7 @@ fn explain(bill: Bill, lines: [Line], before: Tally, returning: [Goods]) -> List
   // They come to the fall in the price of what she keeps.
   claim every after: Tally {
     if has_added(after, before, returning)
+        and is_well_made(bill)
         and has_the_lines(bill, lines)
         and was_bought(after, lines) {
       result.sum(entry => entry.cents) == exact_cost(bill, before) - exact_cost(bill, after)

@@ -1,5 +1,6 @@
 // Counts what has come back from an order. Prices depend on these counts and on nothing else, so
 // they can't depend on how the goods were split into returns.
+part proofs/tally
 
 pub const max_quantity = 999
 
@@ -62,7 +63,8 @@ pub spec fn is_within_limit(returned: Tally) -> Bool {
   baskets_of(returned, returned.counts.size) <= 32_768
 }
 
-// A basket may leave out from none to all of what has come back from each of the first `lines` lines.
+// A basket may leave out from none to all of what has come back from each of the first `lines`
+// lines.
 pub spec fn baskets_of(returned: Tally, lines: Int) -> Int {
   claim result >= 1
 

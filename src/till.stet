@@ -11,10 +11,12 @@ import ./offer { Line, has_the_lines, was_bought }
 import ./pricing {
   Bill, cost_is_the_cheapest_basket, cost_never_rises, earns_at_till, earns_its_offer, exact_cost,
   exact_subtotal, faults_keep_the_offer_at_till, sound_subtotal, till_subtotal, till_total,
-  times_billed,
+  is_well_made, times_billed,
 }
 import ./spend { Spend }
-import ./tally { Count, Tally, Units, covers, finds_faults, is_faultless, max_quantity }
+import ./tally {
+  Count, Tally, Units, covers, finds_faults, is_faultless, is_within_limit, max_quantity,
+}
 
 pub spec fn till_price(bill: Bill, basket: Tally) -> Int {
   subtotal = after_sets(bill, basket)
@@ -58,7 +60,7 @@ pub spec fn is_cheapest_basket(price: Int, bill: Bill, returned: Tally) -> Bool 
 
 pub proof fn kept_goods_cost_their_cheapest_basket(bill: Bill, lines: [Line], returned: Tally) {
   require has_the_lines(bill, lines), every bundle in bill.bundles { is_as_bought(bundle) }
-  require bill.spend is none or bill.is_searchable()
+  require bill.spend is none or is_within_limit(returned)
   require is_faultless(returned), was_bought(returned, lines)
 
   claim is_cheapest_basket(exact_cost(bill, returned), bill, returned)

@@ -1,7 +1,7 @@
 // Takes the largest order that the limits allow through the built server, in the shape that's
-// slowest to price, and kills the server on the way. Then returns the largest order whose baskets
-// are searched. Both have a restocking fee, which prices them more often. Tests of behavior are in
-// src/.
+// slowest to price, and kills the server on the way. Then sends back the most goods whose baskets
+// are searched, from another order with the most lines. Both have a restocking fee, which prices
+// them more often. Tests of behavior are in src/.
 import exec
 import json { Json }
 import settings
@@ -120,14 +120,25 @@ fn inspect_return(api: web.Client) {
 }
 
 // One item at 90.00 and fourteen at 9.00, each after an offer of its own, and 20.00 off 100.00. The
-// cheapest basket that holds the first has two of the others, and costs 88.00.
+// cheapest basket that holds the first has two of the others, and costs 88.00. Free gifts fill
+// the other lines, and the first few offers, which the search prices most often.
 fn return_searched_order(api: web.Client) {
   spend = `{"type": "spend", "threshold_cents": 10000, "saving": {"cents_off": 2000}}`
   _ = send(api, "PUT", "/offers/small", "\{\"title\": \"Spend\", \"deal\": {spend}}")
   var offers: List<Text> = ["small"], lines = List<Text>(), items = List<Text>()
+  var gifts = List<Text>()
   for at in 0..15 {
     (member, price) = ("\{\"sku\": \"{at}\"}", if at == 0 { 9000 } else { 900 })
-    deal = "\{\"type\": \"bundle\", \"price_cents\": {price}, \"members\": [{member}]}"
+    var members: List<Text> = [member]
+    while members.size < bundle_size and gifts.size < line_count - 15 {
+      gift = "\"sku\": \"gift-{gifts.size}\""
+      members.push("\{{gift}}")
+      gifts.push(
+        "\{{gift}, \"name\": \"Gift\", \"price_cents\": 0, \"quantity\": 1, \"policy\": \"all\"}"
+      )
+    }
+
+    deal = "\{\"type\": \"bundle\", \"price_cents\": {price}, \"members\": [{members.join(",")}]}"
     _ = send(api, "PUT", "/offers/{at}", "\{\"title\": \"Reduced\", \"deal\": {deal}}")
     offers.push("{at}")
     items.push(member)
@@ -138,7 +149,7 @@ fn return_searched_order(api: web.Client) {
 
   sale = """
     \{"delivered_on": "2027-01-01", "paid_cents": 19600, "offers": {json.encode(offers)},
-      "restocking_percent": 10, "lines": [{lines.join(",")}]}
+      "restocking_percent": 10, "lines": [{(lines + gifts).join(",")}]}
     """
 
   _ = send(api, "PUT", "/orders/small", sale)

@@ -1,9 +1,9 @@
 part of pricing
 
-// In an order that's searched, what she keeps costs what the till would charge for one of her
+// Within the limit, what she keeps costs what the till would charge for one of her
 // baskets, and none of them costs less.
 pub proof fn cost_is_the_cheapest_basket(bill: Bill, offer: Spend, returned: Tally) {
-  require bill.spend == offer, bill.is_searchable()
+  require bill.spend == offer, is_within_limit(returned)
 
   claim any basket: Tally {
     covers(returned, basket) and exact_cost(bill, returned) == till_total(bill, offer, basket)
@@ -27,17 +27,18 @@ pub proof fn cost_is_the_cheapest_basket(bill: Bill, offer: Spend, returned: Tal
   }
 }
 
-// Every basket that she had before, she still has.
+// Every basket that she had before, she still has, even if she's now past the limit.
 proof fn search_never_rises(bill: Bill, offer: Spend, earlier: Tally, later: Tally) {
-  require bill.spend == offer, bill.is_searchable(), covers(later, earlier)
+  require is_well_made(bill), bill.spend == offer, is_within_limit(earlier), covers(later, earlier)
 
   claim 0 <= exact_cost(bill, later) <= exact_cost(bill, earlier)
 
   spec was = cheapest_basket(bill, offer, earlier, earlier.counts.size)
   spec now = cheapest_basket(bill, offer, later, later.counts.size)
   cheapest_is_hers(bill, offer, earlier, earlier.counts.size)
-  none_is_cheaper(bill, offer, later, later.counts.size, was)
+  no_basket_is_cheaper(bill, offer, later, was)
   faults_keep_the_offer_at_till(bill, offer, now, now)
+  bound_never_rises(bill, offer, later, later)
 }
 
 proof fn cheapest_is_hers(bill: Bill, offer: Spend, returned: Tally, lines: Int) {

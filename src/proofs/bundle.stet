@@ -192,3 +192,133 @@ proof fn same_units_same_values(parts: [Part], most: Units, sets: Int, one: Tall
     same_units_same_values(parts[..parts.size - 1], most, sets, one, other)
   }
 }
+
+pub proof fn other_lines_cost_nothing(bundle: Bundle, one: Tally, other: Tally) {
+  require every part in bundle.parts { one.of(part.line) == other.of(part.line) }
+
+  claim bundle_cost(bundle, one) <= bundle_cost(bundle, other)
+
+  same_units_same_values(bundle.parts, bundle.sets, standing(bundle, other), one, other)
+  least_is_lowest(bundle, bundle.sets, standing(bundle, other), one)
+}
+
+// An unwanted unit has left a place in these sets that nothing fills.
+pub spec fn has_a_gap(part: Part, sets: Int, basket: Tally) -> Bool {
+  part.quantity - basket.of(part.line).unwanted() < sets * part.per_set <= part.quantity
+}
+
+// Only by paying for a gap can she pay less than the till would charge.
+pub proof fn a_cheaper_price_has_a_gap(bundle: Bundle, basket: Tally) {
+  require is_as_bought(bundle), bundle_cost(bundle, basket) < bundle_at_till(bundle, basket)
+
+  claim any part in bundle.parts { has_a_gap(part, standing(bundle, basket), basket) }
+
+  spec (sets, filled) = (standing(bundle, basket), filled_sets(bundle.parts, bundle.sets, basket))
+  if sets <= filled { filled_sets_are_cheapest(bundle, sets, basket) }
+  only_filled_sets_lack_gaps(bundle.parts, bundle.sets, sets, basket)
+  prove every part in bundle.parts { sets * part.per_set <= bundle.sets * part.per_set }
+}
+
+spec fn are_filled(parts: [Part], sets: Int, basket: Tally) -> Bool {
+  every part in parts {
+    sets * part.per_set <= max(part.quantity - basket.of(part.line).unwanted(), 0)
+  }
+}
+
+proof fn only_filled_sets_lack_gaps(parts: [Part], most: Units, sets: Int, basket: Tally) {
+  require 0 <= sets <= most
+
+  claim are_filled(parts, sets, basket) == (sets <= filled_sets(parts, most, basket))
+
+  if parts.size > 0 {
+    only_filled_sets_lack_gaps(parts[..parts.size - 1], most, sets, basket)
+  }
+}
+
+pub proof fn filled_sets_are_cheapest(bundle: Bundle, fewer: Int, basket: Tally) {
+  spec filled = filled_sets(bundle.parts, bundle.sets, basket)
+
+  require 0 <= fewer <= filled
+
+  claim bundle_at_till(bundle, basket) <= exact_cost_with_sets(bundle, fewer, basket)
+
+  only_filled_sets_lack_gaps(bundle.parts, bundle.sets, filled, basket)
+  more_sets_hold_more(bundle.parts, fewer, filled, basket)
+  share_grows(
+    value_inside(bundle.parts, fewer, basket),
+    value_inside(bundle.parts, filled, basket),
+    bundle.set_price,
+    bundle.set_value,
+  )
+}
+
+proof fn more_sets_hold_more(parts: [Part], fewer: Int, more: Int, basket: Tally) {
+  require 0 <= fewer <= more, are_filled(parts, more, basket)
+
+  claim 0 <= value_inside(parts, fewer, basket) <= value_inside(parts, more, basket)
+  claim value_outside(parts, fewer, basket) + value_inside(parts, fewer, basket)
+    == value_outside(parts, more, basket) + value_inside(parts, more, basket)
+
+  if parts.last() is some(part) {
+    more_sets_hold_more(parts[..parts.size - 1], fewer, more, basket)
+    prove 0 <= fewer * part.per_set <= more * part.per_set
+    prove 0 <= units_inside(part, fewer, basket) <= units_inside(part, more, basket)
+    prove units_outside(part, fewer, basket) + units_inside(part, fewer, basket)
+      == units_outside(part, more, basket) + units_inside(part, more, basket)
+  }
+}
+
+pub proof fn filling_a_gap_is_free(bundle: Bundle, part: Part, basket: Tally) {
+  require bundle.parts.has(part), times_in(bundle.parts, part.line) == 1
+  require has_a_gap(part, standing(bundle, basket), basket)
+
+  claim bundle_cost(bundle, restored(basket, part.line)) <= bundle_cost(bundle, basket)
+
+  spec (sets, filled) = (standing(bundle, basket), restored(basket, part.line))
+  prove every other in bundle.parts { other == part or other.line != part.line }
+  prove every other in bundle.parts {
+    units_inside(other, sets, filled) == units_inside(other, sets, basket)
+      and units_outside(other, sets, filled) == units_outside(other, sets, basket)
+  }
+
+  prove value_inside(bundle.parts, sets, filled) == value_inside(bundle.parts, sets, basket)
+  prove value_outside(bundle.parts, sets, filled) == value_outside(bundle.parts, sets, basket)
+  least_is_lowest(bundle, bundle.sets, sets, filled)
+}
+
+// Faulty units count for no more than their list price.
+pub proof fn faults_make_up_the_sound_price(bundle: Bundle, basket: Tally) {
+  require is_as_bought(bundle)
+
+  claim sound_bundle_price(bundle, basket)
+    <= bundle_at_till(bundle, basket) + fault_value(bundle.parts, basket)
+
+  spec sets = filled_sets(bundle.parts, bundle.sets, basket)
+  spec inside = value_inside(bundle.parts, sets, basket)
+  only_filled_sets_lack_gaps(bundle.parts, bundle.sets, sets, basket)
+  sound_values_compare(bundle.parts, sets, basket)
+  share_grows(inside, sets * bundle.set_value, bundle.set_price, bundle.set_value)
+  prove share(sets * bundle.set_value, bundle.set_price, bundle.set_value)
+    == sets * bundle.set_price
+}
+
+proof fn sound_values_compare(parts: [Part], sets: Int, basket: Tally) {
+  require sets >= 0, are_filled(parts, sets, basket)
+
+  claim 0
+    <= value_inside(parts, sets, basket)
+    <= sets * parts.sum(part => part.price * part.per_set)
+  claim sound_value(parts, basket)
+    <= value_outside(parts, sets, basket)
+      + value_inside(parts, sets, basket)
+      + fault_value(parts, basket)
+
+  if parts.last() is some(part) {
+    sound_values_compare(parts[..parts.size - 1], sets, basket)
+    prove 0 <= units_inside(part, sets, basket) <= sets * part.per_set
+    prove max(part.quantity - basket.of(part.line).unwanted(), 0)
+      <= units_outside(part, sets, basket)
+        + units_inside(part, sets, basket)
+        + basket.of(part.line).faulty
+  }
+}

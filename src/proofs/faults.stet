@@ -1,7 +1,7 @@
 part of pricing
 
 pub proof fn faults_keep_the_discounts(price: Int, bill: Bill, earlier: Tally, later: Tally) {
-  require finds_faults(later, earlier), price <= exact_cost(bill, later)
+  require is_well_made(bill), finds_faults(later, earlier), price <= exact_cost(bill, later)
 
   claim keeps_its_discounts(price, bill, earlier, later)
 
@@ -11,7 +11,8 @@ pub proof fn faults_keep_the_discounts(price: Int, bill: Bill, earlier: Tally, l
   subtotal_falls(bill, faults, earlier, later)
   subtotal_never_rises(bill, earlier, later)
   if bill.spend is some(offer) {
-    if bill.is_searchable() {
+    fewer_goods_are_within_limit(earlier, later)
+    if is_within_limit(earlier) {
       prove every basket: Tally {
         if covers(earlier, basket) and till_total(bill, offer, basket) == was {
           is_in_proportion(
@@ -69,7 +70,7 @@ proof fn basket_keeps_its_share(
   faults: Faults,
   basket: Tally,
 ) {
-  require bill.spend == offer, bill.is_searchable(), price <= exact_cost(bill, faults.later)
+  require is_well_made(bill), bill.spend == offer, price <= exact_cost(bill, faults.later)
   require finds_faults(faults.later, faults.earlier), covers(faults.earlier, basket)
 
   spec subtotal = till_subtotal(bill, basket)
@@ -77,7 +78,7 @@ proof fn basket_keeps_its_share(
   claim is_in_proportion(price, till_total(bill, offer, basket), subtotal, faulty)
 
   spec found = faults.added_to(basket)
-  none_is_cheaper(bill, offer, faults.later, faults.later.counts.size, found)
+  no_basket_is_cheaper(bill, offer, faults.later, found)
   faults_keep_the_offer_at_till(bill, offer, basket, found)
   till_subtotal_falls(bill, faults, basket, found)
   if earns_at_till(bill, offer, basket) {

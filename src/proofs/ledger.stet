@@ -11,7 +11,7 @@ proof fn basket_gains_at_most_the_price(
   unwanted: Tally,
   basket: Tally,
 ) {
-  require has_the_lines(bill, lines), line < lines.size, bill.spend == offer, bill.is_searchable()
+  require has_the_lines(bill, lines), line < lines.size, bill.spend == offer, is_well_made(bill)
   require has_one_more(faulty, before, line, is_faulty: true), covers(faulty, basket)
   require has_one_more(unwanted, before, line, is_faulty: false)
 
@@ -20,12 +20,12 @@ proof fn basket_gains_at_most_the_price(
 
   if basket.of(line).faulty <= before.of(line).faulty {
     prove covers(unwanted, basket)
-    cost_is_the_cheapest_basket(bill, offer, unwanted)
+    no_basket_is_cheaper(bill, offer, unwanted, basket)
   } else {
     spec count = Count { gone: basket.of(line).gone - 1, faulty: basket.of(line).faulty - 1 }
     spec sound = Tally { counts: basket.counts.with_item_at(line, count) }
     prove covers(before, sound)
-    cost_is_the_cheapest_basket(bill, offer, before)  // She was paying no more for it.
+    no_basket_is_cheaper(bill, offer, before, sound)  // She was paying no more for it.
     faults_keep_the_offer_at_till(bill, offer, sound, basket)
     one_fault_is_worth_its_price(bill, lines, line, sound, basket)
   }

@@ -3,15 +3,16 @@ part of pricing
 // Sending more back, or finding that more of it was faulty, never raises the price of the rest. So
 // no return has a negative amount, and calling a fault a change of mind never pays better.
 pub proof fn cost_never_rises(bill: Bill, earlier: Tally, later: Tally) {
-  require covers(later, earlier)
+  require is_well_made(bill), covers(later, earlier)
 
   claim 0 <= exact_cost(bill, later) <= exact_cost(bill, earlier)
 
   subtotal_never_rises(bill, earlier, later)
   if bill.spend is some(offer) {
-    if bill.is_searchable() {
+    if is_within_limit(earlier) {
       search_never_rises(bill, offer, earlier, later)
     } else {
+      fewer_goods_are_within_limit(earlier, later)
       bound_never_rises(bill, offer, earlier, later)
     }
   }
@@ -33,7 +34,7 @@ proof fn bound_never_rises(bill: Bill, offer: Spend, earlier: Tally, later: Tall
   }
 }
 
-// Faulty goods never undo an offer on the total, in an order that's too large to search.
+// Faulty goods never undo an offer on the total, past the limit.
 pub proof fn faults_keep_the_offer(bill: Bill, offer: Spend, earlier: Tally, later: Tally) {
   require adds_only_faults(later, earlier), earns(bill, offer, earlier)
 
@@ -148,7 +149,7 @@ proof fn discount_splits(bill: Bill, returned: Tally) {
 }
 
 proof fn same_goods_same_discount(bill: Bill, one: Tally, other: Tally) {
-  require covers(one, other), covers(other, one)
+  require is_well_made(bill), covers(one, other), covers(other, one)
 
   claim discount(bill, one) == discount(bill, other)
 

@@ -3,7 +3,7 @@ part of pricing
 // Even with the fee, sending more back never bills her, and calling a fault a change of mind never
 // pays better.
 pub proof fn charge_never_rises(bill: Bill, earlier: Tally, later: Tally, percent: FeePercent) {
-  require covers(later, earlier)
+  require is_well_made(bill), covers(later, earlier)
 
   claim 0 <= exact_charge(bill, later, percent) <= exact_charge(bill, earlier, percent)
 
@@ -13,6 +13,8 @@ pub proof fn charge_never_rises(bill: Bill, earlier: Tally, later: Tally, percen
 }
 
 pub proof fn fee_is_never_negative(bill: Bill, returned: Tally, percent: FeePercent) {
+  require is_well_made(bill)
+
   claim exact_fee(bill, returned, percent) >= 0
 
   cost_never_rises(bill, faults_of(returned), returned)

@@ -72,7 +72,7 @@ proof fn whole_sets_are(parts: [Part], basket: Tally, most: Int, sets: Int) {
 // With no offer on the total there's no search, so these lemmas find her cheapest basket.
 
 proof fn no_basket_beats_the_subtotal(bill: Bill, returned: Tally, basket: Tally) {
-  require covers(returned, basket), bill.spend is none
+  require is_well_made(bill), covers(returned, basket), bill.spend is none
 
   claim exact_cost(bill, returned) <= till_subtotal(bill, basket)
 
