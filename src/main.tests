@@ -496,6 +496,48 @@ test "a saving that grows isn't said to stop her price from rising" {
   })
 }
 
+// The coat and the scarf reach the threshold only without their bundle, which has the socks too.
+fn winter_buyer(saving: Str, paid: Int) -> TestClient {
+  load_bundle("set", ["coat", "scarf", "socks"], 9000)
+  load_offer("spend", twenty_off.replace(`"cents_off": 2000`, saving))
+  expect shop().put("/policies/standard", clothes_policy).status() == 200
+  goods: List<(Str, Int, Int)> = [
+    ("coat", 7000, 1),
+    ("scarf", 3000, 1),
+    ("socks", 400, 1),
+    ("boots", 5000, 1),
+  ]
+  customer("ann", sale_of(goods, ["set", "spend"], paid))
+}
+
+test "a saving that she keeps in full isn't taken off, and the bundle that she loses is" {
+  with_server(() => {
+    done = send_back(winter_buyer(`"cents_off": 2000`, 12_000), ["socks", "boots"], unused)
+    expect refund(done) == 4000 and entries_of(done) == [400, 5000, -1400]
+    expect done.text_at("amount.explanation.2.text")
+      .starts_with("set: 14.00 of the discount is undone")
+  })
+}
+
+test "of a percentage, just the goods' own share is" {
+  with_server(() => {
+    done = send_back(winter_buyer(`"percent_off": 20`, 11_200), ["socks", "boots"], unused)
+    expect refund(done) == 3200 and adjustments(done, items: 2) == [(-1400, true), (-800, false)]
+  })
+}
+
+test "she isn't told that she holds on to a bundle that her price doesn't use" {
+  with_server(() => {
+    ann = winter_buyer(`"cents_off": 2000`, 12_000)
+    expect refund(send_back(ann, ["boots"], unused)) == 3000
+    socks = send_back(ann, ["socks"], faulty)
+    expect refund(socks) == 1000 and entries_of(socks) == [400, -53, -1347, 2000]
+    expect socks.text_at("amount.explanation.2.text")
+      .starts_with("set: 13.47 of the discount is undone")
+    expect not socks.contains("holds on to its share")
+  })
+}
+
 test "a return that's never sent doesn't raise what another one pays" {
   with_server(() => {
     ann = customer("ann")
