@@ -19,6 +19,15 @@ pub fn Bill.adjustments(self, before: Tally, returning: [Goods]) -> List<Adjustm
     }
   }
 
+  // Where she pays the till's price for just what she keeps, before and after, each bundle's is the
+  // change in what it takes off there. So the offer on the total's is too.
+  spec returned = before.plus(returning)
+  claim if is_well_made(self) and pays_the_till(self, before) and pays_the_till(self, returned) {
+    result.size >= @bundles.size and every at, bundle in @bundles {
+      result[at].for_faults + result[at].for_unwanted == till_discount(bundle, returned) - till_discount(bundle, before)
+    }
+  }
+
   after_faults = before.plus(returning.filter(goods => goods.is_faulty))
   after = before.plus(returning)
   var adjustments = @bundles.map(bundle => {
@@ -73,6 +82,17 @@ pub spec fn discount(bill: Bill, returned: Tally) -> Int {
 pub spec fn list_value(bill: Bill, returned: Tally) -> Int {
   kept_value(bill.singles, returned)
     + bill.bundles.sum(bundle => kept_value(bundle.parts, returned))
+}
+
+spec fn pays_the_till(bill: Bill, returned: Tally) -> Bool {
+  exact_cost(bill, returned) == match bill.spend {
+    some(offer) => till_total(bill, offer, kept_alone(returned))
+    none => till_subtotal(bill, kept_alone(returned))
+  }
+}
+
+spec fn till_discount(bundle: Bundle, returned: Tally) -> Int {
+  kept_value(bundle.parts, returned) - bundle_at_till(bundle, kept_alone(returned))
 }
 
 spec fn set_discounts(bill: Bill, returned: Tally) -> Int {

@@ -19,7 +19,7 @@ import ./bundle {
 }
 import ./spend { Spend, fewer_goods_keep_the_rate, offer_price, offer_price_grows }
 import ./tally {
-  Count, Goods, Tally, Units, adds_only_faults, agree_but_for, baskets_of, is_within_limit,
+  Count, Goods, Tally, Units, adds_only_faults, agree_but_for, baskets_of, is_within_limit, kept_alone,
   fewer_goods_are_within_limit, covers, faults_of, finds_faults, has_added, is_faultless, left_out,
   restored,
 }

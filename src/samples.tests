@@ -172,14 +172,44 @@ pub fn Sample.cheapest_basket(self, kept: [Int]) -> Int {
   baskets(kept, @bought()).map(basket => @till(basket)).min() else panic("what she keeps is one")
 }
 
-// The same once `units` have come back, with any of the faulty ones beside the basket.
-pub fn Sample.cheapest_after(self, units: [Goods]) -> Int {
-  prices = baskets([0, 0, 0, 0], faults_in(units)).flat_map(faulty => {
-    most = List.filled_by(4, line => @lines[line].1 - faulty[line])
-    baskets(@kept(units), most).map(basket => @till_with_faults(basket, faulty))
-  })
+// Goods that she could pay for, and the faulty ones that are beside them.
+data Choice { basket: [Int; 4], faulty: [Int; 4] }
 
-  prices.min() else panic("what she keeps is one")
+fn Sample.choices(self, units: [Goods]) -> List<Choice> {
+  baskets([0, 0, 0, 0], faults_in(units)).flat_map(faulty => {
+    most = List.filled_by(4, line => @lines[line].1 - faulty[line])
+    baskets(@kept(units), most).map(basket => Choice { basket, faulty })
+  })
+}
+
+fn Choice.pairs(self) -> Int { min(@basket[0] + @faulty[0], @basket[1] + @faulty[1]) }
+fn Choice.threes(self) -> Int { (@basket[2] + @faulty[2]) / 3 }
+
+fn Sample.cheapest_of(self, choices: [Choice]) -> Int {
+  choices.map(it => @till_with_faults(it.basket, it.faulty)).min() else panic("what she keeps is one")
+}
+
+// The least for her basket once `units` have come back, with any of the faulty ones beside it.
+pub fn Sample.cheapest_after(self, units: [Goods]) -> Int { @cheapest_of(@choices(units)) }
+
+// What the pair, the three for two and the offer on the total each take off the goods that she keeps.
+// If she pays the till's price for just those, it's what they take off there. Otherwise a set saves
+// her something only if her basket has it, and baskets that tie for cheapest give an answer each.
+pub fn Sample.savings(self, units: [Goods]) -> List<[Int; 3]> {
+  (kept, choices) = (@kept(units), @choices(units))
+  (list_price, price) = (@list_price(kept), @cheapest_of(choices))
+  pair_only = Sample { ..self, has_multibuy: false, threshold_percent: none }
+  three_only = Sample { ..self, bundle_percent: none, threshold_percent: none }
+  if price == @till(kept) {
+    return [[list_price - pair_only.till(kept), list_price - three_only.till(kept), @till_subtotal(kept) - price]]
+  }
+
+  cheapest = choices.filter(it => @till_with_faults(it.basket, it.faulty) == price)
+  Set.of(cheapest.map(it => (it.pairs(), it.threes()))).keys().map(((pairs, threes)) => {
+    by_pair = list_price - pair_only.cheapest_of(choices.filter(it => it.pairs() <= pairs))
+    by_three = list_price - three_only.cheapest_of(choices.filter(it => it.threes() <= threes))
+    [by_pair, by_three, list_price - by_pair - by_three - price]
+  })
 }
 
 // The percentage, rounded down, of what the unwanted units would give after all the faulty ones.

@@ -65,8 +65,16 @@ test "the entries add up to the amount" (
 data Drawn { sample: Sample, earlier: List<Goods>, now: List<Goods>, statement: Statement }
 
 fn draw_return(edit rng: Rng, faulty_percent: Int, fee: FeePercent = 0) -> Drawn {
-  sample = Sample.draw(edit rng)
+  var sample = Sample.draw(edit rng)
   (lines, units) = (sample.order_lines(), sample.draw_units(edit rng, faulty_percent))
+
+  // Often what she keeps only just reaches the threshold, where giving up a set can pay.
+  whole = sample.till_subtotal(sample.bought())
+  if rng.below(2) == 0 and whole > 0 {
+    sample.threshold_percent =
+      (sample.till_subtotal(sample.kept(units)) * 100 / whole).clamp(1, 100)
+  }
+
   var ledger = Ledger.open(make_bill(lines, sample.offers()), sample.till(sample.bought()), fee)
     else panic("the till and the bill disagree")
 
@@ -140,15 +148,19 @@ test "an offer on the total is called undone if what she keeps loses all of it" 
   }
 }
 
-// What each offer takes off the goods that she keeps, by the till's model.
-fn savings(sample: Sample, units: [Goods]) -> List<(Text, Int)> {
-  list_price = sample.list_price(sample.kept(units))
-  sets_only = Sample { ..sample, threshold_percent: none }
-  [
-    ("Pair", list_price - Sample { ..sets_only, has_multibuy: false }.cheapest_after(units)),
-    ("3 for 2", list_price - Sample { ..sets_only, bundle_percent: none }.cheapest_after(units)),
-    ("Spend", sets_only.cheapest_after(units) - sample.cheapest_after(units)),
-  ]
+const titles: List<Text> = ["Pair", "3 for 2", "Spend"]
+
+// What each offer saved her before the return and after it, by the till's model, if the entries
+// agree.
+fn Drawn.savings_as_told(self) -> ([Int; 3], [Int; 3])? {
+  told = titles.map(title => @entries(title).sum(entry => entry.cents))
+  for was in @sample.savings(@earlier) {
+    for now in @sample.savings(@earlier + @now) {
+      if told == List.filled_by(3, at => now[at] - was[at]) { return (was, now) }
+    }
+  }
+
+  none
 }
 
 test "each offer's entries say what became of her saving" (seed: Int) {
@@ -156,11 +168,9 @@ test "each offer's entries say what became of her saving" (seed: Int) {
   var rng = random.new(seed)
   for _ in 0..50 {
     drawn = draw_return(edit rng, faulty_percent: 50)
-    units = drawn.earlier + drawn.now
-    before = savings(drawn.sample, drawn.earlier)
-    for at, (title, now) in savings(drawn.sample, units) {
-      (was, entries) = (before[at].1, drawn.entries(title))
-      expect entries.sum(entry => entry.cents) == now - was
+    (before, after) = drawn.savings_as_told() else panic("the entries aren't the model's")
+    for at, title in titles {
+      (was, now, entries) = (before[at], after[at], drawn.entries(title))
       for entry in entries {
         expect entry.cents.sign() == (now - was).sign()
         expect entry.text.contains("saves more") == (now > was)
@@ -168,7 +178,9 @@ test "each offer's entries say what became of her saving" (seed: Int) {
 
       says_kept = entries.any(entry => entry.text.contains("holds on"))
       if now == 0 or drawn.says_undone(title) { expect not says_kept }
-      if 0 < now < was and units.all(unit => unit.is_faulty) { expect says_kept }
+      if 0 < now < was and (drawn.earlier + drawn.now).all(unit => unit.is_faulty) {
+        expect says_kept
+      }
     }
   }
 }

@@ -123,6 +123,13 @@ pub spec fn faults_of(tally: Tally) -> Tally {
   Tally { counts: tally.counts.map(count => Count { gone: count.faulty, faulty: count.faulty }) }
 }
 
+// The basket of just the goods that she keeps.
+pub spec fn kept_alone(tally: Tally) -> Tally {
+  claim every line: Size { result.of(line).gone == tally.of(line).gone and result.of(line).faulty == 0 }
+
+  Tally { counts: tally.counts.map(count => Count { gone: count.gone }) }
+}
+
 // The tally as if she'd kept one more unit of a line, and an unwanted one if there is one.
 pub fn Tally.with_one_back(self, line: Size) -> Tally {
   require @of(line).gone >= 1
