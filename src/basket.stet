@@ -37,13 +37,13 @@ fn Bill.cheapest(self, offer: Spend, returned: Tally) -> Totaled {
   claim is_total_of(result, self, cheapest_basket(self, offer, returned, returned.counts.size))
 
   by_line = List.filled_by(returned.counts.size, line => @around(line))
-  start = Totaled {
-    basket: returned,
-    subtotal: @subtotal_at_till(returned),
-    if_sound: @subtotal_if_sound(returned),
-  }
+  @search(offer, by_line, @totaled(returned), returned.counts.size)
+}
 
-  @search(offer, by_line, start, returned.counts.size)
+fn Bill.totaled(self, take basket: Tally) -> Totaled {
+  claim is_total_of(result, self, old basket)
+
+  Totaled { subtotal: @subtotal_at_till(basket), if_sound: @subtotal_if_sound(basket), basket }
 }
 
 // The part of the bill whose price depends on this line. A step of the search prices just that, so

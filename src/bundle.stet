@@ -6,7 +6,9 @@
 part proofs/bundle
 
 import ./money { Cents, Price }
-import ./tally { Goods, Quantity, Tally, Units, adds_only_faults, covers, finds_faults, restored }
+import ./tally {
+  Goods, Quantity, Tally, Units, adds_only_faults, covers, finds_faults, kept_alone, restored,
+}
 
 // A line of an order, of which each set takes `per_set`.
 pub data Part { line: Size, price: Price, quantity: Quantity, per_set: Quantity = 1 }
@@ -23,15 +25,22 @@ pub fn Part.in_basket(self, basket: Tally) -> Units { @quantity - basket.of(@lin
 pub fn Bundle.cost(self, returned: Tally) -> Int {
   claim result == bundle_cost(self, returned)
 
-  @cost_with_sets(@standing_sets(returned), returned)
+  @cost_with_sets(@standing_sets(@sets, returned), returned)
 }
 
-// The fewest sets that give her the lowest price.
-fn Bundle.standing_sets(self, returned: Tally) -> Units {
-  claim exact_cost_with_sets(self, result, returned) == bundle_cost(self, returned)
+// The same if she's charged for `basket`, which may give up sets to reach a threshold.
+pub fn Bundle.cost_in(self, basket: Tally, returned: Tally) -> Int {
+  claim result == bundle_cost_in(self, basket, returned)
+
+  @cost_with_sets(@standing_sets(@sets_in(basket), returned), returned)
+}
+
+// The fewest sets that give her the lowest price, of up to `most`.
+fn Bundle.standing_sets(self, most: Units, returned: Tally) -> Units {
+  claim exact_cost_with_sets(self, result, returned) == least_cost(self, most, returned)
 
   var best: Units = 0, least = @cost_with_sets(0, returned)
-  for sets in 0..@sets {
+  for sets in 0..most {
     // The cheapest way to price her goods with up to this many sets.
     invariant least == least_cost(self, sets, returned)
 
@@ -45,14 +54,19 @@ fn Bundle.standing_sets(self, returned: Tally) -> Units {
   best
 }
 
+// What has come back, and the basket that she's then charged for.
+pub data Charged { returned: Tally, basket: Tally }
+
 // Whether something that she keeps loses its discount by a return. It has to fall out of a set or
 // be left with a gap, and the goods that come back mustn't account for the loss by themselves, as a
 // whole set does.
-pub fn Bundle.is_undone(self, before: Tally, after: Tally) -> Bool {
-  (sets_before, sets_after) = (@standing_sets(before), @standing_sets(after))
+pub fn Bundle.is_undone(self, was: Charged, now: Charged) -> Bool {
+  (before, after) = (was.returned, now.returned)
+  sets_before = @standing_sets(@sets_in(was.basket), before)
+  sets_after = @standing_sets(@sets_in(now.basket), after)
   fits_worse = @parts.any(part => {
-    (was, now) = (part.fit(sets_before, before), part.fit(sets_after, after))
-    part.price > 0 and (now.spares > was.spares or now.gaps > was.gaps)
+    (had, has) = (part.fit(sets_before, before), part.fit(sets_after, after))
+    part.price > 0 and (has.spares > had.spares or has.gaps > had.gaps)
   })
 
   if not fits_worse { return false }
@@ -62,7 +76,8 @@ pub fn Bundle.is_undone(self, before: Tally, after: Tally) -> Bool {
     Goods { line: part.line, quantity: try Quantity.of(part.kept(after)), is_faulty: false }
   })
 
-  @cost(after) + @cost(before.plus(kept)) > @cost(before)
+  @cost_with_sets(sets_after, after) + @cost(before.plus(kept))
+    > @cost_with_sets(sets_before, before)
 }
 
 // A part's kept units that have no place in a set, and its places that nothing fills.
@@ -118,6 +133,10 @@ fn Bundle.cost_with_sets(self, sets: Units, returned: Tally) -> Int {
 
 pub spec fn bundle_cost(bundle: Bundle, returned: Tally) -> Int {
   least_cost(bundle, bundle.sets, returned)
+}
+
+pub spec fn bundle_cost_in(bundle: Bundle, basket: Tally, returned: Tally) -> Int {
+  least_cost(bundle, filled_sets(bundle.parts, bundle.sets, basket), returned)
 }
 
 pub spec fn bundle_at_till(bundle: Bundle, basket: Tally) -> Int {

@@ -491,8 +491,9 @@ test "a saving that grows isn't said to stop her price from rising" {
     expect refund_and_kept(send_back(ann, ["boots"])) == (2000, 9000)
     tie = send_back(ann, ["tie"], faulty)
     expect refund_and_kept(tie) == (1000, 8000)
-    expect tie.text_at("amount.explanation.2.text")
-      == "20-off: 5.71 is added, since what you keep now saves more by this offer"
+    expect entries_of(tie) == [500, -71, -1429, 2000]
+    expect tie.text_at("amount.explanation.3.text")
+      == "20-off: 20.00 is added, since what you keep now saves more by this offer"
   })
 }
 

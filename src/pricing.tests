@@ -82,8 +82,7 @@ fn Bill.undone_by(self, parcel: [Goods]) -> List<Text> {
 
 test "an offer on the total isn't undone if what she keeps earns it without its bundle" {
   bill = bundled_bill([10_000, 500, 4000], 9000, twenty_off)
-  expect bill.undone_by([unwanted(1), unwanted(2)]) == ["Set"]
-  expect bill.undone_by([faulty(1), unwanted(2)]).is_empty()
+  expect bill.undone_by([each(unwanted(1), faulty(1)), unwanted(2)]) == ["Set"]
 }
 
 test "it is undone if what she keeps is cheaper in its bundle, and saves nothing more" {

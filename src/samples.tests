@@ -186,22 +186,30 @@ fn Choice.pairs(self) -> Int { min(@basket[0] + @faulty[0], @basket[1] + @faulty
 fn Choice.threes(self) -> Int { (@basket[2] + @faulty[2]) / 3 }
 
 fn Sample.cheapest_of(self, choices: [Choice]) -> Int {
-  choices.map(it => @till_with_faults(it.basket, it.faulty)).min() else panic("what she keeps is one")
+  choices.map(it => @till_with_faults(it.basket, it.faulty)).min()
+    else panic("what she keeps is one")
 }
 
 // The least for her basket once `units` have come back, with any of the faulty ones beside it.
 pub fn Sample.cheapest_after(self, units: [Goods]) -> Int { @cheapest_of(@choices(units)) }
 
-// What the pair, the three for two and the offer on the total each take off the goods that she keeps.
-// If she pays the till's price for just those, it's what they take off there. Otherwise a set saves
-// her something only if her basket has it, and baskets that tie for cheapest give an answer each.
+// What the pair, the three for two and the offer on the total each take off the goods that she
+// keeps. If she pays the till's price for just those, it's what they take off there. Otherwise a
+// set saves her something only if her basket has it, and baskets that tie for cheapest give an
+// answer each.
 pub fn Sample.savings(self, units: [Goods]) -> List<[Int; 3]> {
   (kept, choices) = (@kept(units), @choices(units))
   (list_price, price) = (@list_price(kept), @cheapest_of(choices))
   pair_only = Sample { ..self, has_multibuy: false, threshold_percent: none }
   three_only = Sample { ..self, bundle_percent: none, threshold_percent: none }
   if price == @till(kept) {
-    return [[list_price - pair_only.till(kept), list_price - three_only.till(kept), @till_subtotal(kept) - price]]
+    return [
+      [
+        list_price - pair_only.till(kept),
+        list_price - three_only.till(kept),
+        @till_subtotal(kept) - price,
+      ],
+    ]
   }
 
   cheapest = choices.filter(it => @till_with_faults(it.basket, it.faulty) == price)

@@ -116,16 +116,16 @@ fn explain(bill: Bill, lines: [Line], before: Tally, returning: [Goods]) -> List
 }
 
 fn entries_for(change: Adjustment) -> List<Entry> {
-  Adjustment { title, for_faults, for_unwanted, is_undone, still_saves } = change
+  Adjustment { title, for_faults, for_the_rest, is_undone, still_saves } = change
   why_less = if is_undone { undone } else { own_share }
 
   // One entry, or a saving that she never had could be added and then taken off again.
-  if for_faults > 0 or for_unwanted > 0 {
-    return adjustment(title, for_faults + for_unwanted, why_less)
+  if for_faults > 0 or for_the_rest > 0 {
+    return adjustment(title, for_faults + for_the_rest, why_less)
   }
 
   why_for_faults = if still_saves and not is_undone { faults_share } else { own_share }
-  adjustment(title, for_faults, why_for_faults) + adjustment(title, for_unwanted, why_less)
+  adjustment(title, for_faults, why_for_faults) + adjustment(title, for_the_rest, why_less)
 }
 
 // The entry for a change in an offer's discount, if there was one.

@@ -106,11 +106,20 @@ test "she's never told that she has lost a discount that she still has" (seed: I
     }
 
     if kept[0] <= kept[1] + faulty[1] and kept[1] <= kept[0] + faulty[0] {
-      expect not drawn.says_undone("Pair")
+      expect not drawn.says_undone("Pair") or drawn.gives_up(0)
     }
 
-    if kept[2] == 0 or kept[2] + faulty[2] >= 3 { expect not drawn.says_undone("3 for 2") }
+    if kept[2] == 0 or kept[2] + faulty[2] >= 3 {
+      expect not drawn.says_undone("3 for 2") or drawn.gives_up(1)
+    }
   }
+}
+
+// Whether her basket does without a set that would save her something, by the till's model.
+fn Drawn.gives_up(self, offer: Size) -> Bool {
+  units = @earlier + @now
+  in_full = Sample { ..@sample, threshold_percent: none }.savings(units)[0][offer]
+  @sample.savings(units).any(savings => savings[offer] < in_full)
 }
 
 test "a set is called undone just if more is taken off than the goods earn by themselves" (

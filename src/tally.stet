@@ -124,8 +124,16 @@ pub spec fn faults_of(tally: Tally) -> Tally {
 }
 
 // The basket of just the goods that she keeps.
+pub fn Tally.alone(self) -> Tally {
+  claim result == kept_alone(self)
+
+  Tally { counts: @counts.map(count => Count { gone: count.gone }) }
+}
+
 pub spec fn kept_alone(tally: Tally) -> Tally {
-  claim every line: Size { result.of(line).gone == tally.of(line).gone and result.of(line).faulty == 0 }
+  claim every line: Size {
+    result.of(line).gone == tally.of(line).gone and result.of(line).faulty == 0
+  }
 
   Tally { counts: tally.counts.map(count => Count { gone: count.gone }) }
 }

@@ -322,3 +322,38 @@ proof fn sound_values_compare(parts: [Part], sets: Int, basket: Tally) {
         + basket.of(part.line).faulty
   }
 }
+
+// A basket with every set costs her the least, and one of just her goods what the till charges.
+pub proof fn costs_in_baskets(bundle: Bundle, returned: Tally) {
+  require is_as_bought(bundle)
+
+  spec alone = kept_alone(returned)
+  claim bundle_cost_in(bundle, Tally {}, returned) == bundle_cost(bundle, returned)
+  claim bundle_cost_in(bundle, alone, returned) == bundle_at_till(bundle, alone)
+
+  only_filled_sets_lack_gaps(bundle.parts, bundle.sets, bundle.sets, Tally {})
+
+  spec filled = filled_sets(bundle.parts, bundle.sets, alone)
+  spec sets = cheapest_sets(bundle, filled, returned)
+  faults_dont_matter_without_gaps(bundle, filled, returned)
+  faults_dont_matter_without_gaps(bundle, sets, returned)
+  filled_sets_are_cheapest(bundle, sets, alone)
+  least_is_lowest(bundle, filled, filled, returned)
+}
+
+proof fn faults_dont_matter_without_gaps(bundle: Bundle, sets: Int, returned: Tally) {
+  spec alone = kept_alone(returned)
+
+  require 0 <= sets <= filled_sets(bundle.parts, bundle.sets, alone)
+
+  claim exact_cost_with_sets(bundle, sets, returned) == exact_cost_with_sets(bundle, sets, alone)
+
+  only_filled_sets_lack_gaps(bundle.parts, bundle.sets, sets, alone)
+  prove every part in bundle.parts {
+    units_inside(part, sets, returned) == units_inside(part, sets, alone)
+      and units_outside(part, sets, returned) == units_outside(part, sets, alone)
+  }
+
+  prove value_inside(bundle.parts, sets, returned) == value_inside(bundle.parts, sets, alone)
+  prove value_outside(bundle.parts, sets, returned) == value_outside(bundle.parts, sets, alone)
+}

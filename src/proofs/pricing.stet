@@ -143,9 +143,11 @@ proof fn top_up_never_rises(bill: Bill, offer: Spend, earlier: Tally, later: Tal
   }
 }
 
-proof fn discount_splits(bill: Bill, returned: Tally) {
+proof fn discount_splits(bill: Bill, basket: Tally, returned: Tally) {
   claim discount(bill, returned)
-    == set_discounts(bill, returned) + exact_subtotal(bill, returned) - exact_cost(bill, returned)
+    == set_discounts(bill, basket, returned)
+      + subtotal_in(bill, basket, returned)
+      - exact_cost(bill, returned)
 }
 
 proof fn same_goods_same_discount(bill: Bill, one: Tally, other: Tally) {
