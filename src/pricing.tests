@@ -85,6 +85,16 @@ test "an offer on the total isn't undone if what she keeps earns it without its 
   expect bill.undone_by([each(unwanted(1), faulty(1)), unwanted(2)]) == ["Set"]
 }
 
+test "a saving that she trades for a set isn't called a faulty item's own share" {
+  // The coat and the belt cost 88.00 with no set. Once the belt is faulty, the coat costs 80.00
+  // with no set, or 79.00 in its set with no saving on the total.
+  fifth_off = Spend { title: "20% off", threshold: 10_500, saving: :percent_off(20) }
+  bill = bundled_bill([10_000, 500, 1000, 4000], 7900, fifth_off)
+  changes = bill.adjustments(Tally {}.plus([unwanted(1), unwanted(3)]), [faulty(2)])
+  expect changes.map(change => (change.for_faults, change.for_the_rest, change.is_undone))
+    == [(0, 2100, false), (-100, -2100, true)]
+}
+
 test "it is undone if what she keeps is cheaper in its bundle, and saves nothing more" {
   expect bundled_bill([10_000, 500, 4000], 7000, twenty_off).undone_by([unwanted(1), unwanted(2)])
     == ["Set", "20 off"]
