@@ -51,14 +51,14 @@ pub fn Bill.adjustments(self, before: Tally, returning: [Goods]) -> List<Adjustm
   proof discount_splits(self, was.charged.basket, before)
   proof discount_splits(self, now.charged.basket, after)
   if @spend is some(offer) {
-    midway = @saving(after_faults)
+    midway = @subtotal_with_sets_of(was.charged.basket, after_faults) - @cost(after_faults)
 
     // Goods that would earn the offer can still go without it, if a bundle's price is lower yet.
     stands = now.cents > 0 and @kept_goods_earn(offer, after)
     adjustments.push(Adjustment {
       title: offer.title,
-      for_faults: midway.cents - was.cents,
-      for_the_rest: now.cents - midway.cents,
+      for_faults: midway - was.cents,
+      for_the_rest: now.cents - midway,
       is_undone: not stands and now.cents < was.share_for(now.subtotal),
       still_saves: now.cents > 0,
     })
@@ -163,9 +163,14 @@ fn Bill.saving(self, returned: Tally) -> Saved {
     }
   }
 
-  subtotal =
-    list_price(@singles, returned) + @bundles.sum(bundle => bundle.cost_in(basket, returned))
+  subtotal = @subtotal_with_sets_of(basket, returned)
   Saved { cents: subtotal - cost, subtotal, charged: Charged { returned, basket } }
+}
+
+fn Bill.subtotal_with_sets_of(self, basket: Tally, returned: Tally) -> Int {
+  claim result == subtotal_in(self, basket, returned)
+
+  list_price(@singles, returned) + @bundles.sum(bundle => bundle.cost_in(basket, returned))
 }
 
 // The basket that she's charged for, and its price. Of those that tie, it's just the goods that she
