@@ -154,8 +154,6 @@ fn Bill.saving(self, returned: Tally) -> Saved {
       prove every bundle in @bundles {
         bundle_cost_in(bundle, basket, returned) == bundle_at_till(bundle, basket)
       }
-
-      prove kept_value(@singles, returned) == kept_value(@singles, basket)
     } else {
       prove every bundle in @bundles {
         bundle_cost_in(bundle, basket, returned) == bundle_cost(bundle, returned)

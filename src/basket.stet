@@ -70,7 +70,6 @@ fn Bill.search(self, offer: Spend, by_line: [Bill], take start: Totaled, lines: 
 
   var left = lines
   while left > 0 and start.basket.counts[left - 1].gone == 0 {
-    invariant left <= lines
     invariant cheapest_basket(self, offer, start.basket, left)
       == cheapest_basket(self, offer, start.basket, lines)
 

@@ -153,7 +153,6 @@ pub fn Ledger.settle(edit self, parcel: Parcel) -> Payout {
   // overpaid.
   proof charge_never_rises(@bill, after_credit, after_both, @restocking_percent)
   proof charge_never_rises(@bill, @returned, after_credit, @restocking_percent)
-  proof fee_is_never_negative(@bill, after_both, @restocking_percent)
   prove every other: Tally {
     if has_added(other, @returned, parcel.for_credit) { @due_at(other) == midway }
   } by {
@@ -214,8 +213,6 @@ pub proof fn fees_are_the_percentage(ledger: Ledger) {
   spec otherwise =
     exact_cost(ledger.bill, faults_of(ledger.returned)) - exact_cost(ledger.bill, ledger.returned)
   claim ledger.fees == otherwise * ledger.restocking_percent / 100
-
-  cost_never_rises(ledger.bill, faults_of(ledger.returned), ledger.returned)
 }
 
 // If all that has come back was faulty, she has paid no fee.
@@ -226,9 +223,6 @@ pub proof fn faults_bear_no_fee(ledger: Ledger) {
   }
 
   claim ledger.fees == 0
-
-  cost_never_rises(ledger.bill, ledger.returned, faults_of(ledger.returned))
-  cost_never_rises(ledger.bill, faults_of(ledger.returned), ledger.returned)
 }
 
 // If none of it was, she has paid the percentage of what it would otherwise have given.
@@ -239,7 +233,6 @@ pub proof fn unwanted_goods_bear_the_fee(ledger: Ledger) {
   spec otherwise = ledger.paid - exact_cost(ledger.bill, ledger.returned)
   claim ledger.fees == otherwise * ledger.restocking_percent / 100
 
-  fees_are_the_percentage(ledger)
   cost_never_rises(ledger.bill, Tally {}, faults_of(ledger.returned))
   cost_never_rises(ledger.bill, faults_of(ledger.returned), Tally {})
 }
@@ -251,8 +244,6 @@ pub proof fn no_percentage_no_fee(before: Ledger, after: Ledger) {
   claim after.fees == 0
   claim after.refunded + after.credited
     == max(before.refunded + before.credited, after.paid - exact_cost(after.bill, after.returned))
-
-  fee_is_never_negative(after.bill, after.returned, 0)
 }
 
 // Had more of the same goods been called faulty, she'd have had no less.

@@ -83,11 +83,7 @@ fn take_parts(edit singles: List<Part>, lines: [Line], members: [Member]) -> Lis
   }
 
   var parts = List<Part>()
-  for member in members {
-    invariant are_moved(parts, old singles, singles, lines)
-
-    parts.push(take_part(edit singles, lines, member))
-  }
+  for member in members { parts.push(take_part(edit singles, lines, member)) }
 
   parts
 }

@@ -58,7 +58,6 @@ pub fn settle_and_explain(edit ledger: Ledger, lines: [Line], parcel: Parcel) ->
   explanation.extend(fee_evened_out(fee_before - earlier_fees, percent))
   proof charge_never_rises(ledger.bill, old ledger.returned, ledger.returned, percent)
   proof cost_never_rises(ledger.bill, old ledger.returned, ledger.returned)
-  proof fee_is_never_negative(ledger.bill, ledger.returned, percent)
   if overpaid != 0 or earlier_fees != fee_before {
     explanation.extend(given_earlier(overpaid - ledger.overpaid()))
   }

@@ -22,7 +22,6 @@ proof fn bound_is_within_the_tills_price(bill: Bill, offer: Spend, basket: Tally
   spec (subtotal, at_till) = (exact_subtotal(bill, basket), till_subtotal(bill, basket))
   subtotal_never_rises(bill, basket, basket)
   subtotals_compare(bill, basket)
-  offer_price_grows(offer, subtotal, at_till)
   least_is_least(bill, offer, basket, basket.counts.size, 0)
   if earns_at_till(bill, offer, basket) and not earns(bill, offer, basket) {
     // Her goods reach the threshold only at the till, so the bound has her pay for a gap in a set.
@@ -34,7 +33,6 @@ proof fn bound_is_within_the_tills_price(bill: Bill, offer: Spend, basket: Tally
       if cheaper.parts.first_where(it => has_a_gap(it, standing(cheaper, basket), basket))
           is some(part) {
         putting_back_is_free(bill, cheaper, part, basket)
-        subtotal_never_rises(bill, restored(basket, part.line), basket)
         least_is_least(bill, offer, basket, basket.counts.size, part.line)
         offer_price_grows(offer, top_up(bill, offer, basket, part.line), at_till)
       }
@@ -72,11 +70,8 @@ proof fn putting_back_is_free(bill: Bill, bundle: Bundle, part: Part, basket: Ta
 
   claim exact_subtotal(bill, restored(basket, part.line)) <= exact_subtotal(bill, basket)
 
-  spec filled = restored(basket, part.line)
-  prove agree_but_for(filled, basket, part.line)
   bundles_take_it_free(bill.bundles, bundle, part, basket)
   prove times_in(bill.singles, part.line) == 0
-  prove every single in bill.singles { units_kept(single, filled) == units_kept(single, basket) }
 }
 
 proof fn bundles_take_it_free(bundles: [Bundle], bundle: Bundle, part: Part, basket: Tally) {

@@ -216,7 +216,6 @@ pub proof fn a_cheaper_price_has_a_gap(bundle: Bundle, basket: Tally) {
   spec (sets, filled) = (standing(bundle, basket), filled_sets(bundle.parts, bundle.sets, basket))
   if sets <= filled { filled_sets_are_cheapest(bundle, sets, basket) }
   only_filled_sets_lack_gaps(bundle.parts, bundle.sets, sets, basket)
-  prove every part in bundle.parts { sets * part.per_set <= bundle.sets * part.per_set }
 }
 
 spec fn are_filled(parts: [Part], sets: Int, basket: Tally) -> Bool {
@@ -242,14 +241,7 @@ pub proof fn filled_sets_are_cheapest(bundle: Bundle, fewer: Int, basket: Tally)
 
   claim bundle_at_till(bundle, basket) <= exact_cost_with_sets(bundle, fewer, basket)
 
-  only_filled_sets_lack_gaps(bundle.parts, bundle.sets, filled, basket)
   more_sets_hold_more(bundle.parts, fewer, filled, basket)
-  share_grows(
-    value_inside(bundle.parts, fewer, basket),
-    value_inside(bundle.parts, filled, basket),
-    bundle.set_price,
-    bundle.set_value,
-  )
 }
 
 proof fn more_sets_hold_more(parts: [Part], fewer: Int, more: Int, basket: Tally) {
@@ -261,8 +253,6 @@ proof fn more_sets_hold_more(parts: [Part], fewer: Int, more: Int, basket: Tally
 
   if parts.last() is some(part) {
     more_sets_hold_more(parts[..parts.size - 1], fewer, more, basket)
-    prove 0 <= fewer * part.per_set <= more * part.per_set
-    prove 0 <= units_inside(part, fewer, basket) <= units_inside(part, more, basket)
     prove units_outside(part, fewer, basket) + units_inside(part, fewer, basket)
       == units_outside(part, more, basket) + units_inside(part, more, basket)
   }
@@ -298,8 +288,6 @@ pub proof fn faults_make_up_the_sound_price(bundle: Bundle, basket: Tally) {
   only_filled_sets_lack_gaps(bundle.parts, bundle.sets, sets, basket)
   sound_values_compare(bundle.parts, sets, basket)
   share_grows(inside, sets * bundle.set_value, bundle.set_price, bundle.set_value)
-  prove share(sets * bundle.set_value, bundle.set_price, bundle.set_value)
-    == sets * bundle.set_price
 }
 
 proof fn sound_values_compare(parts: [Part], sets: Int, basket: Tally) {
@@ -335,10 +323,8 @@ pub proof fn costs_in_baskets(bundle: Bundle, returned: Tally) {
 
   spec filled = filled_sets(bundle.parts, bundle.sets, alone)
   spec sets = cheapest_sets(bundle, filled, returned)
-  faults_dont_matter_without_gaps(bundle, filled, returned)
   faults_dont_matter_without_gaps(bundle, sets, returned)
   filled_sets_are_cheapest(bundle, sets, alone)
-  least_is_lowest(bundle, filled, filled, returned)
 }
 
 proof fn faults_dont_matter_without_gaps(bundle: Bundle, sets: Int, returned: Tally) {
@@ -355,5 +341,4 @@ proof fn faults_dont_matter_without_gaps(bundle: Bundle, sets: Int, returned: Ta
   }
 
   prove value_inside(bundle.parts, sets, returned) == value_inside(bundle.parts, sets, alone)
-  prove value_outside(bundle.parts, sets, returned) == value_outside(bundle.parts, sets, alone)
 }

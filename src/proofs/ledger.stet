@@ -19,12 +19,10 @@ proof fn basket_gains_at_most_the_price(
     >= min(exact_cost(bill, before) - lines[line].price_cents, exact_cost(bill, unwanted))
 
   if basket.of(line).faulty <= before.of(line).faulty {
-    prove covers(unwanted, basket)
     no_basket_is_cheaper(bill, offer, unwanted, basket)
   } else {
     spec count = Count { gone: basket.of(line).gone - 1, faulty: basket.of(line).faulty - 1 }
     spec sound = Tally { counts: basket.counts.with_item_at(line, count) }
-    prove covers(before, sound)
     no_basket_is_cheaper(bill, offer, before, sound)  // She was paying no more for it.
     faults_keep_the_offer_at_till(bill, offer, sound, basket)
     one_fault_is_worth_its_price(bill, lines, line, sound, basket)

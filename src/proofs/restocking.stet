@@ -7,7 +7,7 @@ pub proof fn charge_never_rises(bill: Bill, earlier: Tally, later: Tally, percen
 
   claim 0 <= exact_charge(bill, later, percent) <= exact_charge(bill, earlier, percent)
 
-  fee_is_never_negative(bill, later, percent)
+  // The charge is a weighted mean of these two prices, and neither rises.
   cost_never_rises(bill, earlier, later)
   cost_never_rises(bill, faults_of(earlier), faults_of(later))
 }
