@@ -19,7 +19,7 @@ claim never uses private_rows.read_as except [access.viewer_for, state.State.rul
 fn add_routes(edit router: http.Router<Text>) {
   shop_routes.add_routes(edit router)
 
-  // Pricing the largest order takes about 0.4 s, which is past the default limit.
+  // Pricing the largest order takes up to about 1 s, which is past the default limit.
   router.with(http.Options { cpu: 2s }, group => {
     customer_routes.add_routes(edit group)
     agent_routes.add_routes(edit group)

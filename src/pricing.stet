@@ -10,18 +10,18 @@ part proofs/pricing
 part proofs/restocking
 
 import ./bundle {
-  Bundle, Charged, Part, bundle_at_till, bundle_cost_in, costs_in_baskets, bundle_cost,
-  bundle_never_rises, exact_cost_with_sets, fault_value, faults_fill_bundle,
-  faults_fill_bundle_at_till, filled_sets, kept_value, least_is_lowest, is_as_bought,
-  a_cheaper_price_has_a_gap, filling_a_gap_is_free, has_a_gap, other_lines_cost_nothing,
-  faults_make_up_the_sound_price, same_units_same_price, share, sound_bundle_price, sound_value,
-  standing, times_in, units_inside, units_kept, units_outside, value_inside, value_outside,
+  Bundle, Charged, Part, a_cheaper_price_has_a_gap, bundle_at_till, bundle_cost, bundle_cost_in,
+  bundle_never_rises, costs_in_baskets, exact_cost_with_sets, fault_value, faults_fill_bundle,
+  faults_fill_bundle_at_till, faults_make_up_the_sound_price, filled_sets, filling_a_gap_is_free,
+  has_a_gap, is_as_bought, kept_value, least_is_lowest, other_lines_cost_nothing,
+  same_units_same_price, share, sound_bundle_price, sound_value, standing, times_in, units_inside,
+  units_kept, units_outside, value_inside, value_outside,
 }
 import ./spend { Spend, fewer_goods_keep_the_rate, offer_price, offer_price_grows }
 import ./tally {
-  Count, Goods, Tally, Units, adds_only_faults, agree_but_for, baskets_of, is_within_limit,
-  kept_alone, fewer_goods_are_within_limit, covers, faults_of, finds_faults, has_added,
-  is_faultless, left_out, restored,
+  Count, Goods, Tally, Units, adds_only_faults, agree_but_for, baskets_of, covers, faults_of,
+  fewer_goods_are_within_limit, finds_faults, has_added, is_faultless, is_within_limit, kept_alone,
+  left_out, restored,
 }
 
 // An order's lines, arranged by the offers that they earned. `singles` are in no bundle.

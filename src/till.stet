@@ -10,8 +10,8 @@ import ./bundle {
 import ./offer { Line, has_the_lines, was_bought }
 import ./pricing {
   Bill, cost_is_the_cheapest_basket, cost_never_rises, earns_at_till, earns_its_offer, exact_cost,
-  exact_subtotal, faults_keep_the_offer_at_till, sound_subtotal, till_subtotal, till_total,
-  is_well_made, times_billed,
+  exact_subtotal, faults_keep_the_offer_at_till, is_well_made, sound_subtotal, till_subtotal,
+  till_total, times_billed,
 }
 import ./spend { Spend }
 import ./tally {
