@@ -194,6 +194,23 @@ test "each offer's entries say what became of her saving" (seed: Int) {
   }
 }
 
+test "faults alone undo nothing, even if the rest's price is also the till's, by rounding" {
+  sample = Sample {
+    lines: [(47, 1), (3916, 1), (437, 3), (150, 4)],
+    bundle_percent: 1,
+    has_multibuy: true,
+    threshold_percent: 28,
+    saving_percent: 65,
+    saves_cents: false,
+  }
+
+  lines = sample.order_lines()
+  var ledger = Ledger.open(make_bill(lines, sample.offers()), 1889) else panic("that's the price")
+  parcel = Parcel { for_refund: [Goods { line: 1, quantity: 1, is_faulty: true }] }
+  expect settle_and_explain(edit ledger, lines, parcel).explanation[1..].map(entry => entry.text)
+    == ["Pair: 0.40 {own_share}", "Spend: 25.19 {faults_share}"]
+}
+
 test "the fee's entries are those of her faulty goods coming alone, and then her unwanted ones" (
   seed: Int,
 ) {
