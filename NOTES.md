@@ -44,7 +44,8 @@ None.
 - An explanation credits a bundle with just the sets in the basket that she's charged for, and the
   offer on the total with the rest of her saving. If several baskets tie, and one is just the goods that
   she keeps, it goes by that. So a set that her basket gives up to reach a threshold is called undone,
-  even after a fault, whose own share of it has a separate entry.
+  even after a fault, whose own share of it has a separate entry. But while all that has come back is
+  faulty, nothing is called undone.
 - An explanation calls a bundle undone if a unit that she keeps falls out of a set or is left with a
   gap, and more is taken off than the returned goods earn by themselves. So a whole set can come back
   beside a spare. It calls an offer on the total undone if she no longer earns it, and what she keeps

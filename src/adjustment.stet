@@ -32,14 +32,18 @@ pub fn Bill.adjustments(self, before: Tally, returning: [Goods]) -> List<Adjustm
   after_faults = before.plus(returning.filter(goods => goods.is_faulty))
   after = before.plus(returning)
   (was, now) = (@saving(before), @saving(after))
+
+  // Faults alone undo nothing. Her basket can still change, but only to one that ties with it.
+  is_all_faults = after.counts.all(count => count.unwanted() == 0)
+  basket_midway = if is_all_faults { now.charged.basket } else { was.charged.basket }
   var adjustments = @bundles.map(bundle => {
-    midway = bundle_discount(bundle, was.charged.basket, after_faults)
+    midway = bundle_discount(bundle, basket_midway, after_faults)
     left = bundle_discount(bundle, now.charged.basket, after)
     Adjustment {
       title: bundle.title,
       for_faults: midway - bundle_discount(bundle, was.charged.basket, before),
       for_the_rest: left - midway,
-      is_undone: bundle.is_undone(was.charged, now.charged),
+      is_undone: not is_all_faults and bundle.is_undone(was.charged, now.charged),
       still_saves: left > 0,
     }
   })
@@ -51,7 +55,7 @@ pub fn Bill.adjustments(self, before: Tally, returning: [Goods]) -> List<Adjustm
   proof discount_splits(self, was.charged.basket, before)
   proof discount_splits(self, now.charged.basket, after)
   if @spend is some(offer) {
-    midway = @subtotal_with_sets_of(was.charged.basket, after_faults) - @cost(after_faults)
+    midway = @subtotal_with_sets_of(basket_midway, after_faults) - @cost(after_faults)
 
     // Goods that would earn the offer can still go without it, if a bundle's price is lower yet.
     stands = now.cents > 0 and @kept_goods_earn(offer, after)
