@@ -181,7 +181,9 @@ pub fn Order.receive(edit self, return_id: Str, accepted: [Packed]) -> Statement
   }
 
   proof goods_are_packed(accepted)
-  settle_and_explain(edit @ledger, @sale.lines, parcel_of(accepted))
+  statement = settle_and_explain(edit @ledger, @sale.lines, parcel_of(accepted))
+  prove was_bought(@ledger.returned, @sale.lines)  // So its entries add up.
+  statement
 }
 
 fn units_of(items: [Packed], line: Int) -> Int {
