@@ -180,10 +180,16 @@ pub fn Order.receive(edit self, return_id: Str, accepted: [Packed]) -> Statement
     panic("no more is accepted than was sent")
   }
 
+  // No more comes back than was bought, so the statement's entries add up.
+  prove every at, line in @sale.lines {
+    @ledger.returned.of(at).gone + units_packed(accepted, at) <= line.quantity
+  } by {
+    prove units_of(accepted, at) <= units_of(shipment.items, at)
+    prove units_packed(shipment.items, at) <= units_shipped(old @in_transit, at)
+  }
+
   proof goods_are_packed(accepted)
-  statement = settle_and_explain(edit @ledger, @sale.lines, parcel_of(accepted))
-  prove was_bought(@ledger.returned, @sale.lines)  // So its entries add up.
-  statement
+  settle_and_explain(edit @ledger, @sale.lines, parcel_of(accepted))
 }
 
 fn units_of(items: [Packed], line: Int) -> Int {
