@@ -11,22 +11,24 @@ import ./item { Answers }
 import ./policy { Condition, Packaging, Reason, Remedy }
 import ./samples { Sample }
 import ./tally { Goods }
-import ./scenes {
-  Visit, agent, answered, clothes_policy, confirmed, customer, faulty, findings_of, unwanted,
-  key_holder, load_offer, load_terms, open_return, sale, sale_of, sale_with_spend_offer, shop,
-  staff_settings, standard_policy, suit_offer, with_percent,
+import ./scenes/helpers/orders {
+  clothes_buyer, coat_boots_socks, customer, key_holder, order_total, sale, sale_of,
+  sale_with_spend_offer, sale_without_offers, suit_buyer, suit_sale, with_percent,
+}
+import ./scenes/helpers/replies {
+  adjustments, declared, entries_of, outcomes, payout, refund, refund_and_fee, refund_and_kept,
+  refusal,
+}
+import ./scenes/helpers/terms {
+  agent, load_bundle, load_offer, load_policy_for_used_goods, shop, standard_policy, suit_offer,
+  twenty_off, with_server,
+}
+import ./scenes/helpers/visits {
+  Visit, answered, coat_return, confirm_by_exception, confirmed, faulty, findings_of, found_missing,
+  found_unwanted, late_plea, open_return, plea, send_back, unused, unwanted, used_and_opened, worn,
 }
 
 with scenarios
-
-fn with_server(scene: fn()) {
-  scenarios.run(main, settings: staff_settings, () => {
-    load_terms()
-    scene()
-  })
-}
-
-fn refusal(reply: Reply) -> Text { "{reply.status()} {reply.text_at("error")}" }
 
 test "only the shop loads a policy, and only one that makes sense" {
   with_server(() => {
@@ -129,8 +131,6 @@ test "a return holds only what the order has" {
     expect ann.post("/orders/ann/returns", `{"items": []}`).status() == 400
   })
 }
-
-fn refund(reply: Reply) -> Int { reply.int_at("amount.refund_cents") }
 
 test "she sees the amount before she confirms, and then gets a packing list" {
   with_server(() => {
@@ -244,26 +244,6 @@ test "parcels that arrive in any order give the total of one parcel" {
   })
 }
 
-const twenty_off = `{"type": "spend", "threshold_cents": 10000, "saving": {"cents_off": 2000}}`
-
-const coat_boots_socks: List<(Str, Int, Int)> = [
-  ("coat", 9000, 1),
-  ("boots", 5000, 1),
-  ("socks", 400, 1),
-]
-
-// Sends back one of each in a return, which has to be settled as it was quoted.
-fn send_back(client: TestClient, skus: [Str], answers: Str = unwanted) -> Reply {
-  visit = confirmed(client, skus, answers)
-  (quoted, settled) = (visit.show(), visit.receive())
-  expect settled.json_at("amount") == quoted.json_at("amount")
-  settled
-}
-
-fn refund_and_kept(reply: Reply) -> (Int, Int) {
-  (refund(reply), reply.int_at("amount.kept_price_cents"))
-}
-
 test "a cheap item doesn't keep a saving that no basket earns" {
   with_server(() => {
     load_offer("20-off", twenty_off)
@@ -327,8 +307,7 @@ fn large_order(
   offers: [Str],
   paid: Int,
 ) -> TestClient {
-  expect shop().put("/policies/standard", clothes_policy).status() == 200
-  customer("ann", sale_of(goods + more.map(sku => (sku[..], price, 1)), offers, paid))
+  clothes_buyer("ann", sale_of(goods + more.map(sku => (sku[..], price, 1)), offers, paid))
 }
 
 const tv_lamp_cable: List<(Str, Int, Int)> = [
@@ -428,16 +407,6 @@ test "a faulty shirt doesn't earn an offer with an unwanted one put back" {
   })
 }
 
-// The entries after those for the goods, each with its amount and whether it says "undone".
-fn adjustments(reply: Reply, items: Int) -> List<(Int, Bool)> {
-  List.filled_by(reply.int_at("amount.explanation.size") - items, at => {
-    entry = "amount.explanation.{items + at}"
-    text = reply.text_at("{entry}.text")
-    expect text.contains("undone") != text.contains("own share")
-    (reply.int_at("{entry}.cents"), text.contains("undone"))
-  })
-}
-
 test "a discount that she still has isn't called undone" {
   with_server(() => {
     load_offer("tenth", `{"type": "spend", "threshold_cents": 5000, "saving": {"percent_off": 10}}`)
@@ -501,14 +470,13 @@ test "a saving that grows isn't said to stop her price from rising" {
 fn winter_buyer(saving: Str, paid: Int) -> TestClient {
   load_bundle("set", ["coat", "scarf", "socks"], 9000)
   load_offer("spend", twenty_off.replace(`"cents_off": 2000`, saving))
-  expect shop().put("/policies/standard", clothes_policy).status() == 200
   goods: List<(Str, Int, Int)> = [
     ("coat", 7000, 1),
     ("scarf", 3000, 1),
     ("socks", 400, 1),
     ("boots", 5000, 1),
   ]
-  customer("ann", sale_of(goods, ["set", "spend"], paid))
+  clothes_buyer("ann", sale_of(goods, ["set", "spend"], paid))
 }
 
 test "a saving that she keeps in full isn't taken off, and the bundle that she loses is" {
@@ -587,9 +555,6 @@ test "whatever fails, an acknowledged receipt is kept, and a retry doesn't pay t
   })
 }
 
-const worn = `{"reason": "poor_fit", "condition": "used", "packaging": "opened"}`
-const plea = `{"remedy": "refund", "keeps_discount": true, "note": "Worn once"}`
-
 test "an agent approves an exception, which goes on record" {
   with_server(() => {
     ann = customer("ann")
@@ -627,16 +592,7 @@ test "an approval that has lapsed says so, and keeps its decision on record" {
   })
 }
 
-// A return of a 90.00 coat that was delivered `days` ago, under the clothes policy.
-fn coat_return(days: Int, answers: Str) -> Visit {
-  expect shop().put("/policies/standard", clothes_policy).status() == 200
-  ann = customer("ann", sale_of([("coat", 9000, 1)], [], 9000))
-  wait(day * days)
-  answered(ann, ["coat"], answers)
-}
-
 const changed_mind = `{"reason": "changed_mind"}`
-const late_plea = `{"remedy": "refund", "note": "I was away"}`
 
 test "nobody can ask for an exception until all three questions are answered" {
   with_server(() => {
@@ -739,45 +695,7 @@ test "of two decisions at once, one stands" {
   })
 }
 
-// A customer who bought just the suit, under the clothes policy with credit for used goods.
-fn suit_buyer(name: Str) -> TestClient {
-  load_policy_for_used_goods()
-  customer(name, suit_sale())
-}
-
-fn load_policy_for_used_goods() {
-  rule = """
-    \{"reasons": ["poor_fit", "changed_mind"], "within_days": 30, "conditions": ["used"],
-      "remedies": ["credit"]}
-    """
-
-  expect shop().put("/policies/standard", "{clothes_policy.trim_suffix("]}")}, {rule}]}").status()
-    == 200
-}
-
-const unused = `{"reason": "changed_mind", "condition": "unused", "remedy": "refund"}`
-const found_missing = `"item": 0, "is_missing": true`
-const found_unwanted = `"item": 0, "reason": "changed_mind", "condition": "unused"`
 const found_damaged = `"item": 0, "reason": "changed_mind", "condition": "damaged"`
-
-// Each finding's outcome, with a refusal's choices.
-fn outcomes(reply: Reply) -> Text {
-  List
-    .filled_by(reply.int_at("inspection.findings.size"), at => {
-      outcome = reply.text_at("inspection.findings.{at}.outcome")
-      if outcome == "refused" {
-        "refused {reply.json_at("inspection.findings.{at}.choices")}"
-      } else {
-        outcome
-      }
-    })
-    .join(", ")
-}
-
-// The credit, and the refund.
-fn payout(reply: Reply) -> (Int, Int) { (reply.int_at("amount.credit_cents"), refund(reply)) }
-
-fn declared(reply: Reply) -> Int { reply.int_at("inspection.declared_cents") }
 
 test "a missing jacket counts as kept, and is free for another return" {
   with_server(() => {
@@ -900,14 +818,6 @@ test "an exchange that has sold out becomes a refund" {
   })
 }
 
-// Has the first item's refund approved by exception, and confirms the return.
-fn confirm_by_exception(visit: Visit, asked: Str) -> Reply {
-  _ = visit.plead(0, asked)
-  _ = visit.decide(agent(), 0, true)
-  _ = visit.answer(0, `{"remedy": "refund"}`)
-  visit.post("confirm")
-}
-
 test "an approval counts at an inspection, unless what's found would have lapsed it" {
   (finding, outcome, cents) = each(
     (`"item": 0, "condition": "damaged"`, "refused []", 0),
@@ -979,12 +889,9 @@ test "findings are judged as of the day that she confirmed" {
   })
 }
 
-const used_and_opened = `{"reason": "changed_mind", "condition": "used", "packaging": "opened"}`
-
 // On this day she returns an unwanted coat, and asks for an exception on a used hat, as item 1.
 fn coat_and_hat_return(days: Int) -> Visit {
-  expect shop().put("/policies/standard", clothes_policy).status() == 200
-  ann = customer("ann", sale_without_offers([("coat", 9000, 1), ("hat", 2000, 1)]))
+  ann = clothes_buyer("ann", sale_without_offers([("coat", 9000, 1), ("hat", 2000, 1)]))
   wait(day * 28)
   visit = open_return(ann, `[{"sku": "coat"}, {"sku": "hat"}]`)
   _ = visit.answer(0, unused)
@@ -1109,30 +1016,9 @@ test "of two inspections at once, one stands, whatever fails" {
   })
 }
 
-fn suit_sale() -> Text {
-  sale_of([("jacket", 6000, 1), ("trousers", 4000, 1)], ["suit"], 8000)
-}
-
-fn sale_without_offers(goods: [(Str, Int, Int)]) -> Text {
-  sale_of(goods, [], goods.sum(((_, price, quantity)) => price * quantity))
-}
-
 // A customer whose order has a restocking fee, under the clothes policy.
 fn fee_payer(name: Str, order: Str, percent: Int = 10) -> TestClient {
-  expect shop().put("/policies/standard", clothes_policy).status() == 200
-  customer(name, with_percent(order, "{percent}"))
-}
-
-fn refund_and_fee(reply: Reply) -> (Int, Int) { (refund(reply), reply.int_at("amount.fee_cents")) }
-
-fn entries_of(reply: Reply) -> List<Int> {
-  List.filled_by(reply.int_at("amount.explanation.size"), at => {
-    reply.int_at("amount.explanation.{at}.cents")
-  })
-}
-
-fn order_total(client: TestClient, field: Str) -> Int {
-  client.get("/orders/{client.name}").int_at(field)
+  clothes_buyer(name, with_percent(order, "{percent}"))
 }
 
 test "she's quoted after the restocking fee, which goes on her order once the goods arrive" {
@@ -1283,14 +1169,6 @@ test "so a fault can also give part of a fee back" {
     expect coat.text_at("amount.explanation.2.text")
       .starts_with("1.00 comes off the 10% restocking fee")
   })
-}
-
-fn load_bundle(id: Str, skus: [Str], price_cents: Int) {
-  members = skus.map(sku => "\{\"sku\": \"{sku}\"}").join(",")
-  load_offer(
-    id,
-    "\{\"type\": \"bundle\", \"price_cents\": {price_cents}, \"members\": [{members}]}",
-  )
 }
 
 // She's better off with one of the faulty suit's parts left out, since the other then reaches the

@@ -7,7 +7,9 @@ import ./item { Answers }
 import ./offer { SpendDeal }
 import ./order { Sale }
 import ./returns { Wanted }
-import ./scenes { faulty, standard_policy, with_percent }
+import ./scenes/helpers/orders { with_percent }
+import ./scenes/helpers/terms { standard_policy }
+import ./scenes/helpers/visits { faulty }
 
 const socks_sale = """
   \{"delivered_on": "1970-01-01", "paid_cents": 2000, "lines": [
