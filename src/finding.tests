@@ -18,7 +18,7 @@ const faulty = Item { line: 0, quantity: 1, facts: Facts { reason: :faulty }, re
 const as_new = Facts { reason: :poor_fit, condition: :unused, packaging: :sealed }
 const unwanted = Item { ..faulty, facts: as_new }
 const noted = Finding { item: 0, note: "Seen" }
-const worn = Finding { ..noted, condition: :used }
+const found_used = Finding { ..noted, condition: :used }
 
 // The outcome, or else the refusal's code and message.
 fn judged(finding: Finding, declared: Item, age: Int = 1) -> Text {
@@ -37,13 +37,13 @@ fn excepted(facts: Facts, is_approved: Bool?) -> Item {
 test "units are judged on the corrected answers" {
   expect judged(noted, faulty) == "accepted"
   expect judged(Finding { ..noted, is_missing: true }, faulty) == "missing"
-  expect judged(worn, unwanted) == "refused [credit]"
+  expect judged(found_used, unwanted) == "refused [credit]"
   expect judged(Finding { ..noted, condition: :damaged }, unwanted) == "refused []"
 }
 
 test "a remedy that he names has to be allowed, even if it's hers" {
-  expect judged(Finding { ..worn, remedy: :credit }, unwanted) == "accepted"
-  expect judged(Finding { ..worn, remedy: :refund }, unwanted).starts_with("not_offered")
+  expect judged(Finding { ..found_used, remedy: :credit }, unwanted) == "accepted"
+  expect judged(Finding { ..found_used, remedy: :refund }, unwanted).starts_with("not_offered")
   expect judged(Finding { ..noted, remedy: :credit }, faulty).starts_with("not_offered")
 }
 
@@ -66,12 +66,12 @@ test "a fault is refused only if no remedy is allowed" {
 }
 
 test "an exception counts just if it was approved for the goods as they're found" {
-  as_worn = Facts { ..as_new, condition: :used }
+  as_used = Facts { ..as_new, condition: :used }
   expect judged(noted, excepted(as_new, true), age: 40) == "accepted"
-  expect judged(worn, excepted(as_new, true), age: 40) == "refused []"
-  expect judged(worn, excepted(as_worn, true)) == "accepted"
-  expect judged(worn, excepted(as_worn, false)) == "refused [credit]"
-  expect judged(worn, excepted(as_worn, none)) == "refused [credit]"
+  expect judged(found_used, excepted(as_new, true), age: 40) == "refused []"
+  expect judged(found_used, excepted(as_used, true)) == "accepted"
+  expect judged(found_used, excepted(as_used, false)) == "refused [credit]"
+  expect judged(found_used, excepted(as_used, none)) == "refused [credit]"
 }
 
 test "an approval covers just the goods that are no worse than the agent was shown" {
@@ -88,5 +88,5 @@ test "an approval covers just the goods that are no worse than the agent was sho
 }
 
 test "an older exception isn't lapsed by an answer that it was asked without" {
-  expect judged(worn, excepted(Facts { reason: :poor_fit }, true), age: 40) == "accepted"
+  expect judged(found_used, excepted(Facts { reason: :poor_fit }, true), age: 40) == "accepted"
 }

@@ -24,7 +24,7 @@ fn Item.decided(take self, is_approved: Bool) -> Item {
 
 const unused_poor_fit = Answers { reason: :poor_fit, condition: :unused }
 const opened = Answers { packaging: :opened }
-const worn = Answers { reason: :poor_fit, condition: :used }
+const used_poor_fit = Answers { reason: :poor_fit, condition: :used }
 
 test "a remedy has to be on offer" {
   expect answered([Answers { remedy: :refund }]) fails error.Error { code: "answer_needed", .. }
@@ -56,7 +56,7 @@ test "a remedy is lost when the answers change, or its window closes" {
 }
 
 test "an exception adds its remedy only once it's approved" {
-  waiting = answered([worn, opened]).pleading(:credit)
+  waiting = answered([used_poor_fit, opened]).pleading(:credit)
   expect waiting.step(terms, 0) == :await_agent
   expect waiting.pleading(:refund) fails error.Error { code: "already_pending", .. }
   expect waiting.decided(false).step(terms, 0) == :refused
@@ -75,14 +75,14 @@ test "a request for an exception is told the first answer that it lacks" {
     (Answers { condition: :used, packaging: :opened }, "reason"),
     (Answers { reason: :poor_fit }, "condition"),
     (Answers { reason: :faulty, packaging: :opened }, "condition"),
-    (worn, "packaging"),
+    (used_poor_fit, "packaging"),
   )
 
   expect answered([answers]).refusal_of_plea() == "answer_needed: the {topic} is needed first"
 }
 
 test "an exception lapses if the answers change for the worse" {
-  waiting = answered([worn, opened]).pleading(:credit)
+  waiting = answered([used_poor_fit, opened]).pleading(:credit)
   damaged = Answers { condition: :damaged }
   expect waiting.decided(true).with_answers(damaged, terms, 0).step(terms, 0) == :refused
   expect waiting.with_answers(damaged, terms, 0).decided(true) fails error.Error {
@@ -92,7 +92,8 @@ test "an exception lapses if the answers change for the worse" {
 }
 
 test "it can still be decided if they change for the better" {
-  better = answered([worn, opened]).pleading(:credit).with_answers(unused_poor_fit, terms, 31)
+  better =
+    answered([used_poor_fit, opened]).pleading(:credit).with_answers(unused_poor_fit, terms, 31)
   expect better.step(terms, 31) == :await_agent
   expect better.decided(true).step(terms, 31) == :choose([:credit])
 }
@@ -127,7 +128,7 @@ test "a discount that's kept with one remedy isn't kept with another" {
 }
 
 test "an older exception goes by the answers that it was asked on, and by no others" {
-  var waiting = answered([worn])
+  var waiting = answered([used_poor_fit])
   plea = Plea { remedy: :credit, note: "Please" }
   waiting.exceptions.push(Exception { plea, facts: waiting.facts, by: "ann", at: Moment.epoch() })
   approved = waiting.decided(true)

@@ -25,7 +25,8 @@ import ./scenes/helpers/terms {
 }
 import ./scenes/helpers/visits {
   Visit, answered, coat_return, confirm_by_exception, confirmed, faulty, findings_of, found_missing,
-  found_unwanted, late_plea, open_return, plea, send_back, unused, unwanted, used_and_opened, worn,
+  found_unwanted, late_plea, open_return, discount_plea, send_back, unwanted, unwanted_and_sealed,
+  used_change_of_mind, used_poor_fit,
 }
 
 with scenarios
@@ -135,7 +136,7 @@ test "a return holds only what the order has" {
 test "she sees the amount before she confirms, and then gets a packing list" {
   with_server(() => {
     visit = open_return(customer("ann"), `[{"sku": "trousers"}, {"sku": "socks"}]`)
-    _ = visit.answer(0, unwanted)
+    _ = visit.answer(0, unwanted_and_sealed)
     expect refusal(visit.post("confirm")) == "409 not_ready"
     quoted = visit.answer(1, `{"reason": "faulty", "remedy": "exchange", "replacement": "Blue"}`)
     expect refund(quoted) == 2000 and quoted.int_at("amount.explanation.1.cents") == -2000
@@ -153,7 +154,10 @@ test "she sees the amount before she confirms, and then gets a packing list" {
 test "a quote allows for the returns that are ahead of it" {
   with_server(() => {
     ann = customer("ann")
-    (first, second) = (confirmed(ann, ["trousers"], unwanted), confirmed(ann, ["jacket"], unwanted))
+    (first, second) = (
+      confirmed(ann, ["trousers"], unwanted_and_sealed),
+      confirmed(ann, ["jacket"], unwanted_and_sealed),
+    )
     expect refund(first.show()) == 2000 and refund(second.show()) == 6000
     expect first.post("cancel").text_at("status") == "canceled"
     expect refund(second.show()) == 4000
@@ -164,7 +168,7 @@ test "a quote allows for the returns that are ahead of it" {
 test "of two returns that race for one unit, one gets it, until it's canceled" {
   with_server(() => {
     ann = customer("ann")
-    visits = [answered(ann, ["jacket"], unwanted), answered(ann, ["jacket"], faulty)]
+    visits = [answered(ann, ["jacket"], unwanted_and_sealed), answered(ann, ["jacket"], faulty)]
     statuses = simulate(only: [], () => tasks.map_index(2, i => visits[i].post("confirm").status()))
     expect statuses.sorted() == [200, 409]
 
@@ -178,7 +182,10 @@ test "of two returns that race for one unit, one gets it, until it's canceled" {
 test "a window is judged when the return is confirmed" {
   with_server(() => {
     ann = customer("ann")
-    (early, late) = (answered(ann, ["jacket"], unwanted), answered(ann, ["socks"], unwanted))
+    (early, late) = (
+      answered(ann, ["jacket"], unwanted_and_sealed),
+      answered(ann, ["socks"], unwanted_and_sealed),
+    )
     wait(day * 30)
     expect early.post("confirm").status() == 200
     wait(day)
@@ -191,14 +198,17 @@ test "a window is judged when the return is confirmed" {
 test "a window's days end at midnight in UTC, and it's open before delivery" {
   with_server(() => {
     ann = customer("ann")
-    (early, late) = (answered(ann, ["jacket"], unwanted), answered(ann, ["socks"], unwanted))
+    (early, late) = (
+      answered(ann, ["jacket"], unwanted_and_sealed),
+      answered(ann, ["socks"], unwanted_and_sealed),
+    )
     wait(day * 30 + 14h + 58m)  // A scene starts just after 09:00.
     expect early.post("confirm").status() == 200
     wait(2m)
     expect refusal(late.post("confirm")) == "409 not_ready"
 
     bo = customer("bo", sale.replace("2027-03-01", "9999-12-31"))
-    expect refund(confirmed(bo, ["jacket"], unwanted).show()) == 4000
+    expect refund(confirmed(bo, ["jacket"], unwanted_and_sealed).show()) == 4000
   })
 }
 
@@ -224,7 +234,7 @@ test "nothing is owed until an agent receives the goods, and then only once" {
     statuses = simulate(only: [], () => tasks.map_index(2, _ => visit.receive().status()))
     expect statuses.sorted() == [200, 409]
     expect refund(visit.show()) == 3200 and visit.show().int_at("amount.kept_price_cents") == 6800
-    expect visit.show().text_at("history.2.by") == "agent:agent"
+    expect visit.show().text_at("history.2.by") == "agent:al"
     expect refusal(visit.post("cancel")) == "409 wrong_status"
     expect ann.get("/orders/ann").int_at("refunded_cents") == 3200
     expect refusal(ann.post("/orders/ann/returns", `{"items": [{"sku": "trousers"}]}`))
@@ -236,9 +246,11 @@ test "parcels that arrive in any order give the total of one parcel" {
   with_server(() => {
     (ann, bo) = (customer("ann", sale_with_spend_offer()), customer("bo", sale_with_spend_offer()))
     skus: List<Str> = ["trousers", "socks", "socks"]
-    expect refund(confirmed(ann, skus, unwanted).receive()) == 2100  // She keeps 70.00 of 91.00.
 
-    visits = skus.map(sku => confirmed(bo, [sku], unwanted))
+    // She keeps 70.00 of 91.00.
+    expect refund(confirmed(ann, skus, unwanted_and_sealed).receive()) == 2100
+
+    visits = skus.map(sku => confirmed(bo, [sku], unwanted_and_sealed))
     amounts = simulate(only: [], () => tasks.map_index(3, i => refund(visits[i].receive())))
     expect amounts.sum() == 2100 and bo.get("/orders/bo").int_at("refunded_cents") == 2100
   })
@@ -324,9 +336,9 @@ test "a 4.00 cable from a large order gives 4.00" {
     load_offer("200-off", two_hundred_off)
     more = others(13)
     ann = large_order(tv_lamp_cable, more, 100, ["200-off"], 141_700)
-    expect refund(send_back(ann, ["lamp"], unused)) == 50_000
-    expect refund(send_back(ann, ["cable"], unused)) == 400
-    expect refund(send_back(ann, more.map(sku => sku[..]), unused)) == 1300
+    expect refund(send_back(ann, ["lamp"], unwanted)) == 50_000
+    expect refund(send_back(ann, ["cable"], unwanted)) == 400
+    expect refund(send_back(ann, more.map(sku => sku[..]), unwanted)) == 1300
   })
 }
 
@@ -336,7 +348,7 @@ test "fifteen products from an order of a hundred give just their price, less th
     more = others(97)
     ann = large_order(tv_lamp_cable, more, 50, ["200-off"], 145_250)
     skus: List<Str> = ["lamp", "cable"]
-    expect refund(send_back(ann, skus + more[84..].map(sku => sku[..]), unused)) == 51_050
+    expect refund(send_back(ann, skus + more[84..].map(sku => sku[..]), unwanted)) == 51_050
   })
 }
 
@@ -345,7 +357,7 @@ test "a faulty pair of socks from a large order doesn't win back an offer" {
     load_offer("20-off", twenty_off)
     goods: List<(Str, Int, Int)> = [("coat", 7600, 1), ("boots", 6000, 1), ("socks", 500, 3)]
     ann = large_order(goods, others(12), 100, ["socks", "20-off"], 13_800)
-    expect refund(send_back(ann, ["boots"], unused)) == 4000
+    expect refund(send_back(ann, ["boots"], unwanted)) == 4000
     expect refund(send_back(ann, ["socks"], faulty)) == 334
   })
 }
@@ -372,7 +384,7 @@ test "a faulty pair of socks doesn't win back an offer, whenever it comes back" 
     expect refund_and_kept(boots) == (3000, 9633)
     expect adjustments(boots, items: 1) == [(-2000, true)]
 
-    both = answered(cy, ["boots", "socks"], unwanted)
+    both = answered(cy, ["boots", "socks"], unwanted_and_sealed)
     expect refund_and_kept(both.answer(1, faulty)) == (3267, 9633)
     _ = both.post("confirm")
     expect refund_and_kept(both.receive()) == (3267, 9633)
@@ -421,7 +433,7 @@ test "nor is the discount of a whole set that comes back" {
   with_server(() => {
     ann = customer("ann", sale_of([("socks", 500, 6)], ["socks"], 2000))
     visit = open_return(ann, `[{"sku": "socks", "quantity": 3}]`)
-    socks = visit.answer(0, unwanted)
+    socks = visit.answer(0, unwanted_and_sealed)
     expect refund(socks) == 1000 and socks.int_at("amount.explanation.0.cents") == 1500
     expect adjustments(socks, items: 1) == [(-500, false)]
   })
@@ -481,7 +493,7 @@ fn winter_buyer(saving: Str, paid: Int) -> TestClient {
 
 test "a saving that she keeps in full isn't taken off, and the bundle that she loses is" {
   with_server(() => {
-    done = send_back(winter_buyer(`"cents_off": 2000`, 12_000), ["socks", "boots"], unused)
+    done = send_back(winter_buyer(`"cents_off": 2000`, 12_000), ["socks", "boots"], unwanted)
     expect refund(done) == 4000 and entries_of(done) == [400, 5000, -1400]
     expect done.text_at("amount.explanation.2.text")
       .starts_with("set: 14.00 of the discount is undone")
@@ -490,7 +502,7 @@ test "a saving that she keeps in full isn't taken off, and the bundle that she l
 
 test "of a percentage, just the goods' own share is" {
   with_server(() => {
-    done = send_back(winter_buyer(`"percent_off": 20`, 11_200), ["socks", "boots"], unused)
+    done = send_back(winter_buyer(`"percent_off": 20`, 11_200), ["socks", "boots"], unwanted)
     expect refund(done) == 3200 and adjustments(done, items: 2) == [(-1400, true), (-800, false)]
   })
 }
@@ -498,7 +510,7 @@ test "of a percentage, just the goods' own share is" {
 test "she isn't told that she holds on to a bundle that her price doesn't use" {
   with_server(() => {
     ann = winter_buyer(`"cents_off": 2000`, 12_000)
-    expect refund(send_back(ann, ["boots"], unused)) == 3000
+    expect refund(send_back(ann, ["boots"], unwanted)) == 3000
     socks = send_back(ann, ["socks"], faulty)
     expect refund(socks) == 1000 and entries_of(socks) == [400, -53, -1347, 2000]
     expect socks.text_at("amount.explanation.2.text")
@@ -510,8 +522,8 @@ test "she isn't told that she holds on to a bundle that her price doesn't use" {
 test "a return that's never sent doesn't raise what another one pays" {
   with_server(() => {
     ann = customer("ann")
-    _ = confirmed(ann, ["trousers"], unwanted)
-    expect refund(confirmed(ann, ["jacket"], unwanted).receive()) == 4000
+    _ = confirmed(ann, ["trousers"], unwanted_and_sealed)
+    expect refund(confirmed(ann, ["jacket"], unwanted_and_sealed).receive()) == 4000
   })
 }
 
@@ -532,14 +544,14 @@ test "an order keeps the terms that it was loaded with" {
     ann = customer("ann")
     _ = shop().put("/policies/standard", `{"rules": []}`)
     _ = shop().put("/offers/suit", suit_offer.replace("8000", "7000"))
-    expect refund(confirmed(ann, ["trousers"], unwanted).receive()) == 2000
+    expect refund(confirmed(ann, ["trousers"], unwanted_and_sealed).receive()) == 2000
   })
 }
 
 test "whatever fails, an acknowledged receipt is kept, and a retry doesn't pay twice" {
   with_server(() => {
     ann = customer("ann")
-    visits = [confirmed(ann, ["trousers"], faulty), confirmed(ann, ["jacket"], unwanted)]
+    visits = [confirmed(ann, ["trousers"], faulty), confirmed(ann, ["jacket"], unwanted_and_sealed)]
     replies = simulate(() => tasks.map_index(2, i => visits[i].receive()))
     for i, reply in replies {
       was_saved = visits[i].show().text_at("status") == "received"
@@ -558,8 +570,8 @@ test "whatever fails, an acknowledged receipt is kept, and a retry doesn't pay t
 test "an agent approves an exception, which goes on record" {
   with_server(() => {
     ann = customer("ann")
-    visit = answered(ann, ["trousers"], worn)
-    expect visit.plead(0, plea).text_at("next.action") == "wait"
+    visit = answered(ann, ["trousers"], used_poor_fit)
+    expect visit.plead(0, discount_plea).text_at("next.action") == "wait"
     expect refusal(visit.answer(0, `{"remedy": "refund"}`)) == "409 not_offered"
     expect visit.decide(ann, 0, true).status() == 403
     expect visit.decide(agent(), 0, true).json_at("next.choices") == `["refund"]`
@@ -571,14 +583,14 @@ test "an agent approves an exception, which goes on record" {
     expect done.text_at("exceptions.0.status") == "approved"
     expect done.text_at("exceptions.0.by") == "order:ann"
     expect done.text_at("exceptions.0.answers.condition") == "used"
-    expect done.text_at("exceptions.0.decision.by") == "agent:agent"
+    expect done.text_at("exceptions.0.decision.by") == "agent:al"
   })
 }
 
 test "an approval that has lapsed says so, and keeps its decision on record" {
   with_server(() => {
-    visit = answered(customer("ann"), ["trousers"], unwanted)
-    _ = visit.plead(0, plea)
+    visit = answered(customer("ann"), ["trousers"], unwanted_and_sealed)
+    _ = visit.plead(0, discount_plea)
     _ = visit.decide(agent(), 0, true)
     expect refund(visit.answer(0, `{"remedy": "refund"}`)) == 3200
 
@@ -665,8 +677,8 @@ test "a replacement that's only white space is refused, as an empty one is" {
 
 test "she goes on with other items while she waits, and a dropped item's exception lapses" {
   with_server(() => {
-    visit = answered(customer("ann"), ["trousers", "jacket"], worn)
-    expect visit.plead(0, plea).int_at("next.item") == 1
+    visit = answered(customer("ann"), ["trousers", "jacket"], used_poor_fit)
+    expect visit.plead(0, discount_plea).int_at("next.item") == 1
     expect visit.client.delete("{visit.path}/items/0").text_at("exceptions.0.status") == "lapsed"
     expect visit.decide(agent(), 0, true).status() == 404
   })
@@ -675,18 +687,18 @@ test "she goes on with other items while she waits, and a dropped item's excepti
 test "she isn't told to drop the only item of a return" {
   with_server(() => {
     ann = customer("ann")
-    expect answered(ann, ["trousers"], worn).show().text_at("next.action") == "cancel"
+    expect answered(ann, ["trousers"], used_poor_fit).show().text_at("next.action") == "cancel"
 
-    second = answered(ann, ["jacket"], unwanted)
-    _ = confirmed(ann, ["jacket"], unwanted)
+    second = answered(ann, ["jacket"], unwanted_and_sealed)
+    _ = confirmed(ann, ["jacket"], unwanted_and_sealed)
     expect second.show().text_at("next.action") == "cancel"
   })
 }
 
 test "of two decisions at once, one stands" {
   with_server(() => {
-    visit = answered(customer("ann"), ["trousers"], worn)
-    _ = visit.plead(0, plea)
+    visit = answered(customer("ann"), ["trousers"], used_poor_fit)
+    _ = visit.plead(0, discount_plea)
     statuses =
       simulate(only: [], () => tasks.map_index(2, i => visit.decide(agent(), 0, i == 0).status()))
     expect statuses.sorted() == [200, 409]
@@ -700,17 +712,17 @@ const found_damaged = `"item": 0, "reason": "changed_mind", "condition": "damage
 test "a missing jacket counts as kept, and is free for another return" {
   with_server(() => {
     ann = suit_buyer("ann")
-    done = confirmed(ann, ["jacket", "trousers"], unused).inspect([found_missing])
+    done = confirmed(ann, ["jacket", "trousers"], unwanted).inspect([found_missing])
     expect (outcomes(done), refund(done), declared(done)) == ("missing", 2000, 8000)
     expect not done.json_at("amount").contains("jacket")
-    expect refund(send_back(ann, ["jacket"], unused)) == 6000
+    expect refund(send_back(ann, ["jacket"], unwanted)) == 6000
   })
 }
 
 test "a quote follows from what was accepted of the return ahead of it" {
   with_server(() => {
     ann = suit_buyer("ann")
-    (first, second) = (confirmed(ann, ["trousers"], unused), confirmed(ann, ["jacket"], unused))
+    (first, second) = (confirmed(ann, ["trousers"], unwanted), confirmed(ann, ["jacket"], unwanted))
     expect (refund(first.show()), refund(second.show())) == (2000, 6000)
 
     done = first.inspect([found_missing])
@@ -737,7 +749,7 @@ test "an item may have several findings, and its other units are accepted as dec
     expect refund_and_kept(done) == (1000, 1000) and declared(done) == 1667
     expect visit.client.get("/orders/ann").int_at("lines.0.returned") == 3
     expect visit.show().body == done.body
-    expect done.text_at("inspection.by") == "agent:agent"
+    expect done.text_at("inspection.by") == "agent:al"
     expect done.text_at("inspection.at") == done.text_at("history.2.at")
     expect done.json_at("inspection.findings.1")
       == `{"item":0,"quantity":1,"note":"Seen","is_missing":false,"reason":"changed_mind",`
@@ -791,7 +803,7 @@ test "a body with no findings leaves no inspection" {
 
 test "goods that turn out to be faulty get another remedy, and aren't refused" {
   with_server(() => {
-    visit = confirmed(suit_buyer("ann"), ["trousers"], unused.replace("refund", "credit"))
+    visit = confirmed(suit_buyer("ann"), ["trousers"], unwanted.replace("refund", "credit"))
     expect visit.show().int_at("amount.credit_cents") == 2000
 
     found_faulty = `"item": 0, "reason": "faulty"`
@@ -848,7 +860,7 @@ test "an approval covers goods that are found better than she said, and no worse
   )
 
   with_server(() => {
-    visit = coat_return(days: 40, used_and_opened)
+    visit = coat_return(days: 40, used_change_of_mind)
     _ = confirm_by_exception(visit, late_plea)
     done = visit.inspect([`"item": 0, ` + found])
     expect outcomes(done) == outcome and refund(done) == cents
@@ -857,7 +869,7 @@ test "an approval covers goods that are found better than she said, and no worse
 
 test "so it stands if she corrects her own answer to a better one" {
   with_server(() => {
-    visit = coat_return(days: 40, used_and_opened)
+    visit = coat_return(days: 40, used_change_of_mind)
     _ = visit.plead(0, late_plea)
     _ = visit.decide(agent(), 0, true)
     _ = visit.answer(0, `{"remedy": "refund"}`)
@@ -870,8 +882,12 @@ test "so it stands if she corrects her own answer to a better one" {
 
 test "goods that no longer fit their approval go by the policy, without its discount" {
   with_server(() => {
-    visit = answered(suit_buyer("ann"), ["trousers"], unwanted.replace("changed_mind", "poor_fit"))
-    expect refund(confirm_by_exception(visit, plea)) == 3200
+    visit = answered(
+      suit_buyer("ann"),
+      ["trousers"],
+      unwanted_and_sealed.replace("changed_mind", "poor_fit"),
+    )
+    expect refund(confirm_by_exception(visit, discount_plea)) == 3200
     done = visit.inspect([`"item": 0, "packaging": "opened"`])
     expect outcomes(done) == "accepted" and refund(done) == 2000
   })
@@ -894,8 +910,8 @@ fn coat_and_hat_return(days: Int) -> Visit {
   ann = clothes_buyer("ann", sale_without_offers([("coat", 9000, 1), ("hat", 2000, 1)]))
   wait(day * 28)
   visit = open_return(ann, `[{"sku": "coat"}, {"sku": "hat"}]`)
-  _ = visit.answer(0, unused)
-  _ = visit.answer(1, used_and_opened)
+  _ = visit.answer(0, unwanted)
+  _ = visit.answer(1, used_change_of_mind)
   wait(day * (days - 28))
   expect visit.plead(1, late_plea).status() == 200
   visit
@@ -932,9 +948,9 @@ test "a request doesn't open a window that had closed, or hold one open for anot
     if each(true, false) {
       visit = coat_and_hat_return(days: 31)
       expect visit.show().text_at("next.text").starts_with("The return policy doesn't cover coat")
-      expect refusal(visit.answer(0, unused)) == "409 not_offered"
+      expect refusal(visit.answer(0, unwanted)) == "409 not_offered"
     } else {
-      other = answered(coat_and_hat_return(days: 28).client, ["coat"], unused)
+      other = answered(coat_and_hat_return(days: 28).client, ["coat"], unwanted)
       wait(day * 3)
       expect refusal(other.post("confirm")) == "409 not_ready"
     }
@@ -991,8 +1007,8 @@ test "a preview shows the remedies that he could offer her for worn goods" {
 test "what she declared is priced as the parcel arrives, and not as it was quoted" {
   with_server(() => {
     ann = suit_buyer("ann")
-    _ = confirmed(ann, ["trousers"], unused)
-    second = confirmed(ann, ["jacket"], unused)
+    _ = confirmed(ann, ["trousers"], unwanted)
+    second = confirmed(ann, ["jacket"], unwanted)
     expect refund(second.show()) == 6000 and refund(second.preview([])) == 4000
     expect declared(second.inspect([found_missing])) == 4000
   })
@@ -1025,7 +1041,7 @@ test "she's quoted after the restocking fee, which goes on her order once the go
   with_server(() => {
     coat = sale_without_offers([("coat", 9000, 1)])
     (ann, bo) = (fee_payer("ann", coat, 15), fee_payer("bo", coat, 15))
-    visit = answered(ann, ["coat"], unused)
+    visit = answered(ann, ["coat"], unwanted)
     quoted = visit.show()
     expect refund_and_fee(quoted) == (7650, 1350) and entries_of(quoted) == [9000, -1350]
     expect quoted.text_at("amount.explanation.1.text")
@@ -1036,28 +1052,29 @@ test "she's quoted after the restocking fee, which goes on her order once the go
     expect visit.receive().json_at("amount") == quoted.json_at("amount")
     expect order_total(ann, "fees_cents") == 1350 and order_total(ann, "refunded_cents") == 7650
     expect order_total(ann, "restocking_percent") == 15
-    expect payout(send_back(bo, ["coat"], unused.replace("refund", "credit"))) == (7650, 0)
+    expect payout(send_back(bo, ["coat"], unwanted.replace("refund", "credit"))) == (7650, 0)
   })
 }
 
 test "a fee's fraction of a cent goes to her, and with no percentage there's no fee" {
   with_server(() => {
     shirt = sale_without_offers([("shirt", 1999, 1)])
-    expect refund_and_fee(send_back(fee_payer("ann", shirt, 15), ["shirt"], unused)) == (1700, 299)
-    expect refund_and_fee(send_back(fee_payer("bo", shirt, 100), ["shirt"], unused)) == (0, 1999)
-    free = send_back(customer("cy", shirt), ["shirt"], unused)
+    expect refund_and_fee(send_back(fee_payer("ann", shirt, 15), ["shirt"], unwanted))
+      == (1700, 299)
+    expect refund_and_fee(send_back(fee_payer("bo", shirt, 100), ["shirt"], unwanted)) == (0, 1999)
+    free = send_back(customer("cy", shirt), ["shirt"], unwanted)
     expect refund_and_fee(free) == (1999, 0) and entries_of(free) == [1999]
   })
 }
 
 test "a fee is on what's left once an offer is undone" {
   with_server(() => {
-    trousers = send_back(fee_payer("ann", suit_sale()), ["trousers"], unused)
+    trousers = send_back(fee_payer("ann", suit_sale()), ["trousers"], unwanted)
     expect refund_and_fee(trousers) == (1800, 200) and entries_of(trousers) == [4000, -2000, -200]
     expect trousers.int_at("amount.kept_price_cents") == 6000
 
     bo = fee_payer("bo", sale_of([("socks", 500, 3)], ["socks"], 1000))
-    expect refund_and_fee(send_back(bo, ["socks"], unused)) == (0, 0)
+    expect refund_and_fee(send_back(bo, ["socks"], unwanted)) == (0, 0)
   })
 }
 
@@ -1066,11 +1083,11 @@ test "there's no fee for a fault, an approval that keeps the discount, or an exc
     expect refund_and_fee(send_back(fee_payer("ann", suit_sale()), ["trousers"], faulty))
       == (3200, 0)
 
-    waived = answered(fee_payer("bo", suit_sale()), ["trousers"], unwanted)
-    _ = confirm_by_exception(waived, plea)
+    waived = answered(fee_payer("bo", suit_sale()), ["trousers"], unwanted_and_sealed)
+    _ = confirm_by_exception(waived, discount_plea)
     expect refund_and_fee(waived.receive()) == (3200, 0)
 
-    swap = unused.replace(`"refund"`, `"exchange", "replacement": "Size L"`)
+    swap = unwanted.replace(`"refund"`, `"exchange", "replacement": "Size L"`)
     expect refund_and_fee(send_back(fee_payer("cy", suit_sale()), ["trousers"], swap)) == (0, 0)
   })
 }
@@ -1078,7 +1095,7 @@ test "there's no fee for a fault, an approval that keeps the discount, or an exc
 test "credit and a refund each bear their own goods' fee, in one entry" {
   with_server(() => {
     order = sale_without_offers([("coat", 9000, 1), ("boots", 5000, 1), ("hat", 2000, 1)])
-    visit = answered(fee_payer("ann", order), ["coat", "boots", "hat"], unused)
+    visit = answered(fee_payer("ann", order), ["coat", "boots", "hat"], unwanted)
     _ = visit.answer(0, faulty)
     _ = visit.answer(2, `{"remedy": "credit"}`)
     _ = visit.post("confirm")
@@ -1091,8 +1108,8 @@ test "credit and a refund each bear their own goods' fee, in one entry" {
 test "an inspection charges the fee on the accepted goods, as they were found" {
   (answers, finding, cents, fee, as_declared) = each(
     (faulty, found_unwanted, 1800, 200, 3200),
-    (unused, `"item": 0, "reason": "faulty"`, 3200, 0, 1800),
-    (unused, found_missing, 0, 0, 1800),
+    (unwanted, `"item": 0, "reason": "faulty"`, 3200, 0, 1800),
+    (unwanted, found_missing, 0, 0, 1800),
   )
 
   with_server(() => {
@@ -1119,11 +1136,11 @@ test "a restocking percentage is a whole number from 0 to 100, and can't be chan
 test "an order with no percentage is at 0, and gives what it always did" {
   with_server(() => {
     ann = suit_buyer("ann")
-    expect refund_and_fee(send_back(ann, ["trousers"], unused)) == (2000, 0)
+    expect refund_and_fee(send_back(ann, ["trousers"], unwanted)) == (2000, 0)
     expect order_total(ann, "restocking_percent") == 0 and order_total(ann, "fees_cents") == 0
     expect shop().put("/orders/ann", each(suit_sale(), with_percent(suit_sale(), "0"))).status()
       == 200
-    expect refund_and_fee(send_back(ann, ["jacket"], unused)) == (6000, 0)
+    expect refund_and_fee(send_back(ann, ["jacket"], unwanted)) == (6000, 0)
   })
 }
 
@@ -1131,9 +1148,9 @@ test "a fee is rounded once for the order, however the parcels race" {
   with_server(() => {
     shirts = sale_without_offers([("shirt", 1999, 2)])
     (ann, bo) = (fee_payer("ann", shirts, 15), fee_payer("bo", shirts, 15))
-    expect refund_and_fee(send_back(ann, ["shirt", "shirt"], unused)) == (3399, 599)
+    expect refund_and_fee(send_back(ann, ["shirt", "shirt"], unwanted)) == (3399, 599)
 
-    visits = [confirmed(bo, ["shirt"], unused), confirmed(bo, ["shirt"], unused)]
+    visits = [confirmed(bo, ["shirt"], unwanted), confirmed(bo, ["shirt"], unwanted)]
     expect visits.map(visit => refund_and_fee(visit.show())) == [(1700, 299), (1699, 300)]
     amounts = simulate(only: [], () => tasks.map_index(2, i => refund_and_fee(visits[i].receive())))
     expect amounts.sorted() == [(1699, 300), (1700, 299)] and order_total(bo, "fees_cents") == 599
@@ -1144,9 +1161,9 @@ test "a fault that shares an offer with unwanted goods leaves the same fee, whic
   with_server(() => {
     (ann, bo) = (fee_payer("ann", suit_sale()), fee_payer("bo", suit_sale()))
     expect refund_and_fee(send_back(ann, ["jacket"], faulty)) == (4800, 0)
-    expect refund_and_fee(send_back(ann, ["trousers"], unused)) == (2880, 320)
+    expect refund_and_fee(send_back(ann, ["trousers"], unwanted)) == (2880, 320)
 
-    expect refund_and_fee(send_back(bo, ["trousers"], unused)) == (1800, 200)
+    expect refund_and_fee(send_back(bo, ["trousers"], unwanted)) == (1800, 200)
     jacket = send_back(bo, ["jacket"], faulty)
     expect refund_and_fee(jacket) == (5880, 120)
     expect jacket.text_at("amount.explanation.1.text")
@@ -1161,9 +1178,9 @@ test "so a fault can also give part of a fee back" {
     order = sale_of([("coat", 10_000, 1), ("boots", 5000, 1)], ["20-off"], 13_000)
     (ann, bo) = (fee_payer("ann", order), fee_payer("bo", order))
     expect refund_and_fee(send_back(ann, ["coat"], faulty)) == (9000, 0)
-    expect refund_and_fee(send_back(ann, ["boots"], unused)) == (3600, 400)
+    expect refund_and_fee(send_back(ann, ["boots"], unwanted)) == (3600, 400)
 
-    expect refund_and_fee(send_back(bo, ["boots"], unused)) == (4500, 500)
+    expect refund_and_fee(send_back(bo, ["boots"], unwanted)) == (4500, 500)
     coat = send_back(bo, ["coat"], faulty)
     expect refund_and_fee(coat) == (8100, -100) and order_total(bo, "fees_cents") == 400
     expect coat.text_at("amount.explanation.2.text")
@@ -1190,7 +1207,7 @@ test "a shirt that would give 28.00 bears the fee's percentage of that" {
   with_server(() => {
     ann = outfit_buyer(percent)
     expect refund_and_fee(send_back(ann, ["jacket", "trousers"], faulty)) == (4550, 0)
-    expect refund_and_fee(send_back(ann, ["shirt"], unused)) == (cents, fee)
+    expect refund_and_fee(send_back(ann, ["shirt"], unwanted)) == (cents, fee)
   })
 }
 
@@ -1205,7 +1222,7 @@ test "the fee is the same if the shirt and the faulty suit come one at a time, i
   with_server(() => {
     ann = outfit_buyer(10)
     for sku in skus {
-      _ = send_back(ann, [sku], if sku == "shirt" { unused } else { faulty })
+      _ = send_back(ann, [sku], if sku == "shirt" { unwanted } else { faulty })
     }
 
     expect order_total(ann, "refunded_cents") == 7070 and order_total(ann, "fees_cents") == 280
@@ -1216,9 +1233,9 @@ test "a fault's change to the fee on earlier goods has its own entry, beside an 
   with_server(() => {
     goods: List<(Str, Int, Int)> = [("jacket", 6000, 1), ("trousers", 4000, 1), ("hat", 1000, 1)]
     ann = fee_payer("ann", sale_of(goods, ["suit"], 9000))
-    expect refund(send_back(ann, ["trousers"], unused)) == 1800
+    expect refund(send_back(ann, ["trousers"], unwanted)) == 1800
 
-    visit = answered(ann, ["jacket", "hat"], unused)
+    visit = answered(ann, ["jacket", "hat"], unwanted)
     _ = visit.answer(0, faulty)
     _ = visit.post("confirm")
     done = visit.receive()
@@ -1234,9 +1251,9 @@ fn queued(queue: Str) -> Int { agent().get("/returns?queue={queue}").int_at("ret
 test "a return moves through the staff's queues" {
   with_server(() => {
     ann = customer("ann")
-    visit = answered(ann, ["trousers"], worn)
+    visit = answered(ann, ["trousers"], used_poor_fit)
     expect queued("exceptions") == 0
-    _ = visit.plead(0, plea)
+    _ = visit.plead(0, discount_plea)
     expect queued("exceptions") == 1
     _ = visit.decide(agent(), 0, true)
     _ = visit.answer(0, `{"remedy": "refund"}`)
@@ -1270,12 +1287,12 @@ fn set_up_customer(name: Str) -> Customer {
   findings = [found_missing, `"item": 1, "remedy": "exchange", "replacement": "Blue"`]
   _ = inspected.preview(findings)
   _ = inspected.inspect(findings)
-  _ = confirmed(holder, ["socks"], unwanted)
-  _ = answered(holder, ["socks"], unwanted).post("cancel")
-  _ = answered(holder, ["socks"], unwanted)
+  _ = confirmed(holder, ["socks"], unwanted_and_sealed)
+  _ = answered(holder, ["socks"], unwanted_and_sealed).post("cancel")
+  _ = answered(holder, ["socks"], unwanted_and_sealed)
 
-  visit = answered(holder, ["trousers", "jacket", "socks"], worn)
-  _ = visit.plead(0, plea)
+  visit = answered(holder, ["trousers", "jacket", "socks"], used_poor_fit)
+  _ = visit.plead(0, discount_plea)
   _ = visit.plead(1, `{"remedy": "credit", "keeps_discount": false, "note": "A gift"}`)
   _ = visit.decide(agent(), 0, true)
   _ = holder.delete("{visit.path}/items/2")
@@ -1313,14 +1330,14 @@ test "nobody else can tell that she has an order, or what she has said about it"
   two_worlds.run(with_server, worlds => {
     bo = customer("bo")
     hers = worlds.secretly(owner: shop(), outsiders: [bo, anonymous()], () => {
-      answered(customer("ann"), ["jacket"], worn).plead(0, plea)
+      answered(customer("ann"), ["jacket"], used_poor_fit).plead(0, discount_plea)
     })
 
     for client in [bo, anonymous()] {
       for order in ["ann", "bo"] {
         visit = Visit { client, path: "/orders/{order}/returns/{hers.text_at("id")}" }
         _ = visit.answer(0, faulty)
-        _ = visit.plead(0, plea)
+        _ = visit.plead(0, discount_plea)
         _ = visit.decide(client, 0, true)
         _ = client.delete("{visit.path}/items/0")
         for step in ["confirm", "receive/preview", "receive", "cancel"] { _ = visit.post(step) }
@@ -1342,16 +1359,16 @@ test "an order can't have endless returns, nor a return endless exceptions" {
     expect refusal(ann.post("/orders/ann/returns", `{"items": [{"sku": "socks"}]}`))
       == "409 too_many_returns"
 
-    visit = answered(customer("bo"), ["socks"], worn)
+    visit = answered(customer("bo"), ["socks"], used_poor_fit)
     for number in 0..200 {
-      _ = visit.plead(0, plea)
+      _ = visit.plead(0, discount_plea)
       _ = agent().post(
         "{visit.path}/items/0/exceptions/{number}/decision",
         `{"is_approved": false, "note": "No"}`,
       )
     }
 
-    expect refusal(visit.plead(0, plea)) == "409 too_many_exceptions"
+    expect refusal(visit.plead(0, discount_plea)) == "409 too_many_exceptions"
   })
 }
 
@@ -1374,10 +1391,10 @@ fn load_sample(sample: Sample, percent: Int, name: Str = "ann") -> TestClient {
 // Answers for an item in one of four ways, and returns whether it should be priced as faulty.
 fn answer_somehow(edit rng: Rng, visit: Visit, item: Int, remedy: Str) -> Bool {
   way = rng.below(4)
-  answers = if way == 0 { faulty } else if way == 1 { unwanted } else { worn }
+  answers = if way == 0 { faulty } else if way == 1 { unwanted_and_sealed } else { used_poor_fit }
   _ = visit.answer(item, answers)
   if way >= 2 {
-    _ = visit.plead(item, plea.replace("refund", remedy).replace("true", "{way == 2}"))
+    _ = visit.plead(item, discount_plea.replace("refund", remedy).replace("true", "{way == 2}"))
     _ = visit.decide(agent(), item, true)
   }
 
@@ -1619,7 +1636,7 @@ fn take_a_step(edit rng: Rng, visit: Visit) -> Text {
   reply = match shown.text_at("status") {
     "confirmed" => agent().post("{visit.path}/receive", body_of([draw_finding(edit rng, item, 1)]))
     "open" => match rng.below(8) {
-      0 => visit.answer(item, [worn, unwanted, faulty][rng.below(3)])
+      0 => visit.answer(item, [used_poor_fit, unwanted_and_sealed, faulty][rng.below(3)])
       1 => visit.plead(item, late_plea)
       2 => visit.client.delete("{visit.path}/items/{item}")
       3 => visit.decide(agent(), item, rng.below(2) == 0)
@@ -1646,10 +1663,10 @@ test "once she has asked for an exception, her return goes as if no more days pa
     var days = random.new(seed)
     buyers = [customer("ann"), customer("bo")]
     wait(day * [0, 29, 30, 31, 60][days.below(5)])
-    visits = buyers.map(buyer => answered(buyer, ["jacket", "trousers", "socks"], worn))
+    visits = buyers.map(buyer => answered(buyer, ["jacket", "trousers", "socks"], used_poor_fit))
     for visit in visits {
       _ = visit.plead(1, late_plea)
-      _ = visit.answer(0, unwanted)
+      _ = visit.answer(0, unwanted_and_sealed)
     }
 
     var hers = random.new(seed), his = random.new(seed)

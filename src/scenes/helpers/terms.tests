@@ -11,15 +11,15 @@ pub fn with_server(scene: fn()) {
 }
 
 const staff_settings: List<Text> = [
-  "SHOP_TOKENS=till:[REDACTED]till", "AGENT_TOKENS=agent:[REDACTED]agent",
+  "SHOP_TOKENS=till:[REDACTED]till", "AGENT_TOKENS=al:[REDACTED]al",
 ]
 
 fn staff(name: Str) -> TestClient {
-  as_user(name).with_header("authorization", "Bearer [REDACTED]{name}")
+  as_user(name).with_header("authorization", "Bearer [REDACTED]{name}")
 }
 
 pub fn shop() -> TestClient { staff("till") }
-pub fn agent() -> TestClient { staff("agent") }
+pub fn agent() -> TestClient { staff("al") }
 
 pub const standard_policy = """
   \{"rules": [

@@ -3,16 +3,24 @@ import server/scenarios { Reply, TestClient, day, wait }
 import ./orders { clothes_buyer, sale_of }
 import ./terms { agent }
 
+// Her answers for an item. Those that she could confirm choose a refund.
 pub const faulty = `{"reason": "faulty", "remedy": "refund"}`
-pub const unused = `{"reason": "changed_mind", "condition": "unused", "remedy": "refund"}`
+pub const unwanted = `{"reason": "changed_mind", "condition": "unused", "remedy": "refund"}`
 
-pub const unwanted =
+// The standard policy asks about the packaging, and so does a request for an exception.
+pub const unwanted_and_sealed =
   `{"reason": "changed_mind", "condition": "unused", "packaging": "sealed", "remedy": "refund"}`
 
-pub const worn = `{"reason": "poor_fit", "condition": "used", "packaging": "opened"}`
-pub const used_and_opened = `{"reason": "changed_mind", "condition": "used", "packaging": "opened"}`
-pub const plea = `{"remedy": "refund", "keeps_discount": true, "note": "Worn once"}`
+pub const used_poor_fit = `{"reason": "poor_fit", "condition": "used", "packaging": "opened"}`
+
+pub const used_change_of_mind =
+  `{"reason": "changed_mind", "condition": "used", "packaging": "opened"}`
+
+// Requests for an exception.
+pub const discount_plea = `{"remedy": "refund", "keeps_discount": true, "note": "Worn once"}`
 pub const late_plea = `{"remedy": "refund", "note": "I was away"}`
+
+// The fields of a finding.
 pub const found_missing = `"item": 0, "is_missing": true`
 pub const found_unwanted = `"item": 0, "reason": "changed_mind", "condition": "unused"`
 
@@ -73,7 +81,7 @@ pub fn confirmed(client: TestClient, skus: [Str], answers: Str) -> Visit {
 }
 
 // Sends back one of each in a return, which has to be settled as it was quoted.
-pub fn send_back(client: TestClient, skus: [Str], answers: Str = unwanted) -> Reply {
+pub fn send_back(client: TestClient, skus: [Str], answers: Str = unwanted_and_sealed) -> Reply {
   visit = confirmed(client, skus, answers)
   (quoted, settled) = (visit.show(), visit.receive())
   expect settled.json_at("amount") == quoted.json_at("amount")
