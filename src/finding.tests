@@ -41,13 +41,13 @@ test "units are judged on the corrected answers" {
   expect judged(Finding { ..noted, condition: :damaged }, unwanted) == "refused []"
 }
 
-test "a remedy that he names has to be allowed, even if it's hers" {
+test "a remedy that the agent names has to be allowed, even if she chose it too" {
   expect judged(Finding { ..found_used, remedy: :credit }, unwanted) == "accepted"
   expect judged(Finding { ..found_used, remedy: :refund }, unwanted).starts_with("not_offered")
   expect judged(Finding { ..noted, remedy: :credit }, faulty).starts_with("not_offered")
 }
 
-test "an answer is needed only if neither has given it" {
+test "a finding needs an answer only if neither she nor the agent has given it" {
   expect judged(Finding { ..noted, reason: :poor_fit, remedy: :repair }, faulty)
     == "answer_needed: findings[3] needs the condition"
 

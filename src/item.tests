@@ -91,7 +91,7 @@ test "an exception lapses if the answers change for the worse" {
   }
 }
 
-test "it can still be decided if they change for the better" {
+test "an exception can still be decided if the answers change for the better" {
   better =
     answered([used_poor_fit, opened]).pleading(:credit).with_answers(unused_poor_fit, terms, 31)
   expect better.step(terms, 31) == :await_agent

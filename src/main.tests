@@ -269,7 +269,7 @@ test "a cheap item doesn't keep a saving that no basket earns" {
   })
 }
 
-test "nor does a cheap item that's faulty" {
+test "a cheap faulty item doesn't keep a saving that no basket earns" {
   with_server(() => {
     load_offer("20-off", twenty_off)
     ann = customer("ann", sale_of(coat_boots_socks, ["20-off"], 12_400))
@@ -278,7 +278,7 @@ test "nor does a cheap item that's faulty" {
   })
 }
 
-test "nor does a cheap item keep a percentage" {
+test "a cheap item doesn't keep a percentage off that no basket earns" {
   with_server(() => {
     load_offer("fifth", twenty_off.replace(`"cents_off": 2000`, `"percent_off": 20`))
     ann = customer("ann", sale_of(coat_boots_socks, ["fifth"], 11_520))
@@ -429,7 +429,7 @@ test "a discount that she still has isn't called undone" {
   })
 }
 
-test "nor is the discount of a whole set that comes back" {
+test "the discount of a whole set that comes back isn't called undone" {
   with_server(() => {
     ann = customer("ann", sale_of([("socks", 500, 6)], ["socks"], 2000))
     visit = open_return(ann, `[{"sku": "socks", "quantity": 3}]`)
@@ -500,7 +500,7 @@ test "a saving that she keeps in full isn't taken off, and the bundle that she l
   })
 }
 
-test "of a percentage, just the goods' own share is" {
+test "of a percentage that she still earns, just the returned goods' own share is taken off" {
   with_server(() => {
     done = send_back(winter_buyer(`"percent_off": 20`, 11_200), ["socks", "boots"], unwanted)
     expect refund(done) == 3200 and adjustments(done, items: 2) == [(-1400, true), (-800, false)]
@@ -867,7 +867,7 @@ test "an approval covers goods that are found better than she said, and no worse
   })
 }
 
-test "so it stands if she corrects her own answer to a better one" {
+test "an approval stands if she corrects her own answer to a better one" {
   with_server(() => {
     visit = coat_return(days: 40, used_change_of_mind)
     _ = visit.plead(0, late_plea)
@@ -929,7 +929,7 @@ test "her coat stays in time while she waits for an agent to approve her hat" {
   })
 }
 
-test "and if he declines it, even at a later inspection" {
+test "her coat stays in time if an agent declines her hat, even at a later inspection" {
   with_server(() => {
     visit = coat_and_hat_return(days: 28)
     wait(day * 3)
@@ -943,7 +943,7 @@ test "and if he declines it, even at a later inspection" {
   })
 }
 
-test "a request doesn't open a window that had closed, or hold one open for another return" {
+test "asking for an exception opens no window that had closed, and holds none for another return" {
   with_server(() => {
     if each(true, false) {
       visit = coat_and_hat_return(days: 31)
@@ -987,7 +987,7 @@ test "a preview shows what receiving would give, and changes nothing" {
   })
 }
 
-test "a preview shows the remedies that he could offer her for worn goods" {
+test "a preview shows the remedies that the agent could offer her for used goods" {
   with_server(() => {
     visit = confirmed(suit_buyer("ann"), ["trousers"], faulty)
     found_used = found_unwanted.replace("unused", "used")
@@ -1133,7 +1133,7 @@ test "a restocking percentage is a whole number from 0 to 100, and can't be chan
   })
 }
 
-test "an order with no percentage is at 0, and gives what it always did" {
+test "an order with no restocking percentage is at 0, and bears no fee" {
   with_server(() => {
     ann = suit_buyer("ann")
     expect refund_and_fee(send_back(ann, ["trousers"], unwanted)) == (2000, 0)
@@ -1172,7 +1172,7 @@ test "a fault that shares an offer with unwanted goods leaves the same fee, whic
   })
 }
 
-test "so a fault can also give part of a fee back" {
+test "a fault that shares an offer with unwanted goods can give part of their fee back" {
   with_server(() => {
     load_offer("20-off", twenty_off)
     order = sale_of([("coat", 10_000, 1), ("boots", 5000, 1)], ["20-off"], 13_000)
@@ -1211,7 +1211,7 @@ test "a shirt that would give 28.00 bears the fee's percentage of that" {
   })
 }
 
-test "the fee is the same if the shirt and the faulty suit come one at a time, in any order" {
+test "an unwanted shirt and a faulty suit bear the same fee if they come singly, in any order" {
   var skus: List<Str> = if each(true, false) {
     ["jacket", "trousers"]
   } else {

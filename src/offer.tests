@@ -40,7 +40,7 @@ test "after any unwanted units, the rest costs what its cheapest basket would" (
     == sample.cheapest_basket(sample.kept(units))
 }
 
-test "so does the rest of an order that's near its threshold" (seed: Int) {
+test "the rest of an order that's near its threshold costs its cheapest basket" (seed: Int) {
   scale = each(Scale.small, Scale.large)
   var rng = random.new(seed)
   for _ in 0..30 {

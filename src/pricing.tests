@@ -95,12 +95,12 @@ test "a saving that she trades for a set isn't called a faulty item's own share"
     == [(0, 2100, false), (-100, -2100, true)]
 }
 
-test "it is undone if what she keeps is cheaper in its bundle, and saves nothing more" {
+test "an offer on the total is undone if what she keeps is cheaper in its bundle without it" {
   expect bundled_bill([10_000, 500, 4000], 7000, twenty_off).undone_by([unwanted(1), unwanted(2)])
     == ["Set", "20 off"]
 }
 
-test "it isn't undone if what she keeps holds on to its share of the saving" {
+test "an offer on the total isn't undone if what she keeps holds on to its share of the saving" {
   // Either way the coat goes on to save 19.00. Its share was 3.30, or else 19.80.
   expect bill_of([9900, 100, 50_000]).undone_by([unwanted(1), unwanted(2)]).is_empty()
   expect bill_of([9900, 100]).undone_by([unwanted(1)]) == ["20 off"]

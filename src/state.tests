@@ -106,7 +106,7 @@ test "what was sold never changes" {
     .contains("what was sold")
 }
 
-test "nor do the terms that it was sold under" {
+test "the terms that an order was sold under never change" {
   sale = json.decode<Sale>(socks_sale)
   harsher = Order(sale, [], Map.of_pairs([(Text("standard"), Policy { rules: [] })]))
   expect broken("shop:till", ready(), Rows { ..ready(), order: harsher }).contains("nor its terms")
@@ -161,7 +161,7 @@ test "an order has had back the goods of its received returns" {
   expect broken("agent:al", sent, other).contains("the goods of its received returns")
 }
 
-test "even if they were free, so that no money moves" {
+test "an order has had back the goods of its received returns, even if they were free" {
   sent = ready(socks_sale.replace("2000", "0").replace("1000", "0")).confirmed()
   done = sent.received()
   expect broken("agent:al", sent, done) == ""
