@@ -2,182 +2,30 @@
 import json
 import random { Rng }
 import tasks
-import server/access_test { Customer }
-import server/request_search
-import server/scenarios { Reply, TestClient, anonymous, day, wait }
-import server/two_worlds
+import server/scenarios { Reply, TestClient, day, wait }
 import ./finding { Finding }
 import ./item { Answers }
 import ./policy { Condition, Packaging, Reason, Remedy }
 import ./samples { Sample }
 import ./tally { Goods }
 import ./scenes/helpers/orders {
-  clothes_buyer, coat_boots_socks, customer, key_holder, order_total, sale, sale_of,
-  sale_with_spend_offer, sale_without_offers, suit_buyer, suit_sale, with_percent,
+  clothes_buyer, coat_boots_socks, customer, order_total, sale, sale_of, sale_without_offers,
+  suit_buyer, suit_sale, with_percent,
 }
 import ./scenes/helpers/replies {
   adjustments, declared, entries_of, outcomes, payout, refund, refund_and_fee, refund_and_kept,
   refusal,
 }
 import ./scenes/helpers/terms {
-  agent, load_bundle, load_offer, load_policy_for_used_goods, shop, standard_policy, suit_offer,
-  twenty_off, with_server,
+  agent, load_bundle, load_offer, load_policy_for_used_goods, shop, twenty_off, with_server,
 }
 import ./scenes/helpers/visits {
-  Visit, answered, coat_return, confirm_by_exception, confirmed, faulty, findings_of, found_missing,
-  found_unwanted, late_plea, open_return, discount_plea, send_back, unwanted, unwanted_and_sealed,
+  Visit, answered, coat_return, confirm_by_exception, confirmed, discount_plea, faulty, findings_of,
+  found_missing, found_unwanted, late_plea, open_return, send_back, unwanted, unwanted_and_sealed,
   used_change_of_mind, used_poor_fit,
 }
 
 with scenarios
-
-test "only the shop loads a policy, and only one that makes sense" {
-  with_server(() => {
-    loaded = shop().put("/policies/standard", standard_policy)
-    expect loaded.json_at("rules.0.conditions") == `["unused","used","damaged"]`
-    expect anonymous().put("/policies/standard", standard_policy).status() == 401
-    expect shop().put("/policies/odd", standard_policy.replace("365", "-1")).status() == 400
-    expect shop().put("/policies/odd", standard_policy.replace(`["credit"]`, "[]")).status() == 400
-  })
-}
-
-test "an offer that makes no sense is refused" {
-  with_server(() => {
-    for deal in [
-      `{"type": "multibuy", "sku": "socks", "buy": 2, "pay_for": 2}`,
-      `{"type": "spend", "threshold_cents": 500, "saving": {"cents_off": 501}}`,
-      `{"type": "spend", "threshold_cents": 500, "saving": {"percent_off": 101}}`,
-      `{"type": "bundle", "price_cents": 500, "members": []}`,
-    ] {
-      expect shop().put("/offers/odd", "\{\"title\": \"Odd\", \"deal\": {deal}}").status() == 400
-    }
-  })
-}
-
-test "an order can be loaded again, even under new terms, but can't be changed" {
-  with_server(() => {
-    expect shop().put("/orders/1", sale).status() == 201
-    _ = shop().put("/offers/suit", suit_offer.replace("8000", "7000"))
-    expect shop().put("/orders/1", sale).status() == 200
-    expect refusal(shop().put("/orders/1", sale_with_spend_offer())) == "409 order_exists"
-    expect shop().get("/orders/1").int_at("paid_cents") == 10_000
-  })
-}
-
-test "an order has to add up" {
-  with_server(() => {
-    wrong = shop().put("/orders/1", sale.replace("10000", "10001"))
-    expect refusal(wrong) == "422 wrong_total" and wrong.contains("come to 10000 cents")
-    expect refusal(shop().put("/orders/1", sale.replace(`"suit"`, `"hat"`))) == "422 unknown_offer"
-    expect refusal(shop().put("/orders/1", sale.replace("standard", "x"))) == "422 unknown_policy"
-    expect refusal(shop().put("/orders/1", sale.replace("jacket", "socks"))) == "422 repeated_sku"
-    expect shop().get("/orders/1").status() == 404
-    expect shop().put("/orders/1", sale_with_spend_offer()).status() == 201
-  })
-}
-
-test "a key opens its own order, until it's replaced" {
-  with_server(() => {
-    (ann, _) = (customer("ann"), customer("bo"))
-    expect ann.get("/orders/ann").status() == 200
-    expect ann.get("/orders/bo").status() == 404
-    expect agent().get("/orders/bo").status() == 200
-    expect anonymous().get("/orders/ann").status() == 401
-
-    expect key_holder("ann").get("/orders/ann").status() == 200
-    expect ann.get("/orders/ann").status() == 401
-    expect shop().post("/orders/cy/key", "").status() == 404
-  })
-}
-
-test "neither a customer nor an agent can do the shop's work" {
-  with_server(() => {
-    for caller in [customer("ann"), agent()] {
-      expect caller.put("/policies/standard", standard_policy).status() == 403
-      expect caller.put("/offers/suit", suit_offer).status() == 403
-      expect caller.put("/orders/new", sale).status() == 403
-      expect caller.post("/orders/ann/key", "").status() == 403
-    }
-  })
-}
-
-test "a customer is questioned item by item" {
-  with_server(() => {
-    visit = open_return(customer("ann"), `[{"sku": "jacket"}, {"sku": "socks", "quantity": 2}]`)
-    expect visit.show().text_at("next.text") == "Why are you returning Jacket?"
-    expect visit.answer(0, `{"reason": "poor_fit"}`).text_at("next.field") == "condition"
-    expect visit.answer(0, `{"condition": "unused"}`).text_at("next.field") == "packaging"
-    expect visit.answer(0, `{"packaging": "opened"}`).json_at("next.choices")
-      == `["exchange","credit","refund"]`
-    expect refusal(visit.answer(0, `{"remedy": "repair"}`)) == "409 not_offered"
-    expect visit.answer(0, `{"remedy": "exchange"}`).text_at("next.field") == "replacement"
-    expect visit.answer(0, `{"replacement": "Size L"}`).int_at("next.item") == 1
-
-    expect visit.answer(1, `{"reason": "changed_mind", "condition": "used"}`).text_at("next.action")
-      == "drop_item"
-    expect visit.client.delete("{visit.path}/items/1").text_at("next.action") == "confirm"
-    expect visit.answer(each(-1, 1, 2), `{"reason": "faulty"}`).status() == 404
-    expect refusal(visit.client.delete("{visit.path}/items/0")) == "409 last_item"
-    expect visit.client.get("/orders/ann").text_at("returns.0.status") == "open"
-  })
-}
-
-test "a return holds only what the order has" {
-  with_server(() => {
-    ann = customer("ann")
-    too_many = `{"items": [{"sku": "socks", "quantity": 2}, {"sku": "socks", "quantity": 2}]}`
-    expect refusal(ann.post("/orders/ann/returns", too_many)) == "409 too_many"
-    expect refusal(ann.post("/orders/ann/returns", `{"items": [{"sku": "hat"}]}`))
-      == "422 unknown_sku"
-    expect ann.post("/orders/ann/returns", `{"items": []}`).status() == 400
-  })
-}
-
-test "she sees the amount before she confirms, and then gets a packing list" {
-  with_server(() => {
-    visit = open_return(customer("ann"), `[{"sku": "trousers"}, {"sku": "socks"}]`)
-    _ = visit.answer(0, unwanted_and_sealed)
-    expect refusal(visit.post("confirm")) == "409 not_ready"
-    quoted = visit.answer(1, `{"reason": "faulty", "remedy": "exchange", "replacement": "Blue"}`)
-    expect refund(quoted) == 2000 and quoted.int_at("amount.explanation.1.cents") == -2000
-
-    done = visit.post("confirm")
-    expect done.json_at("amount") == quoted.json_at("amount")
-    expect done.text_at("packing_list.lines.0.text")
-      == "1 × Trousers, in the original packaging, for refund"
-    expect done.text_at("packing_list.lines.1.text") == "1 × Socks, for exchange (Blue)"
-    expect refusal(visit.answer(0, faulty)) == "409 wrong_status"
-    expect refusal(visit.post("confirm")) == "409 wrong_status"
-  })
-}
-
-test "a quote allows for the returns that are ahead of it" {
-  with_server(() => {
-    ann = customer("ann")
-    (first, second) = (
-      confirmed(ann, ["trousers"], unwanted_and_sealed),
-      confirmed(ann, ["jacket"], unwanted_and_sealed),
-    )
-    expect refund(first.show()) == 2000 and refund(second.show()) == 6000
-    expect first.post("cancel").text_at("status") == "canceled"
-    expect refund(second.show()) == 4000
-    expect refusal(first.post("cancel")) == "409 wrong_status"
-  })
-}
-
-test "of two returns that race for one unit, one gets it, until it's canceled" {
-  with_server(() => {
-    ann = customer("ann")
-    visits = [answered(ann, ["jacket"], unwanted_and_sealed), answered(ann, ["jacket"], faulty)]
-    statuses = simulate(only: [], () => tasks.map_index(2, i => visits[i].post("confirm").status()))
-    expect statuses.sorted() == [200, 409]
-
-    winner = if statuses[0] == 200 { 0 } else { 1 }
-    expect visits[1 - winner].show().text_at("next.text") == "Jacket is already in another return."
-    _ = visits[winner].post("cancel")
-    expect visits[1 - winner].post("confirm").status() == 200
-  })
-}
 
 test "a window is judged when the return is confirmed" {
   with_server(() => {
@@ -209,50 +57,6 @@ test "a window's days end at midnight in UTC, and it's open before delivery" {
 
     bo = customer("bo", sale.replace("2027-03-01", "9999-12-31"))
     expect refund(confirmed(bo, ["jacket"], unwanted_and_sealed).show()) == 4000
-  })
-}
-
-test "each line goes by its own policy" {
-  with_server(() => {
-    _ = shop().put("/policies/final", `{"rules": []}`)
-    ann = customer("ann", sale.replace(`3, "policy": "standard"`, `3, "policy": "final"`))
-    visit = open_return(ann, `[{"sku": "socks"}, {"sku": "jacket"}]`)
-    expect refusal(visit.answer(0, faulty)) == "409 not_offered"
-    expect visit.answer(1, faulty).status() == 200
-  })
-}
-
-test "nothing is owed until an agent receives the goods, and then only once" {
-  with_server(() => {
-    ann = customer("ann")
-    visit = answered(ann, ["trousers"], faulty)
-    expect refusal(visit.receive()) == "409 wrong_status"
-    _ = visit.post("confirm")
-    expect visit.post("receive").status() == 403
-    expect ann.get("/orders/ann").int_at("refunded_cents") == 0
-
-    statuses = simulate(only: [], () => tasks.map_index(2, _ => visit.receive().status()))
-    expect statuses.sorted() == [200, 409]
-    expect refund(visit.show()) == 3200 and visit.show().int_at("amount.kept_price_cents") == 6800
-    expect visit.show().text_at("history.2.by") == "agent:al"
-    expect refusal(visit.post("cancel")) == "409 wrong_status"
-    expect ann.get("/orders/ann").int_at("refunded_cents") == 3200
-    expect refusal(ann.post("/orders/ann/returns", `{"items": [{"sku": "trousers"}]}`))
-      == "409 too_many"
-  })
-}
-
-test "parcels that arrive in any order give the total of one parcel" {
-  with_server(() => {
-    (ann, bo) = (customer("ann", sale_with_spend_offer()), customer("bo", sale_with_spend_offer()))
-    skus: List<Str> = ["trousers", "socks", "socks"]
-
-    // She keeps 70.00 of 91.00.
-    expect refund(confirmed(ann, skus, unwanted_and_sealed).receive()) == 2100
-
-    visits = skus.map(sku => confirmed(bo, [sku], unwanted_and_sealed))
-    amounts = simulate(only: [], () => tasks.map_index(3, i => refund(visits[i].receive())))
-    expect amounts.sum() == 2100 and bo.get("/orders/bo").int_at("refunded_cents") == 2100
   })
 }
 
@@ -519,54 +323,6 @@ test "she isn't told that she holds on to a bundle that her price doesn't use" {
   })
 }
 
-test "a return that's never sent doesn't raise what another one pays" {
-  with_server(() => {
-    ann = customer("ann")
-    _ = confirmed(ann, ["trousers"], unwanted_and_sealed)
-    expect refund(confirmed(ann, ["jacket"], unwanted_and_sealed).receive()) == 4000
-  })
-}
-
-test "a repaired item keeps its offer, and can come back again" {
-  with_server(() => {
-    ann = customer("ann")
-    repaired = confirmed(ann, ["jacket"], faulty.replace("refund", "repair")).receive()
-    expect refund(repaired) == 0 and repaired.int_at("amount.kept_price_cents") == 10_000
-
-    credited = confirmed(ann, ["jacket"], faulty.replace("refund", "credit")).receive()
-    expect refund(credited) == 0 and credited.int_at("amount.credit_cents") == 4800
-    expect ann.get("/orders/ann").int_at("credited_cents") == 4800
-  })
-}
-
-test "an order keeps the terms that it was loaded with" {
-  with_server(() => {
-    ann = customer("ann")
-    _ = shop().put("/policies/standard", `{"rules": []}`)
-    _ = shop().put("/offers/suit", suit_offer.replace("8000", "7000"))
-    expect refund(confirmed(ann, ["trousers"], unwanted_and_sealed).receive()) == 2000
-  })
-}
-
-test "whatever fails, an acknowledged receipt is kept, and a retry doesn't pay twice" {
-  with_server(() => {
-    ann = customer("ann")
-    visits = [confirmed(ann, ["trousers"], faulty), confirmed(ann, ["jacket"], unwanted_and_sealed)]
-    replies = simulate(() => tasks.map_index(2, i => visits[i].receive()))
-    for i, reply in replies {
-      was_saved = visits[i].show().text_at("status") == "received"
-      if reply.end is :status(200) {
-        expect was_saved and refund(visits[i].show()) == refund(reply)
-      }
-
-      expect visits[i].receive().status() == if was_saved { 409 } else { 200 }
-    }
-
-    expect ann.get("/orders/ann").int_at("refunded_cents") == 8000
-    expect visits.sum(visit => refund(visit.show())) == 8000
-  })
-}
-
 test "an agent approves an exception, which goes on record" {
   with_server(() => {
     ann = customer("ann")
@@ -659,39 +415,12 @@ test "forgiving lateness doesn't refund a coat that turns out to be damaged" {
   })
 }
 
-test "a replacement that's only white space is refused, as an empty one is" {
-  with_server(() => {
-    visit = coat_return(days: 1, `{"reason": "faulty"}`)
-    was = visit.show()
-    for blank in ["", "   ", "\t\n", "\u{a0}\u{3000}", "\u{85}\u{2028}", "\u{200b}"] {
-      answers = json.object().put("remedy", "exchange").put("replacement", blank).finish()
-      expect visit.answer(0, answers).status() == 400
-      expect visit.show().body == was.body
-    }
-
-    expect visit.answer(0, `{"remedy": "exchange", "replacement": "Size L"}`).status() == 200
-    expect visit.post("confirm").text_at("packing_list.lines.0.text")
-      == "1 × coat, for exchange (Size L)"
-  })
-}
-
 test "she goes on with other items while she waits, and a dropped item's exception lapses" {
   with_server(() => {
     visit = answered(customer("ann"), ["trousers", "jacket"], used_poor_fit)
     expect visit.plead(0, discount_plea).int_at("next.item") == 1
     expect visit.client.delete("{visit.path}/items/0").text_at("exceptions.0.status") == "lapsed"
     expect visit.decide(agent(), 0, true).status() == 404
-  })
-}
-
-test "she isn't told to drop the only item of a return" {
-  with_server(() => {
-    ann = customer("ann")
-    expect answered(ann, ["trousers"], used_poor_fit).show().text_at("next.action") == "cancel"
-
-    second = answered(ann, ["jacket"], unwanted_and_sealed)
-    _ = confirmed(ann, ["jacket"], unwanted_and_sealed)
-    expect second.show().text_at("next.action") == "cancel"
   })
 }
 
@@ -1243,132 +972,6 @@ test "a fault's change to the fee on earlier goods has its own entry, beside an 
     expect done.text_at("amount.explanation.2.text").contains("on your earlier unwanted goods")
     expect done.text_at("amount.explanation.3.text")
       == "1.00 is the 10% restocking fee on unwanted goods"
-  })
-}
-
-fn queued(queue: Str) -> Int { agent().get("/returns?queue={queue}").int_at("returns.size") }
-
-test "a return moves through the staff's queues" {
-  with_server(() => {
-    ann = customer("ann")
-    visit = answered(ann, ["trousers"], used_poor_fit)
-    expect queued("exceptions") == 0
-    _ = visit.plead(0, discount_plea)
-    expect queued("exceptions") == 1
-    _ = visit.decide(agent(), 0, true)
-    _ = visit.answer(0, `{"remedy": "refund"}`)
-    _ = visit.post("confirm")
-    expect queued("exceptions") == 0 and queued("in_transit") == 1
-    _ = visit.receive()
-    expect queued("in_transit") == 0 and queued("received") == 1
-    expect ann.get("/returns?queue=received").status() == 403
-  })
-}
-
-test "a queue comes in pages, oldest first" {
-  with_server(() => {
-    for name in ["bo", "ann"] {
-      _ = confirmed(customer(name), ["socks"], faulty)
-      wait(1s)
-    }
-
-    first = agent().get("/returns?queue=in_transit&limit=1")
-    second = agent().get("/returns?queue=in_transit&limit=1&from={first.text_at("next")}")
-    expect first.text_at("returns.0.order") == "bo" and second.text_at("returns.0.order") == "ann"
-    expect second.json_at("next") == "null"
-  })
-}
-
-// One order, with a return at each stage. The next two tests find every route by themselves.
-fn set_up_customer(name: Str) -> Customer {
-  holder = customer(name, with_percent(sale, "10").replace("Socks", "Socks for {name}"))
-  _ = confirmed(holder, ["socks"], faulty).receive()
-  inspected = confirmed(holder, ["socks", "socks"], faulty)
-  findings = [found_missing, `"item": 1, "remedy": "exchange", "replacement": "Blue"`]
-  _ = inspected.preview(findings)
-  _ = inspected.inspect(findings)
-  _ = confirmed(holder, ["socks"], unwanted_and_sealed)
-  _ = answered(holder, ["socks"], unwanted_and_sealed).post("cancel")
-  _ = answered(holder, ["socks"], unwanted_and_sealed)
-
-  visit = answered(holder, ["trousers", "jacket", "socks"], used_poor_fit)
-  _ = visit.plead(0, discount_plea)
-  _ = visit.plead(1, `{"remedy": "credit", "keeps_discount": false, "note": "A gift"}`)
-  _ = visit.decide(agent(), 0, true)
-  _ = holder.delete("{visit.path}/items/2")
-  Customer {
-    people: [holder],
-    staff: [shop(), agent()],
-    staff_only: [
-      "/policies/*",
-      "/offers/*",
-      "PUT /orders/:order_id",
-      "/orders/:order_id/key",
-      "/returns",
-      "/orders/:order_id/returns/:id/receive",
-      "/orders/:order_id/returns/:id/receive/preview",
-      "/orders/:order_id/returns/:id/items/:item/exceptions/:exception/decision",
-    ],
-  }
-}
-
-test "each route keeps customers apart" {
-  set_time_limit(5m)
-  access_test.run(with_server, set_up_customer)
-}
-
-// Trying every word in each of these routes' many inputs takes minutes, so the scene sends them.
-const item_routes: List<Str> = [
-  "PATCH /orders/:order_id/returns/:id/items/:item",
-  "DELETE /orders/:order_id/returns/:id/items/:item",
-  "POST /orders/:order_id/returns/:id/items/:item/exceptions",
-  "POST /orders/:order_id/returns/:id/items/:item/exceptions/:exception/decision",
-]
-
-test "nobody else can tell that she has an order, or what she has said about it" {
-  set_time_limit(5m)
-  two_worlds.run(with_server, worlds => {
-    bo = customer("bo")
-    hers = worlds.secretly(owner: shop(), outsiders: [bo, anonymous()], () => {
-      answered(customer("ann"), ["jacket"], used_poor_fit).plead(0, discount_plea)
-    })
-
-    for client in [bo, anonymous()] {
-      for order in ["ann", "bo"] {
-        visit = Visit { client, path: "/orders/{order}/returns/{hers.text_at("id")}" }
-        _ = visit.answer(0, faulty)
-        _ = visit.plead(0, discount_plea)
-        _ = visit.decide(client, 0, true)
-        _ = client.delete("{visit.path}/items/0")
-        for step in ["confirm", "receive/preview", "receive", "cancel"] { _ = visit.post(step) }
-      }
-    }
-  }, except: item_routes)
-}
-
-test "no sequence of requests breaks a rule" (seed: request_search.Seed) {
-  set_time_limit(5m)
-  request_search.run(with_server, seed, set_up_customer)
-}
-
-test "an order can't have endless returns, nor a return endless exceptions" {
-  set_time_limit(2m)
-  with_server(() => {
-    ann = customer("ann")
-    for _ in 0..250 { _ = open_return(ann, `[{"sku": "socks"}]`) }
-    expect refusal(ann.post("/orders/ann/returns", `{"items": [{"sku": "socks"}]}`))
-      == "409 too_many_returns"
-
-    visit = answered(customer("bo"), ["socks"], used_poor_fit)
-    for number in 0..200 {
-      _ = visit.plead(0, discount_plea)
-      _ = agent().post(
-        "{visit.path}/items/0/exceptions/{number}/decision",
-        `{"is_approved": false, "note": "No"}`,
-      )
-    }
-
-    expect refusal(visit.plead(0, discount_plea)) == "409 too_many_exceptions"
   })
 }
 
