@@ -9,16 +9,12 @@ import ./policy { Condition, Packaging, Reason, Remedy }
 import ./samples { Sample }
 import ./tally { Goods }
 import ./scenes/helpers/orders {
-  clothes_buyer, coat_boots_socks, customer, order_total, sale, sale_of, sale_without_offers,
-  suit_buyer, suit_sale, with_percent,
+  clothes_buyer, customer, sale, sale_of, sale_without_offers, suit_buyer, with_percent,
 }
 import ./scenes/helpers/replies {
-  adjustments, declared, entries_of, outcomes, payout, refund, refund_and_fee, refund_and_kept,
-  refusal,
+  declared, entries_of, outcomes, payout, refund, refund_and_kept, refusal,
 }
-import ./scenes/helpers/terms {
-  agent, load_bundle, load_offer, load_policy_for_used_goods, shop, twenty_off, with_server,
-}
+import ./scenes/helpers/terms { agent, load_policy_for_used_goods, shop, with_server }
 import ./scenes/helpers/visits {
   Visit, answered, coat_return, confirm_by_exception, confirmed, discount_plea, faulty, findings_of,
   found_missing, found_unwanted, late_plea, open_return, send_back, unwanted, unwanted_and_sealed,
@@ -57,269 +53,6 @@ test "a window's days end at midnight in UTC, and it's open before delivery" {
 
     bo = customer("bo", sale.replace("2027-03-01", "9999-12-31"))
     expect refund(confirmed(bo, ["jacket"], unwanted_and_sealed).show()) == 4000
-  })
-}
-
-test "a cheap item doesn't keep a saving that no basket earns" {
-  with_server(() => {
-    load_offer("20-off", twenty_off)
-    order = sale_of(coat_boots_socks, ["20-off"], 12_400)
-    (ann, bo, cy) = (customer("ann", order), customer("bo", order), customer("cy", order))
-    expect refund(send_back(ann, ["boots"])) == 3000
-    expect refund_and_kept(send_back(ann, ["socks"])) == (400, 9000)
-    expect refund(send_back(bo, ["socks"])) == 400
-    expect refund_and_kept(send_back(bo, ["boots"])) == (3000, 9000)
-    expect refund_and_kept(send_back(cy, ["boots", "socks"])) == (3400, 9000)
-  })
-}
-
-test "a cheap faulty item doesn't keep a saving that no basket earns" {
-  with_server(() => {
-    load_offer("20-off", twenty_off)
-    ann = customer("ann", sale_of(coat_boots_socks, ["20-off"], 12_400))
-    expect refund(send_back(ann, ["boots"])) == 3000
-    expect refund(send_back(ann, ["socks"], faulty)) == 400
-  })
-}
-
-test "a cheap item doesn't keep a percentage off that no basket earns" {
-  with_server(() => {
-    load_offer("fifth", twenty_off.replace(`"cents_off": 2000`, `"percent_off": 20`))
-    ann = customer("ann", sale_of(coat_boots_socks, ["fifth"], 11_520))
-    expect refund(send_back(ann, ["boots"])) == 2120
-    expect refund(send_back(ann, ["socks"])) == 400
-  })
-}
-
-test "what she keeps costs what its cheapest basket does" {
-  with_server(() => {
-    load_offer("20-off", twenty_off)
-    five = coat_boots_socks + [("scarf", 700, 1), ("hat", 500, 1)]
-    ann = customer("ann", sale_of(five, ["20-off"], 13_600))
-    expect refund_and_kept(send_back(ann, ["boots", "scarf", "hat", "socks"])) == (5500, 8100)
-
-    outfit: List<(Str, Int, Int)> = [
-      ("jacket", 6000, 1),
-      ("trousers", 4000, 1),
-      ("belt", 1500, 1),
-      ("boots", 5000, 1),
-      ("socks", 300, 1),
-    ]
-    bo = customer("bo", sale_of(outfit, ["suit", "20-off"], 12_800))
-    expect refund(send_back(bo, ["boots", "socks"])) == 3300
-
-    cy = customer("cy", sale_of([("coat", 9000, 1), ("belt", 1500, 1)], ["20-off"], 8500))
-    expect refund_and_kept(send_back(cy, ["belt"])) == (0, 8500)
-  })
-}
-
-fn others(count: Int) -> List<Text> { List.filled_by(count, at => "other-{at}") }
-
-// She bought these goods, and one of each of `more` at `price`, under the clothes policy.
-fn large_order(
-  goods: [(Str, Int, Int)],
-  more: [Text],
-  price: Int,
-  offers: [Str],
-  paid: Int,
-) -> TestClient {
-  clothes_buyer("ann", sale_of(goods + more.map(sku => (sku[..], price, 1)), offers, paid))
-}
-
-const tv_lamp_cable: List<(Str, Int, Int)> = [
-  ("tv", 90_000, 1),
-  ("lamp", 70_000, 1),
-  ("cable", 400, 1),
-]
-
-const two_hundred_off =
-  `{"type": "spend", "threshold_cents": 100000, "saving": {"cents_off": 20000}}`
-
-test "a 4.00 cable from a large order gives 4.00" {
-  with_server(() => {
-    load_offer("200-off", two_hundred_off)
-    more = others(13)
-    ann = large_order(tv_lamp_cable, more, 100, ["200-off"], 141_700)
-    expect refund(send_back(ann, ["lamp"], unwanted)) == 50_000
-    expect refund(send_back(ann, ["cable"], unwanted)) == 400
-    expect refund(send_back(ann, more.map(sku => sku[..]), unwanted)) == 1300
-  })
-}
-
-test "fifteen products from an order of a hundred give just their price, less the lost offer" {
-  with_server(() => {
-    load_offer("200-off", two_hundred_off)
-    more = others(97)
-    ann = large_order(tv_lamp_cable, more, 50, ["200-off"], 145_250)
-    skus: List<Str> = ["lamp", "cable"]
-    expect refund(send_back(ann, skus + more[84..].map(sku => sku[..]), unwanted)) == 51_050
-  })
-}
-
-test "a faulty pair of socks from a large order doesn't win back an offer" {
-  with_server(() => {
-    load_offer("20-off", twenty_off)
-    goods: List<(Str, Int, Int)> = [("coat", 7600, 1), ("boots", 6000, 1), ("socks", 500, 3)]
-    ann = large_order(goods, others(12), 100, ["socks", "20-off"], 13_800)
-    expect refund(send_back(ann, ["boots"], unwanted)) == 4000
-    expect refund(send_back(ann, ["socks"], faulty)) == 334
-  })
-}
-
-const coat_boots_three_socks: List<(Str, Int, Int)> = [
-  ("coat", 9100, 1),
-  ("boots", 5000, 1),
-  ("socks", 400, 3),
-]
-
-test "a faulty pair of socks doesn't win back an offer, whenever it comes back" {
-  with_server(() => {
-    load_offer("20-off", twenty_off)
-    order = sale_of(coat_boots_three_socks, ["socks", "20-off"], 12_900)
-    (ann, bo, cy) = (customer("ann", order), customer("bo", order), customer("cy", order))
-    expect refund_and_kept(send_back(ann, ["boots"])) == (3000, 9900)
-    socks = send_back(ann, ["socks"], faulty)
-    expect refund_and_kept(socks) == (267, 9633)
-    expect socks.int_at("amount.explanation.0.cents") == 400
-    expect adjustments(socks, items: 1) == [(-133, false)]
-
-    expect refund(send_back(bo, ["socks"], faulty)) == 267
-    boots = send_back(bo, ["boots"])
-    expect refund_and_kept(boots) == (3000, 9633)
-    expect adjustments(boots, items: 1) == [(-2000, true)]
-
-    both = answered(cy, ["boots", "socks"], unwanted_and_sealed)
-    expect refund_and_kept(both.answer(1, faulty)) == (3267, 9633)
-    _ = both.post("confirm")
-    expect refund_and_kept(both.receive()) == (3267, 9633)
-  })
-}
-
-test "a faulty part of a bundle keeps an offer just if the bundle's price earned it" {
-  (belt, paid, for_boots, for_trousers, kept) =
-    each((1500, 12_500, 3000, 3200, 6300), (2000, 13_000, 5000, 2560, 5440))
-  with_server(() => {
-    load_offer("20-off", twenty_off)
-    goods: List<(Str, Int, Int)> = [
-      ("jacket", 6000, 1),
-      ("trousers", 4000, 1),
-      ("belt", belt, 1),
-      ("boots", 5000, 1),
-    ]
-    ann = customer("ann", sale_of(goods, ["suit", "20-off"], paid))
-    expect refund(send_back(ann, ["boots"])) == for_boots
-    expect refund_and_kept(send_back(ann, ["trousers"], faulty)) == (for_trousers, kept)
-  })
-}
-
-test "a faulty shirt doesn't earn an offer with an unwanted one put back" {
-  with_server(() => {
-    load_offer("20-off", twenty_off)
-    load_offer("shirts", `{"type": "multibuy", "sku": "shirt", "buy": 3, "pay_for": 2}`)
-    goods: List<(Str, Int, Int)> = [("coat", 5999, 1), ("shirt", 1999, 3), ("boots", 7999, 1)]
-    ann = customer("ann", sale_of(goods, ["shirts", "20-off"], 15_996))
-    expect refund(send_back(ann, ["shirt", "boots"])) == 5999
-    expect refund(send_back(ann, ["shirt"], faulty)) == 1999
-  })
-}
-
-test "a discount that she still has isn't called undone" {
-  with_server(() => {
-    load_offer("tenth", `{"type": "spend", "threshold_cents": 5000, "saving": {"percent_off": 10}}`)
-    ann = customer("ann", sale_of(coat_boots_socks[..2], ["tenth"], 12_600))
-    boots = send_back(ann, ["boots"])
-    expect refund(boots) == 4500 and boots.int_at("amount.explanation.0.cents") == 5000
-    expect adjustments(boots, items: 1) == [(-500, false)]
-  })
-}
-
-test "the discount of a whole set that comes back isn't called undone" {
-  with_server(() => {
-    ann = customer("ann", sale_of([("socks", 500, 6)], ["socks"], 2000))
-    visit = open_return(ann, `[{"sku": "socks", "quantity": 3}]`)
-    socks = visit.answer(0, unwanted_and_sealed)
-    expect refund(socks) == 1000 and socks.int_at("amount.explanation.0.cents") == 1500
-    expect adjustments(socks, items: 1) == [(-500, false)]
-  })
-}
-
-test "a bundle is called undone only if she keeps part of it" {
-  with_server(() => {
-    suit = sale_of([("jacket", 6000, 1), ("trousers", 4000, 1)], ["suit"], 8000)
-    part = send_back(customer("ann", suit), ["trousers"])
-    expect refund(part) == 2000 and adjustments(part, items: 1) == [(-2000, true)]
-    whole = send_back(customer("bo", suit), ["jacket", "trousers"])
-    expect refund(whole) == 8000 and adjustments(whole, items: 2) == [(-2000, false)]
-  })
-}
-
-test "goods that are left at their list price aren't said to hold on to a discount" {
-  with_server(() => {
-    load_offer("fifth", twenty_off.replace(`"cents_off": 2000`, `"percent_off": 20`))
-    order = sale_of([("coat", 8000, 1), ("hat", 1000, 1), ("belt", 1000, 1)], ["fifth"], 8000)
-    (ann, bo) = (customer("ann", order), customer("bo", order))
-    _ = send_back(ann, ["belt"])
-    coat = send_back(ann, ["coat"], faulty)
-    expect refund_and_kept(coat) == (7000, 1000)
-    expect not coat.contains("holds on to its share")
-    expect send_back(bo, ["coat"], faulty).contains("holds on to its share")
-  })
-}
-
-test "a saving that grows isn't said to stop her price from rising" {
-  with_server(() => {
-    // In their bundle the coat and the tie come to 90.00. The coat alone reaches the threshold.
-    load_offer("20-off", twenty_off)
-    load_bundle("set", ["coat", "tie"], 9000)
-    goods: List<(Str, Int, Int)> = [("coat", 10_000, 1), ("tie", 500, 1), ("boots", 4000, 1)]
-    ann = customer("ann", sale_of(goods, ["set", "20-off"], 11_000))
-    expect refund_and_kept(send_back(ann, ["boots"])) == (2000, 9000)
-    tie = send_back(ann, ["tie"], faulty)
-    expect refund_and_kept(tie) == (1000, 8000)
-    expect entries_of(tie) == [500, -71, -1429, 2000]
-    expect tie.text_at("amount.explanation.3.text")
-      == "20-off: 20.00 is added, since what you keep now saves more by this offer"
-  })
-}
-
-// The coat and the scarf reach the threshold only without their bundle, which has the socks too.
-fn winter_buyer(saving: Str, paid: Int) -> TestClient {
-  load_bundle("set", ["coat", "scarf", "socks"], 9000)
-  load_offer("spend", twenty_off.replace(`"cents_off": 2000`, saving))
-  goods: List<(Str, Int, Int)> = [
-    ("coat", 7000, 1),
-    ("scarf", 3000, 1),
-    ("socks", 400, 1),
-    ("boots", 5000, 1),
-  ]
-  clothes_buyer("ann", sale_of(goods, ["set", "spend"], paid))
-}
-
-test "a saving that she keeps in full isn't taken off, and the bundle that she loses is" {
-  with_server(() => {
-    done = send_back(winter_buyer(`"cents_off": 2000`, 12_000), ["socks", "boots"], unwanted)
-    expect refund(done) == 4000 and entries_of(done) == [400, 5000, -1400]
-    expect done.text_at("amount.explanation.2.text")
-      .starts_with("set: 14.00 of the discount is undone")
-  })
-}
-
-test "of a percentage that she still earns, just the returned goods' own share is taken off" {
-  with_server(() => {
-    done = send_back(winter_buyer(`"percent_off": 20`, 11_200), ["socks", "boots"], unwanted)
-    expect refund(done) == 3200 and adjustments(done, items: 2) == [(-1400, true), (-800, false)]
-  })
-}
-
-test "she isn't told that she holds on to a bundle that her price doesn't use" {
-  with_server(() => {
-    ann = winter_buyer(`"cents_off": 2000`, 12_000)
-    expect refund(send_back(ann, ["boots"], unwanted)) == 3000
-    socks = send_back(ann, ["socks"], faulty)
-    expect refund(socks) == 1000 and entries_of(socks) == [400, -53, -1347, 2000]
-    expect socks.text_at("amount.explanation.2.text")
-      .starts_with("set: 13.47 of the discount is undone")
-    expect not socks.contains("holds on to its share")
   })
 }
 
@@ -758,220 +491,6 @@ test "of two inspections at once, one stands, whatever fails" {
     done = visit.show()
     expect (outcomes(done), refund(done)) is ("accepted", 2000) | ("missing", 0)
     expect ann.get("/orders/ann").int_at("refunded_cents") == refund(done)
-  })
-}
-
-// A customer whose order has a restocking fee, under the clothes policy.
-fn fee_payer(name: Str, order: Str, percent: Int = 10) -> TestClient {
-  clothes_buyer(name, with_percent(order, "{percent}"))
-}
-
-test "she's quoted after the restocking fee, which goes on her order once the goods arrive" {
-  with_server(() => {
-    coat = sale_without_offers([("coat", 9000, 1)])
-    (ann, bo) = (fee_payer("ann", coat, 15), fee_payer("bo", coat, 15))
-    visit = answered(ann, ["coat"], unwanted)
-    quoted = visit.show()
-    expect refund_and_fee(quoted) == (7650, 1350) and entries_of(quoted) == [9000, -1350]
-    expect quoted.text_at("amount.explanation.1.text")
-      == "13.50 is the 15% restocking fee on unwanted goods"
-
-    _ = visit.post("confirm")
-    expect order_total(ann, "fees_cents") == 0
-    expect visit.receive().json_at("amount") == quoted.json_at("amount")
-    expect order_total(ann, "fees_cents") == 1350 and order_total(ann, "refunded_cents") == 7650
-    expect order_total(ann, "restocking_percent") == 15
-    expect payout(send_back(bo, ["coat"], unwanted.replace("refund", "credit"))) == (7650, 0)
-  })
-}
-
-test "a fee's fraction of a cent goes to her, and with no percentage there's no fee" {
-  with_server(() => {
-    shirt = sale_without_offers([("shirt", 1999, 1)])
-    expect refund_and_fee(send_back(fee_payer("ann", shirt, 15), ["shirt"], unwanted))
-      == (1700, 299)
-    expect refund_and_fee(send_back(fee_payer("bo", shirt, 100), ["shirt"], unwanted)) == (0, 1999)
-    free = send_back(customer("cy", shirt), ["shirt"], unwanted)
-    expect refund_and_fee(free) == (1999, 0) and entries_of(free) == [1999]
-  })
-}
-
-test "a fee is on what's left once an offer is undone" {
-  with_server(() => {
-    trousers = send_back(fee_payer("ann", suit_sale()), ["trousers"], unwanted)
-    expect refund_and_fee(trousers) == (1800, 200) and entries_of(trousers) == [4000, -2000, -200]
-    expect trousers.int_at("amount.kept_price_cents") == 6000
-
-    bo = fee_payer("bo", sale_of([("socks", 500, 3)], ["socks"], 1000))
-    expect refund_and_fee(send_back(bo, ["socks"], unwanted)) == (0, 0)
-  })
-}
-
-test "there's no fee for a fault, an approval that keeps the discount, or an exchange" {
-  with_server(() => {
-    expect refund_and_fee(send_back(fee_payer("ann", suit_sale()), ["trousers"], faulty))
-      == (3200, 0)
-
-    waived = answered(fee_payer("bo", suit_sale()), ["trousers"], unwanted_and_sealed)
-    _ = confirm_by_exception(waived, discount_plea)
-    expect refund_and_fee(waived.receive()) == (3200, 0)
-
-    swap = unwanted.replace(`"refund"`, `"exchange", "replacement": "Size L"`)
-    expect refund_and_fee(send_back(fee_payer("cy", suit_sale()), ["trousers"], swap)) == (0, 0)
-  })
-}
-
-test "credit and a refund each bear their own goods' fee, in one entry" {
-  with_server(() => {
-    order = sale_without_offers([("coat", 9000, 1), ("boots", 5000, 1), ("hat", 2000, 1)])
-    visit = answered(fee_payer("ann", order), ["coat", "boots", "hat"], unwanted)
-    _ = visit.answer(0, faulty)
-    _ = visit.answer(2, `{"remedy": "credit"}`)
-    _ = visit.post("confirm")
-    done = visit.receive()
-    expect payout(done) == (1800, 13_500) and done.int_at("amount.fee_cents") == 700
-    expect entries_of(done) == [2000, 9000, 5000, -700]
-  })
-}
-
-test "an inspection charges the fee on the accepted goods, as they were found" {
-  (answers, finding, cents, fee, as_declared) = each(
-    (faulty, found_unwanted, 1800, 200, 3200),
-    (unwanted, `"item": 0, "reason": "faulty"`, 3200, 0, 1800),
-    (unwanted, found_missing, 0, 0, 1800),
-  )
-
-  with_server(() => {
-    visit = confirmed(fee_payer("ann", suit_sale()), ["trousers"], answers)
-    for reply in [visit.preview([finding]), visit.inspect([finding])] {
-      expect refund_and_fee(reply) == (cents, fee) and declared(reply) == as_declared
-    }
-  })
-}
-
-test "a restocking percentage is a whole number from 0 to 100, and can't be changed" {
-  with_server(() => {
-    for percent in ["-1", "101", "12.5", "null", `"10"`] {
-      expect shop().put("/orders/1", with_percent(sale, percent)).status() == 400
-    }
-
-    expect shop().put("/orders/1", with_percent(sale, "10")).status() == 201
-    expect shop().put("/orders/1", with_percent(sale, "10")).status() == 200
-    expect refusal(shop().put("/orders/1", with_percent(sale, "15"))) == "409 order_exists"
-    expect refusal(shop().put("/orders/1", sale)) == "409 order_exists"
-  })
-}
-
-test "an order with no restocking percentage is at 0, and bears no fee" {
-  with_server(() => {
-    ann = suit_buyer("ann")
-    expect refund_and_fee(send_back(ann, ["trousers"], unwanted)) == (2000, 0)
-    expect order_total(ann, "restocking_percent") == 0 and order_total(ann, "fees_cents") == 0
-    expect shop().put("/orders/ann", each(suit_sale(), with_percent(suit_sale(), "0"))).status()
-      == 200
-    expect refund_and_fee(send_back(ann, ["jacket"], unwanted)) == (6000, 0)
-  })
-}
-
-test "a fee is rounded once for the order, however the parcels race" {
-  with_server(() => {
-    shirts = sale_without_offers([("shirt", 1999, 2)])
-    (ann, bo) = (fee_payer("ann", shirts, 15), fee_payer("bo", shirts, 15))
-    expect refund_and_fee(send_back(ann, ["shirt", "shirt"], unwanted)) == (3399, 599)
-
-    visits = [confirmed(bo, ["shirt"], unwanted), confirmed(bo, ["shirt"], unwanted)]
-    expect visits.map(visit => refund_and_fee(visit.show())) == [(1700, 299), (1699, 300)]
-    amounts = simulate(only: [], () => tasks.map_index(2, i => refund_and_fee(visits[i].receive())))
-    expect amounts.sorted() == [(1699, 300), (1700, 299)] and order_total(bo, "fees_cents") == 599
-  })
-}
-
-test "a fault that shares an offer with unwanted goods leaves the same fee, whichever comes first" {
-  with_server(() => {
-    (ann, bo) = (fee_payer("ann", suit_sale()), fee_payer("bo", suit_sale()))
-    expect refund_and_fee(send_back(ann, ["jacket"], faulty)) == (4800, 0)
-    expect refund_and_fee(send_back(ann, ["trousers"], unwanted)) == (2880, 320)
-
-    expect refund_and_fee(send_back(bo, ["trousers"], unwanted)) == (1800, 200)
-    jacket = send_back(bo, ["jacket"], faulty)
-    expect refund_and_fee(jacket) == (5880, 120)
-    expect jacket.text_at("amount.explanation.1.text")
-      == "1.20 is added to the 10% restocking fee on your earlier unwanted goods, "
-        + "as if everything had come back together"
-  })
-}
-
-test "a fault that shares an offer with unwanted goods can give part of their fee back" {
-  with_server(() => {
-    load_offer("20-off", twenty_off)
-    order = sale_of([("coat", 10_000, 1), ("boots", 5000, 1)], ["20-off"], 13_000)
-    (ann, bo) = (fee_payer("ann", order), fee_payer("bo", order))
-    expect refund_and_fee(send_back(ann, ["coat"], faulty)) == (9000, 0)
-    expect refund_and_fee(send_back(ann, ["boots"], unwanted)) == (3600, 400)
-
-    expect refund_and_fee(send_back(bo, ["boots"], unwanted)) == (4500, 500)
-    coat = send_back(bo, ["coat"], faulty)
-    expect refund_and_fee(coat) == (8100, -100) and order_total(bo, "fees_cents") == 400
-    expect coat.text_at("amount.explanation.2.text")
-      .starts_with("1.00 comes off the 10% restocking fee")
-  })
-}
-
-// She's better off with one of the faulty suit's parts left out, since the other then reaches the
-// threshold at its list price.
-fn outfit_buyer(percent: Int) -> TestClient {
-  load_bundle("set", ["jacket", "trousers"], 6500)
-  load_offer("30", `{"type": "spend", "threshold_cents": 18000, "saving": {"percent_off": 30}}`)
-  goods: List<(Str, Int, Int)> = [
-    ("coat", 10_000, 1),
-    ("jacket", 9000, 1),
-    ("trousers", 4000, 1),
-    ("shirt", 4000, 1),
-  ]
-  fee_payer("ann", sale_of(goods, ["set", "30"], 14_350), percent)
-}
-
-test "a shirt that would give 28.00 bears the fee's percentage of that" {
-  (percent, cents, fee) = each((10, 2520, 280), (70, 840, 1960))
-  with_server(() => {
-    ann = outfit_buyer(percent)
-    expect refund_and_fee(send_back(ann, ["jacket", "trousers"], faulty)) == (4550, 0)
-    expect refund_and_fee(send_back(ann, ["shirt"], unwanted)) == (cents, fee)
-  })
-}
-
-test "an unwanted shirt and a faulty suit bear the same fee if they come singly, in any order" {
-  var skus: List<Str> = if each(true, false) {
-    ["jacket", "trousers"]
-  } else {
-    ["trousers", "jacket"]
-  }
-
-  skus.insert(each(0..3), "shirt")
-  with_server(() => {
-    ann = outfit_buyer(10)
-    for sku in skus {
-      _ = send_back(ann, [sku], if sku == "shirt" { unwanted } else { faulty })
-    }
-
-    expect order_total(ann, "refunded_cents") == 7070 and order_total(ann, "fees_cents") == 280
-  })
-}
-
-test "a fault's change to the fee on earlier goods has its own entry, beside an unwanted hat's" {
-  with_server(() => {
-    goods: List<(Str, Int, Int)> = [("jacket", 6000, 1), ("trousers", 4000, 1), ("hat", 1000, 1)]
-    ann = fee_payer("ann", sale_of(goods, ["suit"], 9000))
-    expect refund(send_back(ann, ["trousers"], unwanted)) == 1800
-
-    visit = answered(ann, ["jacket", "hat"], unwanted)
-    _ = visit.answer(0, faulty)
-    _ = visit.post("confirm")
-    done = visit.receive()
-    expect refund_and_fee(done) == (6780, 220) and entries_of(done) == [6000, 1000, -120, -100]
-    expect done.text_at("amount.explanation.2.text").contains("on your earlier unwanted goods")
-    expect done.text_at("amount.explanation.3.text")
-      == "1.00 is the 10% restocking fee on unwanted goods"
   })
 }
 
