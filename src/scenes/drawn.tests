@@ -1,16 +1,16 @@
-// These tests run the real server on a simulated network, disk and clock.
+// Drawn orders and returns, which are compared with a model or with a second customer.
 import json
 import random { Rng }
 import server/scenarios { Reply, TestClient, day, wait }
-import ./finding { Finding }
-import ./item { Answers }
-import ./policy { Condition, Packaging, Reason, Remedy }
-import ./samples { Sample }
-import ./tally { Goods }
-import ./scenes/helpers/orders { customer, sale_of, with_percent }
-import ./scenes/helpers/replies { declared, entries_of, outcomes, payout, refund_and_kept, refusal }
-import ./scenes/helpers/terms { agent, shop, with_server }
-import ./scenes/helpers/visits {
+import ../finding { Finding }
+import ../item { Answers }
+import ../policy { Condition, Packaging, Reason, Remedy }
+import ../samples { Sample }
+import ../tally { Goods }
+import ./helpers/orders { customer, sale_of, with_percent }
+import ./helpers/replies { declared, entries_of, outcomes, payout, refund_and_kept, refusal }
+import ./helpers/terms { agent, shop, with_server }
+import ./helpers/visits {
   Visit, answered, discount_plea, faulty, late_plea, open_return, unwanted_and_sealed,
   used_poor_fit,
 }
