@@ -1,8 +1,8 @@
 // What a return gives, once the goods that she keeps are priced again.
 import server/scenarios { TestClient }
 import ./helpers/orders { clothes_buyer, coat_boots_socks, customer, sale_of }
-import ./helpers/replies { adjustments, refund, refund_and_kept }
-import ./helpers/terms { load_offer, twenty_off, with_server }
+import ./helpers/replies { adjustments, entries_of, refund, refund_and_kept }
+import ./helpers/terms { load_bundle, load_offer, twenty_off, with_server }
 import ./helpers/visits { answered, faulty, send_back, unwanted, unwanted_and_sealed }
 
 with scenarios
@@ -167,5 +167,30 @@ test "a faulty shirt doesn't earn an offer with an unwanted one put back" {
     ann = customer("ann", sale_of(goods, ["shirts", "20-off"], 15_996))
     expect refund(send_back(ann, ["shirt", "boots"])) == 5999
     expect refund(send_back(ann, ["shirt"], faulty)) == 1999
+  })
+}
+
+test "1.00 socks give 19.00 if losing their bundle wins back an offer, even within the limit" {
+  with_server(() => {
+    load_bundle("set", ["coat", "scarf", "socks"], 9900)
+    load_offer("20-off", twenty_off)
+    goods: List<(Str, Int, Int)> = [
+      ("coat", 9600, 1),
+      ("scarf", 400, 1),
+      ("socks", 100, 1),
+      ("boots", 5000, 1),
+    ]
+    ann = clothes_buyer("ann", sale_of(goods, ["set", "20-off"], 12_900))
+    expect refund(send_back(ann, ["boots"], unwanted)) == 3000
+    socks = send_back(ann, ["socks"], unwanted)
+    expect refund_and_kept(socks) == (1900, 8000) and entries_of(socks) == [100, -200, 2000]
+  })
+}
+
+test "she pays a share for the free case of a faulty phone" {
+  with_server(() => {
+    load_bundle("gift", ["phone", "case"], 50_000)
+    ann = clothes_buyer("ann", sale_of([("phone", 50_000, 1), ("case", 2000, 1)], ["gift"], 50_000))
+    expect refund_and_kept(send_back(ann, ["phone"], faulty)) == (48_077, 1923)
   })
 }

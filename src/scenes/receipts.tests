@@ -1,10 +1,12 @@
 // Quoting a return's amount, and settling it when the parcel arrives.
 import tasks
 import server/scenarios
-import ./helpers/orders { customer, sale_with_spend_offer }
+import ./helpers/orders {
+  clothes_buyer, customer, order_total, sale_with_spend_offer, sale_without_offers,
+}
 import ./helpers/replies { refund, refusal }
-import ./helpers/terms { with_server }
-import ./helpers/visits { answered, confirmed, faulty, unwanted_and_sealed }
+import ./helpers/terms { agent, with_server }
+import ./helpers/visits { Visit, answered, confirmed, faulty, unwanted, unwanted_and_sealed }
 
 with scenarios
 
@@ -92,5 +94,25 @@ test "whatever fails, an acknowledged receipt is kept, and a retry doesn't pay t
 
     expect ann.get("/orders/ann").int_at("refunded_cents") == 8000
     expect visits.sum(visit => refund(visit.show())) == 8000
+  })
+}
+
+test "a return that's opened or received again under one idempotency key gets the first reply" {
+  with_server(() => {
+    ann = clothes_buyer("ann", sale_without_offers([("coat", 9000, 1)]))
+    retrying = ann.with_header("idempotency-key", "opening")
+    opened =
+      List.filled_by(2, _ => retrying.post("/orders/ann/returns", `{"items": [{"sku": "coat"}]}`))
+    expect opened.all(reply => reply.status() == 201 and reply.body == opened[0].body)
+    expect order_total(ann, "returns.size") == 1
+
+    visit = Visit { client: ann, path: "/orders/ann/returns/{opened[0].text_at("id")}" }
+    _ = visit.answer(0, unwanted)
+    _ = visit.post("confirm")
+    his = Visit { ..visit, client: agent().with_header("idempotency-key", "receiving") }
+    received = [his.post("receive"), his.post("receive")]
+    expect received.all(reply => reply.status() == 200 and reply.body == received[0].body)
+    expect order_total(ann, "refunded_cents") == 9000
+    expect refusal(visit.receive()) == "409 wrong_status"
   })
 }

@@ -114,10 +114,7 @@ test "an order can't have endless returns, nor a return endless exceptions" {
     visit = answered(customer("bo"), ["socks"], used_poor_fit)
     for number in 0..200 {
       _ = visit.plead(0, discount_plea)
-      _ = agent().post(
-        "{visit.path}/items/0/exceptions/{number}/decision",
-        `{"is_approved": false, "note": "No"}`,
-      )
+      _ = visit.decide(agent(), 0, false, exception: number)
     }
 
     expect refusal(visit.plead(0, discount_plea)) == "409 too_many_exceptions"

@@ -1,10 +1,10 @@
 // The day that a return's windows are judged on.
 import server/scenarios { day, wait }
 import ./helpers/orders { clothes_buyer, customer, sale, sale_without_offers, suit_buyer }
-import ./helpers/replies { outcomes, refund, refusal }
+import ./helpers/replies { declared, outcomes, refund, refusal }
 import ./helpers/terms { agent, with_server }
 import ./helpers/visits {
-  Visit, answered, confirmed, faulty, found_unwanted, late_plea, open_return, unwanted,
+  Visit, answered, coat_return, confirmed, faulty, found_unwanted, late_plea, open_return, unwanted,
   unwanted_and_sealed, used_change_of_mind,
 }
 
@@ -104,5 +104,43 @@ test "asking for an exception opens no window that had closed, and holds none fo
       wait(day * 3)
       expect refusal(other.post("confirm")) == "409 not_ready"
     }
+  })
+}
+
+test "a parcel may arrive on day 400, but a hat that's missing from it is then out of time" {
+  with_server(() => {
+    ann = clothes_buyer("ann", sale_without_offers([("coat", 9000, 1), ("hat", 2000, 1)]))
+    visit = confirmed(ann, ["coat", "hat"], unwanted)
+    wait(day * 400)
+    done = visit.inspect([`"item": 1, "is_missing": true`])
+    expect (refund(done), declared(done)) == (9000, 11_000)
+
+    hat = answered(ann, ["hat"], `{"reason": "changed_mind", "condition": "unused"}`)
+    expect hat.show().text_at("next.action") == "cancel"
+    expect refusal(hat.answer(0, `{"remedy": "refund"}`)) == "409 not_offered"
+  })
+}
+
+test "a needless request for an exception holds a window open, though nobody decides it" {
+  with_server(() => {
+    visit = coat_return(days: 1, unwanted_and_sealed.replace("sealed", "opened"))
+    expect visit.plead(0, late_plea).status() == 200
+    wait(day * 99)
+    _ = visit.answer(0, `{"remedy": "refund"}`)
+    expect visit.post("confirm").text_at("exceptions.0.status") == "lapsed"
+    expect refund(visit.receive()) == 9000
+  })
+}
+
+test "a return's day is that of its first request for an exception, and not of a later one" {
+  with_server(() => {
+    visit = coat_and_hat_return(days: 30)
+    wait(day * 5)
+    _ = visit.decide(agent(), 1, false)
+    expect visit.plead(1, late_plea).status() == 200
+    wait(day * 5)
+    _ = visit.client.delete("{visit.path}/items/1")
+    expect visit.post("confirm").status() == 200
+    expect refund(visit.receive()) == 9000
   })
 }

@@ -45,9 +45,15 @@ pub fn Visit.plead(self, item: Int, asked: Str) -> Reply {
   @client.post("{@path}/items/{item}/exceptions", asked)
 }
 
-pub fn Visit.decide(self, by: TestClient, item: Int, is_approved: Bool) -> Reply {
+pub fn Visit.decide(
+  self,
+  by: TestClient,
+  item: Int,
+  is_approved: Bool,
+  exception: Int = 0,
+) -> Reply {
   decision = "\{\"is_approved\": {is_approved}, \"note\": \"Seen for {@client.name}\"}"
-  by.post("{@path}/items/{item}/exceptions/0/decision", decision)
+  by.post("{@path}/items/{item}/exceptions/{exception}/decision", decision)
 }
 
 pub fn Visit.receive(self) -> Reply { agent().post("{@path}/receive", "") }
