@@ -1,12 +1,9 @@
+import ./builders { faulty, unwanted }
+
 const jacket = 0
 const trousers = 1
 const pair = 0
 
-fn unwanted(line: Size, quantity: Quantity = 1) -> Goods {
-  Goods { line, quantity, is_faulty: false }
-}
-
-fn faulty(line: Size, quantity: Quantity = 1) -> Goods { Goods { line, quantity, is_faulty: true } }
 fn Bundle.cost_after(self, parcel: [Goods]) -> Int { @cost(Tally {}.plus(parcel)) }
 
 // A 60.00 jacket and 40.00 trousers.

@@ -1,13 +1,13 @@
 import random
-import ./offer { BundleDeal, Line, Member, Multibuy, Offer, SpendDeal, make_bill }
+import ./builders { faulty, ledger_for, line_of, outfit, overcharged_outfit, unwanted }
+import ./offer { Multibuy, Offer, SpendDeal, make_bill }
 import ./samples { Pick, Sample }
 import ./spend { Percent }
 import ./statement { settle_and_explain }
 
-fn ledger_for(sample: Sample, percent: FeePercent = 0) -> Ledger {
-  bill = make_bill(sample.order_lines(), sample.offers())
-  Ledger.open(bill, sample.till(sample.bought()), percent)
-    else panic("the till and the bill disagree")
+// The ledger as an earlier pricing rule left it. Only this module can set a ledger's totals.
+pub fn ledger_as_saved(opened: Ledger, returned: [Goods], refunded: Cents, fees: Cents) -> Ledger {
+  Ledger { ..opened, returned: Tally {}.plus(returned), refunded, fees }
 }
 
 test "a ledger opens only for the amount that its bill comes to" (sample: Sample) {
@@ -128,20 +128,14 @@ test "an overpayment stands, and counts toward later returns without billing her
 }
 
 test "socks that once won back an offer count toward her later returns" {
-  lines: List<Line> = [
-    Line { sku: "coat", name: "Coat", price_cents: 9100, quantity: 1, policy: "standard" },
-    Line { sku: "boots", name: "Boots", price_cents: 5000, quantity: 1, policy: "standard" },
-    Line { sku: "socks", name: "Socks", price_cents: 400, quantity: 3, policy: "standard" },
-  ]
-
+  lines = [line_of("coat", 9100), line_of("boots", 5000), line_of("socks", 400, 3)]
   twenty_off = SpendDeal { threshold_cents: 10_000, saving: :cents_off(2000) }
   offers: List<Offer> = [
     Offer { title: "3 for 2", deal: :multibuy(Multibuy { sku: "socks", buy: 3, pay_for: 2 }) },
     Offer { title: "20 off", deal: :spend(twenty_off) },
   ]
 
-  boots = Goods { line: 1, quantity: 1, is_faulty: false }
-  faulty_pair = Goods { line: 2, quantity: 1, is_faulty: true }
+  (boots, faulty_pair) = (unwanted(1), faulty(2))
   var ledger = Ledger {
     bill: make_bill(lines, offers),
     paid: 12_900,
@@ -149,13 +143,13 @@ test "socks that once won back an offer count toward her later returns" {
     refunded: 3000 + 2194,
   }
 
-  other_pairs = Parcel { for_refund: [Goods { line: 2, quantity: 2, is_faulty: false }] }
+  other_pairs = Parcel { for_refund: [unwanted(2, 2)] }
   socks = settle_and_explain(edit ledger, lines, other_pairs)
   expect socks.refund_cents == 0
   expect socks.explanation.map(entry => entry.cents) == [800, -267, -533]
   expect socks.explanation[2].text == "5.33 was already given back in an earlier return"
 
-  coat = Parcel { for_refund: [Goods { line: 0, quantity: 1, is_faulty: false }] }
+  coat = Parcel { for_refund: [unwanted(0)] }
   expect ledger.settle(coat).refund == 7706
   expect ledger.refunded == 12_900 and ledger.credited == 0
 }
@@ -175,46 +169,9 @@ test "a shortfall from an earlier pricing rule is made up, and explained" (sampl
     == [short].filter(cents => cents > 0)
 }
 
-fn one_of(sku: Str, price_cents: Int) -> Line {
-  Line { sku, name: sku, price_cents, quantity: 1, policy: "standard" }
-}
-
-fn one_from(line: Size, is_faulty: Bool = false) -> Goods { Goods { line, quantity: 1, is_faulty } }
-
-pub fn outfit() -> List<Line> {
-  [one_of("coat", 10_000), one_of("jacket", 9000), one_of("trousers", 4000), one_of("shirt", 4000)]
-}
-
-// An earlier rule charged 4.20 on the shirt, where 10% is 2.80. She still has the coat.
-pub fn overcharged_outfit() -> Ledger {
-  lines = outfit()
-  suit = BundleDeal {
-    members: lines[1..3].map(line => Member { sku: line.sku }),
-    price_cents: 6500,
-  }
-
-  spend = SpendDeal { threshold_cents: 18_000, saving: :percent_off(30) }
-  offers: List<Offer> = [
-    Offer { title: "Suit", deal: :bundle(suit) },
-    Offer { title: "30%", deal: :spend(spend) },
-  ]
-  Ledger {
-    bill: make_bill(lines, offers),
-    paid: 14_350,
-    returned: Tally {}.plus([
-      one_from(1, is_faulty: true),
-      one_from(2, is_faulty: true),
-      one_from(3),
-    ]),
-    refunded: 4550 + 2380,
-    restocking_percent: 10,
-    fees: 420,
-  }
-}
-
 test "a fee that was once more than its percentage is evened out, in an entry of its own" {
   var ledger = overcharged_outfit()
-  coat = settle_and_explain(edit ledger, outfit(), Parcel { for_refund: [one_from(0)] })
+  coat = settle_and_explain(edit ledger, outfit(), Parcel { for_refund: [unwanted(0)] })
   expect (coat.credit_cents, coat.refund_cents, coat.fee_cents) == (140, 6300, 560)
   expect ledger.fees == 980
   expect coat.explanation.map(entry => entry.cents) == [10_000, -3000, -700, 140]
@@ -244,18 +201,18 @@ test "her fees are still the percentage after an overpayment" (
 }
 
 test "a cable that once gave 117.00 counts toward her later returns" {
-  lines = [one_of("tv", 90_000), one_of("lamp", 70_000), one_of("cable", 400)]
-    + List.filled_by(13, at => one_of("other-{at}", 100))
+  lines = [line_of("tv", 90_000), line_of("lamp", 70_000), line_of("cable", 400)]
+    + List.filled_by(13, at => line_of("other-{at}", 100))
   spend = SpendDeal { threshold_cents: 100_000, saving: :cents_off(20_000) }
   var ledger = Ledger {
     bill: make_bill(lines, [Offer { title: "200 off", deal: :spend(spend) }]),
     paid: 141_700,
-    returned: Tally {}.plus([one_from(1), one_from(2)]),
+    returned: Tally {}.plus([unwanted(1), unwanted(2)]),
     refunded: 50_000 + 11_700,
   }
 
-  expect ledger.settle(Parcel { for_refund: [one_from(3)] }).total() == 0
-  expect ledger.settle(Parcel { for_refund: [one_from(0)] }) == Payout { credit: 0, refund: 78_800 }
+  expect ledger.settle(Parcel { for_refund: [unwanted(3)] }).total() == 0
+  expect ledger.settle(Parcel { for_refund: [unwanted(0)] }) == Payout { credit: 0, refund: 78_800 }
 }
 
 test "a return that passes the limit leaves her total what it would be in one parcel" (
@@ -263,12 +220,12 @@ test "a return that passes the limit leaves her total what it would be in one pa
   picks: List<Pick>,
   percent: FeePercent,
 ) {
-  pins = List.filled_by(2, at => Line { ..one_of("pins-{at}", 0), quantity: 999 })
+  pins = List.filled_by(2, at => line_of("pins-{at}", 0, 999))
   bill = make_bill(sample.order_lines() + pins, sample.offers())
   var apart = Ledger.open(bill, sample.till(sample.bought()), percent) else panic("pins are free")
   var together = copy apart
   units = sample.units(picks)
-  all_pins = List.filled_by(2, at => Goods { line: 4 + at, quantity: 999, is_faulty: false })
+  all_pins = List.filled_by(2, at => unwanted(4 + at, 999))
   _ = apart.settle(Parcel { for_refund: units })
   _ = apart.settle(Parcel { for_refund: all_pins })
   _ = together.settle(Parcel { for_refund: all_pins + units })

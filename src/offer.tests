@@ -1,4 +1,5 @@
 import random
+import ./builders { line_of, unwanted }
 import ./samples { LineNumber, Pick, Sample }
 import ./tally { Goods }
 
@@ -8,11 +9,12 @@ type Scale = small | large | past_the_limit
 
 fn cost_after(sample: Sample, units: [Goods], scale: Scale) -> Int {
   var lines = sample.order_lines(), back = copy units
-  if scale is not :small { lines.extend([line("pins", 0, 999), line("tags", 0, 999)]) }
+  if scale is not :small {
+    lines.extend([line_of("pins", 0, 999), line_of("tags", 0, 999)])
+  }
+
   if scale is :past_the_limit {
-    for at in 4..6 {
-      back.push(Goods { line: at, quantity: 999, is_faulty: false })
-    }
+    for at in 4..6 { back.push(unwanted(at, 999)) }
   }
 
   make_bill(lines, sample.offers()).cost(Tally {}.plus(back))
@@ -107,17 +109,13 @@ test "after faults alone, the rest keeps its share of every discount" (
   }
 }
 
-fn line(sku: Id, price_cents: Price, quantity: Quantity = 1) -> Line {
-  Line { sku, name: "Product", price_cents, quantity, policy: "standard" }
-}
-
 fn refusal(lines: [Line], deals: [Deal]) -> Text {
   _ = make_bill(lines, deals.map(deal => Offer { title: "Offer", deal })) catch e { return e.code }
   "none"
 }
 
 test "an order has to earn its offers, and they can't overlap" {
-  lines: List<Line> = [line("a", 1000, 3), line("b", 500)]
+  lines: List<Line> = [line_of("a", 1000, 3), line_of("b", 500)]
   pair = Deal.bundle(BundleDeal {
     members: [Member { sku: "a" }, Member { sku: "b" }],
     price_cents: 1200,
@@ -128,8 +126,8 @@ test "an order has to earn its offers, and they can't overlap" {
   expect refusal(lines, [spend, pair]) == "none"
   expect refusal(lines, [spend, three]) == "offer_not_earned"
   expect refusal(lines[..1], [pair]) == "offer_not_earned"
-  expect refusal([line("a", 1000, 2)], [three]) == "offer_not_earned"
-  expect refusal([line("a", 700), line("b", 500)], [pair]) == "offer_not_earned"
+  expect refusal([line_of("a", 1000, 2)], [three]) == "offer_not_earned"
+  expect refusal([line_of("a", 700), line_of("b", 500)], [pair]) == "offer_not_earned"
   expect refusal(lines, [pair, three]) == "offers_clash"
   expect refusal(lines, [spend, spend]) == "offers_clash"
 }

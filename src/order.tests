@@ -1,4 +1,4 @@
-import ./ledger { outfit, overcharged_outfit }
+import ./builders { outfit, overcharged_outfit }
 
 test "her quote has what's still owed from an earlier return, as her receipt does" {
   delivered_on = time.date(Moment.epoch())

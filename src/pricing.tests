@@ -1,11 +1,10 @@
 import random
+import ./builders { faulty, unwanted }
 import ./money { Price }
 import ./offer { make_bill }
 import ./samples { Sample }
 import ./tally { Goods }
 
-fn unwanted(line: Size) -> Goods { Goods { line, quantity: 1, is_faulty: false } }
-fn faulty(line: Size) -> Goods { Goods { line, quantity: 1, is_faulty: true } }
 fn Bill.cost_after(self, parcel: [Goods]) -> Int { @cost(Tally {}.plus(parcel)) }
 
 const twenty_off = Spend { title: "20 off", threshold: 10_000, saving: :cents_off(2000) }
@@ -115,7 +114,7 @@ test "her baskets are searched if there are no more than 15 different returned u
 
   var bulk = bill_of([9000, 5000])
   bulk.singles.push(Part { line: 2, price: 1, quantity: 999 })
-  expect bulk.cost_after([unwanted(1), Goods { ..unwanted(2), quantity: 999 }]) == 9000
+  expect bulk.cost_after([unwanted(1), unwanted(2, 999)]) == 9000
 }
 
 test "a faulty part of a set counts at its list price only past the search's limit" {
@@ -152,8 +151,7 @@ test "faults after an unwanted return take the spares first, and leave both disc
   free_goods = List.filled_by(each(0, 2), at => Part { line: at + 1, price: 0, quantity: 999 })
   bill = Bill { singles: free_goods, bundles: [socks], spend: tenth_off }
 
-  earlier = List.filled(2, unwanted(0))
-    + free_goods.map(part => Goods { ..unwanted(part.line), quantity: 999 })
+  earlier = List.filled(2, unwanted(0)) + free_goods.map(part => unwanted(part.line, 999))
   costs = List.filled_by(6, n => bill.cost_after(earlier + List.filled(n, faulty(0))))
   expect costs == [3600, 2700, 1800, 1200, 599, 0]
 }

@@ -1,23 +1,20 @@
 import random { Rng }
+import ./builders { faulty, ledger_for, line_of, unwanted }
 import ./offer { BundleDeal, Member, Offer, make_bill }
 import ./pricing { FeePercent }
 import ./samples { Pick, Sample, faults_in }
 
-fn suit_statement(is_faulty: Bool) -> Statement {
-  lines: List<Line> = [
-    Line { sku: "jacket", name: "Jacket", price_cents: 120_000, quantity: 1, policy: "standard" },
-    Line { sku: "tie", name: "Tie", price_cents: 5000, quantity: 1, policy: "standard" },
-  ]
-
+// The statement for the tie, which is line 1 of a bundle.
+fn suit_statement(tie: Goods) -> Statement {
+  lines = [line_of("jacket", 120_000), Line { ..line_of("tie", 5000), name: "Tie" }]
   deal = BundleDeal { members: lines.map(line => Member { sku: line.sku }), price_cents: 122_500 }
   bill = make_bill(lines, [Offer { title: "Suit deal", deal: :bundle(deal) }])
   var ledger = Ledger.open(bill, 122_500) else panic("that's the price")
-  tie = Goods { line: 1, quantity: 1, is_faulty }
   settle_and_explain(edit ledger, lines, Parcel { for_refund: [tie] })
 }
 
 test "an unwanted item's statement shows the offer that it undoes" {
-  expect suit_statement(false) == Statement {
+  expect suit_statement(unwanted(1)) == Statement {
     refund_cents: 2500,
     credit_cents: 0,
     explanation: [
@@ -33,7 +30,7 @@ test "an unwanted item's statement shows the offer that it undoes" {
 }
 
 test "a faulty item's statement takes off only its own share" {
-  statement = suit_statement(true)
+  statement = suit_statement(faulty(1))
   expect statement.refund_cents == 4900 and statement.kept_price_cents == 117_600
   expect statement.explanation[1].text.starts_with("Suit deal: 1.00 was these goods' own share")
 }
@@ -45,9 +42,7 @@ test "the entries add up to the amount" (
   percent: FeePercent,
 ) {
   (lines, units) = (sample.order_lines(), sample.units(picks))
-  var ledger = Ledger.open(make_bill(lines, sample.offers()), sample.till(sample.bought()), percent)
-    else panic("the till and the bill disagree")
-
+  var ledger = ledger_for(sample, percent)
   first = cuts.0 % (units.size + 1)
   second = first + cuts.1 % (units.size - first + 1)
   _ = ledger.settle(Parcel { for_refund: copy units[..first] })
@@ -75,9 +70,7 @@ fn draw_return(edit rng: Rng, faulty_percent: Int, fee: FeePercent = 0) -> Drawn
       (sample.till_subtotal(sample.kept(units)) * 100 / whole).clamp(1, 100)
   }
 
-  var ledger = Ledger.open(make_bill(lines, sample.offers()), sample.till(sample.bought()), fee)
-    else panic("the till and the bill disagree")
-
+  var ledger = ledger_for(sample, fee)
   cut = rng.below(units.size)
   (earlier, now) = (copy units[..cut], copy units[cut..])
   _ = ledger.settle(Parcel { for_refund: earlier })
@@ -98,18 +91,18 @@ test "she's never told that she has lost a discount that she still has" (seed: I
   for _ in 0..100 {
     drawn = draw_return(edit rng, faulty_percent: 25)
     (sample, units) = (drawn.sample, drawn.earlier + drawn.now)
-    (kept, faulty) = (sample.kept(units), faults_in(units))
+    (kept, faults) = (sample.kept(units), faults_in(units))
     saves = drawn.statement.kept_price_cents
       < Sample { ..sample, threshold_percent: none }.cheapest_after(units)
-    if sample.list_price(kept) == 0 or (saves and sample.reaches_threshold(kept, faulty)) {
+    if sample.list_price(kept) == 0 or (saves and sample.reaches_threshold(kept, faults)) {
       expect not drawn.says_undone("Spend")
     }
 
-    if kept[0] <= kept[1] + faulty[1] and kept[1] <= kept[0] + faulty[0] {
+    if kept[0] <= kept[1] + faults[1] and kept[1] <= kept[0] + faults[0] {
       expect not drawn.says_undone("Pair") or drawn.gives_up(0)
     }
 
-    if kept[2] == 0 or kept[2] + faulty[2] >= 3 {
+    if kept[2] == 0 or kept[2] + faults[2] >= 3 {
       expect not drawn.says_undone("3 for 2") or drawn.gives_up(1)
     }
   }
@@ -205,8 +198,9 @@ test "faults alone undo nothing, even if the rest's price is also the till's, by
   }
 
   lines = sample.order_lines()
-  var ledger = Ledger.open(make_bill(lines, sample.offers()), 1889) else panic("that's the price")
-  parcel = Parcel { for_refund: [Goods { line: 1, quantity: 1, is_faulty: true }] }
+  var ledger = ledger_for(sample)
+  expect ledger.paid == 1889
+  parcel = Parcel { for_refund: [faulty(1)] }
   expect settle_and_explain(edit ledger, lines, parcel).explanation[1..].map(entry => entry.text)
     == ["Pair: 0.40 {own_share}", "Spend: 25.19 {faults_share}"]
 }
