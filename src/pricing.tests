@@ -1,8 +1,8 @@
 import random
-import ./builders { faulty, unwanted }
+import ./builders { faulty, line_of, unwanted }
 import ./money { Price }
 import ./offer { make_bill }
-import ./samples { Sample }
+import ./samples { LineNumber, Pick, Sample }
 import ./tally { Goods }
 
 fn Bill.cost_after(self, parcel: [Goods]) -> Int { @cost(Tally {}.plus(parcel)) }
@@ -14,6 +14,41 @@ fn bill_of(prices: [Price], offer: Spend = twenty_off) -> Bill {
   singles = List.filled_by(prices.size, at => { Part { line: at, price: prices[at], quantity: 1 } })
 
   Bill { singles, bundles: [], spend: offer }
+}
+
+// One of each line, where lines 0 and 1 are sold together for `set_price`.
+fn bundled_bill(prices: [Price], set_price: Price, offer: Spend) -> Bill {
+  parts = bill_of(prices).singles
+  set = Bundle {
+    title: "Set",
+    parts: copy parts[..2],
+    sets: 1,
+    set_price,
+    set_value: prices[0] + prices[1],
+  }
+
+  Bill { singles: copy parts[2..], bundles: [set], spend: offer }
+}
+
+fn Bill.undone_by(self, parcel: [Goods]) -> List<Text> {
+  @adjustments(Tally {}, parcel).filter(change => change.is_undone).map(change => change.title)
+}
+
+// Free goods make an order large, and change nothing at the till. Sending them back puts it past
+// the search's limit.
+type Scale = small | large | past_the_limit
+
+fn sample_cost(sample: Sample, units: [Goods], scale: Scale) -> Int {
+  var lines = sample.order_lines(), back = copy units
+  if scale is not :small {
+    lines.extend([line_of("pins", 0, 999), line_of("tags", 0, 999)])
+  }
+
+  if scale is :past_the_limit {
+    for at in 4..6 { back.push(unwanted(at, 999)) }
+  }
+
+  make_bill(lines, sample.offers()).cost(Tally {}.plus(back))
 }
 
 test "an offer on the total stands down to its threshold, and is undone below it" {
@@ -54,55 +89,11 @@ test "after an unwanted return, the rest's share is that of the basket that she 
   expect bill.cost_after([unwanted(2), faulty(0)]) == 1000
 }
 
-// One of each line, where lines 0 and 1 are sold together for `set_price`.
-fn bundled_bill(prices: [Price], set_price: Price, offer: Spend) -> Bill {
-  parts = bill_of(prices).singles
-  set = Bundle {
-    title: "Set",
-    parts: copy parts[..2],
-    sets: 1,
-    set_price,
-    set_value: prices[0] + prices[1],
-  }
-
-  Bill { singles: copy parts[2..], bundles: [set], spend: offer }
-}
-
 test "the cheapest basket may give up a bundle to reach the threshold, whatever the reason" {
   // The coat costs 80.00 by itself, 90.00 with the tie, and 110.00 with the boots too.
   bill = bundled_bill([10_000, 500, 4000], 9000, twenty_off)
   expect bill.cost_after([]) == 11_000
   expect bill.cost_after([each(unwanted(1), faulty(1)), unwanted(2)]) == 8000
-}
-
-fn Bill.undone_by(self, parcel: [Goods]) -> List<Text> {
-  @adjustments(Tally {}, parcel).filter(change => change.is_undone).map(change => change.title)
-}
-
-test "an offer on the total isn't undone if what she keeps earns it without its bundle" {
-  bill = bundled_bill([10_000, 500, 4000], 9000, twenty_off)
-  expect bill.undone_by([each(unwanted(1), faulty(1)), unwanted(2)]) == ["Set"]
-}
-
-test "a saving that she trades for a set isn't called a faulty item's own share" {
-  // The coat and the belt cost 88.00 with no set. Once the belt is faulty, the coat costs 80.00
-  // with no set, or 79.00 in its set with no saving on the total.
-  fifth_off = Spend { title: "20% off", threshold: 10_500, saving: :percent_off(20) }
-  bill = bundled_bill([10_000, 500, 1000, 4000], 7900, fifth_off)
-  changes = bill.adjustments(Tally {}.plus([unwanted(1), unwanted(3)]), [faulty(2)])
-  expect changes.map(change => (change.for_faults, change.for_the_rest, change.is_undone))
-    == [(0, 2100, false), (-100, -2100, true)]
-}
-
-test "an offer on the total is undone if what she keeps is cheaper in its bundle without it" {
-  expect bundled_bill([10_000, 500, 4000], 7000, twenty_off).undone_by([unwanted(1), unwanted(2)])
-    == ["Set", "20 off"]
-}
-
-test "an offer on the total isn't undone if what she keeps holds on to its share of the saving" {
-  // Either way the coat goes on to save 19.00. Its share was 3.30, or else 19.80.
-  expect bill_of([9900, 100, 50_000]).undone_by([unwanted(1), unwanted(2)]).is_empty()
-  expect bill_of([9900, 100]).undone_by([unwanted(1)]) == ["20 off"]
 }
 
 test "her baskets are searched if there are no more than 15 different returned units make" {
@@ -156,41 +147,91 @@ test "faults after an unwanted return take the spares first, and leave both disc
   expect costs == [3600, 2700, 1800, 1200, 599, 0]
 }
 
-fn Bill.fee_after(self, parcel: [Goods], percent: FeePercent) -> Int {
-  @fee(Tally {}.plus(parcel), percent)
+test "a whole order costs what the till charged" (sample: Sample) {
+  expect sample_cost(sample, [], each(Scale.all)) == sample.till(sample.bought())
 }
 
-test "a fee is on what unwanted goods give once the faulty ones are back, at any size of order" {
-  bill = bill_of([6000, 4000, 3000] + List.filled(each(0, 13), Price(0)))
-  expect bill.fee_after([unwanted(2)], 10) == 300
-  expect bill.fee_after([unwanted(1)], 10) == 200  // It undoes the offer.
-  expect bill.fee_after([faulty(0), faulty(1)], 100) == 0
-
-  // The fault leaves 56.00 to pay, and the rest then costs 24.00.
-  no_minimum = Spend { title: "20% off", threshold: 0, saving: :percent_off(20) }
-  expect Bill { ..bill, spend: no_minimum }.fee_after([faulty(0), unwanted(1)], 10) == 320
+test "after one unwanted unit, the rest costs what the till would charge, or what she paid" (
+  sample: Sample,
+  line: LineNumber,
+) {
+  units = sample.units([Pick { line, is_faulty: false }])
+  expect sample_cost(sample, units, each(:small, :large))
+    == min(sample.till(sample.kept(units)), sample.till(sample.bought()))
 }
 
-test "a faulty unit that's worth more left out of her basket bears no fee of its own" {
-  // With no fee, the 5.00 tie gives 10.00 for either reason. Had the faulty tie come first, it
-  // would have given 4.29, and the boots 25.71 and not 20.00.
-  (percent, if_unwanted, if_faulty) = each((10, 900, 943), (60, 400, 658))
-  bill = bundled_bill([10_000, 500, 4000], 9000, twenty_off)
-  no_boots = Tally {}.plus([unwanted(2)])
-  was = bill.charge(no_boots, percent).total()
-  expect was - bill.charge(no_boots.plus([unwanted(1)]), percent).total() == if_unwanted
-  expect was - bill.charge(no_boots.plus([faulty(1)]), percent).total() == if_faulty
+test "after any unwanted units, the rest costs what its cheapest basket would" (
+  sample: Sample,
+  lines: List<LineNumber>,
+) {
+  units = sample.units(lines.map(line => Pick { line, is_faulty: false }))
+  expect sample_cost(sample, units, each(:small, :large))
+    == sample.cheapest_basket(sample.kept(units))
 }
 
-test "she's charged for her cheapest basket and its fee, by the till's model" (seed: Int) {
-  set_time_limit(2m)
+test "the rest of an order that's near its threshold costs its cheapest basket" (seed: Int) {
+  scale = each(Scale.small, Scale.large)
   var rng = random.new(seed)
-  for _ in 0..10 {
+  for _ in 0..30 {
     sample = Sample.draw(edit rng)
-    (units, percent) = (sample.draw_units(edit rng, faulty_percent: 40), rng.below(101))
-    expect make_bill(sample.order_lines(), sample.offers())
-        .charge(Tally {}.plus(units), percent)
-        .total()
-      == sample.charge_after(units, percent)
+    units = sample.draw_units(edit rng, faulty_percent: 0)
+    expect sample_cost(sample, units, scale) == sample.cheapest_basket(sample.kept(units))
+  }
+}
+
+test "faulty units count in a basket, except those that she'd do better to call unwanted" (
+  seed: Int,
+) {
+  scale = each(Scale.small, Scale.large)
+  var rng = random.new(seed)
+  for _ in 0..30 {
+    sample = Sample.draw(edit rng)
+    units = sample.draw_units(edit rng, faulty_percent: 40)
+    expect sample_cost(sample, units, scale) == sample.cheapest_after(units)
+  }
+}
+
+test "once too much has come back to search, the rest costs no more than its cheapest basket" (
+  sample: Sample,
+  lines: List<LineNumber>,
+) {
+  units = sample.units(lines.map(line => Pick { line, is_faulty: false }))
+  cost = sample_cost(sample, units, :past_the_limit)
+  cheapest = sample.cheapest_basket(sample.kept(units))
+
+  // Under a threshold she may pay less, down to what the till charges at the threshold itself.
+  subtotal = Sample { ..sample, threshold_percent: none }.cheapest_basket(sample.kept(units))
+  if sample.threshold() is some(threshold) and subtotal < threshold {
+    expect min(subtotal, sample.till_discounted(threshold)) <= cost <= cheapest
+  } else {
+    expect cost == cheapest
+  }
+}
+
+test "after faults alone, the rest keeps its share of every discount" (
+  sample: Sample,
+  lines: List<LineNumber>,
+) {
+  units = sample.units(lines.map(line => Pick { line, is_faulty: true }))
+  (bought, kept) = (sample.bought(), sample.kept(units))
+  prices = sample.lines.map(line => Int(line.0))
+
+  // A discount is spread over the units that earned it, and the faulty ones are the spares first.
+  var share = 0.0
+  for line, price in prices { share += F64(price * kept[line]) }
+  if sample.bundle_price() is some(price) {
+    sets = min(bought[0], bought[1])
+    in_sets = prices[0] * min(kept[0], sets) + prices[1] * min(kept[1], sets)
+    share -= F64(in_sets) * (1.0 - F64(price) / F64(prices[0] + prices[1]))
+  }
+
+  if sample.is_three_for_two() { share -= F64(prices[2] * min(kept[2], 3)) / 3.0 }
+  cost = F64(sample_cost(sample, units, each(Scale.all)))
+  if sample.threshold() is none {
+    expect share - 2.0 < cost < share + 0.001  // Each bundle rounds down.
+  } else {
+    // What she paid and what she now pays may each be rounded by half a cent.
+    share *= F64(sample.till(bought)) / F64(sample.till_subtotal(bought))
+    expect cost < share + 1.0
   }
 }
