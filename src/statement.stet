@@ -3,7 +3,7 @@ part proofs/statement
 
 import json { Json }
 import ./bundle { Bundle, Part, kept_value, times_in, units_kept }
-import ./ledger { Ledger, Parcel, is_settlement }
+import ./ledger { Ledger, Parcel, follows_the_price, is_settlement }
 import ./money { Cents, written }
 import ./offer { Line, are_lines, has_the_lines, was_bought }
 import ./pricing {
@@ -47,20 +47,8 @@ pub fn settle_and_explain(edit ledger: Ledger, lines: [Line], parcel: Parcel) ->
     adds_up(result)
   }
 
-  (goods, percent) = (parcel.goods(), ledger.restocking_percent)
-  var explanation = explain(ledger.bill, lines, ledger.returned, goods)
-  (overpaid, earlier_fees) = (ledger.overpaid(), ledger.fees)
-  fee_before = ledger.bill.fee(ledger.returned, percent)
-  fee_midway = ledger.bill.fee(ledger.returned.plus(goods.filter(it => it.is_faulty)), percent)
+  before = copy ledger
   payout = ledger.settle(parcel)
-  explanation.extend(fee_on_earlier_goods(fee_midway - fee_before, percent))
-  explanation.extend(fee_on_unwanted_goods(ledger.fees - fee_midway, percent))
-  explanation.extend(fee_evened_out(fee_before - earlier_fees, percent))
-  proof charge_never_rises(ledger.bill, old ledger.returned, ledger.returned, percent)
-  proof cost_never_rises(ledger.bill, old ledger.returned, ledger.returned)
-  if overpaid != 0 or earlier_fees != fee_before {
-    explanation.extend(given_earlier(overpaid - ledger.overpaid()))
-  }
 
   var kept_list_price_cents = 0
   for at, line in lines {
@@ -70,11 +58,31 @@ pub fn settle_and_explain(edit ledger: Ledger, lines: [Line], parcel: Parcel) ->
   Statement {
     refund_cents: payout.refund,
     credit_cents: payout.credit,
-    fee_cents: ledger.fees - earlier_fees,
-    explanation,
+    fee_cents: ledger.fees - before.fees,
+    explanation: explain(before, ledger, lines, parcel.goods()),
     kept_list_price_cents,
     kept_price_cents: ledger.kept_price(),
   }
+}
+
+// Explains the goods by today's rules, and then whatever evens out an earlier pricing rule.
+fn explain(before: Ledger, after: Ledger, lines: [Line], goods: [Goods]) -> List<Entry> {
+  proved require follows_the_price(before, after), has_added(after.returned, before.returned, goods)
+
+  claim if has_the_lines(after.bill, lines) and was_bought(after.returned, lines) {
+    result.sum(entry => entry.cents)
+      == after.refunded + after.credited - before.refunded - before.credited
+  }
+
+  proof charge_never_rises(before.bill, before.returned, after.returned, before.restocking_percent)
+  proof cost_never_rises(before.bill, before.returned, after.returned)
+
+  // This is what today's rule charges on her earlier returns, which may not be what she was
+  // charged.
+  fee_was_due = before.bill.fee(before.returned, before.restocking_percent)
+  price_entries(before.bill, lines, before.returned, goods)
+    + fee_entries(before, goods, fee_was_due, after.fees)
+    + corrections(before, after, fee_was_due)
 }
 
 const own_share = "was these goods' own share of the discount"
@@ -82,7 +90,8 @@ const faults_share = "{own_share}, and what you keep holds on to its share"
 const undone = "of the discount is undone, since what you keep doesn't earn it"
 const added = "is added, since what you keep now saves more by this offer"
 
-fn explain(bill: Bill, lines: [Line], before: Tally, returning: [Goods]) -> List<Entry> {
+// The goods at their list price, and then the change in each offer.
+fn price_entries(bill: Bill, lines: [Line], before: Tally, returning: [Goods]) -> List<Entry> {
   // They come to the fall in the price of what she keeps.
   claim every after: Tally {
     if has_added(after, before, returning)
@@ -108,64 +117,70 @@ fn explain(bill: Bill, lines: [Line], before: Tally, returning: [Goods]) -> List
     invariant entries.sum(entry => entry.cents)
       == value_of(returning, lines) + net_change(changes[..at])
 
-    entries.extend(entries_for(change))
+    entries.extend(offer_entries(change))
   }
 
   entries
 }
 
-fn entries_for(change: Adjustment) -> List<Entry> {
+fn offer_entries(change: Adjustment) -> List<Entry> {
   Adjustment { title, for_faults, for_the_rest, is_undone, still_saves } = change
+  heading = "{title}: "
   why_less = if is_undone { undone } else { own_share }
 
   // One entry, or a saving that she never had could be added and then taken off again.
   if for_faults > 0 or for_the_rest > 0 {
-    return adjustment(title, for_faults + for_the_rest, why_less)
+    cents = for_faults + for_the_rest
+    return entry_for(cents, if cents > 0 { added } else { why_less }, heading)
   }
 
   why_for_faults = if still_saves and not is_undone { faults_share } else { own_share }
-  adjustment(title, for_faults, why_for_faults) + adjustment(title, for_the_rest, why_less)
-}
-
-// The entry for a change in an offer's discount, if there was one.
-fn adjustment(title: Str, cents: Int, why_less: Str) -> List<Entry> {
-  if cents == 0 { return [] }
-  why = if cents < 0 { why_less } else { added }
-  [Entry { cents, text: "{title}: {written(cents.abs())} {why}" }]
-}
-
-// The entry for an amount that's taken off, unless it's 0.
-fn deduction(cents: Int, why: Str) -> List<Entry> {
-  claim result.sum(entry => entry.cents) == -cents
-
-  if cents == 0 { return [] }
-  [Entry { cents: -cents, text: "{written(cents.abs())} {why}" }]
+  entry_for(for_faults, why_for_faults, heading) + entry_for(for_the_rest, why_less, heading)
 }
 
 const as_if_together = "your earlier unwanted goods, as if everything had come back together"
 
-// Faulty goods can change the fee only by changing what the earlier unwanted ones are worth.
-fn fee_on_earlier_goods(cents: Int, percent: Int) -> List<Entry> {
-  how = if cents < 0 { "comes off" } else { "is added to" }
-  deduction(cents, "{how} the {percent}% restocking fee on {as_if_together}")
+// The order's fee goes from `was` to `now` in two steps, since faulty goods count as coming first.
+// They can change it only by changing what the earlier unwanted ones are worth.
+fn fee_entries(before: Ledger, goods: [Goods], was: Int, now: Int) -> List<Entry> {
+  claim result.sum(entry => entry.cents) == was - now
+
+  percent = before.restocking_percent
+  midway = before.bill.fee(before.returned.plus(goods.filter(it => it.is_faulty)), percent)
+  how = if midway < was { "comes off" } else { "is added to" }
+  entry_for(was - midway, "{how} the {percent}% restocking fee on {as_if_together}")
+    + entry_for(midway - now, "is the {percent}% restocking fee on unwanted goods")
 }
 
-fn fee_on_unwanted_goods(cents: Int, percent: Int) -> List<Entry> {
-  deduction(cents, "is the {percent}% restocking fee on unwanted goods")
+// An earlier pricing rule may have left her fees at something other than the percentage, or have
+// given her too much or too little. These entries are for as much as this return evens out.
+fn corrections(before: Ledger, after: Ledger, fee_was_due: Int) -> List<Entry> {
+  (overcharged, overpaid) = (before.fees - fee_was_due, before.overpaid())
+
+  // A ledger that was balanced stays so, which saves pricing the order once more to find that out.
+  if overcharged == 0 and overpaid == 0 { return [] }
+  fee_correction(overcharged, before.restocking_percent)
+    + payout_correction(after.overpaid() - overpaid)
 }
 
-// An earlier pricing rule may have left the order's fees at something other than the percentage.
-fn fee_evened_out(cents: Int, percent: Int) -> List<Entry> {
-  (why, side) = if cents < 0 { ("still owed from", "more") } else { ("not taken off", "less") }
-  deduction(
+fn fee_correction(cents: Int, percent: Int) -> List<Entry> {
+  (why, side) = if cents > 0 { ("still owed from", "more") } else { ("not taken off", "less") }
+  entry_for(
     cents,
     "was {why} an earlier return, which bore {side} than the {percent}% restocking fee",
   )
 }
 
-// The entry for the part of an overpayment that counts toward this return, if any does. Should an
-// earlier pricing rule have underpaid her, `cents` is negative, and this return makes it up.
-fn given_earlier(cents: Int) -> List<Entry> {
-  why = if cents > 0 { "already given back in" } else { "still owed from" }
-  deduction(cents, "was {why} an earlier return")
+fn payout_correction(cents: Int) -> List<Entry> {
+  why = if cents > 0 { "still owed from" } else { "already given back in" }
+  entry_for(cents, "was {why} an earlier return")
+}
+
+// The entry that adds `cents` to her amount, or takes them off if they're negative. There's none
+// for 0.
+fn entry_for(cents: Int, why: Str, heading: Str = "") -> List<Entry> {
+  claim result.sum(entry => entry.cents) == cents
+
+  if cents == 0 { return [] }
+  [Entry { cents, text: "{heading}{written(cents.abs())} {why}" }]
 }
