@@ -1,4 +1,5 @@
-// The money on one order. Only `settle` can add to what has been given back.
+// The money on one order. Only `settle` can add to what has been given back. The rest of what she
+// paid is `held` by the shop, and is her fees and the `kept_price` of her goods.
 part proofs/ledger
 
 import server/store
@@ -93,10 +94,10 @@ pub spec fn is_settlement(
 pub spec fn spares_her_discounts(ledger: Ledger) -> Bool {
   opaque
 
-  held = ledger.paid - ledger.refunded - ledger.credited - ledger.fees
+  kept_price = ledger.paid - ledger.refunded - ledger.credited - ledger.fees
   every earlier: Tally {
     if finds_faults(ledger.returned, earlier) {
-      keeps_its_discounts(held, ledger.bill, earlier, ledger.returned)
+      keeps_its_discounts(kept_price, ledger.bill, earlier, ledger.returned)
     }
   }
 }
@@ -304,17 +305,17 @@ pub proof fn a_fault_earns_nothing(
 }
 
 proof fn fair_after_faults(ledger: Ledger) {
-  spec held = ledger.paid - ledger.refunded - ledger.credited - ledger.fees
+  spec kept_price = ledger.paid - ledger.refunded - ledger.credited - ledger.fees
 
-  require held <= exact_cost(ledger.bill, ledger.returned)
+  require kept_price <= exact_cost(ledger.bill, ledger.returned)
 
   claim spares_her_discounts(ledger)
 
   prove every earlier: Tally {
     if finds_faults(ledger.returned, earlier) {
-      keeps_its_discounts(held, ledger.bill, earlier, ledger.returned)
+      keeps_its_discounts(kept_price, ledger.bill, earlier, ledger.returned)
     }
   } by {
-    faults_keep_the_discounts(held, ledger.bill, earlier, ledger.returned)
+    faults_keep_the_discounts(kept_price, ledger.bill, earlier, ledger.returned)
   }
 }
