@@ -31,40 +31,39 @@ pub fn Bill.adjustments(self, before: Tally, returning: [Goods]) -> List<Adjustm
 
   after_faults = before.plus(returning.filter(goods => goods.is_faulty))
   after = before.plus(returning)
-  (was, now) = (@saving(before), @saving(after))
+  (was, now) = (@breakdown(before), @breakdown(after))
 
   // Faults alone undo nothing. Her basket can still change, but only to one that ties with it.
   is_all_faults = after.counts.all(count => count.unwanted() == 0)
-  basket_midway = if is_all_faults { now.charged.basket } else { was.charged.basket }
+  basket = if is_all_faults { now.snapshot.basket } else { was.snapshot.basket }
+  midway = Snapshot { returned: after_faults, basket }
   var adjustments = @bundles.map(bundle => {
-    midway = bundle_discount(bundle, basket_midway, after_faults)
-    left = bundle_discount(bundle, now.charged.basket, after)
+    (between, left) = (bundle_discount(bundle, midway), bundle_discount(bundle, now.snapshot))
     Adjustment {
       title: bundle.title,
-      for_faults: midway - bundle_discount(bundle, was.charged.basket, before),
-      for_the_rest: left - midway,
-      is_undone: not is_all_faults and bundle.is_undone(was.charged, now.charged),
+      for_faults: between - bundle_discount(bundle, was.snapshot),
+      for_the_rest: left - between,
+      is_undone: not is_all_faults and bundle.is_undone(was.snapshot, now.snapshot),
       still_saves: left > 0,
     }
   })
 
   prove net_change(adjustments)
-    == set_discounts(self, now.charged.basket, after)
-      - set_discounts(self, was.charged.basket, before)
+    == set_discounts(self, now.snapshot) - set_discounts(self, was.snapshot)
 
-  proof discount_splits(self, was.charged.basket, before)
-  proof discount_splits(self, now.charged.basket, after)
+  proof discount_splits(self, was.snapshot)
+  proof discount_splits(self, now.snapshot)
   if @spend is some(offer) {
-    midway = @subtotal_with_sets_of(basket_midway, after_faults) - @cost(after_faults)
+    between = @subtotal_at(midway) - @cost(after_faults)
 
     // Goods that would earn the offer can still go without it, if a bundle's price is lower yet.
-    stands = now.cents > 0 and @kept_goods_earn(offer, after)
+    stands = now.spend_discount > 0 and @kept_goods_earn(offer, after)
     adjustments.push(Adjustment {
       title: offer.title,
-      for_faults: midway - was.cents,
-      for_the_rest: now.cents - midway,
-      is_undone: not stands and now.cents < was.share_for(now.subtotal),
-      still_saves: now.cents > 0,
+      for_faults: between - was.spend_discount,
+      for_the_rest: now.spend_discount - between,
+      is_undone: not stands and now.spend_discount < was.share_for(now.subtotal),
+      still_saves: now.spend_discount > 0,
     })
   }
 
@@ -107,109 +106,79 @@ spec fn till_discount(bundle: Bundle, returned: Tally) -> Int {
   kept_value(bundle.parts, returned) - bundle_at_till(bundle, kept_alone(returned))
 }
 
-spec fn set_discounts(bill: Bill, basket: Tally, returned: Tally) -> Int {
-  bill.bundles.sum(bundle => set_discount(bundle, basket, returned))
+spec fn set_discounts(bill: Bill, snapshot: Snapshot) -> Int {
+  bill.bundles.sum(bundle => set_discount(bundle, snapshot))
 }
 
-spec fn set_discount(bundle: Bundle, basket: Tally, returned: Tally) -> Int {
-  kept_value(bundle.parts, returned) - bundle_cost_in(bundle, basket, returned)
+spec fn set_discount(bundle: Bundle, snapshot: Snapshot) -> Int {
+  kept_value(bundle.parts, snapshot.returned) - bundle_cost_at(bundle, snapshot)
 }
 
-spec fn subtotal_in(bill: Bill, basket: Tally, returned: Tally) -> Int {
-  kept_value(bill.singles, returned)
-    + bill.bundles.sum(bundle => bundle_cost_in(bundle, basket, returned))
+spec fn exact_subtotal_at(bill: Bill, snapshot: Snapshot) -> Int {
+  kept_value(bill.singles, snapshot.returned)
+    + bill.bundles.sum(bundle => bundle_cost_at(bundle, snapshot))
 }
 
-fn bundle_discount(bundle: Bundle, basket: Tally, returned: Tally) -> Int {
-  claim result == set_discount(bundle, basket, returned)
+fn bundle_discount(bundle: Bundle, snapshot: Snapshot) -> Int {
+  claim result == set_discount(bundle, snapshot)
 
-  list_price(bundle.parts, returned) - bundle.cost_in(basket, returned)
+  list_price(bundle.parts, snapshot.returned) - bundle.cost_at(snapshot)
 }
 
-// What the offer on the total takes off her subtotal, which has just the sets that she's charged
-// for.
-data Saved { cents: Int, subtotal: Int, charged: Charged }
+// Her price at one moment: a subtotal, which has just the sets that she's charged for, less what
+// the offer on the total takes off it.
+data Breakdown { snapshot: Snapshot, subtotal: Int, spend_discount: Int }
 
-fn Bill.saving(self, returned: Tally) -> Saved {
-  claim result.cents
-    == subtotal_in(self, result.charged.basket, returned) - exact_cost(self, returned)
-  claim if is_well_made(self) and @spend is none { result.cents == 0 }
+fn Bill.breakdown(self, returned: Tally) -> Breakdown {
+  claim result.snapshot.returned == returned
+  claim result.spend_discount
+    == exact_subtotal_at(self, result.snapshot) - exact_cost(self, returned)
+  claim if is_well_made(self) and @spend is none { result.spend_discount == 0 }
   claim if is_well_made(self) and pays_the_till(self, returned) {
     every bundle in @bundles {
-      set_discount(bundle, result.charged.basket, returned) == till_discount(bundle, returned)
+      set_discount(bundle, result.snapshot) == till_discount(bundle, returned)
     }
   }
 
-  (basket, cost) = @basket_and_cost(returned)
-  prove every bundle in @bundles {
-    if is_as_bought(bundle) {
-      bundle_cost_in(bundle, Tally {}, returned) == bundle_cost(bundle, returned)
-        and bundle_cost_in(bundle, kept_alone(returned), returned)
-          == bundle_at_till(bundle, kept_alone(returned))
-    }
-  } by {
-    costs_in_baskets(bundle, returned)
-  }
-
-  prove if is_well_made(self) and @spend is none {
-    subtotal_in(self, basket, returned) == exact_cost(self, returned)
-  } by {
-    if pays_the_till(self, returned) {
-      prove every bundle in @bundles {
-        bundle_cost_in(bundle, basket, returned) == bundle_at_till(bundle, basket)
-      }
-    } else {
-      prove every bundle in @bundles {
-        bundle_cost_in(bundle, basket, returned) == bundle_cost(bundle, returned)
-      }
-    }
-  }
-
-  subtotal = @subtotal_with_sets_of(basket, returned)
-  Saved { cents: subtotal - cost, subtotal, charged: Charged { returned, basket } }
+  priced = @priced(returned)
+  snapshot = Snapshot { returned, basket: @basket_to_explain(priced, returned) }
+  proof costs_in_her_basket(self, snapshot)
+  subtotal = @subtotal_at(snapshot)
+  Breakdown { snapshot, subtotal, spend_discount: subtotal - priced.cost }
 }
 
-fn Bill.subtotal_with_sets_of(self, basket: Tally, returned: Tally) -> Int {
-  claim result == subtotal_in(self, basket, returned)
+// If she pays the till's price for just the goods that she keeps, it's those, though others may
+// tie.
+fn Bill.basket_to_explain(self, priced: Priced, returned: Tally) -> Tally? {
+  proved require priced.cost == exact_cost(self, returned)
 
-  list_price(@singles, returned) + @bundles.sum(bundle => bundle.cost_in(basket, returned))
-}
-
-// The basket that she's charged for, and its price. Of those that tie, it's just the goods that she
-// keeps. With no search she gives up no set, as in the whole order.
-fn Bill.basket_and_cost(self, returned: Tally) -> (Tally, Int) {
-  claim result.1 == exact_cost(self, returned)
-  claim if pays_the_till(self, returned) {
-    result.0 == kept_alone(returned)
-  } else {
-    @spend is not none or result.0 == Tally {}
-  }
-
-  (basket, cost) = if @spend is some(offer) and is_searchable(returned) {
-    found = @cheapest(offer, returned)
-    (found.basket, found.price(offer))
-  } else {
-    (Tally {}, @cost(returned))
-  }
+  claim result
+    == if pays_the_till(self, returned) { some(kept_alone(returned)) } else { priced.basket }
 
   alone = @totaled(returned.alone())
   at_till = if @spend is some(offer) { alone.price(offer) } else { alone.subtotal }
-  (if cost == at_till { alone.basket } else { basket }, cost)
+  if priced.cost == at_till { alone.basket } else { priced.basket }
+}
+
+fn Bill.subtotal_at(self, snapshot: Snapshot) -> Int {
+  claim result == exact_subtotal_at(self, snapshot)
+
+  list_price(@singles, snapshot.returned) + @bundles.sum(bundle => bundle.cost_at(snapshot))
 }
 
 // What goods worth `subtotal` would save at the same rate.
-fn Saved.share_for(self, subtotal: Int) -> Int {
+fn Breakdown.share_for(self, subtotal: Int) -> Int {
   if @subtotal == 0 { return 0 }
-  @cents.mul_div(subtotal, @subtotal, :floor) else panic("a share fits")
+  @spend_discount.mul_div(subtotal, @subtotal, :floor) else panic("a share fits")
 }
 
-// Whether they reach the threshold with nothing put back, either with the faulty goods or alone.
+// Whether they reach the threshold with nothing put back, either with the faulty goods or alone. So
+// unlike `bound`, this goes by the till's subtotal, which has no gaps that she pays for.
 fn Bill.kept_goods_earn(self, offer: Spend, returned: Tally) -> Bool {
   with_faults = if is_searchable(returned) {
     @reaches_threshold(offer, returned)
   } else {
-    // as `bound` counts them
-    @subtotal_at_till(returned) + @faulty_value(returned) >= offer.threshold
+    @subtotal_at_till(returned) >= @needed_past_the_limit(offer, returned)
   }
 
   with_faults or @reaches_threshold(offer, returned.alone())

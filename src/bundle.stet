@@ -28,11 +28,20 @@ pub fn Bundle.cost(self, returned: Tally) -> Int {
   @cost_with_sets(@standing_sets(@sets, returned), returned)
 }
 
-// The same if she's charged for `basket`, which may give up sets to reach a threshold.
-pub fn Bundle.cost_in(self, basket: Tally, returned: Tally) -> Int {
-  claim result == bundle_cost_in(self, basket, returned)
+// What has come back from an order at one moment, and the basket that she's then charged for. That
+// may give up sets to reach a threshold. Where there's no basket, she gives up none.
+pub data Snapshot { returned: Tally, basket: Tally? = none }
 
-  @cost_with_sets(@standing_sets(@sets_in(basket), returned), returned)
+// The price with only the sets that she's then charged for.
+pub fn Bundle.cost_at(self, snapshot: Snapshot) -> Int {
+  claim result == bundle_cost_at(self, snapshot)
+
+  @cost_with_sets(@sets_at(snapshot), snapshot.returned)
+}
+
+fn Bundle.sets_at(self, snapshot: Snapshot) -> Units {
+  most = if snapshot.basket is some(basket) { @sets_in(basket) } else { @sets }
+  @standing_sets(most, snapshot.returned)
 }
 
 // The fewest sets that give her the lowest price, of up to `most`.
@@ -54,16 +63,12 @@ fn Bundle.standing_sets(self, most: Units, returned: Tally) -> Units {
   best
 }
 
-// What has come back, and the basket that she's then charged for.
-pub data Charged { returned: Tally, basket: Tally }
-
 // Whether something that she keeps loses its discount by a return. It has to fall out of a set or
 // be left with a gap, and the goods that come back mustn't account for the loss by themselves, as a
 // whole set does.
-pub fn Bundle.is_undone(self, was: Charged, now: Charged) -> Bool {
+pub fn Bundle.is_undone(self, was: Snapshot, now: Snapshot) -> Bool {
   (before, after) = (was.returned, now.returned)
-  sets_before = @standing_sets(@sets_in(was.basket), before)
-  sets_after = @standing_sets(@sets_in(now.basket), after)
+  (sets_before, sets_after) = (@sets_at(was), @sets_at(now))
   fits_worse = @parts.any(part => {
     (had, has) = (part.fit(sets_before, before), part.fit(sets_after, after))
     part.price > 0 and (has.spares > had.spares or has.gaps > had.gaps)
@@ -135,8 +140,9 @@ pub spec fn bundle_cost(bundle: Bundle, returned: Tally) -> Int {
   least_cost(bundle, bundle.sets, returned)
 }
 
-pub spec fn bundle_cost_in(bundle: Bundle, basket: Tally, returned: Tally) -> Int {
-  least_cost(bundle, filled_sets(bundle.parts, bundle.sets, basket), returned)
+pub spec fn bundle_cost_at(bundle: Bundle, snapshot: Snapshot) -> Int {
+  basket = snapshot.basket else return bundle_cost(bundle, snapshot.returned)
+  least_cost(bundle, filled_sets(bundle.parts, bundle.sets, basket), snapshot.returned)
 }
 
 pub spec fn bundle_at_till(bundle: Bundle, basket: Tally) -> Int {

@@ -56,8 +56,8 @@ test "a fraction of a cent goes to the customer" {
 }
 
 fn Bundle.undoes(self, earlier: [Goods], parcel: [Goods]) -> Bool {
-  was = Charged { returned: Tally {}.plus(earlier), basket: Tally {} }
-  @is_undone(was, Charged { ..was, returned: was.returned.plus(parcel) })
+  was = Snapshot { returned: Tally {}.plus(earlier) }
+  @is_undone(was, Snapshot { returned: was.returned.plus(parcel) })
 }
 
 test "a set is undone only if a unit that she keeps has lost its place" {

@@ -10,12 +10,12 @@ part proofs/pricing
 part proofs/restocking
 
 import ./bundle {
-  Bundle, Charged, Part, a_cheaper_price_has_a_gap, bundle_at_till, bundle_cost, bundle_cost_in,
-  bundle_never_rises, costs_in_baskets, exact_cost_with_sets, fault_value, faults_fill_bundle,
+  Bundle, Part, Snapshot, a_cheaper_price_has_a_gap, bundle_at_till, bundle_cost, bundle_cost_at,
+  bundle_never_rises, exact_cost_with_sets, fault_value, faults_fill_bundle,
   faults_fill_bundle_at_till, faults_make_up_the_sound_price, filled_sets, filling_a_gap_is_free,
-  has_a_gap, is_as_bought, kept_value, least_is_lowest, other_lines_cost_nothing,
-  same_units_same_price, share, sound_bundle_price, sound_value, standing, times_in, units_inside,
-  units_kept, units_outside, value_inside, value_outside,
+  has_a_gap, is_as_bought, kept_goods_alone_cost_the_tills_price, kept_value, least_is_lowest,
+  other_lines_cost_nothing, same_units_same_price, share, sound_bundle_price, sound_value, standing,
+  times_in, units_inside, units_kept, units_outside, value_inside, value_outside,
 }
 import ./spend { Spend, fewer_goods_keep_the_rate, offer_price, offer_price_grows }
 import ./tally {
@@ -30,18 +30,27 @@ pub data Bill { singles: List<Part>, bundles: List<Bundle>, spend: Spend? }
 pub fn Bill.cost(self, returned: Tally) -> Int {
   claim result == exact_cost(self, returned)
 
-  offer = @spend else return @subtotal(returned)
-  if is_searchable(returned) { return @cheapest(offer, returned).price(offer) }
-  @bound(offer, returned)
+  @priced(returned).cost
+}
+
+// The price of what she keeps, and her cheapest basket if it took a search to find that.
+data Priced { cost: Int, basket: Tally? = none }
+
+fn Bill.priced(self, returned: Tally) -> Priced {
+  claim result.cost == exact_cost(self, returned)
+  claim if @spend is none { result.basket is none }
+
+  offer = @spend else return Priced { cost: @subtotal(returned) }
+  if not is_searchable(returned) { return Priced { cost: @bound(offer, returned) } }
+  found = @cheapest(offer, returned)
+  Priced { cost: found.price(offer), basket: found.basket }
 }
 
 // The price once she has too many baskets to search. It may be less than any of them costs.
 fn Bill.bound(self, offer: Spend, returned: Tally) -> Int {
   claim result == exact_bound(self, offer, returned)
 
-  // Here faulty goods count toward the threshold at their list price, even if they were in a set.
-  subtotal = @subtotal(returned)
-  needed = offer.threshold - @faulty_value(returned)
+  (subtotal, needed) = (@subtotal(returned), @needed_past_the_limit(offer, returned))
   if subtotal >= needed { return offer.price(subtotal) }
 
   // The offer is undone, unless it's cheaper for her to go on paying for it. That would take enough
@@ -55,6 +64,12 @@ fn Bill.bound(self, offer: Spend, returned: Tally) -> Int {
   }
 
   least
+}
+
+// What her goods have to come to, to earn the offer. Past the limit, faulty goods count toward the
+// threshold at their list price, even if they were in a set.
+fn Bill.needed_past_the_limit(self, offer: Spend, returned: Tally) -> Int {
+  offer.threshold - @faulty_value(returned)
 }
 
 // The price before any offer on the total.

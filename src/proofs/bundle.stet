@@ -311,15 +311,13 @@ proof fn sound_values_compare(parts: [Part], sets: Int, basket: Tally) {
   }
 }
 
-// A basket with every set costs her the least, and one of just her goods what the till charges.
-pub proof fn costs_in_baskets(bundle: Bundle, returned: Tally) {
+// In a basket of just the goods that she keeps, they cost what the till charges.
+pub proof fn kept_goods_alone_cost_the_tills_price(bundle: Bundle, returned: Tally) {
   require is_as_bought(bundle)
 
   spec alone = kept_alone(returned)
-  claim bundle_cost_in(bundle, Tally {}, returned) == bundle_cost(bundle, returned)
-  claim bundle_cost_in(bundle, alone, returned) == bundle_at_till(bundle, alone)
-
-  only_filled_sets_lack_gaps(bundle.parts, bundle.sets, bundle.sets, Tally {})
+  claim bundle_cost_at(bundle, Snapshot { returned, basket: alone })
+    == bundle_at_till(bundle, alone)
 
   spec filled = filled_sets(bundle.parts, bundle.sets, alone)
   spec sets = cheapest_sets(bundle, filled, returned)
