@@ -1,5 +1,6 @@
 // The bills that these tests use are made in pricing.tests.
 import ./builders { faulty, unwanted }
+import ./money { Price }
 
 test "an offer on the total isn't undone if what she keeps earns it without its bundle" {
   bill = bundled_bill([10_000, 500, 4000], 9000, twenty_off)
@@ -25,4 +26,12 @@ test "an offer on the total isn't undone if what she keeps holds on to its share
   // Either way the coat goes on to save 19.00. Its share was 3.30, or else 19.80.
   expect bill_of([9900, 100, 50_000]).undone_by([unwanted(1), unwanted(2)]).is_empty()
   expect bill_of([9900, 100]).undone_by([unwanted(1)]) == ["20 off"]
+}
+
+test "past the limit, an offer isn't undone if what she keeps would earn it at the till" {
+  // With the faulty hat, the jacket and the belt come to 101.00 there. They'd come to 91.00 if she
+  // went on paying for the whole suit.
+  bill = bundled_bill([6000, 4000, 3800, 5000, 300] + List.filled(13, Price(0)), 5000, twenty_off)
+  parcel = [unwanted(1), unwanted(3), faulty(4)] + List.filled_by(13, at => unwanted(5 + at))
+  expect bill.cost_after(parcel) == 7760 and bill.undone_by(parcel) == ["Set"]
 }

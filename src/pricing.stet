@@ -1,10 +1,12 @@
 // Prices what a customer keeps of an order. Bundles apply first, and then an offer on the total.
 part adjustment
 part basket
+part breakdown
 part faults
 part restocking
 part proofs/basket
 part proofs/bound
+part proofs/breakdown
 part proofs/faults
 part proofs/pricing
 part proofs/restocking
