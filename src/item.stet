@@ -1,6 +1,7 @@
 // One item of a return: some units of a line, which share a set of answers.
 import error
 import json { Json }
+import server/store
 import ./exception { Decision, Exception, Plea, approves, has_lapsed }
 import ./interview { Assessment, Facts, Topic, assess, could_be }
 import ./names { Title }
@@ -26,8 +27,10 @@ pub data Packed {
   remedy: Remedy,
   replacement: Title?,
   has_packaging: Bool,
-  keeps_discount: Bool,
+  is_faulty: Bool,  // whether it's priced as faulty, which an approved exception can also make it
 }
+
+pub Packed is store.Row { is_faulty as "keeps_discount" }
 
 pub spec fn units_packed(items: [Packed], line: Int) -> Int {
   items.sum(item => if item.line == line { item.quantity } else { 0 })
@@ -89,7 +92,7 @@ pub fn Item.packed(self) -> Packed {
     remedy,
     replacement: if remedy is :exchange { @replacement } else { none },
     has_packaging: @facts.packaging is some(:sealed | :opened),
-    keeps_discount: reason.is_fault or @is_granted_discount(remedy),
+    is_faulty: reason.is_fault or @is_granted_discount(remedy),
   }
 }
 
@@ -123,7 +126,7 @@ pub spec fn is_packed_as(item: Item, packed: Packed) -> Bool {
     and packed.quantity == item.quantity
     and item.remedy == packed.remedy
     and item.facts.reason is not none
-    and packed.keeps_discount == is_priced_as_faulty(item)
+    and packed.is_faulty == is_priced_as_faulty(item)
 }
 
 pub spec fn are_packed_as(items: [Item], goods: [Packed]) -> Bool {

@@ -38,7 +38,7 @@ test "an exchange needs its replacement" {
   chosen = Answers { ..unused_poor_fit, remedy: :exchange }
   expect answered([chosen]).step(terms, 0) == :name_replacement
   expect answered([chosen, Answers { replacement: "Size L" }]).step(terms, 0)
-    is :ready(Packed { replacement: some("Size L"), keeps_discount: false, .. })
+    is :ready(Packed { replacement: some("Size L"), is_faulty: false, .. })
 }
 
 test "an item that already holds a blank replacement stays ready, and can be corrected" {
@@ -50,7 +50,7 @@ test "an item that already holds a blank replacement stays ready, and can be cor
 
 test "a remedy is lost when the answers change, or its window closes" {
   chosen = Answers { reason: :faulty, remedy: :refund }
-  expect answered([chosen]).step(terms, 365) is :ready(Packed { keeps_discount: true, .. })
+  expect answered([chosen]).step(terms, 365) is :ready(Packed { is_faulty: true, .. })
   expect answered([chosen]).step(terms, 366) == :refused
   expect answered([chosen, unused_poor_fit]).step(terms, 0) == :choose([:exchange])
 }
@@ -103,7 +103,7 @@ test "an agent can let her keep her discount" {
   approved = answered([unused_poor_fit, opened]).pleading(:refund, keeps_discount).decided(true)
   expect approved.with_answers(Answers { remedy: :refund }, terms, 0).step(terms, 0)
       is :ready(packed)
-    and packed.keeps_discount == keeps_discount
+    and packed.is_faulty == keeps_discount
 }
 
 test "only the shop's faults keep her discount without an agent" {
@@ -117,14 +117,14 @@ test "only the shop's faults keep her discount without an agent" {
 
   any_reason = Policy { rules: [Rule { reasons: Reason.all, within_days: 0, remedies: [:refund] }] }
   item = Item { line: 0, quantity: 1, facts: Facts { reason }, remedy: :refund }
-  expect item.step(any_reason, 0) is :ready(packed) and packed.keeps_discount == is_fault
+  expect item.step(any_reason, 0) is :ready(packed) and packed.is_faulty == is_fault
 }
 
 test "a discount that's kept with one remedy isn't kept with another" {
   approved =
     answered([unused_poor_fit, opened]).pleading(:credit, keeps_discount: true).decided(true)
   exchanged = approved.with_answers(Answers { remedy: :exchange, replacement: "L" }, terms, 0)
-  expect exchanged.step(terms, 0) is :ready(Packed { keeps_discount: false, .. })
+  expect exchanged.step(terms, 0) is :ready(Packed { is_faulty: false, .. })
 }
 
 test "an older exception goes by the answers that it was asked on, and by no others" {

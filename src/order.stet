@@ -327,7 +327,7 @@ fn parcel_of(items: [Packed]) -> Parcel {
 
   var parcel = Parcel {}
   for item in items {
-    goods = Goods { line: item.line, quantity: item.quantity, is_faulty: item.keeps_discount }
+    goods = Goods { line: item.line, quantity: item.quantity, is_faulty: item.is_faulty }
     match item.remedy {
       :credit => parcel.for_credit.push(goods)
       :refund => parcel.for_refund.push(goods)
@@ -344,6 +344,6 @@ spec fn settles(before: Ledger, after: Ledger, items: [Packed]) -> Bool {
 
 spec fn goods_for(items: [Packed], remedy: Remedy) -> [Goods] {
   items.filter(item => item.remedy == remedy).map(item => {
-    Goods { line: item.line, quantity: item.quantity, is_faulty: item.keeps_discount }
+    Goods { line: item.line, quantity: item.quantity, is_faulty: item.is_faulty }
   })
 }

@@ -10,7 +10,7 @@ test "her quote has what's still owed from an earlier return, as her receipt doe
     remedy: :refund,
     replacement: none,
     has_packaging: false,
-    keeps_discount: false,
+    is_faulty: false,
   }
 
   quoted = order.quote([coat], ahead: 0)
