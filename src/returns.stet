@@ -1,6 +1,7 @@
 // A return: the items that a customer wants to send back from one order, and how far she has got.
 import error
 import json { Json }
+import server/store
 import ./exception { Decision, Exception, Plea }
 import ./finding { Finding }
 import ./inspection {
@@ -29,10 +30,12 @@ pub data Return {
   history: List<Event>,
   settlement: Statement? = none,   // what the shop owes, once the return is received
   inspection: Inspection? = none,  // if it was received with findings
-  // Set as its goods are packed. An earlier version packed them as if better goods lapsed an
-  // approval, and what it priced as unwanted stays so.
-  allows_for_better_goods: Bool = false,
+  // False if an earlier version packed its goods, under a rule by which even better goods lapsed an
+  // approval. Only the store's recount reads this (src/safeguards.stet).
+  was_packed_by_current_rule: Bool = false,
 }
+
+pub Return is store.Row { was_packed_by_current_rule as "allows_for_better_goods" }
 
 pub data Wanted { sku: Id, quantity: Quantity = 1 }
 pub Wanted is Json
@@ -258,7 +261,6 @@ pub fn Return.confirm(edit self, id: Str, edit order: Order, by: Str, now: Momen
   @require_open()
   items = @packed(order, now) else fail error.conflict("an item isn't ready", code: "not_ready")
   order.hold(Shipment { return_id: id, items })
-  @allows_for_better_goods = true
   @move_to(:confirmed, by, now)
 }
 
@@ -310,7 +312,7 @@ pub fn Return.receive(
   claim @items == old @items
   claim if succeeds { order.in_transit.size == old order.in_transit.size - 1 }
   claim if succeeds {
-    @allows_for_better_goods == (old @allows_for_better_goods or not findings.is_empty())
+    @was_packed_by_current_rule == (old @was_packed_by_current_rule or not findings.is_empty())
   }
 
   if @status is not :confirmed { fail @wrong_status() }
@@ -323,7 +325,6 @@ pub fn Return.receive(
     declared_cents = order.due_for(declared)
     @settlement = order.receive(id, accepted_goods(@items, verdicts))
     @inspection = Inspection { by, at: now, declared_cents, verdicts }
-    @allows_for_better_goods = true
   }
 
   @move_to(:received, by, now)
@@ -416,6 +417,9 @@ pub fn Return.cancel(edit self, id: Str, edit order: Order, by: Str, now: Moment
 fn Return.move_to(edit self, status: Status, by: Str, now: Moment) {
   @status = status
   @history.push(Event { status, by, at: now })
+
+  // Its goods are packed as it's confirmed, and packed again if they're inspected.
+  if status is :confirmed or @inspection is not none { @was_packed_by_current_rule = true }
 }
 
 fn Return.require_open(self) {

@@ -32,42 +32,16 @@ pub fn Counted.new(order: Order) -> Counted {
 
 pub fn Counted.add(edit self, returning: Return) {
   if returning.status is not :received { return }
-  for item in returning.items {
-    if not item.is_dropped {
-      @add_units(item.quantity, returning, item, item.facts, item.remedy)
+  for Lot { units, item, facts, remedy } in lots_in(returning) {
+    if remedy is not some(:credit | :refund) { continue }
+    is_faulty = if returning.was_packed_by_current_rule {
+      counts_as_faulty(item, facts, remedy)
+    } else {
+      once_counted_as_faulty(item, facts, remedy)
     }
-  }
 
-  // A finding's units don't count as she declared them, and count as found only if they're
-  // accepted.
-  inspection = returning.inspection else return
-  for Verdict { finding, outcome, .. } in inspection.verdicts {
-    item = returning.items[finding.item]
-    @add_units(-finding.quantity, returning, item, item.facts, item.remedy)
-    if outcome is :accepted {
-      @add_units(
-        finding.quantity,
-        returning,
-        item,
-        finding.corrected(item.facts),
-        finding.remedy else item.remedy,
-      )
-    }
-  }
-}
-
-fn Counted.add_units(
-  edit self,
-  units: Int,
-  returning: Return,
-  item: Item,
-  facts: Facts,
-  remedy: Remedy?,
-) {
-  if remedy is not some(:credit | :refund) { return }
-  @gone[item.line] += units
-  if counts_as_faulty(item, facts, remedy, returning.allows_for_better_goods) {
-    @faulty[item.line] += units
+    @gone[item.line] += units
+    if is_faulty { @faulty[item.line] += units }
   }
 }
 
@@ -77,22 +51,48 @@ pub fn Counted.matches(self, returned: Tally) -> Bool {
   }
 }
 
-fn counts_as_faulty(
-  item: Item,
-  facts: Facts,
-  remedy: Remedy?,
-  allows_for_better_goods: Bool,
-) -> Bool {
-  claim if allows_for_better_goods {
-    result == is_priced_as_faulty(Item { ..item, facts, remedy })
+// Some of an item's units, with the answers that they count under.
+data Lot { units: Int, item: read Item, facts: Facts, remedy: Remedy? }
+
+fn lots_in(returning: Return) -> List<Lot> {
+  var lots = List<Lot>()
+  for item in returning.items {
+    if not item.is_dropped {
+      lots.push(Lot { units: item.quantity, item, facts: item.facts, remedy: item.remedy })
+    }
   }
 
-  facts.reason?.is_fault == true or item.exceptions.any(exception => {
-    exception.plea.keeps_discount
-      and remedy is some(chosen)
-      and exception.grants(chosen, facts)
-      and (allows_for_better_goods or is_just_as_told(facts, exception.facts))
-  })
+  // A finding's units are taken off what she declared, and count as found only if they're accepted.
+  inspection = returning.inspection else return lots
+  for Verdict { finding, outcome, .. } in inspection.verdicts {
+    item = returning.items[finding.item]
+    lots.push(Lot { units: -finding.quantity, item, facts: item.facts, remedy: item.remedy })
+    if outcome is :accepted {
+      (facts, remedy) = (finding.corrected(item.facts), finding.remedy else item.remedy)
+      lots.push(Lot { units: finding.quantity, item, facts, remedy })
+    }
+  }
+
+  lots
+}
+
+fn counts_as_faulty(item: Item, facts: Facts, remedy: Remedy?) -> Bool {
+  claim result == is_priced_as_faulty(Item { ..item, facts, remedy })
+
+  facts.reason?.is_fault == true or item.exceptions.any(it => keeps_discount(it, facts, remedy))
+}
+
+fn keeps_discount(exception: Exception, facts: Facts, remedy: Remedy?) -> Bool {
+  exception.plea.keeps_discount and remedy is some(chosen) and exception.grants(chosen, facts)
+}
+
+// In an earlier version, an approval also lapsed if the goods were better than the agent was told.
+// What that priced as unwanted stays so, or the recount would refuse every receipt on its order.
+fn once_counted_as_faulty(item: Item, facts: Facts, remedy: Remedy?) -> Bool {
+  facts.reason?.is_fault == true
+    or item.exceptions.any(
+      it => keeps_discount(it, facts, remedy) and is_just_as_told(facts, it.facts)
+    )
 }
 
 fn is_just_as_told(facts: Facts, told: Facts) -> Bool {

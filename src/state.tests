@@ -211,7 +211,7 @@ test "better goods keep an approval's discount, unless an earlier version packed
   expect sent.received().order.ledger.fees == 0 and broken("agent:al", sent, sent.received()) == ""
 
   var older = better_than_told().confirmed().decided("agent:al")
-  older.returning.allows_for_better_goods = false
+  older.returning.was_packed_by_current_rule = false
   for (done, fee) in [(older.received(), 100), (older.inspected(), 0)] {
     expect done.order.ledger.fees == fee and broken("agent:al", older, done) == ""
   }
