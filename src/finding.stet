@@ -61,8 +61,8 @@ pub fn Finding.applied_to(self, declared: Item) -> Item {
   }
 }
 
-// `age` is the one that her return was confirmed on. Fails with 409 if the agent has more to say
-// first, and the message calls this finding by its `position` in his request.
+// `age` is the order's on the return's day (src/windows.stet). Fails with 409 if the agent has more
+// to say first, and the message calls this finding by its `position` in his request.
 pub fn Finding.judge(self, position: Size, declared: Item, terms: Policy, age: Int) -> Outcome {
   claim succeeds == can_be_judged(self, declared, terms, age)
   claim if succeeds { is_due(result, self, declared, terms, age) }

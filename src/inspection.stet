@@ -15,7 +15,8 @@ pub data Verdict { finding: Finding, outcome: Outcome, text: Text }
 // `declared_cents` is what receiving the parcel with no findings would have given.
 pub data Inspection { by: Text, at: Moment, declared_cents: Cents, verdicts: List<Verdict> }
 
-// `age` is the one that her return was confirmed on.
+// `age` is the order's on the return's day, which is that of her first request for an exception, or
+// else the day that she confirmed.
 pub fn judge_all(findings: [Finding], items: [Item], order: Order, age: Int) -> List<Verdict> {
   claim succeeds == can_all_be_judged(findings, items, order, age)
   claim if succeeds {

@@ -45,8 +45,8 @@ pub type Step =
   | ready(Packed)
   | taken  // Another return has these units.
 
-// `age` is the number of days since delivery. A remedy that she chose earlier counts only while
-// it's still on offer.
+// `age` is the number of days from delivery to the return's day. A remedy that she chose earlier
+// counts only while it's still on offer.
 pub fn Item.step(self, terms: Policy, age: Int) -> Step {
   claim if result is :ready(packed) { is_packed_as(self, packed) and is_allowed(self, terms, age) }
 

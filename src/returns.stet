@@ -1,4 +1,8 @@
 // A return: the items that a customer wants to send back from one order, and how far she has got.
+part queues
+part windows
+part proofs/returns
+
 import error
 import json { Json }
 import server/store
@@ -55,52 +59,6 @@ pub fn Return.open(order: Order, wanted: [Wanted], by: Str, now: Moment) -> Retu
   }
 
   Return { status: :open, items, history: [Event { status: :open, by, at: now }] }
-}
-
-// The order's age in days, for this return's windows. Asking for an exception stops the clock for
-// the whole return, whatever becomes of the request or its item.
-fn Return.age(self, order: Order, now: Moment) -> Int {
-  claim result == @age_at(order, now)
-
-  var first: Moment? = none
-  for at, item in @items {
-    invariant first == first_request(@items[..at])
-
-    for number, exception in item.exceptions {
-      invariant first == earliest(first_request(@items[..at]), item.exceptions[..number])
-
-      if first is not some(sooner) or exception.at < sooner { first = exception.at }
-    }
-  }
-
-  order.age(first else now)
-}
-
-pub spec fn Return.age_at(self, order: Order, now: Moment) -> Int {
-  order.age_at(first_request(@items) else now)
-}
-
-// When an exception was first asked for, even on an item that has been dropped since.
-spec fn first_request(items: [Item]) -> Moment? {
-  claim (result is none) == every item in items { item.exceptions.is_empty() }
-  claim if result is some(first) {
-    every item in items {
-      every exception in item.exceptions { first <= exception.at }
-    }
-  }
-
-  item = items.last() else return none
-  earliest(first_request(items[..items.size - 1]), item.exceptions)
-}
-
-spec fn earliest(start: Moment?, exceptions: [Exception]) -> Moment? {
-  claim (result is none) == (start is none and exceptions.is_empty())
-  claim if result is some(first) {
-    first <= (start else first) and every exception in exceptions { first <= exception.at }
-  }
-
-  last = exceptions.last() else return start
-  min(earliest(start, exceptions[..exceptions.size - 1]) else last.at, last.at)
 }
 
 pub fn Return.answer(edit self, number: Int, answers: Answers, order: Order, now: Moment) {
@@ -175,18 +133,6 @@ fn Return.steps_at(self, order: Order, age: Int) -> List<(Int, Step)> {
   }
 
   steps
-}
-
-// Once an exception has been asked for, what she's offered doesn't depend on the day.
-pub proof fn no_window_closes_on_a_request(
-  returning: Return,
-  order: Order,
-  sooner: Moment,
-  later: Moment,
-) {
-  require any item in returning.items { not item.exceptions.is_empty() }
-
-  claim returning.steps(order, sooner) == returning.steps(order, later)
 }
 
 spec fn not_dropped(items: [Item]) -> [Item] { items.filter(item => not item.is_dropped) }
@@ -321,7 +267,7 @@ pub fn Return.receive(
     @settlement = order.receive(id, declared)
     @inspection = none
   } else {
-    verdicts = judge_all(findings, @items, order, @age(order, @since()))
+    verdicts = judge_all(findings, @items, order, @age_when_confirmed(order))
     declared_cents = order.due_for(declared)
     @settlement = order.receive(id, accepted_goods(@items, verdicts))
     @inspection = Inspection { by, at: now, declared_cents, verdicts }
@@ -334,71 +280,6 @@ spec fn Return.takes(self, findings: [Finding], order: Order) -> Bool {
   findings.is_empty()
     or (@history.last() is some(confirming)
       and can_all_be_judged(findings, @items, order, @age_at(order, confirming.at)))
-}
-
-// Her price follows from the goods that have come back, and no refused or missing unit is one.
-pub proof fn only_accepted_units_are_paid_for(
-  id: Str,
-  was: Return,
-  now: Return,
-  before: Order,
-  after: Order,
-  made: Inspection,
-  line: Size,
-) {
-  require arrives(id, was, now, before, after), now.inspection == made
-
-  spec come_back = after.ledger.returned.of(line).gone - before.ledger.returned.of(line).gone
-  spec accepted =
-    units_declared(was.items, line) - units_not_accepted(made.verdicts, was.items, line)
-
-  claim come_back <= accepted
-
-  if now.settlement is some(statement) {
-    prove every goods: List<Packed> {
-      if are_packed_as(accepted_items(was.items, made.verdicts), goods)
-          and receives(before, after, id, goods, statement) {
-        come_back <= accepted
-      }
-    } by {
-      no_unit_is_lost(was.items, made.verdicts, goods, line)
-      only_those_items_count(before, after, id, goods, statement)
-    }
-  }
-}
-
-// `honest` is the receipt of a return that had just the accepted goods, declared as they were
-// found.
-pub proof fn an_inspection_pays_as_if_declared(
-  id: Str,
-  was: Return,
-  now: Return,
-  before: Order,
-  after: Order,
-  made: Inspection,
-  honest: Receipt,
-) {
-  require arrives(id, was, now, before, after), now.inspection == made
-  require honest.before.ledger == before.ledger
-  require are_packed_as(accepted_items(was.items, made.verdicts), honest.goods)
-  require receives(honest.before, honest.after, honest.id, honest.goods, honest.statement)
-
-  spec is_the_same = now.settlement?.credit_cents == honest.statement.credit_cents
-    and now.settlement?.refund_cents == honest.statement.refund_cents
-    and now.settlement?.fee_cents == honest.statement.fee_cents
-
-  claim is_the_same
-
-  spec items = accepted_items(was.items, made.verdicts)
-  if now.settlement is some(statement) {
-    prove every goods: List<Packed> {
-      if are_packed_as(items, goods) and receives(before, after, id, goods, statement) {
-        is_the_same
-      }
-    } by {
-      same_items_same_amount(items, Receipt { before, after, id, goods, statement }, honest)
-    }
-  }
 }
 
 pub fn Return.cancel(edit self, id: Str, edit order: Order, by: Str, now: Moment) {
@@ -428,21 +309,6 @@ fn Return.require_open(self) {
 
 fn Return.wrong_status(self) -> error.Error {
   error.conflict("the return is {@status}", code: "wrong_status")
-}
-
-// The lists that staff work from: exceptions to decide, parcels to expect, and remedies to give.
-pub type Queue = exceptions | in_transit | received
-
-pub fn Return.queue(self) -> Queue? {
-  match @status {
-    :open => {
-      is_waiting = @items.any(item => item.exceptions.any(each => @is_pending(item, each)))
-      if is_waiting { :exceptions } else { none }
-    }
-    :confirmed => :in_transit
-    :received => :received
-    :canceled => none
-  }
 }
 
 // When the return got its status.
