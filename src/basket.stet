@@ -162,6 +162,11 @@ pub spec fn earns_at_till(bill: Bill, offer: Spend, basket: Tally) -> Bool {
   sound_subtotal(bill, basket) >= offer.threshold
 }
 
+// The whole order reaches the threshold of any offer on its total.
+pub spec fn earns_its_offer(bill: Bill) -> Bool {
+  bill.spend is not some(offer) or earns_at_till(bill, offer, Tally {})
+}
+
 pub spec fn sound_subtotal(bill: Bill, basket: Tally) -> Int {
   sound_value(bill.singles, basket) + bill.bundles.sum(bundle => sound_bundle_price(bundle, basket))
 }

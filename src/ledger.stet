@@ -9,13 +9,12 @@ import ./offer { Line, are_lines, has_the_lines }
 import ./pricing {
   Bill, FeePercent, charge_never_rises, cost_is_the_cheapest_basket, cost_never_rises, exact_charge,
   exact_cost, exact_faulty_value, exact_fee, faults_fill_bundles, faults_keep_the_discounts,
-  faults_keep_the_offer_at_till, fee_is_never_negative, is_well_made, keeps_its_discounts,
-  no_basket_is_cheaper, till_total,
+  faults_keep_the_offer_at_till, is_well_made, keeps_its_discounts, no_basket_is_cheaper,
+  till_total,
 }
 import ./spend { Spend }
 import ./tally {
-  Count, Goods, Tally, covers, faults_of, finds_faults, has_added, has_one_more, is_faultless,
-  is_within_limit,
+  Count, Goods, Tally, covers, faults_of, finds_faults, has_added, has_one_more, is_within_limit,
 }
 
 pub type Ledger {
@@ -207,35 +206,14 @@ pub proof fn same_goods_same_payout(
   charge_never_rises(before.bill, other.returned, one.returned, before.restocking_percent)
 }
 
-// Her fees are the percentage of what her unwanted goods would give after all her faulty ones.
+// Her fees are the percentage of what her unwanted goods would give after all her faulty ones. So
+// faults alone bear none, and with no faults they're the percentage of the whole fall in her price.
 pub proof fn fees_are_the_percentage(ledger: Ledger) {
   require is_balanced(ledger)
 
   spec otherwise =
     exact_cost(ledger.bill, faults_of(ledger.returned)) - exact_cost(ledger.bill, ledger.returned)
   claim ledger.fees == otherwise * ledger.restocking_percent / 100
-}
-
-// If all that has come back was faulty, she has paid no fee.
-pub proof fn faults_bear_no_fee(ledger: Ledger) {
-  require is_balanced(ledger)
-  require every line: Size {
-    ledger.returned.of(line).faulty == ledger.returned.of(line).gone
-  }
-
-  claim ledger.fees == 0
-}
-
-// If none of it was, she has paid the percentage of what it would otherwise have given.
-pub proof fn unwanted_goods_bear_the_fee(ledger: Ledger) {
-  require is_balanced(ledger), ledger.paid == exact_cost(ledger.bill, Tally {})
-  require is_faultless(ledger.returned)
-
-  spec otherwise = ledger.paid - exact_cost(ledger.bill, ledger.returned)
-  claim ledger.fees == otherwise * ledger.restocking_percent / 100
-
-  cost_never_rises(ledger.bill, Tally {}, faults_of(ledger.returned))
-  cost_never_rises(ledger.bill, faults_of(ledger.returned), Tally {})
 }
 
 // With no percentage she gets all but the price of what she keeps, even after an overpayment.

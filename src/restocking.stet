@@ -13,6 +13,9 @@ pub fn Charge.total(self) -> Int { @price + @fee }
 pub fn Bill.charge(self, returned: Tally, percent: FeePercent) -> Charge {
   claim result.price == exact_cost(self, returned)
   claim result.fee == exact_fee(self, returned, percent)
+  claim if is_well_made(self) { result.fee >= 0 } by {
+    cost_never_rises(self, faults_of(returned), returned)
+  }
 
   price = @cost(returned)
   if percent == 0 { return Charge { price, fee: 0 } }
@@ -33,9 +36,4 @@ pub spec fn exact_charge(bill: Bill, returned: Tally, percent: FeePercent) -> In
 
 pub spec fn exact_fee(bill: Bill, returned: Tally, percent: FeePercent) -> Int {
   ((exact_cost(bill, faults_of(returned)) - exact_cost(bill, returned)) * percent).floor_div(100)
-}
-
-// The whole order reaches the threshold of any offer on its total.
-pub spec fn earns_its_offer(bill: Bill) -> Bool {
-  bill.spend is not some(offer) or earns_at_till(bill, offer, Tally {})
 }

@@ -164,10 +164,11 @@ pub State is saved_state.Stored {
       tx.keeps_rule("a received or canceled return never changes", closed_is_final)
     proved require kept_closed_is_final
 
-    decider: Text? = if is_staff { tx.user_id } else { none }
+    // Who may decide an exception or record findings in this change, if anyone may.
+    staff_name: Text? = if is_staff { tx.user_id } else { none }
     on_record = returns.all_changes(before.returns, ((id, _), was, now) => {
       now?.read(read_as(id)) is some(returning)
-        and keeps_the_record(was?.read(read_as(id)), returning, decider)
+        and keeps_the_record(was?.read(read_as(id)), returning, staff_name)
     })
 
     tx.guard_rule("exceptions stay on record, and staff decide them in their own name", on_record)
@@ -181,7 +182,7 @@ pub State is saved_state.Stored {
 
     inspected_by_staff = returns.all_changes(before.returns, ((id, _), was, now) => {
       now?.read(read_as(id)) is some(returning)
-        and inspects_on_the_record(was?.read(read_as(id)), returning, decider, tx.now)
+        and inspects_on_the_record(was?.read(read_as(id)), returning, staff_name, tx.now)
     })
 
     kept_inspected_by_staff = tx.keeps_rule(

@@ -7,8 +7,8 @@ import ./ledger { Ledger, Parcel, follows_the_price, is_settlement }
 import ./money { Cents, written }
 import ./offer { Line, are_lines, has_the_lines, was_bought }
 import ./pricing {
-  Adjustment, Bill, charge_never_rises, cost_never_rises, discount, exact_cost,
-  fee_is_never_negative, is_well_made, list_value, net_change,
+  Adjustment, Bill, charge_never_rises, cost_never_rises, discount, exact_cost, is_well_made,
+  list_value, net_change,
 }
 import ./tally { Goods, Tally, has_added, units_in }
 

@@ -11,11 +11,3 @@ pub proof fn charge_never_rises(bill: Bill, earlier: Tally, later: Tally, percen
   cost_never_rises(bill, earlier, later)
   cost_never_rises(bill, faults_of(earlier), faults_of(later))
 }
-
-pub proof fn fee_is_never_negative(bill: Bill, returned: Tally, percent: FeePercent) {
-  require is_well_made(bill)
-
-  claim exact_fee(bill, returned, percent) >= 0
-
-  cost_never_rises(bill, faults_of(returned), returned)
-}
