@@ -1,7 +1,10 @@
-// Takes the largest order that the limits allow through the built server, in the shape that's
-// slowest to price, and kills the server on the way. Then sends back the most goods whose baskets
-// are searched, from another order with the most lines. Both have a restocking fee, which prices
-// them more often. Tests of behavior are in src/.
+// Takes the largest order that the limits allow through the built server, in bundles of the most
+// members, and kills the server on the way. Then sends back the most goods whose baskets are
+// searched, from another order with the most lines. Both have a restocking fee, which prices them
+// more often. Tests of behavior are in src/.
+//
+// This isn't the slowest shape to price. Past the search's limit, a request takes about 0.4 s here,
+// and about 1 s for an order with 99 bundles of one product each.
 import exec
 import json { Json }
 import settings
@@ -73,7 +76,7 @@ fn load_order(api: web.Client) {
       "restocking_percent": 15, "offers": {json.encode(offers)}, "lines": [{lines.join(",")}]}
     """
 
-  _ = send(api, "PUT", "/orders/big", sale)
+  _ = send(api, "PUT", "/orders/largest", sale)
 }
 
 fn sku(line: Int) -> Text { line.zero_pad(64) }
@@ -84,7 +87,7 @@ fn confirm_return(api: web.Client, unwanted: Int) -> Returned {
     "\{\"sku\": \"{sku(at / 2)}\", \"quantity\": {if at % 2 == 0 { 1 } else { unwanted }}}"
   })
 
-  opened = send(api, "POST", "/orders/big/returns", "\{\"items\": [{items.join(",")}]}")
+  opened = send(api, "POST", "/orders/largest/returns", "\{\"items\": [{items.join(",")}]}")
   id = opened.parse_json<Returned>().id
   for at in 0..items.size {
     answers = if at % 2 == 0 {
@@ -93,10 +96,10 @@ fn confirm_return(api: web.Client, unwanted: Int) -> Returned {
       `{"reason": "changed_mind", "remedy": "refund"}`
     }
 
-    _ = send(api, "PATCH", "/orders/big/returns/{id}/items/{at}", answers)
+    _ = send(api, "PATCH", "/orders/largest/returns/{id}/items/{at}", answers)
   }
 
-  send(api, "POST", "/orders/big/returns/{id}/confirm").parse_json<Returned>()
+  send(api, "POST", "/orders/largest/returns/{id}/confirm").parse_json<Returned>()
 }
 
 // Previews and receives a return with the most findings, whose texts are as long as JSON can make
@@ -111,8 +114,8 @@ fn inspect_return(api: web.Client) {
   })
 
   body = "\{\"findings\": [{findings.join(",")}]}"
-  previewed = send(api, "POST", "/orders/big/returns/{quote.id}/receive/preview", body)
-  settled = send(api, "POST", "/orders/big/returns/{quote.id}/receive", body)
+  previewed = send(api, "POST", "/orders/largest/returns/{quote.id}/receive/preview", body)
+  settled = send(api, "POST", "/orders/largest/returns/{quote.id}/receive", body)
   if previewed.parse_json<Preview>().amount != quote.amount
       or settled.parse_json<Returned>() != quote {
     panic("the inspected amount isn't what was quoted")
@@ -124,8 +127,8 @@ fn inspect_return(api: web.Client) {
 // the other lines, and the first few offers, which the search prices most often.
 fn return_searched_order(api: web.Client) {
   spend = `{"type": "spend", "threshold_cents": 10000, "saving": {"cents_off": 2000}}`
-  _ = send(api, "PUT", "/offers/small", "\{\"title\": \"Spend\", \"deal\": {spend}}")
-  var offers: List<Text> = ["small"], lines = List<Text>(), items = List<Text>()
+  _ = send(api, "PUT", "/offers/20-off", "\{\"title\": \"Spend\", \"deal\": {spend}}")
+  var offers: List<Text> = ["20-off"], lines = List<Text>(), items = List<Text>()
   var gifts = List<Text>()
   for at in 0..15 {
     (member, price) = ("\{\"sku\": \"{at}\"}", if at == 0 { 9000 } else { 900 })
@@ -152,7 +155,7 @@ fn return_searched_order(api: web.Client) {
       "restocking_percent": 10, "lines": [{(lines + gifts).join(",")}]}
     """
 
-  _ = send(api, "PUT", "/orders/small", sale)
+  _ = send(api, "PUT", "/orders/searched", sale)
   if refund_for(api, items[1..]) != 19_600 - 8800 - 1080 {
     panic("the cheapest basket wasn't found")
   }
@@ -161,18 +164,18 @@ fn return_searched_order(api: web.Client) {
 }
 
 fn refund_for(api: web.Client, items: [Text]) -> Int? {
-  opened = send(api, "POST", "/orders/small/returns", "\{\"items\": [{items.join(",")}]}")
+  opened = send(api, "POST", "/orders/searched/returns", "\{\"items\": [{items.join(",")}]}")
   id = opened.parse_json<Returned>().id
   answers = `{"reason": "changed_mind", "remedy": "refund"}`
   for at in 0..items.size {
-    _ = send(api, "PATCH", "/orders/small/returns/{id}/items/{at}", answers)
+    _ = send(api, "PATCH", "/orders/searched/returns/{id}/items/{at}", answers)
   }
 
-  _ = send(api, "POST", "/orders/small/returns/{id}/confirm")
+  _ = send(api, "POST", "/orders/searched/returns/{id}/confirm")
   send(
     api,
     "POST",
-    "/orders/small/returns/{id}/receive",
+    "/orders/searched/returns/{id}/receive",
   ).parse_json<Returned>().amount?.refund_cents
 }
 
@@ -188,11 +191,11 @@ fn main() {
   _ = exec.stop(server, :kill, 0s)
   server = start()
   for quote in quotes {
-    settled = send(api, "POST", "/orders/big/returns/{quote.id}/receive").parse_json<Returned>()
+    settled = send(api, "POST", "/orders/largest/returns/{quote.id}/receive").parse_json<Returned>()
     if settled.amount is none or settled != quote { panic("the amount isn't what was quoted") }
   }
 
-  totals = api.get_json<Totals>("/orders/big")
+  totals = api.get_json<Totals>("/orders/largest")
   if totals.refunded_cents + totals.credited_cents + totals.fees_cents != totals.paid_cents {
     panic("everything came back, but the money and the fees aren't what was paid")
   }
