@@ -8,7 +8,7 @@ import ./money { Cents, Price }
 import ./names { Id, Title }
 import ./pricing { Bill, exact_subtotal, is_well_made, times_billed }
 import ./spend { Saving, Spend, suits_threshold }
-import ./tally { Quantity, Tally, Units }
+import ./tally { Quantity, Tally }
 
 pub data Offer { title: Title, deal: Deal }
 pub Offer is Json

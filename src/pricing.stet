@@ -22,8 +22,8 @@ import ./bundle {
 import ./spend { Spend, fewer_goods_keep_the_rate, offer_price, offer_price_grows }
 import ./tally {
   Count, Goods, Tally, Units, adds_only_faults, agree_but_for, baskets_of, covers, faults_of,
-  fewer_goods_are_within_limit, finds_faults, has_added, is_faultless, is_within_limit, kept_alone,
-  left_out, restored,
+  fewer_goods_are_within_limit, finds_faults, has_added, is_within_limit, kept_alone, left_out,
+  restored,
 }
 
 // An order's lines, arranged by the offers that they earned. `singles` are in no bundle.

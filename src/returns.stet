@@ -12,7 +12,7 @@ import ./inspection {
   Inspection, accepted_goods, accepted_items, are_judged_right, can_all_be_judged, judge_all,
   recorded, no_unit_is_lost, units_declared, units_not_accepted,
 }
-import ./item { Answers, Item, Packed, Step, are_packed_as, is_allowed, is_packed_as, units_packed }
+import ./item { Answers, Item, Packed, Step, are_packed_as, is_allowed, is_packed_as }
 import ./names { Id }
 import ./order {
   Order, Receipt, Shipment, only_those_items_count, receives, same_items_same_amount,

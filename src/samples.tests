@@ -3,7 +3,7 @@ import random { Rng }
 import ./money { Price }
 import ./offer { BundleDeal, Line, Member, Multibuy, Offer, SpendDeal }
 import ./spend { Percent }
-import ./tally { Goods, Quantity }
+import ./tally { Goods }
 
 pub type Few = Int where 1 <= it <= 4
 pub type SmallPrice = Int where 0 <= it <= 5000

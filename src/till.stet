@@ -11,7 +11,7 @@ import ./offer { Line, has_the_lines, was_bought }
 import ./pricing {
   Bill, cost_is_the_cheapest_basket, cost_never_rises, earns_at_till, earns_its_offer, exact_cost,
   exact_subtotal, faults_keep_the_offer_at_till, is_well_made, sound_subtotal, till_subtotal,
-  till_total, times_billed,
+  till_total,
 }
 import ./spend { Spend }
 import ./tally {
