@@ -21,8 +21,8 @@ None.
 10. Within that limit, and before any fee, one faulty unit never gives me more than its list price,
     unless it would have as an unwanted one too.
 11. I'm never told that I've lost a discount that I still have.
-12. I'm only given a remedy that my order's policy allows, or that an agent approved on the record, for
-    the goods as I declared them or as an inspection found them.
+12. I'm only given a remedy that my order's policy allows, or that an agent approved on the record.
+    After an inspection, that goes by what was found.
 13. The approval of a new exception only ever covers the reason that the agent was shown, and goods
     whose condition and packaging are no worse than he was shown.
 14. No window closes on a return while it waits for an agent.

@@ -77,8 +77,7 @@ fn explain(before: Ledger, after: Ledger, lines: [Line], goods: [Goods]) -> List
   proof charge_never_rises(before.bill, before.returned, after.returned, before.restocking_percent)
   proof cost_never_rises(before.bill, before.returned, after.returned)
 
-  // This is what today's rule charges on her earlier returns, which may not be what she was
-  // charged.
+  // An earlier rule may have charged her something else for the returns before this one.
   fee_was_due = before.bill.fee(before.returned, before.restocking_percent)
   price_entries(before.bill, lines, before.returned, goods)
     + fee_entries(before, goods, fee_was_due, after.fees)
