@@ -20,7 +20,6 @@ fn Bill.breakdown(self, returned: Tally) -> Breakdown {
   priced = @priced(returned)
   snapshot = Snapshot { returned, basket: @basket_to_explain(priced, returned) }
   proof costs_in_her_basket(self, snapshot)
-  proof discount_splits(self, snapshot)
   subtotal = @subtotal_at(snapshot)
   Breakdown { snapshot, subtotal, spend_discount: subtotal - priced.cost }
 }

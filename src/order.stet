@@ -184,6 +184,7 @@ pub fn Order.receive(edit self, return_id: Str, accepted: [Packed]) -> Statement
   prove every at, line in @sale.lines {
     @ledger.returned.of(at).gone + units_packed(accepted, at) <= line.quantity
   } by {
+    // What was accepted is part of the shipment, which was part of what was in transit.
     prove units_of(accepted, at) <= units_of(shipment.items, at)
     prove units_packed(shipment.items, at) <= units_shipped(old @in_transit, at)
   }

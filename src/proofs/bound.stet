@@ -71,7 +71,7 @@ proof fn putting_back_is_free(bill: Bill, bundle: Bundle, part: Part, basket: Ta
   claim exact_subtotal(bill, restored(basket, part.line)) <= exact_subtotal(bill, basket)
 
   bundles_take_it_free(bill.bundles, bundle, part, basket)
-  prove times_in(bill.singles, part.line) == 0
+  prove times_in(bill.singles, part.line) == 0  // A line is billed once, and it's in the bundle.
 }
 
 proof fn bundles_take_it_free(bundles: [Bundle], bundle: Bundle, part: Part, basket: Tally) {

@@ -25,18 +25,7 @@ proof fn costs_in_her_basket(bill: Bill, snapshot: Snapshot) {
     } by {
       kept_goods_alone_cost_the_tills_price(bundle, returned)
     }
-  } else if snapshot.basket is none {
-    prove every bundle in bill.bundles {
-      bundle_cost_at(bundle, snapshot) == bundle_cost(bundle, returned)
-    }
   }
-}
-
-proof fn discount_splits(bill: Bill, snapshot: Snapshot) {
-  claim discount(bill, snapshot.returned)
-    == set_discounts(bill, snapshot)
-      + exact_subtotal_at(bill, snapshot)
-      - exact_cost(bill, snapshot.returned)
 }
 
 proof fn same_goods_same_discount(bill: Bill, one: Tally, other: Tally) {

@@ -332,6 +332,7 @@ proof fn faults_dont_matter_without_gaps(bundle: Bundle, sets: Int, returned: Ta
 
   claim exact_cost_with_sets(bundle, sets, returned) == exact_cost_with_sets(bundle, sets, alone)
 
+  // Her own goods fill these sets, so they have no place for a faulty unit to take.
   only_filled_sets_lack_gaps(bundle.parts, bundle.sets, sets, alone)
   prove every part in bundle.parts {
     units_inside(part, sets, returned) == units_inside(part, sets, alone)
